@@ -1,0 +1,64 @@
+# Notes
+
+## Open questions
+The brief leaves these open. Each says what the app does until the owner decides otherwise.
+
+1. **Can a speaker take back a withdrawal?** The brief says "never again", so no. A speaker who only
+   wants a rest can pause the subject instead.
+2. **What happens to lessons when their subject is withdrawn?** They end, and the speaker is warned
+   first. That speaker no longer counts as one of its teachers.
+3. **Does someone count as a teacher as soon as they're declared ready?** Yes. But nobody is
+   introduced to them until they choose to take learners.
+4. **Who says that someone is fluent?** A coordinator. Otherwise a stranger could make a subject look
+   safer than it is.
+5. **May a helper answer for a speaker who doesn't use a computer?** No. The brief says that only the
+   speaker can, so a helper has to sit with them.
+
+## Rules that must always hold
+1. Only the speaker can accept a learner, decline them or declare them ready. A coordinator or an
+   admin can't do it for them.
+2. Nobody is declared ready unless that speaker accepted them first. A pairing that's over stays over.
+3. A subject that a speaker has withdrawn stays withdrawn. It's never suggested for them again, and
+   nobody is introduced to them for it, even by hand.
+4. A subject's rarity is its living teachers plus its current learners. Each person counts once,
+   however many pairings they have. Someone who both teaches and learns it counts as a teacher.
+5. Suggestions start with the rarest subjects, and those get a speaker's free places first.
+6. Only a coordinator introduces a pair, and only if the speaker is offering the subject and the
+   learner has ticked it. Nobody is paired with themselves.
+7. Nobody is introduced to a speaker who has no place for them.
+8. Only you choose what you teach, what you'd like to learn and how many learners you can take.
+9. You can only teach a subject if a coordinator has confirmed that you're fluent in its language, or
+   one of its teachers has declared you ready.
+10. Someone who has died or left is never counted, suggested or introduced.
+11. A pair's notebook is read and written only by the two of them.
+
+### Who may see and do what
+| Who | Sees | Does |
+|-|-|-|
+| A visitor | The sign-in page | Joins, with a code that's mailed to them |
+| Any member | Every subject and its counts, but not who is counted. Their own pairings | Ticks interests, leaves a pairing, and asks to be confirmed as a speaker |
+| Either of a pair | The other's name and introduction. Their contact details once the speaker has accepted, unless the lessons are ended early. Their notebook | Writes in the notebook, and removes their own notes |
+| A teacher | The learners who are introduced to them | Offers, pauses and withdraws subjects, and sets their places. Accepts, declines, ends lessons and declares ready |
+| A confirmed speaker | The same | The same, for any subject in their language. Adds subjects to it |
+| A coordinator | Everyone, their contact details, every pairing and the suggestions. No notebook but their own | Keeps the languages and subjects, confirms speakers, introduces pairs, takes back an unanswered introduction, invites members, and records that one has left or died |
+| An admin | The same | The same, and gives out roles |
+
+## Other rules that a user would notice
+- A place is for a person, so two subjects with the same learner take one. An unanswered introduction
+  holds a place. A speaker has one place until they choose a number.
+- Lowering your places below the learners that you have ends nothing, and you can still accept
+  someone who has already been introduced.
+- A learner is current from being accepted until they're ready or the lessons end.
+- Of two subjects with as many people, the one with fewer teachers is rarer. Subjects that are equally
+  rare take turns at the free places.
+- Within a subject, whoever ticked it first is suggested first, with the teacher who has the most free
+  places.
+- A learner is suggested one teacher for a subject at a time. A coordinator can add a second by hand.
+- A pair isn't suggested again for a subject if the speaker declined, either of them ended it, or a
+  coordinator set it aside. A coordinator can still introduce them by hand.
+- Someone who teaches a subject, or has withdrawn it, isn't introduced as its learner.
+- You can't untick a subject while you have an open pairing in it.
+- Recording that someone has left or died disables their account and ends their open pairings. Undoing
+  that brings back their subjects and interests, but not the pairings.
+- A speaker's confirmation can't be removed while they teach a subject in that language.
+- Two languages, or two subjects in one language, can't have the same name, whatever its capitals.
