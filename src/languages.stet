@@ -1,0 +1,40 @@
+// The archive's languages, which coordinators keep.
+import calls { Edit }
+import unicode
+import extra/text_order
+import server/backend { Staff, Tx, User }
+import ./access
+import ./records
+import ./state { State }
+
+pub type Title = records.Title
+pub data Language { key id: Text, name: Title }
+
+pub fn by_name(db: State) -> List<Language> {
+  var languages = db.languages.all().map(row => Language { id: row.key(), name: row.value().name })
+  text_order.sort_by(edit languages, language => language.name)
+  languages
+}
+
+export query list(_: User, db: State) -> List<Language> { by_name(db) }
+
+export mutation add(_: Staff, edit db: State, edit tx: Tx, name: Title) -> Text {
+  id = tx.new_id()
+  save(edit db, id, name)
+  id
+}
+
+export mutation rename(_: Staff, edit db: State, id: Text, name: Edit<Title>) -> Title {
+  new_name = name.over(access.language(db, id).name)
+  save(edit db, id, new_name)
+  new_name
+}
+
+fn save(edit db: State, id: Str, name: Title) {
+  if db.languages.find(it => it.name, unicode.name_key(name)) is some((other_id, other))
+      and other_id != id {
+    fail calls.invalid("{other.name} is already in the archive.")
+  }
+
+  db.languages.put(id, records.Language { name })
+}

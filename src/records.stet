@@ -1,0 +1,18 @@
+// The rows that are saved in State's tables. A form shows the message that follows each `where`.
+import unicode
+import server/store
+
+pub type UserName = Text
+  where not it.is_blank() and it.char_count() <= 100, "Enter a name of up to 100 characters."
+
+pub type Title = Text
+  where not it.is_blank() and it.char_count() <= 80, "Enter a name of up to 80 characters."
+
+pub data Language { name: Title }
+pub data LanguageIndexes { name: store.Index<Text> }
+
+pub LanguageIndexes is store.Indexes<Text, Language> {
+  fn add_keys(edit self, _id: Text, language: Language) {
+    @name.add_unique(unicode.name_key(language.name))
+  }
+}
