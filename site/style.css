@@ -16,6 +16,13 @@ h2 { font-size: 1.4rem }
 .brand svg { color: var(--primary-text) }
 .me > a { display: flex; align-items: center; gap: 0.5rem; min-width: 0; color: inherit; text-decoration: none }
 
+/* Parts that several screens use */
+.named { display: flex; flex: 1 1 12rem; align-items: center; gap: 0.75rem; min-width: 0 }
+.named > div { display: grid; min-width: 0; overflow-wrap: anywhere }
+.named strong { font-weight: 600 }
+.named small { color: var(--muted-foreground) }
+.picker { max-width: 32rem }
+
 /* What a visitor sees */
 .front { display: grid; min-height: 100dvh; grid-template-columns: repeat(auto-fit, minmax(min(24rem, 100%), 1fr)) }
 .front > aside {

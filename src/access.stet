@@ -8,3 +8,7 @@ import ./state { State }
 pub fn language(db: State, id: Str) -> Language {
   db.languages.get(id) else fail calls.not_found("That language isn't in the archive.")
 }
+
+pub fn check_person_exists(db: State, id: Str) {
+  if not db.names.has(id) { fail calls.not_found("That person isn't in the archive.") }
+}

@@ -4,6 +4,7 @@ import server/two_worlds
 import ./account { joined, signed_in }
 import ./main { play }
 import ./people { invited }
+import ./languages
 
 // This fails if a user can see or change what's another's, or use what's only for staff. It finds
 // each export by itself. What's meant for every member is listed here.
@@ -13,6 +14,8 @@ test "each route keeps users apart" with scenarios {
     :shared("/_calls/account/join"),
     :shared("/_calls/reset/*"),
     :shared("/_calls/languages/list"),
+    :shared("/_calls/speakers/own_languages"),
+    :shared_input("/_calls/speakers/claim_fluency", "language_id"),
   ])
 }
 
@@ -32,6 +35,15 @@ test "only a coordinator can tell what a member's email address is" with scenari
   })
 }
 
+const only_for_coordinators: List<Text> = [
+  "/_calls/people/*",
+  "/_calls/languages/add",
+  "/_calls/languages/rename",
+  "/_calls/speakers/rosters",
+  "/_calls/speakers/confirm",
+  "/_calls/speakers/remove",
+]
+
 // List what a lower role may use after `except`, so that a route that's added later is refused too.
 const only_for_admins = """
   /_calls/people/* except /_calls/people/list /_calls/people/invite /_calls/people/withdraw
@@ -45,10 +57,11 @@ fn set_up_users(name: Str) -> Customer {
   expect signed_out.post("/_calls/sign_out", "").status() == 204
   ((clerk, _), (leaver, leaver_id)) =
     (invited("clerk-{name}", :coordinator), invited("left-{name}", :coordinator))
+  _ = admin.send(Server.languages.add("Language of {name}"))
   Customer {
     people: [user],
     staff: [copy admin, copy clerk],  // They may see every user's data.
-    staff_only: ["/_calls/people/*", "/_calls/languages/add", "/_calls/languages/rename"],
+    staff_only: only_for_coordinators,
     refused: [(signed_out, "/_calls/account/my_name"), (clerk, only_for_admins)],
     leavers: [(leaver, admin.new_call(Server.people.set_disabled(leaver_id, true)))],
   }

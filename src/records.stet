@@ -16,3 +16,6 @@ pub LanguageIndexes is store.Indexes<Text, Language> {
     @name.add_unique(unicode.name_key(language.name))
   }
 }
+
+// Anyone can say that they're fluent in a language, but it only counts once a coordinator agrees.
+pub type Fluency = claimed | confirmed

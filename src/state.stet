@@ -3,16 +3,22 @@
 import server/members
 import server/saved_state
 import server/store
-import ./records { Language, LanguageIndexes, UserName }
+import ./records { Fluency, Language, LanguageIndexes, UserName }
 import ./roles { Role }
+import ./rules
 
 pub type State {
   // By user id. Show these to others, and not email addresses.
   pub names: store.Table<Text, UserName> = store.Table(),
   pub languages: store.Table<Text, Language, store.InMemory, LanguageIndexes> = store.Table(),
+  pub speakers: store.Table<(Text, Text), Fluency> = store.Table(),  // by person and language
 }
 
 pub State is store.Tables
+
+pub fn State.is_fluent(self, person_id: Str, language_id: Str) -> Bool {
+  @speakers.get((person_id, language_id)) == :confirmed
+}
 
 pub const database = saved_state.Database<State>.new()
 
@@ -34,7 +40,7 @@ pub State is saved_state.Stored {
   // nothing is saved. Each `proved require` shows that no mutation can break the rule above it.
   fn rules(before: State, after: State, edit tx: saved_state.Tx) {
     // A new table won't compile until it's listed here.
-    State { names, languages } = after
+    State { names, languages, speakers: _ } = after
     is_coordinator = tx.role >= Role.coordinator.rank()
 
     only_own_name = names.all_changes(before.names, (member_id, _, _) => member_id == tx.user_id)
@@ -45,5 +51,11 @@ pub State is saved_state.Stored {
       languages.all_changes(before.languages, (_, _, _) => is_coordinator),
     )
     proved require kept_languages
+
+    kept_fluency = tx.keeps_rule(
+      "only a coordinator says who is fluent",
+      is_coordinator or rules.only_claims_fluency(before, after, tx.user_id),
+    )
+    proved require kept_fluency
   }
 }

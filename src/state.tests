@@ -20,3 +20,10 @@ test "only a coordinator changes the languages" {
   expect is_allowed("cora", db => db.languages.put("manx", Language { name: "Manx" }))
   expect not is_allowed("ann", db => db.languages.put("manx", Language { name: "Manx" }))
 }
+
+test "only a coordinator says who is fluent" {
+  expect is_allowed("cora", db => db.speakers.put(("bo", "manx"), :confirmed))
+  expect is_allowed("bo", db => db.speakers.put(("bo", "manx"), :claimed))
+  expect not is_allowed("bo", db => db.speakers.put(("bo", "manx"), :confirmed))
+  expect not is_allowed("ann", db => db.speakers.put(("bo", "manx"), :claimed))
+}

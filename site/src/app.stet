@@ -8,6 +8,7 @@ import ./people_screen
 import ./reset_screens
 import ./sign_in { SignInForm }
 import ./subjects_screen
+import ./teach_screen
 
 const config = site.Config {}
 

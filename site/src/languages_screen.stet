@@ -1,13 +1,25 @@
-// Where coordinators keep the archive's languages.
+// Where coordinators keep the archive's languages, and confirm who speaks them.
 import editing { Draft }
+import text_search
+import widgets/combobox
 import ../../src/languages { Language }
-import ./layout { Empty, Heading }
+import ../../src/people
+import ../../src/speakers { Roster, Speaker }
+import ./layout { Empty, Heading, Named }
 import ./shell { Shell }
 
 view LanguagesScreen() at "/languages" in Shell {
-  live all = await Server.languages.list()
+  live rosters = await Server.speakers.rosters()
+  live everyone = await Server.people.list()
+  live options = @everyone.map(person => combobox.Option {
+    value: person.id,
+    label: "{person.name} ({person.email})",
+  })
 
-  <Heading title="Languages" about="The archive's languages.">
+  <Heading
+    title="Languages"
+    about="A speaker can offer subjects once you've confirmed that they're fluent."
+  >
     <form
       class="row"
       on.submit={
@@ -19,14 +31,75 @@ view LanguagesScreen() at "/languages" in Shell {
       <button class="primary">"Add language"</button>
     </form>
   </Heading>
-  if @all.is_empty() {
+  if @rosters.is_empty() {
     <Empty title="No languages yet">
       "Add the first, so that its speakers can list what they teach."
     </Empty>
   }
-  for language in @all {
-    <section><LanguageName language={language}/></section>
+  for roster in @rosters key roster.language.id {
+    <section class="stack">
+      <LanguageName language={roster.language}/>
+      <ul class="list" aria-label="Speakers of {roster.language.name}">
+        for speaker in roster.speakers {
+          <SpeakerRow speaker={speaker} language={roster.language}/>
+        }
+      </ul>
+      <AddSpeakerForm roster={roster} everyone={@options}/>
+    </section>
   }
+}
+
+view SpeakerRow(speaker: Speaker, language: Language) {
+  <li tabindex="-1">
+    <Named name={speaker.name}>
+      if speaker.is_confirmed {
+        "Fluent speaker"
+      } else {
+        <span class="warning">"Asks to be confirmed"</span>
+      }
+    </Named>
+    if not speaker.is_confirmed {
+      <button
+        aria-label="Confirm {speaker.name} in {language.name}"
+        on.click={await Server.speakers.confirm(language.id, speaker.id)}
+      >
+        "Confirm"
+      </button>
+    }
+    <button
+      class="ghost"
+      aria-label="Remove {speaker.name} from {language.name}"
+      on.click={await Server.speakers.remove(language.id, speaker.id)}
+    >
+      "Remove"
+    </button>
+  </li>
+}
+
+view AddSpeakerForm(roster: Roster, everyone: List<combobox.Option>) {
+  var typed = ""
+  live others = everyone.filter(option => not roster.speakers.any(it => it.id == option.value))
+
+  // allow(unchecked-edit): It only adds a speaker, and its field starts empty.
+  <form
+    class="row picker"
+    on.submit={
+      await Server.speakers.confirm(roster.language.id, form)
+      form.reset()
+      @typed = ""
+    }
+  >
+    <div>
+      <combobox.SearchableSelect
+        name="person_id"
+        aria-label="Another speaker of {roster.language.name}"
+        placeholder="Find a person"
+        options={@others.filter(option => text_search.contains(option.label, @typed))}
+        on.search={@typed = value}
+      />
+    </div>
+    <button aria-label="Add speaker of {roster.language.name}">"Add speaker"</button>
+  </form>
 }
 
 view LanguageName(language: Language) {

@@ -1,4 +1,5 @@
 // What all the screens share, whether or not anyone is signed in.
+import avatar { Avatar }
 import icons { Icon }
 import widgets/dialog
 import widgets/toasts
@@ -50,4 +51,12 @@ pub view Heading(title: Str, about: Str, children: view()) {
 // Stands in for a list that has no rows, and says how to get some.
 pub view Empty(title: Str, children: view()) {
   <div class="empty"><strong>{title}</strong><p>children()</p></div>
+}
+
+// A person's initials and name, with a line about them underneath.
+pub view Named(name: Str, children: view()) {
+  <div class="named">
+    <Avatar name={name} aria-hidden="true"/>
+    <div><strong>{name}</strong><small>children()</small></div>
+  </div>
 }

@@ -1,0 +1,56 @@
+import test_tabs { css }
+import server/scenarios { becomes_true }
+import ./account { joined, signed_in }
+import ./main { play }
+import ./people { id_of, invited }
+
+with scenarios
+
+test "a member says that they're fluent, and a coordinator confirms it" with test_tabs {
+  play(() => {
+    admin = signed_in("admin")
+    manx = admin.send(Server.languages.add("Manx"))
+    ann = joined("ann")
+    tab = ann.open_tab("/teach")
+    tab.click("I'm fluent in Manx")
+    expect tab.is_visible("Waiting for a coordinator")
+    expect ann.send(Server.speakers.confirm(manx, id_of(admin, "ann"))) fails e
+      and e.kind is :forbidden
+
+    office = admin.open_tab("/languages")
+    expect office.is_visible("Asks to be confirmed")
+    office.click("Confirm ann in Manx")
+    expect becomes_true(15s, () => tab.is_visible("Fluent speaker"))
+
+    // A second claim, from a screen that's out of date, doesn't undo that.
+    ann.send(Server.speakers.claim_fluency(manx))
+    expect ann.send(Server.speakers.own_languages())[0].fluency == :confirmed
+  })
+}
+
+test "a coordinator adds a speaker to one language, and removes them" with test_tabs {
+  play(() => {
+    (admin, _) = (signed_in("admin"), invited("ann"))
+    for name in ["Manx", "Norn"] { _ = admin.send(Server.languages.add(name)) }
+    office = admin.open_tab("/languages")
+    office.type("Another speaker of Norn", "ann")
+    office.click(css("[role=option]", text: "ann (ann@example.com)"))
+    office.click("Add speaker of Norn")
+    expect admin.send(Server.speakers.rosters()).map(it => it.speakers.size) == [0, 1]
+    office.click("Remove ann from Norn")
+    expect office.count(css("main .named")) == 0
+  })
+}
+
+test "deleting an invitation takes that person off the speakers" {
+  play(() => {
+    admin = signed_in("admin")
+    manx = admin.send(Server.languages.add("Manx"))
+    admin.send(Server.people.invite("ann", "ann@example.com", :member))
+    ann = id_of(admin, "ann")
+    admin.send(Server.speakers.confirm(manx, ann))
+    admin.send(Server.people.withdraw(ann))
+    expect admin.send(Server.speakers.rosters())[0].speakers.is_empty()
+    expect admin.send(Server.speakers.confirm(manx, ann)) fails e and e.kind is :not_found
+  })
+}
