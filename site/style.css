@@ -21,6 +21,7 @@ h2 { font-size: 1.4rem }
 .named > div { display: grid; min-width: 0; overflow-wrap: anywhere }
 .named strong { font-weight: 600 }
 .named small { color: var(--muted-foreground) }
+.prose { max-width: 44rem; white-space: pre-line; overflow-wrap: anywhere }
 .picker { max-width: 32rem }
 
 /* What a visitor sees */

@@ -3,8 +3,10 @@ import server/scenarios { anonymous }
 import server/two_worlds
 import ./account { joined, signed_in }
 import ./main { play }
-import ./people { invited }
+import ./people { id_of, invited }
+import ./subjects { Wording }
 import ./languages
+import ./speakers
 
 // This fails if a user can see or change what's another's, or use what's only for staff. It finds
 // each export by itself. What's meant for every member is listed here.
@@ -13,7 +15,9 @@ test "each route keeps users apart" with scenarios {
   access_test.run(play, set_up_users, [
     :shared("/_calls/account/join"),
     :shared("/_calls/reset/*"),
-    :shared("/_calls/languages/list"),
+    :shared("/_calls/languages/open_to_me"),
+    :shared("/_calls/subjects/list"),
+    :shared("/_calls/subjects/one"),
     :shared("/_calls/speakers/own_languages"),
     :shared_input("/_calls/speakers/claim_fluency", "language_id"),
   ])
@@ -42,6 +46,7 @@ const only_for_coordinators: List<Text> = [
   "/_calls/speakers/rosters",
   "/_calls/speakers/confirm",
   "/_calls/speakers/remove",
+  "/_calls/subjects/update",
 ]
 
 // List what a lower role may use after `except`, so that a route that's added later is refused too.
@@ -57,7 +62,12 @@ fn set_up_users(name: Str) -> Customer {
   expect signed_out.post("/_calls/sign_out", "").status() == 204
   ((clerk, _), (leaver, leaver_id)) =
     (invited("clerk-{name}", :coordinator), invited("left-{name}", :coordinator))
-  _ = admin.send(Server.languages.add("Language of {name}"))
+
+  // Every member may read the names of languages and subjects, so those don't have `name` in them.
+  language = admin.send(Server.languages.add("Language {name.size}"))
+  admin.send(Server.speakers.confirm(language, id_of(admin, name)))
+  _ = user.send(Server.subjects.add(language, Wording { title: "Boats", description: "" }))
+
   Customer {
     people: [user],
     staff: [copy admin, copy clerk],  // They may see every user's data.

@@ -16,7 +16,14 @@ pub fn by_name(db: State) -> List<Language> {
   languages
 }
 
-export query list(_: User, db: State) -> List<Language> { by_name(db) }
+pub fn name_of(db: State, id: Str) -> Text {
+  db.languages.get(id)?.name else panic("a language is never removed")
+}
+
+// The languages that this user may add a subject to.
+export query open_to_me(user: User, db: State) -> List<Language> {
+  by_name(db).filter(language => access.may_add_subject(db, user, language.id))
+}
 
 export mutation add(_: Staff, edit db: State, edit tx: Tx, name: Title) -> Text {
   id = tx.new_id()

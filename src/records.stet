@@ -19,3 +19,15 @@ pub LanguageIndexes is store.Indexes<Text, Language> {
 
 // Anyone can say that they're fluent in a language, but it only counts once a coordinator agrees.
 pub type Fluency = claimed | confirmed
+
+pub type Description = Text where it.char_count() <= 600, "Keep this to 600 characters."
+
+// Something to talk about in one language, such as its fishing terms.
+pub data Subject { language_id: Text, title: Title, description: Description }
+pub data SubjectIndexes { title: store.Index<(Text, Text)> }
+
+pub SubjectIndexes is store.Indexes<Text, Subject> {
+  fn add_keys(edit self, _id: Text, subject: Subject) {
+    @title.add_unique((subject.language_id, unicode.name_key(subject.title)))
+  }
+}

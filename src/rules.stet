@@ -7,3 +7,9 @@ pub fn only_claims_fluency(before: State, after: State, user_id: Str) -> Bool {
     key.0 == user_id and was is none and now == :claimed
   })
 }
+
+pub fn only_adds_subjects_as_speaker(before: State, after: State, user_id: Str) -> Bool {
+  after.subjects.all_changes(before.subjects, (_, was, now) => {
+    was is none and now is some(subject) and before.is_fluent(user_id, subject.language_id)
+  })
+}

@@ -3,7 +3,7 @@
 import server/members
 import server/saved_state
 import server/store
-import ./records { Fluency, Language, LanguageIndexes, UserName }
+import ./records { Fluency, Language, LanguageIndexes, Subject, SubjectIndexes, UserName }
 import ./roles { Role }
 import ./rules
 
@@ -12,6 +12,7 @@ pub type State {
   pub names: store.Table<Text, UserName> = store.Table(),
   pub languages: store.Table<Text, Language, store.InMemory, LanguageIndexes> = store.Table(),
   pub speakers: store.Table<(Text, Text), Fluency> = store.Table(),  // by person and language
+  pub subjects: store.Table<Text, Subject, store.InMemory, SubjectIndexes> = store.Table(),
 }
 
 pub State is store.Tables
@@ -40,7 +41,7 @@ pub State is saved_state.Stored {
   // nothing is saved. Each `proved require` shows that no mutation can break the rule above it.
   fn rules(before: State, after: State, edit tx: saved_state.Tx) {
     // A new table won't compile until it's listed here.
-    State { names, languages, speakers: _ } = after
+    State { names, languages, speakers: _, subjects: _ } = after
     is_coordinator = tx.role >= Role.coordinator.rank()
 
     only_own_name = names.all_changes(before.names, (member_id, _, _) => member_id == tx.user_id)
@@ -57,5 +58,11 @@ pub State is saved_state.Stored {
       is_coordinator or rules.only_claims_fluency(before, after, tx.user_id),
     )
     proved require kept_fluency
+
+    kept_subjects = tx.keeps_rule(
+      "only a coordinator edits a subject, though a speaker may add one",
+      is_coordinator or rules.only_adds_subjects_as_speaker(before, after, tx.user_id),
+    )
+    proved require kept_subjects
   }
 }

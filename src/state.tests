@@ -1,9 +1,21 @@
 // These tests break each rule in `State.rules` on purpose. The mutations never do, so nothing else
 // would notice if a rule were weakened or removed.
 
+// Ann is fluent in Manx, whose subjects include fishing.
+fn sample_state() -> State {
+  var db = State {}
+  db.speakers.put(("ann", "manx"), :confirmed)
+  db.subjects.put("fishing", subject("manx", "Fishing"))
+  db
+}
+
+fn subject(language_id: Str, title: records.Title) -> Subject {
+  Subject { language_id, title, description: "" }
+}
+
 // Cora is a coordinator, and everyone else is a member.
 fn is_allowed(user_id: Str, make_edit: fn(edit State)) -> Bool {
-  before = State {}
+  before = sample_state()
   role = if user_id == "cora" { Role.coordinator.rank() } else { 0 }
   var after = copy before, tx = saved_state.fake_tx(user_id, Moment.epoch(), role)
   make_edit(edit after)
@@ -26,4 +38,12 @@ test "only a coordinator says who is fluent" {
   expect is_allowed("bo", db => db.speakers.put(("bo", "manx"), :claimed))
   expect not is_allowed("bo", db => db.speakers.put(("bo", "manx"), :confirmed))
   expect not is_allowed("ann", db => db.speakers.put(("bo", "manx"), :claimed))
+}
+
+test "only a coordinator edits a subject, though a speaker may add one" {
+  expect is_allowed(each("ann", "cora"), db => db.subjects.put("new", subject("manx", "Boats")))
+  expect not is_allowed("bo", db => db.subjects.put("new", subject("manx", "Boats")))
+  expect not is_allowed("ann", db => db.subjects.put("new", subject("norn", "Boats")))
+  expect not is_allowed("ann", db => db.subjects.put("fishing", subject("manx", "Boats")))
+  expect not is_allowed("ann", db => db.subjects.remove("fishing"))
 }

@@ -7,6 +7,7 @@ import ./languages_screen
 import ./people_screen
 import ./reset_screens
 import ./sign_in { SignInForm }
+import ./subject_screen
 import ./subjects_screen
 import ./teach_screen
 

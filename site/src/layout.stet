@@ -39,6 +39,11 @@ pub view FrontLayout(children: view()) in Layout {
 // the div.
 pub view Field(label: Str, ...input) {<div><label>{label} <input .../></label></div>}
 
+// The same for text of several lines.
+pub view LongField(label: Str, hint: Str, ...textarea) {
+  <div><label>{label} <textarea rows="3" ...></textarea> <small>{hint}</small></label></div>
+}
+
 // A screen's title, a sentence about it, and any buttons.
 pub view Heading(title: Str, about: Str, children: view()) {
   <title>{title}</title>

@@ -1,0 +1,100 @@
+// The dialogs that add a subject and edit one.
+import editing { Draft }
+import icons { Icon }
+import widgets/dialog
+import ../../src/languages { Language }
+import ../../src/subjects { Subject, Wording }
+import ./layout { Field, LongField }
+
+// Draws nothing for someone who can't add to any language. `on.add` gets the new subject's id.
+pub view AddSubjectButton(languages: List<Language>, on.add: Text) {
+  var is_open = false
+
+  if not languages.is_empty() {
+    <button on.click={@is_open = true}><Icon name={icons.plus}/>"New subject"</button>
+  }
+  if @is_open {
+    <dialog.Dialog aria-label="Add a subject" on.close={@is_open = false}>
+      <h2>"Add a subject"</h2>
+      <AddSubjectForm
+        languages={languages}
+        on.add={
+          @is_open = false
+          on.add(value)
+        }
+        on.close={@is_open = false}
+      />
+    </dialog.Dialog>
+  }
+}
+
+view AddSubjectForm(languages: List<Language>, on.add: Text, on.close) {
+  var draft = Draft<Wording>.blank()
+
+  <form
+    edits={edit @draft}
+    key={1}
+    on.submit={
+      id = await Server.subjects.add(form)
+      await on.add(id)
+    }
+  >
+    <label>
+      "Language"
+      <select name="language_id">
+        for language in languages { <option value={language.id}>{language.name}</option> }
+      </select>
+    </label>
+    <WordingFields wording={edit @draft}/>
+    <footer>
+      <button type="button" on.click={on.close()}>"Cancel"</button>
+      <button class="primary">"Add subject"</button>
+    </footer>
+  </form>
+}
+
+pub view EditSubjectButton(subject: Subject) {
+  var is_open = false
+
+  <button on.click={@is_open = true}><Icon name={icons.pencil}/>"Edit"</button>
+  if @is_open {
+    <dialog.Dialog aria-label="Edit this subject" on.close={@is_open = false}>
+      <h2>"Edit this subject"</h2>
+      <EditSubjectForm subject={subject} on.close={@is_open = false}/>
+    </dialog.Dialog>
+  }
+}
+
+view EditSubjectForm(subject: Subject, on.close) {
+  var draft = Draft.of(Wording { title: subject.title, description: subject.description })
+
+  <form
+    edits={edit @draft}
+    key={subject.id}
+    on.submit={
+      await Server.subjects.update(subject.id, form)
+      on.close()
+    }
+  >
+    <WordingFields wording={edit @draft}/>
+    <footer>
+      <button type="button" on.click={on.close()}>"Cancel"</button>
+      <button class="primary">"Save"</button>
+    </footer>
+  </form>
+}
+
+view WordingFields(edit wording: Draft<Wording>) {
+  <Field
+    label="Subject"
+    value={edit @wording.title}
+    placeholder="Such as fishing terms"
+    required
+    autofocus
+  />
+  <LongField
+    label="What it covers"
+    hint="A sentence or two, to help learners choose."
+    value={edit @wording.description}
+  />
+}

@@ -1,0 +1,74 @@
+// The subjects that can be taught in each language.
+import calls { Edit }
+import fields
+import unicode
+import extra/text_order
+import server/backend { Staff, Tx, User }
+import ./access
+import ./languages
+import ./records { Description, Title }
+import ./state { State }
+
+pub data Wording { title: Title, description: Description }
+
+// A subject as every member may see it.
+pub data Subject { key id: Text, title: Title, description: Description, language: Text }
+
+pub Subject is fields.Fields
+
+pub fn shown(db: State, id: Str) -> Subject {
+  saved = db.subjects.get(id) else panic("a subject is never removed")
+  Subject {
+    id,
+    title: saved.title,
+    description: saved.description,
+    language: languages.name_of(db, saved.language_id),
+  }
+}
+
+export query list(_: User, db: State) -> List<Subject> {
+  var subjects = db.subjects.all().keys().map(id => shown(db, id))
+  text_order.sort_by(edit subjects, subject => subject.title)
+  subjects
+}
+
+export query one(_: User, db: State, id: Text) -> Subject {
+  _ = access.subject(db, id)
+  shown(db, id)
+}
+
+export mutation add(
+  user: User,
+  edit db: State,
+  edit tx: Tx,
+  language_id: Text,
+  wording: Wording,
+) -> Text {
+  language = access.language(db, language_id)
+  if not access.may_add_subject(db, user, language_id) {
+    fail calls.forbidden("A coordinator has to confirm that you speak {language.name} first.")
+  }
+
+  id = tx.new_id()
+  check_title_is_free(db, id, language_id, wording.title)
+  Wording { title, description } = wording
+  db.subjects.insert(id, records.Subject { language_id, title, description })
+  id
+}
+
+export mutation update(_: Staff, edit db: State, id: Text, change: Edit<Wording>) -> Wording {
+  saved = access.subject(db, id)
+  Wording { title, description } =
+    change.over(Wording { title: saved.title, description: saved.description })
+  check_title_is_free(db, id, saved.language_id, title)
+  db.subjects.put(id, records.Subject { ..saved, title, description })
+  Wording { title, description }
+}
+
+// A second subject with the same name would split its teachers, and both would look rarer.
+fn check_title_is_free(db: State, id: Str, language_id: Str, title: Str) {
+  found = db.subjects.find(it => it.title, (language_id, unicode.name_key(title)))
+  if found is some((other_id, other)) and other_id != id {
+    fail calls.invalid("“{other.title}” is already a subject in this language.")
+  }
+}

@@ -1,0 +1,51 @@
+import test_tabs { css }
+import server/scenarios
+import ./account { joined, signed_in }
+import ./main { play }
+import ./people { invited }
+import ./speakers
+
+with scenarios
+
+test "a coordinator adds a subject and corrects it, and members see it" with test_tabs {
+  play(() => {
+    admin = signed_in("admin")
+    for name in ["Gaelic", "Manx"] { _ = admin.send(Server.languages.add(name)) }
+    office = admin.open_tab("/")
+    expect office.is_visible("No subjects yet")
+    office.click("New subject")
+    office.type("Language", "Manx")
+    office.type("Subject", "Fishing trems")
+    office.click("Add subject")
+    office.click("Edit")
+    office.type("Subject", "Fishing terms")
+    office.type(css("textarea"), "Nets and marks.")
+    office.click("Save")
+
+    tab = joined("ann").open_tab("/")
+    expect not tab.is_visible("New subject")
+    tab.click("Fishing terms")
+    expect tab.is_visible("Manx")
+      and tab.is_visible("Nets and marks.")
+      and not tab.is_visible("Edit")
+  })
+}
+
+test "a speaker adds subjects only to their own language, and no name twice" {
+  play(() => {
+    (admin, (ann, ann_id)) = (signed_in("admin"), invited("ann"))
+    (manx, norn) =
+      (admin.send(Server.languages.add("Manx")), admin.send(Server.languages.add("Norn")))
+    admin.send(Server.speakers.confirm(manx, ann_id))
+    ann.send(Server.speakers.claim_fluency(norn))
+    boats = Wording { title: "Boats", description: "" }
+    id = ann.send(Server.subjects.add(manx, boats))
+    expect ann.send(Server.subjects.add(norn, boats)) fails e
+      and e.message == "A coordinator has to confirm that you speak Norn first."
+    expect ann.send(Server.subjects.add(manx, Wording { ..boats, title: "boats " })) fails e
+      and e.message == "“Boats” is already a subject in this language."
+    expect ann.send(Server.subjects.update(id, Edit.of(boats, boats))) fails e
+      and e.kind is :forbidden
+    _ = admin.send(Server.subjects.add(norn, boats))
+  })
+}
