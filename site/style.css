@@ -22,7 +22,15 @@ h2 { font-size: 1.4rem }
 .named strong { font-weight: 600 }
 .named small { color: var(--muted-foreground) }
 .prose { max-width: 44rem; white-space: pre-line; overflow-wrap: anywhere }
+a.title { color: inherit; font-weight: 600; text-decoration: none }
+a.title:hover { text-decoration: underline }
 .picker { max-width: 32rem }
+
+/* Teaching */
+.places { display: flex; flex-wrap: wrap; align-items: center; gap: 0.75rem }
+.places > :first-child { flex: 1 1 18rem }
+.places label { font-size: 1rem; font-weight: 600 }
+.places input { width: 5.5rem }
 
 /* What a visitor sees */
 .front { display: grid; min-height: 100dvh; grid-template-columns: repeat(auto-fit, minmax(min(24rem, 100%), 1fr)) }

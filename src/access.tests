@@ -7,6 +7,7 @@ import ./people { id_of, invited }
 import ./subjects { Wording }
 import ./languages
 import ./speakers
+import ./teaching
 
 // This fails if a user can see or change what's another's, or use what's only for staff. It finds
 // each export by itself. What's meant for every member is listed here.
@@ -66,8 +67,9 @@ fn set_up_users(name: Str) -> Customer {
   // Every member may read the names of languages and subjects, so those don't have `name` in them.
   language = admin.send(Server.languages.add("Language {name.size}"))
   admin.send(Server.speakers.confirm(language, id_of(admin, name)))
-  _ = user.send(Server.subjects.add(language, Wording { title: "Boats", description: "" }))
+  boats = user.send(Server.subjects.add(language, Wording { title: "Boats", description: "" }))
 
+  user.send(Server.teaching.set_open(boats, true))
   Customer {
     people: [user],
     staff: [copy admin, copy clerk],  // They may see every user's data.

@@ -31,3 +31,16 @@ pub SubjectIndexes is store.Indexes<Text, Subject> {
     @title.add_unique((subject.language_id, unicode.name_key(subject.title)))
   }
 }
+
+// Where someone stands with a subject that they can teach. They take learners only while it's
+// open. A pause can be undone, but a withdrawal is for good.
+pub type Offer = open | paused | withdrawn
+
+pub data OfferIndexes { teacher: store.Index<Text> }
+
+pub OfferIndexes is store.Indexes<(Text, Text), Offer> {
+  fn add_keys(edit self, key: (Text, Text), _offer: Offer) { @teacher.add(key.1) }
+}
+
+// How many learners a speaker can take at once.
+pub type Capacity = Int where 0 <= it <= 99, "Choose a number from 0 to 99."

@@ -13,3 +13,12 @@ pub fn only_adds_subjects_as_speaker(before: State, after: State, user_id: Str) 
     was is none and now is some(subject) and before.is_fluent(user_id, subject.language_id)
   })
 }
+
+pub fn offers_are_own(before: State, after: State, user_id: Str) -> Bool {
+  after.offers.all_changes(before.offers, (key, was, _) => {
+    (subject_id, teacher_id) = key
+    is_fluent = after.subjects.get(subject_id) is some(subject)
+      and before.is_fluent(teacher_id, subject.language_id)
+    teacher_id == user_id and (was is not none or is_fluent)
+  })
+}

@@ -1,4 +1,5 @@
 // Who is fluent in each language. A member says so, and a coordinator confirms it.
+import calls
 import extra/text_order
 import server/backend { Staff, User }
 import ./access
@@ -51,5 +52,16 @@ export mutation confirm(_: Staff, edit db: State, language_id: Text, person_id: 
 }
 
 export mutation remove(_: Staff, edit db: State, language_id: Text, person_id: Text) {
+  if teaches_in(db, person_id, language_id) {
+    fail calls.invalid("They teach a subject in this language, and only they can withdraw it.")
+  }
+
   db.speakers.remove((person_id, language_id))
+}
+
+fn teaches_in(db: State, person_id: Str, language_id: Str) -> Bool {
+  db.is_fluent(person_id, language_id)
+    and db.offers.all_with_key(it => it.teacher, person_id).keys().any(key => {
+      db.offers.get(key) != :withdrawn and db.subjects.get(key.0)?.language_id == language_id
+    })
 }

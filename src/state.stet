@@ -3,7 +3,10 @@
 import server/members
 import server/saved_state
 import server/store
-import ./records { Fluency, Language, LanguageIndexes, Subject, SubjectIndexes, UserName }
+import ./records {
+  Capacity, Fluency, Language, LanguageIndexes, Offer, OfferIndexes, Subject, SubjectIndexes,
+  UserName,
+}
 import ./roles { Role }
 import ./rules
 
@@ -13,6 +16,10 @@ pub type State {
   pub languages: store.Table<Text, Language, store.InMemory, LanguageIndexes> = store.Table(),
   pub speakers: store.Table<(Text, Text), Fluency> = store.Table(),  // by person and language
   pub subjects: store.Table<Text, Subject, store.InMemory, SubjectIndexes> = store.Table(),
+
+  // By subject and teacher.
+  pub offers: store.Table<(Text, Text), Offer, store.InMemory, OfferIndexes> = store.Table(),
+  pub capacities: store.Table<Text, Capacity> = store.Table(),  // by teacher
 }
 
 pub State is store.Tables
@@ -20,6 +27,9 @@ pub State is store.Tables
 pub fn State.is_fluent(self, person_id: Str, language_id: Str) -> Bool {
   @speakers.get((person_id, language_id)) == :confirmed
 }
+
+// Someone who offers a subject has a place for one learner, until they say otherwise.
+pub fn State.capacity_of(self, teacher_id: Str) -> Capacity { @capacities.get(teacher_id) else 1 }
 
 pub const database = saved_state.Database<State>.new()
 
@@ -41,7 +51,7 @@ pub State is saved_state.Stored {
   // nothing is saved. Each `proved require` shows that no mutation can break the rule above it.
   fn rules(before: State, after: State, edit tx: saved_state.Tx) {
     // A new table won't compile until it's listed here.
-    State { names, languages, speakers: _, subjects: _ } = after
+    State { names, languages, speakers: _, subjects: _, offers, capacities } = after
     is_coordinator = tx.role >= Role.coordinator.rank()
 
     only_own_name = names.all_changes(before.names, (member_id, _, _) => member_id == tx.user_id)
@@ -64,5 +74,23 @@ pub State is saved_state.Stored {
       is_coordinator or rules.only_adds_subjects_as_speaker(before, after, tx.user_id),
     )
     proved require kept_subjects
+
+    kept_withdrawals = tx.keeps_rule(
+      "a withdrawn subject stays withdrawn",
+      offers.all_old_rows(before.offers, offer => offer != :withdrawn),
+    )
+    proved require kept_withdrawals
+
+    kept_offers = tx.keeps_rule(
+      "only you choose what you teach, from the subjects that you're trusted with",
+      rules.offers_are_own(before, after, tx.user_id),
+    )
+    proved require kept_offers
+
+    kept_capacities = tx.keeps_rule(
+      "only you say how many learners you can take",
+      capacities.all_changes(before.capacities, (teacher_id, _, _) => teacher_id == tx.user_id),
+    )
+    proved require kept_capacities
   }
 }

@@ -1,11 +1,15 @@
 // These tests break each rule in `State.rules` on purpose. The mutations never do, so nothing else
 // would notice if a rule were weakened or removed.
 
-// Ann is fluent in Manx, whose subjects include fishing.
+// Ann is fluent in Manx. She offers fishing, has withdrawn weaving, and hasn't listed songs.
 fn sample_state() -> State {
   var db = State {}
   db.speakers.put(("ann", "manx"), :confirmed)
   db.subjects.put("fishing", subject("manx", "Fishing"))
+  db.subjects.put("weaving", subject("manx", "Weaving"))
+  db.subjects.put("songs", subject("manx", "Songs"))
+  db.offers.put(("fishing", "ann"), :open)
+  db.offers.put(("weaving", "ann"), :withdrawn)
   db
 }
 
@@ -46,4 +50,22 @@ test "only a coordinator edits a subject, though a speaker may add one" {
   expect not is_allowed("ann", db => db.subjects.put("new", subject("norn", "Boats")))
   expect not is_allowed("ann", db => db.subjects.put("fishing", subject("manx", "Boats")))
   expect not is_allowed("ann", db => db.subjects.remove("fishing"))
+}
+
+test "a withdrawn subject stays withdrawn" {
+  user_id = each("ann", "cora")
+  expect not is_allowed(user_id, db => db.offers.put(("weaving", "ann"), each(Offer.open, :paused)))
+  expect not is_allowed(user_id, db => db.offers.remove(("weaving", "ann")))
+}
+
+test "only you choose what you teach, from the subjects that you're trusted with" {
+  expect is_allowed("ann", db => db.offers.put(("songs", "ann"), :open))
+  expect is_allowed("ann", db => db.offers.put(("fishing", "ann"), :paused))
+  expect not is_allowed("bo", db => db.offers.put(("songs", "bo"), :open))
+  expect not is_allowed("cora", db => db.offers.put((each("songs", "fishing"), "ann"), :paused))
+}
+
+test "only you say how many learners you can take" {
+  expect is_allowed("ann", db => db.capacities.put("ann", 5))
+  expect not is_allowed(each("bo", "cora"), db => db.capacities.put("ann", 5))
 }

@@ -12,7 +12,13 @@ import ./state { State }
 pub data Wording { title: Title, description: Description }
 
 // A subject as every member may see it.
-pub data Subject { key id: Text, title: Title, description: Description, language: Text }
+pub data Subject {
+  key id: Text,
+  title: Title,
+  description: Description,
+  language_id: Text,
+  language: Text,
+}
 
 pub Subject is fields.Fields
 
@@ -22,15 +28,18 @@ pub fn shown(db: State, id: Str) -> Subject {
     id,
     title: saved.title,
     description: saved.description,
+    language_id: saved.language_id,
     language: languages.name_of(db, saved.language_id),
   }
 }
 
-export query list(_: User, db: State) -> List<Subject> {
+pub fn in_order(db: State) -> List<Subject> {
   var subjects = db.subjects.all().keys().map(id => shown(db, id))
   text_order.sort_by(edit subjects, subject => subject.title)
   subjects
 }
+
+export query list(_: User, db: State) -> List<Subject> { in_order(db) }
 
 export query one(_: User, db: State, id: Text) -> Subject {
   _ = access.subject(db, id)

@@ -1,15 +1,33 @@
 // A teacher's own screen.
+import ../../src/languages { Language }
 import ../../src/speakers { OwnLanguage }
 import ./layout { Empty, Heading }
+import ./offers { OfferList, PlacesForm }
 import ./shell { Shell }
+import ./subject_forms { AddSubjectButton }
+import ../../src/teaching
 
 view TeachScreen() at "/teach" in Shell {
   live languages = await Server.speakers.own_languages()
+  live own = await Server.teaching.own()
+  live spoken = @languages
+    .filter(it => it.fluency == :confirmed)
+    .map(it => Language { id: it.id, name: it.name })
 
   <Heading
     title="Teach"
     about="You choose your subjects, your learners, and when each of them is ready."
   />
+  if not @own.subjects.is_empty() or not @spoken.is_empty() {
+    <PlacesForm capacity={@own.capacity}/>
+    <section class="stack">
+      <header>
+        <h2>"Your subjects"</h2>
+        <AddSubjectButton languages={@spoken} on.add={await Server.teaching.set_open(value, true)}/>
+      </header>
+      <OfferList subjects={@own.subjects}/>
+    </section>
+  }
   <section class="stack">
     <h2>"Your languages"</h2>
     if @languages.is_empty() {

@@ -1,0 +1,89 @@
+// What a teacher offers: their places, and their subjects.
+import editing { Draft }
+import widgets/dialog
+import widgets/toasts
+import ../../src/records { Capacity }
+import ../../src/teaching { OwnSubject }
+import ./layout { Empty }
+
+pub view PlacesForm(capacity: Capacity) {
+  var draft = Draft.of(capacity)
+
+  <form
+    class="card places"
+    edits={edit @draft}
+    key={1}
+    on.submit={
+      await Server.teaching.set_capacity(form)
+      toasts.show("Your places are saved.", kind: :success)
+    }
+  >
+    <div>
+      <label for="capacity">"How many learners can you take at once?"</label>
+      <p class="muted">"Choose 0 for a rest."</p>
+    </div>
+    <div><input id="capacity" type="number" min="0" value={edit @draft} required/></div>
+    <button>"Save"</button>
+  </form>
+}
+
+pub view OfferList(subjects: List<OwnSubject>) {
+  live withdrawn = subjects.filter(it => it.offer == :withdrawn).map(it => Text(it.subject.title))
+
+  if subjects.is_empty() {
+    <Empty title="No subjects yet">
+      "Add something that you could teach, such as place names."
+    </Empty>
+  }
+  <ul class="list" aria-label="Your subjects">
+    for own in subjects if own.offer != :withdrawn key own.subject.id { <OfferRow own={own}/> }
+  </ul>
+  if not @withdrawn.is_empty() {
+    <p class="muted">"Withdrawn for good: {@withdrawn.join(", ")}"</p>
+  }
+}
+
+view OfferRow(own: OwnSubject) {
+  live subject = own.subject
+  live is_open = own.offer == :open
+  live verb = if @is_open { "Pause" } else { "Offer" }
+
+  <li tabindex="-1">
+    <div>
+      <a class="title" href="/subjects/{@subject.id}">{@subject.title}</a>
+      <small>{@subject.language}</small>
+    </div>
+    if @is_open {
+      <span class="status success">"Taking learners"</span>
+    } else if own.offer == :paused {
+      <span class="status warning">"Paused"</span>
+    }
+    if own.offer is not none { <WithdrawButton own={own}/> }
+    <button
+      aria-label="{@verb} {@subject.title} in {@subject.language}"
+      on.click={await Server.teaching.set_open(@subject.id, not @is_open)}
+    >
+      {@verb}
+    </button>
+  </li>
+}
+
+view WithdrawButton(own: OwnSubject) {
+  live subject = own.subject
+
+  <button
+    class="ghost"
+    aria-label="Withdraw {@subject.title} in {@subject.language}"
+    on.click={
+      is_sure = await dialog.confirm(
+        "Withdraw “{@subject.title}” for good?",
+        detail: "It will never be suggested for you again, and you can't undo this. If you only want a rest, pause it instead.",
+        accept: "Withdraw for good",
+        is_destructive: true,
+      )
+      if is_sure { await Server.teaching.withdraw(@subject.id) }
+    }
+  >
+    "Withdraw"
+  </button>
+}

@@ -1,0 +1,45 @@
+// Helpers that set up a small community for the scenes, through the calls that the page makes.
+import calls { Edit }
+import server/scenarios { TestClient }
+import ./account { signed_in }
+import ./people { invited }
+import ./records { Capacity, Title }
+import ./subjects { Wording }
+import ./languages
+import ./speakers
+import ./teaching
+
+pub data Member { client: TestClient, id: Text }
+
+// An archive with one language. Its coordinator is the admin.
+pub data Archive { coordinator: TestClient, language_id: Text }
+
+pub fn open_archive() -> Archive {
+  coordinator = signed_in("admin")
+  Archive { language_id: coordinator.send(Server.languages.add("Manx")), coordinator }
+}
+
+pub fn Archive.add_subject(self, title: Title) -> Text {
+  @coordinator.send(Server.subjects.add(@language_id, Wording { title, description: "" }))
+}
+
+pub fn new_member(name: Str) -> Member {
+  (client, id) = invited(name)
+  Member { client, id }
+}
+
+// Returns a confirmed speaker who offers these subjects.
+pub fn Archive.add_speaker(self, name: Str, subject_ids: [Text], places: Capacity = 1) -> Member {
+  speaker = new_member(name)
+  @coordinator.send(Server.speakers.confirm(@language_id, speaker.id))
+  for id in subject_ids { speaker.client.send(Server.teaching.set_open(id, true)) }
+  speaker.set_places(places)
+  speaker
+}
+
+pub fn Member.set_places(self, places: Capacity) {
+  was = @client.send(Server.teaching.own()).capacity
+  _ = @client.send(Server.teaching.set_capacity(Edit.of(was, places)))
+}
+
+pub fn Member.withdraw(self, subject_id: Str) { @client.send(Server.teaching.withdraw(subject_id)) }
