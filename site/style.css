@@ -24,7 +24,15 @@ h2 { font-size: 1.4rem }
 .prose { max-width: 44rem; white-space: pre-line; overflow-wrap: anywhere }
 a.title { color: inherit; font-weight: 600; text-decoration: none }
 a.title:hover { text-decoration: underline }
+input.search { width: 18rem; max-width: 100% }
 .picker { max-width: 32rem }
+
+/* Learning */
+.choices { display: grid; grid-template-columns: repeat(auto-fill, minmax(min(17rem, 100%), 1fr)); gap: 0.75rem }
+label.choice { display: flex; align-items: start; gap: 0.75rem; padding: 1rem; font-size: 1rem; font-weight: normal; cursor: pointer }
+.choice:has(:checked) { border-color: var(--primary); background: color-mix(in oklab, var(--primary) 7%, var(--card)) }
+.choice input { flex: none; width: 1.25rem; height: 1.25rem; margin-top: 0.15rem }
+.choice > span { display: flex; flex-direction: column; align-items: start; align-self: stretch; gap: 0.35rem; min-width: 0; overflow-wrap: anywhere }
 
 /* Teaching */
 .places { display: flex; flex-wrap: wrap; align-items: center; gap: 0.75rem }

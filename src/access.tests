@@ -17,6 +17,7 @@ test "each route keeps users apart" with scenarios {
     :shared("/_calls/account/join"),
     :shared("/_calls/reset/*"),
     :shared("/_calls/languages/open_to_me"),
+    :shared_input("/_calls/learning/set_interest", "subject_id"),
     :shared("/_calls/subjects/list"),
     :shared("/_calls/subjects/one"),
     :shared("/_calls/speakers/own_languages"),

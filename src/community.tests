@@ -8,6 +8,7 @@ import ./subjects { Wording }
 import ./languages
 import ./speakers
 import ./teaching
+import ./learning
 
 pub data Member { client: TestClient, id: Text }
 
@@ -35,6 +36,13 @@ pub fn Archive.add_speaker(self, name: Str, subject_ids: [Text], places: Capacit
   for id in subject_ids { speaker.client.send(Server.teaching.set_open(id, true)) }
   speaker.set_places(places)
   speaker
+}
+
+// Returns a member who has ticked these subjects.
+pub fn add_learner(name: Str, subject_ids: [Text]) -> Member {
+  learner = new_member(name)
+  for id in subject_ids { learner.client.send(Server.learning.set_interest(id, true)) }
+  learner
 }
 
 pub fn Member.set_places(self, places: Capacity) {

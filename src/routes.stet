@@ -4,6 +4,7 @@ import server/http
 import ./account
 import ./account_mail
 import ./languages
+import ./learning
 import ./people
 import ./reset
 import ./speakers
@@ -22,6 +23,7 @@ pub fn config() -> http.Config {
 pub fn add(edit router: backend.Router) {
   account.add_routes(edit router)
   languages.add_routes(edit router)
+  learning.add_routes(edit router)
   people.add_routes(edit router)
   reset.add_routes(edit router)
   speakers.add_routes(edit router)

@@ -20,6 +20,9 @@ pub type State {
   // By subject and teacher.
   pub offers: store.Table<(Text, Text), Offer, store.InMemory, OfferIndexes> = store.Table(),
   pub capacities: store.Table<Text, Capacity> = store.Table(),  // by teacher
+
+  // When each subject was ticked, by subject and learner.
+  pub interests: store.Table<(Text, Text), Moment> = store.Table(),
 }
 
 pub State is store.Tables
@@ -51,7 +54,7 @@ pub State is saved_state.Stored {
   // nothing is saved. Each `proved require` shows that no mutation can break the rule above it.
   fn rules(before: State, after: State, edit tx: saved_state.Tx) {
     // A new table won't compile until it's listed here.
-    State { names, languages, speakers: _, subjects: _, offers, capacities } = after
+    State { names, languages, speakers: _, subjects: _, offers, capacities, interests } = after
     is_coordinator = tx.role >= Role.coordinator.rank()
 
     only_own_name = names.all_changes(before.names, (member_id, _, _) => member_id == tx.user_id)
@@ -92,5 +95,11 @@ pub State is saved_state.Stored {
       capacities.all_changes(before.capacities, (teacher_id, _, _) => teacher_id == tx.user_id),
     )
     proved require kept_capacities
+
+    kept_interests = tx.keeps_rule(
+      "only you tick your interests",
+      interests.all_changes(before.interests, (key, _, _) => key.1 == tx.user_id),
+    )
+    proved require kept_interests
   }
 }

@@ -69,3 +69,11 @@ test "only you say how many learners you can take" {
   expect is_allowed("ann", db => db.capacities.put("ann", 5))
   expect not is_allowed(each("bo", "cora"), db => db.capacities.put("ann", 5))
 }
+
+test "only you tick your interests" {
+  expect is_allowed("bo", db => db.interests.put(("songs", "bo"), Moment.epoch()))
+  expect not is_allowed(
+    each("ann", "cora"),
+    db => db.interests.put(("songs", "bo"), Moment.epoch()),
+  )
+}

@@ -4,6 +4,7 @@ import site
 import ./layout { FrontLayout }
 import ./account_screen
 import ./languages_screen
+import ./learn_screen
 import ./people_screen
 import ./reset_screens
 import ./sign_in { SignInForm }

@@ -17,6 +17,7 @@ pub view Shell(children: view()) in Layout {
       <a class="brand" href="/"><Icon name={icons.flame}/>"Who Can Still Teach This"</a>
       <nav>
         <NavLink href="/" section="subjects"><Icon name={icons.library_big}/>"Subjects"</NavLink>
+        <NavLink href="/learn" section="learn"><Icon name={icons.sprout}/>"Learn"</NavLink>
         <NavLink href="/teach" section="teach"><Icon name={icons.speech}/>"Teach"</NavLink>
         if @is_coordinator {
           <NavLink href="/languages" section="languages">

@@ -1,0 +1,65 @@
+// A learner's own screen, where they tick what they'd like to learn.
+import text_search
+import ../../src/learning { Choice }
+import ./layout { Empty, Heading }
+import ./shell { Shell }
+
+view LearnScreen(edit search: Text = "") at "/learn" in Shell {
+  live choices = await Server.learning.choices()
+  live found = @choices.filter(choice => matches(choice, @search))
+
+  <Heading
+    title="Learn"
+    about="Tick what you'd like to learn. A coordinator will introduce you when a speaker has a place."
+  />
+  <section class="stack">
+    <header>
+      <h2>"Your interests"</h2>
+      <input
+        class="search"
+        type="search"
+        aria-label="Search"
+        placeholder="Find a subject or a language"
+        value={edit @search}
+      />
+    </header>
+    if @choices.is_empty() {
+      <Empty title="Nothing to choose from yet">
+        "Subjects appear here as speakers list them."
+      </Empty>
+    } else if @found.is_empty() {
+      <Empty title="No subject matches">"Try a shorter word."</Empty>
+    }
+    <div class="choices">
+      for choice in @found key choice.subject.id { <ChoiceCard choice={choice}/> }
+    </div>
+  </section>
+}
+
+fn matches(choice: Choice, search: Str) -> Bool {
+  subject = choice.subject
+  text_search.contains("{subject.title} {subject.language} {subject.description}", search.trim())
+}
+
+view ChoiceCard(choice: Choice) {
+  live subject = choice.subject
+
+  // The box shows the value that's being saved until the server replies.
+  live is_ticked =
+    Server.learning.set_interest.pending_for(@subject.id)?.is_ticked else choice.is_ticked
+
+  <label class="card choice">
+    <input
+      type="checkbox"
+      aria-label="{@subject.title} in {@subject.language}"
+      checked={@is_ticked}
+      on.change={Server.learning.set_interest(@subject.id, checked)}
+    />
+    <span>
+      <span>
+        <strong>{@subject.title}</strong><span class="muted">" · {@subject.language}"</span>
+      </span>
+      <small>{@subject.description}</small>
+    </span>
+  </label>
+}

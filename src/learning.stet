@@ -1,0 +1,33 @@
+// The subjects that a learner would like to learn.
+import calls
+import server/backend { Tx, User }
+import ./access
+import ./state { State }
+import ./subjects { Subject }
+
+pub data Choice { subject: Subject, is_ticked: Bool }
+
+// Leaves out the subjects that the user teaches, or once taught.
+export query choices(user: User, db: State) -> List<Choice> {
+  subjects.in_order(db)
+    .filter(subject => not db.offers.has((subject.id, user.id)))
+    .map(subject => Choice { subject, is_ticked: db.interests.has((subject.id, user.id)) })
+}
+
+export mutation set_interest(
+  user: User,
+  edit db: State,
+  edit tx: Tx,
+  subject_id: Text,
+  is_ticked: Bool,
+) {
+  _ = access.subject(db, subject_id)
+  key = (subject_id, user.id)
+  if not is_ticked { return db.interests.remove(key) }
+  if db.offers.has(key) {
+    fail calls.invalid("You already know this subject well enough to teach it.")
+  }
+
+  // Ticking it again mustn't send them to the back of the line.
+  if not db.interests.has(key) { db.interests.insert(key, tx.now) }
+}
