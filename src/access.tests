@@ -4,10 +4,13 @@ import server/two_worlds
 import ./account { joined, signed_in }
 import ./main { play }
 import ./people { id_of, invited }
+import ./records { Pair }
 import ./subjects { Wording }
 import ./languages
 import ./speakers
 import ./teaching
+import ./learning
+import ./introductions
 
 // This fails if a user can see or change what's another's, or use what's only for staff. It finds
 // each export by itself. What's meant for every member is listed here.
@@ -43,6 +46,7 @@ test "only a coordinator can tell what a member's email address is" with scenari
 
 const only_for_coordinators: List<Text> = [
   "/_calls/people/*",
+  "/_calls/introductions/*",
   "/_calls/languages/add",
   "/_calls/languages/rename",
   "/_calls/speakers/rosters",
@@ -71,8 +75,20 @@ fn set_up_users(name: Str) -> Customer {
   boats = user.send(Server.subjects.add(language, Wording { title: "Boats", description: "" }))
 
   user.send(Server.teaching.set_open(boats, true))
+  learner = joined("learner-{name}")
+  for is_ticked in [true, false, true] {
+    learner.send(Server.learning.set_interest(boats, is_ticked))
+  }
+
+  pair = Pair {
+    subject_id: boats,
+    speaker_id: id_of(admin, name),
+    learner_id: id_of(admin, "learner-{name}"),
+  }
+
+  _ = admin.send(Server.introductions.introduce(pair))
   Customer {
-    people: [user],
+    people: [user, learner],
     staff: [copy admin, copy clerk],  // They may see every user's data.
     staff_only: only_for_coordinators,
     refused: [(signed_out, "/_calls/account/my_name"), (clerk, only_for_admins)],

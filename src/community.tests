@@ -3,12 +3,13 @@ import calls { Edit }
 import server/scenarios { TestClient }
 import ./account { signed_in }
 import ./people { invited }
-import ./records { Capacity, Title }
+import ./records { Capacity, Pair, Title }
 import ./subjects { Wording }
 import ./languages
 import ./speakers
 import ./teaching
 import ./learning
+import ./introductions
 
 pub data Member { client: TestClient, id: Text }
 
@@ -43,6 +44,15 @@ pub fn add_learner(name: Str, subject_ids: [Text]) -> Member {
   learner = new_member(name)
   for id in subject_ids { learner.client.send(Server.learning.set_interest(id, true)) }
   learner
+}
+
+pub fn pair_of(subject_id: Str, speaker: Member, learner: Member) -> Pair {
+  Pair { subject_id, speaker_id: speaker.id, learner_id: learner.id }
+}
+
+// Returns the new pairing's id.
+pub fn Archive.introduce(self, subject_id: Str, speaker: Member, learner: Member) -> Text {
+  @coordinator.send(Server.introductions.introduce(pair_of(subject_id, speaker, learner)))
 }
 
 pub fn Member.set_places(self, places: Capacity) {

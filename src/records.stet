@@ -1,6 +1,7 @@
 // The rows that are saved in State's tables. A form shows the message that follows each `where`.
 import unicode
 import server/store
+import ../share/stages { Stage }
 
 pub type UserName = Text
   where not it.is_blank() and it.char_count() <= 100, "Enter a name of up to 100 characters."
@@ -44,3 +45,31 @@ pub OfferIndexes is store.Indexes<(Text, Text), Offer> {
 
 // How many learners a speaker can take at once.
 pub type Capacity = Int where 0 <= it <= 99, "Choose a number from 0 to 99."
+
+pub data Pair { subject_id: Text, speaker_id: Text, learner_id: Text }
+
+pub fn Pair.key(self) -> (Text, Text, Text) { (@subject_id, @speaker_id, @learner_id) }
+
+pub data Pairing {
+  pair: Pair,
+  stage: Stage,
+  introduced_at: Moment,
+  accepted_at: Moment? = none,
+  ended_at: Moment? = none,
+}
+
+pub data PairingIndexes {
+  subject: store.Index<Text>,
+  speaker: store.Index<Text>,
+  learner: store.Index<Text>,
+  open: store.Index<(Text, Text, Text)>,  // A pair has at most one open pairing for a subject.
+}
+
+pub PairingIndexes is store.Indexes<Text, Pairing> {
+  fn add_keys(edit self, _id: Text, pairing: Pairing) {
+    @subject.add(pairing.pair.subject_id)
+    @speaker.add(pairing.pair.speaker_id)
+    @learner.add(pairing.pair.learner_id)
+    if pairing.stage.is_open() { @open.add_unique(pairing.pair.key()) }
+  }
+}

@@ -1,4 +1,6 @@
 // The tests behind `State.rules`. Each compares the State before a change with the State after it.
+import ./places
+import ./records { Pair }
 import ./state { State }
 
 // All that a member can do about fluency is to claim it for themselves.
@@ -21,4 +23,14 @@ pub fn offers_are_own(before: State, after: State, user_id: Str) -> Bool {
       and before.is_fluent(teacher_id, subject.language_id)
     teacher_id == user_id and (was is not none or is_fluent)
   })
+}
+
+pub fn is_wanted(db: State, pair: Pair) -> Bool {
+  db.offers.get((pair.subject_id, pair.speaker_id)) == :open
+    and db.interests.has((pair.subject_id, pair.learner_id))
+    and pair.speaker_id != pair.learner_id
+}
+
+pub fn is_within_capacity(db: State, speaker_id: Str) -> Bool {
+  places.of(db, speaker_id).learners.size <= db.capacity_of(speaker_id)
 }

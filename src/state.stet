@@ -4,8 +4,8 @@ import server/members
 import server/saved_state
 import server/store
 import ./records {
-  Capacity, Fluency, Language, LanguageIndexes, Offer, OfferIndexes, Subject, SubjectIndexes,
-  UserName,
+  Capacity, Fluency, Language, LanguageIndexes, Offer, OfferIndexes, Pair, Pairing, PairingIndexes,
+  Subject, SubjectIndexes, UserName,
 }
 import ./roles { Role }
 import ./rules
@@ -23,6 +23,7 @@ pub type State {
 
   // When each subject was ticked, by subject and learner.
   pub interests: store.Table<(Text, Text), Moment> = store.Table(),
+  pub pairings: store.Table<Text, Pairing, store.InMemory, PairingIndexes> = store.Table(),
 }
 
 pub State is store.Tables
@@ -33,6 +34,10 @@ pub fn State.is_fluent(self, person_id: Str, language_id: Str) -> Bool {
 
 // Someone who offers a subject has a place for one learner, until they say otherwise.
 pub fn State.capacity_of(self, teacher_id: Str) -> Capacity { @capacities.get(teacher_id) else 1 }
+
+pub fn State.has_open_pairing(self, pair: Pair) -> Bool {
+  @pairings.find(it => it.open, pair.key()) is not none
+}
 
 pub const database = saved_state.Database<State>.new()
 
@@ -54,7 +59,8 @@ pub State is saved_state.Stored {
   // nothing is saved. Each `proved require` shows that no mutation can break the rule above it.
   fn rules(before: State, after: State, edit tx: saved_state.Tx) {
     // A new table won't compile until it's listed here.
-    State { names, languages, speakers: _, subjects: _, offers, capacities, interests } = after
+    State { names, languages, speakers: _, subjects: _, offers, capacities, interests, pairings } =
+      after
     is_coordinator = tx.role >= Role.coordinator.rank()
 
     only_own_name = names.all_changes(before.names, (member_id, _, _) => member_id == tx.user_id)
@@ -101,5 +107,24 @@ pub State is saved_state.Stored {
       interests.all_changes(before.interests, (key, _, _) => key.1 == tx.user_id),
     )
     proved require kept_interests
+
+    kept_introductions = tx.keeps_rule(
+      "only a coordinator introduces a pair, and only if both have asked for it",
+      pairings.all_new_values(
+        before.pairings,
+        pairing => pairing.pair,
+        pair => is_coordinator and rules.is_wanted(after, pair),
+      ),
+    )
+    proved require kept_introductions
+
+    tx.guard_rule(
+      "nobody is introduced to a speaker who has no place for them",
+      pairings.all_new_values(
+        before.pairings,
+        pairing => pairing.pair,
+        pair => rules.is_within_capacity(after, pair.speaker_id),
+      ),
+    )
   }
 }

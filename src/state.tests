@@ -1,7 +1,9 @@
 // These tests break each rule in `State.rules` on purpose. The mutations never do, so nothing else
 // would notice if a rule were weakened or removed.
+import ../share/stages { Stage }
 
 // Ann is fluent in Manx. She offers fishing, has withdrawn weaving, and hasn't listed songs.
+// She has two places. Bo is waiting for her answer, Cy is learning from her, and Di hasn't met her.
 fn sample_state() -> State {
   var db = State {}
   db.speakers.put(("ann", "manx"), :confirmed)
@@ -10,7 +12,20 @@ fn sample_state() -> State {
   db.subjects.put("songs", subject("manx", "Songs"))
   db.offers.put(("fishing", "ann"), :open)
   db.offers.put(("weaving", "ann"), :withdrawn)
+  db.capacities.put("ann", 2)
+  for id in ["ann", "bo", "cy", "di"] {
+    for subject_id in ["fishing", "weaving"] { db.interests.put((subject_id, id), Moment.epoch()) }
+  }
+
+  put_pairing(edit db, "bo", :waiting)
+  put_pairing(edit db, "cy", :learning)
   db
+}
+
+// Saves a pairing with Ann under its learner's id, with none of the mutations' checks.
+fn put_pairing(edit db: State, learner_id: Str, stage: Stage, subject_id: Str = "fishing") {
+  pair = Pair { subject_id, speaker_id: "ann", learner_id }
+  db.pairings.put(learner_id, Pairing { pair, stage, introduced_at: Moment.epoch() })
 }
 
 fn subject(language_id: Str, title: records.Title) -> Subject {
@@ -19,7 +34,10 @@ fn subject(language_id: Str, title: records.Title) -> Subject {
 
 // Cora is a coordinator, and everyone else is a member.
 fn is_allowed(user_id: Str, make_edit: fn(edit State)) -> Bool {
-  before = sample_state()
+  is_allowed_from(sample_state(), user_id, make_edit)
+}
+
+fn is_allowed_from(before: State, user_id: Str, make_edit: fn(edit State)) -> Bool {
   role = if user_id == "cora" { Role.coordinator.rank() } else { 0 }
   var after = copy before, tx = saved_state.fake_tx(user_id, Moment.epoch(), role)
   make_edit(edit after)
@@ -76,4 +94,26 @@ test "only you tick your interests" {
     each("ann", "cora"),
     db => db.interests.put(("songs", "bo"), Moment.epoch()),
   )
+}
+
+fn with_free_place() -> State {
+  var db = sample_state()
+  db.capacities.put("ann", 3)
+  db
+}
+
+test "only a coordinator introduces a pair, and only if both have asked for it" {
+  before = with_free_place()
+  expect is_allowed_from(before, "cora", db => put_pairing(edit db, "di", :waiting))
+  expect not is_allowed_from(before, each("ann", "di"), db => put_pairing(edit db, "di", :waiting))
+  expect not is_allowed_from(
+    before,
+    "cora",
+    db => put_pairing(edit db, each("ann", "ed"), :waiting),
+  )
+  expect not is_allowed_from(before, "cora", db => put_pairing(edit db, "di", :waiting, "weaving"))
+}
+
+test "nobody is introduced to a speaker who has no place for them" {
+  expect not is_allowed("cora", db => put_pairing(edit db, "di", :waiting))
 }

@@ -1,0 +1,15 @@
+// How a pairing goes, from the introduction to its end.
+
+pub type Stage =
+  | waiting    // A coordinator has introduced them, and the speaker hasn't answered.
+  | learning   // The speaker has accepted.
+  | ready      // The speaker has said that the learner can teach it too.
+  | declined   // by the speaker
+  | stopped    // by the speaker, after accepting
+  | left       // by the learner
+  | canceled   // by a coordinator, before the speaker answered
+  | withdrawn  // The speaker has withdrawn the subject.
+  | departed   // One of them has left the archive, or has died.
+
+// An open pairing holds one of its speaker's places.
+pub fn Stage.is_open(self) -> Bool { self is :waiting | :learning }

@@ -1,0 +1,36 @@
+// A coordinator introduces a learner to a speaker, who then decides whether to take them.
+import calls
+import server/backend { Staff, Tx }
+import ./places
+import ./records { Pair, Pairing }
+import ./state { State }
+
+// Returns why these two can't be introduced, however many places the speaker has.
+pub fn obstacle(db: State, pair: Pair) -> Str? {
+  offer = db.offers.get((pair.subject_id, pair.speaker_id))
+  if offer == :withdrawn { return "That speaker has withdrawn this subject." }
+  if offer != :open {
+    return "That speaker isn't taking learners for this subject."
+  }
+
+  learner_key = (pair.subject_id, pair.learner_id)
+  if db.offers.has(learner_key) {
+    return "That learner knows this subject well enough to teach it."
+  }
+
+  if not db.interests.has(learner_key) { return "That learner hasn't ticked this subject." }
+  if db.has_open_pairing(pair) { return "These two are already paired for this subject." }
+  none
+}
+
+// The coordinator's screen may be out of date, so everything is tested again here.
+export mutation introduce(_: Staff, edit db: State, edit tx: Tx, pair: Pair) -> Text {
+  if obstacle(db, pair) is some(reason) { fail calls.invalid(reason) }
+  if not places.of(db, pair.speaker_id).has_room_for(pair.learner_id) {
+    fail calls.invalid("That speaker has no free place.")
+  }
+
+  id = tx.new_id()
+  db.pairings.insert(id, Pairing { pair, stage: :waiting, introduced_at: tx.now })
+  id
+}
