@@ -13,3 +13,23 @@ pub type Stage =
 
 // An open pairing holds one of its speaker's places.
 pub fn Stage.is_open(self) -> Bool { self is :waiting | :learning }
+
+// Who someone is to a pairing. Being one of the pair comes before being a coordinator.
+pub type Side = speaker | learner | coordinator
+
+// What a person can do to a pairing, who does it, and where it leads.
+pub table Step  | side: Side   | leads_to: Stage {
+  accept        | :speaker     | :learning
+  decline       | :speaker     | :declined
+  declare_ready | :speaker     | :ready
+  stop          | :speaker     | :stopped
+  leave         | :learner     | :left
+  cancel        | :coordinator | :canceled
+}
+
+pub table Step.can_follow(self, stage: Stage) -> Bool {
+  :accept or :decline or :cancel | :waiting              => true
+  :declare_ready or :stop        | :learning             => true
+  :leave                         | :waiting or :learning => true
+  _                              | _                     => false
+}

@@ -2,7 +2,8 @@
 // test the user themselves. An export that takes `Staff` is only for coordinators and admins.
 import calls
 import server/backend { User }
-import ./records { Language, Subject }
+import ../share/stages { Side, Stage, Step }
+import ./records { Language, Pair, Pairing, Subject }
 import ./roles { Role }
 import ./state { State }
 
@@ -35,4 +36,55 @@ pub fn check_may_offer(db: State, user: User, subject_id: Str) {
 
 pub fn check_person_exists(db: State, id: Str) {
   if not db.names.has(id) { fail calls.not_found("That person isn't in the archive.") }
+}
+
+// Returns none for someone who has nothing to do with this pair.
+pub fn side_of(user: User, pair: Pair) -> Side? {
+  claim (result == :speaker) == (user.id == pair.speaker_id)
+  claim if result == :learner { user.id == pair.learner_id }
+  claim if result == :coordinator { user.role >= Role.coordinator.rank() }
+
+  if user.id == pair.speaker_id { return :speaker }
+  if user.id == pair.learner_id { return :learner }
+  if is_coordinator(user) { :coordinator } else { none }
+}
+
+// A stranger can't tell a pairing that isn't theirs from one that doesn't exist.
+pub fn pairing(db: State, user: User, id: Str) -> Pairing {
+  if db.pairings.get(id) is some(saved) and side_of(user, saved.pair) is not none { return saved }
+  fail calls.not_found("That pairing doesn't exist, or isn't yours.")
+}
+
+// Returns why the user may not take this step, or none if they may. The screens ask this too, so
+// they offer only what the server would allow.
+pub fn step_refusal(user: User, saved: Pairing, step: Step) -> Str? {
+  // The rules would all hold if every step were refused, so these say exactly when the two that
+  // matter most are allowed.
+  spec is_speaker = user.id == saved.pair.speaker_id
+  claim if step is :accept { (result is none) == (is_speaker and saved.stage is :waiting) }
+  claim if step is :declare_ready {
+    (result is none) == (is_speaker and saved.stage is :learning)
+  }
+
+  if side_of(user, saved.pair) != step.side { return only_for(step.side) }
+  if step.can_follow(saved.stage) { none } else { too_late(saved.stage) }
+}
+
+table only_for(side: Side) -> Str {
+  :speaker     => "Only the speaker can do that."
+  :learner     => "Only the learner can do that."
+  :coordinator => "Only a coordinator can do that."
+}
+
+// What someone whose screen is out of date is told.
+table too_late(stage: Stage) -> Str {
+  :waiting   => "The speaker hasn't accepted this learner yet."
+  :learning  => "The speaker has already accepted this learner."
+  :ready     => "This learner has already been declared ready."
+  :declined  => "The speaker has already declined."
+  :stopped   => "The speaker has already ended these lessons."
+  :left      => "The learner has already left this pairing."
+  :canceled  => "A coordinator has taken this introduction back."
+  :withdrawn => "The speaker has withdrawn this subject."
+  :departed  => "This pairing has ended, since one of the two is no longer with the archive."
 }

@@ -11,6 +11,7 @@ import ./speakers
 import ./teaching
 import ./learning
 import ./introductions
+import ./progress
 
 // This fails if a user can see or change what's another's, or use what's only for staff. It finds
 // each export by itself. What's meant for every member is listed here.
@@ -86,7 +87,8 @@ fn set_up_users(name: Str) -> Customer {
     learner_id: id_of(admin, "learner-{name}"),
   }
 
-  _ = admin.send(Server.introductions.introduce(pair))
+  pairing = admin.send(Server.introductions.introduce(pair))
+  user.send(Server.progress.take_step(pairing, :accept))
   Customer {
     people: [user, learner],
     staff: [copy admin, copy clerk],  // They may see every user's data.

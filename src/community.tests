@@ -1,15 +1,17 @@
 // Helpers that set up a small community for the scenes, through the calls that the page makes.
-import calls { Edit }
+import calls { Edit, Seen }
 import server/scenarios { TestClient }
+import ../share/stages { Step }
 import ./account { signed_in }
 import ./people { invited }
 import ./records { Capacity, Pair, Title }
 import ./subjects { Wording }
 import ./languages
 import ./speakers
-import ./teaching
+import ./teaching { Commitment }
 import ./learning
 import ./introductions
+import ./progress
 
 pub data Member { client: TestClient, id: Text }
 
@@ -60,4 +62,18 @@ pub fn Member.set_places(self, places: Capacity) {
   _ = @client.send(Server.teaching.set_capacity(Edit.of(was, places)))
 }
 
-pub fn Member.withdraw(self, subject_id: Str) { @client.send(Server.teaching.withdraw(subject_id)) }
+// `open_pairings` is how many the speaker was told that it would end.
+pub fn Member.withdraw(self, subject_id: Str, open_pairings: Int = 0) {
+  @client.send(Server.teaching.withdraw(Seen.of(Commitment { subject_id, open_pairings })))
+}
+
+pub fn Member.take_step(self, pairing_id: Str, step: Step) {
+  @client.send(Server.progress.take_step(pairing_id, step))
+}
+
+// Introduces the two, and has the speaker accept.
+pub fn Archive.begin_lessons(self, subject_id: Str, speaker: Member, learner: Member) -> Text {
+  id = @introduce(subject_id, speaker, learner)
+  speaker.take_step(id, :accept)
+  id
+}

@@ -23,11 +23,24 @@ export mutation set_interest(
 ) {
   _ = access.subject(db, subject_id)
   key = (subject_id, user.id)
-  if not is_ticked { return db.interests.remove(key) }
+  if not is_ticked {
+    if is_paired(db, user, subject_id) {
+      fail calls.invalid("You have a teacher for this subject. Leave that pairing first.")
+    }
+
+    return db.interests.remove(key)
+  }
+
   if db.offers.has(key) {
     fail calls.invalid("You already know this subject well enough to teach it.")
   }
 
   // Ticking it again mustn't send them to the back of the line.
   if not db.interests.has(key) { db.interests.insert(key, tx.now) }
+}
+
+fn is_paired(db: State, user: User, subject_id: Str) -> Bool {
+  db.pairings.all_with_key(it => it.learner, user.id).values().any(pairing => {
+    pairing.pair.subject_id == subject_id and pairing.stage.is_open()
+  })
 }

@@ -7,6 +7,7 @@ import ./introductions
 import ./languages
 import ./learning
 import ./people
+import ./progress
 import ./reset
 import ./speakers
 import ./state { database }
@@ -27,6 +28,7 @@ pub fn add(edit router: backend.Router) {
   languages.add_routes(edit router)
   learning.add_routes(edit router)
   people.add_routes(edit router)
+  progress.add_routes(edit router)
   reset.add_routes(edit router)
   speakers.add_routes(edit router)
   subjects.add_routes(edit router)

@@ -1,4 +1,5 @@
 // The tests behind `State.rules`. Each compares the State before a change with the State after it.
+import ../share/stages { Stage }
 import ./places
 import ./records { Pair }
 import ./state { State }
@@ -16,13 +17,47 @@ pub fn only_adds_subjects_as_speaker(before: State, after: State, user_id: Str) 
   })
 }
 
+// The one exception is that declaring a learner ready gives them the subject, paused.
 pub fn offers_are_own(before: State, after: State, user_id: Str) -> Bool {
-  after.offers.all_changes(before.offers, (key, was, _) => {
+  after.offers.all_changes(before.offers, (key, was, now) => {
     (subject_id, teacher_id) = key
+    pair = Pair { subject_id, speaker_id: user_id, learner_id: teacher_id }
+    if was is none and now == :paused and has_become_ready(before, after, pair) { return true }
+
     is_fluent = after.subjects.get(subject_id) is some(subject)
       and before.is_fluent(teacher_id, subject.language_id)
     teacher_id == user_id and (was is not none or is_fluent)
   })
+}
+
+fn has_become_ready(before: State, after: State, pair: Pair) -> Bool {
+  before.pairings.find(it => it.open, pair.key()) is some((id, _))
+    and after.pairings.get(id)?.stage == :ready
+}
+
+// These stages are the speaker's word, so nobody else can put a pairing in one.
+pub fn only_speakers_decide(before: State, after: State, user_id: Str) -> Bool {
+  after.pairings.all_new_values(
+    before.pairings,
+    pairing => (pairing.stage, pairing.pair.speaker_id),
+    ((stage, speaker_id)) => speaker_id == user_id or stage is not :learning | :ready | :declined,
+  )
+}
+
+pub fn stages_are_in_order(before: State, after: State) -> Bool {
+  after.pairings.all_changes(before.pairings, (_, was, now) => {
+    pairing = now else return false
+    earlier = was else return pairing.stage is :waiting
+    pairing.pair == earlier.pair and can_become(earlier.stage, pairing.stage)
+  })
+}
+
+table can_become(earlier: Stage, later: Stage) -> Bool {
+  :waiting  | :ready   => false
+  :waiting  | _        => true
+  :learning | :waiting => false
+  :learning | _        => true
+  _         | _        => false
 }
 
 pub fn is_wanted(db: State, pair: Pair) -> Bool {

@@ -118,6 +118,18 @@ pub State is saved_state.Stored {
     )
     proved require kept_introductions
 
+    kept_decisions = tx.keeps_rule(
+      "only the speaker accepts a learner, declines them or declares them ready",
+      rules.only_speakers_decide(before, after, tx.user_id),
+    )
+    proved require kept_decisions
+
+    kept_order = tx.keeps_rule(
+      "a learner is accepted before they're ready, and a pairing that's over stays over",
+      rules.stages_are_in_order(before, after),
+    )
+    proved require kept_order
+
     tx.guard_rule(
       "nobody is introduced to a speaker who has no place for them",
       pairings.all_new_values(

@@ -117,3 +117,34 @@ test "only a coordinator introduces a pair, and only if both have asked for it" 
 test "nobody is introduced to a speaker who has no place for them" {
   expect not is_allowed("cora", db => put_pairing(edit db, "di", :waiting))
 }
+
+test "only the speaker accepts a learner, declines them or declares them ready" {
+  (learner_id, stage) = each(("bo", Stage.learning), ("bo", Stage.declined), ("cy", Stage.ready))
+  expect is_allowed("ann", db => put_pairing(edit db, learner_id, stage))
+  expect not is_allowed(each("bo", "cy", "cora", ""), db => put_pairing(edit db, learner_id, stage))
+}
+
+test "a learner is accepted before they're ready, and a pairing that's over stays over" {
+  expect not is_allowed("ann", db => put_pairing(edit db, "bo", :ready))
+  expect not is_allowed("ann", db => put_pairing(edit db, "cy", :waiting))
+  expect not is_allowed("ann", db => db.pairings.remove("cy"))
+
+  var before = sample_state()
+  put_pairing(edit before, "cy", each(Stage.left, :declined, :withdrawn))
+  expect not is_allowed_from(
+    before,
+    "ann",
+    db => put_pairing(edit db, "cy", each(Stage.learning, :ready)),
+  )
+}
+
+test "a speaker gives a subject only to the learner whom they declare ready, and only paused" {
+  (learner_id, offer) = (each("cy", "di"), each(Offer.paused, :open))
+  is_given = is_allowed("ann", db => {
+    put_pairing(edit db, "cy", :ready)
+    db.offers.put(("fishing", learner_id), offer)
+  })
+
+  expect is_given == (learner_id == "cy" and offer == :paused)
+  expect not is_allowed("ann", db => db.offers.put(("fishing", "cy"), :paused))
+}

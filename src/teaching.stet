@@ -1,13 +1,17 @@
 // What a teacher offers: their subjects, and how many learners they can take.
-import calls { Edit }
-import server/backend { User }
+import calls { Edit, Seen }
+import server/backend { Tx, User }
 import ./access
+import ./progress
 import ./records { Capacity, Offer }
 import ./state { State }
 import ./subjects { Subject }
 
+// What withdrawing a subject would end.
+pub data Commitment { key subject_id: Text, open_pairings: Int }
+
 // `offer` is none for a subject that they could offer, but haven't.
-pub data OwnSubject { subject: Subject, offer: Offer? }
+pub data OwnSubject { subject: Subject, offer: Offer?, commitment: Commitment }
 pub data Teaching { capacity: Capacity, subjects: List<OwnSubject> }
 
 export query own(user: User, db: State) -> Teaching {
@@ -20,7 +24,15 @@ export query own(user: User, db: State) -> Teaching {
 fn own_subject(db: State, user: User, subject: Subject) -> OwnSubject? {
   offer = db.offers.get((subject.id, user.id))
   if offer is none and not db.is_fluent(user.id, subject.language_id) { return none }
-  OwnSubject { subject, offer }
+  OwnSubject { subject, offer, commitment: commitment(db, user, subject.id) }
+}
+
+fn commitment(db: State, user: User, subject_id: Str) -> Commitment {
+  Commitment { subject_id, open_pairings: open_pairings(db, user, subject_id).size }
+}
+
+fn open_pairings(db: State, user: User, subject_id: Str) -> List<Text> {
+  db.pairings.all_by(it => it.open).under((subject_id, user.id)).keys()
 }
 
 // Offers a subject, or pauses it. A pause stops new introductions, and leaves the rest as it is.
@@ -29,10 +41,16 @@ export mutation set_open(user: User, edit db: State, subject_id: Text, is_open: 
   db.offers.put((subject_id, user.id), if is_open { :open } else { :paused })
 }
 
-export mutation withdraw(user: User, edit db: State, subject_id: Text) {
+// Ends the user's pairings in this subject too. If they have more than they were warned of, they're
+// asked again.
+export mutation withdraw(user: User, edit db: State, edit tx: Tx, seen: Seen<Commitment>) {
+  subject_id = seen.value.subject_id
   offer =
     db.offers.get((subject_id, user.id)) else fail calls.not_found("You don't teach that subject.")
-  if offer != :withdrawn { db.offers.put((subject_id, user.id), :withdrawn) }
+  if offer == :withdrawn { return }
+  seen.check_unchanged(commitment(db, user, subject_id))
+  db.offers.put((subject_id, user.id), :withdrawn)
+  for id in open_pairings(db, user, subject_id) { progress.end(edit db, id, :withdrawn, tx.now) }
 }
 
 export mutation set_capacity(user: User, edit db: State, change: Edit<Capacity>) -> Capacity {

@@ -1,4 +1,5 @@
 // What a teacher offers: their places, and their subjects.
+import calls
 import editing { Draft }
 import widgets/dialog
 import widgets/toasts
@@ -68,8 +69,19 @@ view OfferRow(own: OwnSubject) {
   </li>
 }
 
+fn withdrawal_warning(open_pairings: Int) -> Text {
+  ending = if open_pairings == 0 {
+    ""
+  } else {
+    "This ends your {open_pairings.with_noun("pairing", "pairings")} in it. "
+  }
+
+  "{ending}It will never be suggested for you again, and you can't undo that. If you only want a rest, pause it instead."
+}
+
 view WithdrawButton(own: OwnSubject) {
   live subject = own.subject
+  live decision = calls.deciding_on(own.commitment)
 
   <button
     class="ghost"
@@ -77,11 +89,11 @@ view WithdrawButton(own: OwnSubject) {
     on.click={
       is_sure = await dialog.confirm(
         "Withdraw “{@subject.title}” for good?",
-        detail: "It will never be suggested for you again, and you can't undo this. If you only want a rest, pause it instead.",
+        detail: withdrawal_warning(own.commitment.open_pairings),
         accept: "Withdraw for good",
         is_destructive: true,
       )
-      if is_sure { await Server.teaching.withdraw(@subject.id) }
+      if is_sure { await Server.teaching.withdraw(@decision.seen) }
     }
   >
     "Withdraw"

@@ -1,0 +1,35 @@
+// Moving a pairing from one stage to the next.
+import calls
+import server/backend { Tx, User }
+import ../share/stages { Stage, Step }
+import ./access
+import ./records { Pairing }
+import ./state { State }
+
+// A pairing's people and subject never change, and each step says which stage it follows. So an id
+// is enough to tell that the screen is out of date.
+export mutation take_step(user: User, edit db: State, edit tx: Tx, id: Text, step: Step) {
+  saved = access.pairing(db, user, id)
+  if access.step_refusal(user, saved, step) is some(reason) { fail calls.forbidden(reason) }
+
+  if step is :accept {
+    db.pairings.put(id, Pairing { ..saved, stage: :learning, accepted_at: tx.now })
+  } else {
+    end(edit db, id, step.leads_to, tx.now)
+  }
+
+  // A new teacher starts paused, since taking learners is their own choice. If they already have
+  // the subject, it stays as they left it, even if that's withdrawn.
+  learner_key = (saved.pair.subject_id, saved.pair.learner_id)
+  if step is :declare_ready and not db.offers.has(learner_key) {
+    db.offers.put(learner_key, :paused)
+  }
+}
+
+// Does nothing to a pairing that's already over.
+pub fn end(edit db: State, id: Str, stage: Stage, now: Moment) {
+  saved = db.pairings.get(id) else return
+  if saved.stage.is_open() {
+    db.pairings.put(id, Pairing { ..saved, stage, ended_at: now })
+  }
+}

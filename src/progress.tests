@@ -1,0 +1,130 @@
+import tasks
+import server/scenarios { anonymous }
+import ./community { Archive, Member, add_learner, new_member, open_archive }
+import ./main { play }
+import ./records { Offer }
+import ./teaching
+import ./learning
+
+with scenarios
+
+// Ann offers boats and has one place. Bo has been introduced to her.
+data Scene { archive: Archive, boats: Text, ann: Member, bo: Member, id: Text }
+
+fn introduced() -> Scene {
+  archive = open_archive()
+  boats = archive.add_subject("Boats")
+  (ann, bo) = (archive.add_speaker("ann", [boats]), add_learner("bo", [boats]))
+  Scene { id: archive.introduce(boats, ann, bo), archive, boats, ann, bo }
+}
+
+fn offers_of(member: Member) -> List<Offer?> {
+  member.client.send(Server.teaching.own()).subjects.map(it => it.offer)
+}
+
+test "only the speaker can accept a learner, and then declare them ready" {
+  play(() => {
+    Scene { archive, boats, ann, bo, id } = introduced()
+    colleague = archive.add_speaker("cy", [boats])
+    for step in [Step.accept, :declare_ready] {
+      call = Server.progress.take_step(id, step)
+      expect bo.client.send(call) fails e and e.message == "Only the speaker can do that."
+      expect archive.coordinator.send(call) fails e and e.message == "Only the speaker can do that."
+      expect colleague.client.send(call) fails e and e.kind is :not_found
+      expect anonymous().send(call) fails e and e.kind is :signed_out
+      expect offers_of(bo).is_empty()
+      ann.client.send(call)
+    }
+
+    expect offers_of(bo) == [some(:paused)]
+  })
+}
+
+test "a learner who is ready can take learners of their own, in that subject alone" {
+  play(() => {
+    Scene { archive, boats, ann, bo, id } = introduced()
+    expect ann.take_step(id, :declare_ready) fails e
+      and e.message == "The speaker hasn't accepted this learner yet."
+    ann.take_step(id, :accept)
+    ann.take_step(id, :declare_ready)
+
+    cy = add_learner("cy", [boats])
+    expect archive.introduce(boats, bo, cy) fails e and e.message.contains("isn't taking learners")
+    bo.client.send(Server.teaching.set_open(boats, true))
+    _ = archive.begin_lessons(boats, bo, cy)
+    songs = archive.add_subject("Songs")
+    expect bo.client.send(Server.teaching.set_open(songs, true)) fails e and e.kind is :forbidden
+  })
+}
+
+test "a second teacher's word doesn't bring back a subject that the learner has withdrawn" {
+  play(() => {
+    Scene { archive, boats, ann, bo, id } = introduced()
+    cy = archive.add_speaker("cy", [boats])
+    second = archive.begin_lessons(boats, cy, bo)
+    ann.take_step(id, :accept)
+    ann.take_step(id, :declare_ready)
+    bo.withdraw(boats)
+    cy.take_step(second, :declare_ready)
+    expect offers_of(bo) == [some(:withdrawn)]
+  })
+}
+
+test "each way of ending a pairing frees its place, and the speaker is told why it's too late" {
+  play(() => {
+    Scene { archive, boats, ann, bo, id } = introduced()
+    (who, step, reason) = each(
+      (copy ann.client, Step.decline, "The speaker has already declined."),
+      (copy bo.client, Step.leave, "The learner has already left this pairing."),
+      (copy archive.coordinator, Step.cancel, "A coordinator has taken this introduction back."),
+    )
+    expect bo.client.send(Server.learning.set_interest(boats, false)) fails e
+      and e.message.contains("Leave that pairing first")
+    who.send(Server.progress.take_step(id, step))
+    expect ann.take_step(id, :accept) fails e and e.message == reason
+    bo.client.send(Server.learning.set_interest(boats, false))
+    _ = archive.introduce(boats, ann, add_learner("cy", [boats]))
+  })
+}
+
+test "a withdrawal ends just that subject's pairings, once the speaker has seen how many" {
+  play(() => {
+    Scene { archive, boats, ann, bo, id } = introduced()
+    songs = archive.add_subject("Songs")
+    ann.client.send(Server.teaching.set_open(songs, true))
+    bo.client.send(Server.learning.set_interest(songs, true))
+    cy = archive.add_speaker("cy", [boats])
+    (other_subject, other_speaker) =
+      (archive.introduce(songs, ann, bo), archive.introduce(boats, cy, bo))
+
+    expect ann.withdraw(boats, open_pairings: 0) fails e and e.code == "changed_elsewhere"
+    ann.withdraw(boats, open_pairings: 1)
+    expect ann.take_step(id, :accept) fails e
+      and e.message == "The speaker has withdrawn this subject."
+    ann.take_step(other_subject, :accept)
+    cy.take_step(other_speaker, :accept)
+  })
+}
+
+test "if the speaker accepts just as a coordinator takes it back, only one of them succeeds" {
+  play(() => {
+    Scene { archive, ann, id, .. } = introduced()
+    steps = [(copy ann.client, Step.accept), (copy archive.coordinator, Step.cancel)]
+    simulate(only: [], () => {
+      replies =
+        tasks.map_index(2, i => steps[i].0.post_call(Server.progress.take_step(id, steps[i].1)))
+      expect replies.map(reply => Int(reply.status())).sorted() == [200, 403]
+    })
+  })
+}
+
+test "an acceptance is saved once, even if the server crashes or its disk fails" {
+  play(() => {
+    Scene { ann, id, .. } = introduced()
+    same_call = ann.client.with_header("idempotency-key", "accepting")
+    _ = simulate(() => same_call.post_call(Server.progress.take_step(id, :accept)))
+    same_call.send(Server.progress.take_step(id, :accept))
+    expect ann.take_step(id, :accept) fails e
+      and e.message == "The speaker has already accepted this learner."
+  })
+}
