@@ -40,6 +40,15 @@ label.choice { display: flex; align-items: start; gap: 0.75rem; padding: 1rem; f
 .places label { font-size: 1rem; font-weight: 600 }
 .places input { width: 5.5rem }
 
+.request { border-inline-start: 4px solid var(--primary) }
+.request > .named { flex: none }
+.request button { min-width: 7rem; min-height: 2.75rem }
+
+/* A pairing */
+.journey { display: grid; grid-auto-flow: column; grid-auto-columns: 1fr; gap: 0.4rem; padding: 0; list-style: none }
+.journey li { display: grid; align-content: start; margin: 0; padding-top: 0.6rem; border-top: 5px solid var(--border); color: var(--muted-foreground) }
+.journey .reached { border-color: var(--primary); color: var(--foreground) }
+
 /* What a visitor sees */
 .front { display: grid; min-height: 100dvh; grid-template-columns: repeat(auto-fit, minmax(min(24rem, 100%), 1fr)) }
 .front > aside {

@@ -50,6 +50,7 @@ const only_for_coordinators: List<Text> = [
   "/_calls/introductions/*",
   "/_calls/languages/add",
   "/_calls/languages/rename",
+  "/_calls/pairings/all",
   "/_calls/speakers/rosters",
   "/_calls/speakers/confirm",
   "/_calls/speakers/remove",

@@ -6,6 +6,7 @@ import ./account_mail
 import ./introductions
 import ./languages
 import ./learning
+import ./pairings
 import ./people
 import ./progress
 import ./reset
@@ -27,6 +28,7 @@ pub fn add(edit router: backend.Router) {
   introductions.add_routes(edit router)
   languages.add_routes(edit router)
   learning.add_routes(edit router)
+  pairings.add_routes(edit router)
   people.add_routes(edit router)
   progress.add_routes(edit router)
   reset.add_routes(edit router)

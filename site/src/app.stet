@@ -5,6 +5,8 @@ import ./layout { FrontLayout }
 import ./account_screen
 import ./languages_screen
 import ./learn_screen
+import ./pairing_screen
+import ./pairings_screen
 import ./people_screen
 import ./reset_screens
 import ./sign_in { SignInForm }

@@ -1,17 +1,21 @@
 // A learner's own screen, where they tick what they'd like to learn.
 import text_search
 import ../../src/learning { Choice }
+import ../../src/pairings { Pairing }
 import ./layout { Empty, Heading }
+import ./pairing_parts { PairingRow, PastPairings }
 import ./shell { Shell }
 
 view LearnScreen(edit search: Text = "") at "/learn" in Shell {
   live choices = await Server.learning.choices()
+  live own = await Server.pairings.as_learner()
   live found = @choices.filter(choice => matches(choice, @search))
 
   <Heading
     title="Learn"
     about="Tick what you'd like to learn. A coordinator will introduce you when a speaker has a place."
   />
+  if not @own.is_empty() { <Teachers own={@own}/> }
   <section class="stack">
     <header>
       <h2>"Your interests"</h2>
@@ -33,6 +37,16 @@ view LearnScreen(edit search: Text = "") at "/learn" in Shell {
     <div class="choices">
       for choice in @found key choice.subject.id { <ChoiceCard choice={choice}/> }
     </div>
+  </section>
+}
+
+view Teachers(own: List<Pairing>) {
+  <section class="stack">
+    <h2>"Your teachers"</h2>
+    <ul class="list" aria-label="Your teachers">
+      for pairing in own if pairing.stage.is_open() { <PairingRow pairing={pairing}/> }
+    </ul>
+    <PastPairings pairings={own}/>
   </section>
 }
 

@@ -2,14 +2,17 @@
 import ../../src/languages { Language }
 import ../../src/speakers { OwnLanguage }
 import ./layout { Empty, Heading }
+import ./learners { Learners, Requests }
 import ./offers { OfferList, PlacesForm }
 import ./shell { Shell }
 import ./subject_forms { AddSubjectButton }
 import ../../src/teaching
+import ../../src/pairings
 
 view TeachScreen() at "/teach" in Shell {
   live languages = await Server.speakers.own_languages()
   live own = await Server.teaching.own()
+  live taught = await Server.pairings.as_speaker()
   live spoken = @languages
     .filter(it => it.fluency == :confirmed)
     .map(it => Language { id: it.id, name: it.name })
@@ -19,6 +22,8 @@ view TeachScreen() at "/teach" in Shell {
     about="You choose your subjects, your learners, and when each of them is ready."
   />
   if not @own.subjects.is_empty() or not @spoken.is_empty() {
+    <Requests pairings={@taught}/>
+    <Learners pairings={@taught}/>
     <PlacesForm capacity={@own.capacity}/>
     <section class="stack">
       <header>

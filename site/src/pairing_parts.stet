@@ -1,0 +1,124 @@
+// What the screens that show pairings share.
+import locale
+import widgets/dialog
+import widgets/toasts
+import ../../share/stages { Stage, Step }
+import ../../src/pairings { Pairing }
+import ./layout { Named }
+import ../../src/progress
+
+pub table stage_label(stage: Stage) -> Str {
+  :waiting   => "Waiting for the speaker"
+  :learning  => "Learning"
+  :ready     => "Ready to teach"
+  :declined  => "Declined"
+  :stopped   => "Ended by the speaker"
+  :left      => "Ended by the learner"
+  :canceled  => "Taken back"
+  :withdrawn => "Subject withdrawn"
+  :departed  => "No longer possible"
+}
+
+pub view StageBadge(stage: Stage) {
+  <span
+    class="badge"
+    class.warning={stage is :waiting}
+    class.success={stage is :learning}
+    class.primary={stage is :ready}
+  >
+    {stage_label(stage)}
+  </span>
+}
+
+pub view Day(at: Moment) {
+  if locale.local_date(at) is some(day) { {locale.date(day)} }
+}
+
+// One of the user's own pairings, under the name of the other person in it.
+pub view PairingRow(pairing: Pairing) {
+  live partner = if pairing.side == :speaker { pairing.learner } else { pairing.speaker }
+
+  <li tabindex="-1">
+    <Named name={@partner}>"{pairing.subject} · {pairing.language}"</Named>
+    <StageBadge stage={pairing.stage}/>
+    <a
+      class="button"
+      href="/pairings/{pairing.id}"
+      aria-label="Open {pairing.subject} with {@partner}"
+    >
+      "Open"
+    </a>
+  </li>
+}
+
+// Folded away, since they only grow.
+pub view PastPairings(pairings: List<Pairing>) {
+  live past = pairings.filter(pairing => not pairing.stage.is_open())
+
+  if not @past.is_empty() {
+    <details>
+      <summary>"Past pairings ({@past.size})"</summary>
+      <ul class="list" aria-label="Past pairings">
+        for pairing in @past { <PairingRow pairing={pairing}/> }
+      </ul>
+    </details>
+  }
+}
+
+// A button for each step that the server would allow.
+pub view StepButtons(pairing: Pairing) {
+  <div class="row">
+    for step in pairing.steps key step {
+      <button
+        class.primary={step is :accept | :declare_ready}
+        aria-label="{step_label(step)}: {pairing.learner}, {pairing.subject}"
+        on.click={await take_step(pairing, step)}
+      >
+        {step_label(step)}
+      </button>
+    }
+  </div>
+}
+
+table step_label(step: Step) -> Str {
+  :accept        => "Accept"
+  :decline       => "Decline"
+  :declare_ready => "Declare ready to teach"
+  :stop          => "End the lessons"
+  :leave         => "Leave"
+  :cancel        => "Take back"
+}
+
+fn take_step(pairing: Pairing, step: Step) {
+  if question(pairing, step) is some((title, detail)) {
+    is_sure = await dialog.confirm(title, detail: detail, accept: "Yes", decline: "Not now")
+    if not is_sure { return }
+  }
+
+  await Server.progress.take_step(pairing.id, step)
+  if step is :accept {
+    toasts.show("{pairing.learner} is now your learner.", kind: :success)
+  }
+
+  if step is :declare_ready {
+    toasts.show("One more person can teach {pairing.subject}.", kind: :success)
+  }
+}
+
+// Every step but accepting ends the pairing, so the person is asked first.
+fn question(pairing: Pairing, step: Step) -> (Text, Text)? {
+  Pairing { learner, speaker, subject, .. } = pairing
+  not_again = "The two of you won't be suggested for {subject} again."
+  match step {
+    :accept => none
+    :decline => ("Decline {learner}?", not_again)
+    :declare_ready => (
+      "Is {learner} ready to teach {subject}?",
+      "They'll count as one of its teachers, and can take learners of their own. You can't undo this.",
+    )
+    :stop => ("End your lessons with {learner}?", not_again)
+    :leave => ("Leave your pairing with {speaker}?", not_again)
+    :cancel =>
+      ("Take back this introduction?", "That frees the place that it holds with {speaker}.")
+  }
+}

@@ -1,0 +1,34 @@
+// The coordinators' table of every pairing.
+import extra/data_table { DataTable, FilterOption }
+import ../../share/stages { Stage }
+import ../../src/pairings
+import ./layout { Heading }
+import ./pairing_parts { Day, StageBadge, stage_label }
+import ./shell { Shell }
+
+view PairingsScreen() at "/pairings" in Shell {
+  live all = await Server.pairings.all()
+  live stage_options =
+    Stage.all.map(stage => FilterOption { value: stage.name, label: stage_label(stage) })
+  live columns = [
+    data_table.column("subject", "Subject", cell_class: "wrap"),
+    data_table.column("language", "Language", filter: true),
+    data_table.column("speaker", "Speaker"),
+    data_table.column("learner", "Learner"),
+    data_table.column("stage", "Stage", options: @stage_options),
+    data_table.column("introduced_at", "Introduced", searchable: false),
+  ]
+  live table = data_table.table(@all, pairing => pairing.id, @columns)
+
+  <Heading title="Pairings" about="Everyone who has been introduced, newest first."/>
+  <DataTable table={@table} label="Pairings" empty="Nobody has been introduced yet.">
+    view cell(pairing, field) {
+      match field {
+        "subject" => <a class="row-link" href="/pairings/{pairing.id}">{pairing.subject}</a>
+        "stage" => <StageBadge stage={pairing.stage}/>
+        "introduced_at" => <Day at={pairing.introduced_at}/>
+        else => "{@table.cell_text(pairing, field)}"
+      }
+    }
+  </DataTable>
+}

@@ -1,0 +1,64 @@
+// Pairings as the screens show them.
+import fields
+import server/backend { Staff, User }
+import ../share/stages { Side, Stage, Step }
+import ./access
+import ./account
+import ./languages
+import ./state { State }
+
+// `side` and `steps` are those of the user who asked.
+pub data Pairing {
+  key id: Text,
+  subject_id: Text,
+  subject: Text,
+  language: Text,
+  speaker: Text,
+  learner: Text,
+  stage: Stage,
+  introduced_at: Moment,
+  accepted_at: Moment?,
+  ended_at: Moment?,
+  side: Side?,
+  steps: List<Step>,
+}
+
+pub Pairing is fields.Fields
+
+fn shown(db: State, user: User, id: Str) -> Pairing {
+  saved = access.pairing(db, user, id)
+  subject = access.subject(db, saved.pair.subject_id)
+  Pairing {
+    id,
+    subject_id: saved.pair.subject_id,
+    subject: subject.title,
+    language: languages.name_of(db, subject.language_id),
+    speaker: account.name_of(db, saved.pair.speaker_id),
+    learner: account.name_of(db, saved.pair.learner_id),
+    stage: saved.stage,
+    introduced_at: saved.introduced_at,
+    accepted_at: saved.accepted_at,
+    ended_at: saved.ended_at,
+    side: access.side_of(user, saved.pair),
+    steps: Step.all.filter(step => access.step_refusal(user, saved, step) is none),
+  }
+}
+
+// Ids sort by when they were made.
+fn newest_first(db: State, user: User, ids: [Text]) -> List<Pairing> {
+  ids.reversed().map(id => shown(db, user, id))
+}
+
+export query one(user: User, db: State, id: Text) -> Pairing { shown(db, user, id) }
+
+export query as_speaker(user: User, db: State) -> List<Pairing> {
+  newest_first(db, user, db.pairings.all_with_key(it => it.speaker, user.id).keys())
+}
+
+export query as_learner(user: User, db: State) -> List<Pairing> {
+  newest_first(db, user, db.pairings.all_with_key(it => it.learner, user.id).keys())
+}
+
+export query all(staff: Staff, db: State) -> List<Pairing> {
+  newest_first(db, User.of_staff(staff), db.pairings.all().keys())
+}
