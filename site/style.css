@@ -27,12 +27,22 @@ a.title:hover { text-decoration: underline }
 input.search { width: 18rem; max-width: 100% }
 .picker { max-width: 32rem }
 
+/* Rarity */
+.voices { display: inline-flex; flex-wrap: wrap; align-items: center; gap: 0.25rem 0.6rem; --dot: 0.8rem }
+.voices small { color: var(--muted-foreground) }
+.dots { display: inline-flex; flex-wrap: wrap; gap: calc(var(--dot) / 4); max-width: calc(var(--dot) * 15) }
+.dots i { width: var(--dot); height: var(--dot); border: 2px solid var(--primary-text); border-radius: 50% }
+.dots .teacher { background: var(--primary-text) }
+.tally .voices { --dot: 1.6rem; gap: 0.5rem 1rem }
+.tally .voices small { font-size: 1.1rem; color: inherit }
+
 /* Learning */
 .choices { display: grid; grid-template-columns: repeat(auto-fill, minmax(min(17rem, 100%), 1fr)); gap: 0.75rem }
 label.choice { display: flex; align-items: start; gap: 0.75rem; padding: 1rem; font-size: 1rem; font-weight: normal; cursor: pointer }
 .choice:has(:checked) { border-color: var(--primary); background: color-mix(in oklab, var(--primary) 7%, var(--card)) }
 .choice input { flex: none; width: 1.25rem; height: 1.25rem; margin-top: 0.15rem }
 .choice > span { display: flex; flex-direction: column; align-items: start; align-self: stretch; gap: 0.35rem; min-width: 0; overflow-wrap: anywhere }
+.choice .row { margin-top: auto; padding-top: 0.25rem }
 
 /* Teaching */
 .places { display: flex; flex-wrap: wrap; align-items: center; gap: 0.75rem }

@@ -9,7 +9,7 @@ pub data Choice { subject: Subject, is_ticked: Bool }
 
 // Leaves out the subjects that the user teaches, or once taught.
 export query choices(user: User, db: State) -> List<Choice> {
-  subjects.in_order(db)
+  subjects.rarest_first(db)
     .filter(subject => not db.offers.has((subject.id, user.id)))
     .map(subject => Choice { subject, is_ticked: db.interests.has((subject.id, user.id)) })
 }

@@ -6,40 +6,54 @@ import extra/text_order
 import server/backend { Staff, Tx, User }
 import ./access
 import ./languages
+import ./rarity
 import ./records { Description, Title }
 import ./state { State }
 
 pub data Wording { title: Title, description: Description }
 
-// A subject as every member may see it.
+// A subject as every member may see it, which says how many people know it but not who they are.
 pub data Subject {
   key id: Text,
   title: Title,
   description: Description,
   language_id: Text,
   language: Text,
+  teachers: Int,
+  learners: Int,
+  people: Int,
+  hopefuls: Int,
 }
 
 pub Subject is fields.Fields
 
 pub fn shown(db: State, id: Str) -> Subject {
   saved = db.subjects.get(id) else panic("a subject is never removed")
+  counted = rarity.of(db, id)
   Subject {
     id,
     title: saved.title,
     description: saved.description,
     language_id: saved.language_id,
     language: languages.name_of(db, saved.language_id),
+    teachers: counted.teachers,
+    learners: counted.learners,
+    people: counted.people(),
+    hopefuls: rarity.hopefuls(db, id).size,
   }
 }
 
-pub fn in_order(db: State) -> List<Subject> {
+pub fn by_title(db: State) -> List<Subject> {
   var subjects = db.subjects.all().keys().map(id => shown(db, id))
   text_order.sort_by(edit subjects, subject => subject.title)
   subjects
 }
 
-export query list(_: User, db: State) -> List<Subject> { in_order(db) }
+pub fn rarest_first(db: State) -> List<Subject> {
+  by_title(db).sorted_by(subject => (subject.people, subject.teachers))
+}
+
+export query list(_: User, db: State) -> List<Subject> { rarest_first(db) }
 
 export query one(_: User, db: State, id: Text) -> Subject {
   _ = access.subject(db, id)

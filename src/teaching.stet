@@ -17,7 +17,7 @@ pub data Teaching { capacity: Capacity, subjects: List<OwnSubject> }
 export query own(user: User, db: State) -> Teaching {
   Teaching {
     capacity: db.capacity_of(user.id),
-    subjects: subjects.in_order(db).filter_map(subject => own_subject(db, user, subject)),
+    subjects: subjects.by_title(db).filter_map(subject => own_subject(db, user, subject)),
   }
 }
 

@@ -4,6 +4,7 @@ import ../../src/learning { Choice }
 import ../../src/pairings { Pairing }
 import ./layout { Empty, Heading }
 import ./pairing_parts { PairingRow, PastPairings }
+import ./rarity_parts { LevelBadge, Voices }
 import ./shell { Shell }
 
 view LearnScreen(edit search: Text = "") at "/learn" in Shell {
@@ -74,6 +75,7 @@ view ChoiceCard(choice: Choice) {
         <strong>{@subject.title}</strong><span class="muted">" · {@subject.language}"</span>
       </span>
       <small>{@subject.description}</small>
+      <span class="row"><LevelBadge subject={@subject}/><Voices subject={@subject}/></span>
     </span>
   </label>
 }

@@ -6,6 +6,7 @@ import widgets/toasts
 import ../../src/records { Capacity }
 import ../../src/teaching { OwnSubject }
 import ./layout { Empty }
+import ./rarity_parts
 
 pub view PlacesForm(capacity: Capacity) {
   var draft = Draft.of(capacity)
@@ -52,7 +53,7 @@ view OfferRow(own: OwnSubject) {
   <li tabindex="-1">
     <div>
       <a class="title" href="/subjects/{@subject.id}">{@subject.title}</a>
-      <small>{@subject.language}</small>
+      <small>"{@subject.language} · {rarity_parts.in_words(@subject)}"</small>
     </div>
     if @is_open {
       <span class="status success">"Taking learners"</span>

@@ -1,8 +1,9 @@
-// The first screen, which lists every subject.
+// The first screen, which lists every subject with the rarest first.
 import router
 import extra/data_table { DataTable }
 import ../../src/subjects { Subject }
 import ./layout { Empty, Heading }
+import ./rarity_parts { LevelBadge, Voices, level_of }
 import ./shell { Shell }
 import ./subject_forms { AddSubjectButton }
 import ../../src/languages
@@ -11,7 +12,10 @@ view SubjectsScreen() at "/" in Shell {
   live all = await Server.subjects.list()
   live languages = await Server.languages.open_to_me()
 
-  <Heading title="Who can still teach this?" about="Every subject in the archive.">
+  <Heading
+    title="Who can still teach this?"
+    about="The subjects that the fewest people can still talk about come first."
+  >
     <AddSubjectButton languages={@languages} on.add={router.push("/subjects/{value}")}/>
   </Heading>
   if @all.is_empty() {
@@ -19,21 +23,39 @@ view SubjectsScreen() at "/" in Shell {
       "A coordinator adds a language and confirms its speakers, who then list what they can teach."
     </Empty>
   } else {
+    <Totals all={@all}/>
     <SubjectTable all={@all}/>
   }
+}
+
+view Totals(all: List<Subject>) {
+  <dl class="stats">
+    <div><dt>"Subjects"</dt><dd>{all.size}</dd></div>
+    <div><dt>"With no teacher"</dt><dd>{all.count(it => level_of(it) is :untaught)}</dd></div>
+    <div>
+      <dt>"Down to a last voice"</dt><dd>{all.count(it => level_of(it) is :last_voice)}</dd>
+    </div>
+    <div><dt>"Being passed on"</dt><dd>{all.count(it => it.learners > 0)}</dd></div>
+  </dl>
 }
 
 view SubjectTable(all: List<Subject>) {
   live columns = [
     data_table.column("title", "Subject", cell_class: "wrap", also_shows: ["description"]),
     data_table.column("language", "Language", filter: true),
+    data_table.column("people", "People", searchable: false),
+    data_table.column("voices", "Who they are", has_data: false),
+    data_table.column("level", "Outlook", has_data: false),
+    data_table.column("hopefuls", "Hoping to learn", searchable: false),
   ]
   live table = data_table.table(all, subject => subject.id, @columns)
 
   <DataTable table={@table} label="Subjects">
     view cell(subject, field) {
       match field {
-        "title" => <a class="row-link" href="/subjects/{subject.id}">{subject.title}</a>
+        "title" => <a class="row-link title" href="/subjects/{subject.id}">{subject.title}</a>
+        "voices" => <Voices subject={subject}/>
+        "level" => <LevelBadge subject={subject}/>
         else => "{@table.cell_text(subject, field)}"
       }
     }

@@ -1,0 +1,83 @@
+// How rare a subject is: how few people can still talk about it.
+import ./state { State }
+
+// These are sets, so that nobody can be counted twice.
+pub data Keepers { teachers: Set<Text>, learners: Set<Text> }
+
+pub data Rarity { teachers: Size, learners: Size }
+
+pub fn Rarity.people(self) -> Int { @teachers + @learners }
+
+// The rarest subject has the lowest key. Of two with as many people, it has fewer teachers.
+pub fn Rarity.sort_key(self) -> (Int, Int) { (@people(), @teachers) }
+
+pub fn of(db: State, subject_id: Str) -> Rarity {
+  Keepers { teachers, learners } = keepers(db, subject_id)
+  Rarity { teachers: teachers.size, learners: learners.size }
+}
+
+// Someone who both teaches the subject and learns it from another speaker is only a teacher here.
+pub fn keepers(db: State, subject_id: Str) -> Keepers {
+  claim every id: Text { result.teachers.has(id) == is_teacher(db, subject_id, id) }
+  claim every id: Text {
+    result.learners.has(id)
+      == (is_learner(db, subject_id, id) and not is_teacher(db, subject_id, id))
+  }
+
+  teachers = Set.of(teachers_of(db, subject_id))
+  learners = Set.of(learners_of(db, subject_id).filter(id => not teachers.has(id)))
+  Keepers { teachers, learners }
+}
+
+pub fn teachers_of(db: State, subject_id: Str) -> List<Text> {
+  claim every id: Text { result.has(id) == is_teacher(db, subject_id, id) }
+
+  keys = db.offers.all().under(subject_id).keys()
+  prove every key in keys { key.0 == subject_id and db.offers.row(key) is not none }
+  prove every id: Text {
+    if db.offers.row((subject_id, id)) is not none { keys.has((subject_id, id)) }
+  }
+
+  keys.filter(key => db.offers.get(key) is some(:open | :paused)).map(key => copy key.1)
+}
+
+// Someone who has two teachers is listed twice.
+fn learners_of(db: State, subject_id: Str) -> List<Text> {
+  claim every id: Text { result.has(id) == is_learner(db, subject_id, id) }
+
+  pairings = db.pairings.all_with_key(it => it.subject, subject_id).values()
+  prove every key, pairing in db.pairings.contents() {
+    if pairing.pair.subject_id == subject_id {
+      db.pairings.rows_with(it => it.subject, subject_id).has(key)
+    }
+  }
+
+  prove every _, pairing in db.pairings.rows_with(it => it.subject, subject_id) {
+    pairings.has(pairing)
+  }
+
+  pairings
+    .filter(it => it.pair.subject_id == subject_id and it.stage is :learning)
+    .map(it => copy it.pair.learner_id)
+}
+
+spec fn is_teacher(db: State, subject_id: Str, id: Str) -> Bool {
+  db.offers.row((subject_id, id)) is some(:open | :paused)
+}
+
+spec fn is_learner(db: State, subject_id: Str, id: Str) -> Bool {
+  any _, pairing in db.pairings.contents() {
+    pairing.pair.subject_id == subject_id
+      and pairing.pair.learner_id == id
+      and pairing.stage is :learning
+  }
+}
+
+// Those who have ticked the subject and aren't yet counted in it, in the order that they ticked it.
+pub fn hopefuls(db: State, subject_id: Str) -> List<Text> {
+  learners = keepers(db, subject_id).learners
+  var ticks = db.interests.all().under(subject_id).to_list()
+  ticks.retain(((key, _)) => not db.offers.has(key) and not learners.has(key.1))
+  ticks.sort_by(((_, ticked_at)) => ticked_at)
+  ticks.map(((key, _)) => copy key.1)
+}

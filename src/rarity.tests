@@ -1,0 +1,76 @@
+import test_tabs { css }
+import server/scenarios
+import ./community { Archive, add_learner, open_archive }
+import ./main { play }
+import ./subjects
+import ./teaching
+
+with scenarios
+
+// Returns how many teachers and learners every member is told that the subject has.
+pub fn counts(archive: Archive, subject_id: Str) -> (Int, Int) {
+  subject = archive.coordinator.send(Server.subjects.one(subject_id))
+  expect subject.people == subject.teachers + subject.learners
+  (subject.teachers, subject.learners)
+}
+
+test "each person counts once, however many pairings they have" {
+  play(() => {
+    archive = open_archive()
+    boats = archive.add_subject("Boats")
+    (ann, eve) =
+      (archive.add_speaker("ann", [boats], places: 2), archive.add_speaker("eve", [boats]))
+    (bo, cy) = (add_learner("bo", [boats]), add_learner("cy", [boats]))
+
+    // Ann has two learners, and Bo has two teachers.
+    first = archive.begin_lessons(boats, ann, bo)
+    _ = (archive.begin_lessons(boats, ann, cy), archive.begin_lessons(boats, eve, bo))
+    expect counts(archive, boats) == (2, 2)
+
+    // Bo is now a teacher, and is still learning from Eve.
+    ann.take_step(first, :declare_ready)
+    expect counts(archive, boats) == (3, 1)
+  })
+}
+
+test "a learner counts from being accepted until they leave, and a teacher until they withdraw" {
+  play(() => {
+    archive = open_archive()
+    boats = archive.add_subject("Boats")
+    (ann, bo) = (archive.add_speaker("ann", [boats]), add_learner("bo", [boats]))
+    id = archive.introduce(boats, ann, bo)
+    expect counts(archive, boats) == (1, 0)
+    ann.take_step(id, :accept)
+    ann.client.send(Server.teaching.set_open(boats, false))
+    expect counts(archive, boats) == (1, 1)
+    bo.take_step(id, :leave)
+    expect counts(archive, boats) == (1, 0)
+    ann.withdraw(boats)
+    expect counts(archive, boats) == (0, 0)
+  })
+}
+
+test "the first screen has the rarest subjects first, with the right figures and dots"
+    with test_tabs {
+  play(() => {
+    archive = open_archive()
+    (boats, songs) = (archive.add_subject("Boats"), archive.add_subject("Songs"))
+    (tides, _) = (archive.add_subject("Tides"), archive.add_subject("Weaving"))
+    ann = archive.add_speaker("ann", [boats, songs, tides])
+    _ = archive.add_speaker("eve", [boats])
+    bo = add_learner("bo", [songs, tides])
+    _ = (archive.begin_lessons(songs, ann, bo), add_learner("cy", [tides]))
+
+    tab = bo.client.open_tab("/")
+    expect tab.texts(css("tbody td")) == [
+      "Weaving", "Manx", "0", "0 teachers, 0 learners", "No teacher", "0",
+      "Tides", "Manx", "1", "1 teacher, 0 learners", "Last voice", "2",
+      "Songs", "Manx", "2", "1 teacher, 1 learner", "Few voices", "0",
+      "Boats", "Manx", "2", "2 teachers, 0 learners", "Few voices", "0",
+    ]
+    expect tab.texts(css(".stats dd")) == ["4", "1", "1", "1"]
+    expect tab.count(css(".dots .teacher")) == 4 and tab.count(css(".dots .learner")) == 1
+    tab.click("Tides")
+    expect tab.is_visible("2 more hoping to learn")
+  })
+}
