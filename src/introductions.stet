@@ -7,6 +7,10 @@ import ./state { State }
 
 // Returns why these two can't be introduced, however many places the speaker has.
 pub fn obstacle(db: State, pair: Pair) -> Str? {
+  if not db.is_present(pair.speaker_id) or not db.is_present(pair.learner_id) {
+    return "One of these two is no longer with the archive."
+  }
+
   offer = db.offers.get((pair.subject_id, pair.speaker_id))
   if offer == :withdrawn { return "That speaker has withdrawn this subject." }
   if offer != :open {

@@ -1,15 +1,18 @@
-// What staff and admins do to other people's accounts. Each can change those of a lower rank, and
-// admins can also demote or disable each other. Nobody can change their own, so an admin is always
-// left.
+// What coordinators and admins do to other people's accounts. Each can change those of a lower
+// rank, and admins can also demote or disable each other. Nobody can change their own, so an admin
+// is always left.
 //
 // Nothing here sets a password or an address, since whoever can do that can sign in as anyone, and
 // read what's private to them. People choose their own passwords, by a link that's mailed to them.
+import fields
 import server/backend { After, Staff, Tx }
 import server/members
 import server/password_reset
 import ./account
 import ./account { UserName }
 import ./account_mail
+import ./progress
+import ./records { Departure }
 import ./roles
 import ./roles { Role }
 import ./state { database, State }
@@ -32,9 +35,11 @@ pub data Person {
   email: Text,
   role: Role,
   is_invited: Bool,
-  is_disabled: Bool,
+  departure: Departure?,
   may_change: Bool,
 }
+
+pub Person is fields.Fields
 
 export query list(staff: Staff) -> List<Person> {
   database.members().list().items.map(member => Person {
@@ -43,7 +48,7 @@ export query list(staff: Staff) -> List<Person> {
     email: member.name,
     role: roles.with_rank(member.role),
     is_invited: member.invited,
-    is_disabled: member.disabled,
+    departure: database.state().departures.get(member.id),
     may_change: member.role < staff.role
       or (member.role == staff.role and staff.role >= Role.admin.rank() and member.id != staff.id),
   })
@@ -72,6 +77,7 @@ Invitation is backend.Change {
 export mutation withdraw(staff: Staff, edit db: State, edit tx: Tx, id: Text) {
   members.withdraw_invitation(edit tx, id, members.as_staff(staff), database)
   db.names.remove(id)
+  db.departures.remove(id)
   for key in db.speakers.all().under(id).keys() { db.speakers.remove(key) }
 }
 
@@ -80,17 +86,31 @@ export mutation set_role(staff: Staff, edit _db: State, edit tx: Tx, id: Text, r
   members.set_role(edit tx, id, role.rank(), members.as_staff(staff), database)
 }
 
-// For someone who has left. They're signed out and can't sign in, and their rows stay.
+// For someone who has left. Enabling them again also undoes a death that was recorded by mistake.
 export mutation set_disabled(
   staff: Staff,
-  edit _db: State,
+  edit db: State,
   edit tx: Tx,
   id: Text,
   is_disabled: Bool,
 ) {
   if is_disabled {
-    members.disable(edit tx, id, members.as_staff(staff), database)
+    // A screen that's out of date mustn't turn a death into a leaving.
+    departure = db.departures.get(id) else :left
+    depart(staff, edit db, edit tx, id, departure)
   } else {
     members.enable(edit tx, id, members.as_staff(staff), database)
+    db.departures.remove(id)
   }
+}
+
+export mutation record_death(staff: Staff, edit db: State, edit tx: Tx, id: Text) {
+  depart(staff, edit db, edit tx, id, :died)
+}
+
+// Nobody can sign in to the account after this, so nobody can speak for its owner.
+fn depart(staff: Staff, edit db: State, edit tx: Tx, id: Str, departure: Departure) {
+  members.disable(edit tx, id, members.as_staff(staff), database)
+  db.departures.put(id, departure)
+  progress.end_all_of(edit db, id, tx.now)
 }

@@ -1,10 +1,14 @@
-import test_tabs { open_tab }
+import test_tabs { css, open_tab }
 import server/scenarios { TestClient, anonymous, checkpoint }
 import ./account { mailed_code, signed_in }
+import ./community { add_learner, open_archive }
 import ./main { play }
 import ./people
+import ./rarity { counts }
 import ./reset
 import ./roles { Role }
+import ./pairings
+import ./subjects
 
 // Returns someone whom the admin has invited, and their account's id.
 pub fn invited(name: Str, role: Role = :member) -> (TestClient, Text) {
@@ -23,6 +27,7 @@ test "an admin invites a coordinator, demotes them, and disables them" with scen
   play(() => {
     (office, since) = (signed_in("admin").open_tab("/"), checkpoint())
     office.click("People")
+    office.click("Invite someone")
     office.type("Their name", "ann")
     office.type("Their email", "ann@example.com")
     office.type("Their role", "coordinator")
@@ -31,9 +36,12 @@ test "an admin invites a coordinator, demotes them, and disables them" with scen
 
     ann = signed_in("ann")
     expect ann.send(Server.people.list()).size == 2
-    office.click("Make ann@example.com member")
+    office.click("Change ann@example.com")
+    office.click("Make member")
     expect ann.send(Server.people.list()) fails e and e.kind is :forbidden
-    office.click("Disable ann@example.com")
+    office.click("Change ann@example.com")
+    office.click("Has left")
+    office.click("Record it")
     expect ann.send(Server.people.list()) fails e and e.kind is :signed_out
   })
 }
@@ -45,6 +53,7 @@ test "a coordinator can't give a role, or change their equals or an admin" with 
     expect ann.send(inviting) fails e and e.kind is :forbidden
     for person in ann.send(Server.people.list()) {
       expect ann.send(Server.people.set_disabled(person.id, true)) fails e and e.kind is :forbidden
+      expect ann.send(Server.people.record_death(person.id)) fails e and e.kind is :forbidden
     }
   })
 }
@@ -55,5 +64,44 @@ test "an admin can disable another, even the first, but not themselves" with sce
     ann.send(Server.people.set_disabled(id_of(ann, "admin"), true))
     expect first.send(Server.people.list()) fails e and e.kind is :signed_out
     expect ann.send(Server.people.set_disabled(ann_id, true)) fails e and e.kind is :forbidden
+  })
+}
+
+test "a speaker's death ends their pairings and lowers the count, and a mistake can be undone"
+    with scenarios, test_tabs {
+  play(() => {
+    archive = open_archive()
+    boats = archive.add_subject("Boats")
+    (ann, bo) = (archive.add_speaker("ann", [boats]), add_learner("bo", [boats]))
+    id = archive.begin_lessons(boats, ann, bo)
+    office = archive.coordinator.open_tab("/people")
+    office.click("Change ann@example.com")
+    office.click("Has died")
+    office.click("Record it")
+    expect counts(archive, boats) == (0, 0)
+    expect bo.client.send(Server.pairings.one(id)).stage is :departed
+    expect ann.take_step(id, :declare_ready) fails e and e.kind is :signed_out
+    expect archive.introduce(boats, ann, bo) fails e
+      and e.message == "One of these two is no longer with the archive."
+
+    archive.coordinator.send(Server.people.set_disabled(ann.id, true))
+    expect office.texts(css("tbody .status")) == ["Active", "Remembered", "Active"]
+    office.click("Change ann@example.com")
+    office.click("Restore")
+    expect counts(archive, boats) == (1, 0)
+    expect bo.client.send(Server.pairings.one(id)).stage is :departed
+  })
+}
+
+test "a learner who has left is neither counted nor hoping, and frees their place" with scenarios {
+  play(() => {
+    archive = open_archive()
+    boats = archive.add_subject("Boats")
+    (ann, bo) = (archive.add_speaker("ann", [boats]), add_learner("bo", [boats]))
+    _ = archive.begin_lessons(boats, ann, bo)
+    archive.coordinator.send(Server.people.set_disabled(bo.id, true))
+    expect counts(archive, boats) == (1, 0)
+    expect ann.client.send(Server.subjects.one(boats)).hopefuls == 0
+    _ = archive.introduce(boats, ann, add_learner("cy", [boats]))
   })
 }

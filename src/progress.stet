@@ -33,3 +33,10 @@ pub fn end(edit db: State, id: Str, stage: Stage, now: Moment) {
     db.pairings.put(id, Pairing { ..saved, stage, ended_at: now })
   }
 }
+
+// For someone who is no longer with the archive, whether they were teaching or learning.
+pub fn end_all_of(edit db: State, person_id: Str, now: Moment) {
+  taught = db.pairings.all_with_key(it => it.speaker, person_id).keys()
+  learned = db.pairings.all_with_key(it => it.learner, person_id).keys()
+  for id in taught + learned { end(edit db, id, :departed, now) }
+}

@@ -38,10 +38,13 @@ pub fn teachers_of(db: State, subject_id: Str) -> List<Text> {
     if db.offers.row((subject_id, id)) is not none { keys.has((subject_id, id)) }
   }
 
-  keys.filter(key => db.offers.get(key) is some(:open | :paused)).map(key => copy key.1)
+  keys
+    .filter(key => db.offers.get(key) is some(:open | :paused) and db.is_present(key.1))
+    .map(key => copy key.1)
 }
 
-// Someone who has two teachers is listed twice.
+// Someone who has two teachers is listed twice. A departure ends pairings, so all these are
+// present.
 fn learners_of(db: State, subject_id: Str) -> List<Text> {
   claim every id: Text { result.has(id) == is_learner(db, subject_id, id) }
 
@@ -62,7 +65,7 @@ fn learners_of(db: State, subject_id: Str) -> List<Text> {
 }
 
 spec fn is_teacher(db: State, subject_id: Str, id: Str) -> Bool {
-  db.offers.row((subject_id, id)) is some(:open | :paused)
+  db.offers.row((subject_id, id)) is some(:open | :paused) and db.departures.row(id) is none
 }
 
 spec fn is_learner(db: State, subject_id: Str, id: Str) -> Bool {
@@ -77,7 +80,9 @@ spec fn is_learner(db: State, subject_id: Str, id: Str) -> Bool {
 pub fn hopefuls(db: State, subject_id: Str) -> List<Text> {
   learners = keepers(db, subject_id).learners
   var ticks = db.interests.all().under(subject_id).to_list()
-  ticks.retain(((key, _)) => not db.offers.has(key) and not learners.has(key.1))
+  ticks.retain(
+    ((key, _)) => not db.offers.has(key) and not learners.has(key.1) and db.is_present(key.1)
+  )
   ticks.sort_by(((_, ticked_at)) => ticked_at)
   ticks.map(((key, _)) => copy key.1)
 }

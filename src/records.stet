@@ -73,3 +73,6 @@ pub PairingIndexes is store.Indexes<Text, Pairing> {
     if pairing.stage.is_open() { @open.add_unique(pairing.pair.key()) }
   }
 }
+
+// Why someone is no longer with the archive. Their rows stay, but they aren't counted or paired.
+pub type Departure = left | died

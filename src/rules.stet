@@ -64,6 +64,8 @@ pub fn is_wanted(db: State, pair: Pair) -> Bool {
   db.offers.get((pair.subject_id, pair.speaker_id)) == :open
     and db.interests.has((pair.subject_id, pair.learner_id))
     and pair.speaker_id != pair.learner_id
+    and db.is_present(pair.speaker_id)
+    and db.is_present(pair.learner_id)
 }
 
 pub fn is_within_capacity(db: State, speaker_id: Str) -> Bool {

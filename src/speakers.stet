@@ -36,7 +36,7 @@ export query rosters(_: Staff, db: State) -> List<Roster> {
 fn speakers_of(db: State, language_id: Str) -> List<Speaker> {
   var speakers = List<Speaker>()
   for (id, spoken) in db.speakers.all().keys() {
-    if spoken != language_id { continue }
+    if spoken != language_id or not db.is_present(id) { continue }
     is_confirmed = db.is_fluent(id, language_id)
     speakers.push(Speaker { id, name: account.name_of(db, id), is_confirmed })
   }

@@ -4,8 +4,8 @@ import server/members
 import server/saved_state
 import server/store
 import ./records {
-  Capacity, Fluency, Language, LanguageIndexes, Offer, OfferIndexes, Pair, Pairing, PairingIndexes,
-  Subject, SubjectIndexes, UserName,
+  Capacity, Departure, Fluency, Language, LanguageIndexes, Offer, OfferIndexes, Pair, Pairing,
+  PairingIndexes, Subject, SubjectIndexes, UserName,
 }
 import ./roles { Role }
 import ./rules
@@ -13,6 +13,7 @@ import ./rules
 pub type State {
   // By user id. Show these to others, and not email addresses.
   pub names: store.Table<Text, UserName> = store.Table(),
+  pub departures: store.Table<Text, Departure> = store.Table(),  // by user id
   pub languages: store.Table<Text, Language, store.InMemory, LanguageIndexes> = store.Table(),
   pub speakers: store.Table<(Text, Text), Fluency> = store.Table(),  // by person and language
   pub subjects: store.Table<Text, Subject, store.InMemory, SubjectIndexes> = store.Table(),
@@ -27,6 +28,8 @@ pub type State {
 }
 
 pub State is store.Tables
+
+pub fn State.is_present(self, person_id: Str) -> Bool { not @departures.has(person_id) }
 
 pub fn State.is_fluent(self, person_id: Str, language_id: Str) -> Bool {
   @speakers.get((person_id, language_id)) == :confirmed
@@ -59,12 +62,28 @@ pub State is saved_state.Stored {
   // nothing is saved. Each `proved require` shows that no mutation can break the rule above it.
   fn rules(before: State, after: State, edit tx: saved_state.Tx) {
     // A new table won't compile until it's listed here.
-    State { names, languages, speakers: _, subjects: _, offers, capacities, interests, pairings } =
-      after
+    State {
+      names,
+      departures,
+      languages,
+      speakers: _,
+      subjects: _,
+      offers,
+      capacities,
+      interests,
+      pairings,
+    } = after
+
     is_coordinator = tx.role >= Role.coordinator.rank()
 
     only_own_name = names.all_changes(before.names, (member_id, _, _) => member_id == tx.user_id)
     tx.guard_rule("only a coordinator sets someone else's name", only_own_name or is_coordinator)
+
+    kept_departures = tx.keeps_rule(
+      "only a coordinator records that someone has left or died",
+      departures.all_changes(before.departures, (_, _, _) => is_coordinator),
+    )
+    proved require kept_departures
 
     kept_languages = tx.keeps_rule(
       "only a coordinator changes the languages",

@@ -148,3 +148,14 @@ test "a speaker gives a subject only to the learner whom they declare ready, and
   expect is_given == (learner_id == "cy" and offer == :paused)
   expect not is_allowed("ann", db => db.offers.put(("fishing", "cy"), :paused))
 }
+
+test "only a coordinator records that someone has left or died" {
+  expect is_allowed("cora", db => db.departures.put("di", :died))
+  expect not is_allowed(each("ann", "di"), db => db.departures.put("di", :died))
+}
+
+test "someone who has left or died isn't introduced" {
+  var before = with_free_place()
+  before.departures.put(each("ann", "di"), each(Departure.left, :died))
+  expect not is_allowed_from(before, "cora", db => put_pairing(edit db, "di", :waiting))
+}

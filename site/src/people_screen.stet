@@ -1,77 +1,95 @@
-// The staff's list of accounts. For anyone else the query is refused, and they get the error page.
+// The coordinators' table of accounts. For anyone else the query is refused, and they get the error
+// page.
+import icons { Icon }
+import extra/data_table { DataTable }
+import widgets/dialog
+import widgets/menus { Menu, MenuItem }
 import ../../src/account
 import ../../src/people { Person }
 import ../../src/roles { Role }
-import ./layout { Field }
+import ./invite_form { InviteButton }
+import ./layout { Heading, Named }
 import ./shell { Shell }
 
 view PeopleScreen() at "/people" in Shell {
   live everyone = await Server.people.list()
   live is_admin = await Server.account.is_admin()
+  live columns = [
+    data_table.column("name", "Name", also_shows: ["email"]),
+    data_table.column("role", "Role", filter: true),
+    data_table.column("departure", "Status", searchable: false),
+    data_table.actions_column("Changes"),
+  ]
+  live table = data_table.table(@everyone, person => person.id, @columns, default_sort: "name")
 
-  <title>"People"</title>
-  <h1>"People"</h1>
-  <ul class="list">
-    for person in @everyone { <PersonRow person={person} is_admin={@is_admin}/> }
-  </ul>
-  <h2>"Invite someone"</h2>
-  <form
-    class="card"
-    on.submit={
-      await Server.people.invite(form)
-      form.reset()
+  <Heading title="People" about="Someone who has left or died is no longer counted or suggested.">
+    <InviteButton is_admin={@is_admin}/>
+  </Heading>
+  <DataTable table={@table} label="People">
+    view cell(person, field) {
+      match field {
+        "name" => <Named name={person.name}>{person.email}</Named>
+        "role" => "{@table.cell_text(person, field)}"
+        "departure" => <Status person={person}/>
+        else => if person.may_change { <PersonMenu person={person} is_admin={@is_admin}/> }
+      }
     }
-  >
-    <Field label="Their name" name="name" required autocomplete="off"/>
-    <Field label="Their email" name="email" type="email" required autocomplete="off"/>
-    <label>
-      "Their role"
-      <select name="role">
-        for role in Role.all.filter(it => @is_admin or it is :member) key role {
-          <option value={role}>{role.name}</option>
-        }
-      </select>
-    </label>
-    if @is_admin {
-      <p class="muted">"An admin can demote or disable any other admin, including you."</p>
-    }
-    <button class="primary">"Invite"</button>
-  </form>
+  </DataTable>
 }
 
-view PersonRow(person: Person, is_admin: Bool) {
-  <li tabindex="-1">
-    <div>
-      "{person.name} ({person.email})"
-      <small>
-        {person.role.name}
-        if person.is_invited { ", invited" }
-      </small>
-    </div>
-    if person.may_change {
-      for role in Role.all.filter(it => is_admin and it != person.role) key role {
-        <button
-          aria-label="Make {person.email} {role.name}"
-          on.click={await Server.people.set_role(person.id, role)}
-        >
-          "Make {role.name}"
-        </button>
-      }
-      verb = if person.is_disabled { "Enable" } else { "Disable" }
-      <button
-        aria-label="{verb} {person.email}"
-        on.click={await Server.people.set_disabled(person.id, not person.is_disabled)}
-      >
-        {verb}
-      </button>
-      if person.is_invited {
-        <button
-          aria-label="Delete {person.email}"
-          on.click={await Server.people.withdraw(person.id)}
-        >
-          "Delete"
-        </button>
-      }
+view Status(person: Person) {
+  match person.departure {
+    some(:died) => <span class="status">"Remembered"</span>
+    some(:left) => <span class="status">"Left"</span>
+    none if person.is_invited => <span class="status warning">"Invited"</span>
+    none => <span class="status success">"Active"</span>
+  }
+}
+
+view PersonMenu(person: Person, is_admin: Bool) {
+  <Menu class="ghost icon" aria-label="Change {person.email}">
+    view label() { <Icon name={icons.ellipsis}/> }
+    for role in Role.all if is_admin and role != person.role key role {
+      <MenuItem on.click={await Server.people.set_role(person.id, role)}>
+        "Make {role.name}"
+      </MenuItem>
     }
-  </li>
+    if person.departure is none {
+      <MenuItem
+        on.click={
+          if await is_sure("{person.name} has left?") {
+            await Server.people.set_disabled(person.id, true)
+          }
+        }
+      >
+        "Has left"
+      </MenuItem>
+    } else {
+      <MenuItem on.click={await Server.people.set_disabled(person.id, false)}>"Restore"</MenuItem>
+    }
+    if person.departure != :died {
+      <MenuItem
+        on.click={
+          if await is_sure("{person.name} has died?") {
+            await Server.people.record_death(person.id)
+          }
+        }
+      >
+        "Has died"
+      </MenuItem>
+    }
+    if person.is_invited {
+      <MenuItem on.click={await Server.people.withdraw(person.id)}>
+        "Delete the invitation"
+      </MenuItem>
+    }
+  </Menu>
+}
+
+fn is_sure(question: Str) -> Bool {
+  await dialog.confirm(
+    question,
+    detail: "Their account will be disabled, and they'll no longer be counted. Their open pairings end, and restoring them won't reopen those.",
+    accept: "Record it",
+  )
 }
