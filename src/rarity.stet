@@ -8,9 +8,6 @@ pub data Rarity { teachers: Size, learners: Size }
 
 pub fn Rarity.people(self) -> Int { @teachers + @learners }
 
-// The rarest subject has the lowest key. Of two with as many people, it has fewer teachers.
-pub fn Rarity.sort_key(self) -> (Int, Int) { (@people(), @teachers) }
-
 pub fn of(db: State, subject_id: Str) -> Rarity {
   Keepers { teachers, learners } = keepers(db, subject_id)
   Rarity { teachers: teachers.size, learners: learners.size }
