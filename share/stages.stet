@@ -14,6 +14,9 @@ pub type Stage =
 // An open pairing holds one of its speaker's places.
 pub fn Stage.is_open(self) -> Bool { self is :waiting | :learning }
 
+// Whether one of the two chose not to go on with the other.
+pub fn Stage.is_parting(self) -> Bool { self is :declined | :stopped | :left }
+
 // Who someone is to a pairing. Being one of the pair comes before being a coordinator.
 pub type Side = speaker | learner | coordinator
 

@@ -55,6 +55,7 @@ const only_for_coordinators: List<Text> = [
   "/_calls/speakers/confirm",
   "/_calls/speakers/remove",
   "/_calls/subjects/update",
+  "/_calls/suggestions/*",
 ]
 
 // List what a lower role may use after `except`, so that a route that's added later is refused too.

@@ -63,6 +63,7 @@ pub data PairingIndexes {
   speaker: store.Index<Text>,
   learner: store.Index<Text>,
   open: store.Index<(Text, Text, Text)>,  // A pair has at most one open pairing for a subject.
+  parted: store.Index<(Text, Text, Text)>,
 }
 
 pub PairingIndexes is store.Indexes<Text, Pairing> {
@@ -71,6 +72,7 @@ pub PairingIndexes is store.Indexes<Text, Pairing> {
     @speaker.add(pairing.pair.speaker_id)
     @learner.add(pairing.pair.learner_id)
     if pairing.stage.is_open() { @open.add_unique(pairing.pair.key()) }
+    if pairing.stage.is_parting() { @parted.add(pairing.pair.key()) }
   }
 }
 

@@ -13,6 +13,7 @@ import ./reset
 import ./speakers
 import ./state { database }
 import ./subjects
+import ./suggestions
 import ./teaching
 
 // To keep one user from filling the server, add `calls_per_tenant` (`stet doc OVERLOAD`).
@@ -34,6 +35,7 @@ pub fn add(edit router: backend.Router) {
   reset.add_routes(edit router)
   speakers.add_routes(edit router)
   subjects.add_routes(edit router)
+  suggestions.add_routes(edit router)
   teaching.add_routes(edit router)
   backend.add_sign_out(edit router, database)
   router.background(() => account_mail.send_codes(database))

@@ -25,6 +25,9 @@ pub type State {
   // When each subject was ticked, by subject and learner.
   pub interests: store.Table<(Text, Text), Moment> = store.Table(),
   pub pairings: store.Table<Text, Pairing, store.InMemory, PairingIndexes> = store.Table(),
+
+  // When a coordinator chose not to have a pair suggested, by `Pair.key`.
+  pub set_aside: store.Table<(Text, Text, Text), Moment> = store.Table(),
 }
 
 pub State is store.Tables
@@ -72,6 +75,7 @@ pub State is saved_state.Stored {
       capacities,
       interests,
       pairings,
+      set_aside,
     } = after
 
     is_coordinator = tx.role >= Role.coordinator.rank()
@@ -126,6 +130,12 @@ pub State is saved_state.Stored {
       interests.all_changes(before.interests, (key, _, _) => key.1 == tx.user_id),
     )
     proved require kept_interests
+
+    kept_set_aside = tx.keeps_rule(
+      "only a coordinator sets a suggestion aside",
+      set_aside.all_changes(before.set_aside, (_, _, _) => is_coordinator),
+    )
+    proved require kept_set_aside
 
     kept_introductions = tx.keeps_rule(
       "only a coordinator introduces a pair, and only if both have asked for it",

@@ -159,3 +159,9 @@ test "someone who has left or died isn't introduced" {
   before.departures.put(each("ann", "di"), each(Departure.left, :died))
   expect not is_allowed_from(before, "cora", db => put_pairing(edit db, "di", :waiting))
 }
+
+test "only a coordinator sets a suggestion aside" {
+  key: (Text, Text, Text) = ("fishing", "ann", "di")
+  expect is_allowed("cora", db => db.set_aside.put(key, Moment.epoch()))
+  expect not is_allowed(each("ann", "di"), db => db.set_aside.put(key, Moment.epoch()))
+}

@@ -1,0 +1,99 @@
+// The pairs that are suggested to coordinators. Nothing is saved until one is introduced, so they
+// always follow what people offer and want now.
+import server/backend { Staff, Tx }
+import ./access
+import ./account
+import ./matching { Wish }
+import ./places
+import ./records { Pair }
+import ./state { State }
+import ./subjects { Subject }
+import ./wishes
+
+pub data Suggestion {
+  key pair: Pair,
+  speaker: Text,
+  learner: Text,
+  free_places: Int,
+  ticked_at: Moment,
+}
+
+// Why nobody is suggested for a learner.
+pub type Holdup = no_teacher | nobody_available | no_place
+
+pub data Unmatched { subject_id: Text, learner: Text, holdup: Holdup }
+pub data SetAside { key pair: Pair, subject: Text, speaker: Text, learner: Text }
+
+// The subjects and the suggestions both have the rarest first.
+pub data Board {
+  subjects: List<Subject>,
+  suggestions: List<Suggestion>,
+  unmatched: List<Unmatched>,
+  set_aside: List<SetAside>,
+}
+
+export query board(_: Staff, db: State) -> Board {
+  // A subject is only suggested for a speaker who is offering it, and so never once it's withdrawn.
+  claim if succeeds {
+    every suggestion in result.suggestions {
+      db.offers.row((suggestion.pair.subject_id, suggestion.pair.speaker_id)) == :open
+    }
+  }
+
+  var suggestions = List<Suggestion>(), unmatched = List<Unmatched>()
+  for found in wishes.plan(db) {
+    match found.speaker_id {
+      some(speaker_id) => suggestions.push(suggestion(db, found.wish, speaker_id))
+      none => unmatched.push(explain(db, found.wish))
+    }
+  }
+
+  Board {
+    subjects: subjects.rarest_first(db),
+    suggestions,
+    unmatched,
+    set_aside: db.set_aside.all().keys().map(key => shown_aside(db, key)),
+  }
+}
+
+fn suggestion(db: State, wish: Wish, speaker_id: Str) -> Suggestion {
+  Suggestion {
+    pair: Pair { subject_id: wish.subject_id, speaker_id, learner_id: wish.learner_id },
+    speaker: account.name_of(db, speaker_id),
+    learner: account.name_of(db, wish.learner_id),
+    free_places: places.of(db, speaker_id).free(),
+    ticked_at: wish.ticked_at,
+  }
+}
+
+fn explain(db: State, wish: Wish) -> Unmatched {
+  holdup: Holdup = if wish.rarity.teachers == 0 {
+    :no_teacher
+  } else if wish.speaker_ids.is_empty() {
+    :nobody_available
+  } else {
+    :no_place
+  }
+
+  Unmatched { subject_id: wish.subject_id, learner: account.name_of(db, wish.learner_id), holdup }
+}
+
+fn shown_aside(db: State, key: (Text, Text, Text)) -> SetAside {
+  (subject_id, speaker_id, learner_id) = key
+  SetAside {
+    pair: Pair { subject_id, speaker_id, learner_id },
+    subject: db.subjects.get(subject_id)?.title else panic("a subject is never removed"),
+    speaker: account.name_of(db, speaker_id),
+    learner: account.name_of(db, learner_id),
+  }
+}
+
+// Stops suggesting this pair, so that its place is offered to the next in line.
+export mutation set_aside(_: Staff, edit db: State, edit tx: Tx, pair: Pair) {
+  _ = access.subject(db, pair.subject_id)
+  access.check_person_exists(db, pair.speaker_id)
+  access.check_person_exists(db, pair.learner_id)
+  db.set_aside.put(pair.key(), tx.now)
+}
+
+export mutation put_back(_: Staff, edit db: State, pair: Pair) { db.set_aside.remove(pair.key()) }

@@ -1,0 +1,109 @@
+import server/scenarios { kill, start }
+import ../share/stages { Step }
+import ./community { Archive, add_learner, open_archive, pair_of }
+import ./main { play }
+import ./speakers
+import ./teaching
+import ./learning
+
+with scenarios
+
+fn suggested(archive: Archive) -> List<Text> {
+  shown = archive.coordinator.send(Server.suggestions.board())
+  shown.suggestions.map(it => {
+    subject = shown.subjects.first_where(subject => subject.id == it.pair.subject_id) else never
+    Text("{subject.title}: {it.speaker} and {it.learner}")
+  })
+}
+
+test "a speaker's only place is suggested for the subject that only they can teach" {
+  play(() => {
+    archive = open_archive()
+    (boats, tides) = (archive.add_subject("Boats"), archive.add_subject("Tides"))
+    _ = archive.add_speaker("ann", [boats, tides])
+    eve = archive.add_speaker("eve", [boats], places: 0)
+    _ = (add_learner("bo", [boats]), add_learner("cy", [tides]))
+    expect suggested(archive) == ["Tides: ann and cy"]
+    eve.set_places(1)
+    expect suggested(archive) == ["Tides: ann and cy", "Boats: eve and bo"]
+  })
+}
+
+test "a withdrawn subject is never suggested for that speaker again, even after a restart" {
+  play(() => {
+    archive = open_archive()
+    boats = archive.add_subject("Boats")
+    (ann, _) = (archive.add_speaker("ann", [boats]), add_learner("bo", [boats]))
+    expect suggested(archive) == ["Boats: ann and bo"]
+    ann.withdraw(boats)
+    kill()
+    start([])
+
+    // Being confirmed afresh doesn't bring it back, and nor does asking to learn it.
+    archive.coordinator.send(Server.speakers.remove(archive.language_id, ann.id))
+    archive.coordinator.send(Server.speakers.confirm(archive.language_id, ann.id))
+    expect ann.client.send(Server.teaching.set_open(boats, true)) fails _
+    expect ann.client.send(Server.learning.set_interest(boats, true)) fails _
+    expect suggested(archive).is_empty()
+    _ = archive.add_speaker("eve", [boats], places: 2)
+    expect suggested(archive) == ["Boats: eve and bo"]
+  })
+}
+
+test "a paused subject is suggested again once it's offered" {
+  play(() => {
+    archive = open_archive()
+    boats = archive.add_subject("Boats")
+    (ann, _) = (archive.add_speaker("ann", [boats]), add_learner("bo", [boats]))
+    ann.client.send(Server.teaching.set_open(boats, false))
+    expect suggested(archive).is_empty()
+    ann.client.send(Server.teaching.set_open(boats, true))
+    expect suggested(archive) == ["Boats: ann and bo"]
+  })
+}
+
+test "two people who have parted aren't suggested again, and the next in line is" {
+  play(() => {
+    archive = open_archive()
+    boats = archive.add_subject("Boats")
+    ann = archive.add_speaker("ann", [boats])
+    (bo, _) = (add_learner("bo", [boats]), add_learner("cy", [boats]))
+    id = archive.introduce(boats, ann, bo)
+    expect suggested(archive).is_empty()
+    step = each(Step.decline, :stop, :leave)
+    if step is :stop { ann.take_step(id, :accept) }
+    if step is :leave { bo.take_step(id, step) } else { ann.take_step(id, step) }
+    expect suggested(archive) == ["Boats: ann and cy"]
+  })
+}
+
+test "whoever ticked first is first, even if they tick again, and the order holds as it's followed" {
+  play(() => {
+    archive = open_archive()
+    (boats, tides) = (archive.add_subject("Boats"), archive.add_subject("Tides"))
+    ann = archive.add_speaker("ann", [boats, tides], places: 2)
+    (late, bo) = (add_learner("al", []), add_learner("bo", [boats]))
+    for member in [late, copy bo] {
+      member.client.send(Server.learning.set_interest(boats, true))
+    }
+
+    _ = add_learner("di", [tides])
+    expect suggested(archive) == ["Boats: ann and bo", "Tides: ann and di"]
+    _ = archive.introduce(boats, ann, bo)
+    expect suggested(archive) == ["Tides: ann and di"]
+  })
+}
+
+test "only a coordinator sees the suggestions, or sets one aside" {
+  play(() => {
+    archive = open_archive()
+    boats = archive.add_subject("Boats")
+    (ann, bo) = (archive.add_speaker("ann", [boats]), add_learner("bo", [boats]))
+    pair = pair_of(boats, ann, bo)
+    expect ann.client.send(Server.suggestions.board()) fails e and e.kind is :forbidden
+    expect bo.client.send(Server.suggestions.set_aside(pair)) fails e and e.kind is :forbidden
+    archive.coordinator.send(Server.suggestions.set_aside(pair))
+    expect bo.client.send(Server.suggestions.put_back(pair)) fails e and e.kind is :forbidden
+    expect suggested(archive).is_empty()
+  })
+}
