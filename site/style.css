@@ -54,6 +54,11 @@ label.choice { display: flex; align-items: start; gap: 0.75rem; padding: 1rem; f
 .request > .named { flex: none }
 .request button { min-width: 7rem; min-height: 2.75rem }
 
+/* Suggestions */
+.suggested { padding-bottom: 0.5rem }
+.suggested > header { padding-bottom: 0.5rem }
+.suggested h2 { font-size: 1.25rem }
+
 /* A pairing */
 .journey { display: grid; grid-auto-flow: column; grid-auto-columns: 1fr; gap: 0.4rem; padding: 0; list-style: none }
 .journey li { display: grid; align-content: start; margin: 0; padding-top: 0.6rem; border-top: 5px solid var(--border); color: var(--muted-foreground) }

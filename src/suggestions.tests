@@ -1,10 +1,12 @@
-import server/scenarios { kill, start }
+import test_tabs { css }
+import server/scenarios { becomes_true, kill, start }
 import ../share/stages { Step }
 import ./community { Archive, add_learner, open_archive, pair_of }
 import ./main { play }
 import ./speakers
 import ./teaching
 import ./learning
+import ./pairings
 
 with scenarios
 
@@ -105,5 +107,69 @@ test "only a coordinator sees the suggestions, or sets one aside" {
     archive.coordinator.send(Server.suggestions.set_aside(pair))
     expect bo.client.send(Server.suggestions.put_back(pair)) fails e and e.kind is :forbidden
     expect suggested(archive).is_empty()
+  })
+}
+
+// ## Through the page
+
+test "a coordinator sets a pair aside, puts it back and introduces it" with test_tabs {
+  play(() => {
+    archive = open_archive()
+    office = archive.coordinator.open_tab("/suggestions")
+    expect office.is_visible("Nobody to suggest just now")
+    boats = archive.add_subject("Boats")
+    ann = archive.add_speaker("ann", [boats])
+    _ = (add_learner("bo", [boats]), add_learner("cy", [boats]))
+    office.reload()
+    office.click("Set aside bo to ann for Boats")
+    expect office.texts(css(".suggested strong")) == ["ann", "cy"]
+    expect office.texts(css("[aria-label='Still hoping'] .badge"))
+      == ["Paused, declined or set aside"]
+
+    office.click(css("summary"))
+    office.click("Put back bo to ann for Boats")
+    office.click("Introduce bo to ann for Boats")
+    expect ann.client.send(Server.pairings.as_speaker()).map(it => it.learner) == ["bo"]
+    expect office.is_visible("Nobody to suggest just now")
+  })
+}
+
+test "the screen has the rarest subject first, and says why the rest are still hoping"
+    with test_tabs {
+  play(() => {
+    archive = open_archive()
+    (boats, tides) = (archive.add_subject("Boats"), archive.add_subject("Tides"))
+    weaving = archive.add_subject("Weaving")
+    _ = archive.add_speaker("ann", [boats, tides], places: 2)
+    _ = archive.add_speaker("eve", [boats], places: 0)
+    _ = (
+      add_learner("bo", [boats, weaving]),
+      add_learner("cy", [boats, weaving]),
+      add_learner("di", [tides]),
+    )
+
+    office = archive.coordinator.open_tab("/suggestions")
+    expect office.texts(css(".suggested h2")) == ["Tides", "Boats"]
+    expect office.texts(css(".suggested strong")) == ["ann", "di", "ann", "bo"]
+    expect office.count(css(".suggested small", text: "2 free places")) == 2
+    expect office.texts(css("[aria-label='Still hoping'] :is(a, small, .badge)")) == [
+      "Weaving", "Manx · bo, cy", "Nobody teaches it",
+      "Boats", "Manx · cy", "No place left",
+    ]
+  })
+}
+
+test "a suggestion that's still on the screen is refused once its subject is withdrawn"
+    with test_tabs {
+  play(() => {
+    archive = open_archive()
+    boats = archive.add_subject("Boats")
+    (ann, _) = (archive.add_speaker("ann", [boats]), add_learner("bo", [boats]))
+    office = archive.coordinator.open_tab("/suggestions")
+    office.set_network(:late_request(2s))
+    office.click("Introduce bo to ann for Boats")
+    ann.withdraw(boats)
+    expect becomes_true(10s, () => office.is_visible("That speaker has withdrawn this subject."))
+    expect ann.client.send(Server.pairings.as_speaker()).is_empty()
   })
 }

@@ -12,6 +12,7 @@ import ./reset_screens
 import ./sign_in { SignInForm }
 import ./subject_screen
 import ./subjects_screen
+import ./suggestions_screen
 import ./teach_screen
 
 const config = site.Config {}

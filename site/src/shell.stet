@@ -20,6 +20,9 @@ pub view Shell(children: view()) in Layout {
         <NavLink href="/learn" section="learn"><Icon name={icons.sprout}/>"Learn"</NavLink>
         <NavLink href="/teach" section="teach"><Icon name={icons.speech}/>"Teach"</NavLink>
         if @is_coordinator {
+          <NavLink href="/suggestions" section="suggestions">
+            <Icon name={icons.sparkles}/>"Suggestions"
+          </NavLink>
           <NavLink href="/pairings" section="pairings">
             <Icon name={icons.handshake}/>"Pairings"
           </NavLink>

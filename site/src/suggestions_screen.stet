@@ -1,0 +1,129 @@
+// The pairs that are suggested to a coordinator, under their subjects, with the rarest first.
+import icons { Icon }
+import widgets/relative_time { RelativeTime }
+import widgets/toasts
+import ../../src/introductions
+import ../../src/subjects { Subject }
+import ../../src/suggestions { Board, Holdup, SetAside, Suggestion }
+import ./layout { Empty, Heading, Named }
+import ./rarity_parts { LevelBadge, Voices }
+import ./shell { Shell }
+
+view SuggestionsScreen() at "/suggestions" in Shell {
+  live board = await Server.suggestions.board()
+
+  <Heading
+    title="Suggestions"
+    about="The rarest subjects get a speaker's free places first. You introduce a pair, and the speaker decides."
+  />
+  if @board.suggestions.is_empty() {
+    <Empty title="Nobody to suggest just now">
+      "A pair appears here when a learner ticks a subject whose speaker has a free place."
+    </Empty>
+  }
+  for subject in @board.subjects {
+    suggested = @board.suggestions.filter(it => it.pair.subject_id == subject.id)
+    if not suggested.is_empty() { <SubjectCard subject={subject} suggested={suggested}/> }
+  }
+  if not @board.unmatched.is_empty() { <StillHoping board={@board}/> }
+  if not @board.set_aside.is_empty() { <SetAsideList pairs={@board.set_aside}/> }
+}
+
+view SubjectCard(subject: Subject, suggested: List<Suggestion>) {
+  <article class="card suggested">
+    <header class="row">
+      <h2><a class="title" href="/subjects/{subject.id}">{subject.title}</a></h2>
+      <span class="muted">{subject.language}</span>
+      <span class="row end"><Voices subject={subject}/><LevelBadge subject={subject}/></span>
+    </header>
+    <ul class="list">
+      for suggestion in suggested {
+        <SuggestionRow suggestion={suggestion} subject={subject.title}/>
+      }
+    </ul>
+  </article>
+}
+
+view SuggestionRow(suggestion: Suggestion, subject: Str) {
+  live who = "{suggestion.learner} to {suggestion.speaker} for {subject}"
+
+  <li tabindex="-1">
+    <Named name={suggestion.speaker}>
+      if suggestion.free_places == 0 {
+        "Already has a place for them"
+      } else {
+        {suggestion.free_places.with_noun("free place", "free places")}
+      }
+    </Named>
+    <Icon name={icons.arrow_right} class="muted wide-only"/>
+    <Named name={suggestion.learner}>
+      "Asked " <RelativeTime at={suggestion.ticked_at} is_past={true}/>
+    </Named>
+    <span class="row">
+      <button
+        class="ghost"
+        aria-label="Set aside {@who}"
+        on.click={await Server.suggestions.set_aside(suggestion.pair)}
+      >
+        "Set aside"
+      </button>
+      <button
+        aria-label="Introduce {@who}"
+        on.click={
+          _ = await Server.introductions.introduce(suggestion.pair)
+          toasts.show("It's now for {suggestion.speaker} to answer.", kind: :success)
+        }
+      >
+        "Introduce"
+      </button>
+    </span>
+  </li>
+}
+
+table holdup_label(holdup: Holdup) -> Str {
+  :no_teacher       => "Nobody teaches it"
+  :nobody_available => "Paused, declined or set aside"
+  :no_place         => "No place left"
+}
+
+view StillHoping(board: Board) {
+  <section class="stack">
+    <h2>"Still hoping for a teacher"</h2>
+    <ul class="list" aria-label="Still hoping">
+      for subject in board.subjects {
+        for holdup in Holdup.all key holdup {
+          names = board.unmatched
+            .filter(it => it.subject_id == subject.id and it.holdup == holdup)
+            .map(it => copy it.learner)
+          if names.is_empty() { continue }
+          <li>
+            <div>
+              <a class="title" href="/subjects/{subject.id}">{subject.title}</a>
+              <small>"{subject.language} · {names.join(", ")}"</small>
+            </div>
+            <span class="badge">{holdup_label(holdup)}</span>
+          </li>
+        }
+      }
+    </ul>
+  </section>
+}
+
+view SetAsideList(pairs: List<SetAside>) {
+  <details>
+    <summary>"Set aside ({pairs.size})"</summary>
+    <ul class="list">
+      for aside in pairs {
+        <li tabindex="-1">
+          <div>"{aside.speaker} and {aside.learner}"<small>{aside.subject}</small></div>
+          <button
+            aria-label="Put back {aside.learner} to {aside.speaker} for {aside.subject}"
+            on.click={await Server.suggestions.put_back(aside.pair)}
+          >
+            "Put back"
+          </button>
+        </li>
+      }
+    </ul>
+  </details>
+}
