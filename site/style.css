@@ -58,11 +58,19 @@ label.choice { display: flex; align-items: start; gap: 0.75rem; padding: 1rem; f
 .suggested { padding-bottom: 0.5rem }
 .suggested > header { padding-bottom: 0.5rem }
 .suggested h2 { font-size: 1.25rem }
+.suggested li { flex-wrap: wrap }
+.suggested q { flex-basis: 100%; max-width: none; font-size: 0.9rem }
 
 /* A pairing */
 .journey { display: grid; grid-auto-flow: column; grid-auto-columns: 1fr; gap: 0.4rem; padding: 0; list-style: none }
 .journey li { display: grid; align-content: start; margin: 0; padding-top: 0.6rem; border-top: 5px solid var(--border); color: var(--muted-foreground) }
 .journey .reached { border-color: var(--primary); color: var(--foreground) }
+.person { align-content: start; justify-content: start }
+.person > .named { flex: none }
+.contact { display: flex; gap: 0.5rem; font-weight: 500 }
+.contact svg { flex: none; margin-top: 0.2rem; color: var(--primary-text) }
+
+.account { align-items: start }
 
 /* What a visitor sees */
 .front { display: grid; min-height: 100dvh; grid-template-columns: repeat(auto-fit, minmax(min(24rem, 100%), 1fr)) }

@@ -2,8 +2,9 @@
 // test the user themselves. An export that takes `Staff` is only for coordinators and admins.
 import calls
 import server/backend { User }
+import server/private_rows
 import ../share/stages { Side, Stage, Step }
-import ./records { Language, Pair, Pairing, Subject }
+import ./records { Language, Pair, Pairing, Profile, Subject }
 import ./roles { Role }
 import ./state { State }
 
@@ -87,4 +88,45 @@ table too_late(stage: Stage) -> Str {
   :canceled  => "A coordinator has taken this introduction back."
   :withdrawn => "The speaker has withdrawn this subject."
   :departed  => "This pairing has ended, since one of the two is no longer with the archive."
+}
+
+// ## Private rows
+// main.stet lets nothing but these functions look inside one.
+
+// Returns as much of someone's profile as the user may see, with the rest left blank.
+pub fn profile(db: State, user: User, person_id: Str) -> Profile {
+  spec sees_all = user.id == person_id or user.role >= Role.coordinator.rank()
+  claim if result.about != "" and not sees_all {
+    any _, saved in db.pairings.contents() { is_between(saved.pair, user.id, person_id) }
+  }
+
+  claim if result.contact != "" and not sees_all {
+    any _, saved in db.pairings.contents() {
+      is_between(saved.pair, user.id, person_id) and saved.stage is :learning | :ready
+    }
+  }
+
+  stored = db.profiles.get(person_id) else return Profile {}
+  whole = stored.read(private_rows.read_as(person_id)) else return Profile {}
+  if user.id == person_id or is_coordinator(user) { return whole }
+
+  shared = pairings_between(db, user.id, person_id)
+  if shared.any(saved => saved.stage is :learning | :ready) { return whole }
+  if shared.is_empty() { Profile {} } else { Profile { about: whole.about } }
+}
+
+spec fn is_between(pair: Pair, first_id: Str, second_id: Str) -> Bool {
+  (pair.speaker_id == first_id and pair.learner_id == second_id)
+    or (pair.speaker_id == second_id and pair.learner_id == first_id)
+}
+
+fn pairings_between(db: State, first_id: Str, second_id: Str) -> List<Pairing> {
+  taught_by(db, first_id, second_id) + taught_by(db, second_id, first_id)
+}
+
+fn taught_by(db: State, speaker_id: Str, learner_id: Str) -> List<Pairing> {
+  db.pairings
+    .all_with_key(it => it.learner, learner_id)
+    .values()
+    .filter(saved => saved.pair.speaker_id == speaker_id and saved.pair.learner_id == learner_id)
 }

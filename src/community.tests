@@ -1,9 +1,10 @@
 // Helpers that set up a small community for the scenes, through the calls that the page makes.
-import calls { Edit, Seen }
+import calls { Edit, ExportCall, Seen }
 import server/scenarios { TestClient }
 import ../share/stages { Step }
 import ./account { signed_in }
 import ./people { invited }
+import ./profiles { Details }
 import ./records { Capacity, Pair, Title }
 import ./subjects { Wording }
 import ./languages
@@ -55,6 +56,10 @@ pub fn pair_of(subject_id: Str, speaker: Member, learner: Member) -> Pair {
 // Returns the new pairing's id.
 pub fn Archive.introduce(self, subject_id: Str, speaker: Member, learner: Member) -> Text {
   @coordinator.send(Server.introductions.introduce(pair_of(subject_id, speaker, learner)))
+}
+
+pub fn Member.profile_change(self, take details: Details) -> ExportCall<Details> {
+  Server.profiles.update(Edit.of(@client.send(Server.profiles.own()), details))
 }
 
 pub fn Member.set_places(self, places: Capacity) {

@@ -5,7 +5,13 @@ import ../share/stages { Side, Stage, Step }
 import ./access
 import ./account
 import ./languages
+import ./records { Profile }
 import ./state { State }
+
+// One of a pair. Whatever the user may not see of them is blank.
+pub data Partner { name: Text, about: Text, contact: Text }
+
+pub Partner is fields.Fields
 
 // `side` and `steps` are those of the user who asked.
 pub data Pairing {
@@ -13,8 +19,8 @@ pub data Pairing {
   subject_id: Text,
   subject: Text,
   language: Text,
-  speaker: Text,
-  learner: Text,
+  speaker: Partner,
+  learner: Partner,
   stage: Stage,
   introduced_at: Moment,
   accepted_at: Moment?,
@@ -33,8 +39,8 @@ fn shown(db: State, user: User, id: Str) -> Pairing {
     subject_id: saved.pair.subject_id,
     subject: subject.title,
     language: languages.name_of(db, subject.language_id),
-    speaker: account.name_of(db, saved.pair.speaker_id),
-    learner: account.name_of(db, saved.pair.learner_id),
+    speaker: partner(db, user, saved.pair.speaker_id),
+    learner: partner(db, user, saved.pair.learner_id),
     stage: saved.stage,
     introduced_at: saved.introduced_at,
     accepted_at: saved.accepted_at,
@@ -42,6 +48,11 @@ fn shown(db: State, user: User, id: Str) -> Pairing {
     side: access.side_of(user, saved.pair),
     steps: Step.all.filter(step => access.step_refusal(user, saved, step) is none),
   }
+}
+
+fn partner(db: State, user: User, person_id: Str) -> Partner {
+  Profile { about, contact } = access.profile(db, user, person_id)
+  Partner { name: account.name_of(db, person_id), about, contact }
 }
 
 // Ids sort by when they were made.

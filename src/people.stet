@@ -5,9 +5,10 @@
 // Nothing here sets a password or an address, since whoever can do that can sign in as anyone, and
 // read what's private to them. People choose their own passwords, by a link that's mailed to them.
 import fields
-import server/backend { After, Staff, Tx }
+import server/backend { After, Staff, Tx, User }
 import server/members
 import server/password_reset
+import ./access
 import ./account
 import ./account { UserName }
 import ./account_mail
@@ -33,6 +34,7 @@ pub data Person {
   key id: Text,
   name: Text,
   email: Text,
+  contact: Text,
   role: Role,
   is_invited: Bool,
   departure: Departure?,
@@ -46,6 +48,7 @@ export query list(staff: Staff) -> List<Person> {
     id: member.id,
     name: account.name_of(database.state(), member.id),
     email: member.name,
+    contact: access.profile(database.state(), User.of_staff(staff), member.id).contact,
     role: roles.with_rank(member.role),
     is_invited: member.invited,
     departure: database.state().departures.get(member.id),

@@ -78,3 +78,5 @@ pub PairingIndexes is store.Indexes<Text, Pairing> {
 
 // Why someone is no longer with the archive. Their rows stay, but they aren't counted or paired.
 pub type Departure = left | died
+
+pub data Profile { about: Description = "", contact: Description = "" }

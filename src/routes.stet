@@ -8,6 +8,7 @@ import ./languages
 import ./learning
 import ./pairings
 import ./people
+import ./profiles
 import ./progress
 import ./reset
 import ./speakers
@@ -31,6 +32,7 @@ pub fn add(edit router: backend.Router) {
   learning.add_routes(edit router)
   pairings.add_routes(edit router)
   people.add_routes(edit router)
+  profiles.add_routes(edit router)
   progress.add_routes(edit router)
   reset.add_routes(edit router)
   speakers.add_routes(edit router)

@@ -1,11 +1,12 @@
 // What the server saves, and the rules that it follows. Rows are held in memory, and each change is
 // synced to a log on disk before the reply is sent.
 import server/members
+import server/private_rows { Private }
 import server/saved_state
 import server/store
 import ./records {
   Capacity, Departure, Fluency, Language, LanguageIndexes, Offer, OfferIndexes, Pair, Pairing,
-  PairingIndexes, Subject, SubjectIndexes, UserName,
+  PairingIndexes, Profile, Subject, SubjectIndexes, UserName,
 }
 import ./roles { Role }
 import ./rules
@@ -13,7 +14,8 @@ import ./rules
 pub type State {
   // By user id. Show these to others, and not email addresses.
   pub names: store.Table<Text, UserName> = store.Table(),
-  pub departures: store.Table<Text, Departure> = store.Table(),  // by user id
+  pub profiles: store.Table<Text, Private<Profile>> = store.Table(),  // by user id
+  pub departures: store.Table<Text, Departure> = store.Table(),       // by user id
   pub languages: store.Table<Text, Language, store.InMemory, LanguageIndexes> = store.Table(),
   pub speakers: store.Table<(Text, Text), Fluency> = store.Table(),  // by person and language
   pub subjects: store.Table<Text, Subject, store.InMemory, SubjectIndexes> = store.Table(),
@@ -67,6 +69,7 @@ pub State is saved_state.Stored {
     // A new table won't compile until it's listed here.
     State {
       names,
+      profiles,
       departures,
       languages,
       speakers: _,
@@ -82,6 +85,12 @@ pub State is saved_state.Stored {
 
     only_own_name = names.all_changes(before.names, (member_id, _, _) => member_id == tx.user_id)
     tx.guard_rule("only a coordinator sets someone else's name", only_own_name or is_coordinator)
+
+    kept_profiles = tx.keeps_rule(
+      "only you change your profile",
+      profiles.all_changes(before.profiles, (member_id, _, _) => member_id == tx.user_id),
+    )
+    proved require kept_profiles
 
     kept_departures = tx.keeps_rule(
       "only a coordinator records that someone has left or died",

@@ -165,3 +165,9 @@ test "only a coordinator sets a suggestion aside" {
   expect is_allowed("cora", db => db.set_aside.put(key, Moment.epoch()))
   expect not is_allowed(each("ann", "di"), db => db.set_aside.put(key, Moment.epoch()))
 }
+
+test "only you change your profile" {
+  row = Private("bo", Profile { about: "Hello" })
+  expect is_allowed("bo", db => db.profiles.put("bo", row))
+  expect not is_allowed(each("ann", "cora"), db => db.profiles.put("bo", row))
+}

@@ -1,6 +1,6 @@
 // The pairs that are suggested to coordinators. Nothing is saved until one is introduced, so they
 // always follow what people offer and want now.
-import server/backend { Staff, Tx }
+import server/backend { Staff, Tx, User }
 import ./access
 import ./account
 import ./matching { Wish }
@@ -14,6 +14,7 @@ pub data Suggestion {
   key pair: Pair,
   speaker: Text,
   learner: Text,
+  about_learner: Text,
   free_places: Int,
   ticked_at: Moment,
 }
@@ -32,7 +33,7 @@ pub data Board {
   set_aside: List<SetAside>,
 }
 
-export query board(_: Staff, db: State) -> Board {
+export query board(staff: Staff, db: State) -> Board {
   // A subject is only suggested for a speaker who is offering it, and so never once it's withdrawn.
   claim if succeeds {
     every suggestion in result.suggestions {
@@ -43,7 +44,8 @@ export query board(_: Staff, db: State) -> Board {
   var suggestions = List<Suggestion>(), unmatched = List<Unmatched>()
   for found in wishes.plan(db) {
     match found.speaker_id {
-      some(speaker_id) => suggestions.push(suggestion(db, found.wish, speaker_id))
+      some(speaker_id) =>
+        suggestions.push(suggestion(db, User.of_staff(staff), found.wish, speaker_id))
       none => unmatched.push(explain(db, found.wish))
     }
   }
@@ -56,11 +58,12 @@ export query board(_: Staff, db: State) -> Board {
   }
 }
 
-fn suggestion(db: State, wish: Wish, speaker_id: Str) -> Suggestion {
+fn suggestion(db: State, user: User, wish: Wish, speaker_id: Str) -> Suggestion {
   Suggestion {
     pair: Pair { subject_id: wish.subject_id, speaker_id, learner_id: wish.learner_id },
     speaker: account.name_of(db, speaker_id),
     learner: account.name_of(db, wish.learner_id),
+    about_learner: access.profile(db, user, wish.learner_id).about,
     free_places: places.of(db, speaker_id).free(),
     ticked_at: wish.ticked_at,
   }

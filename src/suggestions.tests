@@ -129,7 +129,7 @@ test "a coordinator sets a pair aside, puts it back and introduces it" with test
     office.click(css("summary"))
     office.click("Put back bo to ann for Boats")
     office.click("Introduce bo to ann for Boats")
-    expect ann.client.send(Server.pairings.as_speaker()).map(it => it.learner) == ["bo"]
+    expect ann.client.send(Server.pairings.as_speaker()).map(it => it.learner.name) == ["bo"]
     expect office.is_visible("Nobody to suggest just now")
   })
 }

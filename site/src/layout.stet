@@ -41,7 +41,11 @@ pub view Field(label: Str, ...input) {<div><label>{label} <input .../></label></
 
 // The same for text of several lines.
 pub view LongField(label: Str, hint: Str, ...textarea) {
-  <div><label>{label} <textarea rows="3" ...></textarea> <small>{hint}</small></label></div>
+  <div>
+    <label>
+      {label} <textarea rows="3" aria-label={label} ...></textarea> <small>{hint}</small>
+    </label>
+  </div>
 }
 
 // A screen's title, a sentence about it, and any buttons.

@@ -11,9 +11,12 @@ pub view Requests(pairings: List<Pairing>) {
       <h2>"Waiting for your answer"</h2>
       for pairing in @waiting {
         <article class="card stack request">
-          <Named name={pairing.learner}>
+          <Named name={pairing.learner.name}>
             "Would like to learn {pairing.subject} in {pairing.language}"
           </Named>
+          if not pairing.learner.about.is_blank() {
+            <q class="prose">{pairing.learner.about}</q>
+          }
           <StepButtons pairing={pairing}/>
         </article>
       }

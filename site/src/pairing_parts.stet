@@ -36,7 +36,7 @@ pub view Day(at: Moment) {
 
 // One of the user's own pairings, under the name of the other person in it.
 pub view PairingRow(pairing: Pairing) {
-  live partner = if pairing.side == :speaker { pairing.learner } else { pairing.speaker }
+  live partner = if pairing.side == :speaker { pairing.learner.name } else { pairing.speaker.name }
 
   <li tabindex="-1">
     <Named name={@partner}>"{pairing.subject} · {pairing.language}"</Named>
@@ -71,7 +71,7 @@ pub view StepButtons(pairing: Pairing) {
     for step in pairing.steps key step {
       <button
         class.primary={step is :accept | :declare_ready}
-        aria-label="{step_label(step)}: {pairing.learner}, {pairing.subject}"
+        aria-label="{step_label(step)}: {pairing.learner.name}, {pairing.subject}"
         on.click={await take_step(pairing, step)}
       >
         {step_label(step)}
@@ -97,7 +97,7 @@ fn take_step(pairing: Pairing, step: Step) {
 
   await Server.progress.take_step(pairing.id, step)
   if step is :accept {
-    toasts.show("{pairing.learner} is now your learner.", kind: :success)
+    toasts.show("{pairing.learner.name} is now your learner.", kind: :success)
   }
 
   if step is :declare_ready {
@@ -107,7 +107,8 @@ fn take_step(pairing: Pairing, step: Step) {
 
 // Every step but accepting ends the pairing, so the person is asked first.
 fn question(pairing: Pairing, step: Step) -> (Text, Text)? {
-  Pairing { learner, speaker, subject, .. } = pairing
+  (learner, speaker, subject) =
+    (pairing.learner.name[..], pairing.speaker.name[..], pairing.subject[..])
   not_again = "The two of you won't be suggested for {subject} again."
   match step {
     :accept => none

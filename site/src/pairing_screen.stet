@@ -1,5 +1,6 @@
 // One pairing, for the two people in it and for coordinators.
-import ../../src/pairings { Pairing }
+import icons { Icon }
+import ../../src/pairings { Pairing, Partner }
 import ./layout { Heading, Named }
 import ./pairing_parts { Day, StepButtons, stage_label }
 import ./shell { Shell }
@@ -9,14 +10,31 @@ view PairingScreen(id: Text) at "/pairings/{id}" in Shell {
 
   <Heading
     title={@pairing.subject}
-    about="{@pairing.speaker} and {@pairing.learner}, in {@pairing.language}"
+    about="{@pairing.speaker.name} and {@pairing.learner.name}, in {@pairing.language}"
   >
     <StepButtons pairing={@pairing}/>
   </Heading>
   <Journey pairing={@pairing}/>
   <div class="columns">
-    <div class="card stack"><Named name={@pairing.speaker}>"Speaker"</Named></div>
-    <div class="card stack"><Named name={@pairing.learner}>"Learner"</Named></div>
+    <PersonCard person={@pairing.speaker} part="Speaker"/>
+    <PersonCard person={@pairing.learner} part="Learner"/>
+  </div>
+  if @pairing.side != :coordinator and @pairing.stage.is_open() {
+    <p class="muted">
+      "Once the speaker accepts, you each see the contact details in the other's "
+      <a href="/account">"profile"</a>
+      "."
+    </p>
+  }
+}
+
+view PersonCard(person: Partner, part: Str) {
+  <div class="card stack person">
+    <Named name={person.name}>{part}</Named>
+    if not person.about.is_blank() { <p class="prose">{person.about}</p> }
+    if not person.contact.is_blank() {
+      <p class="prose contact"><Icon name={icons.phone}/>{person.contact}</p>
+    }
   </div>
 }
 

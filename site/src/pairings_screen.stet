@@ -13,8 +13,8 @@ view PairingsScreen() at "/pairings" in Shell {
   live columns = [
     data_table.column("subject", "Subject", cell_class: "wrap"),
     data_table.column("language", "Language", filter: true),
-    data_table.column("speaker", "Speaker"),
-    data_table.column("learner", "Learner"),
+    data_table.column("speaker.name", "Speaker"),
+    data_table.column("learner.name", "Learner"),
     data_table.column("stage", "Stage", options: @stage_options),
     data_table.column("introduced_at", "Introduced", searchable: false),
   ]

@@ -16,6 +16,7 @@ view PeopleScreen() at "/people" in Shell {
   live is_admin = await Server.account.is_admin()
   live columns = [
     data_table.column("name", "Name", also_shows: ["email"]),
+    data_table.column("contact", "Contact", cell_class: "wrap"),
     data_table.column("role", "Role", filter: true),
     data_table.column("departure", "Status", searchable: false),
     data_table.actions_column("Changes"),
@@ -29,7 +30,7 @@ view PeopleScreen() at "/people" in Shell {
     view cell(person, field) {
       match field {
         "name" => <Named name={person.name}>{person.email}</Named>
-        "role" => "{@table.cell_text(person, field)}"
+        "contact" | "role" => "{@table.cell_text(person, field)}"
         "departure" => <Status person={person}/>
         else => if person.may_change { <PersonMenu person={person} is_admin={@is_admin}/> }
       }

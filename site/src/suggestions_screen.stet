@@ -77,6 +77,9 @@ view SuggestionRow(suggestion: Suggestion, subject: Str) {
         "Introduce"
       </button>
     </span>
+    if not suggestion.about_learner.is_blank() {
+      <q class="prose muted">{suggestion.about_learner}</q>
+    }
   </li>
 }
 
