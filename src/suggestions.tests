@@ -10,7 +10,7 @@ import ./pairings
 
 with scenarios
 
-fn suggested(archive: Archive) -> List<Text> {
+pub fn suggested(archive: Archive) -> List<Text> {
   shown = archive.coordinator.send(Server.suggestions.board())
   shown.suggestions.map(it => {
     subject = shown.subjects.first_where(subject => subject.id == it.pair.subject_id) else never

@@ -1,0 +1,99 @@
+// A community of a realistic size, for one long scene and for taking screenshots.
+import server/scenarios { wait }
+import ./community { Archive, Member, add_learner }
+import ./account { signed_in }
+import ./main { play }
+import ./profiles { Details }
+import ./records { Description, Title, UserName }
+import ./subjects { Wording }
+import ./suggestions { suggested }
+import ./languages
+
+pub data Village { archive: Archive, speaker: Member, learner: Member, pairing_id: Text }
+
+fn language(name: Title) -> Archive {
+  coordinator = signed_in("admin")
+  Archive { language_id: coordinator.send(Server.languages.add(name)), coordinator }
+}
+
+fn subject(archive: Archive, title: Title, description: Description) -> Text {
+  archive.coordinator.send(Server.subjects.add(archive.language_id, Wording { title, description }))
+}
+
+fn named(take member: Member, name: UserName, about: Description, phone: Int) -> Member {
+  _ = member.client.send(member.profile_change(Details {
+    name,
+    about,
+    contact: details_for(phone),
+  }))
+
+  member
+}
+
+fn details_for(phone: Int) -> Description { Description.of("01632 960{phone}") else never }
+
+pub fn village() -> Village {
+  (gaelic, manx) = (language("Scottish Gaelic"), language("Manx"))
+  fishing = subject(gaelic, "Fishing terms", "Nets, lines, and the marks used to find the grounds.")
+  places =
+    subject(gaelic, "Place names of the west shore", "Every rock and inlet that isn't on a map.")
+  songs = subject(gaelic, "Waulking songs", "The songs for shrinking cloth, and their refrains.")
+  peat = subject(gaelic, "Peat cutting", "The tools, the bank and the stack.")
+  cures = subject(gaelic, "Plant cures", "What was gathered from the machair, and what for.")
+  weather = subject(manx, "Weather lore", "Sayings that foretell wind and rain.")
+
+  morag = named(
+    gaelic.add_speaker("morag", [places, songs, peat], places: 3),
+    "Mòrag NicLeòid",
+    "Born on the west side. Afternoons suit me best.",
+    101,
+  )
+  iain = named(
+    gaelic.add_speaker("iain", [fishing, peat], places: 2),
+    "Iain MacAoidh",
+    "Fifty years at the herring.",
+    102,
+  )
+  _ = named(gaelic.add_speaker("peigi", [songs, peat], places: 2), "Peigi Mhoireach", "", 103)
+  _ = named(manx.add_speaker("juan", [weather]), "Juan Kermode", "", 104)
+
+  eilidh = named(
+    add_learner("eilidh", [songs, places, cures]),
+    "Eilidh Grant",
+    "My grandmother sang these. I'm free at weekends.",
+    201,
+  )
+  sam = named(
+    add_learner("sam", [peat, fishing]),
+    "Sam Okafor",
+    "I crew on a creel boat, and have two years of night classes.",
+    202,
+  )
+  ruth = named(add_learner("ruth", [peat, weather]), "Ruth Callister", "", 203)
+  calum = named(
+    add_learner("calum", [songs, weather, fishing]),
+    "Calum Ross",
+    "A teacher at the primary school, with the evenings free.",
+    204,
+  )
+
+  first = gaelic.begin_lessons(peat, iain, sam)
+  pairing_id = gaelic.begin_lessons(songs, morag, eilidh)
+  wait(72h)
+  iain.take_step(first, :declare_ready)
+  _ = (gaelic.begin_lessons(peat, morag, ruth), gaelic.introduce(songs, morag, calum))
+  Village { archive: gaelic, speaker: morag, learner: eilidh, pairing_id }
+}
+
+// Juan's one place goes to Ruth, who asked before Calum. Mòrag is full, but Eilidh already holds
+// one of her places. Nobody teaches plant cures, and Calum has to wait his turn for fishing.
+test "a whole village's suggestions are those worked out by hand" with scenarios {
+  play(() => {
+    expect suggested(village().archive) == [
+      "Place names of the west shore: Mòrag NicLeòid and Eilidh Grant",
+      "Fishing terms: Iain MacAoidh and Sam Okafor",
+      "Weather lore: Juan Kermode and Ruth Callister",
+      "Fishing terms: Iain MacAoidh and Calum Ross",
+    ]
+  })
+}
