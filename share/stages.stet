@@ -14,6 +14,9 @@ pub type Stage =
 // An open pairing holds one of its speaker's places.
 pub fn Stage.is_open(self) -> Bool { self is :waiting | :learning }
 
+// Whether the speaker has said yes, and nobody has ended the lessons early.
+pub fn Stage.is_accepted(self) -> Bool { self is :learning | :ready }
+
 // Whether one of the two chose not to go on with the other.
 pub fn Stage.is_parting(self) -> Bool { self is :declined | :stopped | :left }
 

@@ -9,23 +9,26 @@
 }
 
 h1 { font-size: 2.1rem; letter-spacing: -0.01em }
-h2 { font-size: 1.4rem }
+h2 { font-family: var(--font-heading); font-size: 1.45rem }
+main > section { border-top: 1px solid var(--border); padding-top: 1.25rem }
 
 /* The frame */
-.brand { font-family: var(--font-heading); font-size: 1.15rem; line-height: 1.15; white-space: normal }
-.brand svg { color: var(--primary-text) }
+.brand { font-family: var(--font-heading); font-size: 1.15rem; line-height: 1.15; white-space: normal; text-wrap: balance }
 .me > a { display: flex; align-items: center; gap: 0.5rem; min-width: 0; color: inherit; text-decoration: none }
 
 /* Parts that several screens use */
+.list > li { align-items: center }
+.list > li > * { align-self: center }
 .named { display: flex; flex: 1 1 12rem; align-items: center; gap: 0.75rem; min-width: 0 }
 .named > div { display: grid; min-width: 0; overflow-wrap: anywhere }
 .named strong { font-weight: 600 }
 .named small { color: var(--muted-foreground) }
+.stats { padding-bottom: 1rem }
 .prose { max-width: 44rem; white-space: pre-line; overflow-wrap: anywhere }
 a.title { color: inherit; font-weight: 600; text-decoration: none }
 a.title:hover { text-decoration: underline }
-input.search { width: 18rem; max-width: 100% }
 .picker { max-width: 32rem }
+.picker input { width: 100% }
 
 /* Rarity */
 .voices { display: inline-flex; flex-wrap: wrap; align-items: center; gap: 0.25rem 0.6rem; --dot: 0.8rem }
@@ -33,6 +36,7 @@ input.search { width: 18rem; max-width: 100% }
 .dots { display: inline-flex; flex-wrap: wrap; gap: calc(var(--dot) / 4); max-width: calc(var(--dot) * 15) }
 .dots i { width: var(--dot); height: var(--dot); border: 2px solid var(--primary-text); border-radius: 50% }
 .dots .teacher { background: var(--primary-text) }
+td .voices { flex-direction: column; align-items: start; padding-block: 0.3rem }
 .tally .voices { --dot: 1.6rem; gap: 0.5rem 1rem }
 .tally .voices small { font-size: 1.1rem; color: inherit }
 
@@ -42,10 +46,12 @@ label.choice { display: flex; align-items: start; gap: 0.75rem; padding: 1rem; f
 .choice:has(:checked) { border-color: var(--primary); background: color-mix(in oklab, var(--primary) 7%, var(--card)) }
 .choice input { flex: none; width: 1.25rem; height: 1.25rem; margin-top: 0.15rem }
 .choice > span { display: flex; flex-direction: column; align-items: start; align-self: stretch; gap: 0.35rem; min-width: 0; overflow-wrap: anywhere }
-.choice .row { margin-top: auto; padding-top: 0.25rem }
+.choice strong { font-family: var(--font-heading); font-size: 1.15rem; line-height: 1.3 }
+.choice .voices { margin-top: auto; padding-top: 0.25rem }
 
 /* Teaching */
-.places { display: flex; flex-wrap: wrap; align-items: center; gap: 0.75rem }
+.places { display: flex; flex-wrap: wrap; align-items: center; gap: 0.75rem; max-width: none }
+.places > button { align-self: center }
 .places > :first-child { flex: 1 1 18rem }
 .places label { font-size: 1rem; font-weight: 600 }
 .places input { width: 5.5rem }
@@ -56,10 +62,11 @@ label.choice { display: flex; align-items: start; gap: 0.75rem; padding: 1rem; f
 
 /* Suggestions */
 .suggested { padding-bottom: 0.5rem }
-.suggested > header { padding-bottom: 0.5rem }
+.suggested > .list { margin-top: 0.5rem }
 .suggested h2 { font-size: 1.25rem }
 .suggested li { flex-wrap: wrap }
-.suggested q { flex-basis: 100%; max-width: none; font-size: 0.9rem }
+.suggested q { display: block; font-style: italic }
+.suggested svg + .named { flex-grow: 4 }
 
 /* A pairing */
 .journey { display: grid; grid-auto-flow: column; grid-auto-columns: 1fr; gap: 0.4rem; padding: 0; list-style: none }
@@ -69,6 +76,8 @@ label.choice { display: flex; align-items: start; gap: 0.75rem; padding: 1rem; f
 .person > .named { flex: none }
 .contact { display: flex; gap: 0.5rem; font-weight: 500 }
 .contact svg { flex: none; margin-top: 0.2rem; color: var(--primary-text) }
+.notebook { align-items: start }
+.notebook h3 { font-family: var(--font-heading); font-size: 1.25rem; color: var(--primary-text); overflow-wrap: anywhere }
 
 .account { align-items: start }
 

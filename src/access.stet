@@ -2,9 +2,9 @@
 // test the user themselves. An export that takes `Staff` is only for coordinators and admins.
 import calls
 import server/backend { User }
-import server/private_rows
+import server/private_rows { Private }
 import ../share/stages { Side, Stage, Step }
-import ./records { Language, Pair, Pairing, Profile, Subject }
+import ./records { Language, Note, Pair, Pairing, Profile, Subject }
 import ./roles { Role }
 import ./state { State }
 
@@ -54,6 +54,16 @@ pub fn side_of(user: User, pair: Pair) -> Side? {
 pub fn pairing(db: State, user: User, id: Str) -> Pairing {
   if db.pairings.get(id) is some(saved) and side_of(user, saved.pair) is not none { return saved }
   fail calls.not_found("That pairing doesn't exist, or isn't yours.")
+}
+
+// The same, for what's only for the two people in it.
+pub fn own_pairing(db: State, user: User, id: Str) -> Pairing {
+  saved = pairing(db, user, id)
+  if side_of(user, saved.pair) == :coordinator {
+    fail calls.forbidden("That's only for the speaker and the learner.")
+  }
+
+  saved
 }
 
 // Returns why the user may not take this step, or none if they may. The screens ask this too, so
@@ -111,7 +121,7 @@ pub fn profile(db: State, user: User, person_id: Str) -> Profile {
   if user.id == person_id or is_coordinator(user) { return whole }
 
   shared = pairings_between(db, user.id, person_id)
-  if shared.any(saved => saved.stage is :learning | :ready) { return whole }
+  if shared.any(saved => saved.stage.is_accepted()) { return whole }
   if shared.is_empty() { Profile {} } else { Profile { about: whole.about } }
 }
 
@@ -129,4 +139,24 @@ fn taught_by(db: State, speaker_id: Str, learner_id: Str) -> List<Pairing> {
     .all_with_key(it => it.learner, learner_id)
     .values()
     .filter(saved => saved.pair.speaker_id == speaker_id and saved.pair.learner_id == learner_id)
+}
+
+pub data FoundNote { id: Text, author_id: Text, note: Note }
+
+// Returns the notes in one pairing's notebook, oldest first.
+pub fn notes(db: State, user: User, pairing_id: Str) -> List<FoundNote> {
+  claim if succeeds {
+    db.pairings.row(pairing_id) is some(saved)
+      and (user.id == saved.pair.speaker_id or user.id == saved.pair.learner_id)
+  }
+
+  _ = own_pairing(db, user, pairing_id)
+  db.notes.all().under(pairing_id).to_list().map(((key, stored)) => {
+    note = stored.read(private_rows.read_as(stored.owner)) else panic("that's its owner")
+    FoundNote { id: key.1, author_id: stored.owner, note }
+  })
+}
+
+pub fn check_is_author(user: User, stored: Private<Note>) {
+  if stored.owner != user.id { fail calls.forbidden("You can only remove your own notes.") }
 }

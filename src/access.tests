@@ -12,6 +12,7 @@ import ./teaching
 import ./learning
 import ./introductions
 import ./progress
+import ./notebook
 
 // This fails if a user can see or change what's another's, or use what's only for staff. It finds
 // each export by itself. What's meant for every member is listed here.
@@ -91,6 +92,7 @@ fn set_up_users(name: Str) -> Customer {
 
   pairing = admin.send(Server.introductions.introduce(pair))
   user.send(Server.progress.take_step(pairing, :accept))
+  user.send(Server.notebook.add(pairing, "Word of {name}", "Note of {name}"))
   Customer {
     people: [user, learner],
     staff: [copy admin, copy clerk],  // They may see every user's data.

@@ -18,7 +18,7 @@ import ./routes
 import ./state { database }
 
 // Only these can look inside a private row, and each has claims about whom it does that for.
-claim never uses private_rows.read_as except [access.profile]
+claim never uses private_rows.read_as except [access.profile, access.notes]
 
 fn main() {
   system.private_file_modes()  // so that this machine's other users can't read what it saves

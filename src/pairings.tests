@@ -15,6 +15,7 @@ test "a speaker accepts a learner and later declares them ready, and the learner
     expect learner.texts(css("[aria-label='Your teachers'] .badge")) == ["Waiting for the speaker"]
 
     speaker = ann.client.open_tab("/teach")
+    expect speaker.has_text(css(".places"), "You have 1 learner,")
     speaker.click("Accept: bo, Boats")
     expect not speaker.is_visible("Waiting for your answer")
     expect becomes_true(15s, () => learner.is_visible("Learning"))

@@ -80,3 +80,11 @@ pub PairingIndexes is store.Indexes<Text, Pairing> {
 pub type Departure = left | died
 
 pub data Profile { about: Description = "", contact: Description = "" }
+
+pub type Phrase = Text
+  where not it.is_blank() and it.char_count() <= 200,
+    "Enter a word or a heading, of up to 200 characters."
+
+pub type NoteText = Text where it.char_count() <= 5_000, "Keep a note to 5,000 characters."
+
+pub data Note { phrase: Phrase, text: NoteText, written_at: Moment }

@@ -6,6 +6,7 @@ import ./account_mail
 import ./introductions
 import ./languages
 import ./learning
+import ./notebook
 import ./pairings
 import ./people
 import ./profiles
@@ -30,6 +31,7 @@ pub fn add(edit router: backend.Router) {
   introductions.add_routes(edit router)
   languages.add_routes(edit router)
   learning.add_routes(edit router)
+  notebook.add_routes(edit router)
   pairings.add_routes(edit router)
   people.add_routes(edit router)
   profiles.add_routes(edit router)

@@ -71,3 +71,12 @@ pub fn is_wanted(db: State, pair: Pair) -> Bool {
 pub fn is_within_capacity(db: State, speaker_id: Str) -> Bool {
   places.of(db, speaker_id).learners.size <= db.capacity_of(speaker_id)
 }
+
+pub fn notes_are_own(before: State, after: State, user_id: Str) -> Bool {
+  after.notes.all_changes(before.notes, (key, was, now) => {
+    before.pairings.get(key.0) is some(pairing)
+      and (user_id == pairing.pair.speaker_id or user_id == pairing.pair.learner_id)
+      and (was is none or was?.owner == user_id)
+      and (now is none or now?.owner == user_id)
+  })
+}

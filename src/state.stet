@@ -5,7 +5,7 @@ import server/private_rows { Private }
 import server/saved_state
 import server/store
 import ./records {
-  Capacity, Departure, Fluency, Language, LanguageIndexes, Offer, OfferIndexes, Pair, Pairing,
+  Capacity, Departure, Fluency, Language, LanguageIndexes, Note, Offer, OfferIndexes, Pair, Pairing,
   PairingIndexes, Profile, Subject, SubjectIndexes, UserName,
 }
 import ./roles { Role }
@@ -30,6 +30,9 @@ pub type State {
 
   // When a coordinator chose not to have a pair suggested, by `Pair.key`.
   pub set_aside: store.Table<(Text, Text, Text), Moment> = store.Table(),
+
+  // By pairing and id. A note's owner is its author.
+  pub notes: store.Table<(Text, Text), Private<Note>> = store.Table(),
 }
 
 pub State is store.Tables
@@ -79,6 +82,7 @@ pub State is saved_state.Stored {
       interests,
       pairings,
       set_aside,
+      notes: _,
     } = after
 
     is_coordinator = tx.role >= Role.coordinator.rank()
@@ -167,6 +171,12 @@ pub State is saved_state.Stored {
       rules.stages_are_in_order(before, after),
     )
     proved require kept_order
+
+    kept_notes = tx.keeps_rule(
+      "only a pair write in their notebook, and each changes only their own notes",
+      rules.notes_are_own(before, after, tx.user_id),
+    )
+    proved require kept_notes
 
     tx.guard_rule(
       "nobody is introduced to a speaker who has no place for them",

@@ -171,3 +171,16 @@ test "only you change your profile" {
   expect is_allowed("bo", db => db.profiles.put("bo", row))
   expect not is_allowed(each("ann", "cora"), db => db.profiles.put("bo", row))
 }
+
+test "only a pair write in their notebook, and each changes only their own notes" {
+  note = Note { phrase: "Skeddan", text: "Herring", written_at: Moment.epoch() }
+  user_id = each("ann", "cy", "bo", "cora")
+  is_in_pair = user_id == "ann" or user_id == "cy"
+  expect is_allowed(user_id, db => db.notes.put(("cy", "1"), Private(user_id, note))) == is_in_pair
+
+  expect is_allowed(user_id, db => db.notes.put(("cy", "1"), Private("ann", note)))
+    == (user_id == "ann")
+  var before = sample_state()
+  before.notes.put(("cy", "1"), Private("ann", note))
+  expect is_allowed_from(before, user_id, db => db.notes.remove(("cy", "1"))) == (user_id == "ann")
+}

@@ -2,6 +2,7 @@
 import calls { Edit, Seen }
 import server/backend { Tx, User }
 import ./access
+import ./places
 import ./progress
 import ./records { Capacity, Offer }
 import ./state { State }
@@ -12,11 +13,12 @@ pub data Commitment { key subject_id: Text, open_pairings: Int }
 
 // `offer` is none for a subject that they could offer, but haven't.
 pub data OwnSubject { subject: Subject, offer: Offer?, commitment: Commitment }
-pub data Teaching { capacity: Capacity, subjects: List<OwnSubject> }
+pub data Teaching { capacity: Capacity, places_taken: Int, subjects: List<OwnSubject> }
 
 export query own(user: User, db: State) -> Teaching {
   Teaching {
     capacity: db.capacity_of(user.id),
+    places_taken: places.of(db, user.id).learners.size,
     subjects: subjects.by_title(db).filter_map(subject => own_subject(db, user, subject)),
   }
 }

@@ -1,7 +1,7 @@
 // The page. Each screen is a view with an address, in one of the files that's imported here.
 import calls { CallError }
 import site
-import ./layout { FrontLayout }
+import ./layout { Front, Layout }
 import ./account_screen
 import ./languages_screen
 import ./learn_screen
@@ -19,14 +19,16 @@ const config = site.Config {}
 
 // This takes a screen's place if there's no such address, or if a query that the screen awaits is
 // refused.
-view ErrorPage(error: CallError) at else in FrontLayout {
-  // If a session has just ended, the layout is already offering a sign-in.
-  if error.kind is :signed_out and not Server.session_ended {
-    <SignInForm/>
-  } else {
-    <div class="card stack">
-      <h2>{error.message}</h2>
-      <a href="/">"Go to the subjects"</a>
-    </div>
-  }
+view ErrorPage(error: CallError) at else in Layout {
+  <Front>
+    // If a session has just ended, the layout is already offering a sign-in.
+    if error.kind is :signed_out and not Server.session_ended {
+      <SignInForm/>
+    } else {
+      <div class="card stack">
+        <h2>{error.message}</h2>
+        <a href="/">"Go to the subjects"</a>
+      </div>
+    }
+  </Front>
 }

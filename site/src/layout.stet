@@ -21,8 +21,10 @@ pub view Layout(children: view()) {
   if Server.session_ended { <title>"Sign in again"</title> }
 }
 
-// Goes around the screens that a visitor can reach, and tells them what the app is for.
-pub view FrontLayout(children: view()) in Layout {
+pub view FrontLayout(children: view()) in Layout { <Front>children()</Front> }
+
+// Goes around whatever a visitor can reach, and tells them what the app is for.
+pub view Front(children: view()) {
   <div class="front">
     <aside>
       <Icon name={icons.flame}/>

@@ -21,7 +21,6 @@ view LearnScreen(edit search: Text = "") at "/learn" in Shell {
     <header>
       <h2>"Your interests"</h2>
       <input
-        class="search"
         type="search"
         aria-label="Search"
         placeholder="Find a subject or a language"
@@ -71,11 +70,12 @@ view ChoiceCard(choice: Choice) {
       on.change={Server.learning.set_interest(@subject.id, checked)}
     />
     <span>
-      <span>
-        <strong>{@subject.title}</strong><span class="muted">" · {@subject.language}"</span>
+      <strong>{@subject.title}</strong>
+      <span class="row">
+        <small class="muted">{@subject.language}</small><LevelBadge subject={@subject}/>
       </span>
       <small>{@subject.description}</small>
-      <span class="row"><LevelBadge subject={@subject}/><Voices subject={@subject}/></span>
+      <Voices subject={@subject}/>
     </span>
   </label>
 }

@@ -8,7 +8,7 @@ import ../../src/teaching { OwnSubject }
 import ./layout { Empty }
 import ./rarity_parts
 
-pub view PlacesForm(capacity: Capacity) {
+pub view PlacesForm(capacity: Capacity, taken: Int) {
   var draft = Draft.of(capacity)
 
   <form
@@ -22,7 +22,9 @@ pub view PlacesForm(capacity: Capacity) {
   >
     <div>
       <label for="capacity">"How many learners can you take at once?"</label>
-      <p class="muted">"Choose 0 for a rest."</p>
+      <p class="muted">
+        "You have {taken.with_noun("learner", "learners")}, counting any who are waiting for your answer. Choose 0 for a rest."
+      </p>
     </div>
     <div><input id="capacity" type="number" min="0" value={edit @draft} required/></div>
     <button>"Save"</button>
@@ -38,8 +40,16 @@ pub view OfferList(subjects: List<OwnSubject>) {
     </Empty>
   }
   <ul class="list" aria-label="Your subjects">
-    for own in subjects if own.offer != :withdrawn key own.subject.id { <OfferRow own={own}/> }
+    for own in subjects if own.offer is some(:open | :paused) key own.subject.id {
+      <OfferRow own={own}/>
+    }
   </ul>
+  if subjects.any(it => it.offer is none) {
+    <h3>"Could you teach one of these?"</h3>
+    <ul class="list" aria-label="Other subjects">
+      for own in subjects if own.offer is none key own.subject.id { <OfferRow own={own}/> }
+    </ul>
+  }
   if not @withdrawn.is_empty() {
     <p class="muted">"Withdrawn for good: {@withdrawn.join(", ")}"</p>
   }

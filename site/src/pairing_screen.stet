@@ -2,6 +2,7 @@
 import icons { Icon }
 import ../../src/pairings { Pairing, Partner }
 import ./layout { Heading, Named }
+import ./notebook { NotebookSection }
 import ./pairing_parts { Day, StepButtons, stage_label }
 import ./shell { Shell }
 
@@ -19,13 +20,14 @@ view PairingScreen(id: Text) at "/pairings/{id}" in Shell {
     <PersonCard person={@pairing.speaker} part="Speaker"/>
     <PersonCard person={@pairing.learner} part="Learner"/>
   </div>
-  if @pairing.side != :coordinator and @pairing.stage.is_open() {
+  if @pairing.side != :coordinator and @pairing.stage is :waiting {
     <p class="muted">
       "Once the speaker accepts, you each see the contact details in the other's "
       <a href="/account">"profile"</a>
       "."
     </p>
   }
+  if @pairing.side != :coordinator { <NotebookSection pairing_id={id}/> }
 }
 
 view PersonCard(person: Partner, part: Str) {

@@ -44,7 +44,7 @@ view SubjectTable(all: List<Subject>) {
     data_table.column("title", "Subject", cell_class: "wrap", also_shows: ["description"]),
     data_table.column("language", "Language", filter: true),
     data_table.column("people", "People", searchable: false),
-    data_table.column("voices", "Who they are", has_data: false),
+    data_table.column("voices", "Teachers and learners", has_data: false),
     data_table.column("level", "Outlook", has_data: false),
     data_table.column("hopefuls", "Hoping to learn", searchable: false),
   ]

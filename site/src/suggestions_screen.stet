@@ -32,8 +32,10 @@ view SuggestionsScreen() at "/suggestions" in Shell {
 view SubjectCard(subject: Subject, suggested: List<Suggestion>) {
   <article class="card suggested">
     <header class="row">
-      <h2><a class="title" href="/subjects/{subject.id}">{subject.title}</a></h2>
-      <span class="muted">{subject.language}</span>
+      <div>
+        <h2><a class="title" href="/subjects/{subject.id}">{subject.title}</a></h2>
+        <small class="muted">{subject.language}</small>
+      </div>
       <span class="row end"><Voices subject={subject}/><LevelBadge subject={subject}/></span>
     </header>
     <ul class="list">
@@ -50,7 +52,7 @@ view SuggestionRow(suggestion: Suggestion, subject: Str) {
   <li tabindex="-1">
     <Named name={suggestion.speaker}>
       if suggestion.free_places == 0 {
-        "Already has a place for them"
+        "Already paired with them"
       } else {
         {suggestion.free_places.with_noun("free place", "free places")}
       }
@@ -58,6 +60,7 @@ view SuggestionRow(suggestion: Suggestion, subject: Str) {
     <Icon name={icons.arrow_right} class="muted wide-only"/>
     <Named name={suggestion.learner}>
       "Asked " <RelativeTime at={suggestion.ticked_at} is_past={true}/>
+      if not suggestion.about_learner.is_blank() { <q>{suggestion.about_learner}</q> }
     </Named>
     <span class="row">
       <button
@@ -68,6 +71,7 @@ view SuggestionRow(suggestion: Suggestion, subject: Str) {
         "Set aside"
       </button>
       <button
+        class="primary"
         aria-label="Introduce {@who}"
         on.click={
           _ = await Server.introductions.introduce(suggestion.pair)
@@ -77,9 +81,6 @@ view SuggestionRow(suggestion: Suggestion, subject: Str) {
         "Introduce"
       </button>
     </span>
-    if not suggestion.about_learner.is_blank() {
-      <q class="prose muted">{suggestion.about_learner}</q>
-    }
   </li>
 }
 

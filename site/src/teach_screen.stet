@@ -24,7 +24,7 @@ view TeachScreen() at "/teach" in Shell {
   if not @own.subjects.is_empty() or not @spoken.is_empty() {
     <Requests pairings={@taught}/>
     <Learners pairings={@taught}/>
-    <PlacesForm capacity={@own.capacity}/>
+    <PlacesForm capacity={@own.capacity} taken={@own.places_taken}/>
     <section class="stack">
       <header>
         <h2>"Your subjects"</h2>

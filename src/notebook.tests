@@ -1,0 +1,72 @@
+import test_tabs { css }
+import server/scenarios { anonymous, becomes_true }
+import server/two_worlds
+import ./community { add_learner, open_archive }
+import ./main { play }
+import ./people
+
+with scenarios
+
+test "a pair write in their notebook, and each can remove only their own notes" with test_tabs {
+  play(() => {
+    archive = open_archive()
+    boats = archive.add_subject("Boats")
+    (ann, bo) = (archive.add_speaker("ann", [boats]), add_learner("bo", [boats]))
+    id = archive.begin_lessons(boats, ann, bo)
+    tab = bo.client.open_tab("/pairings/{id}")
+    expect tab.is_visible("Nothing written yet")
+    tab.type("Word or heading", "Skeddan")
+    tab.type("Meaning or note", "Herring")
+    tab.click("Add to notebook")
+    ann.client.send(Server.notebook.add(id, "Baatey", "Boat"))
+    expect becomes_true(15s, () => tab.texts(css(".notebook h3")) == ["Baatey", "Skeddan"])
+    expect tab.texts(css(".notebook li small")) == ["ann · Mar 1, 2027", "bo · Mar 1, 2027"]
+
+    anns_note = bo.client.send(Server.notebook.open(id)).notes[0].id
+    expect not tab.is_visible("Remove Baatey")
+    expect bo.client.send(Server.notebook.remove(id, anns_note)) fails e
+      and e.message == "You can only remove your own notes."
+    tab.click("Remove Skeddan")
+    tab.click("Remove")
+    expect tab.texts(css(".notebook h3")) == ["Baatey"]
+  })
+}
+
+test "a notebook opens when the speaker accepts, and the learner keeps it after they've died" {
+  play(() => {
+    archive = open_archive()
+    boats = archive.add_subject("Boats")
+    (ann, bo) = (archive.add_speaker("ann", [boats]), add_learner("bo", [boats]))
+    id = archive.introduce(boats, ann, bo)
+    writing = Server.notebook.add(id, "Baatey", "Boat")
+    expect bo.client.send(writing) fails e and e.kind is :invalid
+    ann.take_step(id, :accept)
+    ann.client.send(writing)
+    expect archive.coordinator.send(writing) fails e and e.kind is :forbidden
+
+    archive.coordinator.send(Server.people.record_death(ann.id))
+    kept = bo.client.send(Server.notebook.open(id))
+    expect kept.notes.size == 1 and not kept.may_write
+    expect bo.client.send(writing) fails e and e.kind is :invalid
+  })
+}
+
+test "nobody else can tell what's in a notebook, even an admin or the speaker's other learner" {
+  set_time_limit(5m)
+  two_worlds.run(play, worlds => {
+    archive = open_archive()
+    boats = archive.add_subject("Boats")
+    ann = archive.add_speaker("ann", [boats], places: 2)
+    (bo, cy) = (add_learner("bo", [boats]), add_learner("cy", [boats]))
+    id = archive.begin_lessons(boats, ann, bo)
+    _ = archive.begin_lessons(boats, ann, cy)
+    _ = worlds.secretly_either(
+      owner: ann.client,
+      outsiders: [copy archive.coordinator, copy cy.client, anonymous()],
+      () => ann.client.post_call(Server.notebook.add(id, "The mark", "North of the rock")),
+      () => ann.client.post_call(Server.notebook.add(id, "The mark", "South of the rock")),
+    )
+    expect archive.coordinator.send(Server.notebook.open(id)) fails e and e.kind is :forbidden
+    expect cy.client.send(Server.notebook.open(id)) fails e and e.kind is :not_found
+  })
+}
