@@ -10,7 +10,7 @@
 
 h1 { font-size: 2.1rem; letter-spacing: -0.01em }
 h2 { font-family: var(--font-heading); font-size: 1.45rem }
-main > section { border-top: 1px solid var(--border); padding-top: 1.25rem }
+main section { border-top: 1px solid var(--border); padding-top: 1.25rem }
 
 /* The frame */
 .brand { font-family: var(--font-heading); font-size: 1.15rem; line-height: 1.15; white-space: normal; text-wrap: balance }

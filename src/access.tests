@@ -49,6 +49,7 @@ test "only a coordinator can tell what a member's email address is" with scenari
 const only_for_coordinators: List<Text> = [
   "/_calls/people/*",
   "/_calls/introductions/*",
+  "/_calls/keepers/*",
   "/_calls/languages/add",
   "/_calls/languages/rename",
   "/_calls/pairings/all",

@@ -4,6 +4,7 @@ import server/http
 import ./account
 import ./account_mail
 import ./introductions
+import ./keepers
 import ./languages
 import ./learning
 import ./notebook
@@ -29,6 +30,7 @@ pub fn config() -> http.Config {
 pub fn add(edit router: backend.Router) {
   account.add_routes(edit router)
   introductions.add_routes(edit router)
+  keepers.add_routes(edit router)
   languages.add_routes(edit router)
   learning.add_routes(edit router)
   notebook.add_routes(edit router)

@@ -1,6 +1,7 @@
-// One subject.
+// One subject. Only coordinators are shown who its people are.
 import ../../src/account
 import ../../src/subjects
+import ./keepers { KeeperLists }
 import ./layout { Heading }
 import ./rarity_parts { LevelBadge, Voices }
 import ./shell { Shell }
@@ -19,4 +20,9 @@ view SubjectScreen(id: Text) at "/subjects/{id}" in Shell {
     <LevelBadge subject={@subject}/>
   </div>
   if not @subject.description.is_blank() { <p class="prose">{@subject.description}</p> }
+  <p class="row">
+    <a class="button" href="/learn?search={@subject.title}">"I'd like to learn this"</a>
+    <a class="button" href="/teach">"I can teach this"</a>
+  </p>
+  if @is_coordinator { <KeeperLists subject_id={id}/> }
 }

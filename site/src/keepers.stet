@@ -1,0 +1,116 @@
+// On a subject's screen, coordinators see who its people are, and can introduce a pair by hand.
+import widgets/toasts
+import ../../src/introductions
+import ../../src/keepers { Keepers, Learner, Standing, Teacher }
+import ../../src/records { Pair }
+import ./layout { Empty, Named }
+
+pub view KeeperLists(subject_id: Text) {
+  live found = Server.keepers.of_subject(subject_id)
+
+  if @found is some(found) {
+    <div class="columns">
+      <section class="stack">
+        <h2>"Teachers"</h2>
+        if found.teachers.is_empty() {
+          <Empty title="Nobody has offered this">"Ask the speakers whether they know it."</Empty>
+        }
+        <ul class="list" aria-label="Teachers">
+          for teacher in found.teachers { <TeacherRow teacher={teacher}/> }
+        </ul>
+      </section>
+      <section class="stack">
+        <h2>"Learners"</h2>
+        if found.learners.is_empty() and found.hopefuls.is_empty() {
+          <Empty title="Nobody has ticked this">"Those who do will be listed here."</Empty>
+        }
+        <ul class="list" aria-label="Learners">
+          for learner in found.learners {
+            <li>
+              <Named name={learner.name}>"Learning from {learner.speakers.join(" and ")}"</Named>
+            </li>
+          }
+          for hopeful in found.hopefuls { <HopefulRow hopeful={hopeful}/> }
+        </ul>
+      </section>
+    </div>
+    <ByHandForm subject_id={subject_id} found={found}/>
+  }
+}
+
+table standing_label(standing: Standing) -> Str {
+  :open      => "Taking learners"
+  :paused    => "Paused"
+  :withdrawn => "Withdrawn"
+  :left      => "Left"
+  :died      => "Remembered"
+}
+
+view TeacherRow(teacher: Teacher) {
+  <li>
+    <Named name={teacher.name}>
+      if teacher.taught_by.is_empty() {
+        "Fluent speaker"
+      } else {
+        "Taught by {teacher.taught_by.join(" and ")}"
+      }
+    </Named>
+    <span
+      class="status"
+      class.success={teacher.standing is :open}
+      class.warning={teacher.standing is :paused}
+    >
+      {standing_label(teacher.standing)}
+    </span>
+  </li>
+}
+
+view HopefulRow(hopeful: Learner) {
+  <li>
+    <Named name={hopeful.name}>
+      if hopeful.speakers.is_empty() {
+        "Hoping for a teacher"
+      } else {
+        "Waiting for {hopeful.speakers.join(" and ")}"
+      }
+    </Named>
+  </li>
+}
+
+view ByHandForm(subject_id: Text, found: Keepers) {
+  live teachers = found.teachers.filter(teacher => teacher.standing is :open)
+  live learners = found.hopefuls + found.learners
+
+  fn introduce(speaker_id: Text, learner_id: Text) {
+    _ = await Server.introductions.introduce(Pair { subject_id, speaker_id, learner_id })
+    toasts.show("It's now for the speaker to answer.", kind: :success)
+  }
+
+  if not @teachers.is_empty() and not @learners.is_empty() {
+    <section class="stack">
+      <hgroup>
+        <h2>"Introduce a pair by hand"</h2>
+        <p>"For two people who you know would suit, or to give a learner a second teacher."</p>
+      </hgroup>
+      <form
+        class="row by-hand"
+        on.submit={
+          await introduce(form)
+          form.reset()
+        }
+      >
+        <select name="speaker_id" aria-label="Speaker" required>
+          <option value="">"Choose a speaker"</option>
+          for teacher in @teachers {
+            <option value={teacher.id}>"{teacher.name} ({teacher.free_places} free)"</option>
+          }
+        </select>
+        <select name="learner_id" aria-label="Learner" required>
+          <option value="">"Choose a learner"</option>
+          for learner in @learners { <option value={learner.id}>{learner.name}</option> }
+        </select>
+        <button>"Introduce"</button>
+      </form>
+    </section>
+  }
+}

@@ -1,0 +1,53 @@
+import test_tabs { css }
+import server/scenarios
+import ./community { add_learner, open_archive }
+import ./main { play }
+import ./people
+import ./pairings
+
+with scenarios, test_tabs
+
+test "a coordinator sees who teaches a subject, who taught them, and who is learning or hoping" {
+  play(() => {
+    archive = open_archive()
+    boats = archive.add_subject("Boats")
+    (ann, eve) =
+      (archive.add_speaker("ann", [boats]), archive.add_speaker("eve", [boats], places: 2))
+    ann.take_step(archive.begin_lessons(boats, ann, add_learner("bo", [boats])), :declare_ready)
+    archive.coordinator.send(Server.people.record_death(ann.id))
+    _ = archive.begin_lessons(boats, eve, add_learner("cy", [boats]))
+    _ = archive.introduce(boats, eve, add_learner("di", [boats]))
+    ed = add_learner("ed", [boats])
+
+    office = archive.coordinator.open_tab("/subjects/{boats}")
+    expect office.texts(css("[aria-label=Teachers] :is(strong, small, .status)")) == [
+      "eve", "Fluent speaker", "Taking learners",
+      "bo", "Taught by ann", "Paused",
+      "ann", "Fluent speaker", "Remembered",
+    ]
+    expect office.texts(css("[aria-label=Learners] :is(strong, small)"))
+      == ["cy", "Learning from eve", "di", "Waiting for eve", "ed", "Hoping for a teacher"]
+    expect office.is_visible("2 teachers, 1 learner")
+      and office.is_visible("2 more hoping to learn")
+
+    expect not ed.client.open_tab("/subjects/{boats}").has_text(css("main"), "eve")
+    expect ed.client.send(Server.keepers.of_subject(boats)) fails e and e.kind is :forbidden
+  })
+}
+
+test "a coordinator gives a learner a second teacher by hand, and is told of a mistake" {
+  play(() => {
+    archive = open_archive()
+    boats = archive.add_subject("Boats")
+    (ann, eve) = (archive.add_speaker("ann", [boats]), archive.add_speaker("eve", [boats]))
+    _ = archive.begin_lessons(boats, ann, add_learner("bo", [boats]))
+    office = archive.coordinator.open_tab("/subjects/{boats}")
+    office.type("Speaker", "ann (0 free)")
+    office.type("Learner", "bo")
+    office.click("Introduce")
+    expect office.is_visible("These two are already paired for this subject.")
+    office.type("Speaker", "eve (1 free)")
+    office.click("Introduce")
+    expect eve.client.send(Server.pairings.as_speaker()).map(it => it.learner.name) == ["bo"]
+  })
+}
