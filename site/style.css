@@ -14,6 +14,15 @@ main section { border-top: 1px solid var(--border); padding-top: 1.25rem }
 
 /* The frame */
 .brand { font-family: var(--font-heading); font-size: 1.15rem; line-height: 1.15; white-space: normal; text-wrap: balance }
+nav a { position: relative }
+nav .count {
+  margin-inline-start: auto; min-width: 1.3rem; padding-inline: 0.3rem; border-radius: 1rem;
+  font-size: 0.8rem; font-weight: 600; line-height: 1.3rem; text-align: center;
+  color: var(--primary-foreground); background: var(--primary);
+}
+@media (width < 48rem) {
+  nav .count { position: absolute; top: 0.1rem; inset-inline-start: 55% }
+}
 .me > a { display: flex; align-items: center; gap: 0.5rem; min-width: 0; color: inherit; text-decoration: none }
 
 /* Parts that several screens use */
@@ -29,6 +38,13 @@ a.title { color: inherit; font-weight: 600; text-decoration: none }
 a.title:hover { text-decoration: underline }
 .picker { max-width: 32rem }
 .picker input { width: 100% }
+
+/* The first screen */
+.prompt { padding-block: 0.6rem; border-inline-start: 4px solid var(--primary) }
+.first-step { display: grid; gap: 0.35rem; color: inherit; text-decoration: none }
+.first-step:hover { border-color: var(--primary) }
+.first-step svg { width: 1.75rem; height: 1.75rem; color: var(--primary-text) }
+.first-step strong { font-family: var(--font-heading); font-size: 1.3rem }
 
 /* Rarity */
 .voices { display: inline-flex; flex-wrap: wrap; align-items: center; gap: 0.25rem 0.6rem; --dot: 0.8rem }

@@ -3,6 +3,7 @@ import server/backend
 import server/http
 import ./account
 import ./account_mail
+import ./attention
 import ./introductions
 import ./keepers
 import ./languages
@@ -29,6 +30,7 @@ pub fn config() -> http.Config {
 // A file's add_routes serves its queries and mutations.
 pub fn add(edit router: backend.Router) {
   account.add_routes(edit router)
+  attention.add_routes(edit router)
   introductions.add_routes(edit router)
   keepers.add_routes(edit router)
   languages.add_routes(edit router)

@@ -3,11 +3,13 @@ import avatar { Avatar }
 import icons { Icon }
 import router
 import ../../src/account
+import ../../src/attention { Attention }
 import ./layout { Layout }
 
 pub view Shell(children: view()) in Layout {
   live name = await Server.account.my_name()
   live is_coordinator = await Server.account.is_coordinator()
+  live waiting = await Server.attention.own()
 
   // Shows what other people have done meanwhile.
   task live { await Server.follow_changes() }
@@ -15,24 +17,7 @@ pub view Shell(children: view()) in Layout {
   <div class="shell side">
     <header>
       <a class="brand" href="/"><Icon name={icons.flame}/>"Who Can Still Teach This"</a>
-      <nav>
-        <NavLink href="/" section="subjects"><Icon name={icons.library_big}/>"Subjects"</NavLink>
-        <NavLink href="/learn" section="learn"><Icon name={icons.sprout}/>"Learn"</NavLink>
-        <NavLink href="/teach" section="teach"><Icon name={icons.speech}/>"Teach"</NavLink>
-        if @is_coordinator {
-          <NavLink href="/suggestions" section="suggestions">
-            <Icon name={icons.sparkles}/>"Suggestions"
-          </NavLink>
-          <NavLink href="/pairings" section="pairings">
-            <Icon name={icons.handshake}/>"Pairings"
-          </NavLink>
-          <NavLink href="/languages" section="languages">
-            <Icon name={icons.languages}/>
-            "Languages"
-          </NavLink>
-          <NavLink href="/people" section="people"><Icon name={icons.users}/>"People"</NavLink>
-        }
-      </nav>
+      <Navigation is_coordinator={@is_coordinator} waiting={@waiting}/>
       <div class="row me">
         <a href="/account" aria-label="Your account">
           <Avatar name={@name}/>
@@ -46,11 +31,33 @@ pub view Shell(children: view()) in Layout {
   </div>
 }
 
-// It's marked as current while the address begins with `section`.
-view NavLink(section: Str, children: view(), ...a) {
-  live is_current = (router.segments().first() else "subjects") == section
+view Navigation(is_coordinator: Bool, waiting: Attention) {
+  <nav>
+    <NavLink href="/" label="Subjects"><Icon name={icons.library_big}/></NavLink>
+    <NavLink href="/learn" label="Learn"><Icon name={icons.sprout}/></NavLink>
+    <NavLink href="/teach" label="Teach" count={waiting.requests}>
+      <Icon name={icons.speech}/>
+    </NavLink>
+    if is_coordinator {
+      <NavLink href="/suggestions" label="Suggestions" count={waiting.suggestions}>
+        <Icon name={icons.sparkles}/>
+      </NavLink>
+      <NavLink href="/pairings" label="Pairings"><Icon name={icons.handshake}/></NavLink>
+      <NavLink href="/languages" label="Languages" count={waiting.fluency_claims}>
+        <Icon name={icons.languages}/>
+      </NavLink>
+      <NavLink href="/people" label="People"><Icon name={icons.users}/></NavLink>
+    }
+  </nav>
+}
+
+// Each section's addresses begin with its label. `count` is how many things are waiting there.
+view NavLink(label: Str, count: Int = 0, children: view(), ...a) {
+  live is_current = (router.segments().first() else "subjects") == label.lower_ascii()
 
   <a aria-current={if @is_current { "page" }} ...>
     children()
+    {label}
+    if count > 0 { <span class="count">{count}</span> }
   </a>
 }

@@ -3,14 +3,19 @@ import router
 import extra/data_table { DataTable }
 import ../../src/subjects { Subject }
 import ./layout { Empty, Heading }
+import ./prompts { Prompts }
 import ./rarity_parts { LevelBadge, Voices, level_of }
 import ./shell { Shell }
 import ./subject_forms { AddSubjectButton }
 import ../../src/languages
+import ../../src/attention
+import ../../src/account
 
 view SubjectsScreen() at "/" in Shell {
   live all = await Server.subjects.list()
   live languages = await Server.languages.open_to_me()
+  live waiting = await Server.attention.own()
+  live is_coordinator = await Server.account.is_coordinator()
 
   <Heading
     title="Who can still teach this?"
@@ -18,9 +23,11 @@ view SubjectsScreen() at "/" in Shell {
   >
     <AddSubjectButton languages={@languages} on.add={router.push("/subjects/{value}")}/>
   </Heading>
+  <Prompts waiting={@waiting} is_coordinator={@is_coordinator}/>
   if @all.is_empty() {
     <Empty title="No subjects yet">
-      "A coordinator adds a language and confirms its speakers, who then list what they can teach."
+      "A coordinator adds a language and confirms its speakers, who then list what they can teach. "
+      if @is_coordinator { <a href="/languages">"Start with a language."</a> }
     </Empty>
   } else {
     <Totals all={@all}/>
