@@ -60,5 +60,7 @@ The brief leaves these open. Each says what the app does until the owner decides
 - You can't untick a subject while you have an open pairing in it.
 - Recording that someone has left or died disables their account and ends their open pairings. Undoing
   that brings back their subjects and interests, but not the pairings.
+- When a pairing moves on, the other person in it gets an email: the speaker, if a coordinator moved
+  it. None is sent when it ends because someone has left or died, so a coordinator should tell them.
 - A speaker's confirmation can't be removed while they teach a subject in that language.
 - Two languages, or two subjects in one language, can't have the same name, whatever its capitals.

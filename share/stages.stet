@@ -1,4 +1,5 @@
 // How a pairing goes, from the introduction to its end.
+import json { Json }
 
 pub type Stage =
   | waiting    // A coordinator has introduced them, and the speaker hasn't answered.
@@ -10,6 +11,8 @@ pub type Stage =
   | canceled   // by a coordinator, before the speaker answered
   | withdrawn  // The speaker has withdrawn the subject.
   | departed   // One of them has left the archive, or has died.
+
+pub Stage is Json
 
 // An open pairing holds one of its speaker's places.
 pub fn Stage.is_open(self) -> Bool { self is :waiting | :learning }

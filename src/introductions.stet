@@ -1,6 +1,7 @@
 // A coordinator introduces a learner to a speaker, who then decides whether to take them.
 import calls
 import server/backend { Staff, Tx }
+import ./notices
 import ./places
 import ./records { Pair, Pairing }
 import ./state { State }
@@ -36,5 +37,6 @@ export mutation introduce(_: Staff, edit db: State, edit tx: Tx, pair: Pair) -> 
 
   id = tx.new_id()
   db.pairings.insert(id, Pairing { pair, stage: :waiting, introduced_at: tx.now })
+  notices.add(edit tx, id, :waiting)
   id
 }

@@ -115,5 +115,5 @@ export mutation record_death(staff: Staff, edit db: State, edit tx: Tx, id: Text
 fn depart(staff: Staff, edit db: State, edit tx: Tx, id: Str, departure: Departure) {
   members.disable(edit tx, id, members.as_staff(staff), database)
   db.departures.put(id, departure)
-  progress.end_all_of(edit db, id, tx.now)
+  progress.end_all_of(edit db, edit tx, id)
 }

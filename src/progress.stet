@@ -3,6 +3,7 @@ import calls
 import server/backend { Tx, User }
 import ../share/stages { Stage, Step }
 import ./access
+import ./notices
 import ./records { Pairing }
 import ./state { State }
 
@@ -14,8 +15,9 @@ export mutation take_step(user: User, edit db: State, edit tx: Tx, id: Text, ste
 
   if step is :accept {
     db.pairings.put(id, Pairing { ..saved, stage: :learning, accepted_at: tx.now })
+    notices.add(edit tx, id, :learning)
   } else {
-    end(edit db, id, step.leads_to, tx.now)
+    end(edit db, edit tx, id, step.leads_to)
   }
 
   // A new teacher starts paused, since taking learners is their own choice. If they already have
@@ -27,16 +29,16 @@ export mutation take_step(user: User, edit db: State, edit tx: Tx, id: Text, ste
 }
 
 // Does nothing to a pairing that's already over.
-pub fn end(edit db: State, id: Str, stage: Stage, now: Moment) {
+pub fn end(edit db: State, edit tx: Tx, id: Str, stage: Stage) {
   saved = db.pairings.get(id) else return
-  if saved.stage.is_open() {
-    db.pairings.put(id, Pairing { ..saved, stage, ended_at: now })
-  }
+  if not saved.stage.is_open() { return }
+  db.pairings.put(id, Pairing { ..saved, stage, ended_at: tx.now })
+  notices.add(edit tx, id, stage)
 }
 
 // For someone who is no longer with the archive, whether they were teaching or learning.
-pub fn end_all_of(edit db: State, person_id: Str, now: Moment) {
+pub fn end_all_of(edit db: State, edit tx: Tx, person_id: Str) {
   taught = db.pairings.all_with_key(it => it.speaker, person_id).keys()
   learned = db.pairings.all_with_key(it => it.learner, person_id).keys()
-  for id in taught + learned { end(edit db, id, :departed, now) }
+  for id in taught + learned { end(edit db, edit tx, id, :departed) }
 }

@@ -9,6 +9,7 @@ import ./keepers
 import ./languages
 import ./learning
 import ./notebook
+import ./notices
 import ./pairings
 import ./people
 import ./profiles
@@ -48,6 +49,7 @@ pub fn add(edit router: backend.Router) {
   backend.add_sign_out(edit router, database)
   router.background(() => account_mail.send_codes(database))
   router.background(() => account_mail.send_links(database))
+  router.background(() => notices.send_all())
 }
 
 // Says who sent each request.

@@ -52,7 +52,7 @@ export mutation withdraw(user: User, edit db: State, edit tx: Tx, seen: Seen<Com
   if offer == :withdrawn { return }
   seen.check_unchanged(commitment(db, user, subject_id))
   db.offers.put((subject_id, user.id), :withdrawn)
-  for id in open_pairings(db, user, subject_id) { progress.end(edit db, id, :withdrawn, tx.now) }
+  for id in open_pairings(db, user, subject_id) { progress.end(edit db, edit tx, id, :withdrawn) }
 }
 
 export mutation set_capacity(user: User, edit db: State, change: Edit<Capacity>) -> Capacity {

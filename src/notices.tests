@@ -1,0 +1,51 @@
+import server/scenarios { Checkpoint, checkpoint, wait }
+import ./community { add_learner, open_archive }
+import ./main { play }
+import ./people
+
+with scenarios
+
+// Returns the body of each mail that they've been sent, after leaving time for it to go.
+fn mail_to(name: Str, since: Checkpoint) -> List<Text> {
+  wait(1m)
+  since.outgoing_calls("MAIL {name}@example.com").map(call => Text(call.body))
+}
+
+test "the speaker is mailed about an introduction, and the learner about each answer" {
+  play(() => {
+    archive = open_archive()
+    boats = archive.add_subject("Boats")
+    (ann, bo) = (archive.add_speaker("ann", [boats]), add_learner("bo", [boats]))
+    since = checkpoint()
+    id = archive.introduce(boats, ann, bo)
+    expect mail_to("ann", since) is [letter]
+      and letter.contains("bo would like to learn “Boats” from you")
+      and letter.contains("https://app.example/pairings/{id}")
+
+    ann.take_step(id, :accept)
+    expect mail_to("bo", since) is [letter] and letter.contains("ann has accepted you")
+    ann.take_step(id, :declare_ready)
+    expect mail_to("bo", since) is [_, letter] and letter.contains("you're ready to teach “Boats”")
+    expect mail_to("ann", since).size == 1
+  })
+}
+
+test "whoever didn't end a pairing is mailed, unless it ended in a death" {
+  play(() => {
+    archive = open_archive()
+    boats = archive.add_subject("Boats")
+    (ann, bo) = (archive.add_speaker("ann", [boats]), add_learner("bo", [boats]))
+    id = archive.begin_lessons(boats, ann, bo)
+    wait(1m)
+    since = checkpoint()
+    ending = each(Stage.left, :withdrawn, :departed)
+    match ending {
+      :left => bo.take_step(id, :leave)
+      :withdrawn => ann.withdraw(boats, open_pairings: 1)
+      else => archive.coordinator.send(Server.people.record_death(ann.id))
+    }
+
+    expect mail_to("ann", since).size == if ending is :left { 1 } else { 0 }
+    expect mail_to("bo", since).size == if ending is :withdrawn { 1 } else { 0 }
+  })
+}
