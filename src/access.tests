@@ -1,10 +1,11 @@
 import server/access_test { Customer }
-import server/scenarios { anonymous }
+import server/request_search
+import server/scenarios { TestClient, anonymous }
 import server/two_worlds
 import ./account { joined, signed_in }
 import ./main { play }
 import ./people { id_of, invited }
-import ./records { Pair }
+import ./records { Pair, Title }
 import ./subjects { Wording }
 import ./languages
 import ./speakers
@@ -31,8 +32,8 @@ test "each route keeps users apart" with scenarios {
 }
 
 // The test above lets a `:shared` route send anything. This one plays a scene twice, changing only
-// a secret, and fails if any route then sends an outsider something different. Copy it for each
-// thing that your app hides, such as a private title or a bid.
+// a secret, and fails if any route then sends an outsider something different. profiles.tests and
+// notebook.tests do the same for their secrets.
 test "only a coordinator can tell what a member's email address is" with scenarios {
   set_time_limit(5m)
   two_worlds.run(play, worlds => {
@@ -44,6 +45,12 @@ test "only a coordinator can tell what a member's email address is" with scenari
       () => admin.post_call(Server.people.invite("Ann", "amy@example.com", :member)),
     )
   })
+}
+
+// Sends generated requests and fails if one breaks a rule or gets a 500.
+test "no request breaks a rule" (seed: request_search.Seed) with scenarios {
+  set_time_limit(10m)
+  request_search.run(play, seed, set_up_users)
 }
 
 const only_for_coordinators: List<Text> = [
@@ -74,26 +81,12 @@ fn set_up_users(name: Str) -> Customer {
   ((clerk, _), (leaver, leaver_id)) =
     (invited("clerk-{name}", :coordinator), invited("left-{name}", :coordinator))
 
-  // Every member may read the names of languages and subjects, so those don't have `name` in them.
-  language = admin.send(Server.languages.add("Language {name.size}"))
-  admin.send(Server.speakers.confirm(language, id_of(admin, name)))
-  boats = user.send(Server.subjects.add(language, Wording { title: "Boats", description: "" }))
-
-  user.send(Server.teaching.set_open(boats, true))
   learner = joined("learner-{name}")
-  for is_ticked in [true, false, true] {
-    learner.send(Server.learning.set_interest(boats, is_ticked))
-  }
+  set_up_lessons(name, admin, user, learner)
 
-  pair = Pair {
-    subject_id: boats,
-    speaker_id: id_of(admin, name),
-    learner_id: id_of(admin, "learner-{name}"),
-  }
-
-  pairing = admin.send(Server.introductions.introduce(pair))
-  user.send(Server.progress.take_step(pairing, :accept))
-  user.send(Server.notebook.add(pairing, "Word of {name}", "Note of {name}"))
+  // This invitation is left open, so that there's one to withdraw.
+  admin.send(Server.people.invite("spare-{name}", "spare-{name}@example.com", :member))
+  admin.send(Server.people.set_role(id_of(admin, "spare-{name}"), :member))
   Customer {
     people: [user, learner],
     staff: [copy admin, copy clerk],  // They may see every user's data.
@@ -101,4 +94,32 @@ fn set_up_users(name: Str) -> Customer {
     refused: [(signed_out, "/_calls/account/my_name"), (clerk, only_for_admins)],
     leavers: [(leaver, admin.new_call(Server.people.set_disabled(leaver_id, true)))],
   }
+}
+
+// Takes two pairings through most of their stages, and leaves one learning and one waiting.
+fn set_up_lessons(name: Str, admin: TestClient, speaker: TestClient, learner: TestClient) {
+  (speaker_id, learner_id) = (id_of(admin, name), id_of(admin, "learner-{name}"))
+
+  // Every member may read the names of languages and subjects, so those don't have `name` in them.
+  language = admin.send(Server.languages.add("Language {name.size}"))
+  admin.send(Server.speakers.confirm(language, speaker_id))
+  titles: [Title] = ["Boats", "Songs"]
+  pairs = titles.map(title => {
+    subject_id = speaker.send(Server.subjects.add(language, Wording { title, description: "" }))
+    speaker.send(Server.teaching.set_open(subject_id, true))
+    for is_ticked in [true, false, true] {
+      learner.send(Server.learning.set_interest(subject_id, is_ticked))
+    }
+
+    Pair { subject_id, speaker_id, learner_id }
+  })
+
+  learning = admin.send(Server.introductions.introduce(pairs[0]))
+  speaker.send(Server.progress.take_step(learning, :accept))
+  speaker.send(Server.notebook.add(learning, "Word of {name}", "Note of {name}"))
+
+  introducing = Server.introductions.introduce(pairs[1])
+  admin.send(Server.progress.take_step(admin.send(introducing), :cancel))
+  speaker.send(Server.progress.take_step(admin.send(introducing), :decline))
+  _ = admin.send(introducing)
 }

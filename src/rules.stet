@@ -80,3 +80,17 @@ pub fn notes_are_own(before: State, after: State, user_id: Str) -> Bool {
       and (now is none or now?.owner == user_id)
   })
 }
+
+pub fn withdrawals_end_pairings(before: State, after: State) -> Bool {
+  after.offers.all_changes(before.offers, (key, _, now) => {
+    now != :withdrawn or after.pairings.all_by(it => it.open).under(key).count() == 0
+  })
+}
+
+pub fn departures_end_pairings(before: State, after: State) -> Bool {
+  after.departures.all_changes(before.departures, (id, _, now) => {
+    taught = after.pairings.all_with_key(it => it.speaker, id).values()
+    learned = after.pairings.all_with_key(it => it.learner, id).values()
+    now is none or not (taught + learned).any(pairing => pairing.stage.is_open())
+  })
+}

@@ -187,4 +187,16 @@ pub State is saved_state.Stored {
       ),
     )
   }
+
+  // These are about how the rows agree. A new release also tests them on the rows that it finds.
+  fn invariants(before: State, after: State, edit checks: saved_state.Checks) {
+    checks.guard_rule(
+      "nobody is paired in a subject that its speaker has withdrawn",
+      rules.withdrawals_end_pairings(before, after),
+    )
+    checks.guard_rule(
+      "someone who has left or died has no open pairing",
+      rules.departures_end_pairings(before, after),
+    )
+  }
 }

@@ -184,3 +184,18 @@ test "only a pair write in their notebook, and each changes only their own notes
   before.notes.put(("cy", "1"), Private("ann", note))
   expect is_allowed_from(before, user_id, db => db.notes.remove(("cy", "1"))) == (user_id == "ann")
 }
+
+test "nobody is paired in a subject that its speaker has withdrawn" {
+  stage = each(Stage.learning, :withdrawn)
+  is_saved = is_allowed("ann", db => {
+    db.offers.put(("fishing", "ann"), :withdrawn)
+    put_pairing(edit db, "bo", :withdrawn)
+    put_pairing(edit db, "cy", stage)
+  })
+
+  expect is_saved == (stage is :withdrawn)
+}
+
+test "someone who has left or died has no open pairing" {
+  expect not is_allowed("cora", db => db.departures.put(each("ann", "bo", "cy"), :died))
+}

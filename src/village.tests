@@ -8,6 +8,7 @@ import ./records { Description, Title, UserName }
 import ./subjects { Wording }
 import ./suggestions { suggested }
 import ./languages
+import ./introductions
 
 pub data Village { archive: Archive, speaker: Member, learner: Member, pairing_id: Text }
 
@@ -86,7 +87,8 @@ pub fn village() -> Village {
 }
 
 // Juan's one place goes to Ruth, who asked before Calum. Mòrag is full, but Eilidh already holds
-// one of her places. Nobody teaches plant cures, and Calum has to wait his turn for fishing.
+// one of her places. Nobody teaches plant cures, and Calum's turn for fishing comes after
+// each of the other subjects that are as rare has had one.
 test "a whole village's suggestions are those worked out by hand" with scenarios {
   play(() => {
     expect suggested(village().archive) == [
@@ -95,5 +97,15 @@ test "a whole village's suggestions are those worked out by hand" with scenarios
       "Weather lore: Juan Kermode and Ruth Callister",
       "Fishing terms: Iain MacAoidh and Calum Ross",
     ]
+  })
+}
+
+test "the suggestions can all be introduced, in any order, and then none are left" with scenarios {
+  play(() => {
+    coordinator = village().archive.coordinator
+    var pairs = coordinator.send(Server.suggestions.board()).suggestions.map(it => copy it.pair)
+    if each(true, false) { pairs.reverse() }
+    for pair in pairs { _ = coordinator.send(Server.introductions.introduce(pair)) }
+    expect coordinator.send(Server.suggestions.board()).suggestions.is_empty()
   })
 }
