@@ -6,7 +6,7 @@ import ./access
 import ./account
 import ./languages { Language }
 import ./records { Fluency }
-import ./state { State }
+import ./state { State, database }
 
 pub data OwnLanguage { key id: Text, name: Text, fluency: Fluency? }
 
@@ -25,10 +25,12 @@ export mutation claim_fluency(user: User, edit db: State, language_id: Text) {
   }
 }
 
-pub data Speaker { key id: Text, name: Text, is_confirmed: Bool }
+// Anyone can take any name, so a coordinator is shown the address that they proved is theirs.
+pub data Speaker { key id: Text, name: Text, email: Text, is_confirmed: Bool }
 pub data Roster { language: Language, speakers: List<Speaker> }
 
-export query rosters(_: Staff, db: State) -> List<Roster> {
+export query rosters(_: Staff) -> List<Roster> {
+  db = database.state()
   languages.by_name(db).map(language => Roster { language, speakers: speakers_of(db, language.id) })
 }
 
@@ -38,7 +40,8 @@ fn speakers_of(db: State, language_id: Str) -> List<Speaker> {
   for (id, spoken) in db.speakers.all().keys() {
     if spoken != language_id or not db.is_present(id) { continue }
     is_confirmed = db.is_fluent(id, language_id)
-    speakers.push(Speaker { id, name: account.name_of(db, id), is_confirmed })
+    email = database.members().get(id)?.name else ""
+    speakers.push(Speaker { id, name: account.name_of(db, id), email, is_confirmed })
   }
 
   speakers.sort_by(speaker => (speaker.is_confirmed, text_order.sort_key(speaker.name)))

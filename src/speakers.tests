@@ -18,7 +18,7 @@ test "a member says that they're fluent, and a coordinator confirms it" with tes
       and e.kind is :forbidden
 
     office = admin.open_tab("/languages")
-    expect office.is_visible("Asks to be confirmed")
+    expect office.is_visible("Asks to be confirmed") and office.is_visible("ann@example.com")
     office.click("Confirm ann in Manx")
     expect becomes_true(15s, () => tab.is_visible("Fluent speaker"))
 

@@ -51,14 +51,9 @@ view LanguagesScreen() at "/languages" in Shell {
 
 view SpeakerRow(speaker: Speaker, language: Language) {
   <li tabindex="-1">
-    <Named name={speaker.name}>
-      if speaker.is_confirmed {
-        "Fluent speaker"
-      } else {
-        <span class="warning">"Asks to be confirmed"</span>
-      }
-    </Named>
+    <Named name={speaker.name}>{speaker.email}</Named>
     if not speaker.is_confirmed {
+      <span class="status warning">"Asks to be confirmed"</span>
       <button
         aria-label="Confirm {speaker.name} in {language.name}"
         on.click={await Server.speakers.confirm(language.id, speaker.id)}
