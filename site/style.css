@@ -28,6 +28,7 @@ nav .count {
 /* Parts that several screens use */
 .list > li { align-items: center }
 .list > li > * { align-self: center }
+.list small { white-space: normal }
 .named { display: flex; flex: 1 1 12rem; align-items: center; gap: 0.75rem; min-width: 0 }
 .named > div { display: grid; min-width: 0; overflow-wrap: anywhere }
 .named strong { font-weight: 600 }
@@ -40,7 +41,9 @@ a.title:hover { text-decoration: underline }
 .picker input { width: 100% }
 
 /* The first screen */
-.prompt { padding-block: 0.6rem; border-inline-start: 4px solid var(--primary) }
+.prompt { flex-wrap: nowrap; padding-block: 0.6rem; border-inline-start: 4px solid var(--primary) }
+.prompt a { flex: none }
+.prompt + .stats, .columns + .stats { margin-top: 2rem }
 .first-step { display: grid; gap: 0.35rem; color: inherit; text-decoration: none }
 .first-step:hover { border-color: var(--primary) }
 .first-step svg { width: 1.75rem; height: 1.75rem; color: var(--primary-text) }
@@ -78,22 +81,24 @@ label.choice { display: flex; align-items: start; gap: 0.75rem; padding: 1rem; f
 
 /* Suggestions */
 .suggested { padding-bottom: 0.5rem }
-.suggested > .list { margin-top: 0.5rem }
-.suggested h2 { font-size: 1.25rem }
+.suggested > .list { margin-top: 0.25rem }
+.suggested > header > div { flex: 1 1 16rem }
+.suggested h2 { margin: 0; font-size: 1.35rem }
 .suggested li { flex-wrap: wrap }
 .suggested q { display: block; font-style: italic }
 .suggested svg + .named { flex-grow: 4 }
 
 /* A pairing */
-.journey { display: grid; grid-auto-flow: column; grid-auto-columns: 1fr; gap: 0.4rem; padding: 0; list-style: none }
+.badge.passed-on { color: var(--background); background: var(--foreground) }
+.journey { display: grid; grid-auto-flow: column; grid-auto-columns: 1fr; gap: 0.4rem; padding: 0 0 0.75rem; list-style: none }
 .journey li { display: grid; align-content: start; margin: 0; padding-top: 0.6rem; border-top: 5px solid var(--border); color: var(--muted-foreground) }
 .journey .reached { border-color: var(--primary); color: var(--foreground) }
 .person { align-content: start; justify-content: start }
 .person > .named { flex: none }
 .contact { display: flex; gap: 0.5rem; font-weight: 500 }
 .contact svg { flex: none; margin-top: 0.2rem; color: var(--primary-text) }
-.notebook { align-items: start }
-.notebook h3 { font-family: var(--font-heading); font-size: 1.25rem; color: var(--primary-text); overflow-wrap: anywhere }
+.notebook { align-items: start; --gap: 2rem }
+.notebook h3 { margin: 0; font-family: var(--font-heading); font-size: 1.25rem; color: var(--primary-text); overflow-wrap: anywhere }
 
 .account { align-items: start }
 
@@ -103,6 +108,7 @@ label.choice { display: flex; align-items: start; gap: 0.75rem; padding: 1rem; f
   display: grid; align-content: center; gap: 1.25rem; padding: clamp(1.5rem, 6vw, 6rem);
   color: #fbeee2; background: radial-gradient(circle at 15% 110%, #b9531f, #4a1d10 55%, #26110c);
 }
+.front > aside > * { margin: 0 }
 .front > aside svg { width: 3rem; height: 3rem; color: #f6b26b }
 .front > aside h1 { font-size: clamp(2.2rem, 5vw, 3.8rem); line-height: 1.05; color: inherit }
 .front > aside p { max-width: 32rem; font-size: 1.15rem; line-height: 1.6 }

@@ -22,7 +22,7 @@ test "a learner sees how to reach a speaker only between being accepted and leav
     id = archive.introduce(boats, ann, bo)
     tab = bo.client.open_tab("/pairings/{id}")
     expect tab.is_visible("Ann Kelly") and tab.is_visible("I fished for forty years.")
-    expect tab.count(css(".contact")) == 0
+    expect tab.count(css(".contact")) == 0 and tab.is_visible("Add that to your profile.")
     ann.take_step(id, :accept)
     expect becomes_true(15s, () => tab.texts(css(".contact")) == ["Ring 555 0100."])
     bo.take_step(id, :leave)

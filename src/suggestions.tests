@@ -151,7 +151,7 @@ test "the screen has the rarest subject first, and says why the rest are still h
     office = archive.coordinator.open_tab("/suggestions")
     expect office.texts(css(".suggested h2")) == ["Tides", "Boats"]
     expect office.texts(css(".suggested strong")) == ["ann", "di", "ann", "bo"]
-    expect office.count(css(".suggested small", text: "2 free places")) == 2
+    expect office.count(css(".suggested small", text: "Speaker, with 2 free places")) == 2
     expect office.texts(css("[aria-label='Still hoping'] :is(a, small, .badge)")) == [
       "Weaving", "Manx · bo, cy", "Nobody teaches it",
       "Boats", "Manx · cy", "No place left",

@@ -32,7 +32,9 @@ view LearnScreen(edit search: Text = "") at "/learn" in Shell {
         "Subjects appear here as speakers list them."
       </Empty>
     } else if @found.is_empty() {
-      <Empty title="No subject matches">"Try a shorter word."</Empty>
+      <Empty title="No subject matches">
+        "Try a shorter word. Those that you teach aren't listed here."
+      </Empty>
     }
     <div class="choices">
       for choice in @found key choice.subject.id { <ChoiceCard choice={choice}/> }

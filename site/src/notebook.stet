@@ -11,7 +11,7 @@ pub view NotebookSection(pairing_id: Text) {
   if @book is some(book) and (book.may_write or not book.notes.is_empty()) {
     <section class="stack">
       <hgroup>
-        <h2>"Notebook"</h2><p>"Only the two of you can open this, and no coordinator."</p>
+        <h2>"Notebook"</h2><p>"Only the two of you can open this. Coordinators can't."</p>
       </hgroup>
       <div class="columns notebook">
         if book.may_write { <NoteForm pairing_id={pairing_id}/> }

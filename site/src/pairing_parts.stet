@@ -24,7 +24,7 @@ pub view StageBadge(stage: Stage) {
     class="badge"
     class.warning={stage is :waiting}
     class.success={stage is :learning}
-    class.primary={stage is :ready}
+    class.passed-on={stage is :ready}
   >
     {stage_label(stage)}
   </span>

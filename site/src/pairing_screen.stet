@@ -20,14 +20,28 @@ view PairingScreen(id: Text) at "/pairings/{id}" in Shell {
     <PersonCard person={@pairing.speaker} part="Speaker"/>
     <PersonCard person={@pairing.learner} part="Learner"/>
   </div>
-  if @pairing.side != :coordinator and @pairing.stage is :waiting {
-    <p class="muted">
-      "Once the speaker accepts, you each see the contact details in the other's "
-      <a href="/account">"profile"</a>
-      "."
+  if @pairing.side != :coordinator { <ContactHint pairing={@pairing}/> }
+  if @pairing.side != :coordinator { <NotebookSection pairing_id={id}/> }
+}
+
+// The two can't arrange a lesson unless one of them says how to be reached.
+view ContactHint(pairing: Pairing) {
+  live own = if pairing.side == :speaker {
+    pairing.speaker.contact
+  } else {
+    pairing.learner.contact
+  }
+
+  if pairing.stage.is_open() and @own.is_blank() {
+    <p class="alert">
+      <span>
+        "You haven't said how to reach you. " <a href="/account">"Add that to your profile."</a>
+      </span>
     </p>
   }
-  if @pairing.side != :coordinator { <NotebookSection pairing_id={id}/> }
+  if pairing.stage is :waiting {
+    <p class="muted">"You'll see each other's contact details once the speaker accepts."</p>
+  }
 }
 
 view PersonCard(person: Partner, part: Str) {

@@ -24,7 +24,7 @@ view PairingsScreen() at "/pairings" in Shell {
   <DataTable table={@table} label="Pairings" empty="Nobody has been introduced yet.">
     view cell(pairing, field) {
       match field {
-        "subject" => <a class="row-link" href="/pairings/{pairing.id}">{pairing.subject}</a>
+        "subject" => <a class="row-link title" href="/pairings/{pairing.id}">{pairing.subject}</a>
         "stage" => <StageBadge stage={pairing.stage}/>
         "introduced_at" => <Day at={pairing.introduced_at}/>
         else => "{@table.cell_text(pairing, field)}"

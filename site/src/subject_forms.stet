@@ -41,7 +41,8 @@ view AddSubjectForm(languages: List<Language>, on.add: Text, on.close) {
   >
     <label>
       "Language"
-      <select name="language_id">
+      <select name="language_id" required>
+        if languages.size > 1 { <option value="">"Choose a language"</option> }
         for language in languages { <option value={language.id}>{language.name}</option> }
       </select>
     </label>

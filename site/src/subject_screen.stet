@@ -16,7 +16,9 @@ view SubjectScreen(id: Text) at "/subjects/{id}" in Shell {
   </Heading>
   <div class="card row tally">
     <Voices subject={@subject}/>
-    <span class="muted end">"{@subject.hopefuls} more hoping to learn"</span>
+    <span class="muted end">
+      if @subject.hopefuls > 0 { "{@subject.hopefuls} more hoping to learn" }
+    </span>
     <LevelBadge subject={@subject}/>
   </div>
   if not @subject.description.is_blank() { <p class="prose">{@subject.description}</p> }

@@ -50,9 +50,9 @@ view SubjectTable(all: List<Subject>) {
   live columns = [
     data_table.column("title", "Subject", cell_class: "wrap", also_shows: ["description"]),
     data_table.column("language", "Language", filter: true),
-    data_table.column("people", "People", searchable: false),
+    data_table.column("people", "People", cell_class: "wide-only", searchable: false),
     data_table.column("voices", "Teachers and learners", has_data: false),
-    data_table.column("level", "Outlook", has_data: false),
+    data_table.column("level", "Outlook", cell_class: "card-top", has_data: false),
     data_table.column("hopefuls", "Hoping to learn", searchable: false),
   ]
   live table = data_table.table(all, subject => subject.id, @columns)

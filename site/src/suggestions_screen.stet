@@ -36,7 +36,7 @@ view SubjectCard(subject: Subject, suggested: List<Suggestion>) {
         <h2><a class="title" href="/subjects/{subject.id}">{subject.title}</a></h2>
         <small class="muted">{subject.language}</small>
       </div>
-      <span class="row end"><Voices subject={subject}/><LevelBadge subject={subject}/></span>
+      <span class="row"><Voices subject={subject}/><LevelBadge subject={subject}/></span>
     </header>
     <ul class="list">
       for suggestion in suggested {
@@ -52,14 +52,14 @@ view SuggestionRow(suggestion: Suggestion, subject: Str) {
   <li tabindex="-1">
     <Named name={suggestion.speaker}>
       if suggestion.free_places == 0 {
-        "Already paired with them"
+        "Speaker, already paired with them"
       } else {
-        {suggestion.free_places.with_noun("free place", "free places")}
+        "Speaker, with {suggestion.free_places.with_noun("free place", "free places")}"
       }
     </Named>
     <Icon name={icons.arrow_right} class="muted wide-only"/>
     <Named name={suggestion.learner}>
-      "Asked " <RelativeTime at={suggestion.ticked_at} is_past={true}/>
+      "Learner, who asked " <RelativeTime at={suggestion.ticked_at} is_past={true}/>
       if not suggestion.about_learner.is_blank() { <q>{suggestion.about_learner}</q> }
     </Named>
     <span class="row">

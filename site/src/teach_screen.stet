@@ -34,7 +34,12 @@ view TeachScreen() at "/teach" in Shell {
     </section>
   }
   <section class="stack">
-    <h2>"Your languages"</h2>
+    <hgroup>
+      <h2>"Your languages"</h2>
+      <p>
+        "Say which you speak fluently. Once a coordinator confirms one, you can list its subjects."
+      </p>
+    </hgroup>
     if @languages.is_empty() {
       <Empty title="No languages yet">"A coordinator has to add yours first."</Empty>
     }
