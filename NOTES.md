@@ -63,4 +63,10 @@ The brief leaves these open. Each says what the app does until the owner decides
 - When a pairing moves on, the other person in it gets an email: the speaker, if a coordinator moved
   it. None is sent when it ends because someone has left or died, so a coordinator should tell them.
 - A speaker's confirmation can't be removed while they teach a subject in that language.
+- A coordinator can remove a subject only if nobody has ever offered it, and nobody has it ticked. A
+  language can be renamed, but not removed.
+- A subject is marked "No teacher", or else "Last voice" with one person, "Few voices" with up to
+  four, and "Still shared" with more.
+- A pair can write in their notebook from being accepted, and still can once the learner is ready. If
+  the lessons end in any other way, they can only read it.
 - Two languages, or two subjects in one language, can't have the same name, whatever its capitals.

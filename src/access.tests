@@ -63,6 +63,7 @@ const only_for_coordinators: List<Text> = [
   "/_calls/speakers/rosters",
   "/_calls/speakers/confirm",
   "/_calls/speakers/remove",
+  "/_calls/subjects/remove",
   "/_calls/subjects/update",
   "/_calls/suggestions/*",
 ]

@@ -28,7 +28,7 @@ pub data Subject {
 pub Subject is fields.Fields
 
 pub fn shown(db: State, id: Str) -> Subject {
-  saved = db.subjects.get(id) else panic("a subject is never removed")
+  saved = db.subjects.get(id) else panic("its callers have found it")
   counted = rarity.of(db, id)
   Subject {
     id,
@@ -86,6 +86,16 @@ export mutation update(_: Staff, edit db: State, id: Text, change: Edit<Wording>
   check_title_is_free(db, id, saved.language_id, title)
   db.subjects.put(id, records.Subject { ..saved, title, description })
   Wording { title, description }
+}
+
+// For one that was added by mistake. Once anyone has offered or ticked it, it's theirs too.
+export mutation remove(_: Staff, edit db: State, id: Text) {
+  if db.offers.count_under(id) > 0 or db.interests.count_under(id) > 0 {
+    fail calls.invalid("Someone has offered or ticked this subject, so it has to stay.")
+  }
+
+  db.subjects.remove(id)
+  for key in db.set_aside.all().under(id).keys() { db.set_aside.remove(key) }
 }
 
 // A second subject with the same name would split its teachers, and both would look rarer.

@@ -1,6 +1,7 @@
 import test_tabs { css }
 import server/scenarios
 import ./account { joined, signed_in }
+import ./community { add_learner, open_archive }
 import ./main { play }
 import ./people { invited }
 import ./speakers
@@ -47,5 +48,27 @@ test "a speaker adds subjects only to their own language, and no name twice" {
     expect ann.send(Server.subjects.update(id, Edit.of(boats, boats))) fails e
       and e.kind is :forbidden
     _ = admin.send(Server.subjects.add(norn, boats))
+  })
+}
+
+test "a coordinator removes a subject, unless someone has ever offered it or has it ticked"
+    with test_tabs {
+  play(() => {
+    archive = open_archive()
+    (boats, songs) = (archive.add_subject("Boats"), archive.add_subject("Songs"))
+    mistake = archive.add_subject("Baots")
+    archive.add_speaker("ann", [boats]).withdraw(boats)
+    bo = add_learner("bo", [songs])
+    for id in [boats, songs] {
+      expect archive.coordinator.send(Server.subjects.remove(id)) fails e
+        and e.message.contains("has to stay")
+    }
+
+    expect bo.client.send(Server.subjects.remove(mistake)) fails e and e.kind is :forbidden
+    office = archive.coordinator.open_tab("/subjects/{mistake}")
+    office.click("Edit")
+    office.click("Remove")
+    office.click("Remove it")
+    expect office.texts(css("tbody .title")) == ["Boats", "Songs"]
   })
 }

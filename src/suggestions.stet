@@ -85,7 +85,7 @@ fn shown_aside(db: State, key: (Text, Text, Text)) -> SetAside {
   (subject_id, speaker_id, learner_id) = key
   SetAside {
     pair: Pair { subject_id, speaker_id, learner_id },
-    subject: db.subjects.get(subject_id)?.title else panic("a subject is never removed"),
+    subject: db.subjects.get(subject_id)?.title else panic("removing a subject removes these"),
     speaker: account.name_of(db, speaker_id),
     learner: account.name_of(db, learner_id),
   }

@@ -1,6 +1,7 @@
 // The dialogs that add a subject and edit one.
 import editing { Draft }
 import icons { Icon }
+import router
 import widgets/dialog
 import ../../src/languages { Language }
 import ../../src/subjects { Subject, Wording }
@@ -79,10 +80,26 @@ view EditSubjectForm(subject: Subject, on.close) {
   >
     <WordingFields wording={edit @draft}/>
     <footer>
+      if subject.people == 0 and subject.hopefuls == 0 { <RemoveButton subject={subject}/> }
       <button type="button" on.click={on.close()}>"Cancel"</button>
       <button class="primary">"Save"</button>
     </footer>
   </form>
+}
+
+view RemoveButton(subject: Subject) {
+  <button
+    type="button"
+    class="ghost"
+    on.click={
+      if await dialog.confirm("Remove “{subject.title}”?", accept: "Remove it", is_destructive: true) {
+        await Server.subjects.remove(subject.id)
+        router.replace("/")
+      }
+    }
+  >
+    "Remove"
+  </button>
 }
 
 view WordingFields(edit wording: Draft<Wording>) {
