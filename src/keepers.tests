@@ -17,7 +17,11 @@ test "a coordinator sees who teaches a subject, who taught them, and who is lear
     archive.coordinator.send(Server.people.record_death(ann.id))
     _ = archive.begin_lessons(boats, eve, add_learner("cy", [boats]))
     _ = archive.introduce(boats, eve, add_learner("di", [boats]))
-    ed = add_learner("ed", [boats])
+
+    // Ed's pairing in another subject doesn't belong on this one's screen.
+    songs = archive.add_subject("Songs")
+    ed = add_learner("ed", [boats, songs])
+    _ = archive.introduce(songs, archive.add_speaker("flo", [songs]), ed)
 
     office = archive.coordinator.open_tab("/subjects/{boats}")
     expect office.texts(css("[aria-label=Teachers] :is(strong, small, .status)")) == [

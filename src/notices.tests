@@ -1,6 +1,7 @@
 import server/scenarios { Checkpoint, checkpoint, wait }
 import ./community { add_learner, open_archive }
 import ./main { play }
+import ./records { Pairing, Subject }
 import ./people
 
 with scenarios
@@ -48,4 +49,15 @@ test "whoever didn't end a pairing is mailed, unless it ended in a death" {
     expect mail_to("ann", since).size == if ending is :left { 1 } else { 0 }
     expect mail_to("bo", since).size == if ending is :withdrawn { 1 } else { 0 }
   })
+}
+
+test "a notice that was held up isn't sent if it's no longer true, or its reader has died" {
+  var db = State {}
+  db.subjects.put("boats", Subject { language_id: "manx", title: "Boats", description: "" })
+  pair = Pair { subject_id: "boats", speaker_id: "ann", learner_id: "bo" }
+  db.pairings.put("1", Pairing { pair, stage: :left, introduced_at: Moment.epoch() })
+  expect letter_for(db, Notice { pairing_id: "1", stage: :waiting }) is none
+  expect letter_for(db, Notice { pairing_id: "1", stage: :left })?.to_id == "ann"
+  db.departures.put("ann", :died)
+  expect letter_for(db, Notice { pairing_id: "1", stage: :left }) is none
 }

@@ -87,3 +87,25 @@ test "a coordinator sees every pairing and can only take one back, and a strange
       .is_visible("That pairing doesn't exist, or isn't yours.")
   })
 }
+
+test "a speaker's pairings are each listed once: as waiting, as learning or as past" {
+  play(() => {
+    archive = open_archive()
+    boats = archive.add_subject("Boats")
+    ann = archive.add_speaker("ann", [boats], places: 4)
+    ids = ["bo", "cy", "di", "ed"].map(name => archive.introduce(boats, ann, add_learner(name, [
+      boats,
+    ])))
+    for id in ids[1..3] { ann.take_step(id, :accept) }
+    ann.take_step(ids[2], :declare_ready)
+    ann.take_step(ids[3], :decline)
+
+    tab = ann.client.open_tab("/teach")
+    tab.click(css("summary"))
+    expect tab.texts(css(".request strong")) == ["bo"]
+    expect tab.texts(css("[aria-label='Your learners'] strong")) == ["cy"]
+    expect tab.texts(css("[aria-label='Past pairings'] :is(strong, .badge)"))
+      == ["ed", "Declined", "di", "Ready to teach"]
+    expect tab.has_text(css(".places"), "You have 2 learners,")
+  })
+}

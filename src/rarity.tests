@@ -74,3 +74,20 @@ test "the first screen has the rarest subjects first, with the right figures and
     expect tab.is_visible("2 more hoping to learn")
   })
 }
+
+test "a subject has few voices with four people, and is still shared with five" with test_tabs {
+  play(() => {
+    archive = open_archive()
+    boats = archive.add_subject("Boats")
+    ann = archive.add_speaker("ann", [boats], places: 4)
+    for name in ["bo", "cy", "di"] {
+      _ = archive.begin_lessons(boats, ann, add_learner(name, [boats]))
+    }
+
+    tab = ann.client.open_tab("/subjects/{boats}")
+    expect tab.is_visible("Few voices")
+    _ = archive.begin_lessons(boats, ann, add_learner("ed", [boats]))
+    tab.reload()
+    expect tab.is_visible("Still shared")
+  })
+}

@@ -96,6 +96,17 @@ test "whoever ticked first is first, even if they tick again, and the order hold
   })
 }
 
+test "someone who can't be suggested doesn't use up their subject's turn" {
+  play(() => {
+    archive = open_archive()
+    (boats, tides) = (archive.add_subject("Boats"), archive.add_subject("Tides"))
+    ann = archive.add_speaker("ann", [boats, tides])
+    ann.take_step(archive.introduce(boats, ann, add_learner("bo", [boats])), :decline)
+    _ = (add_learner("cy", [boats]), add_learner("di", [tides]))
+    expect suggested(archive) == ["Boats: ann and cy"]
+  })
+}
+
 test "only a coordinator sees the suggestions, or sets one aside" {
   play(() => {
     archive = open_archive()

@@ -1,6 +1,6 @@
 import test_tabs { css }
-import server/scenarios
-import ./community { new_member, open_archive }
+import server/scenarios { wait }
+import ./community { add_learner, new_member, open_archive }
 import ./main { play }
 import ./speakers
 
@@ -67,5 +67,27 @@ test "a speaker's confirmation stays for as long as they teach in that language"
       and e.message.contains("only they can withdraw")
     ann.withdraw(boats)
     archive.coordinator.send(removal)
+  })
+}
+
+test "a speaker who is introduced to someone while being asked about a withdrawal is asked again"
+    with test_tabs {
+  play(() => {
+    archive = open_archive()
+    boats = archive.add_subject("Boats")
+    ann = archive.add_speaker("ann", [boats], places: 2)
+    _ = archive.begin_lessons(boats, ann, add_learner("bo", [boats]))
+    tab = ann.client.open_tab("/teach")
+    tab.click("Withdraw Boats in Manx")
+    expect tab.has_text(css("dialog"), "This ends your 1 pairing in it.")
+    _ = archive.introduce(boats, ann, add_learner("cy", [boats]))
+    wait(20s)
+    tab.click("Withdraw for good")
+    expect tab.is_visible("Taking learners")
+
+    tab.click("Withdraw Boats in Manx")
+    expect tab.has_text(css("dialog"), "This ends your 2 pairings in it.")
+    tab.click("Withdraw for good")
+    expect tab.is_visible("Withdrawn for good: Boats")
   })
 }

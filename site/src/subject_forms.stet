@@ -92,7 +92,11 @@ view RemoveButton(subject: Subject) {
     type="button"
     class="ghost"
     on.click={
-      if await dialog.confirm("Remove “{subject.title}”?", accept: "Remove it", is_destructive: true) {
+      if await dialog.confirm(
+        "Remove “{subject.title}”?",
+        accept: "Remove it",
+        is_destructive: true,
+      ) {
         await Server.subjects.remove(subject.id)
         router.replace("/")
       }
