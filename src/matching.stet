@@ -30,7 +30,7 @@ pub fn assign(wishes: [Wish], edit places: Map<Text, Places>) -> List<Match> {
   }
 
   claim every i in 1..result.size {
-    result[i - 1].wish.rarity.people() <= result[i].wish.rarity.people()
+    people_in(result[i - 1].wish.rarity) <= people_in(result[i].wish.rarity)
   }
 
   var matches = List<Match>()
@@ -45,6 +45,8 @@ pub fn assign(wishes: [Wish], edit places: Map<Text, Places>) -> List<Match> {
 
   matches
 }
+
+spec fn people_in(counted: Rarity) -> Int { counted.teachers + counted.learners }
 
 // Choosing the one with the most free places spreads the load, and keeps a busy speaker's last
 // place for a subject that only they can teach.

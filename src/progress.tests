@@ -1,10 +1,11 @@
 import tasks
-import server/scenarios { anonymous }
+import server/scenarios { TestClient, anonymous }
 import ./community { Archive, Member, add_learner, new_member, open_archive }
 import ./main { play }
 import ./records { Offer }
 import ./teaching
 import ./learning
+import ./pairings
 
 with scenarios
 
@@ -38,6 +39,27 @@ test "only the speaker can accept a learner, and then declare them ready" {
 
     expect offers_of(bo) == [some(:paused)]
   })
+}
+
+test "each person is offered just their own steps, and the server refuses every other" {
+  play(() => {
+    Scene { archive, ann, bo, id, .. } = introduced()
+    people = [copy ann.client, copy bo.client, copy archive.coordinator]
+    expect_steps(people, id, [[:accept, :decline], [:leave], [:cancel]])
+    ann.take_step(id, :accept)
+    expect_steps(people, id, [[:declare_ready, :stop], [:leave], []])
+    ann.take_step(id, :declare_ready)
+    expect_steps(people, id, [[], [], []])
+  })
+}
+
+fn expect_steps(people: [TestClient], id: Str, allowed: [List<Step>]) {
+  for i, person in people {
+    expect person.send(Server.pairings.one(id)).steps == allowed[i]
+    for step in Step.all.filter(step => not allowed[i].has(step)) {
+      expect person.send(Server.progress.take_step(id, step)) fails e and e.kind is :forbidden
+    }
+  }
 }
 
 test "a learner who is ready can take learners of their own, in that subject alone" {

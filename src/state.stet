@@ -37,9 +37,16 @@ pub type State {
 
 pub State is store.Tables
 
-pub fn State.is_present(self, person_id: Str) -> Bool { not @departures.has(person_id) }
+// The rules and the code both call these two, so only their claims would notice a mistake in them.
+pub fn State.is_present(self, person_id: Str) -> Bool {
+  claim result == (@departures.row(person_id) is none)
+
+  not @departures.has(person_id)
+}
 
 pub fn State.is_fluent(self, person_id: Str, language_id: Str) -> Bool {
+  claim result == (@speakers.row((person_id, language_id)) is some(:confirmed))
+
   @speakers.get((person_id, language_id)) == :confirmed
 }
 
