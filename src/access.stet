@@ -1,5 +1,5 @@
-// Who may see and do what. Queries and mutations get their rows from these functions, and don't
-// test the user themselves. An export that takes `Staff` is only for coordinators and admins.
+// Who may see and do what. An export either reads rows that are under the user's own id, or asks
+// these functions. One that takes `Staff` is only for coordinators and admins.
 import calls
 import server/backend { User }
 import server/private_rows { Private }

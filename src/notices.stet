@@ -66,7 +66,7 @@ fn compose(db: State, pair: Pair, stage: Stage) -> Letter? {
   (heading, text): (Text, Text) = match stage {
     :waiting => (
       "Someone would like to learn from you",
-      "{learner} would like to learn “{subject}” from you. It's for you to accept or decline.",
+      "{learner} would like to learn “{subject}” from you. Will you take them?",
     )
     :learning => ("You have a teacher", "{speaker} has accepted you as a learner of “{subject}”.")
     :ready => (

@@ -30,6 +30,8 @@ pub fn teachers_of(db: State, subject_id: Str) -> List<Text> {
   claim every id: Text { result.has(id) == is_teacher(db, subject_id, id) }
 
   keys = db.offers.all().under(subject_id).keys()
+
+  // The walk gives this subject's offers, and misses none.
   prove every key in keys { key.0 == subject_id and db.offers.row(key) is not none }
   prove every id: Text {
     if db.offers.row((subject_id, id)) is not none { keys.has((subject_id, id)) }
@@ -46,6 +48,9 @@ fn learners_of(db: State, subject_id: Str) -> List<Text> {
   claim every id: Text { result.has(id) == is_learner(db, subject_id, id) }
 
   pairings = db.pairings.all_with_key(it => it.subject, subject_id).values()
+
+  // The index misses none of this subject's pairings. The filter below tests the subject again,
+  // since the prover can't tell that the index has no others.
   prove every key, pairing in db.pairings.contents() {
     if pairing.pair.subject_id == subject_id {
       db.pairings.rows_with(it => it.subject, subject_id).has(key)
