@@ -29,7 +29,7 @@ export mutation take_step(user: User, edit db: State, edit tx: Tx, id: Text, ste
 }
 
 // Does nothing to a pairing that's already over.
-pub fn end(edit db: State, edit tx: Tx, id: Str, stage: Stage) {
+fn end(edit db: State, edit tx: Tx, id: Str, stage: Stage) {
   saved = db.pairings.get(id) else return
   if not saved.stage.is_open() { return }
   db.pairings.put(id, Pairing { ..saved, stage, ended_at: tx.now })
@@ -40,5 +40,22 @@ pub fn end(edit db: State, edit tx: Tx, id: Str, stage: Stage) {
 pub fn end_all_of(edit db: State, edit tx: Tx, person_id: Str) {
   taught = db.pairings.all_with_key(it => it.speaker, person_id).keys()
   learned = db.pairings.all_with_key(it => it.learner, person_id).keys()
-  for id in taught + learned { end(edit db, edit tx, id, :departed) }
+  end_each(edit db, edit tx, taught + learned, :departed)
+}
+
+pub fn end_each(edit db: State, edit tx: Tx, ids: [Text], stage: Stage) {
+  spec before = db
+  for done, id in ids {
+    invariant every other: Text {
+      if before.pairings.row(other) is some(was)
+          and was.stage.is_open()
+          and ids[..done].has(other) {
+        db.pairings.row(other) is some(now) and now.pair == was.pair and now.stage == stage
+      } else {
+        db.pairings.row(other) == before.pairings.row(other)
+      }
+    }
+
+    end(edit db, edit tx, id, stage)
+  }
 }

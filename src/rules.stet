@@ -44,6 +44,25 @@ pub fn only_speakers_decide(before: State, after: State, user_id: Str) -> Bool {
   )
 }
 
+// The other ways that a pairing ends. Each tells the pair who ended it and why, so it has to be
+// true.
+pub fn endings_are_true(before: State, after: State, user_id: Str, is_coordinator: Bool) -> Bool {
+  after.pairings.all_new_values(
+    before.pairings,
+    pairing => (pairing.stage, pairing.pair),
+    ((stage, pair)) => match stage {
+      :stopped => user_id == pair.speaker_id
+      :left => user_id == pair.learner_id
+      :canceled => is_coordinator
+      :withdrawn => user_id == pair.speaker_id
+        and after.offers.get((pair.subject_id, pair.speaker_id)) == :withdrawn
+      :departed => is_coordinator
+        and not (after.is_present(pair.speaker_id) and after.is_present(pair.learner_id))
+      :waiting | :learning | :ready | :declined => true  // Other rules say who may choose these.
+    },
+  )
+}
+
 pub fn stages_are_in_order(before: State, after: State) -> Bool {
   after.pairings.all_changes(before.pairings, (_, was, now) => {
     pairing = now else return false
@@ -52,12 +71,12 @@ pub fn stages_are_in_order(before: State, after: State) -> Bool {
   })
 }
 
+// No stage can become itself, so a pairing's dates only change when someone moves it on.
 table can_become(earlier: Stage, later: Stage) -> Bool {
-  :waiting  | :ready   => false
-  :waiting  | _        => true
-  :learning | :waiting => false
-  :learning | _        => true
-  _         | _        => false
+  :waiting              | :learning or :declined or :canceled => true
+  :learning             | :ready or :stopped                  => true
+  :waiting or :learning | :left or :withdrawn or :departed    => true
+  _                     | _                                   => false
 }
 
 pub fn is_wanted(db: State, pair: Pair) -> Bool {
@@ -66,6 +85,11 @@ pub fn is_wanted(db: State, pair: Pair) -> Bool {
     and pair.speaker_id != pair.learner_id
     and db.is_present(pair.speaker_id)
     and db.is_present(pair.learner_id)
+}
+
+// An offer that's paused or withdrawn counts too.
+pub fn is_new_to_learner(db: State, pair: Pair) -> Bool {
+  not db.offers.has((pair.subject_id, pair.learner_id))
 }
 
 pub fn is_within_capacity(db: State, speaker_id: Str) -> Bool {

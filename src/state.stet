@@ -167,11 +167,27 @@ pub State is saved_state.Stored {
     )
     proved require kept_introductions
 
+    kept_learners = tx.keeps_rule(
+      "someone who teaches a subject, or once did, isn't introduced as its learner",
+      pairings.all_new_values(
+        before.pairings,
+        pairing => pairing.pair,
+        pair => rules.is_new_to_learner(after, pair),
+      ),
+    )
+    proved require kept_learners
+
     kept_decisions = tx.keeps_rule(
       "only the speaker accepts a learner, declines them or declares them ready",
       rules.only_speakers_decide(before, after, tx.user_id),
     )
     proved require kept_decisions
+
+    kept_endings = tx.keeps_rule(
+      "a pairing is only ended by whoever its last stage names, and for that reason",
+      rules.endings_are_true(before, after, tx.user_id, is_coordinator),
+    )
+    proved require kept_endings
 
     kept_order = tx.keeps_rule(
       "a learner is accepted before they're ready, and a pairing that's over stays over",

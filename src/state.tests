@@ -138,6 +138,59 @@ test "a learner is accepted before they're ready, and a pairing that's over stay
   )
 }
 
+// Bo is waiting and Cy is learning. Nobody has left, and fishing hasn't been withdrawn.
+test "each move of a pairing is for one person, and no other move is allowed" {
+  allowed: [(Text, Text, Stage)] = [
+    ("ann", "bo", :learning),
+    ("ann", "bo", :declined),
+    ("bo", "bo", :left),
+    ("cora", "bo", :canceled),
+    ("ann", "cy", :ready),
+    ("ann", "cy", :stopped),
+    ("cy", "cy", :left),
+  ]
+
+  for user_id in ["ann", "bo", "cy", "di", "cora", ""] {
+    for learner_id in ["bo", "cy"] {
+      for stage in Stage.all {
+        is_saved = is_allowed(user_id, db => {
+          _ = db.pairings.update(learner_id, pairing => {
+            pairing.stage = stage
+            pairing.ended_at = Moment.epoch()
+          })
+        })
+
+        expect is_saved == allowed.has((user_id, learner_id, stage))
+      }
+    }
+  }
+}
+
+test "a pairing ends in a withdrawal only at its speaker's hand" {
+  var before = sample_state()
+  before.offers.put(("fishing", "ann"), :withdrawn)
+  put_pairing(edit before, "bo", :declined)
+  user_id = each("ann", "cy", "cora")
+  expect is_allowed_from(before, user_id, db => put_pairing(edit db, "cy", :withdrawn))
+    == (user_id == "ann")
+}
+
+test "a pairing ends in a departure only if one of its own two has gone" {
+  gone_id = each("ann", "cy", "di")
+  var before = sample_state()
+  before.departures.put(gone_id, :left)
+  put_pairing(edit before, "bo", :declined)
+  user_id = each("ann", "cy", "cora")
+  expect is_allowed_from(before, user_id, db => put_pairing(edit db, "cy", :departed))
+    == (user_id == "cora" and gone_id != "di")
+}
+
+test "someone who teaches a subject, or once did, isn't introduced as its learner" {
+  var before = with_free_place()
+  before.offers.put(("fishing", "di"), each(Offer.open, :paused, :withdrawn))
+  expect not is_allowed_from(before, "cora", db => put_pairing(edit db, "di", :waiting))
+}
+
 test "a speaker gives a subject only to the learner whom they declare ready, and only paused" {
   (learner_id, offer) = (each("cy", "di"), each(Offer.paused, :open))
   is_given = is_allowed("ann", db => {

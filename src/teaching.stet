@@ -34,6 +34,14 @@ fn commitment(db: State, user: User, subject_id: Str) -> Commitment {
 }
 
 fn open_pairings(db: State, user: User, subject_id: Str) -> List<Text> {
+  claim every id: Text {
+    result.has(id)
+      == (db.pairings.row(id) is some(saved)
+        and saved.pair.subject_id == subject_id
+        and saved.pair.speaker_id == user.id
+        and saved.stage is :waiting | :learning)
+  }
+
   db.pairings.all_by(it => it.open).under((subject_id, user.id)).keys()
 }
 
@@ -52,7 +60,7 @@ export mutation withdraw(user: User, edit db: State, edit tx: Tx, seen: Seen<Com
   if offer == :withdrawn { return }
   seen.check_unchanged(commitment(db, user, subject_id))
   db.offers.put((subject_id, user.id), :withdrawn)
-  for id in open_pairings(db, user, subject_id) { progress.end(edit db, edit tx, id, :withdrawn) }
+  progress.end_each(edit db, edit tx, open_pairings(db, user, subject_id), :withdrawn)
 }
 
 export mutation set_capacity(user: User, edit db: State, change: Edit<Capacity>) -> Capacity {
