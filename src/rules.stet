@@ -107,7 +107,9 @@ pub fn notes_are_own(before: State, after: State, user_id: Str) -> Bool {
 
 pub fn withdrawals_end_pairings(before: State, after: State) -> Bool {
   after.offers.all_changes(before.offers, (key, _, now) => {
-    now != :withdrawn or after.pairings.all_by(it => it.open).under(key).count() == 0
+    if now != :withdrawn { return true }
+    taught = after.pairings.all_with_key(it => it.speaker, key.1).values()
+    not taught.any(pairing => pairing.pair.subject_id == key.0 and pairing.stage.is_open())
   })
 }
 
@@ -117,4 +119,19 @@ pub fn departures_end_pairings(before: State, after: State) -> Bool {
     learned = after.pairings.all_with_key(it => it.learner, id).values()
     now is none or not (taught + learned).any(pairing => pairing.stage.is_open())
   })
+}
+
+// The same two rules, tested on every pairing.
+pub fn open_pairings_can_go_on(db: State) -> Bool {
+  claim result == db.is_valid()
+
+  db.pairings.all()
+    .values()
+    .all(pairing => not pairing.stage.is_open() or can_go_on(db, pairing.pair))
+}
+
+fn can_go_on(db: State, pair: Pair) -> Bool {
+  db.is_present(pair.speaker_id)
+    and db.is_present(pair.learner_id)
+    and db.offers.get((pair.subject_id, pair.speaker_id)) != :withdrawn
 }

@@ -57,6 +57,19 @@ pub fn State.has_open_pairing(self, pair: Pair) -> Bool {
   @pairings.find(it => it.open, pair.key()) is not none
 }
 
+// Every open pairing is between two people who are still here, in a subject that isn't withdrawn.
+pub spec fn State.is_valid(self) -> Bool {
+  every id: Text {
+    if @pairings.row(id) is some(saved) and saved.stage is :waiting | :learning {
+      @departures.row(saved.pair.speaker_id) is none
+        and @departures.row(saved.pair.learner_id) is none
+        and @offers.row((saved.pair.subject_id, saved.pair.speaker_id)) != :withdrawn
+    }
+  }
+}
+
+pub proof fn new_state_is_valid() { claim State {}.is_valid() }
+
 pub const database = saved_state.Database<State>.new()
 
 // Users sign in with an email address that they've shown is theirs. Their session is in a cookie.
@@ -213,13 +226,29 @@ pub State is saved_state.Stored {
 
   // These are about how the rows agree. A new release also tests them on the rows that it finds.
   fn invariants(before: State, after: State, edit checks: saved_state.Checks) {
-    checks.guard_rule(
+    kept_withdrawn = checks.keeps_rule(
       "nobody is paired in a subject that its speaker has withdrawn",
       rules.withdrawals_end_pairings(before, after),
     )
-    checks.guard_rule(
+    proved require kept_withdrawn
+
+    kept_departed = checks.keeps_rule(
       "someone who has left or died has no open pairing",
       rules.departures_end_pairings(before, after),
     )
+    proved require kept_departed
+
+    // Those two only look at the rows that changed. A start, whose `before` is empty, tests them
+    // all.
+    starts_valid = before.pairings.size() > 0 or rules.open_pairings_can_go_on(after)
+    checks.guard_rule(
+      "a pairing is only open if both are still here and its subject isn't withdrawn",
+      starts_valid,
+    )
+
+    // So the State is valid at a start, and every change keeps it so.
+    proved require if before.is_valid() and starts_valid and checks.have_passed() {
+      after.is_valid()
+    }
   }
 }

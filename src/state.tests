@@ -252,3 +252,15 @@ test "nobody is paired in a subject that its speaker has withdrawn" {
 test "someone who has left or died has no open pairing" {
   expect not is_allowed("cora", db => db.departures.put(each("ann", "bo", "cy"), :died))
 }
+
+test "a start refuses rows in which a pairing should have ended, but is open" {
+  var db = sample_state()
+  expect rules.open_pairings_can_go_on(db)
+  match each("speaker", "learner", "subject") {
+    "speaker" => db.departures.put("ann", :died)
+    "learner" => db.departures.put("bo", :left)
+    else => put_pairing(edit db, "di", :waiting, "weaving")
+  }
+
+  expect not rules.open_pairings_can_go_on(db)
+}

@@ -54,6 +54,10 @@ export mutation set_open(user: User, edit db: State, subject_id: Text, is_open: 
 // Ends the user's pairings in this subject too. If they have more than they were warned of, they're
 // asked again.
 export mutation withdraw(user: User, edit db: State, edit tx: Tx, seen: Seen<Commitment>) {
+  claim if succeeds {
+    db.offers.row((seen.value.subject_id, user.id)) == :withdrawn
+  }
+
   subject_id = seen.value.subject_id
   offer =
     db.offers.get((subject_id, user.id)) else fail calls.not_found("You don't teach that subject.")
@@ -61,6 +65,13 @@ export mutation withdraw(user: User, edit db: State, edit tx: Tx, seen: Seen<Com
   seen.check_unchanged(commitment(db, user, subject_id))
   db.offers.put((subject_id, user.id), :withdrawn)
   progress.end_each(edit db, edit tx, open_pairings(db, user, subject_id), :withdrawn)
+  prove every id: Text {
+    if db.pairings.row(id) is some(saved)
+        and saved.pair.subject_id == subject_id
+        and saved.pair.speaker_id == user.id {
+      not saved.stage.is_open()
+    }
+  }
 }
 
 export mutation set_capacity(user: User, edit db: State, change: Edit<Capacity>) -> Capacity {
