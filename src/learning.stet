@@ -9,6 +9,8 @@ pub data Choice { subject: Subject, is_ticked: Bool }
 
 // Leaves out the subjects that the user teaches, or once taught.
 export query choices(user: User, db: State) -> List<Choice> {
+  claim succeeds and every choice in result { subjects.is_counted(db, choice.subject) }
+
   subjects.rarest_first(db)
     .filter(subject => not db.offers.has((subject.id, user.id)))
     .map(subject => Choice { subject, is_ticked: db.interests.has((subject.id, user.id)) })

@@ -1,5 +1,6 @@
 // How rare a subject is: how few people can still talk about it.
 import ./state { State }
+import ./terms { is_learner, is_teacher }
 
 // These are sets, so that nobody can be counted twice.
 pub data Keepers { teachers: Set<Text>, learners: Set<Text> }
@@ -9,7 +10,19 @@ pub data Rarity { teachers: Size, learners: Size }
 pub fn Rarity.people(self) -> Int { @teachers + @learners }
 
 pub fn of(db: State, subject_id: Str) -> Rarity {
+  claim result.teachers == terms.teacher_count(db, subject_id)
+  claim result.learners == terms.learner_count(db, subject_id)
+
   Keepers { teachers, learners } = keepers(db, subject_id)
+  proof {
+    terms.size_is_count(teachers, terms.everyone(db), id => is_teacher(db, subject_id, id))
+    terms.size_is_count(
+      learners,
+      terms.everyone(db),
+      id => is_learner(db, subject_id, id) and not is_teacher(db, subject_id, id),
+    )
+  }
+
   Rarity { teachers: teachers.size, learners: learners.size }
 }
 
@@ -22,7 +35,8 @@ pub fn keepers(db: State, subject_id: Str) -> Keepers {
   }
 
   teachers = Set.of(teachers_of(db, subject_id))
-  learners = Set.of(learners_of(db, subject_id).filter(id => not teachers.has(id)))
+  learners =
+    Set.of(learners_of(db, subject_id).filter(id => db.is_present(id) and not teachers.has(id)))
   Keepers { teachers, learners }
 }
 
@@ -42,10 +56,9 @@ pub fn teachers_of(db: State, subject_id: Str) -> List<Text> {
     .map(key => copy key.1)
 }
 
-// Someone who has two teachers is listed twice. A departure ends pairings, so all these are
-// present.
+// Someone who has two teachers is listed twice.
 fn learners_of(db: State, subject_id: Str) -> List<Text> {
-  claim every id: Text { result.has(id) == is_learner(db, subject_id, id) }
+  claim every id: Text { result.has(id) == terms.has_lessons(db, subject_id, id) }
 
   pairings = db.pairings.all_with_key(it => it.subject, subject_id).values()
 
@@ -64,18 +77,6 @@ fn learners_of(db: State, subject_id: Str) -> List<Text> {
   pairings
     .filter(it => it.pair.subject_id == subject_id and it.stage is :learning)
     .map(it => copy it.pair.learner_id)
-}
-
-spec fn is_teacher(db: State, subject_id: Str, id: Str) -> Bool {
-  db.offers.row((subject_id, id)) is some(:open | :paused) and db.departures.row(id) is none
-}
-
-spec fn is_learner(db: State, subject_id: Str, id: Str) -> Bool {
-  any _, pairing in db.pairings.contents() {
-    pairing.pair.subject_id == subject_id
-      and pairing.pair.learner_id == id
-      and pairing.stage is :learning
-  }
 }
 
 // Those who have ticked the subject and aren't yet counted in it, in the order that they ticked it.

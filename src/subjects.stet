@@ -9,6 +9,7 @@ import ./languages
 import ./rarity
 import ./records { Description, Title }
 import ./state { State }
+import ./terms
 
 pub data Wording { title: Title, description: Description }
 
@@ -27,7 +28,31 @@ pub data Subject {
 
 pub Subject is fields.Fields
 
+// Its figures are the true ones, with each person counted once.
+pub spec fn is_counted(db: State, subject: Subject) -> Bool {
+  subject.teachers == terms.teacher_count(db, subject.id)
+    and subject.learners == terms.learner_count(db, subject.id)
+    and subject.people == terms.people_count(db, subject.id)
+}
+
+// It has every subject and no other, each with its true figures.
+pub spec fn has_every_subject(db: State, listed: [Subject]) -> Bool {
+  listed.size == db.subjects.contents().size()
+    and (every subject in listed { is_counted(db, subject) })
+    and every id, _ in db.subjects.contents() {
+      any subject in listed { subject.id == id }
+    }
+}
+
+pub spec fn is_rarest_first(db: State, listed: [Subject]) -> Bool {
+  every j in 0..listed.size {
+    every i in 0..j { terms.is_as_rare(db, listed[i].id, listed[j].id) }
+  }
+}
+
 pub fn shown(db: State, id: Str) -> Subject {
+  claim result.id == id and is_counted(db, result)
+
   saved = db.subjects.get(id) else panic("its callers have found it")
   counted = rarity.of(db, id)
   Subject {
@@ -44,18 +69,29 @@ pub fn shown(db: State, id: Str) -> Subject {
 }
 
 pub fn by_title(db: State) -> List<Subject> {
-  var subjects = db.subjects.all().keys().map(id => shown(db, id))
-  text_order.sort_by(edit subjects, subject => subject.title)
-  subjects
+  claim has_every_subject(db, result)
+
+  subjects = db.subjects.all().keys().map(id => shown(db, id))
+  subjects.sorted_by(subject => text_order.sort_key(subject.title))
 }
 
 pub fn rarest_first(db: State) -> List<Subject> {
+  claim has_every_subject(db, result)
+  claim is_rarest_first(db, result)
+
   by_title(db).sorted_by(subject => (subject.people, subject.teachers))
 }
 
-export query list(_: User, db: State) -> List<Subject> { rarest_first(db) }
+export query list(_: User, db: State) -> List<Subject> {
+  claim succeeds and has_every_subject(db, result) and is_rarest_first(db, result)
+
+  rarest_first(db)
+}
 
 export query one(_: User, db: State, id: Text) -> Subject {
+  claim succeeds == (db.subjects.row(id) is not none)
+  claim if succeeds { result.id == id and is_counted(db, result) }
+
   _ = access.subject(db, id)
   shown(db, id)
 }

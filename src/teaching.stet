@@ -16,6 +16,8 @@ pub data OwnSubject { subject: Subject, offer: Offer?, commitment: Commitment }
 pub data Teaching { capacity: Capacity, places_taken: Int, subjects: List<OwnSubject> }
 
 export query own(user: User, db: State) -> Teaching {
+  claim succeeds and every own in result.subjects { subjects.is_counted(db, own.subject) }
+
   Teaching {
     capacity: db.capacity_of(user.id),
     places_taken: places.of(db, user.id).learners.size,
