@@ -5,9 +5,12 @@ import ./notices
 import ./places
 import ./records { Pair, Pairing }
 import ./state { State }
+import ./terms
 
 // Returns why these two can't be introduced, however many places the speaker has.
 pub fn obstacle(db: State, pair: Pair) -> Str? {
+  claim (result is none) == terms.may_be_introduced(db, pair)
+
   if not db.is_present(pair.speaker_id) or not db.is_present(pair.learner_id) {
     return "One of these two is no longer with the archive."
   }
@@ -30,6 +33,14 @@ pub fn obstacle(db: State, pair: Pair) -> Str? {
 
 // The coordinator's screen may be out of date, so everything is tested again here.
 export mutation introduce(_: Staff, edit db: State, edit tx: Tx, pair: Pair) -> Text {
+  // The rules would all hold if everyone were refused, so this says exactly who is introduced.
+  claim succeeds
+    == (terms.may_be_introduced(old db, pair)
+      and terms.has_place_for(old db, pair.speaker_id, pair.learner_id))
+  claim if succeeds {
+    db.pairings.row(result) is some(saved) and saved.pair == pair and saved.stage is :waiting
+  }
+
   if obstacle(db, pair) is some(reason) { fail calls.invalid(reason) }
   if not places.of(db, pair.speaker_id).has_room_for(pair.learner_id) {
     fail calls.invalid("That speaker has no free place.")
@@ -38,5 +49,6 @@ export mutation introduce(_: Staff, edit db: State, edit tx: Tx, pair: Pair) -> 
   id = tx.new_id()
   db.pairings.insert(id, Pairing { pair, stage: :waiting, introduced_at: tx.now })
   notices.add(edit tx, id, :waiting)
+  proof terms.takes_one_place(old db, db, pair.speaker_id, pair.learner_id)
   id
 }

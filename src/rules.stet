@@ -3,6 +3,7 @@ import ../share/stages { Stage }
 import ./places
 import ./records { Pair }
 import ./state { State }
+import ./terms
 
 // All that a member can do about fluency is to claim it for themselves.
 pub fn only_claims_fluency(before: State, after: State, user_id: Str) -> Bool {
@@ -93,6 +94,8 @@ pub fn is_new_to_learner(db: State, pair: Pair) -> Bool {
 }
 
 pub fn is_within_capacity(db: State, speaker_id: Str) -> Bool {
+  claim result == (terms.places_taken(db, speaker_id) <= terms.capacity(db, speaker_id))
+
   places.of(db, speaker_id).learners.size <= db.capacity_of(speaker_id)
 }
 

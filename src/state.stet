@@ -214,7 +214,7 @@ pub State is saved_state.Stored {
     )
     proved require kept_notes
 
-    tx.guard_rule(
+    kept_places = tx.keeps_rule(
       "nobody is introduced to a speaker who has no place for them",
       pairings.all_new_values(
         before.pairings,
@@ -222,6 +222,7 @@ pub State is saved_state.Stored {
         pair => rules.is_within_capacity(after, pair.speaker_id),
       ),
     )
+    proved require kept_places
   }
 
   // These are about how the rows agree. A new release also tests them on the rows that it finds.

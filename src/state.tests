@@ -118,6 +118,26 @@ test "nobody is introduced to a speaker who has no place for them" {
   expect not is_allowed("cora", db => put_pairing(edit db, "di", :waiting))
 }
 
+test "a place is for one person, and is held only while their pairing is open" {
+  var before = sample_state()
+  before.offers.put(("songs", "ann"), :open)
+  for id in ["cy", "di"] { before.interests.put(("songs", id), Moment.epoch()) }
+  (places, stage) = (each(0, 1, 2), each(Stage.waiting, :learning, :ready, :declined))
+  before.capacities.put("ann", places)
+  put_pairing(edit before, "bo", stage)
+
+  // Cy holds a place already, and Di doesn't.
+  learner_id = each("cy", "di")
+  pair = Pair { subject_id: "songs", speaker_id: "ann", learner_id }
+  is_saved = is_allowed_from(before, "cora", db => {
+    db.pairings.put("new", Pairing { pair, stage: :waiting, introduced_at: Moment.epoch() })
+  })
+
+  needed = (if stage is :waiting | :learning { 2 } else { 1 })
+    + if learner_id == "di" { 1 } else { 0 }
+  expect is_saved == (needed <= places)
+}
+
 test "only the speaker accepts a learner, declines them or declares them ready" {
   (learner_id, stage) = each(("bo", Stage.learning), ("bo", Stage.declined), ("cy", Stage.ready))
   expect is_allowed("ann", db => put_pairing(edit db, learner_id, stage))

@@ -7,6 +7,7 @@ import ./progress
 import ./records { Capacity, Offer }
 import ./state { State }
 import ./subjects { Subject }
+import ./terms
 
 // What withdrawing a subject would end.
 pub data Commitment { key subject_id: Text, open_pairings: Int }
@@ -16,6 +17,7 @@ pub data OwnSubject { subject: Subject, offer: Offer?, commitment: Commitment }
 pub data Teaching { capacity: Capacity, places_taken: Int, subjects: List<OwnSubject> }
 
 export query own(user: User, db: State) -> Teaching {
+  claim succeeds and result.places_taken == terms.places_taken(db, user.id)
   claim succeeds and every own in result.subjects { subjects.is_counted(db, own.subject) }
 
   Teaching {

@@ -1,5 +1,6 @@
 // What the words in NOTES.md mean, for claims to use. Each reads the rows in the plainest way, with
 // no index and none of the server's own functions, so that a slip in those can't change a claim.
+import ./records { Pair }
 import ./state { State }
 
 pub spec fn is_here(db: State, id: Str) -> Bool { db.departures.row(id) is none }
@@ -19,6 +20,29 @@ pub spec fn has_lessons(db: State, subject_id: Str, id: Str) -> Bool {
       and pairing.stage is :learning
   }
 }
+
+// All that an introduction needs, apart from a place.
+pub spec fn may_be_introduced(db: State, pair: Pair) -> Bool {
+  is_here(db, pair.speaker_id)
+    and is_here(db, pair.learner_id)
+    and db.offers.row((pair.subject_id, pair.speaker_id)) == :open
+    and db.interests.row((pair.subject_id, pair.learner_id)) is not none
+    and db.offers.row((pair.subject_id, pair.learner_id)) is none
+    and not any _, pairing in db.pairings.contents() {
+      pairing.pair == pair and pairing.stage is :waiting | :learning
+    }
+}
+
+// An unanswered introduction holds a place too.
+pub spec fn holds_place(db: State, speaker_id: Str, id: Str) -> Bool {
+  any _, pairing in db.pairings.contents() {
+    pairing.pair.speaker_id == speaker_id
+      and pairing.pair.learner_id == id
+      and pairing.stage is :waiting | :learning
+  }
+}
+
+pub spec fn capacity(db: State, speaker_id: Str) -> Int { db.capacities.row(speaker_id) else 1 }
 
 // ## Counting people
 
@@ -63,6 +87,15 @@ pub spec fn is_as_rare(db: State, first_id: Str, second_id: Str) -> Bool {
     or (first == second and teacher_count(db, first_id) <= teacher_count(db, second_id))
 }
 
+pub spec fn places_taken(db: State, speaker_id: Str) -> Int {
+  everyone(db).count(id => holds_place(db, speaker_id, id))
+}
+
+pub spec fn has_place_for(db: State, speaker_id: Str, id: Str) -> Bool {
+  needed = if holds_place(db, speaker_id, id) { 0 } else { 1 }
+  places_taken(db, speaker_id) + needed <= capacity(db, speaker_id)
+}
+
 // A Set of just the people who fit is as large as the count of them.
 pub proof fn size_is_count(found: Set<Text>, people: [Text], fits: fn(Text) -> Bool) {
   require people.all_distinct(id => id)
@@ -71,4 +104,24 @@ pub proof fn size_is_count(found: Set<Text>, people: [Text], fits: fn(Text) -> B
 
   pigeonhole(found.keys(), id => id, people.filter(fits))
   pigeonhole(people.filter(fits), id => id, found.keys())
+}
+
+// If only this learner has joined those who hold a place, then the place that they had was enough.
+pub proof fn takes_one_place(before: State, after: State, speaker_id: Str, learner_id: Text) {
+  require has_place_for(before, speaker_id, learner_id)
+  require every id: Text {
+    if holds_place(after, speaker_id, id) {
+      id == learner_id or holds_place(before, speaker_id, id)
+    }
+  }
+
+  claim places_taken(after, speaker_id) <= capacity(before, speaker_id)
+
+  held = everyone(before).filter(id => holds_place(before, speaker_id, id))
+  holding = everyone(after).filter(id => holds_place(after, speaker_id, id))
+  if holds_place(before, speaker_id, learner_id) {
+    pigeonhole(holding, id => id, held)
+  } else {
+    pigeonhole(holding, id => id, held + [learner_id])
+  }
 }
