@@ -23,18 +23,27 @@ fn Wish.priority(self) -> (Int, Int, Int, Moment) {
 
 // Returns a Match for each wish, in the order that they were served, and fills the places it gives.
 pub fn assign(wishes: [Wish], edit places: Map<Text, Places>) -> List<Match> {
-  claim result.size == wishes.size
-  claim every found in result { wishes.has(found.wish) }
+  claim is_permutation(result.map(found => found.wish), wishes)
   claim every found in result {
     if found.speaker_id is some(id) { found.wish.speaker_ids.has(id) }
   }
 
-  claim every i in 1..result.size {
-    people_in(result[i - 1].wish.rarity) <= people_in(result[i].wish.rarity)
+  claim every j in 0..result.size {
+    every i in 0..j { is_as_rare(result[i].wish.rarity, result[j].wish.rarity) }
   }
 
+  claim are_filled_by(result, old places, places)
+  claim none_is_overfilled(result, places)
+  claim none_is_passed_over(result, old places, places)
+
+  queue = wishes.sorted_by(wish => wish.priority())
   var matches = List<Match>()
-  for wish in wishes.sorted_by(wish => wish.priority()) {
+  for done, wish in queue {
+    invariant identical(matches.map(found => found.wish), queue[..done])
+    invariant are_filled_by(matches, old places, places)
+    invariant none_is_overfilled(matches, places)
+    invariant none_is_passed_over(matches, old places, places)
+
     speaker_id = freest_speaker(wish, places)
     if speaker_id is some(id) and edit places.get(id) is some(theirs) {
       theirs.learners.add(wish.learner_id)
@@ -46,7 +55,62 @@ pub fn assign(wishes: [Wish], edit places: Map<Text, Places>) -> List<Match> {
   matches
 }
 
-spec fn people_in(counted: Rarity) -> Int { counted.teachers + counted.learners }
+pub spec fn is_as_rare(first: Rarity, second: Rarity) -> Bool {
+  (people, others) = (first.teachers + first.learners, second.teachers + second.learners)
+  people < others or (people == others and first.teachers <= second.teachers)
+}
+
+pub spec fn Match.gives(self, speaker_id: Text, learner_id: Text) -> Bool {
+  @speaker_id == some(speaker_id) and @wish.learner_id == learner_id
+}
+
+pub spec fn holds(places: Map<Text, Places>, speaker_id: Text, learner_id: Text) -> Bool {
+  places.get(speaker_id) is some(theirs) and theirs.learners.has(learner_id)
+}
+
+// Each speaker has the learners that they had, and those who were matched with them.
+pub spec fn are_filled_by(
+  matches: [Match],
+  before: Map<Text, Places>,
+  after: Map<Text, Places>,
+) -> Bool {
+  every speaker_id: Text {
+    after.get(speaker_id)?.capacity == before.get(speaker_id)?.capacity and every id: Text {
+      holds(after, speaker_id, id)
+        == (holds(before, speaker_id, id) or any found in matches { found.gives(speaker_id, id) })
+    }
+  }
+}
+
+pub spec fn none_is_overfilled(matches: [Match], places: Map<Text, Places>) -> Bool {
+  every found in matches {
+    if found.speaker_id is some(id) {
+      places.get(id) is some(theirs) and theirs.learners.size <= theirs.capacity
+    }
+  }
+}
+
+// A wish only goes unmet if each of its speakers is full, and gave no free place to a commoner
+// subject.
+pub spec fn none_is_passed_over(
+  matches: [Match],
+  before: Map<Text, Places>,
+  after: Map<Text, Places>,
+) -> Bool {
+  every unmet in matches {
+    if unmet.speaker_id is none {
+      every speaker_id in unmet.wish.speaker_ids {
+        not has_room(after, speaker_id, unmet.wish.learner_id) and every id: Text {
+          if holds(after, speaker_id, id) and not holds(before, speaker_id, id) {
+            any found in matches {
+              found.gives(speaker_id, id) and is_as_rare(found.wish.rarity, unmet.wish.rarity)
+            }
+          }
+        }
+      }
+    }
+  }
+}
 
 // Choosing the one with the most free places spreads the load, and keeps a busy speaker's last
 // place for a subject that only they can teach.
