@@ -1,4 +1,5 @@
 // How rare a subject is: how few people can still talk about it.
+import ../share/stages { Stage }
 import ./state { State }
 import ./terms { is_learner, is_teacher }
 
@@ -35,8 +36,9 @@ pub fn keepers(db: State, subject_id: Str) -> Keepers {
   }
 
   teachers = Set.of(teachers_of(db, subject_id))
-  learners =
-    Set.of(learners_of(db, subject_id).filter(id => db.is_present(id) and not teachers.has(id)))
+  learners = Set.of(
+    learners_at(db, subject_id, :learning).filter(id => db.is_present(id) and not teachers.has(id))
+  )
   Keepers { teachers, learners }
 }
 
@@ -56,9 +58,9 @@ pub fn teachers_of(db: State, subject_id: Str) -> List<Text> {
     .map(key => copy key.1)
 }
 
-// Someone who has two teachers is listed twice.
-fn learners_of(db: State, subject_id: Str) -> List<Text> {
-  claim every id: Text { result.has(id) == terms.has_lessons(db, subject_id, id) }
+// The learners whose pairing in this subject is at this stage. One who has two is listed twice.
+pub fn learners_at(db: State, subject_id: Str, stage: Stage) -> List<Text> {
+  claim every id: Text { result.has(id) == terms.is_at(db, subject_id, id, stage) }
 
   pairings = db.pairings.all_with_key(it => it.subject, subject_id).values()
 
@@ -75,17 +77,38 @@ fn learners_of(db: State, subject_id: Str) -> List<Text> {
   }
 
   pairings
-    .filter(it => it.pair.subject_id == subject_id and it.stage is :learning)
+    .filter(it => it.pair.subject_id == subject_id and it.stage == stage)
     .map(it => copy it.pair.learner_id)
 }
 
 // Those who have ticked the subject and aren't yet counted in it, in the order that they ticked it.
 pub fn hopefuls(db: State, subject_id: Str) -> List<Text> {
+  claim every id: Text {
+    result.has(id)
+      == (db.interests.row((subject_id, id)) is not none
+        and db.offers.row((subject_id, id)) is none
+        and terms.is_here(db, id)
+        and not terms.is_at(db, subject_id, id, :learning))
+  }
+
   learners = keepers(db, subject_id).learners
-  var ticks = db.interests.all().under(subject_id).to_list()
-  ticks.retain(
-    ((key, _)) => not db.offers.has(key) and not learners.has(key.1) and db.is_present(key.1)
+  ticked_by(db, subject_id).filter(
+    id => not db.offers.has((subject_id, id)) and not learners.has(id) and db.is_present(id)
   )
-  ticks.sort_by(((_, ticked_at)) => ticked_at)
-  ticks.map(((key, _)) => copy key.1)
+}
+
+fn ticked_by(db: State, subject_id: Str) -> List<Text> {
+  claim every id: Text {
+    result.has(id) == (db.interests.row((subject_id, id)) is not none)
+  }
+
+  ticks = db.interests.all().under(subject_id).to_list()
+  prove every (key, _) in ticks { key.0 == subject_id and db.interests.row(key) is not none }
+  prove every id: Text {
+    if db.interests.row((subject_id, id)) is not none {
+      any (key, _) in ticks { key.1 == id }
+    }
+  }
+
+  ticks.sorted_by(((_, ticked_at)) => ticked_at).map(((key, _)) => copy key.1)
 }

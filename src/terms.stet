@@ -1,5 +1,6 @@
 // What the words in NOTES.md mean, for claims to use. Each reads the rows in the plainest way, with
 // no index and none of the server's own functions, so that a slip in those can't change a claim.
+import ../share/stages { Stage }
 import ./records { Pair }
 import ./state { State }
 
@@ -10,14 +11,15 @@ pub spec fn is_teacher(db: State, subject_id: Str, id: Str) -> Bool {
 }
 
 pub spec fn is_learner(db: State, subject_id: Str, id: Str) -> Bool {
-  is_here(db, id) and has_lessons(db, subject_id, id)
+  is_here(db, id) and is_at(db, subject_id, id, :learning)
 }
 
-pub spec fn has_lessons(db: State, subject_id: Str, id: Str) -> Bool {
+// Whether they have a pairing at this stage, as a learner of this subject.
+pub spec fn is_at(db: State, subject_id: Str, id: Str, stage: Stage) -> Bool {
   any _, pairing in db.pairings.contents() {
     pairing.pair.subject_id == subject_id
       and pairing.pair.learner_id == id
-      and pairing.stage is :learning
+      and pairing.stage == stage
   }
 }
 
@@ -31,6 +33,22 @@ pub spec fn may_be_introduced(db: State, pair: Pair) -> Bool {
     and not any _, pairing in db.pairings.contents() {
       pairing.pair == pair and pairing.stage is :waiting | :learning
     }
+}
+
+// All that a suggestion needs, apart from a place.
+pub spec fn may_be_suggested(db: State, pair: Pair) -> Bool {
+  db.subjects.row(pair.subject_id) is not none
+    and may_be_introduced(db, pair)
+    and db.set_aside.row((pair.subject_id, pair.speaker_id, pair.learner_id)) is none
+    and not have_parted(db, pair)
+    and not is_at(db, pair.subject_id, pair.learner_id, :learning)
+    and not is_at(db, pair.subject_id, pair.learner_id, :waiting)
+}
+
+pub spec fn have_parted(db: State, pair: Pair) -> Bool {
+  any _, pairing in db.pairings.contents() {
+    pairing.pair == pair and pairing.stage is :declined | :stopped | :left
+  }
 }
 
 // An unanswered introduction holds a place too.

@@ -5,12 +5,29 @@ import ./places { Places }
 import ./rarity
 import ./records { Pair }
 import ./state { State }
+import ./terms
 
 // Returns every wish, rarest first, with the speaker to suggest for it if there is one.
 pub fn plan(db: State) -> List<Match> {
-  claim every found in result { is_offered(db, found.wish) }
+  claim every found in result { is_true(db, found.wish) }
   claim every found in result {
     if found.speaker_id is some(id) { found.wish.speaker_ids.has(id) }
+  }
+
+  var free = all_places(db)
+  wishes = all(db)
+  matches = matching.assign(wishes, edit free)
+  proof permutation_all(matches.map(found => found.wish), wishes, wish => is_true(db, wish))
+  matches
+}
+
+// The places of everyone who has an offer.
+fn all_places(db: State) -> Map<Text, Places> {
+  claim every key, _ in db.offers.contents() { result.has(key.1) }
+  claim every speaker_id, theirs in result {
+    theirs.capacity == terms.capacity(db, speaker_id) and every id: Text {
+      theirs.learners.has(id) == terms.holds_place(db, speaker_id, id)
+    }
   }
 
   var free = Map<Text, Places>()
@@ -18,24 +35,71 @@ pub fn plan(db: State) -> List<Match> {
     if not free.has(id) { free[id] = places.of(db, id) }
   }
 
-  matching.assign(db.subjects.all().keys().flat_map(id => for_subject(db, id)), edit free)
+  free
 }
 
-spec fn is_offered(db: State, wish: Wish) -> Bool {
-  every id in wish.speaker_ids { db.offers.row((wish.subject_id, id)) == :open }
+fn all(db: State) -> List<Wish> {
+  claim every wish in result { is_true(db, wish) }
+  claim every pair: Pair {
+    if terms.may_be_suggested(db, pair) {
+      any wish in result {
+        wish.subject_id == pair.subject_id and wish.learner_id == pair.learner_id
+      }
+    }
+  }
+
+  subject_ids = db.subjects.all().keys()
+  var wishes = List<Wish>()
+  for done, subject_id in subject_ids {
+    invariant every pair: Pair {
+      if subject_ids[..done].has(pair.subject_id) and terms.may_be_suggested(db, pair) {
+        any wish in wishes {
+          wish.subject_id == pair.subject_id and wish.learner_id == pair.learner_id
+        }
+      }
+    }
+
+    wishes.append(for_subject(db, subject_id))
+  }
+
+  wishes
+}
+
+// It has its subject's true counts, and just the speakers who may be suggested for it.
+pub spec fn is_true(db: State, wish: Wish) -> Bool {
+  opaque
+  wish.rarity.teachers == terms.teacher_count(db, wish.subject_id)
+    and wish.rarity.learners == terms.learner_count(db, wish.subject_id)
+    and every speaker_id: Text {
+      wish.speaker_ids.has(speaker_id) == terms.may_be_suggested(db, Pair {
+        subject_id: wish.subject_id,
+        speaker_id,
+        learner_id: wish.learner_id,
+      })
+    }
 }
 
 fn for_subject(db: State, subject_id: Str) -> List<Wish> {
-  claim every wish in result { is_offered(db, wish) }
+  proved require db.subjects.row(subject_id) is not none
+  claim every wish in result { wish.subject_id == subject_id and is_true(db, wish) }
+  claim every pair: Pair {
+    if pair.subject_id == subject_id and terms.may_be_suggested(db, pair) {
+      any wish in result { wish.learner_id == pair.learner_id }
+    }
+  }
 
   (counted, teachers) = (rarity.of(db, subject_id), rarity.teachers_of(db, subject_id))
   hopefuls = rarity.hopefuls(db, subject_id)
-  introduced = introduced_to(db, subject_id)
+  introduced = Set.of(rarity.learners_at(db, subject_id, :waiting))
 
   // Those who are waiting for an answer have had their turn, so the order doesn't shift as a
   // coordinator works down the list.
   var wishes = List<Wish>(), turn = hopefuls.count(id => introduced.has(id))
-  for learner_id in hopefuls {
+  for done, learner_id in hopefuls {
+    invariant every id in hopefuls[..done] {
+      introduced.has(id) or any wish in wishes { wish.learner_id == id }
+    }
+
     if introduced.has(learner_id) { continue }
     speaker_ids =
       teachers.filter(speaker_id => may_suggest(db, Pair { subject_id, speaker_id, learner_id }))
@@ -47,14 +111,11 @@ fn for_subject(db: State, subject_id: Str) -> List<Wish> {
   wishes
 }
 
-// The learners who are waiting for a speaker's answer.
-fn introduced_to(db: State, subject_id: Str) -> Set<Text> {
-  pairings = db.pairings.all_with_key(it => it.subject, subject_id).values()
-  Set.of(pairings.filter(it => it.stage is :waiting).map(it => copy it.pair.learner_id))
-}
-
 fn may_suggest(db: State, pair: Pair) -> Bool {
-  claim if result { db.offers.row((pair.subject_id, pair.speaker_id)) == :open }
+  claim result
+    == (terms.may_be_introduced(db, pair)
+      and db.set_aside.row((pair.subject_id, pair.speaker_id, pair.learner_id)) is none
+      and not terms.have_parted(db, pair))
 
   introductions.obstacle(db, pair) is none
     and not db.set_aside.has(pair.key())
