@@ -28,10 +28,7 @@ pub fn assign(wishes: [Wish], edit places: Map<Text, Places>) -> List<Match> {
     if found.speaker_id is some(id) { found.wish.speaker_ids.has(id) }
   }
 
-  claim every j in 0..result.size {
-    every i in 0..j { is_as_rare(result[i].wish.rarity, result[j].wish.rarity) }
-  }
-
+  claim are_in_order(result)
   claim are_filled_by(result, old places, places)
   claim none_is_overfilled(result, places)
   claim none_is_passed_over(result, old places, places)
@@ -55,7 +52,13 @@ pub fn assign(wishes: [Wish], edit places: Map<Text, Places>) -> List<Match> {
   matches
 }
 
-pub spec fn is_as_rare(first: Rarity, second: Rarity) -> Bool {
+pub spec fn are_in_order(matches: [Match]) -> Bool {
+  every j in 0..matches.size {
+    every i in 0..j { is_as_rare(matches[i].wish.rarity, matches[j].wish.rarity) }
+  }
+}
+
+spec fn is_as_rare(first: Rarity, second: Rarity) -> Bool {
   (people, others) = (first.teachers + first.learners, second.teachers + second.learners)
   people < others or (people == others and first.teachers <= second.teachers)
 }
@@ -64,7 +67,7 @@ pub spec fn Match.gives(self, speaker_id: Text, learner_id: Text) -> Bool {
   @speaker_id == some(speaker_id) and @wish.learner_id == learner_id
 }
 
-pub spec fn holds(places: Map<Text, Places>, speaker_id: Text, learner_id: Text) -> Bool {
+spec fn holds(places: Map<Text, Places>, speaker_id: Text, learner_id: Text) -> Bool {
   places.get(speaker_id) is some(theirs) and theirs.learners.has(learner_id)
 }
 

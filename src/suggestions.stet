@@ -3,11 +3,13 @@
 import server/backend { Staff, Tx, User }
 import ./access
 import ./account
+import ./fairness
 import ./matching { Wish }
 import ./places
 import ./records { Pair }
 import ./state { State }
 import ./subjects { Subject }
+import ./terms
 import ./wishes
 
 pub data Suggestion {
@@ -41,8 +43,29 @@ export query board(staff: Staff, db: State) -> Board {
     }
   }
 
+  // Nor is anyone suggested who has left or died.
+  claim if succeeds {
+    every suggestion in result.suggestions {
+      db.departures.row(suggestion.pair.speaker_id) is none
+        and db.departures.row(suggestion.pair.learner_id) is none
+    }
+  }
+
+  claim succeeds and every pair in pairs_on(result) { terms.may_be_suggested(db, pair) }
+  claim succeeds and fairness.are_rarest_first(db, pairs_on(result))
+  claim succeeds and fairness.fit_the_places(db, pairs_on(result))
+  claim succeeds and fairness.miss_nobody(db, pairs_on(result))
+  claim succeeds and fairness.give_places_to_the_rarest(db, pairs_on(result))
+
+  // The screen puts each suggestion under its subject, so this is the order that it shows.
+  claim succeeds and subjects.has_every_subject(db, result.subjects)
+  claim succeeds and subjects.is_rarest_first(db, result.subjects)
+
+  plan = wishes.plan(db)
   var suggestions = List<Suggestion>(), unmatched = List<Unmatched>()
-  for found in wishes.plan(db) {
+  for done, found in plan {
+    invariant identical(suggestions.map(it => it.pair), wishes.pairs_of(plan[..done]))
+
     match found.speaker_id {
       some(speaker_id) =>
         suggestions.push(suggestion(db, User.of_staff(staff), found.wish, speaker_id))
@@ -57,6 +80,8 @@ export query board(staff: Staff, db: State) -> Board {
     set_aside: db.set_aside.all().keys().map(key => shown_aside(db, key)),
   }
 }
+
+spec fn pairs_on(shown: Board) -> [Pair] { shown.suggestions.map(it => it.pair) }
 
 fn suggestion(db: State, user: User, wish: Wish, speaker_id: Str) -> Suggestion {
   Suggestion {

@@ -64,7 +64,7 @@ pub spec fn capacity(db: State, speaker_id: Str) -> Int { db.capacities.row(spea
 
 // ## Counting people
 
-// Whoever has an offer or has been introduced to a speaker, each listed once.
+// Whoever has an offer, an interest or a teacher, each listed once.
 pub spec fn everyone(db: State) -> [Text] {
   opaque
 
@@ -75,11 +75,13 @@ pub spec fn everyone(db: State) -> [Text] {
     }
   }
 
+  claim every key, _ in db.interests.contents() { result.has(key.1) }
   claim every _, pairing in db.pairings.contents() { result.has(pairing.pair.learner_id) }
 
   offering = db.offers.entries().map(((key, _)) => key.1)
+  hoping = db.interests.entries().map(((key, _)) => key.1)
   introduced = db.pairings.entries().map(((_, pairing)) => pairing.pair.learner_id)
-  SpecSet.of(offering + introduced).keys()
+  SpecSet.of(offering + hoping + introduced).keys()
 }
 
 pub spec fn teacher_count(db: State, subject_id: Str) -> Int {

@@ -1,7 +1,9 @@
 // Finds who is hoping for a teacher in each subject, and which speakers could be suggested to them.
+import ./fairness
 import ./introductions
 import ./matching { Match, Wish }
 import ./places { Places }
+import ./plan_proof
 import ./rarity
 import ./records { Pair }
 import ./state { State }
@@ -9,26 +11,41 @@ import ./terms
 
 // Returns every wish, rarest first, with the speaker to suggest for it if there is one.
 pub fn plan(db: State) -> List<Match> {
+  spec pairs = pairs_of(result)
   claim every found in result { is_true(db, found.wish) }
-  claim every found in result {
-    if found.speaker_id is some(id) { found.wish.speaker_ids.has(id) }
-  }
+  claim every pair in pairs { terms.may_be_suggested(db, pair) }
+  claim fairness.are_rarest_first(db, pairs)
+  claim fairness.fit_the_places(db, pairs)
+  claim fairness.miss_nobody(db, pairs)
+  claim fairness.give_places_to_the_rarest(db, pairs)
 
   var free = all_places(db)
+  spec before = free
   wishes = all(db)
   matches = matching.assign(wishes, edit free)
-  proof permutation_all(matches.map(found => found.wish), wishes, wish => is_true(db, wish))
+  proof {
+    permutation_has_same_items(matches.map(found => found.wish), wishes)
+    permutation_all(matches.map(found => found.wish), wishes, wish => is_true(db, wish))
+    plan_proof.keeps_order(db, matches)
+    plan_proof.shares_fairly(db, matches, before, free)
+  }
+
   matches
+}
+
+pub spec fn pair_of(found: Match, speaker_id: Text) -> Pair {
+  Pair { subject_id: found.wish.subject_id, speaker_id, learner_id: found.wish.learner_id }
+}
+
+pub spec fn pairs_of(matches: [Match]) -> [Pair] {
+  matches
+    .filter(found => found.speaker_id is not none)
+    .map(found => pair_of(found, found.speaker_id else ""))
 }
 
 // The places of everyone who has an offer.
 fn all_places(db: State) -> Map<Text, Places> {
-  claim every key, _ in db.offers.contents() { result.has(key.1) }
-  claim every speaker_id, theirs in result {
-    theirs.capacity == terms.capacity(db, speaker_id) and every id: Text {
-      theirs.learners.has(id) == terms.holds_place(db, speaker_id, id)
-    }
-  }
+  claim are_all_places(db, result)
 
   var free = Map<Text, Places>()
   for (_, id) in db.offers.all().keys() {
@@ -38,15 +55,16 @@ fn all_places(db: State) -> Map<Text, Places> {
   free
 }
 
-fn all(db: State) -> List<Wish> {
-  claim every wish in result { is_true(db, wish) }
-  claim every pair: Pair {
-    if terms.may_be_suggested(db, pair) {
-      any wish in result {
-        wish.subject_id == pair.subject_id and wish.learner_id == pair.learner_id
-      }
+pub spec fn are_all_places(db: State, free: Map<Text, Places>) -> Bool {
+  (every key, _ in db.offers.contents() { free.has(key.1) }) and every speaker_id, theirs in free {
+    theirs.capacity == terms.capacity(db, speaker_id) and every id: Text {
+      theirs.learners.has(id) == terms.holds_place(db, speaker_id, id)
     }
   }
+}
+
+fn all(db: State) -> List<Wish> {
+  claim are_all_wishes(db, result)
 
   subject_ids = db.subjects.all().keys()
   var wishes = List<Wish>()
@@ -63,6 +81,16 @@ fn all(db: State) -> List<Wish> {
   }
 
   wishes
+}
+
+pub spec fn are_all_wishes(db: State, wishes: [Wish]) -> Bool {
+  (every wish in wishes { is_true(db, wish) }) and every pair: Pair {
+    if terms.may_be_suggested(db, pair) {
+      any wish in wishes {
+        wish.subject_id == pair.subject_id and wish.learner_id == pair.learner_id
+      }
+    }
+  }
 }
 
 // It has its subject's true counts, and just the speakers who may be suggested for it.

@@ -1,0 +1,99 @@
+// Carries what `matching.assign` claims of plain values over to the State that they came from.
+// None of this runs.
+import ./fairness
+import ./matching { Match }
+import ./places { Places }
+import ./records { Pair }
+import ./state { State }
+import ./terms
+import ./wishes { is_true, pair_of, pairs_of }
+
+pub proof fn keeps_order(db: State, matches: [Match]) {
+  require every found in matches { is_true(db, found.wish) }
+  require matching.are_in_order(matches)
+  claim fairness.are_rarest_first(db, pairs_of(matches))
+
+  prove every j in 0..matches.size {
+    every i in 0..j {
+      terms.is_as_rare(db, matches[i].wish.subject_id, matches[j].wish.subject_id)
+    }
+  }
+
+  met = matches.filter(found => found.speaker_id is not none)
+  prove every j in 0..met.size {
+    every i in 0..j {
+      terms.is_as_rare(db, met[i].wish.subject_id, met[j].wish.subject_id)
+    }
+  }
+}
+
+pub proof fn shares_fairly(
+  db: State,
+  matches: [Match],
+  before: Map<Text, Places>,
+  after: Map<Text, Places>,
+) {
+  require wishes.are_all_places(db, before)
+  require wishes.are_all_wishes(db, matches.map(found => found.wish))
+  require every found in matches {
+    if found.speaker_id is some(id) { found.wish.speaker_ids.has(id) }
+  }
+
+  require matching.are_filled_by(matches, before, after)
+  require matching.none_is_overfilled(matches, after)
+  require matching.none_is_passed_over(matches, before, after)
+  claim every pair in pairs_of(matches) { terms.may_be_suggested(db, pair) }
+  claim fairness.fit_the_places(db, pairs_of(matches))
+  claim fairness.miss_nobody(db, pairs_of(matches))
+  claim fairness.give_places_to_the_rarest(db, pairs_of(matches))
+
+  pairs = pairs_of(matches)
+  prove every found in matches { is_true(db, found.wish) }
+  prove every pair in pairs { terms.may_be_suggested(db, pair) }
+  prove every speaker_id, theirs in after {
+    every id: Text {
+      theirs.learners.has(id) == fairness.would_hold_place(db, pairs, speaker_id, id)
+    }
+  }
+
+  prove every speaker_id, theirs in after {
+    theirs.learners.size == fairness.places_taken(db, pairs, speaker_id)
+  } by {
+    terms.size_is_count(
+      theirs.learners,
+      terms.everyone(db),
+      id => fairness.would_hold_place(db, pairs, speaker_id, id),
+    )
+  }
+
+  prove every missed: Pair {
+    if fairness.is_left_out(db, pairs, missed) {
+      any unmet in matches {
+        unmet.speaker_id is none
+          and pair_of(unmet, missed.speaker_id) == missed
+          and unmet.wish.speaker_ids.has(missed.speaker_id)
+      }
+    }
+  }
+
+  prove every missed: Pair {
+    if fairness.is_left_out(db, pairs, missed) {
+      after.get(missed.speaker_id) is some(theirs)
+        and theirs.capacity == terms.capacity(db, missed.speaker_id)
+        and not theirs.has_room_for(missed.learner_id)
+    }
+  }
+
+  prove every missed: Pair {
+    every id: Text {
+      if fairness.is_left_out(db, pairs, missed)
+          and fairness.would_hold_place(db, pairs, missed.speaker_id, id)
+          and not terms.holds_place(db, missed.speaker_id, id) {
+        any found in matches {
+          found.gives(missed.speaker_id, id)
+            and terms.is_as_rare(db, found.wish.subject_id, missed.subject_id)
+        }
+      }
+    }
+  }
+}
