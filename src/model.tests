@@ -1,0 +1,180 @@
+// A plain model of NOTES.md, which agreement.tests compares the server with. People and subjects
+// are numbers. It calls none of the server's functions, so keep it that way.
+import ../share/stages { Stage, Step }
+import ./records { Offer }
+
+pub const people = 6
+pub const subject_count = 3
+pub const coordinator = people  // who is none of those
+
+pub data Trio { subject: Int, speaker: Int, learner: Int }
+pub data Lesson { trio: Trio, stage: Stage }
+
+pub type Action =
+  | offer(person: Int, subject: Int, is_open: Bool)
+  | withdraw(person: Int, subject: Int)
+  | set_places(person: Int, places: Int)
+  | tick(person: Int, subject: Int, is_ticked: Bool)
+  | introduce(Trio)
+  | step(person: Int, lesson: Int, step: Step)
+  | set_aside(Trio)
+  | put_back(Trio)
+  | depart(person: Int, has_died: Bool)
+  | restore(person: Int)
+
+pub data Model {
+  fluent: Set<Int>,
+  offers: Map<(Int, Int), Offer> = Map(),  // by person and subject
+  ticks: List<(Int, Int)> = [],  // the same, oldest first
+  places: Map<Int, Int> = Map(),
+  lessons: List<Lesson> = [],
+  aside: List<Trio> = [],
+  gone: Set<Int> = Set(),
+}
+
+fn Lesson.is_open(self) -> Bool { @stage is :waiting | :learning }
+
+// Returns false, and changes nothing, if the server should refuse it.
+pub fn Model.apply(edit self, action: Action) -> Bool {
+  match action {
+    :offer(person, subject, is_open) => {
+      was = @offers.get((person, subject))
+      if @gone.has(person) or was == :withdrawn or (was is none and not @fluent.has(person)) { return false }
+      @offers[(person, subject)] = if is_open { :open } else { :paused }
+    }
+    :withdraw(person, subject) => {
+      if @gone.has(person) or not @offers.has((person, subject)) { return false }
+      @offers[(person, subject)] = :withdrawn
+      @end_where(:withdrawn, trio => trio.speaker == person and trio.subject == subject)
+    }
+    :set_places(person, places) => {
+      if @gone.has(person) { return false }
+      @places[person] = places
+    }
+    :tick(person, subject, is_ticked) => return not @gone.has(person) and @tick(person, subject, is_ticked)
+    :introduce(trio) => {
+      if not @may_introduce(trio) or not @has_room(trio, []) { return false }
+      @lessons.push(Lesson { trio, stage: :waiting })
+    }
+    :step(person, lesson, step) => return not @gone.has(person) and @take_step(person, lesson, step)
+    :set_aside(trio) => @aside.push(trio)
+    :put_back(trio) => @aside.retain(other => other != trio)
+    :depart(person, _) => {
+      @gone.add(person)
+      @end_where(:departed, trio => trio.speaker == person or trio.learner == person)
+    }
+    :restore(person) => { @gone.swap_remove(person) }
+  }
+
+  true
+}
+
+fn Model.end_where(edit self, stage: Stage, is_affected: fn(Trio) -> Bool) {
+  for edit lesson in @lessons {
+    if lesson.is_open() and is_affected(lesson.trio) { lesson.stage = stage }
+  }
+}
+
+fn Model.tick(edit self, person: Int, subject: Int, is_ticked: Bool) -> Bool {
+  if is_ticked {
+    if @offers.has((person, subject)) { return false }
+    if not @ticks.has((person, subject)) { @ticks.push((person, subject)) }
+  } else {
+    if @is_at(person, subject, :waiting) or @is_at(person, subject, :learning) { return false }
+    @ticks.retain(tick => tick != (person, subject))
+  }
+
+  true
+}
+
+fn Model.take_step(edit self, person: Int, at: Int, step: Step) -> Bool {
+  Lesson { trio, stage } = copy @lessons[at]
+  @lessons[at].stage = match (step, stage) {
+    (:accept, :waiting) if person == trio.speaker => :learning
+    (:decline, :waiting) if person == trio.speaker => :declined
+    (:declare_ready, :learning) if person == trio.speaker => :ready
+    (:stop, :learning) if person == trio.speaker => :stopped
+    (:leave, :waiting | :learning) if person == trio.learner => :left
+    (:cancel, :waiting) if person == coordinator => :canceled
+    else => return false
+  }
+
+  key = (trio.learner, trio.subject)
+  if step is :declare_ready and not @offers.has(key) { @offers[key] = :paused }
+  true
+}
+
+fn Model.is_at(self, person: Int, subject: Int, stage: Stage) -> Bool {
+  @lessons.any(it => it.trio.learner == person and it.trio.subject == subject and it.stage == stage)
+}
+
+fn Model.may_introduce(self, trio: Trio) -> Bool {
+  @offers.get((trio.speaker, trio.subject)) == :open
+    and @ticks.has((trio.learner, trio.subject))
+    and not @offers.has((trio.learner, trio.subject))
+    and not (@gone.has(trio.speaker) or @gone.has(trio.learner))
+    and not @lessons.any(it => it.trio == trio and it.is_open())
+}
+
+// This is below 0 for a speaker who has more learners than they want. `extra` hold places too.
+pub fn Model.free_places(self, speaker: Int, extra: [Trio]) -> Int {
+  holding = @lessons.filter(it => it.is_open()).map(it => it.trio) + extra
+  learners = Set.of(holding.filter(it => it.speaker == speaker).map(it => it.learner))
+  (@places.get(speaker) else 1) - learners.size
+}
+
+fn Model.has_room(self, trio: Trio, extra: [Trio]) -> Bool {
+  @free_places(trio.speaker, extra + [trio]) >= 0
+}
+
+// ## What should be shown
+
+// Returns how many teachers, learners and hopefuls the subject has.
+pub fn Model.counts(self, subject: Int) -> (Int, Int, Int) {
+  var teachers = 0, learners = 0
+  for person in 0..people {
+    if @gone.has(person) { continue }
+    if @offers.get((person, subject)) is some(:open | :paused) {
+      teachers += 1
+    } else if @is_at(person, subject, :learning) {
+      learners += 1
+    }
+  }
+
+  (teachers, learners, @ticks.count(tick => tick.1 == subject and @is_hoping(tick)))
+}
+
+fn Model.is_hoping(self, tick: (Int, Int)) -> Bool {
+  not @gone.has(tick.0) and not @offers.has(tick) and not @is_at(tick.0, tick.1, :learning)
+}
+
+// The pairs that could be suggested for this tick, if the speaker had a place.
+pub fn Model.candidates(self, tick: (Int, Int)) -> List<Trio> {
+  List.filled_by(people, speaker => Trio { subject: tick.1, speaker, learner: tick.0 }).filter(trio => {
+    @may_introduce(trio)
+      and not @aside.has(trio)
+      and not @lessons.any(it => it.trio == trio and it.stage is :declined | :stopped | :left)
+  })
+}
+
+// The ticks that need a teacher, in the order that they're served.
+pub fn Model.queue(self) -> List<(Int, Int)> {
+  hoping = @ticks.filter(tick => @is_hoping(tick))
+  (asked, queue) = (
+    hoping.filter(tick => @is_at(tick.0, tick.1, :waiting)),
+    hoping.filter(tick => not @is_at(tick.0, tick.1, :waiting)),
+  )
+
+  queue.sorted_by(tick => {
+    ahead = queue[..(queue.find(tick) else never)].filter(it => not @candidates(it).is_empty())
+    (teachers, learners, _) = @counts(tick.1)
+    (teachers + learners, teachers, (asked + ahead).count(it => it.1 == tick.1))
+  })
+}
+
+// Those of a tick's candidates who have the most free places. NOTES.md lets any of them be chosen.
+pub fn Model.best(self, tick: (Int, Int), suggested: [Trio]) -> List<Trio> {
+  roomy = @candidates(tick).filter(trio => @has_room(trio, suggested))
+  most = roomy.map(trio => @free_places(trio.speaker, suggested)).max()
+  roomy.filter(trio => @free_places(trio.speaker, suggested) == most)
+}
