@@ -1,8 +1,11 @@
+import calls { Edit }
 import server/access_test { Customer }
 import server/request_search
-import server/scenarios { TestClient, anonymous }
+import server/scenarios { Reply, TestClient, anonymous }
 import server/two_worlds
+import ../share/stages { Step }
 import ./account { joined, signed_in }
+import ./community { Archive, Member, add_learner, open_archive, pair_of }
 import ./main { play }
 import ./people { id_of, invited }
 import ./records { Pair, Title }
@@ -26,6 +29,8 @@ test "each route keeps users apart" with scenarios {
     :shared_input("/_calls/learning/set_interest", "subject_id"),
     :shared("/_calls/subjects/list"),
     :shared("/_calls/subjects/one"),
+    // It has the subjects' counts. See the test of those below.
+    :shared_reply("/_calls/teaching/own"),
     :shared("/_calls/speakers/own_languages"),
     :shared_input("/_calls/speakers/claim_fluency", "language_id"),
   ])
@@ -37,14 +42,63 @@ test "each route keeps users apart" with scenarios {
 test "only a coordinator can tell what a member's email address is" with scenarios {
   set_time_limit(5m)
   two_worlds.run(play, worlds => {
-    (admin, (bo, _)) = (signed_in("admin"), invited("bo"))
+    (admin, (bo, bo_id)) = (signed_in("admin"), invited("bo"))
     _ = worlds.secretly_either(
       owner: admin,
-      outsiders: [bo, anonymous()],
+      outsiders: [copy bo, anonymous()],
       () => admin.post_call(Server.people.invite("Ann", "ann@example.com", :member)),
       () => admin.post_call(Server.people.invite("Ann", "amy@example.com", :member)),
     )
+
+    // The test can't make up a Pair by itself.
+    pair = Pair { subject_id: "none", speaker_id: id_of(admin, "admin"), learner_id: bo_id }
+    for outsider in [bo, anonymous()] {
+      _ = outsider.post_call(Server.introductions.introduce(pair))
+    }
   })
+}
+
+type Secret = who_offers | who_ticked | who_learns | how_many_places
+
+test "a member can tell a subject's counts, but not who is counted or what places others have"
+    with scenarios {
+  set_time_limit(5m)
+  secret = each(Secret.who_offers, :who_ticked, :who_learns, :how_many_places)
+  two_worlds.run(play, worlds => {
+    archive = open_archive()
+    (boats, songs) = (archive.add_subject("Boats"), archive.add_subject("Songs"))
+    (ann, eve) = (archive.add_speaker("ann", [boats]), archive.add_speaker("eve", []))
+    (bo, cy) = (add_learner("bo", [boats]), add_learner("cy", [boats]))
+    (colleague, classmate) =
+      (archive.add_speaker("flo", [boats, songs]), add_learner("di", [boats, songs]))
+    lessons = archive.begin_lessons(boats, colleague, classmate)
+    colleague.client.send(Server.notebook.add(lessons, "Baatey", "Boat"))
+
+    offering = Server.teaching.set_open(songs, true)
+    ticking = Server.learning.set_interest(songs, true)
+    _ = worlds.secretly_either(
+      owner: archive.coordinator,
+      outsiders: [copy colleague.client, copy classmate.client, anonymous()],
+      () => match secret {
+        :who_offers => ann.client.post_call(offering)
+        :who_ticked => bo.client.post_call(ticking)
+        :who_learns => accept(archive, boats, ann, bo)
+        :how_many_places => ann.client.post_call(Server.teaching.set_capacity(Edit.of(1, 2)))
+      },
+      () => match secret {
+        :who_offers => eve.client.post_call(offering)
+        :who_ticked => cy.client.post_call(ticking)
+        :who_learns => accept(archive, boats, ann, cy)
+        :how_many_places => ann.client.post_call(Server.teaching.set_capacity(Edit.of(1, 3)))
+      },
+    )
+    _ = classmate.client.post_call(Server.introductions.introduce(pair_of(boats, ann, bo)))
+  })
+}
+
+fn accept(archive: Archive, subject_id: Str, speaker: Member, learner: Member) -> Reply {
+  id = archive.introduce(subject_id, speaker, learner)
+  speaker.client.post_call(Server.progress.take_step(id, :accept))
 }
 
 // Sends generated requests and fails if one breaks a rule or gets a 500.
@@ -82,12 +136,14 @@ fn set_up_users(name: Str) -> Customer {
   ((clerk, _), (leaver, leaver_id)) =
     (invited("clerk-{name}", :coordinator), invited("left-{name}", :coordinator))
 
-  learner = joined("learner-{name}")
-  set_up_lessons(name, admin, user, learner)
-
-  // This invitation is left open, so that there's one to withdraw.
+  // One invitation is withdrawn, and one is left open so that there's another to withdraw.
+  admin.send(Server.people.invite("mistake-{name}", "mistake-{name}@example.com", :member))
+  admin.send(Server.people.withdraw(id_of(admin, "mistake-{name}")))
   admin.send(Server.people.invite("spare-{name}", "spare-{name}@example.com", :member))
   admin.send(Server.people.set_role(id_of(admin, "spare-{name}"), :member))
+
+  learner = joined("learner-{name}")
+  set_up_lessons(name, admin, user, learner)
   Customer {
     people: [user, learner],
     staff: [copy admin, copy clerk],  // They may see every user's data.
@@ -97,14 +153,14 @@ fn set_up_users(name: Str) -> Customer {
   }
 }
 
-// Takes two pairings through most of their stages, and leaves one learning and one waiting.
+// Takes every step at least once, and leaves pairings that are learning and waiting.
 fn set_up_lessons(name: Str, admin: TestClient, speaker: TestClient, learner: TestClient) {
   (speaker_id, learner_id) = (id_of(admin, name), id_of(admin, "learner-{name}"))
 
   // Every member may read the names of languages and subjects, so those don't have `name` in them.
   language = admin.send(Server.languages.add("Language {name.size}"))
   admin.send(Server.speakers.confirm(language, speaker_id))
-  titles: [Title] = ["Boats", "Songs"]
+  titles: [Title] = ["Boats", "Songs", "Tides"]
   pairs = titles.map(title => {
     subject_id = speaker.send(Server.subjects.add(language, Wording { title, description: "" }))
     speaker.send(Server.teaching.set_open(subject_id, true))
@@ -115,12 +171,36 @@ fn set_up_lessons(name: Str, admin: TestClient, speaker: TestClient, learner: Te
     Pair { subject_id, speaker_id, learner_id }
   })
 
+  // The second edit undoes the first, so that the search can send the first again.
+  plain = Wording { title: "Boats", description: "" }
+  fuller = Wording { ..plain, description: "Oars and sails." }
+  for change in [Edit.of(plain, fuller), Edit.of(fuller, plain)] {
+    _ = admin.send(Server.subjects.update(pairs[0].subject_id, change))
+  }
+
   learning = admin.send(Server.introductions.introduce(pairs[0]))
   speaker.send(Server.progress.take_step(learning, :accept))
   speaker.send(Server.notebook.add(learning, "Word of {name}", "Note of {name}"))
 
+  // The learner ends up ready to teach tides, and the speaker learns weaving from them.
+  admin.send(Server.speakers.confirm(language, learner_id))
+  weaving = learner.send(Server.subjects.add(language, Wording { ..plain, title: "Weaving" }))
+  learner.send(Server.teaching.set_open(weaving, true))
+  speaker.send(Server.learning.set_interest(weaving, true))
+  swapped = Pair { subject_id: weaving, speaker_id: learner_id, learner_id: speaker_id }
+  teach(admin, speaker, pairs[2], :stop)
+  teach(admin, speaker, pairs[2], :declare_ready)
+  teach(admin, learner, swapped, :declare_ready)
+
+  // An introduction comes last, so that the others try it before it's used up.
   introducing = Server.introductions.introduce(pairs[1])
   admin.send(Server.progress.take_step(admin.send(introducing), :cancel))
   speaker.send(Server.progress.take_step(admin.send(introducing), :decline))
+  learner.send(Server.progress.take_step(admin.send(introducing), :leave))
   _ = admin.send(introducing)
+}
+
+fn teach(admin: TestClient, speaker: TestClient, pair: Pair, last_step: Step) {
+  id = admin.send(Server.introductions.introduce(pair))
+  for step in [Step.accept, last_step] { speaker.send(Server.progress.take_step(id, step)) }
 }
