@@ -105,16 +105,7 @@ table too_late(stage: Stage) -> Str {
 
 // Returns as much of someone's profile as the user may see, with the rest left blank.
 pub fn profile(db: State, user: User, person_id: Str) -> Profile {
-  spec sees_all = user.id == person_id or user.role >= Role.coordinator.rank()
-  claim if result.about != "" and not sees_all {
-    any _, saved in db.pairings.contents() { is_between(saved.pair, user.id, person_id) }
-  }
-
-  claim if result.contact != "" and not sees_all {
-    any _, saved in db.pairings.contents() {
-      is_between(saved.pair, user.id, person_id) and saved.stage is :learning | :ready
-    }
-  }
+  claim may_be_shown(db, user, person_id, result.about, result.contact)
 
   stored = db.profiles.get(person_id) else return Profile {}
   whole = stored.read(private_rows.read_as(person_id)) else return Profile {}
@@ -123,6 +114,18 @@ pub fn profile(db: State, user: User, person_id: Str) -> Profile {
   shared = pairings_between(db, user.id, person_id)
   if shared.any(saved => saved.stage.is_accepted()) { return whole }
   if shared.is_empty() { Profile {} } else { Profile { about: whole.about } }
+}
+
+// These parts of someone's profile are blank, unless the user may see them.
+pub spec fn may_be_shown(db: State, user: User, person_id: Str, about: Str, contact: Str) -> Bool {
+  has_met = any _, saved in db.pairings.contents() { is_between(saved.pair, user.id, person_id) }
+  has_accepted = any _, saved in db.pairings.contents() {
+    is_between(saved.pair, user.id, person_id) and saved.stage is :learning | :ready
+  }
+
+  user.id == person_id
+    or user.role >= Role.coordinator.rank()
+    or ((about == "" or has_met) and (contact == "" or has_accepted))
 }
 
 spec fn is_between(pair: Pair, first_id: Str, second_id: Str) -> Bool {
@@ -145,9 +148,11 @@ pub data FoundNote { id: Text, author_id: Text, note: Note }
 
 // Returns the notes in one pairing's notebook, oldest first.
 pub fn notes(db: State, user: User, pairing_id: Str) -> List<FoundNote> {
+  claim succeeds == is_one_of_pair(db, user, pairing_id)
   claim if succeeds {
-    db.pairings.row(pairing_id) is some(saved)
-      and (user.id == saved.pair.speaker_id or user.id == saved.pair.learner_id)
+    every found in result {
+      db.notes.row((pairing_id, found.id)) is some(stored) and stored.owner == found.author_id
+    }
   }
 
   _ = own_pairing(db, user, pairing_id)
@@ -155,6 +160,11 @@ pub fn notes(db: State, user: User, pairing_id: Str) -> List<FoundNote> {
     note = stored.read(private_rows.read_as(stored.owner)) else panic("that's its owner")
     FoundNote { id: key.1, author_id: stored.owner, note }
   })
+}
+
+pub spec fn is_one_of_pair(db: State, user: User, pairing_id: Str) -> Bool {
+  db.pairings.row(pairing_id) is some(saved)
+    and (user.id == saved.pair.speaker_id or user.id == saved.pair.learner_id)
 }
 
 pub fn check_is_author(user: User, stored: Private<Note>) {

@@ -25,7 +25,7 @@ pub type Action =
 pub data Model {
   fluent: Set<Int>,
   offers: Map<(Int, Int), Offer> = Map(),  // by person and subject
-  ticks: List<(Int, Int)> = [],  // the same, oldest first
+  ticks: List<(Int, Int)> = [],            // the same, oldest first
   places: Map<Int, Int> = Map(),
   lessons: List<Lesson> = [],
   aside: List<Trio> = [],
@@ -39,7 +39,10 @@ pub fn Model.apply(edit self, action: Action) -> Bool {
   match action {
     :offer(person, subject, is_open) => {
       was = @offers.get((person, subject))
-      if @gone.has(person) or was == :withdrawn or (was is none and not @fluent.has(person)) { return false }
+      if @gone.has(person) or was == :withdrawn or (was is none and not @fluent.has(person)) {
+        return false
+      }
+
       @offers[(person, subject)] = if is_open { :open } else { :paused }
     }
     :withdraw(person, subject) => {
@@ -51,7 +54,8 @@ pub fn Model.apply(edit self, action: Action) -> Bool {
       if @gone.has(person) { return false }
       @places[person] = places
     }
-    :tick(person, subject, is_ticked) => return not @gone.has(person) and @tick(person, subject, is_ticked)
+    :tick(person, subject, is_ticked) =>
+      return not @gone.has(person) and @tick(person, subject, is_ticked)
     :introduce(trio) => {
       if not @may_introduce(trio) or not @has_room(trio, []) { return false }
       @lessons.push(Lesson { trio, stage: :waiting })
@@ -150,11 +154,13 @@ fn Model.is_hoping(self, tick: (Int, Int)) -> Bool {
 
 // The pairs that could be suggested for this tick, if the speaker had a place.
 pub fn Model.candidates(self, tick: (Int, Int)) -> List<Trio> {
-  List.filled_by(people, speaker => Trio { subject: tick.1, speaker, learner: tick.0 }).filter(trio => {
-    @may_introduce(trio)
-      and not @aside.has(trio)
-      and not @lessons.any(it => it.trio == trio and it.stage is :declined | :stopped | :left)
-  })
+  List
+    .filled_by(people, speaker => Trio { subject: tick.1, speaker, learner: tick.0 })
+    .filter(trio => {
+      @may_introduce(trio)
+        and not @aside.has(trio)
+        and not @lessons.any(it => it.trio == trio and it.stage is :declined | :stopped | :left)
+    })
 }
 
 // The ticks that need a teacher, in the order that they're served.

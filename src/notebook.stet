@@ -21,6 +21,11 @@ pub data Notebook { notes: List<Note>, may_write: Bool }
 
 // Gives the newest notes first.
 export query open(user: User, db: State, pairing_id: Text) -> Notebook {
+  claim succeeds == access.is_one_of_pair(db, user, pairing_id)
+  claim if succeeds {
+    every note in result.notes { db.notes.row((pairing_id, note.id)) is not none }
+  }
+
   notes = access.notes(db, user, pairing_id).reversed().map(found => Note {
     id: found.id,
     phrase: found.note.phrase,

@@ -6,6 +6,7 @@ import ./access
 import ./account
 import ./languages
 import ./records { Profile }
+import ./roles { Role }
 import ./state { State }
 
 // One of a pair. Whatever the user may not see of them is blank.
@@ -31,7 +32,18 @@ pub data Pairing {
 
 pub Pairing is fields.Fields
 
+// The user is one of the two or a coordinator, and is shown no more of either than they may see.
+spec fn may_be_shown(db: State, user: User, pairing: Pairing) -> Bool {
+  (speaker, learner) = (pairing.speaker, pairing.learner)
+  db.pairings.row(pairing.id) is some(saved)
+    and (access.is_one_of_pair(db, user, pairing.id) or user.role >= Role.coordinator.rank())
+    and access.may_be_shown(db, user, saved.pair.speaker_id, speaker.about, speaker.contact)
+    and access.may_be_shown(db, user, saved.pair.learner_id, learner.about, learner.contact)
+}
+
 fn shown(db: State, user: User, id: Str) -> Pairing {
+  claim if succeeds { result.id == id and may_be_shown(db, user, result) }
+
   saved = access.pairing(db, user, id)
   subject = access.subject(db, saved.pair.subject_id)
   Pairing {
@@ -57,16 +69,32 @@ fn partner(db: State, user: User, person_id: Str) -> Partner {
 
 // Ids sort by when they were made.
 fn newest_first(db: State, user: User, ids: [Text]) -> List<Pairing> {
+  claim if succeeds {
+    every pairing in result { may_be_shown(db, user, pairing) }
+  }
+
   ids.reversed().map(id => shown(db, user, id))
 }
 
-export query one(user: User, db: State, id: Text) -> Pairing { shown(db, user, id) }
+export query one(user: User, db: State, id: Text) -> Pairing {
+  claim if succeeds { result.id == id and may_be_shown(db, user, result) }
+
+  shown(db, user, id)
+}
 
 export query as_speaker(user: User, db: State) -> List<Pairing> {
+  claim if succeeds {
+    every pairing in result { may_be_shown(db, user, pairing) }
+  }
+
   newest_first(db, user, db.pairings.all_with_key(it => it.speaker, user.id).keys())
 }
 
 export query as_learner(user: User, db: State) -> List<Pairing> {
+  claim if succeeds {
+    every pairing in result { may_be_shown(db, user, pairing) }
+  }
+
   newest_first(db, user, db.pairings.all_with_key(it => it.learner, user.id).keys())
 }
 

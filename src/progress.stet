@@ -10,6 +10,23 @@ import ./state { State }
 // A pairing's people and subject never change, and each step says which stage it follows. So an id
 // is enough to tell that the screen is out of date.
 export mutation take_step(user: User, edit db: State, edit tx: Tx, id: Text, step: Step) {
+  // The rules would all hold if the speaker were refused too, or if their word did nothing.
+  spec was = (old db).pairings.row(id)
+  spec is_speaker = was?.pair.speaker_id == user.id
+  claim if step is :accept {
+    succeeds == (is_speaker and was?.stage == :waiting)
+      and if succeeds { db.pairings.row(id)?.stage == :learning }
+  }
+
+  claim if step is :declare_ready {
+    succeeds == (is_speaker and was?.stage == :learning)
+      and if succeeds {
+        db.pairings.row(id) is some(now)
+          and now.stage is :ready
+          and db.offers.row((now.pair.subject_id, now.pair.learner_id)) is not none
+      }
+  }
+
   saved = access.pairing(db, user, id)
   if access.step_refusal(user, saved, step) is some(reason) { fail calls.forbidden(reason) }
 

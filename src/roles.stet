@@ -11,6 +11,9 @@ pub table Role.rank(self) -> Int {
   :admin       => 5
 }
 
+// The rules and the code both go by these ranks, and a new account's is 0.
+claim Role.member.rank() == 0 < Role.coordinator.rank() < Role.admin.rank()
+
 pub fn with_rank(rank: Int) -> Role {
   Role.all.filter(role => role.rank() <= rank).max_by(role => role.rank()) else :member
 }
