@@ -18,6 +18,14 @@ pub fn only_adds_subjects_as_speaker(before: State, after: State, user_id: Str) 
   })
 }
 
+// Otherwise a withdrawal could be undone by adding the subject afresh, or someone could be left
+// teaching in a language that they weren't confirmed in.
+pub fn offered_subjects_stay(before: State, after: State) -> Bool {
+  after.subjects.all_changes(before.subjects, (id, was, now) => {
+    was is none or was?.language_id == now?.language_id or after.offers.count_under(id) == 0
+  })
+}
+
 // The one exception is that declaring a learner ready gives them the subject, paused.
 pub fn offers_are_own(before: State, after: State, user_id: Str) -> Bool {
   after.offers.all_changes(before.offers, (key, was, now) => {

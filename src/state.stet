@@ -140,6 +140,12 @@ pub State is saved_state.Stored {
     )
     proved require kept_subjects
 
+    kept_offered = tx.keeps_rule(
+      "a subject that anyone has offered stays, in its own language",
+      rules.offered_subjects_stay(before, after),
+    )
+    proved require kept_offered
+
     kept_withdrawals = tx.keeps_rule(
       "a withdrawn subject stays withdrawn",
       offers.all_old_rows(before.offers, offer => offer != :withdrawn),

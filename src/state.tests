@@ -70,6 +70,13 @@ test "only a coordinator edits a subject, though a speaker may add one" {
   expect not is_allowed("ann", db => db.subjects.remove("fishing"))
 }
 
+test "a subject that anyone has offered stays, in its own language" {
+  id = each("fishing", "weaving", "songs")
+  expect is_allowed("cora", db => db.subjects.put(id, subject("manx", "Boats")))
+  expect is_allowed("cora", db => db.subjects.put(id, subject("norn", "Boats"))) == (id == "songs")
+  expect is_allowed("cora", db => db.subjects.remove(id)) == (id == "songs")
+}
+
 test "a withdrawn subject stays withdrawn" {
   user_id = each("ann", "cora")
   expect not is_allowed(user_id, db => db.offers.put(("weaving", "ann"), each(Offer.open, :paused)))
