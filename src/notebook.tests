@@ -3,7 +3,7 @@ import server/scenarios { anonymous, becomes_true }
 import server/two_worlds
 import ./community { add_learner, open_archive }
 import ./main { play }
-import ./people
+import ./people { id_of }
 
 with scenarios
 
@@ -68,5 +68,7 @@ test "nobody else can tell what's in a notebook, even an admin or the speaker's 
     )
     expect archive.coordinator.send(Server.notebook.open(id)) fails e and e.kind is :forbidden
     expect cy.client.send(Server.notebook.open(id)) fails e and e.kind is :not_found
+    archive.coordinator.send(Server.people.invite("di", "di@example.com", :member))
+    archive.coordinator.send(Server.people.withdraw(id_of(archive.coordinator, "di")))
   })
 }

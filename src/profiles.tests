@@ -3,6 +3,7 @@ import server/scenarios { anonymous, becomes_true }
 import server/two_worlds
 import ./community { add_learner, open_archive }
 import ./main { play }
+import ./notebook
 import ./pairings
 
 with scenarios
@@ -50,5 +51,9 @@ test "no call tells a speaker's contact details to a learner whom they haven't a
       })),
     )
     _ = bo.client.send(Server.pairings.one(id))
+
+    // Being accepted by another speaker opens nothing of Ann's.
+    lessons = archive.begin_lessons(boats, archive.add_speaker("eve", [boats]), cy)
+    cy.client.send(Server.notebook.add(lessons, "Baatey", "Boat"))
   })
 }

@@ -1,0 +1,84 @@
+// Two people act at the same moment. Whichever is first, the outcome has to be one that the rules
+// allow, and each has to be told what really happened.
+import calls { Seen }
+import tasks
+import server/scenarios { Reply }
+import ../share/stages { Stage }
+import ./community { Archive, add_learner, open_archive, pair_of }
+import ./main { play }
+import ./rarity { counts }
+import ./teaching { Commitment }
+import ./introductions
+import ./learning
+import ./pairings
+import ./people
+import ./progress
+
+with scenarios
+
+// Returns whether each call succeeded. A refusal mustn't be a broken rule's 500.
+fn race(first: concurrent fn() -> Reply, second: concurrent fn() -> Reply) -> (Bool, Bool) {
+  replies =
+    simulate(only: [], () => tasks.map_index(2, i => if i == 0 { first() } else { second() }))
+  expect replies.all(reply => reply.status() < 500)
+  (replies[0].status() == 200, replies[1].status() == 200)
+}
+
+fn stages(archive: Archive) -> List<Stage> {
+  archive.coordinator.send(Server.pairings.all()).map(it => it.stage)
+}
+
+type Retreat = withdrawal | unticking
+
+test "if one of a pair backs out just as they're introduced, only one of those happens" {
+  play(() => {
+    archive = open_archive()
+    boats = archive.add_subject("Boats")
+    (ann, bo) = (archive.add_speaker("ann", [boats]), add_learner("bo", [boats]))
+    retreat = each(Retreat.withdrawal, :unticking)
+    seen = Seen.of(Commitment { subject_id: boats, open_pairings: 0 })
+    (is_introduced, has_backed_out) = race(
+      () => archive.coordinator.post_call(Server.introductions.introduce(pair_of(boats, ann, bo))),
+      () => match retreat {
+        :withdrawal => ann.client.post_call(Server.teaching.withdraw(seen))
+        :unticking => bo.client.post_call(Server.learning.set_interest(boats, false))
+      },
+    )
+
+    expect is_introduced != has_backed_out
+    expect stages(archive).size == if is_introduced { 1 } else { 0 }
+  })
+}
+
+test "if a death is recorded just as a pair is introduced, no pairing is left open" {
+  play(() => {
+    archive = open_archive()
+    boats = archive.add_subject("Boats")
+    (ann, bo) = (archive.add_speaker("ann", [boats]), add_learner("bo", [boats]))
+    office = archive.coordinator
+    gone_id = each(copy ann.id, copy bo.id)
+    (is_introduced, is_recorded) = race(
+      () => office.post_call(Server.introductions.introduce(pair_of(boats, ann, bo))),
+      () => office.post_call(Server.people.record_death(gone_id)),
+    )
+
+    expect is_recorded
+    expect stages(archive) == if is_introduced { [Stage.departed][..] } else { [] }
+  })
+}
+
+test "if two speakers declare one learner ready at once, that makes one new teacher" {
+  play(() => {
+    archive = open_archive()
+    boats = archive.add_subject("Boats")
+    (ann, eve) = (archive.add_speaker("ann", [boats]), archive.add_speaker("eve", [boats]))
+    bo = add_learner("bo", [boats])
+    (first, second) = (archive.begin_lessons(boats, ann, bo), archive.begin_lessons(boats, eve, bo))
+    outcome = race(
+      () => ann.client.post_call(Server.progress.take_step(first, :declare_ready)),
+      () => eve.client.post_call(Server.progress.take_step(second, :declare_ready)),
+    )
+
+    expect outcome == (true, true) and counts(archive, boats) == (3, 0)
+  })
+}
