@@ -38,6 +38,9 @@ fn holders(db: State, speaker_id: Str) -> List<Text> {
   claim every id: Text { result.has(id) == terms.holds_place(db, speaker_id, id) }
 
   pairings = db.pairings.all_with_key(it => it.speaker, speaker_id).values()
+
+  // The index misses none of this speaker's pairings. The filter below tests the speaker again,
+  // since the prover can't tell that the index has no others.
   prove every key, pairing in db.pairings.contents() {
     if pairing.pair.speaker_id == speaker_id {
       db.pairings.rows_with(it => it.speaker, speaker_id).has(key)

@@ -63,6 +63,7 @@ pub fn end_all_of(edit db: State, edit tx: Tx, person_id: Str) {
 pub fn end_each(edit db: State, edit tx: Tx, ids: [Text], stage: Stage) {
   spec before = db
   for done, id in ids {
+    // Those so far that were open have ended, and no other has changed.
     invariant every other: Text {
       if before.pairings.row(other) is some(was)
           and was.stage.is_open()

@@ -6,6 +6,7 @@ import ./account
 import ./fairness
 import ./matching { Wish }
 import ./places
+import ./plan_proof
 import ./records { Pair }
 import ./state { State }
 import ./subjects { Subject }
@@ -64,7 +65,7 @@ export query board(staff: Staff, db: State) -> Board {
   plan = wishes.plan(db)
   var suggestions = List<Suggestion>(), unmatched = List<Unmatched>()
   for done, found in plan {
-    invariant identical(suggestions.map(it => it.pair), wishes.pairs_of(plan[..done]))
+    invariant identical(suggestions.map(it => it.pair), plan_proof.pairs_of(plan[..done]))
 
     match found.speaker_id {
       some(speaker_id) =>

@@ -69,6 +69,8 @@ export mutation withdraw(user: User, edit db: State, edit tx: Tx, seen: Seen<Com
   seen.check_unchanged(commitment(db, user, subject_id))
   db.offers.put((subject_id, user.id), :withdrawn)
   progress.end_each(edit db, edit tx, open_pairings(db, user, subject_id), :withdrawn)
+
+  // None is left open, as `State.invariants` asks.
   prove every id: Text {
     if db.pairings.row(id) is some(saved)
         and saved.pair.subject_id == subject_id

@@ -3,7 +3,7 @@ import ./fairness
 import ./introductions
 import ./matching { Match, Wish }
 import ./places { Places }
-import ./plan_proof
+import ./plan_proof { are_all_places, are_all_wishes, is_true, pairs_of }
 import ./rarity
 import ./records { Pair }
 import ./state { State }
@@ -21,26 +21,14 @@ pub fn plan(db: State) -> List<Match> {
 
   var free = all_places(db)
   spec before = free
-  wishes = all(db)
+  wishes = all_wishes(db)
   matches = matching.assign(wishes, edit free)
   proof {
-    permutation_has_same_items(matches.map(found => found.wish), wishes)
-    permutation_all(matches.map(found => found.wish), wishes, wish => is_true(db, wish))
     plan_proof.keeps_order(db, matches)
     plan_proof.shares_fairly(db, matches, before, free)
   }
 
   matches
-}
-
-pub spec fn pair_of(found: Match, speaker_id: Text) -> Pair {
-  Pair { subject_id: found.wish.subject_id, speaker_id, learner_id: found.wish.learner_id }
-}
-
-pub spec fn pairs_of(matches: [Match]) -> [Pair] {
-  matches
-    .filter(found => found.speaker_id is not none)
-    .map(found => pair_of(found, found.speaker_id else ""))
 }
 
 // The places of everyone who has an offer.
@@ -55,15 +43,7 @@ fn all_places(db: State) -> Map<Text, Places> {
   free
 }
 
-pub spec fn are_all_places(db: State, free: Map<Text, Places>) -> Bool {
-  (every key, _ in db.offers.contents() { free.has(key.1) }) and every speaker_id, theirs in free {
-    theirs.capacity == terms.capacity(db, speaker_id) and every id: Text {
-      theirs.learners.has(id) == terms.holds_place(db, speaker_id, id)
-    }
-  }
-}
-
-fn all(db: State) -> List<Wish> {
+fn all_wishes(db: State) -> List<Wish> {
   claim are_all_wishes(db, result)
 
   subject_ids = db.subjects.all().keys()
@@ -81,30 +61,6 @@ fn all(db: State) -> List<Wish> {
   }
 
   wishes
-}
-
-pub spec fn are_all_wishes(db: State, wishes: [Wish]) -> Bool {
-  (every wish in wishes { is_true(db, wish) }) and every pair: Pair {
-    if terms.may_be_suggested(db, pair) {
-      any wish in wishes {
-        wish.subject_id == pair.subject_id and wish.learner_id == pair.learner_id
-      }
-    }
-  }
-}
-
-// It has its subject's true counts, and just the speakers who may be suggested for it.
-pub spec fn is_true(db: State, wish: Wish) -> Bool {
-  opaque
-  wish.rarity.teachers == terms.teacher_count(db, wish.subject_id)
-    and wish.rarity.learners == terms.learner_count(db, wish.subject_id)
-    and every speaker_id: Text {
-      wish.speaker_ids.has(speaker_id) == terms.may_be_suggested(db, Pair {
-        subject_id: wish.subject_id,
-        speaker_id,
-        learner_id: wish.learner_id,
-      })
-    }
 }
 
 fn for_subject(db: State, subject_id: Str) -> List<Wish> {
