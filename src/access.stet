@@ -107,13 +107,24 @@ table too_late(stage: Stage) -> Str {
 pub fn profile(db: State, user: User, person_id: Str) -> Profile {
   claim may_be_shown(db, user, person_id, result.about, result.contact)
 
+  // Each part is the saved one or blank, so one can't be shown in the other's place.
+  spec saved = saved_profile(db, person_id)
+  claim result.about == saved.about or result.about == ""
+  claim result.contact == saved.contact or result.contact == ""
+  claim if user.id == person_id or user.role >= Role.coordinator.rank() { result == saved }
+
   stored = db.profiles.get(person_id) else return Profile {}
   whole = stored.read(private_rows.read_as(person_id)) else return Profile {}
   if user.id == person_id or is_coordinator(user) { return whole }
 
   shared = pairings_between(db, user.id, person_id)
-  if shared.any(saved => saved.stage.is_accepted()) { return whole }
+  if shared.any(pairing => pairing.stage.is_accepted()) { return whole }
   if shared.is_empty() { Profile {} } else { Profile { about: whole.about } }
+}
+
+spec fn saved_profile(db: State, person_id: Str) -> Profile {
+  stored = db.profiles.row(person_id) else return Profile {}
+  stored.read(private_rows.read_as(person_id)) else Profile {}
 }
 
 // These parts of someone's profile are blank, unless the user may see them.
@@ -149,6 +160,9 @@ pub data FoundNote { id: Text, author_id: Text, note: Note }
 // Returns the notes in one pairing's notebook, oldest first.
 pub fn notes(db: State, user: User, pairing_id: Str) -> List<FoundNote> {
   claim succeeds == is_one_of_pair(db, user, pairing_id)
+
+  // No note is even opened for anyone else, so a refusal can't quote one.
+  claim before private_rows.read_as(_) { is_one_of_pair(db, user, pairing_id) }
   claim if succeeds {
     every found in result {
       db.notes.row((pairing_id, found.id)) is some(stored) and stored.owner == found.author_id

@@ -60,6 +60,7 @@ test "only a coordinator says who is fluent" {
   expect is_allowed("bo", db => db.speakers.put(("bo", "manx"), :claimed))
   expect not is_allowed("bo", db => db.speakers.put(("bo", "manx"), :confirmed))
   expect not is_allowed("ann", db => db.speakers.put(("bo", "manx"), :claimed))
+  expect not is_allowed("ann", db => db.speakers.put(("ann", "manx"), :claimed))
 }
 
 test "only a coordinator edits a subject, though a speaker may add one" {
@@ -119,6 +120,25 @@ test "only a coordinator introduces a pair, and only if both have asked for it" 
     db => put_pairing(edit db, each("ann", "ed"), :waiting),
   )
   expect not is_allowed_from(before, "cora", db => put_pairing(edit db, "di", :waiting, "weaving"))
+}
+
+test "nobody is introduced for a subject that's paused" {
+  var before = with_free_place()
+  before.offers.put(("fishing", "ann"), :paused)
+  expect not is_allowed_from(before, "cora", db => put_pairing(edit db, "di", :waiting))
+}
+
+// Every other rule lets these through when the speaker is a coordinator too.
+test "a pairing begins unanswered, and keeps its own two people" {
+  var before = with_free_place()
+  before.offers.put(("fishing", "cora"), :open)
+  pair = Pair { subject_id: "fishing", speaker_id: "cora", learner_id: "di" }
+  (id, stage) = (each("new", "bo"), each(Stage.waiting, :learning, :ready))
+  is_saved = is_allowed_from(before, "cora", db => {
+    db.pairings.put(id, Pairing { pair, stage, introduced_at: Moment.epoch() })
+  })
+
+  expect is_saved == (id == "new" and stage is :waiting)
 }
 
 test "nobody is introduced to a speaker who has no place for them" {
