@@ -31,6 +31,9 @@ The brief leaves these open. Each says what the app does until the owner decides
    one of its teachers has declared you ready.
 10. Someone who has died or left is never counted, suggested or introduced.
 11. A pair's notebook is read and written only by the two of them.
+12. Only the speaker ends lessons, only the learner leaves, and only a coordinator takes back an
+    unanswered introduction. A pairing only ends in a withdrawal or a departure if there was one.
+13. Someone who teaches a subject, or has withdrawn it, isn't introduced as its learner.
 
 ### Who may see and do what
 | Who | Sees | Does |
@@ -56,7 +59,6 @@ The brief leaves these open. Each says what the app does until the owner decides
 - A learner is suggested one teacher for a subject at a time. A coordinator can add a second by hand.
 - A pair isn't suggested again for a subject if the speaker declined, either of them ended it, or a
   coordinator set it aside. A coordinator can still introduce them by hand.
-- Someone who teaches a subject, or has withdrawn it, isn't introduced as its learner.
 - You can't untick a subject while you have an open pairing in it.
 - Recording that someone has left or died disables their account and ends their open pairings. Undoing
   that brings back their subjects and interests, but not the pairings.
