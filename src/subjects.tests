@@ -51,6 +51,15 @@ test "a speaker adds subjects only to their own language, and no name twice" {
   })
 }
 
+test "a stray space doesn't make a second subject of the same name" {
+  play(() => {
+    archive = open_archive()
+    _ = archive.add_subject("Place names")
+    expect archive.add_subject("Place  names") fails e
+      and e.message == "“Place names” is already a subject in this language."
+  })
+}
+
 test "a coordinator removes a subject, unless someone has ever offered it or has it ticked"
     with test_tabs {
   play(() => {
