@@ -1,9 +1,9 @@
 // The archive's languages, which coordinators keep.
 import calls { Edit }
-import unicode
 import extra/text_order
 import server/backend { Staff, Tx, User }
 import ./access
+import ./naming
 import ./records
 import ./state { State }
 
@@ -38,9 +38,10 @@ export mutation rename(_: Staff, edit db: State, id: Text, name: Edit<Title>) ->
 }
 
 fn save(edit db: State, id: Str, name: Title) {
-  if db.languages.find(it => it.name, unicode.name_key(name)) is some((other_id, other))
-      and other_id != id {
-    fail calls.invalid("{other.name} is already in the archive.")
+  for (other_id, other) in db.languages.all_with_key(it => it.name, naming.key(name)).to_list() {
+    if other_id != id {
+      fail calls.invalid("{other.name} is already in the archive.")
+    }
   }
 
   db.languages.put(id, records.Language { name })

@@ -1,7 +1,7 @@
 // The rows that are saved in State's tables. A form shows the message that follows each `where`.
-import unicode
 import server/store
 import ../share/stages { Stage }
+import ./naming
 
 pub type UserName = Text
   where not it.is_blank() and it.char_count() <= 100, "Enter a name of up to 100 characters."
@@ -10,11 +10,14 @@ pub type Title = Text
   where not it.is_blank() and it.char_count() <= 80, "Enter a name of up to 80 characters."
 
 pub data Language { name: Title }
+
+// `State.rules` keeps names apart, here and for subjects. A unique index would stop the server from
+// starting on rows that were saved while `naming.key` told more names apart.
 pub data LanguageIndexes { name: store.Index<Text> }
 
 pub LanguageIndexes is store.Indexes<Text, Language> {
   fn add_keys(edit self, _id: Text, language: Language) {
-    @name.add_unique(unicode.name_key(language.name))
+    @name.add(naming.key(language.name))
   }
 }
 
@@ -29,7 +32,7 @@ pub data SubjectIndexes { title: store.Index<(Text, Text)> }
 
 pub SubjectIndexes is store.Indexes<Text, Subject> {
   fn add_keys(edit self, _id: Text, subject: Subject) {
-    @title.add_unique((subject.language_id, unicode.name_key(subject.title)))
+    @title.add((subject.language_id, naming.key(subject.title)))
   }
 }
 

@@ -1,5 +1,6 @@
 // The tests behind `State.rules`. Each compares the State before a change with the State after it.
 import ../share/stages { Stage }
+import ./naming
 import ./places
 import ./records { Pair }
 import ./state { State }
@@ -16,6 +17,20 @@ pub fn only_adds_subjects_as_speaker(before: State, after: State, user_id: Str) 
   after.subjects.all_changes(before.subjects, (_, was, now) => {
     was is none and now is some(subject) and before.is_fluent(user_id, subject.language_id)
   })
+}
+
+pub fn new_names_are_free(before: State, after: State) -> Bool {
+  languages_differ = after.languages.all_new_values(
+    before.languages,
+    language => naming.key(language.name),
+    name => after.languages.count_by(it => it.name, name) == 1,
+  )
+
+  languages_differ and after.subjects.all_new_values(
+    before.subjects,
+    subject => (subject.language_id, naming.key(subject.title)),
+    name => after.subjects.count_by(it => it.title, name) == 1,
+  )
 }
 
 // Otherwise a withdrawal could be undone by adding the subject afresh, or someone could be left

@@ -140,6 +140,11 @@ pub State is saved_state.Stored {
     )
     proved require kept_subjects
 
+    tx.guard_rule(
+      "no language, or subject in one language, is given another's name",
+      rules.new_names_are_free(before, after),
+    )
+
     kept_offered = tx.keeps_rule(
       "a subject that anyone has offered stays, in its own language",
       rules.offered_subjects_stay(before, after),

@@ -71,6 +71,23 @@ test "only a coordinator edits a subject, though a speaker may add one" {
   expect not is_allowed("ann", db => db.subjects.remove("fishing"))
 }
 
+test "no language, or subject in one language, is given another's name" {
+  var before = sample_state()
+  before.languages.put("manx", Language { name: "Manx" })
+  expect not is_allowed_from(before, "cora", db => db.languages.put("new", Language {
+    name: "MANX",
+  }))
+
+  id = each("new", "songs")
+  expect not is_allowed("cora", db => db.subjects.put(id, subject("manx", "fishing ")))
+  expect is_allowed("cora", db => db.subjects.put(id, subject("norn", "Fishing")))
+
+  // Two that were saved with one name can still be edited, and told apart.
+  before.subjects.put("twin", subject("manx", "Fishing"))
+  renamed = subject("manx", each("FISHING", "Nets"))
+  expect is_allowed_from(before, "cora", db => db.subjects.put("twin", renamed))
+}
+
 test "a subject that anyone has offered stays, in its own language" {
   id = each("fishing", "weaving", "songs")
   expect is_allowed("cora", db => db.subjects.put(id, subject("manx", "Boats")))

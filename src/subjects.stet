@@ -1,11 +1,11 @@
 // The subjects that can be taught in each language.
 import calls { Edit }
 import fields
-import unicode
 import extra/text_order
 import server/backend { Staff, Tx, User }
 import ./access
 import ./languages
+import ./naming
 import ./rarity
 import ./records { Description, Title }
 import ./state { State }
@@ -119,7 +119,10 @@ export mutation update(_: Staff, edit db: State, id: Text, change: Edit<Wording>
   saved = access.subject(db, id)
   Wording { title, description } =
     change.over(Wording { title: saved.title, description: saved.description })
-  check_title_is_free(db, id, saved.language_id, title)
+  if naming.key(title) != naming.key(saved.title) {
+    check_title_is_free(db, id, saved.language_id, title)
+  }
+
   db.subjects.put(id, records.Subject { ..saved, title, description })
   Wording { title, description }
 }
@@ -136,8 +139,10 @@ export mutation remove(_: Staff, edit db: State, id: Text) {
 
 // A second subject with the same name would split its teachers, and both would look rarer.
 fn check_title_is_free(db: State, id: Str, language_id: Str, title: Str) {
-  found = db.subjects.find(it => it.title, (language_id, unicode.name_key(title)))
-  if found is some((other_id, other)) and other_id != id {
-    fail calls.invalid("“{other.title}” is already a subject in this language.")
+  found = db.subjects.all_with_key(it => it.title, (language_id, naming.key(title))).to_list()
+  for (other_id, other) in found {
+    if other_id != id {
+      fail calls.invalid("“{other.title}” is already a subject in this language.")
+    }
   }
 }
