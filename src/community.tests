@@ -28,6 +28,12 @@ pub fn Archive.add_subject(self, title: Title) -> Text {
   @coordinator.send(Server.subjects.add(@language_id, Wording { title, description: "" }))
 }
 
+pub fn Archive.rename_subject(self, id: Str, title: Title) {
+  shown = @coordinator.send(Server.subjects.one(id))
+  was = Wording { title: shown.title, description: shown.description }
+  _ = @coordinator.send(Server.subjects.update(id, Edit.of(was, Wording { ..was, title })))
+}
+
 pub fn new_member(name: Str) -> Member {
   (client, id) = invited(name)
   Member { client, id }

@@ -52,6 +52,18 @@ test "a withdrawn subject is never suggested for that speaker again, even after 
   })
 }
 
+test "a withdrawn subject isn't suggested again by giving its name to another" {
+  play(() => {
+    archive = open_archive()
+    (boats, tides) = (archive.add_subject("Boats"), archive.add_subject("Tides"))
+    (ann, _) = (archive.add_speaker("ann", [boats, tides]), add_learner("bo", [tides]))
+    ann.withdraw(boats)
+    archive.rename_subject(boats, "Boats (old)")
+    expect archive.rename_subject(tides, "Boats") fails e and e.kind is :invalid
+    expect suggested(archive) == ["Tides: ann and bo"]
+  })
+}
+
 test "a paused subject is suggested again once it's offered" {
   play(() => {
     archive = open_archive()
