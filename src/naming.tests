@@ -1,4 +1,4 @@
-// Names that a reader can't tell apart are one name, by whichever route they're given.
+// People know a subject by its name, so these check what a name can come to stand for.
 import calls { Edit }
 import random { Rng }
 import server/scenarios
@@ -7,6 +7,7 @@ import ./main { play }
 import ./records { Title }
 import ./subjects { Wording }
 import ./languages
+import ./teaching
 
 with scenarios
 
@@ -64,5 +65,40 @@ test "a name that reads the same as another is refused, and one that reads diffe
     for name in names { give_name(archive, route, name) }
     expect give_name(archive, route, draw_spelling(edit rng)) fails e
       and e.message.contains("is already")
+  })
+}
+
+const titles: List<Title> = ["Boats", "Songs", "Tides", "Weaving"]
+
+test "whatever is renamed, added or removed, a name that a speaker withdrew stays withdrawn" (
+  seed: u32,
+) {
+  set_time_limit(2m)
+  play(() => {
+    var rng = random.new(seed), withdrawn = Set<Text>()
+    archive = open_archive()
+    ann = archive.add_speaker("ann", [archive.add_subject("Boats"), archive.add_subject("Songs")])
+    for _ in 0..40 {
+      own = rng.choice(ann.client.send(Server.teaching.own()).subjects) else break
+      (id, title) = (copy own.subject.id, rng.choice(titles) else never)
+      {
+        match rng.below(8) {
+          0 => _ = archive.add_subject(title)
+          1 => archive.coordinator.send(Server.subjects.remove(id))
+          2 => ann.client.send(Server.teaching.set_open(id, true))
+          3 => {
+            ann.withdraw(id)
+            withdrawn.add(own.subject.title)
+          }
+          else => archive.rename_subject(id, title)
+        }
+      } catch e {
+        expect e.kind is :invalid | :forbidden | :not_found
+      }
+
+      for shown in ann.client.send(Server.teaching.own()).subjects {
+        expect shown.offer == :withdrawn or not withdrawn.has(shown.subject.title)
+      }
+    }
   })
 }
