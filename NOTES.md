@@ -19,7 +19,8 @@ The brief leaves these open. Each says what the app does until the owner decides
    admin can't do it for them.
 2. Nobody is declared ready unless that speaker accepted them first. A pairing that's over stays over.
 3. A subject that a speaker has withdrawn stays withdrawn. It's never suggested for them again, and
-   nobody is introduced to them for it, even by hand.
+   nobody is introduced to them for it, even by hand. It can be renamed, but no other subject in its
+   language can take a name that it has had since.
 4. A subject's rarity is its living teachers plus its current learners. Each person counts once,
    however many pairings they have. Someone who both teaches and learns it counts as a teacher.
 5. Suggestions start with the rarest subjects, and those get a speaker's free places first.

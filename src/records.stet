@@ -27,12 +27,25 @@ pub type Fluency = claimed | confirmed
 pub type Description = Text where it.char_count() <= 600, "Keep this to 600 characters."
 
 // Something to talk about in one language, such as its fishing terms.
-pub data Subject { language_id: Text, title: Title, description: Description }
+pub data Subject {
+  language_id: Text,
+  title: Title,
+  description: Description,
+
+  // The others that it has had since a speaker withdrew it. No other subject may take one, or that
+  // speaker could be suggested for the very name that they withdrew.
+  former_titles: List<Title> = [],
+}
+
+pub fn Subject.name_keys(self) -> List<Text> {
+  (@former_titles + [@title]).map(title => naming.key(title))
+}
+
 pub data SubjectIndexes { title: store.Index<(Text, Text)> }
 
 pub SubjectIndexes is store.Indexes<Text, Subject> {
   fn add_keys(edit self, _id: Text, subject: Subject) {
-    @title.add((subject.language_id, naming.key(subject.title)))
+    for name in subject.name_keys() { @title.add((subject.language_id, name)) }
   }
 }
 

@@ -41,6 +41,14 @@ pub fn offered_subjects_stay(before: State, after: State) -> Bool {
   })
 }
 
+pub fn withdrawn_subjects_keep_names(before: State, after: State) -> Bool {
+  after.subjects.all_changes(before.subjects, (id, was, now) => {
+    earlier = was else return true
+    not after.has_been_withdrawn(id)
+      or (now is some(later) and earlier.name_keys().all(name => later.name_keys().has(name)))
+  })
+}
+
 // The one exception is that declaring a learner ready gives them the subject, paused.
 pub fn offers_are_own(before: State, after: State, user_id: Str) -> Bool {
   after.offers.all_changes(before.offers, (key, was, now) => {

@@ -53,6 +53,10 @@ pub fn State.is_fluent(self, person_id: Str, language_id: Str) -> Bool {
 // Someone who offers a subject has a place for one learner, until they say otherwise.
 pub fn State.capacity_of(self, teacher_id: Str) -> Capacity { @capacities.get(teacher_id) else 1 }
 
+pub fn State.has_been_withdrawn(self, subject_id: Str) -> Bool {
+  @offers.all().under(subject_id).values().has(:withdrawn)
+}
+
 pub fn State.has_open_pairing(self, pair: Pair) -> Bool {
   @pairings.find(it => it.open, pair.key()) is not none
 }
@@ -156,6 +160,11 @@ pub State is saved_state.Stored {
       offers.all_old_rows(before.offers, offer => offer != :withdrawn),
     )
     proved require kept_withdrawals
+
+    tx.guard_rule(
+      "a subject that anyone has withdrawn keeps its names from other subjects",
+      rules.withdrawn_subjects_keep_names(before, after),
+    )
 
     kept_offers = tx.keeps_rule(
       "only you choose what you teach, from the subjects that you're trusted with",

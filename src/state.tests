@@ -90,8 +90,11 @@ test "no language, or subject in one language, is given another's name" {
 
 test "a subject that anyone has offered stays, in its own language" {
   id = each("fishing", "weaving", "songs")
-  expect is_allowed("cora", db => db.subjects.put(id, subject("manx", "Boats")))
-  expect is_allowed("cora", db => db.subjects.put(id, subject("norn", "Boats"))) == (id == "songs")
+  saved = sample_state().subjects.get(id) else never
+  renamed = Subject { ..saved, title: "Boats", former_titles: [saved.title] }
+  moved = Subject { ..renamed, language_id: "norn" }
+  expect is_allowed("cora", db => db.subjects.put(id, renamed))
+  expect is_allowed("cora", db => db.subjects.put(id, moved)) == (id == "songs")
   expect is_allowed("cora", db => db.subjects.remove(id)) == (id == "songs")
 }
 
@@ -99,6 +102,17 @@ test "a withdrawn subject stays withdrawn" {
   user_id = each("ann", "cora")
   expect not is_allowed(user_id, db => db.offers.put(("weaving", "ann"), each(Offer.open, :paused)))
   expect not is_allowed(user_id, db => db.offers.remove(("weaving", "ann")))
+}
+
+test "a subject that anyone has withdrawn keeps its names from other subjects" {
+  renamed = Subject { ..subject("manx", "Looms"), former_titles: ["Weaving"] }
+  expect is_allowed("cora", db => db.subjects.put("weaving", renamed))
+  expect not is_allowed("cora", db => db.subjects.put("weaving", subject("manx", "Looms")))
+
+  var before = sample_state()
+  before.subjects.put("weaving", renamed)
+  id = each("weaving", "fishing", "new")
+  expect not is_allowed_from(before, "cora", db => db.subjects.put(id, subject("manx", "Weaving")))
 }
 
 test "only you choose what you teach, from the subjects that you're trusted with" {

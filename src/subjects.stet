@@ -116,11 +116,13 @@ export mutation add(
 }
 
 export mutation update(_: Staff, edit db: State, id: Text, change: Edit<Wording>) -> Wording {
-  saved = access.subject(db, id)
+  var saved = access.subject(db, id)
   Wording { title, description } =
     change.over(Wording { title: saved.title, description: saved.description })
   if naming.key(title) != naming.key(saved.title) {
     check_title_is_free(db, id, saved.language_id, title)
+    saved.former_titles.retain(former => naming.key(former) != naming.key(title))
+    if db.has_been_withdrawn(id) { saved.former_titles.push(saved.title) }
   }
 
   db.subjects.put(id, records.Subject { ..saved, title, description })
@@ -141,8 +143,13 @@ export mutation remove(_: Staff, edit db: State, id: Text) {
 fn check_title_is_free(db: State, id: Str, language_id: Str, title: Str) {
   found = db.subjects.all_with_key(it => it.title, (language_id, naming.key(title))).to_list()
   for (other_id, other) in found {
-    if other_id != id {
+    if other_id == id { continue }
+    if naming.key(other.title) == naming.key(title) {
       fail calls.invalid("“{other.title}” is already a subject in this language.")
     }
+
+    fail calls.invalid(
+      "That's an earlier name of “{other.title}”, so it can't be used for another."
+    )
   }
 }

@@ -60,6 +60,21 @@ test "a stray space doesn't make a second subject of the same name" {
   })
 }
 
+test "a withdrawn subject can be renamed and renamed back, and only it keeps its earlier names" {
+  play(() => {
+    archive = open_archive()
+    (boats, songs) = (archive.add_subject("Boats"), archive.add_subject("Songs"))
+    archive.add_speaker("ann", [boats, songs]).withdraw(boats)
+    titles: [Title] = ["Ships", "Boats", "Vessels"]
+    for title in titles { archive.rename_subject(boats, title) }
+    expect archive.add_subject(each("boats", "Ships")) fails e
+      and e.message == "That's an earlier name of “Vessels”, so it can't be used for another."
+
+    archive.rename_subject(songs, "Hymns")
+    _ = archive.add_subject("Songs")
+  })
+}
+
 test "a coordinator removes a subject, unless someone has ever offered it or has it ticked"
     with test_tabs {
   play(() => {
