@@ -1,5 +1,5 @@
 import test_tabs { css, open_tab }
-import server/scenarios { TestClient, anonymous, checkpoint }
+import server/scenarios { TestClient, anonymous, checkpoint, wait }
 import ./account { mailed_code, signed_in }
 import ./community { add_learner, open_archive }
 import ./main { play }
@@ -90,6 +90,23 @@ test "a speaker's death ends their pairings and lowers the count, and a mistake 
     office.click("Restore")
     expect counts(archive, boats) == (1, 0)
     expect bo.client.send(Server.pairings.one(id)).stage is :departed
+  })
+}
+
+test "restoring someone who had left doesn't undo a death that's been recorded since"
+    with scenarios, test_tabs {
+  play(() => {
+    archive = open_archive()
+    boats = archive.add_subject("Boats")
+    (ann, (cora, _)) = (archive.add_speaker("ann", [boats]), invited("cora", :coordinator))
+    cora.send(Server.people.set_disabled(ann.id, true))
+    office = archive.coordinator.open_tab("/people")
+    office.click("Change ann@example.com")
+    office.set_network(:late_request(2s))
+    office.click("Restore")
+    cora.send(Server.people.record_death(ann.id))
+    wait(10s)
+    expect counts(archive, boats) == (0, 0)
   })
 }
 

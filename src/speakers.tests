@@ -42,6 +42,20 @@ test "a coordinator adds a speaker to one language, and removes them" with test_
   })
 }
 
+test "someone who has died isn't offered as a speaker, or confirmed" with test_tabs {
+  play(() => {
+    (admin, (_, ann)) = (signed_in("admin"), invited("ann"))
+    manx = admin.send(Server.languages.add("Manx"))
+    admin.send(Server.people.record_death(ann))
+    expect admin.send(Server.speakers.confirm(manx, ann)) fails e
+      and e.message == "That person is no longer with the archive."
+
+    office = admin.open_tab("/languages")
+    office.type("Another speaker of Manx", "example.com")
+    expect office.texts(css("[role=option]")) == ["Admin (admin@example.com)"]
+  })
+}
+
 test "deleting an invitation takes that person off the speakers" {
   play(() => {
     admin = signed_in("admin")

@@ -1,6 +1,6 @@
 import test_tabs { css }
-import server/scenarios { becomes_true, kill, start }
-import ../share/stages { Step }
+import server/scenarios { becomes_true, kill, start, wait }
+import ../share/stages { Stage, Step }
 import ./community { Archive, add_learner, open_archive, pair_of }
 import ./main { play }
 import ./speakers
@@ -194,5 +194,20 @@ test "a suggestion that's still on the screen is refused once its subject is wit
     ann.withdraw(boats)
     expect becomes_true(10s, () => office.is_visible("That speaker has withdrawn this subject."))
     expect ann.client.send(Server.pairings.as_speaker()).is_empty()
+  })
+}
+
+test "a suggestion that's still on the screen is refused once its speaker has declined"
+    with test_tabs {
+  play(() => {
+    archive = open_archive()
+    boats = archive.add_subject("Boats")
+    (ann, bo) = (archive.add_speaker("ann", [boats]), add_learner("bo", [boats]))
+    office = archive.coordinator.open_tab("/suggestions")
+    office.set_network(:late_request(2s))
+    office.click("Introduce bo to ann for Boats")
+    ann.take_step(archive.introduce(boats, ann, bo), :decline)
+    wait(10s)
+    expect ann.client.send(Server.pairings.as_speaker()).map(it => it.stage) == [Stage.declined]
   })
 }
