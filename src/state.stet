@@ -99,7 +99,7 @@ pub State is saved_state.Stored {
       profiles,
       departures,
       languages,
-      speakers: _,
+      speakers,
       subjects: _,
       offers,
       capacities,
@@ -137,6 +137,14 @@ pub State is saved_state.Stored {
       is_coordinator or rules.only_claims_fluency(before, after, tx.user_id),
     )
     proved require kept_fluency
+
+    kept_speakers = tx.keeps_rule(
+      "nobody who has left or died is confirmed as a speaker",
+      speakers.all_changes(before.speakers, (key, _, now) => {
+        now != :confirmed or after.is_present(key.0)
+      }),
+    )
+    proved require kept_speakers
 
     kept_subjects = tx.keeps_rule(
       "only a coordinator edits a subject, though a speaker may add one",

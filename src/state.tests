@@ -63,6 +63,12 @@ test "only a coordinator says who is fluent" {
   expect not is_allowed("ann", db => db.speakers.put(("ann", "manx"), :claimed))
 }
 
+test "nobody who has left or died is confirmed as a speaker" {
+  var before = sample_state()
+  before.departures.put("di", each(Departure.left, :died))
+  expect not is_allowed_from(before, "cora", db => db.speakers.put(("di", "manx"), :confirmed))
+}
+
 test "only a coordinator edits a subject, though a speaker may add one" {
   expect is_allowed(each("ann", "cora"), db => db.subjects.put("new", subject("manx", "Boats")))
   expect not is_allowed("bo", db => db.subjects.put("new", subject("manx", "Boats")))
