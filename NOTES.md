@@ -60,12 +60,15 @@ The brief leaves these open. Each says what the app does until the owner decides
 - A learner is suggested one teacher for a subject at a time. A coordinator can add a second by hand.
 - A pair isn't suggested again for a subject if the speaker declined, either of them ended it, or a
   coordinator set it aside. A coordinator can still introduce them by hand.
+- A suggestion that's out of date on the screen is refused, even if the pair could be introduced by
+  hand. So is restoring someone who was shown as having left, if their death has since been recorded.
 - You can't untick a subject while you have an open pairing in it.
 - Recording that someone has left or died disables their account and ends their open pairings. Undoing
   that brings back their subjects and interests, but not the pairings.
 - When a pairing moves on, the other person in it gets an email: the speaker, if a coordinator moved
   it. None is sent when it ends because someone has left or died, so a coordinator should tell them.
-- A speaker's confirmation can't be removed while they teach a subject in that language.
+- A speaker's confirmation can't be removed while they teach a subject in that language. Someone who
+  has left or died can't be confirmed.
 - A coordinator can remove a subject only if nobody has ever offered it, and nobody has it ticked. A
   language can be renamed, but not removed.
 - A subject is marked "No teacher", or else "Last voice" with one person, "Few voices" with up to

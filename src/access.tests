@@ -1,4 +1,4 @@
-import calls { Edit }
+import calls { Edit, Seen }
 import server/access_test { Customer }
 import server/request_search
 import server/scenarios { Reply, TestClient, anonymous }
@@ -7,7 +7,7 @@ import ../share/stages { Step }
 import ./account { joined, signed_in }
 import ./community { Archive, Member, add_learner, open_archive, pair_of }
 import ./main { play }
-import ./people { id_of, invited }
+import ./people { Absence, id_of, invited }
 import ./records { Pair, Title }
 import ./subjects { Wording }
 import ./languages
@@ -17,6 +17,7 @@ import ./learning
 import ./introductions
 import ./progress
 import ./notebook
+import ./suggestions
 
 // This fails if a user can see or change what's another's, or use what's only for staff. It finds
 // each export by itself. What's meant for every member is listed here.
@@ -54,6 +55,7 @@ test "only a coordinator can tell what a member's email address is" with scenari
     pair = Pair { subject_id: "none", speaker_id: id_of(admin, "admin"), learner_id: bo_id }
     for outsider in [bo, anonymous()] {
       _ = outsider.post_call(Server.introductions.introduce(pair))
+      _ = outsider.post_call(Server.suggestions.follow(pair))
     }
   })
 }
@@ -73,6 +75,7 @@ test "a member can tell a subject's counts, but not who is counted or what place
       (archive.add_speaker("flo", [boats, songs]), add_learner("di", [boats, songs]))
     lessons = archive.begin_lessons(boats, colleague, classmate)
     colleague.client.send(Server.notebook.add(lessons, "Baatey", "Boat"))
+    _ = archive.coordinator.send(Server.suggestions.follow(pair_of(songs, colleague, classmate)))
 
     offering = Server.teaching.set_open(songs, true)
     ticking = Server.learning.set_interest(songs, true)
@@ -93,6 +96,7 @@ test "a member can tell a subject's counts, but not who is counted or what place
       },
     )
     _ = classmate.client.post_call(Server.introductions.introduce(pair_of(boats, ann, bo)))
+    _ = classmate.client.post_call(Server.suggestions.follow(pair_of(boats, ann, bo)))
   })
 }
 
@@ -125,7 +129,7 @@ const only_for_coordinators: List<Text> = [
 // List what a lower role may use after `except`, so that a route that's added later is refused too.
 const only_for_admins = """
   /_calls/people/* except /_calls/people/list /_calls/people/invite /_calls/people/withdraw
-  /_calls/people/set_disabled /_calls/people/record_death
+  /_calls/people/record_leaving /_calls/people/record_death /_calls/people/restore
   """
 
 // This is called for each of two users, on one server. If the test can't make an export work, it
@@ -140,7 +144,10 @@ fn set_up_users(name: Str) -> Customer {
   admin.send(Server.people.invite("mistake-{name}", "mistake-{name}@example.com", :member))
   admin.send(Server.people.withdraw(id_of(admin, "mistake-{name}")))
   admin.send(Server.people.invite("spare-{name}", "spare-{name}@example.com", :member))
-  admin.send(Server.people.set_role(id_of(admin, "spare-{name}"), :member))
+  spare_id = id_of(admin, "spare-{name}")
+  admin.send(Server.people.set_role(spare_id, :member))
+  admin.send(Server.people.record_leaving(spare_id))
+  admin.send(Server.people.restore(Seen.of(Absence { person_id: spare_id, departure: :left })))
 
   learner = joined("learner-{name}")
   set_up_lessons(name, admin, user, learner)
@@ -149,7 +156,7 @@ fn set_up_users(name: Str) -> Customer {
     staff: [copy admin, copy clerk],  // They may see every user's data.
     staff_only: only_for_coordinators,
     refused: [(signed_out, "/_calls/account/my_name"), (clerk, only_for_admins)],
-    leavers: [(leaver, admin.new_call(Server.people.set_disabled(leaver_id, true)))],
+    leavers: [(leaver, admin.new_call(Server.people.record_leaving(leaver_id)))],
   }
 }
 
@@ -160,7 +167,7 @@ fn set_up_lessons(name: Str, admin: TestClient, speaker: TestClient, learner: Te
   // Every member may read the names of languages and subjects, so those don't have `name` in them.
   language = admin.send(Server.languages.add("Language {name.size}"))
   admin.send(Server.speakers.confirm(language, speaker_id))
-  titles: [Title] = ["Boats", "Songs", "Tides"]
+  titles: [Title] = ["Boats", "Songs", "Tides", "Peat"]
   pairs = titles.map(title => {
     subject_id = speaker.send(Server.subjects.add(language, Wording { title, description: "" }))
     speaker.send(Server.teaching.set_open(subject_id, true))
@@ -191,6 +198,9 @@ fn set_up_lessons(name: Str, admin: TestClient, speaker: TestClient, learner: Te
   teach(admin, speaker, pairs[2], :stop)
   teach(admin, speaker, pairs[2], :declare_ready)
   teach(admin, learner, swapped, :declare_ready)
+
+  // This pair never part, so they can be suggested again.
+  admin.send(Server.progress.take_step(admin.send(Server.suggestions.follow(pairs[3])), :cancel))
 
   // An introduction comes last, so that the others try it before it's used up.
   introducing = Server.introductions.introduce(pairs[1])

@@ -137,9 +137,9 @@ fn World.try_send(edit self, plain: Model, action: Action) {
     :set_aside(trio) => office.send(Server.suggestions.set_aside(@pair(trio)))
     :put_back(trio) => office.send(Server.suggestions.put_back(@pair(trio)))
     :depart(person, true) => office.send(Server.people.record_death(@members[person].id))
-    :depart(person, false) => office.send(Server.people.set_disabled(@members[person].id, true))
+    :depart(person, false) => office.send(Server.people.record_leaving(@members[person].id))
     :restore(person) => {
-      office.send(Server.people.set_disabled(@members[person].id, false))
+      @archive.restore(@members[person])
       @members[person].client = signed_in(names[person])
     }
   }

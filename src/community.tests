@@ -3,7 +3,7 @@ import calls { Edit, ExportCall, Seen }
 import server/scenarios { TestClient }
 import ../share/stages { Step }
 import ./account { signed_in }
-import ./people { invited }
+import ./people { Absence, invited }
 import ./profiles { Details }
 import ./records { Capacity, Pair, Title }
 import ./subjects { Wording }
@@ -53,6 +53,13 @@ pub fn add_learner(name: Str, subject_ids: [Text]) -> Member {
   learner = new_member(name)
   for id in subject_ids { learner.client.send(Server.learning.set_interest(id, true)) }
   learner
+}
+
+// Undoes whichever of a leaving or a death is listed for them, if either is.
+pub fn Archive.restore(self, member: Member) {
+  listed = @coordinator.send(Server.people.list()).first_where(it => it.id == member.id) else never
+  absence = Absence { person_id: member.id, departure: listed.departure else :left }
+  @coordinator.send(Server.people.restore(Seen.of(absence)))
 }
 
 pub fn pair_of(subject_id: Str, speaker: Member, learner: Member) -> Pair {

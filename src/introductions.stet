@@ -31,7 +31,7 @@ pub fn obstacle(db: State, pair: Pair) -> Str? {
   none
 }
 
-// The coordinator's screen may be out of date, so everything is tested again here.
+// By hand, a coordinator may also choose a pair who wouldn't be suggested.
 export mutation introduce(_: Staff, edit db: State, edit tx: Tx, pair: Pair) -> Text {
   // The rules would all hold if everyone were refused, so this says exactly who is introduced.
   claim succeeds
@@ -41,6 +41,11 @@ export mutation introduce(_: Staff, edit db: State, edit tx: Tx, pair: Pair) -> 
     db.pairings.row(result) is some(saved) and saved.pair == pair and saved.stage is :waiting
   }
 
+  add(edit db, edit tx, pair)
+}
+
+// The coordinator's screen may be out of date, so everything is tested again here.
+pub fn add(edit db: State, edit tx: Tx, pair: Pair) -> Text {
   if obstacle(db, pair) is some(reason) { fail calls.invalid(reason) }
   if not places.of(db, pair.speaker_id).has_room_for(pair.learner_id) {
     fail calls.invalid("That speaker has no free place.")

@@ -67,7 +67,7 @@ test "a suggestion is only introduced if it would still be suggested" {
 
 fn record(archive: Archive, id: Str, departure: Departure) {
   archive.coordinator.send(match departure {
-    :left => Server.people.set_disabled(id, true)
+    :left => Server.people.record_leaving(id)
     :died => Server.people.record_death(id)
   })
 }
@@ -82,7 +82,7 @@ test "Restore only undoes the leaving or the death that was shown" {
     tab.click("Change bo@example.com")
     tab.set_network(:late_request(2s))
     tab.click("Restore")
-    office.send(Server.people.set_disabled(bo.id, false))
+    archive.restore(bo)
     record(archive, bo.id, since)
     wait(10s)
     listed = office.send(Server.people.list()).first_where(it => it.id == bo.id) else never

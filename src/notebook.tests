@@ -1,9 +1,10 @@
 import test_tabs { css }
 import server/scenarios { anonymous, becomes_true }
 import server/two_worlds
-import ./community { add_learner, open_archive }
+import ./community { add_learner, open_archive, pair_of }
 import ./main { play }
 import ./people { id_of }
+import ./suggestions
 
 with scenarios
 
@@ -59,7 +60,8 @@ test "nobody else can tell what's in a notebook, even an admin or the speaker's 
     ann = archive.add_speaker("ann", [boats], places: 2)
     (bo, cy) = (add_learner("bo", [boats]), add_learner("cy", [boats]))
     id = archive.begin_lessons(boats, ann, bo)
-    _ = archive.begin_lessons(boats, ann, cy)
+    other = archive.coordinator.send(Server.suggestions.follow(pair_of(boats, ann, cy)))
+    ann.take_step(other, :accept)
     _ = worlds.secretly_either(
       owner: ann.client,
       outsiders: [copy archive.coordinator, copy cy.client, anonymous()],

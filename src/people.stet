@@ -4,6 +4,7 @@
 //
 // Nothing here sets a password or an address, since whoever can do that can sign in as anyone, and
 // read what's private to them. People choose their own passwords, by a link that's mailed to them.
+import calls { Seen }
 import fields
 import server/backend { After, Staff, Tx, User }
 import server/members
@@ -89,22 +90,10 @@ export mutation set_role(staff: Staff, edit _db: State, edit tx: Tx, id: Text, r
   members.set_role(edit tx, id, role.rank(), members.as_staff(staff), database)
 }
 
-// For someone who has left. Enabling them again also undoes a death that was recorded by mistake.
-export mutation set_disabled(
-  staff: Staff,
-  edit db: State,
-  edit tx: Tx,
-  id: Text,
-  is_disabled: Bool,
-) {
-  if is_disabled {
-    // A screen that's out of date mustn't turn a death into a leaving.
-    departure = db.departures.get(id) else :left
-    depart(staff, edit db, edit tx, id, departure)
-  } else {
-    members.enable(edit tx, id, members.as_staff(staff), database)
-    db.departures.remove(id)
-  }
+export mutation record_leaving(staff: Staff, edit db: State, edit tx: Tx, id: Text) {
+  // A screen that's out of date mustn't turn a death into a leaving.
+  departure = db.departures.get(id) else :left
+  depart(staff, edit db, edit tx, id, departure)
 }
 
 export mutation record_death(staff: Staff, edit db: State, edit tx: Tx, id: Text) {
@@ -116,4 +105,16 @@ fn depart(staff: Staff, edit db: State, edit tx: Tx, id: Str, departure: Departu
   members.disable(edit tx, id, members.as_staff(staff), database)
   db.departures.put(id, departure)
   progress.end_all_of(edit db, edit tx, id)
+}
+
+// What restoring someone would undo.
+pub data Absence { key person_id: Text, departure: Departure }
+
+// For someone who has come back, or whose death was recorded by mistake.
+export mutation restore(staff: Staff, edit db: State, edit tx: Tx, seen: Seen<Absence>) {
+  person_id = seen.value.person_id
+  members.enable(edit tx, person_id, members.as_staff(staff), database)
+  departure = db.departures.get(person_id) else return
+  seen.check_unchanged(Absence { person_id, departure })
+  db.departures.remove(person_id)
 }

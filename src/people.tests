@@ -52,8 +52,10 @@ test "a coordinator can't give a role, or change their equals or an admin" with 
     inviting = Server.people.invite("cy", "cy@example.com", :coordinator)
     expect ann.send(inviting) fails e and e.kind is :forbidden
     for person in ann.send(Server.people.list()) {
-      expect ann.send(Server.people.set_disabled(person.id, true)) fails e and e.kind is :forbidden
+      expect ann.send(Server.people.record_leaving(person.id)) fails e and e.kind is :forbidden
       expect ann.send(Server.people.record_death(person.id)) fails e and e.kind is :forbidden
+      seen = Seen.of(Absence { person_id: person.id, departure: :left })
+      expect ann.send(Server.people.restore(seen)) fails e and e.kind is :forbidden
     }
   })
 }
@@ -61,9 +63,9 @@ test "a coordinator can't give a role, or change their equals or an admin" with 
 test "an admin can disable another, even the first, but not themselves" with scenarios {
   play(() => {
     ((ann, ann_id), first) = (invited("ann", :admin), signed_in("admin"))
-    ann.send(Server.people.set_disabled(id_of(ann, "admin"), true))
+    ann.send(Server.people.record_leaving(id_of(ann, "admin")))
     expect first.send(Server.people.list()) fails e and e.kind is :signed_out
-    expect ann.send(Server.people.set_disabled(ann_id, true)) fails e and e.kind is :forbidden
+    expect ann.send(Server.people.record_leaving(ann_id)) fails e and e.kind is :forbidden
   })
 }
 
@@ -84,7 +86,7 @@ test "a speaker's death ends their pairings and lowers the count, and a mistake 
     expect archive.introduce(boats, ann, bo) fails e
       and e.message == "One of these two is no longer with the archive."
 
-    archive.coordinator.send(Server.people.set_disabled(ann.id, true))
+    archive.coordinator.send(Server.people.record_leaving(ann.id))
     expect office.texts(css("tbody .status")) == ["Active", "Remembered", "Active"]
     office.click("Change ann@example.com")
     office.click("Restore")
@@ -99,7 +101,7 @@ test "restoring someone who had left doesn't undo a death that's been recorded s
     archive = open_archive()
     boats = archive.add_subject("Boats")
     (ann, (cora, _)) = (archive.add_speaker("ann", [boats]), invited("cora", :coordinator))
-    cora.send(Server.people.set_disabled(ann.id, true))
+    cora.send(Server.people.record_leaving(ann.id))
     office = archive.coordinator.open_tab("/people")
     office.click("Change ann@example.com")
     office.set_network(:late_request(2s))
@@ -116,7 +118,7 @@ test "a learner who has left is neither counted nor hoping, and frees their plac
     boats = archive.add_subject("Boats")
     (ann, bo) = (archive.add_speaker("ann", [boats]), add_learner("bo", [boats]))
     _ = archive.begin_lessons(boats, ann, bo)
-    archive.coordinator.send(Server.people.set_disabled(bo.id, true))
+    archive.coordinator.send(Server.people.record_leaving(bo.id))
     expect counts(archive, boats) == (1, 0)
     expect ann.client.send(Server.subjects.one(boats)).hopefuls == 0
     _ = archive.introduce(boats, ann, add_learner("cy", [boats]))

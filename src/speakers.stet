@@ -51,6 +51,10 @@ fn speakers_of(db: State, language_id: Str) -> List<Speaker> {
 export mutation confirm(_: Staff, edit db: State, language_id: Text, person_id: Text) {
   _ = access.language(db, language_id)
   access.check_person_exists(db, person_id)
+  if not db.is_present(person_id) {
+    fail calls.invalid("That person is no longer with the archive.")
+  }
+
   db.speakers.put((person_id, language_id), :confirmed)
 }
 

@@ -1,12 +1,15 @@
 // The pairs that are suggested to coordinators. Nothing is saved until one is introduced, so they
 // always follow what people offer and want now.
+import calls
 import server/backend { Staff, Tx, User }
 import ./access
 import ./account
 import ./fairness
+import ./introductions
 import ./matching { Wish }
 import ./places
 import ./plan_proof
+import ./rarity
 import ./records { Pair }
 import ./state { State }
 import ./subjects { Subject }
@@ -115,6 +118,29 @@ fn shown_aside(db: State, key: (Text, Text, Text)) -> SetAside {
     speaker: account.name_of(db, speaker_id),
     learner: account.name_of(db, learner_id),
   }
+}
+
+// The screen may be out of date, and a press on it mustn't do what's only meant to be done by hand.
+export mutation follow(_: Staff, edit db: State, edit tx: Tx, pair: Pair) -> Text {
+  claim succeeds
+    == (terms.may_be_suggested(old db, pair)
+      and terms.has_place_for(old db, pair.speaker_id, pair.learner_id))
+  claim if succeeds {
+    db.pairings.row(result) is some(saved) and saved.pair == pair and saved.stage is :waiting
+  }
+
+  _ = access.subject(db, pair.subject_id)
+  if introductions.obstacle(db, pair) is some(reason) { fail calls.invalid(reason) }
+  if not wishes.may_suggest(db, pair) {
+    fail calls.invalid("These two have parted or been set aside since they were suggested.")
+  }
+
+  if rarity.learners_at(db, pair.subject_id, :waiting).has(pair.learner_id)
+      or rarity.learners_at(db, pair.subject_id, :learning).has(pair.learner_id) {
+    fail calls.invalid("That learner has been introduced to another teacher of this subject.")
+  }
+
+  introductions.add(edit db, edit tx, pair)
 }
 
 // Stops suggesting this pair, so that its place is offered to the next in line.

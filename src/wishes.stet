@@ -95,7 +95,7 @@ fn for_subject(db: State, subject_id: Str) -> List<Wish> {
   wishes
 }
 
-fn may_suggest(db: State, pair: Pair) -> Bool {
+pub fn may_suggest(db: State, pair: Pair) -> Bool {
   claim result
     == (terms.may_be_introduced(db, pair)
       and db.set_aside.row((pair.subject_id, pair.speaker_id, pair.learner_id)) is none

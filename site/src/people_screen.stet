@@ -1,11 +1,12 @@
 // The coordinators' table of accounts. For anyone else the query is refused, and they get the error
 // page.
+import calls
 import icons { Icon }
 import extra/data_table { DataTable }
 import widgets/dialog
 import widgets/menus { Menu, MenuItem }
 import ../../src/account
-import ../../src/people { Person }
+import ../../src/people { Absence, Person }
 import ../../src/roles { Role }
 import ./invite_form { InviteButton }
 import ./layout { Heading, Named }
@@ -55,18 +56,18 @@ view PersonMenu(person: Person, is_admin: Bool) {
         "Make {role.name}"
       </MenuItem>
     }
-    if person.departure is none {
+    if person.departure is some(departure) {
+      <RestoreItem absence={Absence { person_id: person.id, departure }}/>
+    } else {
       <MenuItem
         on.click={
           if await is_sure("{person.name} has left?") {
-            await Server.people.set_disabled(person.id, true)
+            await Server.people.record_leaving(person.id)
           }
         }
       >
         "Has left"
       </MenuItem>
-    } else {
-      <MenuItem on.click={await Server.people.set_disabled(person.id, false)}>"Restore"</MenuItem>
     }
     if person.departure != :died {
       <MenuItem
@@ -85,6 +86,12 @@ view PersonMenu(person: Person, is_admin: Bool) {
       </MenuItem>
     }
   </Menu>
+}
+
+view RestoreItem(absence: Absence) {
+  live decision = calls.deciding_on(absence)
+
+  <MenuItem on.click={await Server.people.restore(@decision.seen)}>"Restore"</MenuItem>
 }
 
 fn is_sure(question: Str) -> Bool {

@@ -2,7 +2,6 @@
 import icons { Icon }
 import widgets/relative_time { RelativeTime }
 import widgets/toasts
-import ../../src/introductions
 import ../../src/subjects { Subject }
 import ../../src/suggestions { Board, Holdup, SetAside, Suggestion }
 import ./layout { Empty, Heading, Named }
@@ -74,7 +73,7 @@ view SuggestionRow(suggestion: Suggestion, subject: Str) {
         class="primary"
         aria-label="Introduce {@who}"
         on.click={
-          _ = await Server.introductions.introduce(suggestion.pair)
+          _ = await Server.suggestions.follow(suggestion.pair)
           toasts.show("It's now for {suggestion.speaker} to answer.", kind: :success)
         }
       >
