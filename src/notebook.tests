@@ -52,6 +52,25 @@ test "a notebook opens when the speaker accepts, and the learner keeps it after 
   })
 }
 
+test "one of a pair can keep 2,000 notes but no more, which leaves the other free to write" {
+  set_time_limit(2m)
+  play(() => {
+    archive = open_archive()
+    boats = archive.add_subject("Boats")
+    (ann, bo) = (archive.add_speaker("ann", [boats]), add_learner("bo", [boats]))
+    id = archive.begin_lessons(boats, ann, bo)
+    writing = Server.notebook.add(id, "Baatey", "Boat")
+    for _ in 0..2_000 { bo.client.send(writing) }
+    expect bo.client.send(writing) fails e and e.message.contains("2,000 notes")
+
+    ann.client.send(writing)
+    notes = ann.client.send(Server.notebook.open(id)).notes
+    expect notes.size == 2_001
+    bo.client.send(Server.notebook.remove(id, notes[1].id))
+    bo.client.send(writing)
+  })
+}
+
 test "nobody else can tell what's in a notebook, even an admin or the speaker's other learner" {
   set_time_limit(5m)
   two_worlds.run(play, worlds => {

@@ -51,6 +51,23 @@ test "a speaker adds subjects only to their own language, and no name twice" {
   })
 }
 
+test "a speaker can add subjects until their language has 1,000, and a coordinator after that" {
+  set_time_limit(2m)
+  play(() => {
+    archive = open_archive()
+    ann = archive.add_speaker("ann", []).client
+    for number in 0..1_000 {
+      wording = Wording { title: Title.of("Subject {number}") else never, description: "" }
+      _ = ann.send(Server.subjects.add(archive.language_id, wording))
+    }
+
+    boats = Wording { title: "Boats", description: "" }
+    expect ann.send(Server.subjects.add(archive.language_id, boats)) fails e
+      and e.message == "Manx has 1,000 subjects, so only a coordinator can add another."
+    _ = archive.add_subject("Boats")
+  })
+}
+
 test "a stray space doesn't make a second subject of the same name" {
   play(() => {
     archive = open_archive()
