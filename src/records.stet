@@ -1,4 +1,5 @@
 // The rows that are saved in State's tables. A form shows the message that follows each `where`.
+import server/private_rows { Private }
 import server/store
 import ../share/stages { Stage }
 import ./naming
@@ -41,10 +42,15 @@ pub fn Subject.name_keys(self) -> List<Text> {
   (@former_titles + [@title]).map(title => naming.key(title))
 }
 
-pub data SubjectIndexes { title: store.Index<(Text, Text)> }
+// Every member's first screen lists every subject, so past this many in a language, only a
+// coordinator can add one.
+pub const most_subjects = 1_000
+
+pub data SubjectIndexes { language: store.Index<Text>, title: store.Index<(Text, Text)> }
 
 pub SubjectIndexes is store.Indexes<Text, Subject> {
   fn add_keys(edit self, _id: Text, subject: Subject) {
+    @language.add(subject.language_id)
     for name in subject.name_keys() { @title.add((subject.language_id, name)) }
   }
 }
@@ -104,3 +110,13 @@ pub type Phrase = Text
 pub type NoteText = Text where it.char_count() <= 5_000, "Keep a note to 5,000 characters."
 
 pub data Note { phrase: Phrase, text: NoteText, written_at: Moment }
+
+// For each author in a notebook. A notebook is sent whole, and only its author can remove a note, so
+// without this one of a pair could make it too large for the other to open.
+pub const most_notes = 2_000
+
+pub data NoteIndexes { author: store.Index<(Text, Text)> }  // by pairing and author
+
+pub NoteIndexes is store.Indexes<(Text, Text), Private<Note>> {
+  fn add_keys(edit self, key: (Text, Text), note: Private<Note>) { @author.add((key.0, note.owner)) }
+}

@@ -2,7 +2,7 @@
 import ../share/stages { Stage }
 import ./naming
 import ./places
-import ./records { Pair }
+import ./records { Pair, most_notes, most_subjects }
 import ./state { State }
 import ./terms
 
@@ -17,6 +17,14 @@ pub fn only_adds_subjects_as_speaker(before: State, after: State, user_id: Str) 
   after.subjects.all_changes(before.subjects, (_, was, now) => {
     was is none and now is some(subject) and before.is_fluent(user_id, subject.language_id)
   })
+}
+
+pub fn subjects_are_within_limit(before: State, after: State) -> Bool {
+  after.subjects.all_new_values(
+    before.subjects,
+    subject => subject.language_id,
+    id => after.subjects.count_by(it => it.language, id) <= most_subjects,
+  )
 }
 
 pub fn new_names_are_free(before: State, after: State) -> Bool {
@@ -136,6 +144,13 @@ pub fn notes_are_own(before: State, after: State, user_id: Str) -> Bool {
       and (user_id == pairing.pair.speaker_id or user_id == pairing.pair.learner_id)
       and (was is none or was?.owner == user_id)
       and (now is none or now?.owner == user_id)
+  })
+}
+
+pub fn notes_are_within_limit(before: State, after: State) -> Bool {
+  after.notes.all_changes(before.notes, (key, _, now) => {
+    note = now else return true
+    after.notes.count_by(it => it.author, (key.0, note.owner)) <= most_notes
   })
 }
 

@@ -5,8 +5,8 @@ import server/private_rows { Private }
 import server/saved_state
 import server/store
 import ./records {
-  Capacity, Departure, Fluency, Language, LanguageIndexes, Note, Offer, OfferIndexes, Pair, Pairing,
-  PairingIndexes, Profile, Subject, SubjectIndexes, UserName,
+  Capacity, Departure, Fluency, Language, LanguageIndexes, Note, NoteIndexes, Offer, OfferIndexes,
+  Pair, Pairing, PairingIndexes, Profile, Subject, SubjectIndexes, UserName,
 }
 import ./roles { Role }
 import ./rules
@@ -32,7 +32,7 @@ pub type State {
   pub set_aside: store.Table<(Text, Text, Text), Moment> = store.Table(),
 
   // By pairing and id. A note's owner is its author.
-  pub notes: store.Table<(Text, Text), Private<Note>> = store.Table(),
+  pub notes: store.Table<(Text, Text), Private<Note>, store.InMemory, NoteIndexes> = store.Table(),
 }
 
 pub State is store.Tables
@@ -153,6 +153,11 @@ pub State is saved_state.Stored {
     proved require kept_subjects
 
     tx.guard_rule(
+      "a speaker doesn't take a language past its limit on subjects",
+      is_coordinator or rules.subjects_are_within_limit(before, after),
+    )
+
+    tx.guard_rule(
       "no language, or subject in one language, is given another's name",
       rules.new_names_are_free(before, after),
     )
@@ -241,6 +246,12 @@ pub State is saved_state.Stored {
       rules.notes_are_own(before, after, tx.user_id),
     )
     proved require kept_notes
+
+    kept_note_limit = tx.keeps_rule(
+      "nobody goes past their limit on notes in a notebook",
+      rules.notes_are_within_limit(before, after),
+    )
+    proved require kept_note_limit
 
     kept_places = tx.keeps_rule(
       "nobody is introduced to a speaker who has no place for them",

@@ -77,6 +77,18 @@ test "only a coordinator edits a subject, though a speaker may add one" {
   expect not is_allowed("ann", db => db.subjects.remove("fishing"))
 }
 
+test "a speaker doesn't take a language past its limit on subjects" {
+  var before = sample_state()
+  (count, user_id) = (each(999, 1_000), each("ann", "cora"))
+  before.subjects.put("other", subject("norn", "Fishing"))
+  for number in 3..count {
+    before.subjects.put("{number}", subject("manx", records.Title.of("{number}") else never))
+  }
+
+  expect is_allowed_from(before, user_id, db => db.subjects.put("new", subject("manx", "Boats")))
+    == (count < 1_000 or user_id == "cora")
+}
+
 test "no language, or subject in one language, is given another's name" {
   var before = sample_state()
   before.languages.put("manx", Language { name: "Manx" })
@@ -320,6 +332,16 @@ test "only a pair write in their notebook, and each changes only their own notes
   var before = sample_state()
   before.notes.put(("cy", "1"), Private("ann", note))
   expect is_allowed_from(before, user_id, db => db.notes.remove(("cy", "1"))) == (user_id == "ann")
+}
+
+test "nobody goes past their limit on notes in a notebook" {
+  note = Note { phrase: "Skeddan", text: "Herring", written_at: Moment.epoch() }
+  var before = sample_state()
+  (count, user_id) = (each(1_999, 2_000, 2_002), each("ann", "cy"))
+  for number in 0..count { before.notes.put(("cy", "{number}"), Private("cy", note)) }
+  expect is_allowed_from(before, user_id, db => db.notes.put(("cy", "new"), Private(user_id, note)))
+    == (count < 2_000 or user_id == "ann")
+  expect is_allowed_from(before, "cy", db => db.notes.remove(("cy", "0")))
 }
 
 test "nobody is paired in a subject that its speaker has withdrawn" {
