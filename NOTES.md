@@ -75,5 +75,7 @@ The brief leaves these open. Each says what the app does until the owner decides
   four, and "Still shared" with more.
 - A pair can write in their notebook from being accepted, and still can once the learner is ready. If
   the lessons end in any other way, they can only read it.
+- Each of a pair can keep 2,000 notes in a notebook. Once a language has 1,000 subjects, only a
+  coordinator can add another.
 - Two languages, or two subjects in one language, can't have the same name, whatever its capitals, the
   kind or number of spaces between its words, or any characters that can't be seen. Accents count.

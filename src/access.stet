@@ -4,7 +4,7 @@ import calls
 import server/backend { User }
 import server/private_rows { Private }
 import ../share/stages { Side, Stage, Step }
-import ./records { Language, Note, Pair, Pairing, Profile, Subject }
+import ./records { Language, Note, Pair, Pairing, Profile, Subject, most_subjects }
 import ./roles { Role }
 import ./state { State }
 
@@ -21,6 +21,10 @@ pub fn subject(db: State, id: Str) -> Subject {
 
 pub fn may_add_subject(db: State, user: User, language_id: Str) -> Bool {
   is_coordinator(user) or db.is_fluent(user.id, language_id)
+}
+
+pub fn has_room_for_subject(db: State, user: User, language_id: Str) -> Bool {
+  is_coordinator(user) or db.subjects.count_by(it => it.language, language_id) < most_subjects
 }
 
 // Refuses unless the user may open or pause this subject.

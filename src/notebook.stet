@@ -5,7 +5,7 @@ import server/backend { Tx, User }
 import server/private_rows { Private }
 import ./access
 import ./account
-import ./records { NoteText, Phrase }
+import ./records { NoteText, Phrase, most_notes }
 import ./state { State }
 
 pub data Note {
@@ -49,6 +49,12 @@ export mutation add(
   if not access.own_pairing(db, user, pairing_id).stage.is_accepted() {
     fail calls.invalid(
       "You can't write in this notebook before the lessons begin, or once they've been ended."
+    )
+  }
+
+  if db.notes.count_by(it => it.author, (pairing_id, user.id)) >= most_notes {
+    fail calls.invalid(
+      "You have {most_notes.with_commas()} notes in this notebook. Remove one to add another."
     )
   }
 

@@ -7,7 +7,7 @@ import ./access
 import ./languages
 import ./naming
 import ./rarity
-import ./records { Description, Title }
+import ./records { Description, Title, most_subjects }
 import ./state { State }
 import ./terms
 
@@ -106,6 +106,12 @@ export mutation add(
   language = access.language(db, language_id)
   if not access.may_add_subject(db, user, language_id) {
     fail calls.forbidden("A coordinator has to confirm that you speak {language.name} first.")
+  }
+
+  if not access.has_room_for_subject(db, user, language_id) {
+    fail calls.invalid(
+      "{language.name} has {most_subjects.with_commas()} subjects, so only a coordinator can add another."
+    )
   }
 
   id = tx.new_id()
