@@ -17,9 +17,7 @@ pub data Language { name: Title }
 pub data LanguageIndexes { name: store.Index<Text> }
 
 pub LanguageIndexes is store.Indexes<Text, Language> {
-  fn add_keys(edit self, _id: Text, language: Language) {
-    @name.add(naming.key(language.name))
-  }
+  fn add_keys(edit self, _id: Text, language: Language) { @name.add(naming.key(language.name)) }
 }
 
 // Anyone can say that they're fluent in a language, but it only counts once a coordinator agrees.
@@ -111,12 +109,14 @@ pub type NoteText = Text where it.char_count() <= 5_000, "Keep a note to 5,000 c
 
 pub data Note { phrase: Phrase, text: NoteText, written_at: Moment }
 
-// For each author in a notebook. A notebook is sent whole, and only its author can remove a note, so
-// without this one of a pair could make it too large for the other to open.
+// For each author in a notebook. A notebook is sent whole, and only its author can remove a note,
+// so without this one of a pair could make it too large for the other to open.
 pub const most_notes = 2_000
 
 pub data NoteIndexes { author: store.Index<(Text, Text)> }  // by pairing and author
 
 pub NoteIndexes is store.Indexes<(Text, Text), Private<Note>> {
-  fn add_keys(edit self, key: (Text, Text), note: Private<Note>) { @author.add((key.0, note.owner)) }
+  fn add_keys(edit self, key: (Text, Text), note: Private<Note>) {
+    @author.add((key.0, note.owner))
+  }
 }

@@ -34,11 +34,12 @@ pub fn new_names_are_free(before: State, after: State) -> Bool {
     name => after.languages.count_by(it => it.name, name) == 1,
   )
 
-  languages_differ and after.subjects.all_new_values(
-    before.subjects,
-    subject => (subject.language_id, naming.key(subject.title)),
-    name => after.subjects.count_by(it => it.title, name) == 1,
-  )
+  languages_differ
+    and after.subjects.all_new_values(
+      before.subjects,
+      subject => (subject.language_id, naming.key(subject.title)),
+      name => after.subjects.count_by(it => it.title, name) == 1,
+    )
 }
 
 // Otherwise a withdrawal could be undone by adding the subject afresh, or someone could be left

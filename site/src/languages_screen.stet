@@ -11,10 +11,9 @@ import ./shell { Shell }
 view LanguagesScreen() at "/languages" in Shell {
   live rosters = await Server.speakers.rosters()
   live everyone = await Server.people.list()
-  live options = @everyone.filter(person => person.departure is none).map(person => combobox.Option {
-    value: person.id,
-    label: "{person.name} ({person.email})",
-  })
+  live options = @everyone
+    .filter(person => person.departure is none)
+    .map(person => combobox.Option { value: person.id, label: "{person.name} ({person.email})" })
 
   <Heading
     title="Languages"
