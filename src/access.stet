@@ -169,7 +169,9 @@ pub fn notes(db: State, user: User, pairing_id: Str) -> List<FoundNote> {
   claim before private_rows.read_as(_) { is_one_of_pair(db, user, pairing_id) }
   claim if succeeds {
     every found in result {
-      db.notes.row((pairing_id, found.id)) is some(stored) and stored.owner == found.author_id
+      db.notes.row((pairing_id, found.id)) is some(stored)
+        and stored.owner == found.author_id
+        and is_note_in(stored, found.note)
     }
   }
 
@@ -178,6 +180,10 @@ pub fn notes(db: State, user: User, pairing_id: Str) -> List<FoundNote> {
     note = stored.read(private_rows.read_as(stored.owner)) else panic("that's its owner")
     FoundNote { id: key.1, author_id: stored.owner, note }
   })
+}
+
+spec fn is_note_in(stored: Private<Note>, note: Note) -> Bool {
+  stored.read(private_rows.read_as(stored.owner)) is some(saved) and saved == note
 }
 
 pub spec fn is_one_of_pair(db: State, user: User, pairing_id: Str) -> Bool {

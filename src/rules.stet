@@ -148,6 +148,12 @@ pub fn notes_are_own(before: State, after: State, user_id: Str) -> Bool {
   })
 }
 
+pub fn notes_follow_acceptance(before: State, after: State) -> Bool {
+  after.notes.all_changes(before.notes, (key, _, now) => {
+    now is none or before.pairings.get(key.0)?.stage is some(:learning | :ready)
+  })
+}
+
 pub fn notes_are_within_limit(before: State, after: State) -> Bool {
   after.notes.all_changes(before.notes, (key, _, now) => {
     note = now else return true

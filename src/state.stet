@@ -168,6 +168,13 @@ pub State is saved_state.Stored {
     )
     proved require kept_offered
 
+    // The rule above, and the one on who may be a learner, both go by these rows.
+    kept_history = tx.keeps_rule(
+      "an offer is paused or withdrawn, and never removed",
+      offers.all_changes(before.offers, (_, _, now) => now is not none),
+    )
+    proved require kept_history
+
     kept_withdrawals = tx.keeps_rule(
       "a withdrawn subject stays withdrawn",
       offers.all_old_rows(before.offers, offer => offer != :withdrawn),
@@ -246,6 +253,12 @@ pub State is saved_state.Stored {
       rules.notes_are_own(before, after, tx.user_id),
     )
     proved require kept_notes
+
+    kept_notebooks = tx.keeps_rule(
+      "a note is only written once the speaker has accepted, and not if the lessons ended early",
+      rules.notes_follow_acceptance(before, after),
+    )
+    proved require kept_notebooks
 
     kept_note_limit = tx.keeps_rule(
       "nobody goes past their limit on notes in a notebook",

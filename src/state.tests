@@ -116,6 +116,10 @@ test "a subject that anyone has offered stays, in its own language" {
   expect is_allowed("cora", db => db.subjects.remove(id)) == (id == "songs")
 }
 
+test "an offer is paused or withdrawn, and never removed" {
+  expect not is_allowed("ann", db => db.offers.remove(("fishing", "ann")))
+}
+
 test "a withdrawn subject stays withdrawn" {
   user_id = each("ann", "cora")
   expect not is_allowed(user_id, db => db.offers.put(("weaving", "ann"), each(Offer.open, :paused)))
@@ -332,6 +336,17 @@ test "only a pair write in their notebook, and each changes only their own notes
   var before = sample_state()
   before.notes.put(("cy", "1"), Private("ann", note))
   expect is_allowed_from(before, user_id, db => db.notes.remove(("cy", "1"))) == (user_id == "ann")
+}
+
+test "a note is only written once the speaker has accepted, and not if the lessons ended early" {
+  note = Private("cy", Note { phrase: "Skeddan", text: "Herring", written_at: Moment.epoch() })
+  var before = sample_state()
+  stage = each(Stage.all)
+  put_pairing(edit before, "cy", stage)
+  before.notes.put(("cy", "1"), note)
+  expect is_allowed_from(before, "cy", db => db.notes.put(("cy", "2"), note))
+    == (stage is :learning | :ready)
+  expect is_allowed_from(before, "cy", db => db.notes.remove(("cy", "1")))
 }
 
 test "nobody goes past their limit on notes in a notebook" {
