@@ -13,8 +13,12 @@ test "each person is shown what's waiting for them, and nobody else's" {
     ann = archive.add_speaker("ann", [boats], places: 4)
     _ = archive.begin_lessons(boats, ann, add_learner("bo", [boats]))
     _ = archive.introduce(boats, ann, add_learner("cy", [boats]))
-    _ = ["di", "ed", "flo"].map(name => add_learner(name, [boats]))
-    new_member("eve").client.send(Server.speakers.claim_fluency(archive.language_id))
+    hopefuls = ["di", "ed", "flo"].map(name => add_learner(name, [boats]))
+    eve = new_member("eve")
+    eve.client.send(Server.speakers.claim_fluency(archive.language_id))
+    for member in hopefuls + [eve] {
+      expect member.client.send(Server.attention.own()) == Attention { is_new: false, requests: 0 }
+    }
 
     office = archive.coordinator.open_tab("/")
     expect office.texts(css(".prompt p"))

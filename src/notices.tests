@@ -3,6 +3,7 @@ import ./community { add_learner, open_archive }
 import ./main { play }
 import ./records { Pairing, Subject }
 import ./people
+import ./progress
 
 with scenarios
 
@@ -48,6 +49,23 @@ test "whoever didn't end a pairing is mailed, unless it ended in a death" {
 
     expect mail_to("ann", since).size == if ending is :left { 1 } else { 0 }
     expect mail_to("bo", since).size == if ending is :withdrawn { 1 } else { 0 }
+  })
+}
+
+test "the speaker is mailed if an introduction is taken back, and the learner if it's declined" {
+  play(() => {
+    archive = open_archive()
+    boats = archive.add_subject("Boats")
+    (ann, bo) = (archive.add_speaker("ann", [boats]), add_learner("bo", [boats]))
+    id = archive.introduce(boats, ann, bo)
+    wait(1m)
+    since = checkpoint()
+    archive.coordinator.send(Server.progress.take_step(id, :cancel))
+    expect mail_to("ann", since) is [letter] and letter.contains("You needn't answer bo")
+    expect mail_to("bo", since).is_empty()
+
+    ann.take_step(archive.introduce(boats, ann, bo), :decline)
+    expect mail_to("bo", since) is [letter] and letter.contains("ann can't teach you “Boats”")
   })
 }
 
