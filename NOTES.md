@@ -8,11 +8,32 @@ The brief leaves these open. Each says what the app does until the owner decides
 2. **What happens to lessons when their subject is withdrawn?** They end, and the speaker is warned
    first. That speaker no longer counts as one of its teachers.
 3. **Does someone count as a teacher as soon as they're declared ready?** Yes. But nobody is
-   introduced to them until they choose to take learners.
+   introduced to them until they choose to take learners. Someone who has already withdrawn that
+   subject doesn't count, though the mail still invites them to offer it.
 4. **Who says that someone is fluent?** A coordinator. Otherwise a stranger could make a subject look
    safer than it is.
 5. **May a helper answer for a speaker who doesn't use a computer?** No. The brief says that only the
    speaker can, so a helper has to sit with them.
+6. **Should a teacher be chosen so as to leave room for the next rarest subject?** Not now. Each wish
+   gets the teacher with the most free places, and the matcher never goes back. Say that Ann and Eve
+   have one place each and both teach the rarest subject. It may take Ann's, so that the next rarest,
+   for which only she has room, goes without, while Eve's place goes to a common one. A coordinator
+   can pair them by hand. The alternative is to swap teachers until no rarer wish can be met.
+7. **Should suggested and unanswered pairs count toward rarity?** No, since they aren't current
+   learners. So a subject with one teacher takes all three of her places, and her subject with two
+   teachers gets none. The alternative is to count each pair as it's suggested.
+8. **May a coordinator reword a subject that speakers have offered?** Yes, without asking them, even
+   if that changes what it covers. They still choose each learner. The alternative is to pause their
+   offers until they agree.
+9. **May someone remove their own notes after the lessons have ended?** Yes, so the other can lose
+   them. The alternative is to freeze the notebook, and then nobody can take back what they wrote.
+10. **Can a pair cut ties once the learner is ready?** No. They keep each other's contact details,
+    and can write in their notebook, for good. The alternative is a step that either can take.
+11. **When one teacher declares a learner ready, does their pairing with a second teacher end?** No.
+    It holds that teacher's place until one of them ends it. The alternative is to end it for them.
+12. **Can two members have the same name?** Yes, and anyone can change theirs to any text. Suggestions,
+    pairings and mail show only that name, so one member can pass for another. The alternative is to
+    show coordinators the address there too, or to have them approve a change of name.
 
 ## Rules that must always hold
 1. Only the speaker can accept a learner, decline them or declare them ready. A coordinator or an
@@ -65,6 +86,8 @@ The brief leaves these open. Each says what the app does until the owner decides
 - You can't untick a subject while you have an open pairing in it.
 - Recording that someone has left or died disables their account and ends their open pairings. Undoing
   that brings back their subjects and interests, but not the pairings.
+- Only an admin can record that a coordinator or another admin has left or died, and nobody can
+  record it of themselves.
 - When a pairing moves on, the other person in it gets an email: the speaker, if a coordinator moved
   it. None is sent when it ends because someone has left or died, so a coordinator should tell them.
 - A speaker's confirmation can't be removed while they teach a subject in that language. Someone who
@@ -74,7 +97,7 @@ The brief leaves these open. Each says what the app does until the owner decides
 - A subject is marked "No teacher", or else "Last voice" with one person, "Few voices" with up to
   four, and "Still shared" with more.
 - A pair can write in their notebook from being accepted, and still can once the learner is ready. If
-  the lessons end in any other way, they can only read it.
+  the lessons end in any other way, they can only read it and remove their own notes.
 - Each of a pair can keep 2,000 notes in a notebook. Once a language has 1,000 subjects, only a
   coordinator can add another.
 - Two languages, or two subjects in one language, can't have the same name, whatever its capitals, the

@@ -115,8 +115,8 @@ pub spec fn none_is_passed_over(
   }
 }
 
-// Choosing the one with the most free places spreads the load, and keeps a busy speaker's last
-// place for a subject that only they can teach.
+// Choosing the one with the most free places spreads the load. It doesn't look ahead, so it can
+// take a place that was a later wish's only one (question 6 in NOTES.md).
 fn freest_speaker(wish: Wish, places: Map<Text, Places>) -> Text? {
   claim if result is some(id) {
     wish.speaker_ids.has(id) and has_room(places, id, wish.learner_id)
