@@ -167,7 +167,7 @@ fn set_up_lessons(name: Str, admin: TestClient, speaker: TestClient, learner: Te
   // Every member may read the names of languages and subjects, so those don't have `name` in them.
   language = admin.send(Server.languages.add("Language {name.size}"))
   admin.send(Server.speakers.confirm(language, speaker_id))
-  titles: [Title] = ["Boats", "Songs", "Tides", "Peat"]
+  titles: [Title] = ["Boats", "Songs", "Tides"]
   pairs = titles.map(title => {
     subject_id = speaker.send(Server.subjects.add(language, Wording { title, description: "" }))
     speaker.send(Server.teaching.set_open(subject_id, true))
@@ -185,7 +185,7 @@ fn set_up_lessons(name: Str, admin: TestClient, speaker: TestClient, learner: Te
     _ = admin.send(Server.subjects.update(pairs[0].subject_id, change))
   }
 
-  learning = admin.send(Server.introductions.introduce(pairs[0]))
+  learning = admin.send(Server.suggestions.follow(pairs[0]))
   speaker.send(Server.progress.take_step(learning, :accept))
   speaker.send(Server.notebook.add(learning, "Word of {name}", "Note of {name}"))
 
@@ -198,9 +198,6 @@ fn set_up_lessons(name: Str, admin: TestClient, speaker: TestClient, learner: Te
   teach(admin, speaker, pairs[2], :stop)
   teach(admin, speaker, pairs[2], :declare_ready)
   teach(admin, learner, swapped, :declare_ready)
-
-  // This pair never part, so they can be suggested again.
-  admin.send(Server.progress.take_step(admin.send(Server.suggestions.follow(pairs[3])), :cancel))
 
   // An introduction comes last, so that the others try it before it's used up.
   introducing = Server.introductions.introduce(pairs[1])
