@@ -3,17 +3,6 @@
 ## Open questions
 The brief leaves these open. Each says what the app does until the owner decides otherwise.
 
-1. **Can a speaker take back a withdrawal?** The brief says "never again", so no. A speaker who only
-   wants a rest can pause the subject instead.
-2. **What happens to lessons when their subject is withdrawn?** They end, and the speaker is warned
-   first. That speaker no longer counts as one of its teachers.
-3. **Does someone count as a teacher as soon as they're declared ready?** Yes. But nobody is
-   introduced to them until they choose to take learners. Someone who has already withdrawn that
-   subject doesn't count, though the mail still invites them to offer it.
-4. **Who says that someone is fluent?** A coordinator. Otherwise a stranger could make a subject look
-   safer than it is.
-5. **May a helper answer for a speaker who doesn't use a computer?** No. The brief says that only the
-   speaker can, so a helper has to sit with them.
 6. **Should a teacher be chosen so as to leave room for the next rarest subject?** Not now. Each wish
    gets the teacher with the most free places, and the matcher never goes back. Say that Ann and Eve
    have one place each and both teach the rarest subject. It may take Ann's, so that the next rarest,
@@ -22,22 +11,15 @@ The brief leaves these open. Each says what the app does until the owner decides
 7. **Should suggested and unanswered pairs count toward rarity?** No, since they aren't current
    learners. So a subject with one teacher takes all three of her places, and her subject with two
    teachers gets none. The alternative is to count each pair as it's suggested.
-8. **May a coordinator reword a subject that speakers have offered?** Yes, without asking them, even
-   if that changes what it covers. They still choose each learner. The alternative is to pause their
-   offers until they agree.
-9. **May someone remove their own notes after the lessons have ended?** Yes, so the other can lose
-   them. The alternative is to freeze the notebook, and then nobody can take back what they wrote.
 10. **Can a pair cut ties once the learner is ready?** No. They keep each other's contact details,
     and can write in their notebook, for good. The alternative is a step that either can take.
-11. **When one teacher declares a learner ready, does their pairing with a second teacher end?** No.
-    It holds that teacher's place until one of them ends it. The alternative is to end it for them.
 12. **Can two members have the same name?** Yes, and anyone can change theirs to any text. Suggestions,
     pairings and mail show only that name, so one member can pass for another. The alternative is to
     show coordinators the address there too, or to have them approve a change of name.
 
 ## Rules that must always hold
 1. Only the speaker can accept a learner, decline them or declare them ready. A coordinator or an
-   admin can't do it for them.
+   admin can't do it for them, and a helper has to sit with them.
 2. Nobody is declared ready unless that speaker accepted them first. A pairing that's over stays over.
 3. A subject that a speaker has withdrawn stays withdrawn. It's never suggested for them again, and
    nobody is introduced to them for it, even by hand. It can be renamed, but no other subject in its
@@ -69,6 +51,15 @@ The brief leaves these open. Each says what the app does until the owner decides
 | An admin | The same | The same, and gives out roles |
 
 ## Other rules that a user would notice
+- Anyone can join. Every member sees each subject's counts, even where they're small enough to give
+  away who is counted. Notes and profiles aren't encrypted on the server's disk.
+- A speaker who only wants a rest can pause a subject. Withdrawing it ends its lessons, after a
+  warning, and they no longer count as one of its teachers.
+- A learner counts as a teacher as soon as they're declared ready, unless they've withdrawn that
+  subject. Nobody is introduced to them until they choose to take learners.
+- Being declared ready by one teacher doesn't end a pairing with a second. That holds its place until
+  one of the two ends it.
+- A coordinator can reword a subject without asking the speakers who offer it.
 - A place is for a person, so two subjects with the same learner take one. An unanswered introduction
   holds a place. A speaker has one place until they choose a number.
 - Lowering your places below the learners that you have ends nothing, and you can still accept
@@ -97,7 +88,8 @@ The brief leaves these open. Each says what the app does until the owner decides
 - A subject is marked "No teacher", or else "Last voice" with one person, "Few voices" with up to
   four, and "Still shared" with more.
 - A pair can write in their notebook from being accepted, and still can once the learner is ready. If
-  the lessons end in any other way, they can only read it and remove their own notes.
+  the lessons end in any other way, they can only read it and remove their own notes, which the
+  other then loses too.
 - Each of a pair can keep 2,000 notes in a notebook. Once a language has 1,000 subjects, only a
   coordinator can add another.
 - Two languages, or two subjects in one language, can't have the same name, whatever its capitals, the
