@@ -119,6 +119,37 @@ test "someone who can't be suggested doesn't use up their subject's turn" {
   })
 }
 
+test "the rarest subject doesn't take all of a speaker's places, before or after they're introduced"
+    with test_tabs {
+  play(() => {
+    archive = open_archive()
+    (nets, songs) = (archive.add_subject("Nets"), archive.add_subject("Songs"))
+    ann = archive.add_speaker("ann", [nets, songs], places: 3)
+    archive.add_speaker("eve", [songs]).client.send(Server.teaching.set_open(songs, false))
+    (bo, cy) = (add_learner("bo", [nets]), add_learner("cy", [nets]))
+    _ = (add_learner("di", [nets]), add_learner("flo", [songs]))
+    expect suggested(archive) == ["Nets: ann and bo", "Nets: ann and cy", "Songs: ann and flo"]
+
+    // The screen still goes by the true rarity.
+    office = archive.coordinator.open_tab("/suggestions")
+    expect office.texts(css(".suggested header :is(h2, .voices small, .badge)")) == [
+      "Nets",
+      "1 teacher, 0 learners",
+      "Last voice",
+      "Songs",
+      "2 teachers, 0 learners",
+      "Few voices",
+    ]
+    expect office.texts(css("[aria-label='Still hoping'] :is(a, small, .badge)"))
+      == ["Nets", "Manx · di", "No place left"]
+
+    ids = [bo, cy].map(learner => archive.introduce(nets, ann, learner))
+    expect suggested(archive) == ["Songs: ann and flo"]
+    for id in ids { ann.take_step(id, :accept) }
+    expect suggested(archive) == ["Songs: ann and flo"]
+  })
+}
+
 test "only a coordinator sees the suggestions, or sets one aside" {
   play(() => {
     archive = open_archive()
