@@ -158,7 +158,10 @@ fn World.expect_figures(self, plain: Model) {
 fn World.expect_board(self, plain: Model) {
   board = @archive.coordinator.send(Server.suggestions.board())
   var suggested = List<Trio>(), unmatched = List<(Text, Text, Holdup)>()
-  for tick in plain.queue() {
+  var wishes = plain.wishes()
+  while not wishes.is_empty() {
+    tick = plain.next(wishes, suggested)
+    wishes.retain(other => other != tick)
     best = plain.best(tick, suggested)
     if best.is_empty() {
       unmatched.push((@subject_ids[tick.1], names[tick.0], holdup(plain, tick)))

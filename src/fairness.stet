@@ -3,11 +3,36 @@ import ./records { Pair }
 import ./state { State }
 import ./terms
 
+// A subject's number for sharing places, once these pairs have been suggested. This counts people,
+// so nobody can be in it twice.
+pub spec fn number(db: State, earlier: [Pair], subject_id: Text) -> Int {
+  terms.everyone(db).count(id => {
+    terms.is_in_subject(db, subject_id, id) or is_suggested(earlier, subject_id, id)
+  })
+}
+
+pub spec fn is_suggested(pairs: [Pair], subject_id: Text, id: Text) -> Bool {
+  any pair in pairs { pair.subject_id == subject_id and pair.learner_id == id }
+}
+
+// Once these pairs have been suggested, the wish with the lowest rank is served next.
+pub spec fn rank(db: State, earlier: [Pair], subject_id: Text, id: Text) -> (Int, Int, Moment) {
+  (
+    number(db, earlier, subject_id),
+    terms.teacher_count(db, subject_id),
+    db.interests.row((subject_id, id)) else Moment.epoch(),
+  )
+}
+
+// Counting those before it, the pair at `at` had as good a right to be served as this other.
+pub spec fn comes_first(db: State, pairs: [Pair], at: Int, other: Pair) -> Bool {
+  rank(db, pairs[..at], pairs[at].subject_id, pairs[at].learner_id)
+    <= rank(db, pairs[..at], other.subject_id, other.learner_id)
+}
+
 pub spec fn are_rarest_first(db: State, pairs: [Pair]) -> Bool {
   every j in 0..pairs.size {
-    every i in 0..j {
-      terms.is_as_rare(db, pairs[i].subject_id, pairs[j].subject_id)
-    }
+    every i in 0..j { comes_first(db, pairs, i, pairs[j]) }
   }
 }
 
@@ -28,18 +53,14 @@ pub spec fn miss_nobody(db: State, pairs: [Pair]) -> Bool {
   }
 }
 
-// And none of that speaker's free places went to a commoner subject.
+// And none of that speaker's free places went to a subject that was commoner at the time.
 pub spec fn give_places_to_the_rarest(db: State, pairs: [Pair]) -> Bool {
   every missed: Pair {
-    every id: Text {
+    every i in 0..pairs.size {
       if is_left_out(db, pairs, missed)
-          and would_hold_place(db, pairs, missed.speaker_id, id)
-          and not terms.holds_place(db, missed.speaker_id, id) {
-        any pair in pairs {
-          pair.speaker_id == missed.speaker_id
-            and pair.learner_id == id
-            and terms.is_as_rare(db, pair.subject_id, missed.subject_id)
-        }
+          and pairs[i].speaker_id == missed.speaker_id
+          and takes_free_place(db, pairs, i) {
+        comes_first(db, pairs, i, missed)
       }
     }
   }
@@ -47,9 +68,12 @@ pub spec fn give_places_to_the_rarest(db: State, pairs: [Pair]) -> Bool {
 
 // These two may be suggested, but the learner is suggested no teacher for the subject.
 pub spec fn is_left_out(db: State, pairs: [Pair], missed: Pair) -> Bool {
-  terms.may_be_suggested(db, missed) and not any pair in pairs {
-    pair.subject_id == missed.subject_id and pair.learner_id == missed.learner_id
-  }
+  terms.may_be_suggested(db, missed)
+    and not is_suggested(pairs, missed.subject_id, missed.learner_id)
+}
+
+pub spec fn takes_free_place(db: State, pairs: [Pair], at: Int) -> Bool {
+  not would_hold_place(db, pairs[..at], pairs[at].speaker_id, pairs[at].learner_id)
 }
 
 pub spec fn would_hold_place(db: State, pairs: [Pair], speaker_id: Text, id: Text) -> Bool {

@@ -163,18 +163,23 @@ pub fn Model.candidates(self, tick: (Int, Int)) -> List<Trio> {
     })
 }
 
-// The ticks that need a teacher, in the order that they're served.
-pub fn Model.queue(self) -> List<(Int, Int)> {
-  hoping = @ticks.filter(tick => @is_hoping(tick))
-  (asked, queue) = (
-    hoping.filter(tick => @is_at(tick.0, tick.1, :waiting)),
-    hoping.filter(tick => not @is_at(tick.0, tick.1, :waiting)),
-  )
+// The ticks that need a teacher, oldest first.
+pub fn Model.wishes(self) -> List<(Int, Int)> {
+  @ticks.filter(tick => @is_hoping(tick) and not @is_at(tick.0, tick.1, :waiting))
+}
 
-  queue.sorted_by(tick => {
-    ahead = queue[..(queue.find(tick) else never)].filter(it => not @candidates(it).is_empty())
-    (teachers, learners, _) = @counts(tick.1)
-    (teachers + learners, teachers, (asked + ahead).count(it => it.1 == tick.1))
+// The one of these to serve next. The sort is stable, so a tie goes to the oldest.
+pub fn Model.next(self, wishes: [(Int, Int)], suggested: [Trio]) -> (Int, Int) {
+  wishes.sorted_by(tick => (@number(tick.1, suggested), @counts(tick.1).0))[0]
+}
+
+// The subject's rarity, plus those who are waiting or suggested, each person once.
+fn Model.number(self, subject: Int, suggested: [Trio]) -> Int {
+  List.filled_by(people, person => person).count(person => {
+    (not @gone.has(person) and @offers.get((person, subject)) is some(:open | :paused))
+      or @is_at(person, subject, :learning)
+      or @is_at(person, subject, :waiting)
+      or suggested.any(it => it.subject == subject and it.learner == person)
   })
 }
 

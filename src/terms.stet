@@ -14,6 +14,13 @@ pub spec fn is_learner(db: State, subject_id: Str, id: Str) -> Bool {
   is_here(db, id) and is_at(db, subject_id, id, :learning)
 }
 
+// Whether they count toward the subject's rarity, or are waiting for an answer in it.
+pub spec fn is_in_subject(db: State, subject_id: Str, id: Str) -> Bool {
+  is_teacher(db, subject_id, id)
+    or is_learner(db, subject_id, id)
+    or is_at(db, subject_id, id, :waiting)
+}
+
 // Whether they have a pairing at this stage, as a learner of this subject.
 pub spec fn is_at(db: State, subject_id: Str, id: Str, stage: Stage) -> Bool {
   any _, pairing in db.pairings.contents() {
