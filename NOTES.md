@@ -8,9 +8,6 @@ The brief leaves these open. Each says what the app does until the owner decides
    have one place each and both teach the rarest subject. It may take Ann's, so that the next rarest,
    for which only she has room, goes without, while Eve's place goes to a common one. A coordinator
    can pair them by hand. The alternative is to swap teachers until no rarer wish can be met.
-7. **Should suggested and unanswered pairs count toward rarity?** No, since they aren't current
-   learners. So a subject with one teacher takes all three of her places, and her subject with two
-   teachers gets none. The alternative is to count each pair as it's suggested.
 10. **Can a pair cut ties once the learner is ready?** No. They keep each other's contact details,
     and can write in their notebook, for good. The alternative is a step that either can take.
 12. **Can two members have the same name?** Yes, and anyone can change theirs to any text. Suggestions,
@@ -26,7 +23,11 @@ The brief leaves these open. Each says what the app does until the owner decides
    language can take a name that it has had since.
 4. A subject's rarity is its living teachers plus its current learners. Each person counts once,
    however many pairings they have. Someone who both teaches and learns it counts as a teacher.
-5. Suggestions start with the rarest subjects, and those get a speaker's free places first.
+5. No free place goes to a subject while a rarer one goes without for want of it. For sharing places,
+   a subject's number is its rarity, plus the people waiting for an answer in it, plus those suggested
+   for it so far, each person once. The next wish served is the one whose subject has the lowest
+   number, then the fewest teachers, and then the one ticked earliest. A wish that gets no teacher
+   adds nothing.
 6. Only a coordinator introduces a pair, and only if the speaker is offering the subject and the
    learner has ticked it. Nobody is paired with themselves.
 7. Nobody is introduced to a speaker who has no place for them.
@@ -65,10 +66,9 @@ The brief leaves these open. Each says what the app does until the owner decides
 - Lowering your places below the learners that you have ends nothing, and you can still accept
   someone who has already been introduced.
 - A learner is current from being accepted until they're ready or the lessons end.
-- Of two subjects with as many people, the one with fewer teachers is rarer. Subjects that are equally
-  rare take turns at the free places.
-- Within a subject, whoever ticked it first is suggested first, with the teacher who has the most free
-  places.
+- The counts, badges and order of subjects on every screen go by the true rarity, and not by rule 5's
+  number. Of two subjects with as many people, the one with fewer teachers is rarer.
+- A learner is suggested the teacher who has the most free places.
 - A learner is suggested one teacher for a subject at a time. A coordinator can add a second by hand.
 - A pair isn't suggested again for a subject if the speaker declined, either of them ended it, or a
   coordinator set it aside. A coordinator can still introduce them by hand.

@@ -8,7 +8,7 @@ pub data Wish {
   subject_id: Text,
   learner_id: Text,
   rarity: Rarity,
-  turn: Int,  // how many people are ahead of them for this subject
+  number: Size,  // the subject's number for sharing places, before anyone is suggested
   ticked_at: Moment,
   speaker_ids: List<Text>,  // those whom they could be introduced to, given a place
 }
@@ -16,14 +16,22 @@ pub data Wish {
 // `speaker_id` is none if none of the wish's speakers had a place left.
 pub data Match { wish: Wish, speaker_id: Text? }
 
-// Going by turn lets subjects that are equally rare share a speaker, and not one take every place.
-fn Wish.priority(self) -> (Int, Int, Int, Moment) {
-  (@rarity.people(), @rarity.teachers, @turn, @ticked_at)
+// The lowest is served first: the subject's number, then its teachers, then when it was ticked.
+type Rank = (Int, Int, Moment)
+
+// `suggested` is how many people have been suggested for its subject so far.
+fn Wish.rank(self, suggested: Int) -> Rank { (@number + suggested, @rarity.teachers, @ticked_at) }
+
+// The wish at the front of a line, which is `lines[line][at]`.
+data Turn { rank: Rank, line: Size, at: Size, suggested: Size }
+
+fn is_before(first: Turn, second: Turn) -> Bool {
+  (first.rank, first.line) < (second.rank, second.line)
 }
 
-// Returns a Match for each wish, in the order that they were served, and fills the places it gives.
-pub fn assign(wishes: [Wish], edit places: Map<Text, Places>) -> List<Match> {
-  claim is_permutation(result.map(found => found.wish), wishes)
+// Each line has one subject's wishes, in the order that they were ticked. Returns a Match for each
+// wish, in the order that they were served, and fills the places that it gives.
+pub fn assign(lines: [List<Wish>], edit places: Map<Text, Places>) -> List<Match> {
   claim every found in result {
     if found.speaker_id is some(id) { found.wish.speaker_ids.has(id) }
   }
@@ -33,17 +41,28 @@ pub fn assign(wishes: [Wish], edit places: Map<Text, Places>) -> List<Match> {
   claim none_is_overfilled(result, places)
   claim none_is_passed_over(result, old places, places)
 
-  queue = wishes.sorted_by(wish => wish.priority())
+  // A suggestion only changes its own subject's number, so the other lines keep their turns.
+  var turns = Heap<Turn>()
+  for line, wishes in lines {
+    first = wishes.first() else continue
+    turns.push(Turn { rank: first.rank(0), line, at: 0, suggested: 0 }, is_before)
+  }
+
   var matches = List<Match>()
-  for done, wish in queue {
-    invariant identical(matches.map(found => found.wish), queue[..done])
+  while turns.pop(is_before) is some(turn) {
     invariant are_filled_by(matches, old places, places)
     invariant none_is_overfilled(matches, places)
     invariant none_is_passed_over(matches, old places, places)
 
+    wish = lines[turn.line][turn.at]
     speaker_id = freest_speaker(wish, places)
     if speaker_id is some(id) and edit places.get(id) is some(theirs) {
       theirs.learners.add(wish.learner_id)
+    }
+
+    if lines[turn.line].get(turn.at + 1) is some(next) {
+      suggested = turn.suggested + if speaker_id is none { 0 } else { 1 }
+      turns.push(Turn { ..turn, rank: next.rank(suggested), at: turn.at + 1, suggested }, is_before)
     }
 
     matches.push(Match { wish, speaker_id })
@@ -52,15 +71,21 @@ pub fn assign(wishes: [Wish], edit places: Map<Text, Places>) -> List<Match> {
   matches
 }
 
+// Each was served ahead of the later ones by the ranks that they had at the time.
 pub spec fn are_in_order(matches: [Match]) -> Bool {
   every j in 0..matches.size {
-    every i in 0..j { is_as_rare(matches[i].wish.rarity, matches[j].wish.rarity) }
+    every i in 0..j {
+      rank_after(matches[..i], matches[i].wish) <= rank_after(matches[..i], matches[j].wish)
+    }
   }
 }
 
-spec fn is_as_rare(first: Rarity, second: Rarity) -> Bool {
-  (people, others) = (first.teachers + first.learners, second.teachers + second.learners)
-  people < others or (people == others and first.teachers <= second.teachers)
+pub spec fn rank_after(earlier: [Match], wish: Wish) -> (Int, Int, Moment) {
+  (wish.number + suggested_for(earlier, wish.subject_id), wish.rarity.teachers, wish.ticked_at)
+}
+
+pub spec fn suggested_for(matches: [Match], subject_id: Text) -> Int {
+  matches.count(found => found.speaker_id is not none and found.wish.subject_id == subject_id)
 }
 
 pub spec fn Match.gives(self, speaker_id: Text, learner_id: Text) -> Bool {
@@ -93,21 +118,18 @@ pub spec fn none_is_overfilled(matches: [Match], places: Map<Text, Places>) -> B
   }
 }
 
-// A wish only goes unmet if each of its speakers is full, and gave no free place to a commoner
-// subject.
+// A wish only goes unmet if each of its speakers is full, and gave no free place after that.
 pub spec fn none_is_passed_over(
   matches: [Match],
   before: Map<Text, Places>,
   after: Map<Text, Places>,
 ) -> Bool {
-  every unmet in matches {
+  every at, unmet in matches {
     if unmet.speaker_id is none {
       every speaker_id in unmet.wish.speaker_ids {
         not has_room(after, speaker_id, unmet.wish.learner_id) and every id: Text {
           if holds(after, speaker_id, id) and not holds(before, speaker_id, id) {
-            any found in matches {
-              found.gives(speaker_id, id) and is_as_rare(found.wish.rarity, unmet.wish.rarity)
-            }
+            any i in 0..at { matches[i].gives(speaker_id, id) }
           }
         }
       }

@@ -1,30 +1,31 @@
-fn wish(
-  subject_id: Str,
-  people: Size,
-  learner_id: Str,
-  speaker_ids: [Text],
-  turn: Int = 0,
-) -> Wish {
+// Its subject has one teacher, and nobody is waiting.
+fn wish(subject_id: Str, people: Size, learner_id: Str, speaker_ids: [Text], day: u8 = 0) -> Wish {
   Wish {
     subject_id,
     learner_id,
     rarity: Rarity { teachers: 1, learners: people - 1 },
-    turn,
-    ticked_at: Moment.epoch(),
+    number: people,
+    ticked_at: Moment.epoch() + 24h * Int(day),
     speaker_ids,
   }
+}
+
+fn in_lines(wishes: [Wish]) -> List<List<Wish>> {
+  Set.of(wishes.map(it => copy it.subject_id))
+    .keys()
+    .map(id => wishes.filter(it => it.subject_id == id).sorted_by(it => it.ticked_at))
 }
 
 // Returns the pairs that are made when the speakers have this many places, and no learners yet.
 fn pairs(wishes: [Wish], capacities: [(Text, Int)]) -> List<Text> {
   var free = Map.of(capacities, ((id, capacity)) => (copy id, Places { capacity, learners: Set() }))
-  assign(wishes, edit free).filter_map(found => {
+  assign(in_lines(wishes), edit free).filter_map(found => {
     some(Text("{found.wish.subject_id}: {try found.speaker_id} and {found.wish.learner_id}"))
   })
 }
 
 test "a speaker's last place goes to the rarest subject, whoever asked first" {
-  wishes = [wish("songs", 3, "bo", ["ann"]), wish("boats", 2, "cy", ["ann"], turn: 4)]
+  wishes = [wish("songs", 3, "bo", ["ann"]), wish("boats", 2, "cy", ["ann"], day: 4)]
   expect pairs(wishes, [("ann", 1)]) == ["boats: ann and cy"]
 }
 
@@ -36,10 +37,30 @@ test "of two subjects with as many people, the one with fewer teachers comes fir
 test "subjects that are equally rare take turns" {
   wishes = [
     wish("boats", 1, "bo", ["ann"]),
-    wish("boats", 1, "cy", ["ann"], turn: 1),
-    wish("songs", 1, "di", ["ann"]),
+    wish("boats", 1, "cy", ["ann"], day: 1),
+    wish("songs", 1, "di", ["ann"], day: 2),
   ]
   expect pairs(wishes, [("ann", 2)]) == ["boats: ann and bo", "songs: ann and di"]
+}
+
+test "once a subject has caught up with another, the earlier tick comes first" {
+  day: u8 = each(1, 3)
+  wishes = [
+    wish("boats", 1, "bo", ["ann"]),
+    wish("boats", 1, "cy", ["ann"], day: 2),
+    wish("songs", 2, "di", ["ann"], day: day),
+  ]
+  second = if day == 1 { "songs: ann and di" } else { "boats: ann and cy" }
+  expect pairs(wishes, [("ann", 2)]) == ["boats: ann and bo", second]
+}
+
+test "a wish that gets no teacher adds nothing to its subject's number" {
+  wishes = [
+    wish("boats", 1, "bo", ["eve"]),
+    wish("boats", 1, "cy", ["ann"], day: 1),
+    wish("songs", 1, "di", ["ann"], day: 2),
+  ]
+  expect pairs(wishes, [("ann", 1), ("eve", 0)]) == ["boats: ann and cy"]
 }
 
 test "a learner goes to the teacher with the most free places" {
@@ -54,26 +75,40 @@ test "one place covers all of a learner's subjects with that speaker" {
 }
 
 type Few = Int where 0 <= it <= 3
-data DrawnWish { people: Few, learner: Few, turn: Few, speakers: List<Few> }
+data DrawnWish { subject: Few, learner: Few, day: Few, speakers: List<Few> }
 
 test "no speaker is overfilled, and nobody goes without while a commoner subject takes their place" (
   drawn: List<DrawnWish>,
+  others: [Few; 4],
   capacities: [Few; 4],
 ) {
-  wishes = drawn.map(
-    it => wish("any", it.people + 1, "{it.learner}", it.speakers.map(n => Text("{n}")), it.turn)
-  )
+  // Nobody can tick a subject twice.
+  wishes = Map.of(drawn, it => ((it.subject, it.learner), copy it)).values().map(it => {
+    speaker_ids = it.speakers.map(n => Text("{n}"))
+    wish("{it.subject}", others[it.subject] + 1, "{it.learner}", speaker_ids, day: u8(it.day))
+  })
+
   var free = Map<Text, Places>()
   for n, capacity in capacities { free["{n}"] = Places { capacity, learners: Set() } }
-  matches = assign(wishes, edit free)
+  matches = assign(in_lines(wishes), edit free)
+  expect matches.size == wishes.size and wishes.all(it => matches.any(found => found.wish == it))
 
   for n, capacity in capacities {
-    theirs = matches.filter(found => found.speaker_id == some(Text("{n}")))
-    expect Set.of(theirs.map(found => found.wish.learner_id)).size <= capacity
-    for unmet in matches {
-      if unmet.speaker_id is not none or not unmet.wish.speaker_ids.has("{n}") { continue }
-      as_rare = theirs.filter(found => found.wish.rarity.people() <= unmet.wish.rarity.people())
-      expect Set.of(as_rare.map(found => found.wish.learner_id)).size == capacity
+    var learners = Set<Text>()
+    missed = matches.filter(it => it.speaker_id is none and it.wish.speaker_ids.has("{n}"))
+    for at, found in matches {
+      if found.speaker_id != some(Text("{n}")) or learners.has(found.wish.learner_id) { continue }
+      learners.add(found.wish.learner_id)
+      for unmet in missed {
+        expect number_after(matches[..at], found.wish) <= number_after(matches[..at], unmet.wish)
+      }
     }
+
+    expect if missed.is_empty() { learners.size <= capacity } else { learners.size == capacity }
   }
+}
+
+fn number_after(earlier: [Match], wanted: Wish) -> Int {
+  wanted.number
+    + earlier.count(it => it.speaker_id is not none and it.wish.subject_id == wanted.subject_id)
 }

@@ -56,19 +56,6 @@ pub proof fn keeps_order(db: State, matches: [Match]) {
   require every found in matches { is_true(db, found.wish) }
   require matching.are_in_order(matches)
   claim fairness.are_rarest_first(db, pairs_of(matches))
-
-  prove every j in 0..matches.size {
-    every i in 0..j {
-      terms.is_as_rare(db, matches[i].wish.subject_id, matches[j].wish.subject_id)
-    }
-  }
-
-  met = matches.filter(found => found.speaker_id is not none)
-  prove every j in 0..met.size {
-    every i in 0..j {
-      terms.is_as_rare(db, met[i].wish.subject_id, met[j].wish.subject_id)
-    }
-  }
 }
 
 pub proof fn shares_fairly(
@@ -128,19 +115,6 @@ pub proof fn shares_fairly(
       after.get(missed.speaker_id) is some(theirs)
         and theirs.capacity == terms.capacity(db, missed.speaker_id)
         and not theirs.has_room_for(missed.learner_id)
-    }
-  }
-
-  prove every missed: Pair {
-    every id: Text {
-      if fairness.is_left_out(db, pairs, missed)
-          and fairness.would_hold_place(db, pairs, missed.speaker_id, id)
-          and not terms.holds_place(db, missed.speaker_id, id) {
-        any found in matches {
-          found.gives(missed.speaker_id, id)
-            and terms.is_as_rare(db, found.wish.subject_id, missed.subject_id)
-        }
-      }
     }
   }
 }

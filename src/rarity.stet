@@ -27,6 +27,17 @@ pub fn of(db: State, subject_id: Str) -> Rarity {
   Rarity { teachers: teachers.size, learners: learners.size }
 }
 
+// The subject's people and those who are waiting for an answer in it, each once. This is only for
+// sharing places, and no screen shows it.
+pub fn with_waiting(db: State, subject_id: Str) -> Size {
+  claim result == terms.everyone(db).count(id => terms.is_in_subject(db, subject_id, id))
+
+  Keepers { teachers, learners } = keepers(db, subject_id)
+  people = Set.of(teachers.keys() + learners.keys() + learners_at(db, subject_id, :waiting))
+  proof terms.size_is_count(people, terms.everyone(db), id => terms.is_in_subject(db, subject_id, id))
+  people.size
+}
+
 // Someone who both teaches the subject and learns it from another speaker is only a teacher here.
 pub fn keepers(db: State, subject_id: Str) -> Keepers {
   claim every id: Text { result.teachers.has(id) == is_teacher(db, subject_id, id) }

@@ -31,7 +31,7 @@ pub type Holdup = no_teacher | nobody_available | no_place
 pub data Unmatched { subject_id: Text, learner: Text, holdup: Holdup }
 pub data SetAside { key pair: Pair, subject: Text, speaker: Text, learner: Text }
 
-// The subjects and the suggestions both have the rarest first.
+// The subjects have the rarest first, and the suggestions are in the order that they were served.
 pub data Board {
   subjects: List<Subject>,
   suggestions: List<Suggestion>,

@@ -150,6 +150,29 @@ test "the rarest subject doesn't take all of a speaker's places, before or after
   })
 }
 
+test "someone who is waiting for a second teacher counts once in their subject's number" {
+  play(() => {
+    archive = open_archive()
+    (boats, tides) = (archive.add_subject("Boats"), archive.add_subject("Tides"))
+    (eve, flo) = (archive.add_speaker("eve", [boats]), archive.add_speaker("flo", [boats]))
+    _ = (
+      archive.add_speaker("gus", [tides], places: 0),
+      archive.add_speaker("ida", [tides], places: 0),
+    )
+    _ = archive.add_speaker("jo", [tides], places: 0)
+    _ = archive.add_speaker("ann", [boats, tides])
+    bo = add_learner("bo", [boats])
+    first = archive.introduce(boats, eve, bo)
+    _ = archive.introduce(boats, flo, bo)
+    _ = (add_learner("di", [tides]), add_learner("cy", [boats]))
+
+    // Both subjects have four people, and Boats has fewer teachers.
+    expect suggested(archive) == ["Boats: ann and cy"]
+    eve.take_step(first, :accept)
+    expect suggested(archive) == ["Boats: ann and cy"]
+  })
+}
+
 test "only a coordinator sees the suggestions, or sets one aside" {
   play(() => {
     archive = open_archive()

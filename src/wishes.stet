@@ -3,13 +3,13 @@ import ./fairness
 import ./introductions
 import ./matching { Match, Wish }
 import ./places { Places }
-import ./plan_proof { are_all_places, are_all_wishes, is_true, pairs_of }
+import ./plan_proof { are_all_places, is_true, pairs_of }
 import ./rarity
 import ./records { Pair }
 import ./state { State }
 import ./terms
 
-// Returns every wish, rarest first, with the speaker to suggest for it if there is one.
+// Returns every wish, in the order that it's served, with the speaker to suggest for it if there is one.
 pub fn plan(db: State) -> List<Match> {
   spec pairs = pairs_of(result)
   claim every found in result { is_true(db, found.wish) }
@@ -21,8 +21,8 @@ pub fn plan(db: State) -> List<Match> {
 
   var free = all_places(db)
   spec before = free
-  wishes = all_wishes(db)
-  matches = matching.assign(wishes, edit free)
+  lines = all_lines(db)
+  matches = matching.assign(lines, edit free)
   proof {
     plan_proof.keeps_order(db, matches)
     plan_proof.shares_fairly(db, matches, before, free)
@@ -43,24 +43,9 @@ fn all_places(db: State) -> Map<Text, Places> {
   free
 }
 
-fn all_wishes(db: State) -> List<Wish> {
-  claim are_all_wishes(db, result)
-
-  subject_ids = db.subjects.all().keys()
-  var wishes = List<Wish>()
-  for done, subject_id in subject_ids {
-    invariant every pair: Pair {
-      if subject_ids[..done].has(pair.subject_id) and terms.may_be_suggested(db, pair) {
-        any wish in wishes {
-          wish.subject_id == pair.subject_id and wish.learner_id == pair.learner_id
-        }
-      }
-    }
-
-    wishes.append(for_subject(db, subject_id))
-  }
-
-  wishes
+// Each subject's wishes.
+fn all_lines(db: State) -> List<List<Wish>> {
+  db.subjects.all().keys().map(subject_id => for_subject(db, subject_id))
 }
 
 fn for_subject(db: State, subject_id: Str) -> List<Wish> {
@@ -75,10 +60,9 @@ fn for_subject(db: State, subject_id: Str) -> List<Wish> {
   (counted, teachers) = (rarity.of(db, subject_id), rarity.teachers_of(db, subject_id))
   hopefuls = rarity.hopefuls(db, subject_id)
   introduced = Set.of(rarity.learners_at(db, subject_id, :waiting))
+  number = rarity.with_waiting(db, subject_id)
 
-  // Those who are waiting for an answer have had their turn, so the order doesn't shift as a
-  // coordinator works down the list.
-  var wishes = List<Wish>(), turn = hopefuls.count(id => introduced.has(id))
+  var wishes = List<Wish>()
   for done, learner_id in hopefuls {
     invariant every id in hopefuls[..done] {
       introduced.has(id) or any wish in wishes { wish.learner_id == id }
@@ -88,8 +72,7 @@ fn for_subject(db: State, subject_id: Str) -> List<Wish> {
     speaker_ids =
       teachers.filter(speaker_id => may_suggest(db, Pair { subject_id, speaker_id, learner_id }))
     ticked_at = db.interests.get((subject_id, learner_id)) else panic("a hopeful has ticked it")
-    wishes.push(Wish { subject_id, learner_id, rarity: counted, turn, ticked_at, speaker_ids })
-    if not speaker_ids.is_empty() { turn += 1 }
+    wishes.push(Wish { subject_id, learner_id, rarity: counted, number, ticked_at, speaker_ids })
   }
 
   wishes
