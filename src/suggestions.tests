@@ -150,6 +150,18 @@ test "the rarest subject doesn't take all of a speaker's places, before or after
   })
 }
 
+test "a learner keeps to their own speaker, which leaves another's last place free" {
+  play(() => {
+    archive = open_archive()
+    (boats, nets) = (archive.add_subject("Boats"), archive.add_subject("Nets"))
+    (ann, _) = (archive.add_speaker("ann", [boats, nets]), archive.add_speaker("eve", [boats]))
+    (bo, _) = (add_learner("bo", [nets, boats]), add_learner("cy", [boats]))
+    expect suggested(archive) == ["Nets: ann and bo", "Boats: ann and bo", "Boats: eve and cy"]
+    _ = archive.begin_lessons(nets, ann, bo)
+    expect suggested(archive) == ["Boats: ann and bo", "Boats: eve and cy"]
+  })
+}
+
 test "someone who is waiting for a second teacher counts once in their subject's number" {
   play(() => {
     archive = open_archive()
