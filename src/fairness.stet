@@ -66,6 +66,20 @@ pub spec fn give_places_to_the_rarest(db: State, pairs: [Pair]) -> Bool {
   }
 }
 
+// A learner only takes a free place if none of their own speakers could teach them that subject. A
+// speaker who has more learners than they now want can't.
+pub spec fn waste_no_place(db: State, pairs: [Pair]) -> Bool {
+  every i in 0..pairs.size {
+    every speaker_id: Text {
+      if terms.may_be_suggested(db, Pair { ..pairs[i], speaker_id })
+          and would_hold_place(db, pairs[..i], speaker_id, pairs[i].learner_id)
+          and terms.places_taken(db, speaker_id) <= terms.capacity(db, speaker_id) {
+        not takes_free_place(db, pairs, i)
+      }
+    }
+  }
+}
+
 // These two may be suggested, but the learner is suggested no teacher for the subject.
 pub spec fn is_left_out(db: State, pairs: [Pair], missed: Pair) -> Bool {
   terms.may_be_suggested(db, missed)

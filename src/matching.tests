@@ -77,19 +77,27 @@ test "one place covers all of a learner's subjects with that speaker" {
 type Few = Int where 0 <= it <= 3
 data DrawnWish { subject: Few, learner: Few, day: Few, speakers: List<Few> }
 
+// Nobody can tick a subject twice. `others` is how many learners each subject has.
+fn wishes_of(drawn: [DrawnWish], others: [Few; 4]) -> List<Wish> {
+  Map.of(drawn, it => ((it.subject, it.learner), copy it)).values().map(it => {
+    speaker_ids = it.speakers.map(n => Text("{n}"))
+    wish("{it.subject}", others[it.subject] + 1, "{it.learner}", speaker_ids, day: u8(it.day))
+  })
+}
+
+fn empty_places(capacities: [Few; 4]) -> Map<Text, Places> {
+  var free = Map<Text, Places>()
+  for n, capacity in capacities { free["{n}"] = Places { capacity, learners: Set() } }
+  free
+}
+
 test "no speaker is overfilled, and nobody goes without while a commoner subject takes their place" (
   drawn: List<DrawnWish>,
   others: [Few; 4],
   capacities: [Few; 4],
 ) {
-  // Nobody can tick a subject twice.
-  wishes = Map.of(drawn, it => ((it.subject, it.learner), copy it)).values().map(it => {
-    speaker_ids = it.speakers.map(n => Text("{n}"))
-    wish("{it.subject}", others[it.subject] + 1, "{it.learner}", speaker_ids, day: u8(it.day))
-  })
-
-  var free = Map<Text, Places>()
-  for n, capacity in capacities { free["{n}"] = Places { capacity, learners: Set() } }
+  wishes = wishes_of(drawn, others)
+  var free = empty_places(capacities)
   matches = assign(in_lines(wishes), edit free)
   expect matches.size == wishes.size and wishes.all(it => matches.any(found => found.wish == it))
 
@@ -111,4 +119,26 @@ test "no speaker is overfilled, and nobody goes without while a commoner subject
 fn number_after(earlier: [Match], wanted: Wish) -> Int {
   wanted.number
     + earlier.count(it => it.speaker_id is not none and it.wish.subject_id == wanted.subject_id)
+}
+
+test "nobody takes a free place when a speaker whom they already have could teach them" (
+  drawn: List<DrawnWish>,
+  capacities: [Few; 4],
+  held: List<(Few, Few)>,
+) {
+  var free = empty_places(capacities)
+  var holders = Set.of(held.map(((speaker, learner)) => (Text("{speaker}"), Text("{learner}"))))
+  for (speaker_id, learner_id) in holders {
+    if edit free.get(speaker_id) is some(theirs) { theirs.learners.add(learner_id) }
+  }
+
+  overfull = Set.of(free.keys().filter(id => free[id].learners.size > free[id].capacity))
+  for found in assign(in_lines(wishes_of(drawn, [0; 4])), edit free) {
+    learner_id = found.wish.learner_id
+    own = found.wish.speaker_ids.filter(
+      id => holders.has((id, learner_id)) and not overfull.has(id)
+    )
+    expect own.is_empty() or (found.speaker_id is some(id) and own.has(id))
+    if found.speaker_id is some(id) { holders.add((id, learner_id)) }
+  }
 }

@@ -120,10 +120,13 @@ fn Model.may_introduce(self, trio: Trio) -> Bool {
     and not @lessons.any(it => it.trio == trio and it.is_open())
 }
 
+fn Model.holding(self, extra: [Trio]) -> List<Trio> {
+  @lessons.filter(it => it.is_open()).map(it => it.trio) + extra
+}
+
 // This is below 0 for a speaker who has more learners than they want. `extra` hold places too.
 pub fn Model.free_places(self, speaker: Int, extra: [Trio]) -> Int {
-  holding = @lessons.filter(it => it.is_open()).map(it => it.trio) + extra
-  learners = Set.of(holding.filter(it => it.speaker == speaker).map(it => it.learner))
+  learners = Set.of(@holding(extra).filter(it => it.speaker == speaker).map(it => it.learner))
   (@places.get(speaker) else 1) - learners.size
 }
 
@@ -183,9 +186,15 @@ fn Model.number(self, subject: Int, suggested: [Trio]) -> Int {
   })
 }
 
-// Those of a tick's candidates who have the most free places. NOTES.md lets any of them be chosen.
+// Those of a tick's candidates who have the most free places, from among the learner's own speakers
+// if any of them has room. NOTES.md lets any of these be chosen.
 pub fn Model.best(self, tick: (Int, Int), suggested: [Trio]) -> List<Trio> {
   roomy = @candidates(tick).filter(trio => @has_room(trio, suggested))
-  most = roomy.map(trio => @free_places(trio.speaker, suggested)).max()
-  roomy.filter(trio => @free_places(trio.speaker, suggested) == most)
+  own = roomy.filter(trio => {
+    @holding(suggested).any(it => it.speaker == trio.speaker and it.learner == trio.learner)
+  })
+
+  choices = if own.is_empty() { roomy } else { own }
+  most = choices.map(trio => @free_places(trio.speaker, suggested)).max()
+  choices.filter(trio => @free_places(trio.speaker, suggested) == most)
 }

@@ -60,6 +60,7 @@ export query board(staff: Staff, db: State) -> Board {
   claim succeeds and fairness.fit_the_places(db, pairs_on(result))
   claim succeeds and fairness.miss_nobody(db, pairs_on(result))
   claim succeeds and fairness.give_places_to_the_rarest(db, pairs_on(result))
+  claim succeeds and fairness.waste_no_place(db, pairs_on(result))
 
   // The screen puts each suggestion under its subject, so this is the order that it shows.
   claim succeeds and subjects.has_every_subject(db, result.subjects)

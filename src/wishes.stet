@@ -18,6 +18,7 @@ pub fn plan(db: State) -> List<Match> {
   claim fairness.fit_the_places(db, pairs)
   claim fairness.miss_nobody(db, pairs)
   claim fairness.give_places_to_the_rarest(db, pairs)
+  claim fairness.waste_no_place(db, pairs)
 
   var free = all_places(db)
   spec before = free
