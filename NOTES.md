@@ -3,11 +3,6 @@
 ## Open questions
 The brief leaves these open. Each says what the app does until the owner decides otherwise.
 
-6. **Should a teacher be chosen so as to leave room for the next rarest subject?** Not now. Each wish
-   gets the teacher with the most free places, and the matcher never goes back. Say that Ann and Eve
-   have one place each and both teach the rarest subject. It may take Ann's, so that the next rarest,
-   for which only she has room, goes without, while Eve's place goes to a common one. A coordinator
-   can pair them by hand. The alternative is to swap teachers until no rarer wish can be met.
 10. **Can a pair cut ties once the learner is ready?** No. They keep each other's contact details,
     and can write in their notebook, for good. The alternative is a step that either can take.
 12. **Can two members have the same name?** Yes, and anyone can change theirs to any text. Suggestions,
@@ -68,7 +63,8 @@ The brief leaves these open. Each says what the app does until the owner decides
 - A learner is current from being accepted until they're ready or the lessons end.
 - The counts, badges and order of subjects on every screen go by the true rarity, and not by rule 5's
   number. Of two subjects with as many people, the one with fewer teachers is rarer.
-- A learner is suggested the teacher who has the most free places.
+- Of the teachers who may be suggested and have room, a learner gets one with whom they already hold
+  a place, or have been suggested so far. After that it goes by the most free places.
 - A learner is suggested one teacher for a subject at a time. A coordinator can add a second by hand.
 - A pair isn't suggested again for a subject if the speaker declined, either of them ended it, or a
   coordinator set it aside. A coordinator can still introduce them by hand.

@@ -55,7 +55,7 @@ pub fn assign(lines: [List<Wish>], edit places: Map<Text, Places>) -> List<Match
     invariant none_is_passed_over(matches, old places, places)
 
     wish = lines[turn.line][turn.at]
-    speaker_id = freest_speaker(wish, places)
+    speaker_id = best_speaker(wish, places)
     if speaker_id is some(id) and edit places.get(id) is some(theirs) {
       theirs.learners.add(wish.learner_id)
     }
@@ -90,10 +90,6 @@ pub spec fn suggested_for(matches: [Match], subject_id: Text) -> Int {
 
 pub spec fn Match.gives(self, speaker_id: Text, learner_id: Text) -> Bool {
   @speaker_id == some(speaker_id) and @wish.learner_id == learner_id
-}
-
-spec fn holds(places: Map<Text, Places>, speaker_id: Text, learner_id: Text) -> Bool {
-  places.get(speaker_id) is some(theirs) and theirs.learners.has(learner_id)
 }
 
 // Each speaker has the learners that they had, and those who were matched with them.
@@ -137,9 +133,10 @@ pub spec fn none_is_passed_over(
   }
 }
 
-// Choosing the one with the most free places spreads the load. It doesn't look ahead, so it can
-// take a place that was a later wish's only one (question 6 in NOTES.md).
-fn freest_speaker(wish: Wish, places: Map<Text, Places>) -> Text? {
+// A speaker whom the learner already has needs no new place for them. After that, the one with the
+// most free places spreads the load. It doesn't look ahead, so it can take a place that was a later
+// wish's only one.
+fn best_speaker(wish: Wish, places: Map<Text, Places>) -> Text? {
   claim if result is some(id) {
     wish.speaker_ids.has(id) and has_room(places, id, wish.learner_id)
   }
@@ -150,9 +147,13 @@ fn freest_speaker(wish: Wish, places: Map<Text, Places>) -> Text? {
 
   wish.speaker_ids
     .filter(id => has_room(places, id, wish.learner_id))
-    .max_by(id => places.get(id)?.free() else 0)
+    .max_by(id => (holds(places, id, wish.learner_id), places.get(id)?.free() else 0))
 }
 
 fn has_room(places: Map<Text, Places>, speaker_id: Str, learner_id: Str) -> Bool {
   places.get(speaker_id) is some(theirs) and theirs.has_room_for(learner_id)
+}
+
+fn holds(places: Map<Text, Places>, speaker_id: Str, learner_id: Str) -> Bool {
+  places.get(speaker_id) is some(theirs) and theirs.learners.has(learner_id)
 }
