@@ -4,6 +4,9 @@ import ./main { play }
 import ./records { Pairing, Subject }
 import ./people
 import ./progress
+import ./rarity { counts }
+import ./speakers
+import ./teaching
 
 with scenarios
 
@@ -66,6 +69,24 @@ test "the speaker is mailed if an introduction is taken back, and the learner if
 
     ann.take_step(archive.introduce(boats, ann, bo), :decline)
     expect mail_to("bo", since) is [letter] and letter.contains("ann can't teach you “Boats”")
+  })
+}
+
+test "a learner who withdrew the subject is told that they're ready, but isn't invited to offer it" {
+  play(() => {
+    archive = open_archive()
+    boats = archive.add_subject("Boats")
+    (ann, bo) = (archive.add_speaker("ann", [boats]), add_learner("bo", [boats]))
+    id = archive.begin_lessons(boats, ann, bo)
+    archive.coordinator.send(Server.speakers.confirm(archive.language_id, bo.id))
+    bo.client.send(Server.teaching.set_open(boats, true))
+    bo.withdraw(boats)
+    wait(1m)
+    since = checkpoint()
+    ann.take_step(id, :declare_ready)
+    expect mail_to("bo", since).map(letter => Text(letter.lines()[0]))
+      == ["ann says that you're ready to teach “Boats”."]
+    expect counts(archive, boats) == (1, 0)
   })
 }
 
