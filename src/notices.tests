@@ -1,7 +1,7 @@
 import server/scenarios { Checkpoint, checkpoint, wait }
 import ./community { add_learner, open_archive }
 import ./main { play }
-import ./records { Pairing, Subject }
+import ./records { Offer, Pairing, Subject }
 import ./people
 import ./progress
 import ./rarity { counts }
@@ -87,6 +87,25 @@ test "a learner who withdrew the subject is told that they're ready, but isn't i
     expect mail_to("bo", since).map(letter => Text(letter.lines()[0]))
       == ["ann says that you're ready to teach “Boats”."]
     expect counts(archive, boats) == (1, 0)
+  })
+}
+
+test "a ready learner is invited to offer the subject just when they'd be allowed to" {
+  play(() => {
+    archive = open_archive()
+    (boats, songs) = (archive.add_subject("Boats"), archive.add_subject("Songs"))
+    (ann, bo) = (archive.add_speaker("ann", [boats]), add_learner("bo", [boats]))
+    id = archive.begin_lessons(boats, ann, bo)
+    archive.coordinator.send(Server.speakers.confirm(archive.language_id, bo.id))
+    (subject_id, offer) = (each(copy boats, copy songs), each(Offer.all))
+    bo.client.send(Server.teaching.set_open(subject_id, offer is :open))
+    if offer is :withdrawn { bo.withdraw(subject_id) }
+    wait(1m)
+    since = checkpoint()
+    ann.take_step(id, :declare_ready)
+    is_invited = mail_to("bo", since).any(letter => letter.contains("Offer it"))
+    expect is_invited
+      == (bo.client.post_call(Server.teaching.set_open(boats, true)).status() == 200)
   })
 }
 
