@@ -51,8 +51,9 @@ The brief leaves these open. Each says what the app does until the owner decides
   away who is counted. Notes and profiles aren't encrypted on the server's disk.
 - A speaker who only wants a rest can pause a subject. Withdrawing it ends its lessons, after a
   warning, and they no longer count as one of its teachers.
-- A learner counts as a teacher as soon as they're declared ready, unless they've withdrawn that
-  subject. Nobody is introduced to them until they choose to take learners.
+- A learner counts as a teacher as soon as they're declared ready, and their mail invites them to
+  offer the subject. Neither happens if they've withdrawn it. Nobody is introduced to them until they
+  choose to take learners.
 - Being declared ready by one teacher doesn't end a pairing with a second. That holds its place until
   one of the two ends it.
 - A coordinator can reword a subject without asking the speakers who offer it.

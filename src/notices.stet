@@ -69,10 +69,19 @@ fn compose(db: State, pair: Pair, stage: Stage) -> Letter? {
       "{learner} would like to learn “{subject}” from you. Will you take them?",
     )
     :learning => ("You have a teacher", "{speaker} has accepted you as a learner of “{subject}”.")
-    :ready => (
-      "You're ready to teach",
-      "{speaker} says that you're ready to teach “{subject}”. Offer it whenever you'd like learners of your own.",
-    )
+    :ready => {
+      has_withdrawn = db.offers.get((pair.subject_id, pair.learner_id)) == :withdrawn
+      invitation = if has_withdrawn {
+        ""
+      } else {
+        " Offer it whenever you'd like learners of your own."
+      }
+
+      (
+        "You're ready to teach",
+        "{speaker} says that you're ready to teach “{subject}”.{invitation}",
+      )
+    }
     :declined | :stopped | :withdrawn => (
       "About your pairing",
       "{speaker} can't teach you “{subject}”. The subject stays ticked for you.",
