@@ -5,7 +5,7 @@ import ../share/stages { Step }
 import ./account { signed_in }
 import ./people { Absence, invited }
 import ./profiles { Details }
-import ./records { Capacity, Pair, Title }
+import ./records { Capacity, Pair, Title, UserName }
 import ./subjects { Wording }
 import ./languages
 import ./speakers
@@ -73,6 +73,10 @@ pub fn Archive.introduce(self, subject_id: Str, speaker: Member, learner: Member
 
 pub fn Member.profile_change(self, take details: Details) -> ExportCall<Details> {
   Server.profiles.update(Edit.of(@client.send(Server.profiles.own()), details))
+}
+
+pub fn Member.rename(self, name: UserName) {
+  _ = @client.send(@profile_change(Details { ..@client.send(Server.profiles.own()), name }))
 }
 
 pub fn Member.set_places(self, places: Capacity) {
