@@ -4,6 +4,7 @@ import server/scenarios { anonymous, checkpoint }
 import ./account { mailed_code, signed_in }
 import ./community { Member, add_learner, new_member, open_archive }
 import ./main { play }
+import ./naming
 import ./profiles { Details }
 import ./records { UserName }
 import ./people
@@ -51,4 +52,28 @@ test "a name with accents, apostrophes or a full stop is allowed by every route"
     give_name(route, name)
     expect is_listed(name)
   })
+}
+
+table Piece           | text: Str     | is_refused: Bool {
+  word                | "Seán"        | false
+  host                | "example.org" | false
+  near_scheme         | "http:/"      | false
+  near_prefix         | "ww.w www"    | false
+  tab                 | "\t"          | false
+  scheme              | "ftp://"      | true
+  lower               | "www."        | true
+  mixed               | "wWw."        | true
+  line_feed           | "\n"          | true
+  line_tab            | "\u{b}"       | true
+  form_feed           | "\u{c}"       | true
+  carriage_return     | "\r"          | true
+  next_line           | "\u{85}"      | true
+  line_separator      | "\u{2028}"    | true
+  paragraph_separator | "\u{2029}"    | true
+}
+
+test "a name is unfit for mail just when some part of it is a link or a line break" {
+  pieces = [each(Piece.all), each(Piece.all)]
+  expect naming.is_fit_for_mail(pieces.map(piece => piece.text).join("-"))
+    == not pieces.any(piece => piece.is_refused)
 }

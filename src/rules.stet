@@ -6,6 +6,13 @@ import ./records { Pair, most_notes, most_subjects }
 import ./state { State }
 import ./terms
 
+pub fn new_names_are_fit_for_mail(before: State, after: State) -> Bool {
+  after.names.all_changes(before.names, (_, was, now) => {
+    name = now else return true
+    was == now or naming.is_fit_for_mail(name)
+  })
+}
+
 // All that a member can do about fluency is to claim it for themselves.
 pub fn only_claims_fluency(before: State, after: State, user_id: Str) -> Bool {
   after.speakers.all_changes(before.speakers, (key, was, now) => {

@@ -114,6 +114,12 @@ pub State is saved_state.Stored {
     only_own_name = names.all_changes(before.names, (member_id, _, _) => member_id == tx.user_id)
     tx.guard_rule("only a coordinator sets someone else's name", only_own_name or is_coordinator)
 
+    kept_names = tx.keeps_rule(
+      "no new or changed name has a line break or a link",
+      rules.new_names_are_fit_for_mail(before, after),
+    )
+    proved require kept_names
+
     kept_profiles = tx.keeps_rule(
       "only you change your profile",
       profiles.all_changes(before.profiles, (member_id, _, _) => member_id == tx.user_id),

@@ -50,6 +50,15 @@ test "only a coordinator sets someone else's name" {
   expect not is_allowed("bo", db => db.names.put("ann", "Ann"))
 }
 
+test "no new or changed name has a line break or a link" {
+  var before = sample_state()
+  before.names.put("ann", "www.ann.example")
+  id = each("ann", "bo")
+  expect not is_allowed_from(before, "cora", db => db.names.put(id, "www.bo.example"))
+  expect is_allowed_from(before, "cora", db => db.names.put(id, "www.ann.example")) == (id == "ann")
+  expect is_allowed_from(before, "cora", db => db.names.put(id, "Ann"))
+}
+
 test "only a coordinator changes the languages" {
   expect is_allowed("cora", db => db.languages.put("manx", Language { name: "Manx" }))
   expect not is_allowed("ann", db => db.languages.put("manx", Language { name: "Manx" }))
