@@ -34,6 +34,8 @@ The brief leaves these open. Each says what the app does until the owner decides
 12. Only the speaker ends lessons, only the learner leaves, and only a coordinator takes back an
     unanswered introduction. A pairing only ends in a withdrawal or a departure if there was one.
 13. Someone who teaches a subject, or has withdrawn it, isn't introduced as its learner.
+14. No new or changed name of a member has a line break, "://" or "www." in any capitals. Saved names
+    stay.
 
 ### Who may see and do what
 | Who | Sees | Does |

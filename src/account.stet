@@ -4,6 +4,7 @@ import server/backend { Password, Session, User }
 import ../share/joining { anyone_may_join }
 import ./access
 import ./account_mail
+import ./naming
 import ./records
 import ./roles { Role }
 import ./state { database, State }
@@ -11,6 +12,19 @@ import ./state { database, State }
 pub type UserName = records.UserName
 
 pub fn name_of(db: State, user_id: Str) -> Text { db.names.get(user_id) else "" }
+
+// A name that's already saved can stay as it is, whatever it has in it.
+pub fn set_name(edit db: State, user_id: Str, name: UserName) {
+  if db.names.get(user_id) == name { return }
+  check_name(name)
+  db.names.put(user_id, name)
+}
+
+fn check_name(name: Str) {
+  if not naming.is_fit_for_mail(name) {
+    fail calls.invalid("A name can't have a line break, “://” or “www.” in it.", field: "name")
+  }
+}
 
 export query my_name(user: User, db: State) -> Text { name_of(db, user.id) }
 
@@ -31,6 +45,7 @@ export mutation join(
   safe to repeat
 
   if not anyone_may_join { fail calls.forbidden("You need an invitation to join.") }
+  check_name(name)
   account_mail.check_can_send()
   backend.sign_up_with_code(edit session, email, password, code, database, (draft, user) => {
     draft.state.names.insert(user.id, name)

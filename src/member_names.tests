@@ -7,6 +7,7 @@ import ./main { play }
 import ./naming
 import ./profiles { Details }
 import ./records { UserName }
+import ./state { State }
 import ./people
 
 with scenarios
@@ -76,4 +77,38 @@ test "a name is unfit for mail just when some part of it is a link or a line bre
   pieces = [each(Piece.all), each(Piece.all)]
   expect naming.is_fit_for_mail(pieces.map(piece => piece.text).join("-"))
     == not pieces.any(piece => piece.is_refused)
+}
+
+test "each form says why it refuses a name" with test_tabs {
+  play(() => {
+    refusal = "A name can't have a line break, “://” or “www.” in it."
+    visitor = open_tab("/", browser: "visitor")
+    visitor.click("Create an account")
+    visitor.type("Email", "mal@example.com")
+    visitor.type("Name", "www.example.org")
+    visitor.type("Password", "a-password")
+    visitor.click("Join")
+    expect visitor.is_visible(refusal) and not visitor.is_visible("Code")
+
+    office = signed_in("admin").open_tab("/people")
+    office.click("Invite someone")
+    office.type("Their name", "www.example.org")
+    office.type("Their email", "mal@example.com")
+    office.click("Invite")
+    expect office.is_visible(refusal)
+
+    own = new_member("mal").client.open_tab("/account")
+    own.type("Name", "www.example.org")
+    own.click("Save profile")
+    expect own.is_visible(refusal)
+  })
+}
+
+test "a saved name with a link can be kept or given up, but not changed to another such" {
+  var db = State {}
+  db.names.put("mal", "www.example.org")
+  account.set_name(edit db, "mal", "www.example.org")
+  expect account.set_name(edit db, "mal", "www.example.com") fails _
+  account.set_name(edit db, "mal", "Mal")
+  expect account.name_of(db, "mal") == "Mal"
 }

@@ -3,6 +3,7 @@ import calls { Edit }
 import server/backend { User }
 import server/private_rows { Private }
 import ./access
+import ./account
 import ./records { Description, Profile, UserName }
 import ./state { State }
 
@@ -12,7 +13,7 @@ export query own(user: User, db: State) -> Details { details_of(db, user) }
 
 export mutation update(user: User, edit db: State, change: Edit<Details>) -> Details {
   details = change.over(details_of(db, user))
-  db.names.put(user.id, details.name)
+  account.set_name(edit db, user.id, details.name)
   db.profiles.put(user.id, Private(user.id, Profile {
     about: details.about,
     contact: details.contact,
