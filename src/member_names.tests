@@ -8,6 +8,7 @@ import ./naming
 import ./profiles { Details }
 import ./records { UserName }
 import ./state { State }
+import ./pairings
 import ./people
 
 with scenarios
@@ -111,4 +112,31 @@ test "a saved name with a link can be kept or given up, but not changed to anoth
   expect account.set_name(edit db, "mal", "www.example.com") fails _
   account.set_name(edit db, "mal", "Mal")
   expect account.name_of(db, "mal") == "Mal"
+}
+
+test "a learner who is waiting for an answer can change their details, but not their name"
+    with test_tabs {
+  play(() => {
+    archive = open_archive()
+    boats = archive.add_subject("Boats")
+    (ann, mal) = (archive.add_speaker("ann", [boats]), add_learner("mal", [boats]))
+    id = archive.introduce(boats, ann, mal)
+    own = mal.client.open_tab("/account")
+    own.type("Name", "Bo")
+    own.click("Save profile")
+    expect ann.client.send(Server.pairings.one(id)).learner.name == "mal"
+    expect own.is_visible(
+      "You can't change your name until the speaker you've been introduced to has answered."
+    )
+
+    own.type("Name", "mal")
+    own.type("How to reach you", "Ring 555 0100.")
+    own.click("Save profile")
+    expect mal.client.send(Server.profiles.own()).contact == "Ring 555 0100."
+
+    ann.take_step(id, :accept)
+    own.type("Name", "Bo")
+    own.click("Save profile")
+    expect ann.client.send(Server.pairings.one(id)).learner.name == "Bo"
+  })
 }
