@@ -13,6 +13,13 @@ pub fn new_names_are_fit_for_mail(before: State, after: State) -> Bool {
   })
 }
 
+// Otherwise a speaker could accept one person, believing that they were another.
+pub fn waiting_learners_keep_names(before: State, after: State) -> Bool {
+  after.names.all_changes(before.names, (id, was, now) => {
+    was is none or now is none or was == now or not before.awaits_answer(id)
+  })
+}
+
 // All that a member can do about fluency is to claim it for themselves.
 pub fn only_claims_fluency(before: State, after: State, user_id: Str) -> Bool {
   after.speakers.all_changes(before.speakers, (key, was, now) => {

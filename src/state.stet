@@ -37,7 +37,8 @@ pub type State {
 
 pub State is store.Tables
 
-// The rules and the code both call these two, so only their claims would notice a mistake in them.
+// The rules and the code both call these three, so only their claims would notice a mistake in
+// them.
 pub fn State.is_present(self, person_id: Str) -> Bool {
   claim result == (@departures.row(person_id) is none)
 
@@ -48,6 +49,14 @@ pub fn State.is_fluent(self, person_id: Str, language_id: Str) -> Bool {
   claim result == (@speakers.row((person_id, language_id)) is some(:confirmed))
 
   @speakers.get((person_id, language_id)) == :confirmed
+}
+
+pub fn State.awaits_answer(self, learner_id: Str) -> Bool {
+  claim result == any _, pairing in @pairings.contents() {
+    pairing.pair.learner_id == learner_id and pairing.stage is :waiting
+  }
+
+  @pairings.all_with_key(it => it.learner, learner_id).values().any(it => it.stage is :waiting)
 }
 
 // Someone who offers a subject has a place for one learner, until they say otherwise.
@@ -119,6 +128,12 @@ pub State is saved_state.Stored {
       rules.new_names_are_fit_for_mail(before, after),
     )
     proved require kept_names
+
+    kept_introduced_names = tx.keeps_rule(
+      "a learner keeps their name until their introduction is answered",
+      rules.waiting_learners_keep_names(before, after),
+    )
+    proved require kept_introduced_names
 
     kept_profiles = tx.keeps_rule(
       "only you change your profile",

@@ -59,6 +59,17 @@ test "no new or changed name has a line break or a link" {
   expect is_allowed_from(before, "cora", db => db.names.put(id, "Ann"))
 }
 
+test "a learner keeps their name until their introduction is answered" {
+  var before = sample_state()
+  (id, stage) = (each("ann", "bo", "cy"), each(Stage.all))
+  put_pairing(edit before, "bo", stage)
+  before.names.put(id, "Mal")
+  user_id = each(id, "cora")
+  expect is_allowed_from(before, user_id, db => db.names.put(id, "Mal"))
+  expect is_allowed_from(before, user_id, db => db.names.put(id, "mal"))
+    == (id != "bo" or stage is not :waiting)
+}
+
 test "only a coordinator changes the languages" {
   expect is_allowed("cora", db => db.languages.put("manx", Language { name: "Manx" }))
   expect not is_allowed("ann", db => db.languages.put("manx", Language { name: "Manx" }))
