@@ -36,6 +36,8 @@ The brief leaves these open. Each says what the app does until the owner decides
 13. Someone who teaches a subject, or has withdrawn it, isn't introduced as its learner.
 14. No new or changed name of a member has a line break, "://" or "www." in any capitals. Saved names
     stay.
+15. Nobody's name changes while they're the learner in an unanswered introduction. Their other details
+    can.
 
 ### Who may see and do what
 | Who | Sees | Does |

@@ -16,6 +16,13 @@ pub fn name_of(db: State, user_id: Str) -> Text { db.names.get(user_id) else "" 
 // A name that's already saved can stay as it is, whatever it has in it.
 pub fn set_name(edit db: State, user_id: Str, name: UserName) {
   if db.names.get(user_id) == name { return }
+  if db.awaits_answer(user_id) {
+    fail calls.invalid(
+      "You can't change your name until the speaker you've been introduced to has answered.",
+      field: "name",
+    )
+  }
+
   check_name(name)
   db.names.put(user_id, name)
 }

@@ -11,7 +11,7 @@ import ./teaching
 with scenarios
 
 // Returns the body of each mail that they've been sent, after leaving time for it to go.
-fn mail_to(name: Str, since: Checkpoint) -> List<Text> {
+pub fn mail_to(name: Str, since: Checkpoint) -> List<Text> {
   wait(1m)
   since.outgoing_calls("MAIL {name}@example.com").map(call => Text(call.body))
 }

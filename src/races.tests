@@ -2,12 +2,15 @@
 // allow, and each has to be told what really happened.
 import calls { Seen }
 import tasks
-import server/scenarios { Reply }
+import server/scenarios { Reply, checkpoint }
 import ../share/stages { Stage }
 import ./community { Archive, add_learner, open_archive, pair_of }
 import ./main { play }
+import ./notices { mail_to }
+import ./profiles { Details }
 import ./rarity { counts }
 import ./teaching { Commitment }
+import ./account
 import ./introductions
 import ./learning
 import ./pairings
@@ -80,5 +83,23 @@ test "if two speakers declare one learner ready at once, that makes one new teac
     )
 
     expect outcome == (true, true) and counts(archive, boats) == (3, 0)
+  })
+}
+
+test "if a learner changes their name just as they're introduced, the speaker is mailed the one that stays" {
+  play(() => {
+    archive = open_archive()
+    boats = archive.add_subject("Boats")
+    (ann, mal) = (archive.add_speaker("ann", [boats]), add_learner("mal", [boats]))
+    renaming = mal.profile_change(Details { name: "Bo", about: "", contact: "" })
+    since = checkpoint()
+    (is_introduced, is_renamed) = race(
+      () => archive.coordinator.post_call(Server.introductions.introduce(pair_of(boats, ann, mal))),
+      () => mal.client.post_call(renaming),
+    )
+
+    name = if is_renamed { "Bo" } else { "mal" }
+    expect is_introduced and mal.client.send(Server.account.my_name()) == name
+    expect mail_to("ann", since) is [letter] and letter.starts_with("{name} would like to learn")
   })
 }
