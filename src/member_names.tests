@@ -1,8 +1,8 @@
 // What a member may call themselves, and when they may change it.
-import test_tabs { open_tab }
+import test_tabs { css, open_tab }
 import server/scenarios { anonymous, checkpoint }
 import ./account { mailed_code, signed_in }
-import ./community { Member, add_learner, new_member, open_archive }
+import ./community { Archive, Member, add_learner, new_member, open_archive, pair_of }
 import ./main { play }
 import ./naming
 import ./profiles { Details }
@@ -10,6 +10,7 @@ import ./records { UserName }
 import ./state { State }
 import ./pairings
 import ./people
+import ./suggestions
 
 with scenarios
 
@@ -138,5 +139,66 @@ test "a learner who is waiting for an answer can change their details, but not t
     own.type("Name", "Bo")
     own.click("Save profile")
     expect ann.client.send(Server.pairings.one(id)).learner.name == "Bo"
+  })
+}
+
+// Two members are both "Bo", and Ann has a place for each.
+data Namesakes { archive: Archive, boats: Text, ann: Member, bo: Member, mal: Member }
+
+fn namesakes() -> Namesakes {
+  archive = open_archive()
+  boats = archive.add_subject("Boats")
+  ann = archive.add_speaker("ann", [boats], places: 2)
+  (bo, mal) = (add_learner("bo", [boats]), add_learner("mal", [boats]))
+  bo.rename("Bo")
+  mal.rename("Bo")
+  Namesakes { archive, boats, ann, bo, mal }
+}
+
+test "a coordinator can tell two namesakes apart in the suggestions" with test_tabs {
+  play(() => {
+    Namesakes { archive, boats, ann, bo, mal } = namesakes()
+    office = archive.coordinator.open_tab("/suggestions")
+    expect office.texts(css(".suggested :is(strong, .address)")) == [
+      "ann", "ann@example.com", "Bo", "bo@example.com",
+      "ann", "ann@example.com", "Bo", "mal@example.com",
+    ]
+
+    archive.coordinator.send(Server.suggestions.set_aside(pair_of(boats, ann, mal)))
+    ann.set_places(0)
+    office.reload()
+    office.click(css("summary"))
+    expect office.texts(css("[aria-label='Still hoping'] small"))
+      == ["Manx · Bo (mal@example.com)", "Manx · Bo (bo@example.com)"]
+    expect office.has_text(css("details li"), "ann (ann@example.com) and Bo (mal@example.com)")
+  })
+}
+
+test "a coordinator can tell two namesakes apart on a subject's page, and introduce the right one"
+    with test_tabs {
+  play(() => {
+    Namesakes { archive, boats, ann, bo, mal } = namesakes()
+    office = archive.coordinator.open_tab("/subjects/{boats}")
+    expect office.texts(css(".list :is(strong, .address)"))
+      == ["ann", "ann@example.com", "Bo", "bo@example.com", "Bo", "mal@example.com"]
+    office.type("Speaker", "ann (ann@example.com), 2 free")
+    office.type("Learner", "Bo (mal@example.com)")
+    office.click("Introduce")
+    expect [bo, mal].map(it => it.client.send(Server.pairings.as_learner()).size) == [0, 1]
+  })
+}
+
+test "a pairing's page shows the addresses to a coordinator, and to neither of the pair"
+    with test_tabs {
+  play(() => {
+    Namesakes { archive, boats, ann, bo: _, mal } = namesakes()
+    id = archive.begin_lessons(boats, ann, mal)
+    expect archive.coordinator.open_tab("/pairings/{id}")
+        .texts(css(".person :is(strong, .address)"))
+      == ["ann", "ann@example.com", "Bo", "mal@example.com"]
+    for member in [ann, mal] {
+      expect member.client.open_tab("/pairings/{id}").texts(css(".person :is(strong, .address)"))
+        == ["ann", "Bo"]
+    }
   })
 }
