@@ -60,6 +60,27 @@ test "only a coordinator can tell what a member's email address is" with scenari
   })
 }
 
+test "a speaker can't tell which address their learner has" with scenarios {
+  set_time_limit(5m)
+  two_worlds.run(play, worlds => {
+    archive = open_archive()
+    boats = archive.add_subject("Boats")
+    ann = archive.add_speaker("ann", [boats], places: 2)
+    (bo, mal) = (add_learner("bo", [boats]), add_learner("mal", [boats]))
+    mal.rename("bo")
+    _ = worlds.secretly_either(
+      owner: archive.coordinator,
+      outsiders: [copy ann.client],
+      () => accept(archive, boats, ann, bo),
+      () => accept(archive, boats, ann, mal),
+    )
+
+    // The test can't make up a Pair by itself.
+    _ = ann.client.post_call(Server.introductions.introduce(pair_of(boats, ann, bo)))
+    _ = ann.client.post_call(Server.suggestions.follow(pair_of(boats, ann, bo)))
+  })
+}
+
 type Secret = who_offers | who_ticked | who_learns | how_many_places
 
 test "a member can tell a subject's counts, but not who is counted or what places others have"

@@ -202,3 +202,31 @@ test "a pairing's page shows the addresses to a coordinator, and to neither of t
     }
   })
 }
+
+test "wherever the suggestions or a subject's page name someone, their address is there too"
+    with test_tabs {
+  play(() => {
+    Namesakes { archive, boats, ann, bo, mal } = namesakes()
+    (cy, di, ed, flo) = (
+      add_learner("cy", [boats]),
+      add_learner("di", [boats]),
+      add_learner("ed", [boats]),
+      add_learner("flo", [boats]),
+    )
+    for member in [ann, cy, di, ed, flo] { member.rename("Bo") }
+
+    // One is ready, one learning, one waiting, one suggested, one set aside and one has no place.
+    ann.set_places(3)
+    ann.take_step(archive.begin_lessons(boats, ann, bo), :declare_ready)
+    _ = (archive.begin_lessons(boats, ann, mal), archive.introduce(boats, ann, cy))
+    archive.coordinator.send(Server.suggestions.set_aside(pair_of(boats, ann, flo)))
+
+    path: Text = each("/suggestions", "/subjects/{boats}")
+    office = archive.coordinator.open_tab(path)
+    if path == "/suggestions" { office.click(css("summary")) }
+    for line in office.texts(css("main :is(li, option)")) {
+      expect line.split_text("Bo").list().size - line.split_text("Boats").list().size
+        == line.bytes.count(it => it == '@')
+    }
+  })
+}
