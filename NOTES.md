@@ -5,9 +5,6 @@ The brief leaves these open. Each says what the app does until the owner decides
 
 10. **Can a pair cut ties once the learner is ready?** No. They keep each other's contact details,
     and can write in their notebook, for good. The alternative is a step that either can take.
-12. **Can two members have the same name?** Yes, and anyone can change theirs to any text. Suggestions,
-    pairings and mail show only that name, so one member can pass for another. The alternative is to
-    show coordinators the address there too, or to have them approve a change of name.
 
 ## Rules that must always hold
 1. Only the speaker can accept a learner, decline them or declare them ready. A coordinator or an
@@ -38,6 +35,7 @@ The brief leaves these open. Each says what the app does until the owner decides
     stay.
 15. Nobody's name changes while they're the learner in an unanswered introduction. Their other details
     can.
+16. Only coordinators and admins are sent another member's email address.
 
 ### Who may see and do what
 | Who | Sees | Does |
@@ -47,12 +45,14 @@ The brief leaves these open. Each says what the app does until the owner decides
 | Either of a pair | The other's name and introduction. Their contact details once the speaker has accepted, unless the lessons are ended early. Their notebook | Writes in the notebook, and removes their own notes |
 | A teacher | The learners who are introduced to them | Offers, pauses and withdraws subjects, and sets their places. Accepts, declines, ends lessons and declares ready |
 | A confirmed speaker | The same | The same, for any subject in their language. Adds subjects to it |
-| A coordinator | Everyone, their contact details, every pairing and the suggestions. No notebook but their own | Keeps the languages and subjects, confirms speakers, introduces pairs, takes back an unanswered introduction, invites members, and records that one has left or died |
+| A coordinator | Everyone, their email addresses and contact details, every pairing and the suggestions. No notebook but their own | Keeps the languages and subjects, confirms speakers, introduces pairs, takes back an unanswered introduction, invites members, and records that one has left or died |
 | An admin | The same | The same, and gives out roles |
 
 ## Other rules that a user would notice
 - Anyone can join. Every member sees each subject's counts, even where they're small enough to give
   away who is counted. Notes and profiles aren't encrypted on the server's disk.
+- Two members can have the same name. So coordinators see each person's email address beside it in
+  the suggestions, on a subject's page, in its form for introducing by hand, and on a pairing's page.
 - A speaker who only wants a rest can pause a subject. Withdrawing it ends its lessons, after a
   warning, and they no longer count as one of its teachers.
 - A learner counts as a teacher as soon as they're declared ready, and their mail invites them to

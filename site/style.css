@@ -32,6 +32,8 @@ nav .count {
 .named { display: flex; flex: 1 1 12rem; align-items: center; gap: 0.75rem; min-width: 0 }
 .named > div { display: grid; min-width: 0; overflow-wrap: anywhere }
 .named strong { font-weight: 600 }
+.who { display: flex; flex-wrap: wrap; align-items: baseline; column-gap: 0.5rem }
+.address { font-family: ui-monospace, monospace; font-size: 0.8rem; overflow-wrap: anywhere }
 .named small { color: var(--muted-foreground) }
 .stats { padding-bottom: 1rem }
 .prose { max-width: 44rem; white-space: pre-line; overflow-wrap: anywhere }

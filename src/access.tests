@@ -138,6 +138,7 @@ const only_for_coordinators: List<Text> = [
   "/_calls/keepers/*",
   "/_calls/languages/add",
   "/_calls/languages/rename",
+  "/_calls/pairings/addresses",
   "/_calls/pairings/all",
   "/_calls/speakers/rosters",
   "/_calls/speakers/confirm",

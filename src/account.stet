@@ -1,6 +1,7 @@
 // Joining, signing in, and a user's own account.
 import calls
 import server/backend { Password, Session, User }
+import server/members { Members }
 import ../share/joining { anyone_may_join }
 import ./access
 import ./account_mail
@@ -12,6 +13,16 @@ import ./state { database, State }
 pub type UserName = records.UserName
 
 pub fn name_of(db: State, user_id: Str) -> Text { db.names.get(user_id) else "" }
+
+// Anyone can take any name, so a coordinator is also shown the address that they proved is theirs.
+// Only an export that takes `Staff` may send one.
+pub data Identity { name: Text, email: Text }
+
+pub fn identity(db: State, accounts: Members, user_id: Str) -> Identity {
+  Identity { name: name_of(db, user_id), email: email_of(accounts, user_id) }
+}
+
+pub fn email_of(accounts: Members, user_id: Str) -> Text { accounts.get(user_id)?.name else "" }
 
 // A name that's already saved can stay as it is, whatever it has in it.
 pub fn set_name(edit db: State, user_id: Str, name: UserName) {

@@ -172,13 +172,14 @@ fn World.expect_board(self, plain: Model) {
     shown = board.suggestions[suggested.size]
     expect best.map(trio => @pair(trio)).has(shown.pair)
     trio = best.first_where(trio => @pair(trio) == shown.pair) else never
-    expect (shown.speaker, shown.learner) == (names[trio.speaker], names[trio.learner])
+    expect (shown.speaker.name, shown.learner.name) == (names[trio.speaker], names[trio.learner])
     expect shown.free_places == plain.free_places(trio.speaker, [])
     suggested.push(trio)
   }
 
   expect board.suggestions.size == suggested.size
-  expect board.unmatched.map(it => (copy it.subject_id, copy it.learner, it.holdup)) == unmatched
+  expect board.unmatched.map(it => (copy it.subject_id, copy it.learner.name, it.holdup))
+    == unmatched
 }
 
 fn holdup(plain: Model, tick: (Int, Int)) -> Holdup {

@@ -26,11 +26,17 @@ test "a coordinator sees who teaches a subject, who taught them, and who is lear
     office = archive.coordinator.open_tab("/subjects/{boats}")
     expect office.texts(css("[aria-label=Teachers] :is(strong, small, .status)")) == [
       "eve", "Fluent speaker", "Taking learners",
-      "bo", "Taught by ann", "Paused",
+      "bo", "Taught by ann (ann@example.com)", "Paused",
       "ann", "Fluent speaker", "Remembered",
     ]
-    expect office.texts(css("[aria-label=Learners] :is(strong, small)"))
-      == ["cy", "Learning from eve", "di", "Waiting for eve", "ed", "Hoping for a teacher"]
+    expect office.texts(css("[aria-label=Learners] :is(strong, small)")) == [
+      "cy",
+      "Learning from eve (eve@example.com)",
+      "di",
+      "Waiting for eve (eve@example.com)",
+      "ed",
+      "Hoping for a teacher",
+    ]
     expect office.is_visible("2 teachers, 1 learner")
       and office.is_visible("2 more hoping to learn")
 
@@ -46,11 +52,11 @@ test "a coordinator gives a learner a second teacher by hand, and is told of a m
     (ann, eve) = (archive.add_speaker("ann", [boats]), archive.add_speaker("eve", [boats]))
     _ = archive.begin_lessons(boats, ann, add_learner("bo", [boats]))
     office = archive.coordinator.open_tab("/subjects/{boats}")
-    office.type("Speaker", "ann (0 free)")
-    office.type("Learner", "bo")
+    office.type("Speaker", "ann (ann@example.com), 0 free")
+    office.type("Learner", "bo (bo@example.com)")
     office.click("Introduce")
     expect office.is_visible("These two are already paired for this subject.")
-    office.type("Speaker", "eve (1 free)")
+    office.type("Speaker", "eve (eve@example.com), 1 free")
     office.click("Introduce")
     expect eve.client.send(Server.pairings.as_speaker()).map(it => it.learner.name) == ["bo"]
   })

@@ -7,7 +7,7 @@ import ./account
 import ./languages
 import ./records { Profile }
 import ./roles { Role }
-import ./state { State }
+import ./state { State, database }
 
 // One of a pair. Whatever the user may not see of them is blank.
 pub data Partner { name: Text, about: Text, contact: Text }
@@ -100,4 +100,16 @@ export query as_learner(user: User, db: State) -> List<Pairing> {
 
 export query all(staff: Staff, db: State) -> List<Pairing> {
   newest_first(db, User.of_staff(staff), db.pairings.all().keys())
+}
+
+// These aren't part of a Pairing, since members are sent those too.
+pub data Addresses { speaker: Text, learner: Text }
+
+export query addresses(staff: Staff, id: Text) -> Addresses {
+  (pair, accounts) =
+    (access.pairing(database.state(), User.of_staff(staff), id).pair, database.members())
+  Addresses {
+    speaker: account.email_of(accounts, pair.speaker_id),
+    learner: account.email_of(accounts, pair.learner_id),
+  }
 }

@@ -40,7 +40,7 @@ fn speakers_of(db: State, language_id: Str) -> List<Speaker> {
   for (id, spoken) in db.speakers.all().keys() {
     if spoken != language_id or not db.is_present(id) { continue }
     is_confirmed = db.is_fluent(id, language_id)
-    email = database.members().get(id)?.name else ""
+    email = account.email_of(database.members(), id)
     speakers.push(Speaker { id, name: account.name_of(db, id), email, is_confirmed })
   }
 

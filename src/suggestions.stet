@@ -2,8 +2,9 @@
 // always follow what people offer and want now.
 import calls
 import server/backend { Staff, Tx, User }
+import server/members { Members }
 import ./access
-import ./account
+import ./account { Identity }
 import ./fairness
 import ./introductions
 import ./matching { Wish }
@@ -11,15 +12,15 @@ import ./places
 import ./plan_proof
 import ./rarity
 import ./records { Pair }
-import ./state { State }
+import ./state { State, database }
 import ./subjects { Subject }
 import ./terms
 import ./wishes
 
 pub data Suggestion {
   key pair: Pair,
-  speaker: Text,
-  learner: Text,
+  speaker: Identity,
+  learner: Identity,
   about_learner: Text,
   free_places: Int,
   ticked_at: Moment,
@@ -28,8 +29,8 @@ pub data Suggestion {
 // Why nobody is suggested for a learner.
 pub type Holdup = no_teacher | nobody_available | no_place
 
-pub data Unmatched { subject_id: Text, learner: Text, holdup: Holdup }
-pub data SetAside { key pair: Pair, subject: Text, speaker: Text, learner: Text }
+pub data Unmatched { subject_id: Text, learner: Identity, holdup: Holdup }
+pub data SetAside { key pair: Pair, subject: Text, speaker: Identity, learner: Identity }
 
 // The subjects have the rarest first, and the suggestions are in the order that they were served.
 pub data Board {
@@ -39,7 +40,12 @@ pub data Board {
   set_aside: List<SetAside>,
 }
 
-export query board(staff: Staff, db: State) -> Board {
+// A query that takes the State can't read the accounts.
+export query board(staff: Staff) -> Board {
+  board_of(database.state(), database.members(), User.of_staff(staff))
+}
+
+fn board_of(db: State, accounts: Members, user: User) -> Board {
   // A subject is only suggested for a speaker who is offering it, and so never once it's withdrawn.
   claim if succeeds {
     every suggestion in result.suggestions {
@@ -72,9 +78,8 @@ export query board(staff: Staff, db: State) -> Board {
     invariant identical(suggestions.map(it => it.pair), plan_proof.pairs_of(plan[..done]))
 
     match found.speaker_id {
-      some(speaker_id) =>
-        suggestions.push(suggestion(db, User.of_staff(staff), found.wish, speaker_id))
-      none => unmatched.push(explain(db, found.wish))
+      some(speaker_id) => suggestions.push(suggestion(db, accounts, user, found.wish, speaker_id))
+      none => unmatched.push(explain(db, accounts, found.wish))
     }
   }
 
@@ -82,24 +87,24 @@ export query board(staff: Staff, db: State) -> Board {
     subjects: subjects.rarest_first(db),
     suggestions,
     unmatched,
-    set_aside: db.set_aside.all().keys().map(key => shown_aside(db, key)),
+    set_aside: db.set_aside.all().keys().map(key => shown_aside(db, accounts, key)),
   }
 }
 
 spec fn pairs_on(shown: Board) -> [Pair] { shown.suggestions.map(it => it.pair) }
 
-fn suggestion(db: State, user: User, wish: Wish, speaker_id: Str) -> Suggestion {
+fn suggestion(db: State, accounts: Members, user: User, wish: Wish, speaker_id: Str) -> Suggestion {
   Suggestion {
     pair: Pair { subject_id: wish.subject_id, speaker_id, learner_id: wish.learner_id },
-    speaker: account.name_of(db, speaker_id),
-    learner: account.name_of(db, wish.learner_id),
+    speaker: account.identity(db, accounts, speaker_id),
+    learner: account.identity(db, accounts, wish.learner_id),
     about_learner: access.profile(db, user, wish.learner_id).about,
     free_places: places.of(db, speaker_id).free(),
     ticked_at: wish.ticked_at,
   }
 }
 
-fn explain(db: State, wish: Wish) -> Unmatched {
+fn explain(db: State, accounts: Members, wish: Wish) -> Unmatched {
   holdup: Holdup = if wish.rarity.teachers == 0 {
     :no_teacher
   } else if wish.speaker_ids.is_empty() {
@@ -108,16 +113,20 @@ fn explain(db: State, wish: Wish) -> Unmatched {
     :no_place
   }
 
-  Unmatched { subject_id: wish.subject_id, learner: account.name_of(db, wish.learner_id), holdup }
+  Unmatched {
+    subject_id: wish.subject_id,
+    learner: account.identity(db, accounts, wish.learner_id),
+    holdup,
+  }
 }
 
-fn shown_aside(db: State, key: (Text, Text, Text)) -> SetAside {
+fn shown_aside(db: State, accounts: Members, key: (Text, Text, Text)) -> SetAside {
   (subject_id, speaker_id, learner_id) = key
   SetAside {
     pair: Pair { subject_id, speaker_id, learner_id },
     subject: db.subjects.get(subject_id)?.title else panic("removing a subject removes these"),
-    speaker: account.name_of(db, speaker_id),
-    learner: account.name_of(db, learner_id),
+    speaker: account.identity(db, accounts, speaker_id),
+    learner: account.identity(db, accounts, learner_id),
   }
 }
 

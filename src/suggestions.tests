@@ -14,7 +14,7 @@ pub fn suggested(archive: Archive) -> List<Text> {
   shown = archive.coordinator.send(Server.suggestions.board())
   shown.suggestions.map(it => {
     subject = shown.subjects.first_where(subject => subject.id == it.pair.subject_id) else never
-    Text("{subject.title}: {it.speaker} and {it.learner}")
+    Text("{subject.title}: {it.speaker.name} and {it.learner.name}")
   })
 }
 
@@ -141,7 +141,7 @@ test "the rarest subject doesn't take all of a speaker's places, before or after
       "Few voices",
     ]
     expect office.texts(css("[aria-label='Still hoping'] :is(a, small, .badge)"))
-      == ["Nets", "Manx · di", "No place left"]
+      == ["Nets", "Manx · di (di@example.com)", "No place left"]
 
     ids = [bo, cy].map(learner => archive.introduce(nets, ann, learner))
     expect suggested(archive) == ["Songs: ann and flo"]
@@ -242,8 +242,12 @@ test "the screen has the rarest subject first, and says why the rest are still h
     expect office.texts(css(".suggested strong")) == ["ann", "di", "ann", "bo"]
     expect office.count(css(".suggested small", text: "Speaker, with 2 free places")) == 2
     expect office.texts(css("[aria-label='Still hoping'] :is(a, small, .badge)")) == [
-      "Weaving", "Manx · bo, cy", "Nobody teaches it",
-      "Boats", "Manx · cy", "No place left",
+      "Weaving",
+      "Manx · bo (bo@example.com), cy (cy@example.com)",
+      "Nobody teaches it",
+      "Boats",
+      "Manx · cy (cy@example.com)",
+      "No place left",
     ]
   })
 }

@@ -1,9 +1,10 @@
 // On a subject's screen, coordinators see who its people are, and can introduce a pair by hand.
 import widgets/toasts
+import ../../src/account { Identity }
 import ../../src/introductions
 import ../../src/keepers { Keepers, Learner, Standing, Teacher }
 import ../../src/records { Pair }
-import ./layout { Empty, Named }
+import ./layout { Empty, Named, Names }
 
 pub view KeeperLists(subject_id: Text) {
   live found = Server.keepers.of_subject(subject_id)
@@ -27,7 +28,7 @@ pub view KeeperLists(subject_id: Text) {
         <ul class="list" aria-label="Learners">
           for learner in found.learners {
             <li>
-              <Named name={learner.name}>"Learning from {learner.speakers.join(" and ")}"</Named>
+              <Named name={learner.person.name} email={learner.person.email}>"Learning from " <Names people={learner.speakers}/></Named>
             </li>
           }
           for hopeful in found.hopefuls { <HopefulRow hopeful={hopeful}/> }
@@ -48,11 +49,11 @@ table standing_label(standing: Standing) -> Str {
 
 view TeacherRow(teacher: Teacher) {
   <li>
-    <Named name={teacher.name}>
+    <Named name={teacher.person.name} email={teacher.person.email}>
       if teacher.taught_by.is_empty() {
         "Fluent speaker"
       } else {
-        "Taught by {teacher.taught_by.join(" and ")}"
+        "Taught by " <Names people={teacher.taught_by}/>
       }
     </Named>
     <span
@@ -67,11 +68,11 @@ view TeacherRow(teacher: Teacher) {
 
 view HopefulRow(hopeful: Learner) {
   <li>
-    <Named name={hopeful.name}>
+    <Named name={hopeful.person.name} email={hopeful.person.email}>
       if hopeful.speakers.is_empty() {
         "Hoping for a teacher"
       } else {
-        "Waiting for {hopeful.speakers.join(" and ")}"
+        "Waiting for " <Names people={hopeful.speakers}/>
       }
     </Named>
   </li>
@@ -102,15 +103,17 @@ view ByHandForm(subject_id: Text, found: Keepers) {
         <select name="speaker_id" aria-label="Speaker" required>
           <option value="">"Choose a speaker"</option>
           for teacher in @teachers {
-            <option value={teacher.id}>"{teacher.name} ({teacher.free_places} free)"</option>
+            <option value={teacher.id}>"{in_words(teacher.person)}, {teacher.free_places} free"</option>
           }
         </select>
         <select name="learner_id" aria-label="Learner" required>
           <option value="">"Choose a learner"</option>
-          for learner in @learners { <option value={learner.id}>{learner.name}</option> }
+          for learner in @learners { <option value={learner.id}>{in_words(learner.person)}</option> }
         </select>
         <button>"Introduce"</button>
       </form>
     </section>
   }
 }
+
+fn in_words(person: Identity) -> Text { "{person.name} ({person.email})" }

@@ -3,6 +3,7 @@ import avatar { Avatar }
 import icons { Icon }
 import widgets/dialog
 import widgets/toasts
+import ../../src/account { Identity }
 import ./sign_in { SignInAgain }
 
 // Goes around every screen.
@@ -64,10 +65,24 @@ pub view Empty(title: Str, children: view()) {
   <div class="empty"><strong>{title}</strong><p>children()</p></div>
 }
 
-// A person's initials and name, with a line about them underneath.
-pub view Named(name: Str, children: view()) {
+// A person's initials and name, with a line about them underneath. Only coordinators have `email`.
+pub view Named(name: Str, email: Str = "", children: view()) {
   <div class="named">
     <Avatar name={name} aria-hidden="true"/>
-    <div><strong>{name}</strong><small>children()</small></div>
+    <div>
+      <span class="who">
+        <strong>{name}</strong>
+        if not email.is_empty() { <span class="address">{email}</span> }
+      </span>
+      <small>children()</small>
+    </div>
   </div>
+}
+
+// People in a sentence, each with their address. `bdi` keeps a name from reversing what follows it.
+pub view Names(people: List<Identity>, separator: Str = " and ") {
+  for i, person in people key i {
+    if i > 0 { {separator} }
+    <bdi>{person.name}</bdi> " (" <span class="address">{person.email}</span> ")"
+  }
 }

@@ -1,6 +1,7 @@
 // One pairing, for the two people in it and for coordinators.
 import icons { Icon }
-import ../../src/pairings { Pairing, Partner }
+import ../../src/account
+import ../../src/pairings { Addresses, Pairing, Partner }
 import ./layout { Heading, Named }
 import ./notebook { NotebookSection }
 import ./pairing_parts { Day, StepButtons, stage_label }
@@ -8,6 +9,7 @@ import ./shell { Shell }
 
 view PairingScreen(id: Text) at "/pairings/{id}" in Shell {
   live pairing = await Server.pairings.one(id)
+  live is_coordinator = await Server.account.is_coordinator()
 
   <Heading
     title={@pairing.subject}
@@ -16,10 +18,7 @@ view PairingScreen(id: Text) at "/pairings/{id}" in Shell {
     <StepButtons pairing={@pairing}/>
   </Heading>
   <Journey pairing={@pairing}/>
-  <div class="columns">
-    <PersonCard person={@pairing.speaker} part="Speaker"/>
-    <PersonCard person={@pairing.learner} part="Learner"/>
-  </div>
+  if @is_coordinator { <AddressedCards pairing={@pairing}/> } else { <Cards pairing={@pairing}/> }
   if @pairing.side != :coordinator { <ContactHint pairing={@pairing}/> }
   if @pairing.side != :coordinator { <NotebookSection pairing_id={id}/> }
 }
@@ -44,9 +43,22 @@ view ContactHint(pairing: Pairing) {
   }
 }
 
-view PersonCard(person: Partner, part: Str) {
+view AddressedCards(pairing: Pairing) {
+  live addresses = Server.pairings.addresses(pairing.id)
+
+  <Cards pairing={pairing} addresses={@addresses}/>
+}
+
+view Cards(pairing: Pairing, addresses: Addresses? = none) {
+  <div class="columns">
+    <PersonCard person={pairing.speaker} email={addresses?.speaker else ""} part="Speaker"/>
+    <PersonCard person={pairing.learner} email={addresses?.learner else ""} part="Learner"/>
+  </div>
+}
+
+view PersonCard(person: Partner, email: Str, part: Str) {
   <div class="card stack person">
-    <Named name={person.name}>{part}</Named>
+    <Named name={person.name} email={email}>{part}</Named>
     if not person.about.is_blank() { <p class="prose">{person.about}</p> }
     if not person.contact.is_blank() {
       <p class="prose contact"><Icon name={icons.phone}/>{person.contact}</p>

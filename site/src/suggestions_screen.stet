@@ -4,7 +4,7 @@ import widgets/relative_time { RelativeTime }
 import widgets/toasts
 import ../../src/subjects { Subject }
 import ../../src/suggestions { Board, Holdup, SetAside, Suggestion }
-import ./layout { Empty, Heading, Named }
+import ./layout { Empty, Heading, Named, Names }
 import ./rarity_parts { LevelBadge, Voices }
 import ./shell { Shell }
 
@@ -46,10 +46,10 @@ view SubjectCard(subject: Subject, suggested: List<Suggestion>) {
 }
 
 view SuggestionRow(suggestion: Suggestion, subject: Str) {
-  live who = "{suggestion.learner} to {suggestion.speaker} for {subject}"
+  live who = "{suggestion.learner.name} to {suggestion.speaker.name} for {subject}"
 
   <li tabindex="-1">
-    <Named name={suggestion.speaker}>
+    <Named name={suggestion.speaker.name} email={suggestion.speaker.email}>
       if suggestion.free_places == 0 {
         "Speaker, already paired with them"
       } else {
@@ -57,7 +57,7 @@ view SuggestionRow(suggestion: Suggestion, subject: Str) {
       }
     </Named>
     <Icon name={icons.arrow_right} class="muted wide-only"/>
-    <Named name={suggestion.learner}>
+    <Named name={suggestion.learner.name} email={suggestion.learner.email}>
       "Learner, who asked " <RelativeTime at={suggestion.ticked_at} is_past={true}/>
       if not suggestion.about_learner.is_blank() { <q>{suggestion.about_learner}</q> }
     </Named>
@@ -74,7 +74,7 @@ view SuggestionRow(suggestion: Suggestion, subject: Str) {
         aria-label="Introduce {@who}"
         on.click={
           _ = await Server.suggestions.follow(suggestion.pair)
-          toasts.show("It's now for {suggestion.speaker} to answer.", kind: :success)
+          toasts.show("It's now for {suggestion.speaker.name} to answer.", kind: :success)
         }
       >
         "Introduce"
@@ -95,14 +95,14 @@ view StillHoping(board: Board) {
     <ul class="list" aria-label="Still hoping">
       for subject in board.subjects {
         for holdup in Holdup.all key holdup {
-          names = board.unmatched
+          learners = board.unmatched
             .filter(it => it.subject_id == subject.id and it.holdup == holdup)
             .map(it => copy it.learner)
-          if names.is_empty() { continue }
+          if learners.is_empty() { continue }
           <li>
             <div>
               <a class="title" href="/subjects/{subject.id}">{subject.title}</a>
-              <small>"{subject.language} · {names.join(", ")}"</small>
+              <small>"{subject.language} · " <Names people={learners} separator=", "/></small>
             </div>
             <span class="badge">{holdup_label(holdup)}</span>
           </li>
@@ -118,9 +118,9 @@ view SetAsideList(pairs: List<SetAside>) {
     <ul class="list">
       for aside in pairs {
         <li tabindex="-1">
-          <div>"{aside.speaker} and {aside.learner}"<small>{aside.subject}</small></div>
+          <div><Names people={[aside.speaker, aside.learner]}/><small>{aside.subject}</small></div>
           <button
-            aria-label="Put back {aside.learner} to {aside.speaker} for {aside.subject}"
+            aria-label="Put back {aside.learner.name} to {aside.speaker.name} for {aside.subject}"
             on.click={await Server.suggestions.put_back(aside.pair)}
           >
             "Put back"
