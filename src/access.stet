@@ -7,6 +7,7 @@ import ../share/stages { Side, Stage, Step }
 import ./records { Language, Note, Pair, Pairing, Profile, Subject, most_subjects }
 import ./roles { Role }
 import ./state { State }
+import ./terms { is_between }
 
 pub fn is_coordinator(user: User) -> Bool { user.role >= Role.coordinator.rank() }
 
@@ -121,8 +122,8 @@ pub fn profile(db: State, user: User, person_id: Str) -> Profile {
   whole = stored.read(private_rows.read_as(person_id)) else return Profile {}
   if user.id == person_id or is_coordinator(user) { return whole }
 
-  shared = pairings_between(db, user.id, person_id)
-  if shared.any(pairing => pairing.stage.is_accepted()) { return whole }
+  shared = db.pairings_between(user.id, person_id)
+  if shared.any(((_, pairing)) => pairing.stage.is_accepted()) { return whole }
   if shared.is_empty() { Profile {} } else { Profile { about: whole.about } }
 }
 
@@ -135,28 +136,12 @@ spec fn saved_profile(db: State, person_id: Str) -> Profile {
 pub spec fn may_be_shown(db: State, user: User, person_id: Str, about: Str, contact: Str) -> Bool {
   has_met = any _, saved in db.pairings.contents() { is_between(saved.pair, user.id, person_id) }
   has_accepted = any _, saved in db.pairings.contents() {
-    is_between(saved.pair, user.id, person_id) and saved.stage is :learning | :ready
+    is_between(saved.pair, user.id, person_id) and saved.stage is :learning | :ready and not saved.has_cut_ties
   }
 
   user.id == person_id
     or user.role >= Role.coordinator.rank()
     or ((about == "" or has_met) and (contact == "" or has_accepted))
-}
-
-spec fn is_between(pair: Pair, first_id: Str, second_id: Str) -> Bool {
-  (pair.speaker_id == first_id and pair.learner_id == second_id)
-    or (pair.speaker_id == second_id and pair.learner_id == first_id)
-}
-
-fn pairings_between(db: State, first_id: Str, second_id: Str) -> List<Pairing> {
-  taught_by(db, first_id, second_id) + taught_by(db, second_id, first_id)
-}
-
-fn taught_by(db: State, speaker_id: Str, learner_id: Str) -> List<Pairing> {
-  db.pairings
-    .all_with_key(it => it.learner, learner_id)
-    .values()
-    .filter(saved => saved.pair.speaker_id == speaker_id and saved.pair.learner_id == learner_id)
 }
 
 pub data FoundNote { id: Text, author_id: Text, note: Note }

@@ -76,7 +76,8 @@ pub data Pairing {
   introduced_at: Moment,
   accepted_at: Moment? = none,
   ended_at: Moment? = none,
-}
+  has_cut_ties: Bool = false,  // One of the two has stopped keeping in touch.
+} where stage is :ready or not has_cut_ties
 
 pub data PairingIndexes {
   subject: store.Index<Text>,

@@ -2,7 +2,7 @@
 import ../share/stages { Stage }
 import ./naming
 import ./places
-import ./records { Pair, most_notes, most_subjects }
+import ./records { Pair, Pairing, most_notes, most_subjects }
 import ./state { State }
 import ./terms
 
@@ -118,10 +118,15 @@ pub fn endings_are_true(before: State, after: State, user_id: Str, is_coordinato
   )
 }
 
+// All that can change in a pairing that's over is that its ties are cut, and that only once.
 pub fn stages_are_in_order(before: State, after: State) -> Bool {
   after.pairings.all_changes(before.pairings, (_, was, now) => {
     pairing = now else return false
     earlier = was else return pairing.stage is :waiting
+    if not earlier.has_cut_ties and pairing.has_cut_ties {
+      return Pairing { ..pairing, has_cut_ties: false } == earlier
+    }
+
     pairing.pair == earlier.pair and can_become(earlier.stage, pairing.stage)
   })
 }
@@ -132,6 +137,18 @@ table can_become(earlier: Stage, later: Stage) -> Bool {
   :learning             | :ready or :stopped                  => true
   :waiting or :learning | :left or :withdrawn or :departed    => true
   _                     | _                                   => false
+}
+
+pub fn ties_are_cut_whole(before: State, after: State, user_id: Str) -> Bool {
+  after.pairings.all_changes(before.pairings, (_, _, now) => {
+    pairing = now else return true
+    if not pairing.has_cut_ties { return true }
+    Pair { speaker_id, learner_id, .. } = pairing.pair
+    (user_id == speaker_id or user_id == learner_id)
+      and after.pairings_between(speaker_id, learner_id).all(((_, other)) => {
+        other.has_cut_ties or other.stage is not :waiting | :learning | :ready
+      })
+  })
 }
 
 pub fn is_wanted(db: State, pair: Pair) -> Bool {
@@ -164,7 +181,10 @@ pub fn notes_are_own(before: State, after: State, user_id: Str) -> Bool {
 
 pub fn notes_follow_acceptance(before: State, after: State) -> Bool {
   after.notes.all_changes(before.notes, (key, _, now) => {
-    now is none or before.pairings.get(key.0)?.stage is some(:learning | :ready)
+    now is none
+      or (before.pairings.get(key.0) is some(pairing)
+        and pairing.stage is :learning | :ready
+        and not pairing.has_cut_ties)
   })
 }
 

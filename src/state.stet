@@ -10,6 +10,7 @@ import ./records {
 }
 import ./roles { Role }
 import ./rules
+import ./terms
 
 pub type State {
   // By user id. Show these to others, and not email addresses.
@@ -37,7 +38,7 @@ pub type State {
 
 pub State is store.Tables
 
-// The rules and the code both call these three, so only their claims would notice a mistake in
+// The rules and the code both call these four, so only their claims would notice a mistake in
 // them.
 pub fn State.is_present(self, person_id: Str) -> Bool {
   claim result == (@departures.row(person_id) is none)
@@ -57,6 +58,26 @@ pub fn State.awaits_answer(self, learner_id: Str) -> Bool {
   }
 
   @pairings.all_with_key(it => it.learner, learner_id).values().any(it => it.stage is :waiting)
+}
+
+// Whichever of the two taught.
+pub fn State.pairings_between(self, first_id: Str, second_id: Str) -> List<(Text, Pairing)> {
+  claim every (id, saved) in result {
+    @pairings.row(id) == saved and terms.is_between(saved.pair, first_id, second_id)
+  }
+
+  claim every id, saved in @pairings.contents() {
+    if terms.is_between(saved.pair, first_id, second_id) { result.has((id, saved)) }
+  }
+
+  @taught_by(first_id, second_id) + @taught_by(second_id, first_id)
+}
+
+fn State.taught_by(self, speaker_id: Str, learner_id: Str) -> List<(Text, Pairing)> {
+  @pairings
+    .all_with_key(it => it.learner, learner_id)
+    .to_list()
+    .filter(((_, it)) => it.pair.speaker_id == speaker_id and it.pair.learner_id == learner_id)
 }
 
 // Someone who offers a subject has a place for one learner, until they say otherwise.
@@ -269,6 +290,12 @@ pub State is saved_state.Stored {
     )
     proved require kept_order
 
+    kept_ties = tx.keeps_rule(
+      "only one of a pair cuts their ties, and that leaves nothing open or shared between them",
+      rules.ties_are_cut_whole(before, after, tx.user_id),
+    )
+    proved require kept_ties
+
     kept_notes = tx.keeps_rule(
       "only a pair write in their notebook, and each changes only their own notes",
       rules.notes_are_own(before, after, tx.user_id),
@@ -276,7 +303,7 @@ pub State is saved_state.Stored {
     proved require kept_notes
 
     kept_notebooks = tx.keeps_rule(
-      "a note is only written once the speaker has accepted, and not if the lessons ended early",
+      "a note is only written once the speaker has accepted, and not after an early end or cut ties",
       rules.notes_follow_acceptance(before, after),
     )
     proved require kept_notebooks

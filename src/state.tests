@@ -345,6 +345,41 @@ test "only you change your profile" {
   expect not is_allowed(each("ann", "cora"), db => db.profiles.put("bo", row))
 }
 
+fn cut_ties(edit db: State, id: Str) {
+  _ = db.pairings.update(id, pairing => { pairing.has_cut_ties = true })
+}
+
+test "only one of a pair cuts their ties, and that leaves nothing open or shared between them" {
+  var before = sample_state()
+  put_pairing(edit before, "cy", :ready)
+  (speaker_id, learner_id) = each(("ann", "cy"), ("cy", "ann"))
+  (stage, user_id) = (each(Stage.all), each("ann", "cy", "bo", "cora"))
+  pair = Pair { subject_id: "songs", speaker_id, learner_id }
+  before.pairings.put("other", Pairing { pair, stage, introduced_at: Moment.epoch() })
+  is_in_pair = user_id == "ann" or user_id == "cy"
+  expect is_allowed_from(before, user_id, db => cut_ties(edit db, "cy"))
+    == (is_in_pair and stage is not :waiting | :learning | :ready)
+
+  if stage is :ready {
+    expect is_in_pair == is_allowed_from(before, user_id, db => {
+      for id in ["cy", "other"] { cut_ties(edit db, id) }
+    })
+  }
+}
+
+test "cutting ties changes nothing else in a pairing, and isn't undone" {
+  var before = sample_state()
+  put_pairing(edit before, "cy", :ready)
+  expect not is_allowed_from(before, "ann", db => {
+    cut_ties(edit db, "cy")
+    _ = db.pairings.update("cy", pairing => { pairing.ended_at = Moment.epoch() })
+  })
+
+  cut_ties(edit before, "cy")
+  user_id = each("ann", "cy", "cora")
+  expect not is_allowed_from(before, user_id, db => put_pairing(edit db, "cy", each(Stage.all)))
+}
+
 test "only a pair write in their notebook, and each changes only their own notes" {
   note = Note { phrase: "Skeddan", text: "Herring", written_at: Moment.epoch() }
   user_id = each("ann", "cy", "bo", "cora")
@@ -358,7 +393,7 @@ test "only a pair write in their notebook, and each changes only their own notes
   expect is_allowed_from(before, user_id, db => db.notes.remove(("cy", "1"))) == (user_id == "ann")
 }
 
-test "a note is only written once the speaker has accepted, and not if the lessons ended early" {
+test "a note is only written once the speaker has accepted, and not after an early end or cut ties" {
   note = Private("cy", Note { phrase: "Skeddan", text: "Herring", written_at: Moment.epoch() })
   var before = sample_state()
   stage = each(Stage.all)
@@ -366,6 +401,11 @@ test "a note is only written once the speaker has accepted, and not if the lesso
   before.notes.put(("cy", "1"), note)
   expect is_allowed_from(before, "cy", db => db.notes.put(("cy", "2"), note))
     == (stage is :learning | :ready)
+  expect is_allowed_from(before, "cy", db => db.notes.remove(("cy", "1")))
+
+  put_pairing(edit before, "cy", :ready)
+  cut_ties(edit before, "cy")
+  expect not is_allowed_from(before, "cy", db => db.notes.put(("cy", "2"), note))
   expect is_allowed_from(before, "cy", db => db.notes.remove(("cy", "1")))
 }
 

@@ -48,6 +48,7 @@ pub spec fn may_be_suggested(db: State, pair: Pair) -> Bool {
     and may_be_introduced(db, pair)
     and db.set_aside.row((pair.subject_id, pair.speaker_id, pair.learner_id)) is none
     and not have_parted(db, pair)
+    and not have_cut_ties(db, pair)
     and not is_at(db, pair.subject_id, pair.learner_id, :learning)
     and not is_at(db, pair.subject_id, pair.learner_id, :waiting)
 }
@@ -56,6 +57,18 @@ pub spec fn have_parted(db: State, pair: Pair) -> Bool {
   any _, pairing in db.pairings.contents() {
     pairing.pair == pair and pairing.stage is :declined | :stopped | :left
   }
+}
+
+// In any subject, and whichever of the two taught.
+pub spec fn have_cut_ties(db: State, pair: Pair) -> Bool {
+  any _, pairing in db.pairings.contents() {
+    is_between(pairing.pair, pair.speaker_id, pair.learner_id) and pairing.has_cut_ties
+  }
+}
+
+pub spec fn is_between(pair: Pair, first_id: Str, second_id: Str) -> Bool {
+  (pair.speaker_id == first_id and pair.learner_id == second_id)
+    or (pair.speaker_id == second_id and pair.learner_id == first_id)
 }
 
 // An unanswered introduction holds a place too.

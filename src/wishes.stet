@@ -83,7 +83,8 @@ pub fn may_suggest(db: State, pair: Pair) -> Bool {
   claim result
     == (terms.may_be_introduced(db, pair)
       and db.set_aside.row((pair.subject_id, pair.speaker_id, pair.learner_id)) is none
-      and not terms.have_parted(db, pair))
+      and not terms.have_parted(db, pair)
+      and not terms.have_cut_ties(db, pair))
 
   introductions.obstacle(db, pair) is none
     and not db.set_aside.has(pair.key())
