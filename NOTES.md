@@ -1,10 +1,7 @@
 # Notes
 
 ## Open questions
-The brief leaves these open. Each says what the app does until the owner decides otherwise.
-
-10. **Can a pair cut ties once the learner is ready?** No. They keep each other's contact details,
-    and can write in their notebook, for good. The alternative is a step that either can take.
+There are none.
 
 ## Rules that must always hold
 1. Only the speaker can accept a learner, decline them or declare them ready. A coordinator or an
@@ -36,13 +33,17 @@ The brief leaves these open. Each says what the app does until the owner decides
 15. Nobody's name changes while they're the learner in an unanswered introduction. Their other details
     can.
 16. Only coordinators and admins are sent another member's email address.
+17. Only one of a pair can stop keeping in touch, from a ready pairing, and not while the two have an
+    open pairing. It covers every pairing between them that's ready at the time, whichever taught.
+    Those never again share contact details or take a new note, and the two are never suggested to
+    each other again, for any subject.
 
 ### Who may see and do what
 | Who | Sees | Does |
 |-|-|-|
 | A visitor | The sign-in page | Joins, with a code that's mailed to them |
 | Any member | Every subject and its counts, but not who is counted. Their own pairings | Ticks interests, leaves a pairing, and asks to be confirmed as a speaker |
-| Either of a pair | The other's name and introduction. Their contact details once the speaker has accepted, unless the lessons are ended early. Their notebook | Writes in the notebook, and removes their own notes |
+| Either of a pair | The other's name and introduction. Their contact details once the speaker has accepted, unless the lessons are ended early or either stops keeping in touch. Their notebook | Writes in the notebook, and removes their own notes. Stops keeping in touch, once the learner is ready |
 | A teacher | The learners who are introduced to them | Offers, pauses and withdraws subjects, and sets their places. Accepts, declines, ends lessons and declares ready |
 | A confirmed speaker | The same | The same, for any subject in their language. Adds subjects to it |
 | A coordinator | Everyone, their email addresses and contact details, every pairing and the suggestions. No notebook but their own | Keeps the languages and subjects, confirms speakers, introduces pairs, takes back an unanswered introduction, invites members, and records that one has left or died |
@@ -91,6 +92,11 @@ The brief leaves these open. Each says what the app does until the owner decides
 - A pair can write in their notebook from being accepted, and still can once the learner is ready. If
   the lessons end in any other way, they can only read it and remove their own notes, which the
   other then loses too.
+- Stopping keeping in touch is final, and nobody is mailed. The notebooks then work as when lessons
+  end early. The pairings stay ready, so no count changes and "Taught by" still shows.
+- A coordinator can introduce such a pair by hand, and the new pairing works as usual. Their contact
+  details then show on its page, and still not on the old pairings'. If one of the two is a
+  coordinator, they still see the other's under People, as they do everyone's.
 - Each of a pair can keep 2,000 notes in a notebook. Once a language has 1,000 subjects, only a
   coordinator can add another.
 - Two languages, or two subjects in one language, can't have the same name, whatever its capitals, the

@@ -64,12 +64,11 @@ pub fn pairing(db: State, user: User, id: Str) -> Pairing {
 // The same, for what's only for the two people in it.
 pub fn own_pairing(db: State, user: User, id: Str) -> Pairing {
   saved = pairing(db, user, id)
-  if side_of(user, saved.pair) == :coordinator {
-    fail calls.forbidden("That's only for the speaker and the learner.")
-  }
-
+  if side_of(user, saved.pair) == :coordinator { fail calls.forbidden(only_for_the_pair) }
   saved
 }
+
+const only_for_the_pair = "That's only for the speaker and the learner."
 
 // Returns why the user may not take this step, or none if they may. The screens ask this too, so
 // they offer only what the server would allow.
@@ -105,6 +104,24 @@ table too_late(stage: Stage) -> Str {
   :departed  => "This pairing has ended, since one of the two is no longer with the archive."
 }
 
+// Returns why the user may not stop keeping in touch from this pairing, or none if they may.
+pub fn cut_refusal(db: State, user: User, saved: Pairing) -> Str? {
+  if side_of(user, saved.pair) is not some(:speaker | :learner) { return only_for_the_pair }
+  if saved.stage is not :ready { return "That's only for a pairing whose learner is ready." }
+  if saved.has_cut_ties { return "One of you has already stopped keeping in touch in this pairing." }
+  shared = db.pairings_between(saved.pair.speaker_id, saved.pair.learner_id)
+  if shared.any(((_, other)) => other.stage.is_open()) {
+    return "You can't stop keeping in touch while the two of you have an open pairing."
+  }
+
+  none
+}
+
+// A later pairing can share the two's contact details again, but one whose ties are cut never does.
+pub fn hides_contact(user: User, saved: Pairing, person_id: Str) -> Bool {
+  saved.has_cut_ties and person_id != user.id and side_of(user, saved.pair) != :coordinator
+}
+
 // ## Private rows
 // main.stet lets nothing but these functions look inside one.
 
@@ -123,7 +140,7 @@ pub fn profile(db: State, user: User, person_id: Str) -> Profile {
   if user.id == person_id or is_coordinator(user) { return whole }
 
   shared = db.pairings_between(user.id, person_id)
-  if shared.any(((_, pairing)) => pairing.stage.is_accepted()) { return whole }
+  if shared.any(((_, pairing)) => pairing.is_in_touch()) { return whole }
   if shared.is_empty() { Profile {} } else { Profile { about: whole.about } }
 }
 

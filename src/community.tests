@@ -93,6 +93,10 @@ pub fn Member.take_step(self, pairing_id: Str, step: Step) {
   @client.send(Server.progress.take_step(pairing_id, step))
 }
 
+pub fn Member.cut_ties(self, pairing_id: Str) {
+  @client.send(Server.progress.stop_keeping_in_touch(pairing_id))
+}
+
 // Introduces the two, and has the speaker accept.
 pub fn Archive.begin_lessons(self, subject_id: Str, speaker: Member, learner: Member) -> Text {
   id = @introduce(subject_id, speaker, learner)

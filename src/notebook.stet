@@ -35,7 +35,7 @@ export query open(user: User, db: State, pairing_id: Text) -> Notebook {
     is_own: found.author_id == user.id,
   })
 
-  Notebook { notes, may_write: access.own_pairing(db, user, pairing_id).stage.is_accepted() }
+  Notebook { notes, may_write: access.own_pairing(db, user, pairing_id).is_in_touch() }
 }
 
 export mutation add(
@@ -46,7 +46,14 @@ export mutation add(
   phrase: Phrase,
   text: NoteText,
 ) {
-  if not access.own_pairing(db, user, pairing_id).stage.is_accepted() {
+  pairing = access.own_pairing(db, user, pairing_id)
+  if pairing.has_cut_ties {
+    fail calls.invalid(
+      "You can't write in this notebook, since one of you has stopped keeping in touch."
+    )
+  }
+
+  if not pairing.stage.is_accepted() {
     fail calls.invalid(
       "You can't write in this notebook before the lessons begin, or once they've been ended."
     )

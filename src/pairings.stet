@@ -14,7 +14,7 @@ pub data Partner { name: Text, about: Text, contact: Text }
 
 pub Partner is fields.Fields
 
-// `side` and `steps` are those of the user who asked.
+// `side`, `steps` and `may_cut_ties` are those of the user who asked.
 pub data Pairing {
   key id: Text,
   subject_id: Text,
@@ -26,8 +26,10 @@ pub data Pairing {
   introduced_at: Moment,
   accepted_at: Moment?,
   ended_at: Moment?,
+  has_cut_ties: Bool,
   side: Side?,
   steps: List<Step>,
+  may_cut_ties: Bool,
 }
 
 pub Pairing is fields.Fields
@@ -56,20 +58,26 @@ fn shown(db: State, user: User, id: Str) -> Pairing {
     subject_id: saved.pair.subject_id,
     subject: subject.title,
     language: languages.name_of(db, subject.language_id),
-    speaker: partner(db, user, saved.pair.speaker_id),
-    learner: partner(db, user, saved.pair.learner_id),
+    speaker: partner(db, user, saved, saved.pair.speaker_id),
+    learner: partner(db, user, saved, saved.pair.learner_id),
     stage: saved.stage,
     introduced_at: saved.introduced_at,
     accepted_at: saved.accepted_at,
     ended_at: saved.ended_at,
+    has_cut_ties: saved.has_cut_ties,
     side: access.side_of(user, saved.pair),
     steps: Step.all.filter(step => access.step_refusal(user, saved, step) is none),
+    may_cut_ties: access.cut_refusal(db, user, saved) is none,
   }
 }
 
-fn partner(db: State, user: User, person_id: Str) -> Partner {
+fn partner(db: State, user: User, saved: records.Pairing, person_id: Str) -> Partner {
   Profile { about, contact } = access.profile(db, user, person_id)
-  Partner { name: account.name_of(db, person_id), about, contact }
+  Partner {
+    name: account.name_of(db, person_id),
+    about,
+    contact: if access.hides_contact(user, saved, person_id) { "" } else { contact },
+  }
 }
 
 // Ids sort by when they were made.

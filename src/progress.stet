@@ -6,6 +6,7 @@ import ./access
 import ./notices
 import ./records { Pairing }
 import ./state { State }
+import ./terms
 
 // A pairing's people and subject never change, and each step says which stage it follows. So an id
 // is enough to tell that the screen is out of date.
@@ -42,6 +43,21 @@ export mutation take_step(user: User, edit db: State, edit tx: Tx, id: Text, ste
   learner_key = (saved.pair.subject_id, saved.pair.learner_id)
   if step is :declare_ready and not db.offers.has(learner_key) {
     db.offers.put(learner_key, :paused)
+  }
+}
+
+// Covers every pairing between the two that's ready, whichever of them taught. Nobody is mailed.
+export mutation stop_keeping_in_touch(user: User, edit db: State, id: Text) {
+  // The rules would all hold if this were always refused, or did nothing.
+  claim succeeds == terms.may_cut_ties(old db, user.id, id)
+  claim if succeeds { db.pairings.row(id)?.has_cut_ties == true }
+
+  saved = access.pairing(db, user, id)
+  if access.cut_refusal(db, user, saved) is some(reason) { fail calls.forbidden(reason) }
+  for (other_id, other) in db.pairings_between(saved.pair.speaker_id, saved.pair.learner_id) {
+    if other.stage is :ready and not other.has_cut_ties {
+      db.pairings.put(other_id, Pairing { ..other, has_cut_ties: true })
+    }
   }
 }
 

@@ -79,12 +79,16 @@ pub data Pairing {
   has_cut_ties: Bool = false,  // One of the two has stopped keeping in touch.
 } where stage is :ready or not has_cut_ties
 
+// Whether it shares the pair's contact details, and takes new notes.
+pub fn Pairing.is_in_touch(self) -> Bool { @stage.is_accepted() and not @has_cut_ties }
+
 pub data PairingIndexes {
   subject: store.Index<Text>,
   speaker: store.Index<Text>,
   learner: store.Index<Text>,
   open: store.Index<(Text, Text, Text)>,  // A pair has at most one open pairing for a subject.
   parted: store.Index<(Text, Text, Text)>,
+  cut: store.Index<(Text, Text)>,  // by its two people, in both orders
 }
 
 pub PairingIndexes is store.Indexes<Text, Pairing> {
@@ -94,6 +98,10 @@ pub PairingIndexes is store.Indexes<Text, Pairing> {
     @learner.add(pairing.pair.learner_id)
     if pairing.stage.is_open() { @open.add_unique(pairing.pair.key()) }
     if pairing.stage.is_parting() { @parted.add(pairing.pair.key()) }
+    if pairing.has_cut_ties {
+      @cut.add((pairing.pair.speaker_id, pairing.pair.learner_id))
+      @cut.add((pairing.pair.learner_id, pairing.pair.speaker_id))
+    }
   }
 }
 

@@ -66,6 +66,15 @@ pub spec fn have_cut_ties(db: State, pair: Pair) -> Bool {
   }
 }
 
+pub spec fn may_cut_ties(db: State, id: Str, pairing_id: Str) -> Bool {
+  db.pairings.row(pairing_id) is some(saved)
+    and (id == saved.pair.speaker_id or id == saved.pair.learner_id)
+    and saved.stage is :ready
+    and not saved.has_cut_ties
+    and not holds_place(db, saved.pair.speaker_id, saved.pair.learner_id)
+    and not holds_place(db, saved.pair.learner_id, saved.pair.speaker_id)
+}
+
 pub spec fn is_between(pair: Pair, first_id: Str, second_id: Str) -> Bool {
   (pair.speaker_id == first_id and pair.learner_id == second_id)
     or (pair.speaker_id == second_id and pair.learner_id == first_id)

@@ -89,4 +89,5 @@ pub fn may_suggest(db: State, pair: Pair) -> Bool {
   introductions.obstacle(db, pair) is none
     and not db.set_aside.has(pair.key())
     and db.pairings.count_by(it => it.parted, pair.key()) == 0
+    and db.pairings.count_by(it => it.cut, (pair.speaker_id, pair.learner_id)) == 0
 }

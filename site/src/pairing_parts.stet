@@ -34,9 +34,13 @@ pub view Day(at: Moment) {
   if locale.local_date(at) is some(day) { {locale.date(day)} }
 }
 
+fn partner_of(pairing: Pairing) -> Text {
+  if pairing.side == :speaker { pairing.learner.name } else { pairing.speaker.name }
+}
+
 // One of the user's own pairings, under the name of the other person in it.
 pub view PairingRow(pairing: Pairing) {
-  live partner = if pairing.side == :speaker { pairing.learner.name } else { pairing.speaker.name }
+  live partner = partner_of(pairing)
 
   <li tabindex="-1">
     <Named name={@partner}>"{pairing.subject} · {pairing.language}"</Named>
@@ -77,7 +81,22 @@ pub view StepButtons(pairing: Pairing) {
         {step_label(step)}
       </button>
     }
+    if pairing.may_cut_ties {
+      <button on.click={await cut_ties(pairing)}>"Stop keeping in touch"</button>
+    }
   </div>
+}
+
+fn cut_ties(pairing: Pairing) {
+  is_sure = await dialog.confirm(
+    "Stop keeping in touch with {partner_of(pairing)}?",
+    detail: "This is final. Every ready pairing between you will stop sharing contact details and taking new notes, and you won't be suggested to each other again. Nobody is emailed.",
+    accept: "Yes",
+    decline: "Not now",
+    is_destructive: true,
+  )
+
+  if is_sure { await Server.progress.stop_keeping_in_touch(pairing.id) }
 }
 
 table step_label(step: Step) -> Str {

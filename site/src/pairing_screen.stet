@@ -19,6 +19,7 @@ view PairingScreen(id: Text) at "/pairings/{id}" in Shell {
   </Heading>
   <Journey pairing={@pairing}/>
   if @is_coordinator { <AddressedCards pairing={@pairing}/> } else { <Cards pairing={@pairing}/> }
+  <TiesHint pairing={@pairing}/>
   if @pairing.side != :coordinator { <ContactHint pairing={@pairing}/> }
   if @pairing.side != :coordinator { <NotebookSection pairing_id={id}/> }
 }
@@ -40,6 +41,14 @@ view ContactHint(pairing: Pairing) {
   }
   if pairing.stage is :waiting {
     <p class="muted">"You'll see each other's contact details once the speaker accepts."</p>
+  }
+}
+
+view TiesHint(pairing: Pairing) {
+  if pairing.has_cut_ties {
+    <p class="muted">"One of the two has stopped keeping in touch."</p>
+  } else if pairing.stage is :ready and pairing.side != :coordinator and not pairing.may_cut_ties {
+    <p class="muted">"You can't stop keeping in touch while the two of you have an open pairing."</p>
   }
 }
 
