@@ -44,7 +44,7 @@ test "the server agrees with a plain model of the rules" (seed: u32) with scenar
 
 // Most drawn actions would be refused, so this usually draws until it has one that's allowed.
 fn choose(edit rng: Rng, plain: Model) -> Action {
-  (kind, tries) = (rng.below(40), if rng.below(5) == 0 { 1 } else { 50 })
+  (kind, tries) = (rng.below(44), if rng.below(5) == 0 { 1 } else { 50 })
   for _ in 1..tries {
     action = draw(edit rng, kind, plain)
     var trial = copy plain
@@ -70,6 +70,8 @@ fn draw(edit rng: Rng, kind: Int, plain: Model) -> Action {
     27 => :put_back(rng.choice(plain.aside) else trio)
     28 => :depart(person, rng.chance(0.5))
     29 => :restore(rng.choice(plain.gone.keys()) else person)
+    30..=33 if not plain.lessons.is_empty() =>
+      :cut_ties(rng.below(model.people + 1), rng.below(plain.lessons.size))
     else => :tick(person, subject, rng.below(8) > 0)
   }
 }
@@ -134,6 +136,8 @@ fn World.try_send(edit self, plain: Model, action: Action) {
     :introduce(trio) => @pairing_ids.push(office.send(Server.introductions.introduce(@pair(trio))))
     :step(person, lesson, step) =>
       @client(person).send(Server.progress.take_step(@pairing_ids[lesson], step))
+    :cut_ties(person, lesson) =>
+      @client(person).send(Server.progress.stop_keeping_in_touch(@pairing_ids[lesson]))
     :set_aside(trio) => office.send(Server.suggestions.set_aside(@pair(trio)))
     :put_back(trio) => office.send(Server.suggestions.put_back(@pair(trio)))
     :depart(person, true) => office.send(Server.people.record_death(@members[person].id))
@@ -147,8 +151,8 @@ fn World.try_send(edit self, plain: Model, action: Action) {
 
 fn World.expect_figures(self, plain: Model) {
   office = @archive.coordinator
-  expect office.send(Server.pairings.all()).reversed().map(it => it.stage)
-    == plain.lessons.map(it => it.stage)
+  expect office.send(Server.pairings.all()).reversed().map(it => (it.stage, it.has_cut_ties))
+    == plain.lessons.map(it => (it.stage, it.is_cut))
   for shown in office.send(Server.subjects.list()) {
     subject = @subject_ids.find(shown.id) else never
     expect (shown.teachers, shown.learners, shown.hopefuls) == plain.counts(subject)

@@ -8,7 +8,7 @@ pub const subject_count = 3
 pub const coordinator = people  // who is none of those
 
 pub data Trio { subject: Int, speaker: Int, learner: Int }
-pub data Lesson { trio: Trio, stage: Stage }
+pub data Lesson { trio: Trio, stage: Stage, is_cut: Bool = false }
 
 pub type Action =
   | offer(person: Int, subject: Int, is_open: Bool)
@@ -17,6 +17,7 @@ pub type Action =
   | tick(person: Int, subject: Int, is_ticked: Bool)
   | introduce(Trio)
   | step(person: Int, lesson: Int, step: Step)
+  | cut_ties(person: Int, lesson: Int)
   | set_aside(Trio)
   | put_back(Trio)
   | depart(person: Int, has_died: Bool)
@@ -30,6 +31,10 @@ pub data Model {
   lessons: List<Lesson> = [],
   aside: List<Trio> = [],
   gone: Set<Int> = Set(),
+}
+
+fn Trio.has_same_two(self, other: Trio) -> Bool {
+  Set.of([@speaker, @learner]) == Set.of([other.speaker, other.learner])
 }
 
 fn Lesson.is_open(self) -> Bool { @stage is :waiting | :learning }
@@ -61,6 +66,7 @@ pub fn Model.apply(edit self, action: Action) -> Bool {
       @lessons.push(Lesson { trio, stage: :waiting })
     }
     :step(person, lesson, step) => return not @gone.has(person) and @take_step(person, lesson, step)
+    :cut_ties(person, lesson) => return not @gone.has(person) and @cut_ties(person, lesson)
     :set_aside(trio) => @aside.push(trio)
     :put_back(trio) => @aside.retain(other => other != trio)
     :depart(person, _) => {
@@ -92,7 +98,7 @@ fn Model.tick(edit self, person: Int, subject: Int, is_ticked: Bool) -> Bool {
 }
 
 fn Model.take_step(edit self, person: Int, at: Int, step: Step) -> Bool {
-  Lesson { trio, stage } = copy @lessons[at]
+  Lesson { trio, stage, .. } = copy @lessons[at]
   @lessons[at].stage = match (step, stage) {
     (:accept, :waiting) if person == trio.speaker => :learning
     (:decline, :waiting) if person == trio.speaker => :declined
@@ -105,6 +111,20 @@ fn Model.take_step(edit self, person: Int, at: Int, step: Step) -> Bool {
 
   key = (trio.learner, trio.subject)
   if step is :declare_ready and not @offers.has(key) { @offers[key] = :paused }
+  true
+}
+
+fn Model.cut_ties(edit self, person: Int, at: Int) -> Bool {
+  Lesson { trio, stage, is_cut } = copy @lessons[at]
+  if stage is not :ready or is_cut or (person != trio.speaker and person != trio.learner) {
+    return false
+  }
+
+  if @lessons.any(it => it.trio.has_same_two(trio) and it.is_open()) { return false }
+  for edit lesson in @lessons {
+    if lesson.trio.has_same_two(trio) and lesson.stage is :ready { lesson.is_cut = true }
+  }
+
   true
 }
 
@@ -162,6 +182,7 @@ pub fn Model.candidates(self, tick: (Int, Int)) -> List<Trio> {
     .filter(trio => {
       @may_introduce(trio)
         and not @aside.has(trio)
+        and not @lessons.any(it => it.is_cut and it.trio.has_same_two(trio))
         and not @lessons.any(it => it.trio == trio and it.stage is :declined | :stopped | :left)
     })
 }

@@ -13,9 +13,11 @@ import ./teaching { Commitment }
 import ./account
 import ./introductions
 import ./learning
+import ./notebook
 import ./pairings
 import ./people
 import ./progress
+import ./suggestions
 
 with scenarios
 
@@ -101,5 +103,33 @@ test "if a learner changes their name just as they're introduced, the speaker is
     name = if is_renamed { "Bo" } else { "mal" }
     expect is_introduced and mal.client.send(Server.account.my_name()) == name
     expect mail_to("ann", since) is [letter] and letter.starts_with("{name} would like to learn")
+  })
+}
+
+type Rival = cutting | suggestion | note
+
+test "if someone cuts ties just as the pair is acted on, only what came first gets through" {
+  play(() => {
+    archive = open_archive()
+    (boats, songs) = (archive.add_subject("Boats"), archive.add_subject("Songs"))
+    (ann, bo) = (archive.add_speaker("ann", [boats, songs]), add_learner("bo", [boats, songs]))
+    id = archive.begin_lessons(boats, ann, bo)
+    ann.take_step(id, :declare_ready)
+    rival = each(Rival.all)
+    cutting = Server.progress.stop_keeping_in_touch(id)
+    (has_cut, has_acted) = race(
+      () => ann.client.post_call(cutting),
+      () => match rival {
+        :cutting => bo.client.post_call(cutting)
+        :suggestion =>
+          archive.coordinator.post_call(Server.suggestions.follow(pair_of(songs, ann, bo)))
+        :note => bo.client.post_call(Server.notebook.add(id, "Baatey", "Boat"))
+      },
+    )
+
+    expect if rival is :note { has_cut } else { has_cut != has_acted }
+    book = ann.client.send(Server.notebook.open(id))
+    expect book.may_write == (rival is :suggestion and has_acted)
+    expect book.notes.size == if rival is :note and has_acted { 1 } else { 0 }
   })
 }
