@@ -108,7 +108,10 @@ table too_late(stage: Stage) -> Str {
 pub fn cut_refusal(db: State, user: User, saved: Pairing) -> Str? {
   if side_of(user, saved.pair) is not some(:speaker | :learner) { return only_for_the_pair }
   if saved.stage is not :ready { return "That's only for a pairing whose learner is ready." }
-  if saved.has_cut_ties { return "One of you has already stopped keeping in touch in this pairing." }
+  if saved.has_cut_ties {
+    return "One of you has already stopped keeping in touch in this pairing."
+  }
+
   shared = db.pairings_between(saved.pair.speaker_id, saved.pair.learner_id)
   if shared.any(((_, other)) => other.stage.is_open()) {
     return "You can't stop keeping in touch while the two of you have an open pairing."
@@ -153,7 +156,9 @@ spec fn saved_profile(db: State, person_id: Str) -> Profile {
 pub spec fn may_be_shown(db: State, user: User, person_id: Str, about: Str, contact: Str) -> Bool {
   has_met = any _, saved in db.pairings.contents() { is_between(saved.pair, user.id, person_id) }
   has_accepted = any _, saved in db.pairings.contents() {
-    is_between(saved.pair, user.id, person_id) and saved.stage is :learning | :ready and not saved.has_cut_ties
+    is_between(saved.pair, user.id, person_id)
+      and saved.stage is :learning | :ready
+      and not saved.has_cut_ties
   }
 
   user.id == person_id

@@ -207,6 +207,11 @@ fn set_up_lessons(name: Str, admin: TestClient, speaker: TestClient, learner: Te
     _ = admin.send(Server.subjects.update(pairs[0].subject_id, change))
   }
 
+  // The speaker has stopped keeping in touch with an earlier learner.
+  joined("former-{name}").send(Server.learning.set_interest(pairs[2].subject_id, true))
+  former = Pair { ..pairs[2], learner_id: id_of(admin, "former-{name}") }
+  speaker.send(Server.progress.stop_keeping_in_touch(teach(admin, speaker, former, :declare_ready)))
+
   learning = admin.send(Server.suggestions.follow(pairs[0]))
   speaker.send(Server.progress.take_step(learning, :accept))
   speaker.send(Server.notebook.add(learning, "Word of {name}", "Note of {name}"))
@@ -217,9 +222,9 @@ fn set_up_lessons(name: Str, admin: TestClient, speaker: TestClient, learner: Te
   learner.send(Server.teaching.set_open(weaving, true))
   speaker.send(Server.learning.set_interest(weaving, true))
   swapped = Pair { subject_id: weaving, speaker_id: learner_id, learner_id: speaker_id }
-  teach(admin, speaker, pairs[2], :stop)
-  teach(admin, speaker, pairs[2], :declare_ready)
-  teach(admin, learner, swapped, :declare_ready)
+  _ = teach(admin, speaker, pairs[2], :stop)
+  _ = teach(admin, speaker, pairs[2], :declare_ready)
+  _ = teach(admin, learner, swapped, :declare_ready)
 
   // An introduction comes last, so that the others try it before it's used up.
   introducing = Server.introductions.introduce(pairs[1])
@@ -229,7 +234,8 @@ fn set_up_lessons(name: Str, admin: TestClient, speaker: TestClient, learner: Te
   _ = admin.send(introducing)
 }
 
-fn teach(admin: TestClient, speaker: TestClient, pair: Pair, last_step: Step) {
+fn teach(admin: TestClient, speaker: TestClient, pair: Pair, last_step: Step) -> Text {
   id = admin.send(Server.introductions.introduce(pair))
   for step in [Step.accept, last_step] { speaker.send(Server.progress.take_step(id, step)) }
+  id
 }
