@@ -1,6 +1,7 @@
 // Shares the speakers' free places among those who hope to learn, starting with the rarest
 // subjects. This works on plain values. wishes.stet finds them in the State.
 import ./places { Places }
+import ./queue_proof { are_lines, are_turns, is_next, is_served }
 import ./rarity { Rarity }
 
 // One person's wish to learn one subject.
@@ -17,21 +18,25 @@ pub data Wish {
 pub data Match { wish: Wish, speaker_id: Text? }
 
 // The lowest is served first: the subject's number, then its teachers, then when it was ticked.
-type Rank = (Int, Int, Moment)
+pub type Rank = (Int, Int, Moment)
 
 // `suggested` is how many people have been suggested for its subject so far.
-fn Wish.rank(self, suggested: Int) -> Rank { (@number + suggested, @rarity.teachers, @ticked_at) }
+pub fn Wish.rank(self, suggested: Int) -> Rank {
+  (@number + suggested, @rarity.teachers, @ticked_at)
+}
 
 // The wish at the front of a line, which is `lines[line][at]`.
-data Turn { rank: Rank, line: Size, at: Size, suggested: Size }
+pub data Turn { rank: Rank, line: Size, at: Size, suggested: Size }
 
-fn is_before(first: Turn, second: Turn) -> Bool {
+pub fn is_before(first: Turn, second: Turn) -> Bool {
   (first.rank, first.line) < (second.rank, second.line)
 }
 
 // Each line has one subject's wishes, in the order that they were ticked. Returns a Match for each
 // wish, in the order that they were served, and fills the places that it gives.
 pub fn assign(lines: [List<Wish>], edit places: Map<Text, Places>) -> List<Match> {
+  proved require are_lines(lines)
+  claim serves_each_once(result, lines)
   claim every found in result {
     if found.speaker_id is some(id) { found.wish.speaker_ids.has(id) }
   }
@@ -39,36 +44,93 @@ pub fn assign(lines: [List<Wish>], edit places: Map<Text, Places>) -> List<Match
   claim are_in_order(result)
   claim are_filled_by(result, old places, places)
   claim none_is_overfilled(result, places)
-  claim none_is_passed_over(result, old places, places)
+  claim none_is_passed_over(result, places)
+  claim every i, found in result { spares_places(old places, result[..i], found) }
 
   // A suggestion only changes its own subject's number, so the other lines keep their turns.
-  var turns = Heap<Turn>()
-  for line, wishes in lines {
-    first = wishes.first() else continue
-    turns.push(Turn { rank: first.rank(0), line, at: 0, suggested: 0 }, is_before)
-  }
+  var turns = first_turns(lines), matches = List<Match>()
+  while not turns.is_empty() {
+    invariant is_heap(turns.items(), is_before) and are_turns(turns.items(), lines, matches)
+    invariant every i, found in matches { is_next(lines, matches[..i], found.wish) }
+    invariant every i, found in matches { spares_places(old places, matches[..i], found) }
+    invariant every found in matches {
+      if found.speaker_id is some(id) { found.wish.speaker_ids.has(id) }
+    }
 
-  var matches = List<Match>()
-  while turns.pop(is_before) is some(turn) {
     invariant are_filled_by(matches, old places, places)
     invariant none_is_overfilled(matches, places)
-    invariant none_is_passed_over(matches, old places, places)
+    invariant none_is_passed_over(matches, places)
+    invariant every id: Text { is_overfull(places, id) == is_overfull(old places, id) }
 
-    wish = lines[turn.line][turn.at]
-    speaker_id = best_speaker(wish, places)
-    if speaker_id is some(id) and edit places.get(id) is some(theirs) {
-      theirs.learners.add(wish.learner_id)
-    }
+    spec waiting = turns.items()
+    turn = turns.pop(is_before) else never
+    spec others = turns.items()
+    proof queue_proof.first_is_next(waiting, lines, matches, turn)
 
-    if lines[turn.line].get(turn.at + 1) is some(next) {
-      suggested = turn.suggested + if speaker_id is none { 0 } else { 1 }
-      turns.push(Turn { ..turn, rank: next.rank(suggested), at: turn.at + 1, suggested }, is_before)
-    }
-
-    matches.push(Match { wish, speaker_id })
+    found = serve(lines[turn.line][turn.at], edit places)
+    next = next_turn(lines, turn, found)
+    if next is some(moved) { turns.push(moved, is_before) }
+    proof queue_proof.moves_on(waiting, others, turns.items(), lines, matches, turn, found, next)
+    matches.push(found)
   }
 
+  proof queue_proof.ends_in_order(lines, matches)
   matches
+}
+
+fn first_turns(lines: [List<Wish>]) -> Heap<Turn> {
+  claim is_heap(result.items(), is_before) and are_turns(result.items(), lines, [])
+
+  var turns = List<Turn>()
+  for line, wishes in lines {
+    invariant every turn in turns { turn.line < line }
+    invariant turns.all_distinct(turn => turn.line)
+    invariant every i in 0..line {
+      lines[i].is_empty() or any turn in turns { turn.line == i }
+    }
+
+    invariant every turn in turns {
+      turn.at == 0
+        and turn.suggested == 0
+        and lines[turn.line].first() is some(first)
+        and turn.rank == rank_after([], first)
+    }
+
+    first = wishes.first() else continue
+    turns.push(Turn { rank: first.rank(0), line, at: 0, suggested: 0 })
+  }
+
+  Heap.of(turns, is_before)
+}
+
+// Returns none at the end of the line. A wish that got no teacher adds nothing to its subject.
+fn next_turn(lines: [List<Wish>], turn: Turn, found: Match) -> Turn? {
+  next = try lines[turn.line].get(turn.at + 1)
+  suggested = turn.suggested + if found.speaker_id is none { 0 } else { 1 }
+  Turn { ..turn, rank: next.rank(suggested), at: turn.at + 1, suggested }
+}
+
+fn serve(wish: Wish, edit places: Map<Text, Places>) -> Match {
+  speaker_id = best_speaker(wish, places)
+  if speaker_id is some(id) and edit places.get(id) is some(theirs) {
+    theirs.learners.add(wish.learner_id)
+  }
+
+  Match { wish, speaker_id }
+}
+
+pub spec fn serves_each_once(matches: [Match], lines: [List<Wish>]) -> Bool {
+  are_distinct(matches)
+    and (every found in matches {
+      any line in lines { line.has(found.wish) }
+    })
+    and every line in lines {
+      every wish in line { is_served(matches, wish) }
+    }
+}
+
+pub spec fn are_distinct(matches: [Match]) -> Bool {
+  matches.all_distinct(found => (found.wish.subject_id, found.wish.learner_id))
 }
 
 // Each was served ahead of the later ones by the ranks that they had at the time.
@@ -100,8 +162,7 @@ pub spec fn are_filled_by(
 ) -> Bool {
   every speaker_id: Text {
     after.get(speaker_id)?.capacity == before.get(speaker_id)?.capacity and every id: Text {
-      holds(after, speaker_id, id)
-        == (holds(before, speaker_id, id) or any found in matches { found.gives(speaker_id, id) })
+      holds(after, speaker_id, id) == would_hold(before, matches, speaker_id, id)
     }
   }
 }
@@ -114,23 +175,42 @@ pub spec fn none_is_overfilled(matches: [Match], places: Map<Text, Places>) -> B
   }
 }
 
-// A wish only goes unmet if each of its speakers is full, and gave no free place after that.
-pub spec fn none_is_passed_over(
-  matches: [Match],
-  before: Map<Text, Places>,
-  after: Map<Text, Places>,
-) -> Bool {
-  every at, unmet in matches {
+// A wish only goes unmet if each of its speakers is full.
+pub spec fn none_is_passed_over(matches: [Match], places: Map<Text, Places>) -> Bool {
+  every unmet in matches {
     if unmet.speaker_id is none {
-      every speaker_id in unmet.wish.speaker_ids {
-        not has_room(after, speaker_id, unmet.wish.learner_id) and every id: Text {
-          if holds(after, speaker_id, id) and not holds(before, speaker_id, id) {
-            any i in 0..at { matches[i].gives(speaker_id, id) }
-          }
-        }
-      }
+      every id in unmet.wish.speaker_ids { not has_room(places, id, unmet.wish.learner_id) }
     }
   }
+}
+
+// If this match takes a free place, no earlier wish went without for want of it, and none of the
+// learner's own speakers had room instead.
+pub spec fn spares_places(before: Map<Text, Places>, earlier: [Match], found: Match) -> Bool {
+  opaque
+
+  learner_id = found.wish.learner_id
+  if found.speaker_id is some(id) and not would_hold(before, earlier, id, learner_id) {
+    (every unmet in earlier {
+      unmet.speaker_id is not none or not unmet.wish.speaker_ids.has(id)
+    })
+      and every other in found.wish.speaker_ids {
+        not would_hold(before, earlier, other, learner_id) or is_overfull(before, other)
+      }
+  }
+}
+
+pub spec fn would_hold(
+  before: Map<Text, Places>,
+  matches: [Match],
+  speaker_id: Text,
+  id: Text,
+) -> Bool {
+  holds(before, speaker_id, id) or any found in matches { found.gives(speaker_id, id) }
+}
+
+pub spec fn is_overfull(places: Map<Text, Places>, speaker_id: Text) -> Bool {
+  places.get(speaker_id) is some(theirs) and theirs.learners.size > theirs.capacity
 }
 
 // A speaker whom the learner already has needs no new place for them. After that, the one with the
@@ -143,6 +223,12 @@ fn best_speaker(wish: Wish, places: Map<Text, Places>) -> Text? {
 
   claim if result is none {
     every id in wish.speaker_ids { not has_room(places, id, wish.learner_id) }
+  }
+
+  claim if result is some(id) and not holds(places, id, wish.learner_id) {
+    every other in wish.speaker_ids {
+      not (holds(places, other, wish.learner_id) and has_room(places, other, wish.learner_id))
+    }
   }
 
   wish.speaker_ids

@@ -7,11 +7,14 @@ import ./records { Pair }
 import ./state { State }
 import ./terms
 
-// It has its subject's true counts, and just the speakers who may be suggested for it.
+// It has its subject's true counts and its own date, and just the speakers who may be suggested for
+// it.
 pub spec fn is_true(db: State, wish: Wish) -> Bool {
   opaque
   wish.rarity.teachers == terms.teacher_count(db, wish.subject_id)
     and wish.rarity.learners == terms.learner_count(db, wish.subject_id)
+    and wish.number == terms.everyone(db).count(id => terms.is_in_subject(db, wish.subject_id, id))
+    and db.interests.row((wish.subject_id, wish.learner_id)) == wish.ticked_at
     and every speaker_id: Text {
       wish.speaker_ids.has(speaker_id) == terms.may_be_suggested(db, Pair {
         subject_id: wish.subject_id,
@@ -32,12 +35,29 @@ pub spec fn are_all_wishes(db: State, wishes: [Wish]) -> Bool {
   }
 }
 
+pub spec fn are_all_lines(db: State, lines: [List<Wish>]) -> Bool {
+  (every line in lines {
+    every wish in line { is_true(db, wish) }
+  })
+    and every pair: Pair {
+      if terms.may_be_suggested(db, pair) {
+        any line in lines {
+          any wish in line {
+            wish.subject_id == pair.subject_id and wish.learner_id == pair.learner_id
+          }
+        }
+      }
+    }
+}
+
 // It has the true places of everyone who has an offer.
 pub spec fn are_all_places(db: State, free: Map<Text, Places>) -> Bool {
   (every key, _ in db.offers.contents() { free.has(key.1) }) and every speaker_id, theirs in free {
-    theirs.capacity == terms.capacity(db, speaker_id) and every id: Text {
-      theirs.learners.has(id) == terms.holds_place(db, speaker_id, id)
-    }
+    theirs.capacity == terms.capacity(db, speaker_id)
+      and theirs.learners.size == terms.places_taken(db, speaker_id)
+      and every id: Text {
+        theirs.learners.has(id) == terms.holds_place(db, speaker_id, id)
+      }
   }
 }
 
@@ -52,10 +72,171 @@ pub spec fn pairs_of(matches: [Match]) -> [Pair] {
     .map(found => pair_of(found, found.speaker_id else ""))
 }
 
+// They're what `matching.assign` makes of all the true wishes.
+pub spec fn are_true(db: State, matches: [Match]) -> Bool {
+  matching.are_distinct(matches) and every found in matches {
+    is_true(db, found.wish) and if found.speaker_id is some(id) { found.wish.speaker_ids.has(id) }
+  }
+}
+
+// Where the pair at `at` comes in the matches.
+spec fn source(matches: [Match], at: Int) -> Int {
+  require 0 <= at < pairs_of(matches).size
+  decreases matches.size
+  claim 0 <= result < matches.size
+  claim matches[result].speaker_id is some(id)
+    and pairs_of(matches)[at] == pair_of(matches[result], id)
+  claim identical(pairs_of(matches[..result]), pairs_of(matches)[..at])
+
+  earlier = matches[..matches.size - 1]
+  if at < pairs_of(earlier).size { source(earlier, at) } else { earlier.size }
+}
+
+// The matcher adds one for each suggestion, which is right since each is someone new to the
+// subject.
+proof fn counts_each_once(db: State, earlier: [Match], wish: Wish) {
+  require are_true(db, earlier), is_true(db, wish)
+  claim matching.rank_after(earlier, wish)
+    == fairness.rank(db, pairs_of(earlier), wish.subject_id, wish.learner_id)
+
+  (people, pairs) = (terms.everyone(db), pairs_of(earlier))
+  met = earlier.filter(
+    found => found.speaker_id is not none and found.wish.subject_id == wish.subject_id
+  )
+  learners = met.map(found => found.wish.learner_id)
+  prove every pair in pairs { terms.may_be_suggested(db, pair) }
+  prove every id: Text {
+    learners.has(id) == fairness.is_suggested(pairs, wish.subject_id, id)
+  }
+
+  prove every id in learners {
+    people.has(id) and not terms.is_in_subject(db, wish.subject_id, id)
+  }
+
+  prove learners.all_distinct(id => id)
+  suggested = people.filter(id => fairness.is_suggested(pairs, wish.subject_id, id))
+  pigeonhole(learners, id => id, suggested)
+  pigeonhole(suggested, id => id, learners)
+  prove fairness.number(db, pairs, wish.subject_id) == wish.number + suggested.size
+}
+
+// The pair at `at` comes ahead of the wish of any later match.
+proof fn comes_first(db: State, matches: [Match], at: Int, later: Int, other: Pair) {
+  require are_true(db, matches), matching.are_in_order(matches)
+  require 0 <= at < pairs_of(matches).size, source(matches, at) < later < matches.size
+  require other == pair_of(matches[later], other.speaker_id)
+  claim fairness.comes_first(db, pairs_of(matches), at, other)
+
+  i = source(matches, at)
+  counts_each_once(db, matches[..i], matches[i].wish)
+  counts_each_once(db, matches[..i], matches[later].wish)
+}
+
 pub proof fn keeps_order(db: State, matches: [Match]) {
-  require every found in matches { is_true(db, found.wish) }
-  require matching.are_in_order(matches)
+  require are_true(db, matches), matching.are_in_order(matches)
   claim fairness.are_rarest_first(db, pairs_of(matches))
+
+  pairs = pairs_of(matches)
+  prove every j in 0..pairs.size {
+    every i in 0..j { fairness.comes_first(db, pairs, i, pairs[j]) }
+  } by {
+    prove source(matches, i) < source(matches, j)
+    comes_first(db, matches, i, source(matches, j), pairs[j])
+  }
+}
+
+// What `matching.spares_places` says of one match, in the State's terms.
+proof fn spares_at(db: State, matches: [Match], before: Map<Text, Places>, at: Int) {
+  require are_all_places(db, before), are_true(db, matches)
+  require 0 <= at < pairs_of(matches).size, fairness.takes_free_place(db, pairs_of(matches), at)
+  require matching.spares_places(
+    before,
+    matches[..source(matches, at)],
+    matches[source(matches, at)],
+  )
+
+  spec pairs = pairs_of(matches)
+  claim every unmet in matches[..source(matches, at)] {
+    unmet.speaker_id is not none or not unmet.wish.speaker_ids.has(pairs[at].speaker_id)
+  }
+
+  claim every speaker_id: Text {
+    if terms.may_be_suggested(db, Pair { ..pairs[at], speaker_id })
+        and fairness.would_hold_place(db, pairs[..at], speaker_id, pairs[at].learner_id) {
+      terms.places_taken(db, speaker_id) > terms.capacity(db, speaker_id)
+    }
+  }
+
+  earlier = matches[..source(matches, at)]
+  prove every speaker_id, _ in before {
+    every id: Text {
+      matching.would_hold(before, earlier, speaker_id, id)
+        == fairness.would_hold_place(db, pairs_of(earlier), speaker_id, id)
+    }
+  }
+
+  found = matches[source(matches, at)]
+  prove is_true(db, found.wish) and before.has(pairs[at].speaker_id)
+  prove not matching.would_hold(before, earlier, pairs[at].speaker_id, found.wish.learner_id)
+  prove every speaker_id: Text {
+    if terms.may_be_suggested(db, Pair { ..pairs[at], speaker_id }) {
+      found.wish.speaker_ids.has(speaker_id) and before.has(speaker_id)
+    }
+  }
+
+  prove every speaker_id in found.wish.speaker_ids {
+    if matching.would_hold(before, earlier, speaker_id, found.wish.learner_id) {
+      terms.places_taken(db, speaker_id) > terms.capacity(db, speaker_id)
+    }
+  }
+}
+
+pub proof fn spares_places(db: State, matches: [Match], before: Map<Text, Places>) {
+  require are_all_places(db, before), are_true(db, matches), matching.are_in_order(matches)
+  require are_all_wishes(db, matches.map(found => found.wish))
+  require every i, found in matches { matching.spares_places(before, matches[..i], found) }
+  claim fairness.give_places_to_the_rarest(db, pairs_of(matches))
+  claim fairness.waste_no_place(db, pairs_of(matches))
+
+  pairs = pairs_of(matches)
+  prove every at in 0..pairs.size {
+    if fairness.takes_free_place(db, pairs, at) {
+      every speaker_id: Text {
+        if terms.may_be_suggested(db, Pair { ..pairs[at], speaker_id })
+            and fairness.would_hold_place(db, pairs[..at], speaker_id, pairs[at].learner_id) {
+          terms.places_taken(db, speaker_id) > terms.capacity(db, speaker_id)
+        }
+      }
+    }
+  } by {
+    spares_at(db, matches, before, at)
+  }
+
+  prove every missed: Pair {
+    every at in 0..pairs.size {
+      if fairness.is_left_out(db, pairs, missed)
+          and pairs[at].speaker_id == missed.speaker_id
+          and fairness.takes_free_place(db, pairs, at) {
+        fairness.comes_first(db, pairs, at, missed)
+      }
+    }
+  } by {
+    spares_at(db, matches, before, at)
+    comes_first(db, matches, at, unmet_at(db, matches, missed), missed)
+  }
+}
+
+// Whoever is left out had a wish that went unmet.
+spec fn unmet_at(db: State, matches: [Match], missed: Pair) -> Int {
+  opaque
+
+  require are_all_wishes(db, matches.map(found => found.wish))
+  require fairness.is_left_out(db, pairs_of(matches), missed)
+  claim 0 <= result < matches.size and matches[result].speaker_id is none
+  claim pair_of(matches[result], missed.speaker_id) == missed
+  claim matches[result].wish.speaker_ids.has(missed.speaker_id)
+
+  matches.find_where(found => pair_of(found, missed.speaker_id) == missed) else 0
 }
 
 pub proof fn shares_fairly(
@@ -72,11 +253,10 @@ pub proof fn shares_fairly(
 
   require matching.are_filled_by(matches, before, after)
   require matching.none_is_overfilled(matches, after)
-  require matching.none_is_passed_over(matches, before, after)
+  require matching.none_is_passed_over(matches, after)
   claim every pair in pairs_of(matches) { terms.may_be_suggested(db, pair) }
   claim fairness.fit_the_places(db, pairs_of(matches))
   claim fairness.miss_nobody(db, pairs_of(matches))
-  claim fairness.give_places_to_the_rarest(db, pairs_of(matches))
 
   pairs = pairs_of(matches)
   prove every found in matches { is_true(db, found.wish) }

@@ -54,7 +54,19 @@ export mutation stop_keeping_in_touch(user: User, edit db: State, id: Text) {
 
   saved = access.pairing(db, user, id)
   if access.cut_refusal(db, user, saved) is some(reason) { fail calls.forbidden(reason) }
-  for (other_id, other) in db.pairings_between(saved.pair.speaker_id, saved.pair.learner_id) {
+  shared = db.pairings_between(saved.pair.speaker_id, saved.pair.learner_id)
+  for done, (other_id, other) in shared {
+    // Those so far that were ready have been cut, and no other has changed.
+    invariant every key: Text {
+      if (old db).pairings.row(key) is some(was)
+          and was.stage is :ready
+          and shared[..done].has((key, was)) {
+        db.pairings.row(key) == Pairing { ..was, has_cut_ties: true }
+      } else {
+        db.pairings.row(key) == (old db).pairings.row(key)
+      }
+    }
+
     if other.stage is :ready and not other.has_cut_ties {
       db.pairings.put(other_id, Pairing { ..other, has_cut_ties: true })
     }

@@ -34,7 +34,11 @@ pub fn with_waiting(db: State, subject_id: Str) -> Size {
 
   Keepers { teachers, learners } = keepers(db, subject_id)
   people = Set.of(teachers.keys() + learners.keys() + learners_at(db, subject_id, :waiting))
-  proof terms.size_is_count(people, terms.everyone(db), id => terms.is_in_subject(db, subject_id, id))
+  proof terms.size_is_count(
+    people,
+    terms.everyone(db),
+    id => terms.is_in_subject(db, subject_id, id),
+  )
   people.size
 }
 
@@ -94,6 +98,7 @@ pub fn learners_at(db: State, subject_id: Str, stage: Stage) -> List<Text> {
 
 // Those who have ticked the subject and aren't yet counted in it, in the order that they ticked it.
 pub fn hopefuls(db: State, subject_id: Str) -> List<Text> {
+  claim are_in_tick_order(db, subject_id, result)
   claim every id: Text {
     result.has(id)
       == (db.interests.row((subject_id, id)) is not none
@@ -108,7 +113,20 @@ pub fn hopefuls(db: State, subject_id: Str) -> List<Text> {
   )
 }
 
+// Each is listed once, and whoever ticked the subject first comes first.
+pub spec fn are_in_tick_order(db: State, subject_id: Str, ids: [Text]) -> Bool {
+  every j in 0..ids.size {
+    every i in 0..j {
+      ids[i] != ids[j]
+        and db.interests.row((subject_id, ids[i])) is some(earlier)
+        and db.interests.row((subject_id, ids[j])) is some(later)
+        and earlier <= later
+    }
+  }
+}
+
 fn ticked_by(db: State, subject_id: Str) -> List<Text> {
+  claim are_in_tick_order(db, subject_id, result)
   claim every id: Text {
     result.has(id) == (db.interests.row((subject_id, id)) is not none)
   }

@@ -3,13 +3,15 @@ import ./fairness
 import ./introductions
 import ./matching { Match, Wish }
 import ./places { Places }
-import ./plan_proof { are_all_places, is_true, pairs_of }
+import ./plan_proof { are_all_lines, are_all_places, is_true, pairs_of }
+import ./queue_proof { are_lines, is_line }
 import ./rarity
 import ./records { Pair }
 import ./state { State }
 import ./terms
 
-// Returns every wish, in the order that it's served, with the speaker to suggest for it if there is one.
+// Returns every wish, in the order that it's served, with the speaker to suggest for it if there is
+// one.
 pub fn plan(db: State) -> List<Match> {
   spec pairs = pairs_of(result)
   claim every found in result { is_true(db, found.wish) }
@@ -25,7 +27,10 @@ pub fn plan(db: State) -> List<Match> {
   lines = all_lines(db)
   matches = matching.assign(lines, edit free)
   proof {
+    prove plan_proof.are_true(db, matches)
+    prove plan_proof.are_all_wishes(db, matches.map(found => found.wish))
     plan_proof.keeps_order(db, matches)
+    plan_proof.spares_places(db, matches, before)
     plan_proof.shares_fairly(db, matches, before, free)
   }
 
@@ -46,11 +51,14 @@ fn all_places(db: State) -> Map<Text, Places> {
 
 // Each subject's wishes.
 fn all_lines(db: State) -> List<List<Wish>> {
+  claim are_lines(result) and are_all_lines(db, result)
+
   db.subjects.all().keys().map(subject_id => for_subject(db, subject_id))
 }
 
 fn for_subject(db: State, subject_id: Str) -> List<Wish> {
   proved require db.subjects.row(subject_id) is not none
+  claim is_line(result)
   claim every wish in result { wish.subject_id == subject_id and is_true(db, wish) }
   claim every pair: Pair {
     if pair.subject_id == subject_id and terms.may_be_suggested(db, pair) {
@@ -65,6 +73,14 @@ fn for_subject(db: State, subject_id: Str) -> List<Wish> {
 
   var wishes = List<Wish>()
   for done, learner_id in hopefuls {
+    invariant is_line(wishes)
+    invariant every wish in wishes {
+      hopefuls[..done].has(wish.learner_id)
+        and db.interests.row((subject_id, wish.learner_id)) == wish.ticked_at
+        and wish.number == number
+        and wish.rarity == counted
+    }
+
     invariant every id in hopefuls[..done] {
       introduced.has(id) or any wish in wishes { wish.learner_id == id }
     }

@@ -28,7 +28,9 @@ pub view KeeperLists(subject_id: Text) {
         <ul class="list" aria-label="Learners">
           for learner in found.learners {
             <li>
-              <Named name={learner.person.name} email={learner.person.email}>"Learning from " <Names people={learner.speakers}/></Named>
+              <Named name={learner.person.name} email={learner.person.email}>
+                "Learning from " <Names people={learner.speakers}/>
+              </Named>
             </li>
           }
           for hopeful in found.hopefuls { <HopefulRow hopeful={hopeful}/> }
@@ -103,12 +105,16 @@ view ByHandForm(subject_id: Text, found: Keepers) {
         <select name="speaker_id" aria-label="Speaker" required>
           <option value="">"Choose a speaker"</option>
           for teacher in @teachers {
-            <option value={teacher.id}>"{in_words(teacher.person)}, {teacher.free_places} free"</option>
+            <option value={teacher.id}>
+              "{in_words(teacher.person)}, {teacher.free_places} free"
+            </option>
           }
         </select>
         <select name="learner_id" aria-label="Learner" required>
           <option value="">"Choose a learner"</option>
-          for learner in @learners { <option value={learner.id}>{in_words(learner.person)}</option> }
+          for learner in @learners {
+            <option value={learner.id}>{in_words(learner.person)}</option>
+          }
         </select>
         <button>"Introduce"</button>
       </form>

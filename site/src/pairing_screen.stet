@@ -48,7 +48,9 @@ view TiesHint(pairing: Pairing) {
   if pairing.has_cut_ties {
     <p class="muted">"One of the two has stopped keeping in touch."</p>
   } else if pairing.stage is :ready and pairing.side != :coordinator and not pairing.may_cut_ties {
-    <p class="muted">"You can't stop keeping in touch while the two of you have an open pairing."</p>
+    <p class="muted">
+      "You can't stop keeping in touch while the two of you have an open pairing."
+    </p>
   }
 }
 
