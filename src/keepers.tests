@@ -52,11 +52,11 @@ test "a coordinator gives a learner a second teacher by hand, and is told of a m
     (ann, eve) = (archive.add_speaker("ann", [boats]), archive.add_speaker("eve", [boats]))
     _ = archive.begin_lessons(boats, ann, add_learner("bo", [boats]))
     office = archive.coordinator.open_tab("/subjects/{boats}")
-    office.type("Speaker", "ann (ann@example.com), 0 free")
-    office.type("Learner", "bo (bo@example.com)")
+    office.type("Speaker", "ann@example.com (ann), 0 free")
+    office.type("Learner", "bo@example.com (bo)")
     office.click("Introduce")
     expect office.is_visible("These two are already paired for this subject.")
-    office.type("Speaker", "eve (eve@example.com), 1 free")
+    office.type("Speaker", "eve@example.com (eve), 1 free")
     office.click("Introduce")
     expect eve.client.send(Server.pairings.as_speaker()).map(it => it.learner.name) == ["bo"]
   })

@@ -181,8 +181,8 @@ test "a coordinator can tell two namesakes apart on a subject's page, and introd
     office = archive.coordinator.open_tab("/subjects/{boats}")
     expect office.texts(css(".list :is(strong, .address)"))
       == ["ann", "ann@example.com", "Bo", "bo@example.com", "Bo", "mal@example.com"]
-    office.type("Speaker", "ann (ann@example.com), 2 free")
-    office.type("Learner", "Bo (mal@example.com)")
+    office.type("Speaker", "ann@example.com (ann), 2 free")
+    office.type("Learner", "mal@example.com (Bo)")
     office.click("Introduce")
     expect [bo, mal].map(it => it.client.send(Server.pairings.as_learner()).size) == [0, 1]
   })

@@ -122,4 +122,5 @@ view ByHandForm(subject_id: Text, found: Keepers) {
   }
 }
 
-fn in_words(person: Identity) -> Text { "{person.name} ({person.email})" }
+// The address comes first, since a long name could push it out of sight in an option.
+fn in_words(person: Identity) -> Text { "{person.email} ({person.name})" }
