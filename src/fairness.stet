@@ -1,4 +1,4 @@
-// What a coordinator can rely on in a list of suggested pairs. `suggestions.board` claims each.
+// What a coordinator can rely on in a list of suggested pairs. `suggestions.board_of` claims each.
 import ./records { Pair }
 import ./state { State }
 import ./terms
