@@ -1,7 +1,8 @@
 # Notes
 
 ## Open questions
-There are none.
+- Should "hoping to learn" still count those who are waiting for an answer? It does, as before, though
+  a subject's page now lists them apart from those who are hoping.
 
 ## Rules that must always hold
 1. Only the speaker can accept a learner, decline them or declare them ready. A coordinator or an
@@ -10,17 +11,19 @@ There are none.
 3. A subject that a speaker has withdrawn stays withdrawn. It's never suggested for them again, and
    nobody is introduced to them for it, even by hand. It can be renamed, but no other subject in its
    language can take a name that it has had since.
-4. A subject's rarity is its living teachers plus its current learners. Each person counts once,
-   however many pairings they have. Someone who both teaches and learns it counts as a teacher.
+4. A subject's rarity is its living teachers plus its current learners. A learner is current only
+   while they have a learning pairing in it that isn't quiet. Each person counts once, however many
+   pairings they have. Someone who both teaches and learns it counts as a teacher.
 5. No free place goes to a subject while a rarer one goes without for want of it. For sharing places,
    a subject's number is its rarity, plus the people waiting for an answer in it, plus those suggested
    for it so far, each person once. The next wish served is the one whose subject has the lowest
    number, then the fewest teachers, and then the one ticked earliest. A wish that gets no teacher
-   adds nothing.
+   adds nothing, and one that's reached when its learner is at their limit gets none.
 6. Only a coordinator introduces a pair, and only if the speaker is offering the subject and the
    learner has ticked it. Nobody is paired with themselves.
 7. Nobody is introduced to a speaker who has no place for them.
-8. Only you choose what you teach, what you'd like to learn and how many learners you can take.
+8. Only you choose what you teach, what you'd like to learn, how many learners you can take and how
+   many subjects you can study at once.
 9. You can only teach a subject if a coordinator has confirmed that you're fluent in its language, or
    one of its teachers has declared you ready.
 10. Someone who has died or left is never counted, suggested or introduced.
@@ -37,16 +40,25 @@ There are none.
     open pairing. It covers every pairing between them that's ready at the time, whichever taught.
     Those never again share contact details or take a new note, and the two are never suggested to
     each other again, for any subject.
+18. Only the two in a pairing record or remove its lessons, and only while it's learning. A lesson is
+    a day, from the day of acceptance to today, and 5 to 600 whole minutes. A pairing has at most one
+    on a day. Only the two and coordinators are sent them.
+19. A learning pairing is quiet from the 60th day after its latest lesson, or after its acceptance if
+    it has none, but never before the 60th day after the server first started with lessons. Time
+    alone never ends a pairing or frees a place.
+20. No introduction takes a learner past their limit, and nor would following all the suggestions. A
+    subject counts once toward it while they have an open pairing in it as its learner, even a quiet
+    one. A second teacher for such a subject is allowed, even past the limit.
 
 ### Who may see and do what
 | Who | Sees | Does |
 |-|-|-|
 | A visitor | The sign-in page | Joins, with a code that's mailed to them |
-| Any member | Every subject and its counts, but not who is counted. Their own pairings | Ticks interests, leaves a pairing, and asks to be confirmed as a speaker |
-| Either of a pair | The other's name and introduction. Their contact details once the speaker has accepted, unless the lessons are ended early or either stops keeping in touch. Their notebook | Writes in the notebook, and removes their own notes. Stops keeping in touch, once the learner is ready |
+| Any member | Every subject and its counts, but not who is counted. Their own pairings | Ticks interests, sets their limit, leaves a pairing, and asks to be confirmed as a speaker |
+| Either of a pair | The other's name and introduction. Their contact details once the speaker has accepted, unless the lessons are ended early or either stops keeping in touch. Their notebook and lessons | Writes in the notebook, and removes their own notes. Records lessons, and removes any of them. Stops keeping in touch, once the learner is ready |
 | A teacher | The learners who are introduced to them | Offers, pauses and withdraws subjects, and sets their places. Accepts, declines, ends lessons and declares ready |
 | A confirmed speaker | The same | The same, for any subject in their language. Adds subjects to it |
-| A coordinator | Everyone, their email addresses and contact details, every pairing and the suggestions. No notebook but their own | Keeps the languages and subjects, confirms speakers, introduces pairs, takes back an unanswered introduction, invites members, and records that one has left or died |
+| A coordinator | Everyone, their email addresses and contact details, every pairing and its lessons, the suggestions and Follow up. No notebook but their own | Keeps the languages and subjects, confirms speakers, introduces pairs, takes back an unanswered introduction, invites members, records that one has left or died, and presses "Told them" |
 | An admin | The same | The same, and gives out roles |
 
 ## Other rules that a user would notice
@@ -66,7 +78,25 @@ There are none.
   holds a place. A speaker has one place until they choose a number.
 - Lowering your places below the learners that you have ends nothing, and you can still accept
   someone who has already been introduced.
-- A learner is current from being accepted until they're ready or the lessons end.
+- Days go by the archive's time zone, which is UTC unless it's set. That includes the days on which a
+  pairing is shown as introduced, accepted and ended. A note's date goes by its reader's clock.
+  Changing the zone moves no recorded lesson.
+- A pairing lists its lessons newest first, with their total time, and keeps them once it's over. The
+  coordinators' list of pairings has each one's latest lesson and total time. Notes aren't lessons.
+- A quiet pairing stays open, holds its place and allows every step. Its learner isn't hoping, and
+  isn't suggested another teacher for the subject. It's marked "Quiet" in place of "Learning".
+- A subject's page shows coordinators each learner once, under the first that fits of current, quiet,
+  waiting and hoping, with all their open pairings in it. Someone who teaches it is only a teacher.
+- Follow up lists quiet pairings, introductions that are unanswered from the 14th day after they were
+  made, and pairings that a death or a leaving ended, however long ago. The rarest subject is first,
+  and then the earliest introduced. An entry's "since" is the day that it became due. Nothing is
+  mailed about any of them.
+- An ended pairing is off Follow up while both of its people are gone, and for good once a coordinator
+  presses "Told them". Restoring the one who went doesn't take it off, since it's still over.
+- A learner's limit is 0 to 99 subjects, and three until they choose. They can tick any number.
+  Lowering it ends nothing, and a speaker can still accept them if they're waiting.
+- The matcher counts the subjects suggested for a learner so far toward their limit. A wish that it
+  reaches at the limit shows "At their limit", unless nobody could be suggested for it anyway.
 - The counts, badges and order of subjects on every screen go by the true rarity, and not by rule 5's
   number. Of two subjects with as many people, the one with fewer teachers is rarer.
 - Of the teachers who may be suggested and have room, a learner gets one with whom they already hold
@@ -76,13 +106,14 @@ There are none.
   coordinator set it aside. A coordinator can still introduce them by hand.
 - A suggestion that's out of date on the screen is refused, even if the pair could be introduced by
   hand. So is restoring someone who was shown as having left, if their death has since been recorded.
+  So is removing a lesson whose minutes have changed, and "Told them" if who is gone has changed.
 - You can't untick a subject while you have an open pairing in it.
 - Recording that someone has left or died disables their account and ends their open pairings. Undoing
   that brings back their subjects and interests, but not the pairings.
 - Only an admin can record that a coordinator or another admin has left or died, and nobody can
   record it of themselves.
 - When a pairing moves on, the other person in it gets an email: the speaker, if a coordinator moved
-  it. None is sent when it ends because someone has left or died, so a coordinator should tell them.
+  it. None is sent when it ends because someone has left or died, so it goes on Follow up.
 - A speaker's confirmation can't be removed while they teach a subject in that language. Someone who
   has left or died can't be confirmed.
 - A coordinator can remove a subject only if nobody has ever offered it, and nobody has it ticked. A
