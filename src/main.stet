@@ -1,5 +1,5 @@
 // Starts the server, which embeds the built page. Its settings are HOST, PORT, HOSTS, DATA,
-// STET_BEHIND_PROXY, ADMIN_EMAIL, ADMIN_PASSWORD and those in mail_settings.stet.
+// STET_BEHIND_PROXY, ADMIN_EMAIL, ADMIN_PASSWORD, TIME_ZONE and those in mail_settings.stet.
 
 import cores
 import settings
@@ -13,6 +13,7 @@ import server/http
 import server/private_rows
 import server/saved_state
 import ./access
+import ./days
 import ./people
 import ./routes
 import ./state { database }
@@ -24,12 +25,14 @@ fn main() {
   system.private_file_modes()  // so that this machine's other users can't read what it saves
   host = settings.host("HOST") else "127.0.0.1"
   port = settings.port("PORT") else 8080
+  time_zone = days.zone_setting()
   routes.config().validate(host)  // so that a bad setting stops it before it upgrades the data
   var page = built_page.load()
   with saved_state.Store = database.open(state.store_options) {
     // After a deploy, a returning visitor then downloads only what has changed in the scripts.
     earlier_pages.remember(edit page, database.upload_folder().path)
     people.add_first_admin()
+    days.set_up(time_zone)
 
     // Up to four cores serve requests. They share what's provided above, and each has its own
     // copy of anything that's created inside this call (stet doc SERVICE.cores).

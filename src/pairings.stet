@@ -1,9 +1,11 @@
 // Pairings as the screens show them.
 import fields
-import server/backend { Staff, User }
+import time { Date }
+import server/backend { Now, Staff, User }
 import ../share/stages { Side, Stage, Step }
 import ./access
 import ./account
+import ./days { Calendar }
 import ./languages
 import ./records { Profile }
 import ./roles { Role }
@@ -23,9 +25,10 @@ pub data Pairing {
   speaker: Partner,
   learner: Partner,
   stage: Stage,
-  introduced_at: Moment,
-  accepted_at: Moment?,
-  ended_at: Moment?,
+  introduced_at: Moment,  // for sorting
+  introduced_on: Date,
+  accepted_on: Date?,
+  ended_on: Date?,
   has_cut_ties: Bool,
   side: Side?,
   steps: List<Step>,
@@ -48,7 +51,7 @@ spec fn may_be_shown(db: State, user: User, pairing: Pairing) -> Bool {
     }
 }
 
-fn shown(db: State, user: User, id: Str) -> Pairing {
+fn shown(db: State, calendar: Calendar, user: User, id: Str) -> Pairing {
   claim if succeeds { result.id == id and may_be_shown(db, user, result) }
 
   saved = access.pairing(db, user, id)
@@ -62,8 +65,9 @@ fn shown(db: State, user: User, id: Str) -> Pairing {
     learner: partner(db, user, saved, saved.pair.learner_id),
     stage: saved.stage,
     introduced_at: saved.introduced_at,
-    accepted_at: saved.accepted_at,
-    ended_at: saved.ended_at,
+    introduced_on: calendar.day_of(saved.introduced_at),
+    accepted_on: saved.accepted_at.map(at => calendar.day_of(at)),
+    ended_on: saved.ended_at.map(at => calendar.day_of(at)),
     has_cut_ties: saved.has_cut_ties,
     side: access.side_of(user, saved.pair),
     steps: Step.all.filter(step => access.step_refusal(user, saved, step) is none),
@@ -81,38 +85,39 @@ fn partner(db: State, user: User, saved: records.Pairing, person_id: Str) -> Par
 }
 
 // Ids sort by when they were made.
-fn newest_first(db: State, user: User, ids: [Text]) -> List<Pairing> {
+fn newest_first(db: State, now: Moment, user: User, ids: [Text]) -> List<Pairing> {
   claim if succeeds {
     every pairing in result { may_be_shown(db, user, pairing) }
   }
 
-  ids.reversed().map(id => shown(db, user, id))
+  calendar = days.calendar(db, now)
+  ids.reversed().map(id => shown(db, calendar, user, id))
 }
 
-export query one(user: User, db: State, id: Text) -> Pairing {
+export query one(user: User, db: State, now: Now, id: Text) -> Pairing {
   claim if succeeds { result.id == id and may_be_shown(db, user, result) }
 
-  shown(db, user, id)
+  shown(db, days.calendar(db, now), user, id)
 }
 
-export query as_speaker(user: User, db: State) -> List<Pairing> {
+export query as_speaker(user: User, db: State, now: Now) -> List<Pairing> {
   claim if succeeds {
     every pairing in result { may_be_shown(db, user, pairing) }
   }
 
-  newest_first(db, user, db.pairings.all_with_key(it => it.speaker, user.id).keys())
+  newest_first(db, now, user, db.pairings.all_with_key(it => it.speaker, user.id).keys())
 }
 
-export query as_learner(user: User, db: State) -> List<Pairing> {
+export query as_learner(user: User, db: State, now: Now) -> List<Pairing> {
   claim if succeeds {
     every pairing in result { may_be_shown(db, user, pairing) }
   }
 
-  newest_first(db, user, db.pairings.all_with_key(it => it.learner, user.id).keys())
+  newest_first(db, now, user, db.pairings.all_with_key(it => it.learner, user.id).keys())
 }
 
-export query all(staff: Staff, db: State) -> List<Pairing> {
-  newest_first(db, User.of_staff(staff), db.pairings.all().keys())
+export query all(staff: Staff, db: State, now: Now) -> List<Pairing> {
+  newest_first(db, now, User.of_staff(staff), db.pairings.all().keys())
 }
 
 // These aren't part of a Pairing, since members are sent those too.

@@ -34,6 +34,8 @@ pub type State {
 
   // By pairing and id. A note's owner is its author.
   pub notes: store.Table<(Text, Text), Private<Note>, store.InMemory, NoteIndexes> = store.Table(),
+
+  pub time_zone: Text = "UTC",
 }
 
 pub State is store.Tables
@@ -137,9 +139,16 @@ pub State is saved_state.Stored {
       pairings,
       set_aside,
       notes: _,
+      time_zone,
     } = after
 
     is_coordinator = tx.role >= Role.coordinator.rank()
+
+    kept_calendar = tx.keeps_rule(
+      "no member changes the archive's calendar",
+      tx.user_id == "" or time_zone == before.time_zone,
+    )
+    proved require kept_calendar
 
     only_own_name = names.all_changes(before.names, (member_id, _, _) => member_id == tx.user_id)
     tx.guard_rule("only a coordinator sets someone else's name", only_own_name or is_coordinator)

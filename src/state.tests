@@ -445,3 +445,8 @@ test "a start refuses rows in which a pairing should have ended, but is open" {
 
   expect not rules.open_pairings_can_go_on(db)
 }
+
+test "no member changes the archive's calendar" {
+  user_id = each("ann", "cora", "")
+  expect is_allowed(user_id, db => { db.time_zone = "Pacific/Auckland" }) == (user_id == "")
+}

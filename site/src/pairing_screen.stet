@@ -1,10 +1,12 @@
 // One pairing, for the two people in it and for coordinators.
 import icons { Icon }
+import locale
+import time { Date }
 import ../../src/account
 import ../../src/pairings { Addresses, Pairing, Partner }
 import ./layout { Heading, Named }
 import ./notebook { NotebookSection }
-import ./pairing_parts { Day, StepButtons, stage_label }
+import ./pairing_parts { StepButtons, stage_label }
 import ./shell { Shell }
 
 view PairingScreen(id: Text) at "/pairings/{id}" in Shell {
@@ -82,22 +84,22 @@ view Journey(pairing: Pairing) {
   live is_open = pairing.stage.is_open()
 
   <ol class="journey">
-    <Milestone name="Introduced" at={pairing.introduced_at}/>
-    if @is_open or pairing.accepted_at is not none {
-      <Milestone name="Accepted" at={pairing.accepted_at}/>
+    <Milestone name="Introduced" day={pairing.introduced_on}/>
+    if @is_open or pairing.accepted_on is not none {
+      <Milestone name="Accepted" day={pairing.accepted_on}/>
     }
     <Milestone
       name={stage_label(if @is_open { :ready } else { pairing.stage })}
-      at={pairing.ended_at}
+      day={pairing.ended_on}
     />
   </ol>
 }
 
-view Milestone(name: Str, at: Moment?) {
-  <li class.reached={at is not none}>
+view Milestone(name: Str, day: Date?) {
+  <li class.reached={day is not none}>
     <strong>{name}</strong>
     <small>
-      if at is some(moment) { <Day at={moment}/> } else { "When the speaker says so" }
+      if day is some(reached) { {locale.date(reached)} } else { "When the speaker says so" }
     </small>
   </li>
 }

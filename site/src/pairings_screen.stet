@@ -1,9 +1,10 @@
 // The coordinators' table of every pairing.
+import locale
 import extra/data_table { DataTable, FilterOption }
 import ../../share/stages { Stage }
 import ../../src/pairings
 import ./layout { Heading }
-import ./pairing_parts { Day, StageBadge, stage_label }
+import ./pairing_parts { StageBadge, stage_label }
 import ./shell { Shell }
 
 view PairingsScreen() at "/pairings" in Shell {
@@ -26,7 +27,7 @@ view PairingsScreen() at "/pairings" in Shell {
       match field {
         "subject" => <a class="row-link title" href="/pairings/{pairing.id}">{pairing.subject}</a>
         "stage" => <StageBadge stage={pairing.stage}/>
-        "introduced_at" => <Day at={pairing.introduced_at}/>
+        "introduced_at" => "{locale.date(pairing.introduced_on)}"
         else => "{@table.cell_text(pairing, field)}"
       }
     }

@@ -1,0 +1,43 @@
+import test_tabs { css }
+import server/scenarios { checkpoint, move_clock, run_command, start }
+import ./community { add_learner, open_archive }
+import ./main { play }
+
+with scenarios, test_tabs
+
+pub fn day(written: Str) -> Date { Date.parse(written) else panic("that isn't a date") }
+
+// Sets the server's clock to this day, in UTC. A sign-in lasts for 30 days.
+pub fn go_to(written: Str, at: Str = "09:00") {
+  moment = time.parse("{written}T{at}:00Z") else panic("that isn't a time")
+  move_clock(Duration.from_ms(moment.ms() - checkpoint().at))
+}
+
+test "a pairing's days go by the archive's time zone, which is UTC unless it's set" {
+  play(() => {
+    archive = open_archive()
+    nets = archive.add_subject("Nets")
+    (ann, bo) = (archive.add_speaker("ann", [nets]), add_learner("bo", [nets]))
+    id = archive.introduce(nets, ann, bo)
+    go_to("2027-03-01", at: "23:30")
+    ann.take_step(id, :accept)
+    for (setting, introduced, accepted) in [
+      ("TIME_ZONE=", "Mar 1, 2027", "Mar 1, 2027"),
+      ("TIME_ZONE=Pacific/Auckland", "Mar 1, 2027", "Mar 2, 2027"),
+      ("TIME_ZONE=Pacific/Honolulu", "Feb 28, 2027", "Mar 1, 2027"),
+      ("TIME_ZONE=", "Mar 1, 2027", "Mar 1, 2027"),
+    ] {
+      start([setting])
+      tab = bo.client.open_tab("/pairings/{id}")
+      expect tab.texts(css(".journey small")) == [introduced, accepted, "When the speaker says so"]
+      tab.close()
+    }
+  })
+}
+
+test "the server won't start with a time zone that it doesn't know" {
+  scenarios.run(main.main, autostart: false, settings: ["TIME_ZONE=Europe/Atlantis"], () => {
+    ended = run_command("")
+    expect ended.exit_code == 2 and ended.stderr.contains("TIME_ZONE has to be a time zone")
+  })
+}
