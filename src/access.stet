@@ -120,6 +120,16 @@ pub fn cut_refusal(db: State, user: User, saved: Pairing) -> Str? {
   none
 }
 
+// Returns why the user may not record or remove this pairing's lessons, or none if they may.
+pub fn lesson_refusal(user: User, saved: Pairing) -> Str? {
+  if side_of(user, saved.pair) is not some(:speaker | :learner) { return only_for_the_pair }
+  if saved.stage is :learning { none } else { too_late(saved.stage) }
+}
+
+pub fn check_may_change_lessons(user: User, saved: Pairing) {
+  if lesson_refusal(user, saved) is some(reason) { fail calls.forbidden(reason) }
+}
+
 // A later pairing can share the two's contact details again, but one whose ties are cut never does.
 pub fn hides_contact(user: User, saved: Pairing, person_id: Str) -> Bool {
   saved.has_cut_ties and person_id != user.id and side_of(user, saved.pair) != :coordinator

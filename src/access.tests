@@ -18,6 +18,8 @@ import ./introductions
 import ./progress
 import ./notebook
 import ./suggestions
+import ./days { day }
+import ./lessons { Lesson }
 
 // This fails if a user can see or change what's another's, or use what's only for staff. It finds
 // each export by itself. What's meant for every member is listed here.
@@ -215,6 +217,10 @@ fn set_up_lessons(name: Str, admin: TestClient, speaker: TestClient, learner: Te
   learning = admin.send(Server.suggestions.follow(pairs[0]))
   speaker.send(Server.progress.take_step(learning, :accept))
   speaker.send(Server.notebook.add(learning, "Word of {name}", "Note of {name}"))
+  lesson = Lesson { pairing_id: learning, day: day("2027-03-01"), minutes: 45 }
+  speaker.send(Server.lessons.record(learning, lesson.day, lesson.minutes))
+  learner.send(Server.lessons.remove(Seen.of(lesson)))
+  speaker.send(Server.lessons.record(learning, lesson.day, lesson.minutes))
 
   // The learner ends up ready to teach tides, and the speaker learns weaving from them.
   admin.send(Server.speakers.confirm(language, learner_id))

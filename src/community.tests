@@ -5,7 +5,7 @@ import ../share/stages { Step }
 import ./account { signed_in }
 import ./people { Absence, invited }
 import ./profiles { Details }
-import ./records { Capacity, Pair, Title, UserName }
+import ./records { Capacity, Minutes, Pair, Title, UserName }
 import ./subjects { Wording }
 import ./languages
 import ./speakers
@@ -13,6 +13,8 @@ import ./teaching { Commitment }
 import ./learning
 import ./introductions
 import ./progress
+import ./days { day }
+import ./lessons { Lesson }
 
 pub data Member { client: TestClient, id: Text }
 
@@ -95,6 +97,15 @@ pub fn Member.take_step(self, pairing_id: Str, step: Step) {
 
 pub fn Member.cut_ties(self, pairing_id: Str) {
   @client.send(Server.progress.stop_keeping_in_touch(pairing_id))
+}
+
+pub fn Member.record_lesson(self, pairing_id: Str, on: Str, minutes: Minutes = 60) {
+  @client.send(Server.lessons.record(pairing_id, day(on), minutes))
+}
+
+// `minutes` is how long they were shown that it was.
+pub fn Member.remove_lesson(self, pairing_id: Str, on: Str, minutes: Minutes = 60) {
+  @client.send(Server.lessons.remove(Seen.of(Lesson { pairing_id, day: day(on), minutes })))
 }
 
 // Introduces the two, and has the speaker accept.

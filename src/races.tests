@@ -12,7 +12,9 @@ import ./rarity { counts }
 import ./teaching { Commitment }
 import ./account
 import ./introductions
+import ./days { day }
 import ./learning
+import ./lessons
 import ./notebook
 import ./pairings
 import ./people
@@ -131,5 +133,28 @@ test "if someone cuts ties just as the pair is acted on, only what came first ge
     book = ann.client.send(Server.notebook.open(id))
     expect book.may_write == (rival is :suggestion and has_acted)
     expect book.notes.size == if rival is :note and has_acted { 1 } else { 0 }
+  })
+}
+
+test "if a lesson is recorded just as the other records it or ends the pairing, it's saved at most once" {
+  play(() => {
+    archive = open_archive()
+    boats = archive.add_subject("Boats")
+    (ann, bo) = (archive.add_speaker("ann", [boats]), add_learner("bo", [boats]))
+    (id, today) = (archive.begin_lessons(boats, ann, bo), day("2027-03-01"))
+    is_ending = each(true, false)
+    (is_recorded, has_acted) = race(
+      () => bo.client.post_call(Server.lessons.record(id, today, 30)),
+      () => if is_ending {
+        ann.client.post_call(Server.progress.take_step(id, :declare_ready))
+      } else {
+        ann.client.post_call(Server.lessons.record(id, today, 45))
+      },
+    )
+
+    expect has_acted == (is_ending or not is_recorded)
+    expected: List<Int> = if is_recorded { [30] } else if is_ending { [] } else { [45] }
+    expect bo.client.send(Server.lessons.of_pairing(id)).lessons.map(it => Int(it.minutes))
+      == expected
   })
 }

@@ -105,6 +105,9 @@ pub PairingIndexes is store.Indexes<Text, Pairing> {
   }
 }
 
+// How long a lesson was.
+pub type Minutes = Int where 5 <= it <= 600, "Enter a whole number of minutes, from 5 to 600."
+
 // Why someone is no longer with the archive. Their rows stay, but they aren't counted or paired.
 pub type Departure = left | died
 

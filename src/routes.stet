@@ -8,6 +8,7 @@ import ./introductions
 import ./keepers
 import ./languages
 import ./learning
+import ./lessons
 import ./notebook
 import ./notices
 import ./pairings
@@ -36,6 +37,7 @@ pub fn add(edit router: backend.Router) {
   keepers.add_routes(edit router)
   languages.add_routes(edit router)
   learning.add_routes(edit router)
+  lessons.add_routes(edit router)
   notebook.add_routes(edit router)
   pairings.add_routes(edit router)
   people.add_routes(edit router)

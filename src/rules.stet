@@ -1,5 +1,6 @@
 // The tests behind `State.rules`. Each compares the State before a change with the State after it.
 import ../share/stages { Stage }
+import ./days
 import ./naming
 import ./places
 import ./records { Pair, Pairing, most_notes, most_subjects }
@@ -192,6 +193,24 @@ pub fn notes_are_within_limit(before: State, after: State) -> Bool {
   after.notes.all_changes(before.notes, (key, _, now) => {
     note = now else return true
     after.notes.count_by(it => it.author, (key.0, note.owner)) <= most_notes
+  })
+}
+
+pub fn lessons_are_own(before: State, after: State, user_id: Str) -> Bool {
+  after.lessons.all_changes(before.lessons, (key, _, _) => {
+    before.pairings.get(key.0) is some(pairing)
+      and (user_id == pairing.pair.speaker_id or user_id == pairing.pair.learner_id)
+      and pairing.stage is :learning
+  })
+}
+
+pub fn lessons_are_on_free_days(before: State, after: State, changed_at: Moment) -> Bool {
+  after.lessons.all_changes(before.lessons, (key, was, now) => {
+    if now is none { return true }
+    calendar = days.calendar(before, changed_at)
+    was is none
+      and before.pairings.get(key.0)?.accepted_at is some(accepted_at)
+      and calendar.day_of(accepted_at) <= key.1 <= calendar.today
   })
 }
 

@@ -1,12 +1,13 @@
 // What the server saves, and the rules that it follows. Rows are held in memory, and each change is
 // synced to a log on disk before the reply is sent.
+import time { Date }
 import server/members
 import server/private_rows { Private }
 import server/saved_state
 import server/store
 import ./records {
-  Capacity, Departure, Fluency, Language, LanguageIndexes, Note, NoteIndexes, Offer, OfferIndexes,
-  Pair, Pairing, PairingIndexes, Profile, Subject, SubjectIndexes, UserName,
+  Capacity, Departure, Fluency, Language, LanguageIndexes, Minutes, Note, NoteIndexes, Offer,
+  OfferIndexes, Pair, Pairing, PairingIndexes, Profile, Subject, SubjectIndexes, UserName,
 }
 import ./roles { Role }
 import ./rules
@@ -34,6 +35,7 @@ pub type State {
 
   // By pairing and id. A note's owner is its author.
   pub notes: store.Table<(Text, Text), Private<Note>, store.InMemory, NoteIndexes> = store.Table(),
+  pub lessons: store.Table<(Text, Date), Minutes> = store.Table(),  // by pairing and day
 
   pub time_zone: Text = "UTC",
 }
@@ -139,6 +141,7 @@ pub State is saved_state.Stored {
       pairings,
       set_aside,
       notes: _,
+      lessons: _,
       time_zone,
     } = after
 
@@ -322,6 +325,18 @@ pub State is saved_state.Stored {
       rules.notes_are_within_limit(before, after),
     )
     proved require kept_note_limit
+
+    kept_lessons = tx.keeps_rule(
+      "only the two in a pairing change its lessons, and only while it's learning",
+      rules.lessons_are_own(before, after, tx.user_id),
+    )
+    proved require kept_lessons
+
+    kept_lesson_days = tx.keeps_rule(
+      "a lesson is on a day from the acceptance to today, and doesn't replace another",
+      rules.lessons_are_on_free_days(before, after, tx.now),
+    )
+    proved require kept_lesson_days
 
     kept_places = tx.keeps_rule(
       "nobody is introduced to a speaker who has no place for them",

@@ -1,6 +1,7 @@
 // These tests break each rule in `State.rules` on purpose. The mutations never do, so nothing else
 // would notice if a rule were weakened or removed.
 import ../share/stages { Stage }
+import ./days { day }
 
 // Ann is fluent in Manx. She offers fishing, has withdrawn weaving, and hasn't listed songs.
 // She has two places. Bo is waiting for her answer, Cy is learning from her, and Di hasn't met her.
@@ -417,6 +418,36 @@ test "nobody goes past their limit on notes in a notebook" {
   expect is_allowed_from(before, user_id, db => db.notes.put(("cy", "new"), Private(user_id, note)))
     == (count < 2_000 or user_id == "ann")
   expect is_allowed_from(before, "cy", db => db.notes.remove(("cy", "0")))
+}
+
+// Ann accepted Cy on the last day of 1969, and it's now the first moment of 1970.
+fn with_acceptance(stage: Stage) -> State {
+  var db = sample_state()
+  put_pairing(edit db, "cy", stage)
+  _ = db.pairings.update("cy", pairing => { pairing.accepted_at = Moment.epoch() - 1h })
+  db
+}
+
+test "only the two in a pairing change its lessons, and only while it's learning" {
+  (stage, user_id) = (each(Stage.all), each("ann", "cy", "bo", "cora", ""))
+  may_change = stage is :learning and (user_id == "ann" or user_id == "cy")
+  var before = with_acceptance(stage)
+  key: (Text, Date) = ("cy", day("1970-01-01"))
+  expect is_allowed_from(before, user_id, db => db.lessons.put(key, 30)) == may_change
+  before.lessons.put(key, 30)
+  expect is_allowed_from(before, user_id, db => db.lessons.remove(key)) == may_change
+}
+
+test "a lesson is on a day from the acceptance to today, and doesn't replace another" {
+  var before = with_acceptance(:learning)
+  on = each("1969-12-30", "1969-12-31", "1970-01-01", "1970-01-02")
+  key: (Text, Date) = ("cy", day(on))
+  expect is_allowed_from(before, "cy", db => db.lessons.put(key, 30))
+    == (on == "1969-12-31" or on == "1970-01-01")
+  before.time_zone = "Asia/Tokyo"
+  expect is_allowed_from(before, "cy", db => db.lessons.put(key, 30)) == (on == "1970-01-01")
+  before.lessons.put(key, 30)
+  expect not is_allowed_from(before, "cy", db => db.lessons.put(key, 45))
 }
 
 test "nobody is paired in a subject that its speaker has withdrawn" {

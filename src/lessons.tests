@@ -1,0 +1,142 @@
+import server/scenarios { TestClient, anonymous, kill, start }
+import server/two_worlds
+import ../share/stages { Stage }
+import ./community { Archive, Member, add_learner, open_archive, pair_of }
+import ./days { day, go_to }
+import ./main { play }
+import ./people { id_of, invited }
+import ./suggestions
+
+with scenarios
+
+fn listed(client: TestClient, pairing_id: Str) -> List<Text> {
+  client.send(Server.lessons.of_pairing(pairing_id)).lessons.map(it => "{it.day}: {it.minutes}")
+}
+
+// Ann accepts Bo for Nets on 1 March, and it's then 10 March.
+data Begun { archive: Archive, nets: Text, ann: Member, bo: Member, id: Text }
+
+fn begin() -> Begun {
+  archive = open_archive()
+  nets = archive.add_subject("Nets")
+  (ann, bo) = (archive.add_speaker("ann", [nets], places: 2), add_learner("bo", [nets]))
+  id = archive.begin_lessons(nets, ann, bo)
+  go_to("2027-03-10")
+  Begun { archive, nets, ann, bo, id }
+}
+
+test "either of a pair records a lesson, once for each day from the acceptance to today" {
+  play(() => {
+    Begun { archive, ann, bo, id, .. } = begin()
+    bo.record_lesson(id, "2027-03-10", minutes: 90)
+    ann.record_lesson(id, "2027-03-01", minutes: 45)
+    for member in [copy ann, copy bo] {
+      expect member.record_lesson(id, "2027-03-10") fails e
+        and e.message.contains("already recorded")
+      expect member.record_lesson(id, "2027-02-28") fails e and e.message.contains("before the day")
+      expect member.record_lesson(id, "2027-03-11") fails e and e.message.contains("hasn't come")
+    }
+
+    kill()
+    start([])
+    for client in [ann.client, bo.client, archive.coordinator] {
+      expect listed(client, id) == ["2027-03-10: 90", "2027-03-01: 45"]
+    }
+  })
+}
+
+test "a lesson is 5 to 600 whole minutes" {
+  play(() => {
+    Begun { bo, id, .. } = begin()
+    minutes = each("4", "5", "30.5", "600", "601")
+    reply = bo.client.post(
+      "/_calls/lessons/record",
+      "\{\"pairing_id\": \"{id}\", \"day\": \"2027-03-02\", \"minutes\": {minutes}}",
+    )
+
+    fits = minutes == "5" or minutes == "600"
+    expect reply.status() == if fits { 200 } else { 400 }
+    expect listed(bo.client, id).size == if fits { 1 } else { 0 }
+  })
+}
+
+test "either of a pair removes any lesson, unless it has changed since they were shown it" {
+  play(() => {
+    Begun { ann, bo, id, .. } = begin()
+    for on in ["2027-03-02", "2027-03-03"] { bo.record_lesson(id, on) }
+    ann.remove_lesson(id, "2027-03-02")
+    ann.record_lesson(id, "2027-03-02", minutes: 75)
+    expect bo.remove_lesson(id, "2027-03-02") fails e and e.kind is :invalid
+    expect listed(bo.client, id) == ["2027-03-03: 60", "2027-03-02: 75"]
+    for member in [bo, copy ann] { member.remove_lesson(id, "2027-03-02", minutes: 75) }
+    expect listed(ann.client, id) == ["2027-03-03: 60"]
+  })
+}
+
+test "a coordinator or an admin changes no lesson, and another learner can't even see them" {
+  play(() => {
+    Begun { archive, nets, ann, bo, id } = begin()
+    bo.record_lesson(id, "2027-03-10")
+    for client in [invited("cora", :coordinator).0, copy archive.coordinator] {
+      staff = Member { ..bo, client }
+      expect staff.record_lesson(id, "2027-03-09") fails e and e.kind is :forbidden
+      expect staff.remove_lesson(id, "2027-03-10") fails e and e.kind is :forbidden
+      expect listed(staff.client, id) == ["2027-03-10: 60"]
+    }
+
+    cy = add_learner("cy", [nets])
+    waiting = archive.introduce(nets, ann, cy)
+    expect cy.record_lesson(waiting, "2027-03-10") fails e and e.kind is :forbidden
+    expect cy.record_lesson(id, "2027-03-09") fails e and e.kind is :not_found
+    expect cy.remove_lesson(id, "2027-03-10") fails e and e.kind is :not_found
+    expect listed(cy.client, id) fails e and e.kind is :not_found
+    expect listed(cy.client, waiting).is_empty()
+  })
+}
+
+test "lessons stay, unchangeable, however the pairing ends" {
+  play(() => {
+    Begun { archive, nets, ann, bo, id } = begin()
+    bo.record_lesson(id, "2027-03-10")
+    match each(Stage.ready, :stopped, :left, :withdrawn, :departed) {
+      :ready => ann.take_step(id, :declare_ready)
+      :stopped => ann.take_step(id, :stop)
+      :left => bo.take_step(id, :leave)
+      :withdrawn => ann.withdraw(nets, open_pairings: 1)
+      else => archive.coordinator.send(Server.people.record_death(ann.id))
+    }
+
+    expect bo.record_lesson(id, "2027-03-09") fails e and e.kind is :forbidden
+    expect bo.remove_lesson(id, "2027-03-10") fails e and e.kind is :forbidden
+    expect listed(bo.client, id) == ["2027-03-10: 60"]
+  })
+}
+
+test "the day of acceptance and today are those of the archive's time zone" {
+  play(() => {
+    Begun { bo, id, .. } = begin()
+
+    // There, 09:00 UTC is 23:00 on the day before.
+    start(["TIME_ZONE=Pacific/Honolulu"])
+    bo.record_lesson(id, "2027-02-28")
+    expect bo.record_lesson(id, "2027-03-10") fails e and e.kind is :invalid
+    go_to("2027-03-10", at: "10:00")
+    bo.record_lesson(id, "2027-03-10")
+  })
+}
+
+test "no other member can tell when a pair's lessons were, or how long" {
+  set_time_limit(5m)
+  two_worlds.run(play, worlds => {
+    Begun { archive, nets, ann, id, .. } = begin()
+    (cy, eve) = (add_learner("cy", [nets]), archive.add_speaker("eve", [nets]))
+    other = archive.coordinator.send(Server.suggestions.follow(pair_of(nets, ann, cy)))
+    ann.take_step(other, :accept)
+    _ = worlds.secretly_either(
+      owner: ann.client,
+      outsiders: [copy cy.client, copy eve.client, anonymous()],
+      () => ann.client.post_call(Server.lessons.record(id, day("2027-03-02"), 30)),
+      () => ann.client.post_call(Server.lessons.record(id, day("2027-03-09"), 45)),
+    )
+  })
+}
