@@ -99,6 +99,8 @@ label.choice { display: flex; align-items: start; gap: 0.75rem; padding: 1rem; f
 .person > .named { flex: none }
 .contact { display: flex; gap: 0.5rem; font-weight: 500 }
 .contact svg { flex: none; margin-top: 0.2rem; color: var(--primary-text) }
+.lessons > .columns { align-items: start; --gap: 2rem }
+.lessons .total { margin: 0 0 0.25rem; font-weight: 600 }
 .notebook { align-items: start; --gap: 2rem }
 .notebook h3 { margin: 0; font-family: var(--font-heading); font-size: 1.25rem; color: var(--primary-text); overflow-wrap: anywhere }
 

@@ -1,4 +1,5 @@
-import server/scenarios { TestClient, anonymous, kill, start }
+import test_tabs { css }
+import server/scenarios { TestClient, anonymous, kill, start, wait }
 import server/two_worlds
 import ../share/stages { Stage }
 import ./community { Archive, Member, add_learner, open_archive, pair_of }
@@ -138,5 +139,60 @@ test "no other member can tell when a pair's lessons were, or how long" {
       () => ann.client.post_call(Server.lessons.record(id, day("2027-03-02"), 30)),
       () => ann.client.post_call(Server.lessons.record(id, day("2027-03-09"), 45)),
     )
+  })
+}
+
+// ## Through the page
+
+test "the pair and a coordinator see the lessons, newest first, with their total time"
+    with test_tabs {
+  play(() => {
+    Begun { archive, ann, bo, id, .. } = begin()
+    (learner, speaker) =
+      (bo.client.open_tab("/pairings/{id}"), ann.client.open_tab("/pairings/{id}"))
+    expect learner.is_visible("No lessons recorded") and learner.value("Day") == "2027-03-10"
+    learner.type("Minutes", "90")
+    learner.click("Record the lesson")
+    for (on, minutes, refusal) in [
+      ("2027-03-10", "45", "A lesson is already recorded for that day."),
+      ("2027-03-01", "601", "Enter a whole number of minutes, from 5 to 600."),
+    ] {
+      speaker.type("Day", on)
+      speaker.type("Minutes", minutes)
+      speaker.click("Record the lesson")
+      expect speaker.is_visible(refusal)
+    }
+
+    speaker.type("Minutes", "45")
+    speaker.click("Record the lesson")
+    office = archive.coordinator.open_tab("/pairings")
+    expect office.texts(css("tbody td"))[6..] == ["Mar 10, 2027", "2 hours 15 minutes"]
+    office.click("Nets")
+    for is_ready in [false, true] {
+      if is_ready { ann.take_step(id, :declare_ready) }
+      for i, tab in [copy learner, copy speaker, copy office] {
+        tab.reload()
+        expect tab.texts(css("[aria-label=Lessons] :is(div, .muted)"))
+          == ["Mar 10, 2027", "1 hour 30 minutes", "Mar 1, 2027", "45 minutes"]
+        expect tab.is_visible("2 hours 15 minutes in all")
+        expect tab.count(css(".lessons button")) == if is_ready or i == 2 { 0 } else { 3 }
+      }
+    }
+  })
+}
+
+test "a speaker removes their learner's lesson, and a lost reply records one only once"
+    with test_tabs {
+  play(() => {
+    Begun { ann, bo, id, .. } = begin()
+    bo.record_lesson(id, "2027-03-09", minutes: 30)
+    tab = ann.client.open_tab("/pairings/{id}")
+    tab.click("Remove the lesson of Mar 9, 2027")
+    tab.click("Remove")
+    tab.type("Minutes", "60")
+    tab.set_network(:lost_reply(1))
+    tab.click("Record the lesson")
+    wait(45s)
+    expect tab.is_visible("1 hour in all") and not tab.has_text(css("main"), "already")
   })
 }

@@ -29,6 +29,8 @@ pub data Pairing {
   introduced_on: Date,
   accepted_on: Date?,
   ended_on: Date?,
+  latest_lesson: Date?,
+  total_minutes: Int,
   has_cut_ties: Bool,
   side: Side?,
   steps: List<Step>,
@@ -68,6 +70,8 @@ fn shown(db: State, calendar: Calendar, user: User, id: Str) -> Pairing {
     introduced_on: calendar.day_of(saved.introduced_at),
     accepted_on: saved.accepted_at.map(at => calendar.day_of(at)),
     ended_on: saved.ended_at.map(at => calendar.day_of(at)),
+    latest_lesson: db.latest_lesson(id),
+    total_minutes: db.lessons.all().under(id).values().sum(minutes => Int(minutes)),
     has_cut_ties: saved.has_cut_ties,
     side: access.side_of(user, saved.pair),
     steps: Step.all.filter(step => access.step_refusal(user, saved, step) is none),

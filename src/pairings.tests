@@ -73,8 +73,8 @@ test "a coordinator sees every pairing and can only take one back, and a strange
     _ = archive.introduce(songs, ann, add_learner("cy", [songs]))
     office = archive.coordinator.open_tab("/pairings")
     expect office.texts(css("tbody td")) == [
-      "Songs", "Manx", "ann", "cy", "Waiting for the speaker", "Mar 1, 2027",
-      "Boats", "Manx", "ann", "bo", "Learning", "Mar 1, 2027",
+      "Songs", "Manx", "ann", "cy", "Waiting for the speaker", "Mar 1, 2027", "None", "0 minutes",
+      "Boats", "Manx", "ann", "bo", "Learning", "Mar 1, 2027", "None", "0 minutes",
     ]
 
     office.click("Songs")

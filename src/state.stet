@@ -87,6 +87,10 @@ fn State.taught_by(self, speaker_id: Str, learner_id: Str) -> List<(Text, Pairin
 // Someone who offers a subject has a place for one learner, until they say otherwise.
 pub fn State.capacity_of(self, teacher_id: Str) -> Capacity { @capacities.get(teacher_id) else 1 }
 
+pub fn State.latest_lesson(self, pairing_id: Str) -> Date? {
+  @lessons.all().under(pairing_id).reversed().limit(1).keys().first().map(key => key.1)
+}
+
 pub fn State.has_been_withdrawn(self, subject_id: Str) -> Bool {
   @offers.all().under(subject_id).values().has(:withdrawn)
 }

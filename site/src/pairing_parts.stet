@@ -34,6 +34,13 @@ pub view Day(at: Moment) {
   if locale.local_date(at) is some(day) { {locale.date(day)} }
 }
 
+pub fn time_in_words(total_minutes: Int) -> Text {
+  hours = (total_minutes / 60).with_noun("hour", "hours")
+  minutes = (total_minutes % 60).with_noun("minute", "minutes")
+  if total_minutes < 60 { return minutes }
+  if total_minutes % 60 == 0 { hours } else { "{hours} {minutes}" }
+}
+
 fn partner_of(pairing: Pairing) -> Text {
   if pairing.side == :speaker { pairing.learner.name } else { pairing.speaker.name }
 }

@@ -5,6 +5,7 @@ import time { Date }
 import ../../src/account
 import ../../src/pairings { Addresses, Pairing, Partner }
 import ./layout { Heading, Named }
+import ./lessons { LessonsSection }
 import ./notebook { NotebookSection }
 import ./pairing_parts { StepButtons, stage_label }
 import ./shell { Shell }
@@ -23,6 +24,7 @@ view PairingScreen(id: Text) at "/pairings/{id}" in Shell {
   if @is_coordinator { <AddressedCards pairing={@pairing}/> } else { <Cards pairing={@pairing}/> }
   <TiesHint pairing={@pairing}/>
   if @pairing.side != :coordinator { <ContactHint pairing={@pairing}/> }
+  if @pairing.accepted_on is not none { <LessonsSection pairing_id={id}/> }
   if @pairing.side != :coordinator { <NotebookSection pairing_id={id}/> }
 }
 

@@ -4,7 +4,7 @@ import extra/data_table { DataTable, FilterOption }
 import ../../share/stages { Stage }
 import ../../src/pairings
 import ./layout { Heading }
-import ./pairing_parts { StageBadge, stage_label }
+import ./pairing_parts { StageBadge, stage_label, time_in_words }
 import ./shell { Shell }
 
 view PairingsScreen() at "/pairings" in Shell {
@@ -18,6 +18,8 @@ view PairingsScreen() at "/pairings" in Shell {
     data_table.column("learner.name", "Learner"),
     data_table.column("stage", "Stage", options: @stage_options),
     data_table.column("introduced_at", "Introduced", searchable: false),
+    data_table.column("latest_lesson", "Latest lesson", searchable: false),
+    data_table.column("total_minutes", "Total time", searchable: false),
   ]
   live table = data_table.table(@all, pairing => pairing.id, @columns)
 
@@ -28,6 +30,12 @@ view PairingsScreen() at "/pairings" in Shell {
         "subject" => <a class="row-link title" href="/pairings/{pairing.id}">{pairing.subject}</a>
         "stage" => <StageBadge stage={pairing.stage}/>
         "introduced_at" => "{locale.date(pairing.introduced_on)}"
+        "latest_lesson" => if pairing.latest_lesson is some(day) {
+          "{locale.date(day)}"
+        } else {
+          "None"
+        }
+        "total_minutes" => "{time_in_words(pairing.total_minutes)}"
         else => "{@table.cell_text(pairing, field)}"
       }
     }
