@@ -1,6 +1,7 @@
 // What is waiting for the user, for the navigation and the first screen.
-import server/backend { User }
+import server/backend { Now, User }
 import ./access
+import ./days
 import ./state { State }
 import ./wishes
 
@@ -12,7 +13,7 @@ pub data Attention {
   fluency_claims: Int = 0,
 }
 
-export query own(user: User, db: State) -> Attention {
+export query own(user: User, db: State, now: Now) -> Attention {
   taught = db.pairings.all_with_key(it => it.speaker, user.id).values()
   var waiting = Attention {
     is_new: is_new(db, user.id),
@@ -20,7 +21,8 @@ export query own(user: User, db: State) -> Attention {
   }
 
   if access.is_coordinator(user) {
-    waiting.suggestions = wishes.plan(db).count(found => found.speaker_id is not none)
+    calendar = days.calendar(db, now)
+    waiting.suggestions = wishes.plan(db, calendar).count(found => found.speaker_id is not none)
     waiting.fluency_claims = db.speakers.all()
       .to_list()
       .count(((key, fluency)) => fluency is :claimed and db.is_present(key.0))

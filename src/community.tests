@@ -16,7 +16,7 @@ import ./progress
 import ./days { day }
 import ./lessons { Lesson }
 
-pub data Member { client: TestClient, id: Text }
+pub data Member { client: TestClient, id: Text, name: Text }
 
 // An archive with one language. Its coordinator is the admin.
 pub data Archive { coordinator: TestClient, language_id: Text }
@@ -38,8 +38,12 @@ pub fn Archive.rename_subject(self, id: Str, title: Title) {
 
 pub fn new_member(name: Str) -> Member {
   (client, id) = invited(name)
-  Member { client, id }
+  Member { client, id, name }
 }
+
+// These sign in afresh, for a scene that has skipped more than 30 days.
+pub fn Member.again(self) -> Member { Member { ..self, client: signed_in(@name) } }
+pub fn Archive.again(self) -> Archive { Archive { ..self, coordinator: signed_in("admin") } }
 
 // Returns a confirmed speaker who offers these subjects.
 pub fn Archive.add_speaker(self, name: Str, subject_ids: [Text], places: Capacity = 1) -> Member {

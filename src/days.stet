@@ -16,6 +16,11 @@ pub fn calendar(db: State, now: Moment) -> Calendar {
 
 pub fn Calendar.day_of(self, moment: Moment) -> Date { @zone.to_local(moment).date }
 
+// Returns the day that's this many after `from`, or none if that's still to come.
+pub fn Calendar.reached(self, from: Date, count: Size) -> Date? {
+  if time.days_between(from, @today) < count { none } else { from.plus_days(count) }
+}
+
 pub fn zone_setting() -> Text {
   name = settings.parsed("TIME_ZONE", known_zone, "a time zone such as Europe/London")
   name else "UTC"

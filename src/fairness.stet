@@ -1,13 +1,14 @@
 // What a coordinator can rely on in a list of suggested pairs. `suggestions.board_of` claims each.
+import ./days { Calendar }
 import ./records { Pair }
 import ./state { State }
 import ./terms
 
 // A subject's number for sharing places, once these pairs have been suggested. This counts people,
 // so nobody can be in it twice.
-pub spec fn number(db: State, earlier: [Pair], subject_id: Text) -> Int {
+pub spec fn number(db: State, calendar: Calendar, earlier: [Pair], subject_id: Text) -> Int {
   terms.everyone(db).count(id => {
-    terms.is_in_subject(db, subject_id, id) or is_suggested(earlier, subject_id, id)
+    terms.is_in_subject(db, calendar, subject_id, id) or is_suggested(earlier, subject_id, id)
   })
 }
 
@@ -16,23 +17,35 @@ pub spec fn is_suggested(pairs: [Pair], subject_id: Text, id: Text) -> Bool {
 }
 
 // Once these pairs have been suggested, the wish with the lowest rank is served next.
-pub spec fn rank(db: State, earlier: [Pair], subject_id: Text, id: Text) -> (Int, Int, Moment) {
+pub spec fn rank(
+  db: State,
+  calendar: Calendar,
+  earlier: [Pair],
+  subject_id: Text,
+  id: Text,
+) -> (Int, Int, Moment) {
   (
-    number(db, earlier, subject_id),
+    number(db, calendar, earlier, subject_id),
     terms.teacher_count(db, subject_id),
     db.interests.row((subject_id, id)) else Moment.epoch(),
   )
 }
 
 // Counting those before it, the pair at `at` had as good a right to be served as this other.
-pub spec fn comes_first(db: State, pairs: [Pair], at: Int, other: Pair) -> Bool {
-  rank(db, pairs[..at], pairs[at].subject_id, pairs[at].learner_id)
-    <= rank(db, pairs[..at], other.subject_id, other.learner_id)
+pub spec fn comes_first(
+  db: State,
+  calendar: Calendar,
+  pairs: [Pair],
+  at: Int,
+  other: Pair,
+) -> Bool {
+  rank(db, calendar, pairs[..at], pairs[at].subject_id, pairs[at].learner_id)
+    <= rank(db, calendar, pairs[..at], other.subject_id, other.learner_id)
 }
 
-pub spec fn are_rarest_first(db: State, pairs: [Pair]) -> Bool {
+pub spec fn are_rarest_first(db: State, calendar: Calendar, pairs: [Pair]) -> Bool {
   every j in 0..pairs.size {
-    every i in 0..j { comes_first(db, pairs, i, pairs[j]) }
+    every i in 0..j { comes_first(db, calendar, pairs, i, pairs[j]) }
   }
 }
 
@@ -54,13 +67,13 @@ pub spec fn miss_nobody(db: State, pairs: [Pair]) -> Bool {
 }
 
 // And none of that speaker's free places went to a subject that was commoner at the time.
-pub spec fn give_places_to_the_rarest(db: State, pairs: [Pair]) -> Bool {
+pub spec fn give_places_to_the_rarest(db: State, calendar: Calendar, pairs: [Pair]) -> Bool {
   every missed: Pair {
     every i in 0..pairs.size {
       if is_left_out(db, pairs, missed)
           and pairs[i].speaker_id == missed.speaker_id
           and takes_free_place(db, pairs, i) {
-        comes_first(db, pairs, i, missed)
+        comes_first(db, calendar, pairs, i, missed)
       }
     }
   }

@@ -1,9 +1,10 @@
 // The people behind a subject's counts, which only coordinators see.
-import server/backend { Staff }
+import server/backend { Now, Staff }
 import server/members { Members }
 import ../share/stages { Stage }
 import ./access
 import ./account { Identity }
+import ./days
 import ./places
 import ./rarity
 import ./state { State, database }
@@ -24,13 +25,13 @@ pub data Learner { key id: Text, person: Identity, speakers: List<Identity> }
 
 pub data Keepers { teachers: List<Teacher>, learners: List<Learner>, hopefuls: List<Learner> }
 
-export query of_subject(_: Staff, subject_id: Text) -> Keepers {
+export query of_subject(_: Staff, now: Now, subject_id: Text) -> Keepers {
   (db, accounts) = (database.state(), database.members())
   _ = access.subject(db, subject_id)
   teachers =
     db.offers.all().under(subject_id).keys().map(key => teacher(db, accounts, subject_id, key.1))
   var learners = List<Learner>()
-  for id in rarity.keepers(db, subject_id).learners {
+  for id in rarity.keepers(db, days.calendar(db, now), subject_id).learners {
     learners.push(learner(db, accounts, subject_id, id, :learning))
   }
 

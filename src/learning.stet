@@ -1,17 +1,20 @@
 // The subjects that a learner would like to learn.
 import calls
-import server/backend { Tx, User }
+import server/backend { Now, Tx, User }
 import ./access
+import ./days
 import ./state { State }
 import ./subjects { Subject }
 
 pub data Choice { subject: Subject, is_ticked: Bool }
 
 // Leaves out the subjects that the user teaches, or once taught.
-export query choices(user: User, db: State) -> List<Choice> {
-  claim succeeds and every choice in result { subjects.is_counted(db, choice.subject) }
+export query choices(user: User, db: State, now: Now) -> List<Choice> {
+  claim succeeds and every choice in result {
+    subjects.is_counted(db, days.calendar(db, now), choice.subject)
+  }
 
-  subjects.rarest_first(db)
+  subjects.rarest_first(db, days.calendar(db, now))
     .filter(subject => not db.offers.has((subject.id, user.id)))
     .map(subject => Choice { subject, is_ticked: db.interests.has((subject.id, user.id)) })
 }

@@ -1,5 +1,6 @@
 // Carries what `matching.assign` claims of plain values over to the State that they came from.
 // None of this runs.
+import ./days { Calendar }
 import ./fairness
 import ./matching { Match, Wish }
 import ./places { Places }
@@ -9,11 +10,12 @@ import ./terms
 
 // It has its subject's true counts and its own date, and just the speakers who may be suggested for
 // it.
-pub spec fn is_true(db: State, wish: Wish) -> Bool {
+pub spec fn is_true(db: State, calendar: Calendar, wish: Wish) -> Bool {
   opaque
   wish.rarity.teachers == terms.teacher_count(db, wish.subject_id)
-    and wish.rarity.learners == terms.learner_count(db, wish.subject_id)
-    and wish.number == terms.everyone(db).count(id => terms.is_in_subject(db, wish.subject_id, id))
+    and wish.rarity.learners == terms.learner_count(db, calendar, wish.subject_id)
+    and wish.number
+      == terms.everyone(db).count(id => terms.is_in_subject(db, calendar, wish.subject_id, id))
     and db.interests.row((wish.subject_id, wish.learner_id)) == wish.ticked_at
     and every speaker_id: Text {
       wish.speaker_ids.has(speaker_id) == terms.may_be_suggested(db, Pair {
@@ -25,8 +27,8 @@ pub spec fn is_true(db: State, wish: Wish) -> Bool {
 }
 
 // Each is true, and nobody who may be suggested lacks one.
-pub spec fn are_all_wishes(db: State, wishes: [Wish]) -> Bool {
-  (every wish in wishes { is_true(db, wish) }) and every pair: Pair {
+pub spec fn are_all_wishes(db: State, calendar: Calendar, wishes: [Wish]) -> Bool {
+  (every wish in wishes { is_true(db, calendar, wish) }) and every pair: Pair {
     if terms.may_be_suggested(db, pair) {
       any wish in wishes {
         wish.subject_id == pair.subject_id and wish.learner_id == pair.learner_id
@@ -35,9 +37,9 @@ pub spec fn are_all_wishes(db: State, wishes: [Wish]) -> Bool {
   }
 }
 
-pub spec fn are_all_lines(db: State, lines: [List<Wish>]) -> Bool {
+pub spec fn are_all_lines(db: State, calendar: Calendar, lines: [List<Wish>]) -> Bool {
   (every line in lines {
-    every wish in line { is_true(db, wish) }
+    every wish in line { is_true(db, calendar, wish) }
   })
     and every pair: Pair {
       if terms.may_be_suggested(db, pair) {
@@ -73,9 +75,10 @@ pub spec fn pairs_of(matches: [Match]) -> [Pair] {
 }
 
 // They're what `matching.assign` makes of all the true wishes.
-pub spec fn are_true(db: State, matches: [Match]) -> Bool {
+pub spec fn are_true(db: State, calendar: Calendar, matches: [Match]) -> Bool {
   matching.are_distinct(matches) and every found in matches {
-    is_true(db, found.wish) and if found.speaker_id is some(id) { found.wish.speaker_ids.has(id) }
+    is_true(db, calendar, found.wish)
+      and if found.speaker_id is some(id) { found.wish.speaker_ids.has(id) }
   }
 }
 
@@ -94,10 +97,10 @@ spec fn source(matches: [Match], at: Int) -> Int {
 
 // The matcher adds one for each suggestion, which is right since each is someone new to the
 // subject.
-proof fn counts_each_once(db: State, earlier: [Match], wish: Wish) {
-  require are_true(db, earlier), is_true(db, wish)
+proof fn counts_each_once(db: State, calendar: Calendar, earlier: [Match], wish: Wish) {
+  require are_true(db, calendar, earlier), is_true(db, calendar, wish)
   claim matching.rank_after(earlier, wish)
-    == fairness.rank(db, pairs_of(earlier), wish.subject_id, wish.learner_id)
+    == fairness.rank(db, calendar, pairs_of(earlier), wish.subject_id, wish.learner_id)
 
   (people, pairs) = (terms.everyone(db), pairs_of(earlier))
   met = earlier.filter(
@@ -110,44 +113,57 @@ proof fn counts_each_once(db: State, earlier: [Match], wish: Wish) {
   }
 
   prove every id in learners {
-    people.has(id) and not terms.is_in_subject(db, wish.subject_id, id)
+    people.has(id) and not terms.is_in_subject(db, calendar, wish.subject_id, id)
   }
 
   prove learners.all_distinct(id => id)
   suggested = people.filter(id => fairness.is_suggested(pairs, wish.subject_id, id))
   pigeonhole(learners, id => id, suggested)
   pigeonhole(suggested, id => id, learners)
-  prove fairness.number(db, pairs, wish.subject_id) == wish.number + suggested.size
+  prove fairness.number(db, calendar, pairs, wish.subject_id) == wish.number + suggested.size
 }
 
 // The pair at `at` comes ahead of the wish of any later match.
-proof fn comes_first(db: State, matches: [Match], at: Int, later: Int, other: Pair) {
-  require are_true(db, matches), matching.are_in_order(matches)
+proof fn comes_first(
+  db: State,
+  calendar: Calendar,
+  matches: [Match],
+  at: Int,
+  later: Int,
+  other: Pair,
+) {
+  require are_true(db, calendar, matches), matching.are_in_order(matches)
   require 0 <= at < pairs_of(matches).size, source(matches, at) < later < matches.size
   require other == pair_of(matches[later], other.speaker_id)
-  claim fairness.comes_first(db, pairs_of(matches), at, other)
+  claim fairness.comes_first(db, calendar, pairs_of(matches), at, other)
 
   i = source(matches, at)
-  counts_each_once(db, matches[..i], matches[i].wish)
-  counts_each_once(db, matches[..i], matches[later].wish)
+  counts_each_once(db, calendar, matches[..i], matches[i].wish)
+  counts_each_once(db, calendar, matches[..i], matches[later].wish)
 }
 
-pub proof fn keeps_order(db: State, matches: [Match]) {
-  require are_true(db, matches), matching.are_in_order(matches)
-  claim fairness.are_rarest_first(db, pairs_of(matches))
+pub proof fn keeps_order(db: State, calendar: Calendar, matches: [Match]) {
+  require are_true(db, calendar, matches), matching.are_in_order(matches)
+  claim fairness.are_rarest_first(db, calendar, pairs_of(matches))
 
   pairs = pairs_of(matches)
   prove every j in 0..pairs.size {
-    every i in 0..j { fairness.comes_first(db, pairs, i, pairs[j]) }
+    every i in 0..j { fairness.comes_first(db, calendar, pairs, i, pairs[j]) }
   } by {
     prove source(matches, i) < source(matches, j)
-    comes_first(db, matches, i, source(matches, j), pairs[j])
+    comes_first(db, calendar, matches, i, source(matches, j), pairs[j])
   }
 }
 
 // What `matching.spares_places` says of one match, in the State's terms.
-proof fn spares_at(db: State, matches: [Match], before: Map<Text, Places>, at: Int) {
-  require are_all_places(db, before), are_true(db, matches)
+proof fn spares_at(
+  db: State,
+  calendar: Calendar,
+  matches: [Match],
+  before: Map<Text, Places>,
+  at: Int,
+) {
+  require are_all_places(db, before), are_true(db, calendar, matches)
   require 0 <= at < pairs_of(matches).size, fairness.takes_free_place(db, pairs_of(matches), at)
   require matching.spares_places(
     before,
@@ -176,7 +192,7 @@ proof fn spares_at(db: State, matches: [Match], before: Map<Text, Places>, at: I
   }
 
   found = matches[source(matches, at)]
-  prove is_true(db, found.wish) and before.has(pairs[at].speaker_id)
+  prove is_true(db, calendar, found.wish) and before.has(pairs[at].speaker_id)
   prove not matching.would_hold(before, earlier, pairs[at].speaker_id, found.wish.learner_id)
   prove every speaker_id: Text {
     if terms.may_be_suggested(db, Pair { ..pairs[at], speaker_id }) {
@@ -191,11 +207,18 @@ proof fn spares_at(db: State, matches: [Match], before: Map<Text, Places>, at: I
   }
 }
 
-pub proof fn spares_places(db: State, matches: [Match], before: Map<Text, Places>) {
-  require are_all_places(db, before), are_true(db, matches), matching.are_in_order(matches)
-  require are_all_wishes(db, matches.map(found => found.wish))
+pub proof fn spares_places(
+  db: State,
+  calendar: Calendar,
+  matches: [Match],
+  before: Map<Text, Places>,
+) {
+  require are_all_places(db, before),
+    are_true(db, calendar, matches),
+    matching.are_in_order(matches)
+  require are_all_wishes(db, calendar, matches.map(found => found.wish))
   require every i, found in matches { matching.spares_places(before, matches[..i], found) }
-  claim fairness.give_places_to_the_rarest(db, pairs_of(matches))
+  claim fairness.give_places_to_the_rarest(db, calendar, pairs_of(matches))
   claim fairness.waste_no_place(db, pairs_of(matches))
 
   pairs = pairs_of(matches)
@@ -209,7 +232,7 @@ pub proof fn spares_places(db: State, matches: [Match], before: Map<Text, Places
       }
     }
   } by {
-    spares_at(db, matches, before, at)
+    spares_at(db, calendar, matches, before, at)
   }
 
   prove every missed: Pair {
@@ -217,20 +240,20 @@ pub proof fn spares_places(db: State, matches: [Match], before: Map<Text, Places
       if fairness.is_left_out(db, pairs, missed)
           and pairs[at].speaker_id == missed.speaker_id
           and fairness.takes_free_place(db, pairs, at) {
-        fairness.comes_first(db, pairs, at, missed)
+        fairness.comes_first(db, calendar, pairs, at, missed)
       }
     }
   } by {
-    spares_at(db, matches, before, at)
-    comes_first(db, matches, at, unmet_at(db, matches, missed), missed)
+    spares_at(db, calendar, matches, before, at)
+    comes_first(db, calendar, matches, at, unmet_at(db, calendar, matches, missed), missed)
   }
 }
 
 // Whoever is left out had a wish that went unmet.
-spec fn unmet_at(db: State, matches: [Match], missed: Pair) -> Int {
+spec fn unmet_at(db: State, calendar: Calendar, matches: [Match], missed: Pair) -> Int {
   opaque
 
-  require are_all_wishes(db, matches.map(found => found.wish))
+  require are_all_wishes(db, calendar, matches.map(found => found.wish))
   require fairness.is_left_out(db, pairs_of(matches), missed)
   claim 0 <= result < matches.size and matches[result].speaker_id is none
   claim pair_of(matches[result], missed.speaker_id) == missed
@@ -241,12 +264,13 @@ spec fn unmet_at(db: State, matches: [Match], missed: Pair) -> Int {
 
 pub proof fn shares_fairly(
   db: State,
+  calendar: Calendar,
   matches: [Match],
   before: Map<Text, Places>,
   after: Map<Text, Places>,
 ) {
   require are_all_places(db, before)
-  require are_all_wishes(db, matches.map(found => found.wish))
+  require are_all_wishes(db, calendar, matches.map(found => found.wish))
   require every found in matches {
     if found.speaker_id is some(id) { found.wish.speaker_ids.has(id) }
   }
@@ -259,7 +283,7 @@ pub proof fn shares_fairly(
   claim fairness.miss_nobody(db, pairs_of(matches))
 
   pairs = pairs_of(matches)
-  prove every found in matches { is_true(db, found.wish) }
+  prove every found in matches { is_true(db, calendar, found.wish) }
   prove every pair in pairs { terms.may_be_suggested(db, pair) }
 
   // The matcher ends with the places as they'd be if all the pairs were introduced.

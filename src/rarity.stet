@@ -1,5 +1,7 @@
 // How rare a subject is: how few people can still talk about it.
 import ../share/stages { Stage }
+import ./days { Calendar }
+import ./quiet
 import ./state { State }
 import ./terms { is_learner, is_teacher }
 
@@ -10,17 +12,17 @@ pub data Rarity { teachers: Size, learners: Size }
 
 pub fn Rarity.people(self) -> Int { @teachers + @learners }
 
-pub fn of(db: State, subject_id: Str) -> Rarity {
+pub fn of(db: State, calendar: Calendar, subject_id: Str) -> Rarity {
   claim result.teachers == terms.teacher_count(db, subject_id)
-  claim result.learners == terms.learner_count(db, subject_id)
+  claim result.learners == terms.learner_count(db, calendar, subject_id)
 
-  Keepers { teachers, learners } = keepers(db, subject_id)
+  Keepers { teachers, learners } = keepers(db, calendar, subject_id)
   proof {
     terms.size_is_count(teachers, terms.everyone(db), id => is_teacher(db, subject_id, id))
     terms.size_is_count(
       learners,
       terms.everyone(db),
-      id => is_learner(db, subject_id, id) and not is_teacher(db, subject_id, id),
+      id => is_learner(db, calendar, subject_id, id) and not is_teacher(db, subject_id, id),
     )
   }
 
@@ -29,31 +31,29 @@ pub fn of(db: State, subject_id: Str) -> Rarity {
 
 // The subject's people and those who are waiting for an answer in it, each once. This is only for
 // sharing places, and no screen shows it.
-pub fn with_waiting(db: State, subject_id: Str) -> Size {
-  claim result == terms.everyone(db).count(id => terms.is_in_subject(db, subject_id, id))
+pub fn with_waiting(db: State, calendar: Calendar, subject_id: Str) -> Size {
+  claim result == terms.everyone(db).count(id => terms.is_in_subject(db, calendar, subject_id, id))
 
-  Keepers { teachers, learners } = keepers(db, subject_id)
+  Keepers { teachers, learners } = keepers(db, calendar, subject_id)
   people = Set.of(teachers.keys() + learners.keys() + learners_at(db, subject_id, :waiting))
   proof terms.size_is_count(
     people,
     terms.everyone(db),
-    id => terms.is_in_subject(db, subject_id, id),
+    id => terms.is_in_subject(db, calendar, subject_id, id),
   )
   people.size
 }
 
 // Someone who both teaches the subject and learns it from another speaker is only a teacher here.
-pub fn keepers(db: State, subject_id: Str) -> Keepers {
+pub fn keepers(db: State, calendar: Calendar, subject_id: Str) -> Keepers {
   claim every id: Text { result.teachers.has(id) == is_teacher(db, subject_id, id) }
   claim every id: Text {
     result.learners.has(id)
-      == (is_learner(db, subject_id, id) and not is_teacher(db, subject_id, id))
+      == (is_learner(db, calendar, subject_id, id) and not is_teacher(db, subject_id, id))
   }
 
   teachers = Set.of(teachers_of(db, subject_id))
-  learners = Set.of(
-    learners_at(db, subject_id, :learning).filter(id => db.is_present(id) and not teachers.has(id))
-  )
+  learners = Set.of(current_learners(db, calendar, subject_id).filter(id => not teachers.has(id)))
   Keepers { teachers, learners }
 }
 
@@ -71,6 +71,22 @@ pub fn teachers_of(db: State, subject_id: Str) -> List<Text> {
   keys
     .filter(key => db.offers.get(key) is some(:open | :paused) and db.is_present(key.1))
     .map(key => copy key.1)
+}
+
+// One who has two pairings that aren't quiet is listed twice.
+fn current_learners(db: State, calendar: Calendar, subject_id: Str) -> List<Text> {
+  claim every id: Text { result.has(id) == is_learner(db, calendar, subject_id, id) }
+
+  db.pairings
+    .all_with_key(it => it.subject, subject_id)
+    .to_list()
+    .filter(((id, it)) => {
+      it.pair.subject_id == subject_id
+        and it.stage is :learning
+        and db.is_present(it.pair.learner_id)
+        and quiet.since(db, calendar, id, it) is none
+    })
+    .map(((_, it)) => copy it.pair.learner_id)
 }
 
 // The learners whose pairing in this subject is at this stage. One who has two is listed twice.
@@ -96,7 +112,8 @@ pub fn learners_at(db: State, subject_id: Str, stage: Stage) -> List<Text> {
     .map(it => copy it.pair.learner_id)
 }
 
-// Those who have ticked the subject and aren't yet counted in it, in the order that they ticked it.
+// Those who have ticked the subject and neither teach it nor have been accepted for it, in the
+// order that they ticked it. A quiet pairing's learner has a teacher, so isn't one of these.
 pub fn hopefuls(db: State, subject_id: Str) -> List<Text> {
   claim are_in_tick_order(db, subject_id, result)
   claim every id: Text {
@@ -107,7 +124,7 @@ pub fn hopefuls(db: State, subject_id: Str) -> List<Text> {
         and not terms.is_at(db, subject_id, id, :learning))
   }
 
-  learners = keepers(db, subject_id).learners
+  learners = Set.of(learners_at(db, subject_id, :learning))
   ticked_by(db, subject_id).filter(
     id => not db.offers.has((subject_id, id)) and not learners.has(id) and db.is_present(id)
   )

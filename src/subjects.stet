@@ -2,8 +2,9 @@
 import calls { Edit }
 import fields
 import extra/text_order
-import server/backend { Staff, Tx, User }
+import server/backend { Now, Staff, Tx, User }
 import ./access
+import ./days { Calendar }
 import ./languages
 import ./naming
 import ./rarity
@@ -29,32 +30,32 @@ pub data Subject {
 pub Subject is fields.Fields
 
 // Its figures are the true ones, with each person counted once.
-pub spec fn is_counted(db: State, subject: Subject) -> Bool {
+pub spec fn is_counted(db: State, calendar: Calendar, subject: Subject) -> Bool {
   subject.teachers == terms.teacher_count(db, subject.id)
-    and subject.learners == terms.learner_count(db, subject.id)
-    and subject.people == terms.people_count(db, subject.id)
+    and subject.learners == terms.learner_count(db, calendar, subject.id)
+    and subject.people == terms.people_count(db, calendar, subject.id)
 }
 
 // It has every subject and no other, each with its true figures.
-pub spec fn has_every_subject(db: State, listed: [Subject]) -> Bool {
+pub spec fn has_every_subject(db: State, calendar: Calendar, listed: [Subject]) -> Bool {
   listed.size == db.subjects.contents().size()
-    and (every subject in listed { is_counted(db, subject) })
+    and (every subject in listed { is_counted(db, calendar, subject) })
     and every id, _ in db.subjects.contents() {
       any subject in listed { subject.id == id }
     }
 }
 
-pub spec fn is_rarest_first(db: State, listed: [Subject]) -> Bool {
+pub spec fn is_rarest_first(db: State, calendar: Calendar, listed: [Subject]) -> Bool {
   every j in 0..listed.size {
-    every i in 0..j { terms.is_as_rare(db, listed[i].id, listed[j].id) }
+    every i in 0..j { terms.is_as_rare(db, calendar, listed[i].id, listed[j].id) }
   }
 }
 
-pub fn shown(db: State, id: Str) -> Subject {
-  claim result.id == id and is_counted(db, result)
+pub fn shown(db: State, calendar: Calendar, id: Str) -> Subject {
+  claim result.id == id and is_counted(db, calendar, result)
 
   saved = db.subjects.get(id) else panic("its callers have found it")
-  counted = rarity.of(db, id)
+  counted = rarity.of(db, calendar, id)
   Subject {
     id,
     title: saved.title,
@@ -68,32 +69,37 @@ pub fn shown(db: State, id: Str) -> Subject {
   }
 }
 
-pub fn by_title(db: State) -> List<Subject> {
-  claim has_every_subject(db, result)
+pub fn by_title(db: State, calendar: Calendar) -> List<Subject> {
+  claim has_every_subject(db, calendar, result)
 
-  subjects = db.subjects.all().keys().map(id => shown(db, id))
+  subjects = db.subjects.all().keys().map(id => shown(db, calendar, id))
   subjects.sorted_by(subject => text_order.sort_key(subject.title))
 }
 
-pub fn rarest_first(db: State) -> List<Subject> {
-  claim has_every_subject(db, result)
-  claim is_rarest_first(db, result)
+pub fn rarest_first(db: State, calendar: Calendar) -> List<Subject> {
+  claim has_every_subject(db, calendar, result)
+  claim is_rarest_first(db, calendar, result)
 
-  by_title(db).sorted_by(subject => (subject.people, subject.teachers))
+  by_title(db, calendar).sorted_by(subject => (subject.people, subject.teachers))
 }
 
-export query list(_: User, db: State) -> List<Subject> {
-  claim succeeds and has_every_subject(db, result) and is_rarest_first(db, result)
+export query list(_: User, db: State, now: Now) -> List<Subject> {
+  spec calendar = days.calendar(db, now)
+  claim succeeds
+    and has_every_subject(db, calendar, result)
+    and is_rarest_first(db, calendar, result)
 
-  rarest_first(db)
+  rarest_first(db, days.calendar(db, now))
 }
 
-export query one(_: User, db: State, id: Text) -> Subject {
+export query one(_: User, db: State, now: Now, id: Text) -> Subject {
   claim succeeds == (db.subjects.row(id) is not none)
-  claim if succeeds { result.id == id and is_counted(db, result) }
+  claim if succeeds {
+    result.id == id and is_counted(db, days.calendar(db, now), result)
+  }
 
   _ = access.subject(db, id)
-  shown(db, id)
+  shown(db, days.calendar(db, now), id)
 }
 
 export mutation add(

@@ -1,10 +1,11 @@
 // The pairs that are suggested to coordinators. Nothing is saved until one is introduced, so they
 // always follow what people offer and want now.
 import calls
-import server/backend { Staff, Tx, User }
+import server/backend { Now, Staff, Tx, User }
 import server/members { Members }
 import ./access
 import ./account { Identity }
+import ./days { Calendar }
 import ./fairness
 import ./introductions
 import ./matching { Wish }
@@ -41,11 +42,12 @@ pub data Board {
 }
 
 // A query that takes the State can't read the accounts.
-export query board(staff: Staff) -> Board {
-  board_of(database.state(), database.members(), User.of_staff(staff))
+export query board(staff: Staff, now: Now) -> Board {
+  db = database.state()
+  board_of(db, days.calendar(db, now), database.members(), User.of_staff(staff))
 }
 
-fn board_of(db: State, accounts: Members, user: User) -> Board {
+fn board_of(db: State, calendar: Calendar, accounts: Members, user: User) -> Board {
   // A subject is only suggested for a speaker who is offering it, and so never once it's withdrawn.
   claim if succeeds {
     every suggestion in result.suggestions {
@@ -62,17 +64,17 @@ fn board_of(db: State, accounts: Members, user: User) -> Board {
   }
 
   claim succeeds and every pair in pairs_on(result) { terms.may_be_suggested(db, pair) }
-  claim succeeds and fairness.are_rarest_first(db, pairs_on(result))
+  claim succeeds and fairness.are_rarest_first(db, calendar, pairs_on(result))
   claim succeeds and fairness.fit_the_places(db, pairs_on(result))
   claim succeeds and fairness.miss_nobody(db, pairs_on(result))
-  claim succeeds and fairness.give_places_to_the_rarest(db, pairs_on(result))
+  claim succeeds and fairness.give_places_to_the_rarest(db, calendar, pairs_on(result))
   claim succeeds and fairness.waste_no_place(db, pairs_on(result))
 
   // The screen puts each suggestion under its subject, so this is the order that it shows.
-  claim succeeds and subjects.has_every_subject(db, result.subjects)
-  claim succeeds and subjects.is_rarest_first(db, result.subjects)
+  claim succeeds and subjects.has_every_subject(db, calendar, result.subjects)
+  claim succeeds and subjects.is_rarest_first(db, calendar, result.subjects)
 
-  plan = wishes.plan(db)
+  plan = wishes.plan(db, calendar)
   var suggestions = List<Suggestion>(), unmatched = List<Unmatched>()
   for done, found in plan {
     invariant identical(suggestions.map(it => it.pair), plan_proof.pairs_of(plan[..done]))
@@ -84,7 +86,7 @@ fn board_of(db: State, accounts: Members, user: User) -> Board {
   }
 
   Board {
-    subjects: subjects.rarest_first(db),
+    subjects: subjects.rarest_first(db, calendar),
     suggestions,
     unmatched,
     set_aside: db.set_aside.all().keys().map(key => shown_aside(db, accounts, key)),

@@ -1,7 +1,8 @@
 // What a teacher offers: their subjects, and how many learners they can take.
 import calls { Edit, Seen }
-import server/backend { Tx, User }
+import server/backend { Now, Tx, User }
 import ./access
+import ./days
 import ./places
 import ./progress
 import ./records { Capacity, Offer }
@@ -16,14 +17,17 @@ pub data Commitment { key subject_id: Text, open_pairings: Int }
 pub data OwnSubject { subject: Subject, offer: Offer?, commitment: Commitment }
 pub data Teaching { capacity: Capacity, places_taken: Int, subjects: List<OwnSubject> }
 
-export query own(user: User, db: State) -> Teaching {
+export query own(user: User, db: State, now: Now) -> Teaching {
   claim succeeds and result.places_taken == terms.places_taken(db, user.id)
-  claim succeeds and every own in result.subjects { subjects.is_counted(db, own.subject) }
+  claim succeeds and every own in result.subjects {
+    subjects.is_counted(db, days.calendar(db, now), own.subject)
+  }
 
   Teaching {
     capacity: db.capacity_of(user.id),
     places_taken: places.of(db, user.id).learners.size,
-    subjects: subjects.by_title(db).filter_map(subject => own_subject(db, user, subject)),
+    subjects: subjects.by_title(db, days.calendar(db, now))
+      .filter_map(subject => own_subject(db, user, subject)),
   }
 }
 

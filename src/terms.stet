@@ -1,7 +1,9 @@
 // What the words in NOTES.md mean, for claims to use. Each reads the rows in the plainest way, with
 // no index and none of the server's own functions, so that a slip in those can't change a claim.
+import time { Date }
 import ../share/stages { Stage }
-import ./records { Pair }
+import ./days { Calendar }
+import ./records { Pair, Pairing }
 import ./state { State }
 
 pub spec fn is_here(db: State, id: Str) -> Bool { db.departures.row(id) is none }
@@ -10,14 +12,36 @@ pub spec fn is_teacher(db: State, subject_id: Str, id: Str) -> Bool {
   is_here(db, id) and db.offers.row((subject_id, id)) is some(:open | :paused)
 }
 
-pub spec fn is_learner(db: State, subject_id: Str, id: Str) -> Bool {
-  is_here(db, id) and is_at(db, subject_id, id, :learning)
+pub spec fn is_learner(db: State, calendar: Calendar, subject_id: Str, id: Str) -> Bool {
+  is_here(db, id) and any pairing_id, pairing in db.pairings.contents() {
+    pairing.pair.subject_id == subject_id
+      and pairing.pair.learner_id == id
+      and pairing.stage is :learning
+      and not is_quiet(db, calendar, pairing_id, pairing)
+  }
+}
+
+// All of its lessons were at least 60 days ago, or its acceptance was, if it has none.
+pub spec fn is_quiet(db: State, calendar: Calendar, id: Str, pairing: Pairing) -> Bool {
+  opaque
+
+  has_lessons = any day: Date { db.lessons.row((id, day)) is not none }
+  pairing.stage is :learning
+    and pairing.accepted_at is some(accepted_at)
+    and (has_lessons or is_long_ago(calendar, calendar.zone.to_local(accepted_at).date))
+    and every day: Date {
+      if db.lessons.row((id, day)) is not none { is_long_ago(calendar, day) }
+    }
+}
+
+spec fn is_long_ago(calendar: Calendar, day: Date) -> Bool {
+  time.days_between(day, calendar.today) >= 60
 }
 
 // Whether they count toward the subject's rarity, or are waiting for an answer in it.
-pub spec fn is_in_subject(db: State, subject_id: Str, id: Str) -> Bool {
+pub spec fn is_in_subject(db: State, calendar: Calendar, subject_id: Str, id: Str) -> Bool {
   is_teacher(db, subject_id, id)
-    or is_learner(db, subject_id, id)
+    or is_learner(db, calendar, subject_id, id)
     or is_at(db, subject_id, id, :waiting)
 }
 
@@ -118,20 +142,22 @@ pub spec fn teacher_count(db: State, subject_id: Str) -> Int {
 }
 
 // Someone who both teaches the subject and learns it counts as a teacher.
-pub spec fn learner_count(db: State, subject_id: Str) -> Int {
-  everyone(db).count(id => is_learner(db, subject_id, id) and not is_teacher(db, subject_id, id))
+pub spec fn learner_count(db: State, calendar: Calendar, subject_id: Str) -> Int {
+  everyone(db)
+    .count(id => is_learner(db, calendar, subject_id, id) and not is_teacher(db, subject_id, id))
 }
 
 // A subject's rarity. This counts people and not pairings, so nobody can be in it twice.
-pub spec fn people_count(db: State, subject_id: Str) -> Int {
-  claim result == teacher_count(db, subject_id) + learner_count(db, subject_id)
+pub spec fn people_count(db: State, calendar: Calendar, subject_id: Str) -> Int {
+  claim result == teacher_count(db, subject_id) + learner_count(db, calendar, subject_id)
 
-  everyone(db).count(id => is_teacher(db, subject_id, id) or is_learner(db, subject_id, id))
+  everyone(db)
+    .count(id => is_teacher(db, subject_id, id) or is_learner(db, calendar, subject_id, id))
 }
 
 // Whether the first is at least as rare. Of two with as many people, fewer teachers is rarer.
-pub spec fn is_as_rare(db: State, first_id: Str, second_id: Str) -> Bool {
-  (first, second) = (people_count(db, first_id), people_count(db, second_id))
+pub spec fn is_as_rare(db: State, calendar: Calendar, first_id: Str, second_id: Str) -> Bool {
+  (first, second) = (people_count(db, calendar, first_id), people_count(db, calendar, second_id))
   first < second
     or (first == second and teacher_count(db, first_id) <= teacher_count(db, second_id))
 }

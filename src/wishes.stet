@@ -1,4 +1,5 @@
 // Finds who is hoping for a teacher in each subject, and which speakers could be suggested to them.
+import ./days { Calendar }
 import ./fairness
 import ./introductions
 import ./matching { Match, Wish }
@@ -12,26 +13,26 @@ import ./terms
 
 // Returns every wish, in the order that it's served, with the speaker to suggest for it if there is
 // one.
-pub fn plan(db: State) -> List<Match> {
+pub fn plan(db: State, calendar: Calendar) -> List<Match> {
   spec pairs = pairs_of(result)
-  claim every found in result { is_true(db, found.wish) }
+  claim every found in result { is_true(db, calendar, found.wish) }
   claim every pair in pairs { terms.may_be_suggested(db, pair) }
-  claim fairness.are_rarest_first(db, pairs)
+  claim fairness.are_rarest_first(db, calendar, pairs)
   claim fairness.fit_the_places(db, pairs)
   claim fairness.miss_nobody(db, pairs)
-  claim fairness.give_places_to_the_rarest(db, pairs)
+  claim fairness.give_places_to_the_rarest(db, calendar, pairs)
   claim fairness.waste_no_place(db, pairs)
 
   var free = all_places(db)
   spec before = free
-  lines = all_lines(db)
+  lines = all_lines(db, calendar)
   matches = matching.assign(lines, edit free)
   proof {
-    prove plan_proof.are_true(db, matches)
-    prove plan_proof.are_all_wishes(db, matches.map(found => found.wish))
-    plan_proof.keeps_order(db, matches)
-    plan_proof.spares_places(db, matches, before)
-    plan_proof.shares_fairly(db, matches, before, free)
+    prove plan_proof.are_true(db, calendar, matches)
+    prove plan_proof.are_all_wishes(db, calendar, matches.map(found => found.wish))
+    plan_proof.keeps_order(db, calendar, matches)
+    plan_proof.spares_places(db, calendar, matches, before)
+    plan_proof.shares_fairly(db, calendar, matches, before, free)
   }
 
   matches
@@ -50,26 +51,29 @@ fn all_places(db: State) -> Map<Text, Places> {
 }
 
 // Each subject's wishes.
-fn all_lines(db: State) -> List<List<Wish>> {
-  claim are_lines(result) and are_all_lines(db, result)
+fn all_lines(db: State, calendar: Calendar) -> List<List<Wish>> {
+  claim are_lines(result) and are_all_lines(db, calendar, result)
 
-  db.subjects.all().keys().map(subject_id => for_subject(db, subject_id))
+  db.subjects.all().keys().map(subject_id => for_subject(db, calendar, subject_id))
 }
 
-fn for_subject(db: State, subject_id: Str) -> List<Wish> {
+fn for_subject(db: State, calendar: Calendar, subject_id: Str) -> List<Wish> {
   proved require db.subjects.row(subject_id) is not none
   claim is_line(result)
-  claim every wish in result { wish.subject_id == subject_id and is_true(db, wish) }
+  claim every wish in result {
+    wish.subject_id == subject_id and is_true(db, calendar, wish)
+  }
+
   claim every pair: Pair {
     if pair.subject_id == subject_id and terms.may_be_suggested(db, pair) {
       any wish in result { wish.learner_id == pair.learner_id }
     }
   }
 
-  (counted, teachers) = (rarity.of(db, subject_id), rarity.teachers_of(db, subject_id))
+  (counted, teachers) = (rarity.of(db, calendar, subject_id), rarity.teachers_of(db, subject_id))
   hopefuls = rarity.hopefuls(db, subject_id)
   introduced = Set.of(rarity.learners_at(db, subject_id, :waiting))
-  number = rarity.with_waiting(db, subject_id)
+  number = rarity.with_waiting(db, calendar, subject_id)
 
   var wishes = List<Wish>()
   for done, learner_id in hopefuls {

@@ -1,0 +1,19 @@
+// A learning pairing goes quiet if it has no lessons for a while. That's worked out whenever it's
+// needed and never saved, so it needs nobody to act, and changes nothing else.
+import time { Date }
+import ./days { Calendar }
+import ./records { Pairing }
+import ./state { State }
+import ./terms
+
+const days_until_quiet = 60
+
+// Returns the day on which it went quiet, or none if it isn't.
+pub fn since(db: State, calendar: Calendar, id: Str, pairing: Pairing) -> Date? {
+  claim (result is not none) == terms.is_quiet(db, calendar, id, pairing)
+
+  if pairing.stage is not :learning { return none }
+  accepted_at = try pairing.accepted_at
+  last_active = db.latest_lesson(id) else calendar.day_of(accepted_at)
+  calendar.reached(last_active, days_until_quiet)
+}

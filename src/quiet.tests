@@ -1,0 +1,143 @@
+import server/scenarios { kill, start }
+import ../share/stages { Stage, Step }
+import ./community { Archive, Member, add_learner, open_archive, pair_of }
+import ./days { go_to }
+import ./main { play }
+import ./rarity { counts }
+import ./suggestions { Holdup, suggested }
+import ./notebook
+import ./pairings
+import ./progress
+import ./subjects
+
+with scenarios
+
+// Ann alone teaches Nets, and has one place. She accepts Bo on 1 March, and Cy then ticks Nets.
+data Begun { archive: Archive, nets: Text, ann: Member, bo: Member, cy: Member, id: Text }
+
+fn begin() -> Begun {
+  archive = open_archive()
+  nets = archive.add_subject("Nets")
+  (ann, bo) = (archive.add_speaker("ann", [nets]), add_learner("bo", [nets]))
+  id = archive.begin_lessons(nets, ann, bo)
+  Begun { cy: add_learner("cy", [nets]), archive, nets, ann, bo, id }
+}
+
+fn learners_on(archive: Archive, subject_id: Str, on: Str, at: Str = "09:00") -> Int {
+  go_to(on, at: at)
+  counts(archive.again(), subject_id).1
+}
+
+test "a learner with no lessons stops counting on the 60th day, but keeps their place" {
+  play(() => {
+    Begun { archive, nets, ann, bo, cy, id } = begin()
+    go_to("2027-04-20")
+    bo.again().client.send(Server.notebook.add(id, "Lieen", "Net"))
+    expect learners_on(archive, nets, "2027-04-29", at: "23:58") == 1
+    is_off_overnight = each(false, true)
+    if is_off_overnight { kill() }
+    go_to("2027-04-30", at: "00:00")
+    if is_off_overnight { start([]) }
+
+    later = archive.again()
+    office = later.coordinator
+    expect counts(later, nets) == (1, 0) and office.send(Server.subjects.one(nets)).hopefuls == 1
+    board = office.send(Server.suggestions.board())
+    expect board.suggestions.is_empty()
+    expect board.unmatched.map(it => (it.learner.name[..], it.holdup)) == [("cy", Holdup.no_place)]
+    expect later.introduce(nets, ann, cy) fails e and e.message == "That speaker has no free place."
+    expect office.send(Server.progress.take_step(id, each(Step.all))) fails e
+      and e.kind is :forbidden
+  })
+}
+
+test "only a recent lesson makes a quiet pairing's learner count again" {
+  play(() => {
+    begun = begin()
+    go_to("2027-04-30")
+    (archive, ann, bo) = (begun.archive.again(), begun.ann.again(), begun.bo.again())
+    Begun { nets, id, .. } = begun
+    bo.record_lesson(id, "2027-03-01")
+    expect counts(archive, nets) == (1, 0)
+    bo.record_lesson(id, "2027-03-02")
+    expect counts(archive, nets) == (1, 1)
+    go_to("2027-05-01")
+    expect counts(archive, nets) == (1, 0)
+    bo.record_lesson(id, "2027-05-01")
+    expect counts(archive, nets) == (1, 1)
+    ann.remove_lesson(id, "2027-05-01")
+    expect counts(archive, nets) == (1, 0)
+    ann.take_step(id, :declare_ready)
+    expect counts(archive, nets) == (2, 0)
+  })
+}
+
+test "the days are counted from the acceptance and not the introduction, in the archive's zone" {
+  play(() => {
+    start(["TIME_ZONE=Europe/London"])
+    archive = open_archive()
+    nets = archive.add_subject("Nets")
+    ann = archive.add_speaker("ann", [nets])
+    id = archive.introduce(nets, ann, add_learner("bo", [nets]))
+    go_to("2027-03-11", at: "23:30")
+    ann.take_step(id, :accept)
+
+    // The clocks have gone forward since, so 10 May begins an hour before it does in UTC.
+    expect learners_on(archive, nets, "2027-05-09", at: "22:58") == 1
+    expect learners_on(archive, nets, "2027-05-09", at: "23:00") == 0
+  })
+}
+
+test "ten years later, a quiet pairing is still open and allows every step" {
+  play(() => {
+    Begun { archive, ann, bo, id, .. } = begin()
+    go_to("2037-03-01")
+    expect suggested(archive.again()).is_empty()
+    bo.again().client.send(Server.notebook.add(id, "Lieen", "Net"))
+    step = each(Step.declare_ready, :stop, :leave)
+    member = if step is :leave { bo.again() } else { ann.again() }
+    expect member.client.send(Server.pairings.one(id)).stage is :learning
+    member.take_step(id, step)
+    expect member.client.send(Server.pairings.one(id)).stage == step.leads_to
+  })
+}
+
+test "a learner with two teachers counts until both pairings are quiet, and gets no third" {
+  play(() => {
+    archive = open_archive()
+    boats = archive.add_subject("Boats")
+    [ann, eve, gus] =
+      ["ann", "eve", "gus"].map(name => archive.add_speaker(name, [boats])) else never
+    bo = add_learner("bo", [boats])
+    (_, with_eve) = (archive.begin_lessons(boats, ann, bo), archive.begin_lessons(boats, eve, bo))
+    go_to("2027-03-10")
+    eve.record_lesson(with_eve, "2027-03-10")
+    for (on, learners) in [
+      ("2027-04-29", 1), ("2027-04-30", 1), ("2027-05-08", 1), ("2027-05-09", 0),
+    ] {
+      go_to(on)
+      later = archive.again()
+      expect counts(later, boats) == (3, learners) and suggested(later).is_empty()
+      expect later.coordinator.send(Server.suggestions.follow(pair_of(boats, gus, bo))) fails e
+        and e.kind is :invalid
+    }
+  })
+}
+
+test "a free place goes to the subject whose learner has gone quiet" {
+  play(() => {
+    archive = open_archive()
+    (nets, songs) = (archive.add_subject("Nets"), archive.add_subject("Songs"))
+    ann = archive.add_speaker("ann", [nets, songs], places: 3)
+    _ = archive.begin_lessons(nets, ann, add_learner("bo", [nets]))
+    di = add_learner("di", [songs])
+    id = archive.begin_lessons(songs, ann, di)
+    go_to("2027-03-10")
+    di.record_lesson(id, "2027-03-10")
+    _ = (add_learner("cy", [songs]), add_learner("flo", [nets]))
+    go_to("2027-04-29")
+    expect suggested(archive.again()) == ["Songs: ann and cy"]
+    go_to("2027-04-30")
+    expect suggested(archive.again()) == ["Nets: ann and flo"]
+  })
+}
