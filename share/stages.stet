@@ -23,6 +23,33 @@ pub fn Stage.is_accepted(self) -> Bool { self is :learning | :ready }
 // Whether one of the two chose not to go on with the other.
 pub fn Stage.is_parting(self) -> Bool { self is :declined | :stopped | :left }
 
+// A stage as the screens show it, which tells a quiet pairing from the others that are learning.
+pub table Status | label: Str {
+  waiting        | "Waiting for the speaker"
+  learning       | "Learning"
+  quiet          | "Quiet"
+  ready          | "Ready to teach"
+  declined       | "Declined"
+  stopped        | "Ended by the speaker"
+  left           | "Ended by the learner"
+  canceled       | "Taken back"
+  withdrawn      | "Subject withdrawn"
+  departed       | "No longer possible"
+}
+
+pub table Stage.status(self, is_quiet: Bool) -> Status {
+  :waiting   | _     => :waiting
+  :learning  | false => :learning
+  :learning  | true  => :quiet
+  :ready     | _     => :ready
+  :declined  | _     => :declined
+  :stopped   | _     => :stopped
+  :left      | _     => :left
+  :canceled  | _     => :canceled
+  :withdrawn | _     => :withdrawn
+  :departed  | _     => :departed
+}
+
 // Who someone is to a pairing. Being one of the pair comes before being a coordinator.
 pub type Side = speaker | learner | coordinator
 

@@ -35,6 +35,8 @@ nav .count {
 .who { display: flex; flex-wrap: wrap; align-items: baseline; column-gap: 0.5rem }
 .address { font-family: ui-monospace, monospace; font-size: 0.8rem; overflow-wrap: anywhere }
 .named small { color: var(--muted-foreground) }
+.line { display: block }
+.learners h3 { margin: 0; font-size: 1rem; color: var(--muted-foreground) }
 .stats { padding-bottom: 1rem }
 .prose { max-width: 44rem; white-space: pre-line; overflow-wrap: anywhere }
 a.title { color: inherit; font-weight: 600; text-decoration: none }
@@ -95,6 +97,7 @@ label.choice { display: flex; align-items: start; gap: 0.75rem; padding: 1rem; f
 .journey { display: grid; grid-auto-flow: column; grid-auto-columns: 1fr; gap: 0.4rem; padding: 0 0 0.75rem; list-style: none }
 .journey li { display: grid; align-content: start; margin: 0; padding-top: 0.6rem; border-top: 5px solid var(--border); color: var(--muted-foreground) }
 .journey .reached { border-color: var(--primary); color: var(--foreground) }
+.alert.quiet > .badge { flex: none; align-self: start }
 .person { align-content: start; justify-content: start }
 .person > .named { flex: none }
 .contact { display: flex; gap: 0.5rem; font-weight: 500 }

@@ -1,11 +1,12 @@
 // The people behind a subject's counts, which only coordinators see.
 import server/backend { Now, Staff }
 import server/members { Members }
-import ../share/stages { Stage }
+import ../share/stages { Status }
 import ./access
 import ./account { Identity }
-import ./days
+import ./days { Calendar }
 import ./places
+import ./quiet
 import ./rarity
 import ./state { State, database }
 
@@ -20,36 +21,53 @@ pub data Teacher {
   taught_by: List<Identity>,  // whoever declared them ready
 }
 
-// `speakers` are those they're learning from, or for a hopeful, those who have yet to answer.
-pub data Learner { key id: Text, person: Identity, speakers: List<Identity> }
+// The lists are of the speakers in their open pairings in this subject.
+pub data Learner {
+  key id: Text,
+  person: Identity,
+  learning_from: List<Identity>,
+  quiet_with: List<Identity>,
+  waiting_for: List<Identity>,
+}
 
-pub data Keepers { teachers: List<Teacher>, learners: List<Learner>, hopefuls: List<Learner> }
+// Each person is only in the first list that fits them.
+pub data Keepers {
+  teachers: List<Teacher>,
+  current: List<Learner>,
+  quiet: List<Learner>,
+  waiting: List<Learner>,
+  hoping: List<Learner>,
+}
 
 export query of_subject(_: Staff, now: Now, subject_id: Text) -> Keepers {
   (db, accounts) = (database.state(), database.members())
   _ = access.subject(db, subject_id)
-  teachers =
-    db.offers.all().under(subject_id).keys().map(key => teacher(db, accounts, subject_id, key.1))
-  var learners = List<Learner>()
-  for id in rarity.keepers(db, days.calendar(db, now), subject_id).learners {
-    learners.push(learner(db, accounts, subject_id, id, :learning))
-  }
-
+  calendar = days.calendar(db, now)
+  teachers = db.offers.all()
+    .under(subject_id)
+    .keys()
+    .map(key => teacher(db, calendar, accounts, subject_id, key.1))
+  counted = rarity.keepers(db, calendar, subject_id)
+  quiet_ids = Set.of(rarity.learners_at(db, subject_id, :learning))
+    .keys()
+    .filter(id => not counted.teachers.has(id) and not counted.learners.has(id))
+  hopefuls = learners(db, calendar, accounts, subject_id, rarity.hopefuls(db, subject_id))
   Keepers {
     teachers: teachers.sorted_by(it => Int(it.standing)),
-    learners,
-    hopefuls: rarity.hopefuls(db, subject_id)
-      .map(id => learner(db, accounts, subject_id, id, :waiting)),
+    current: learners(db, calendar, accounts, subject_id, counted.learners.keys()),
+    quiet: learners(db, calendar, accounts, subject_id, quiet_ids),
+    waiting: hopefuls.filter(it => not it.waiting_for.is_empty()),
+    hoping: hopefuls.filter(it => it.waiting_for.is_empty()),
   }
 }
 
-fn teacher(db: State, accounts: Members, subject_id: Str, id: Str) -> Teacher {
+fn teacher(db: State, calendar: Calendar, accounts: Members, subject_id: Str, id: Str) -> Teacher {
   Teacher {
     id,
     person: account.identity(db, accounts, id),
     standing: standing_of(db, subject_id, id),
     free_places: places.of(db, id).free(),
-    taught_by: speakers_at(db, accounts, subject_id, id, :ready),
+    taught_by: at(speakers_of(db, calendar, accounts, subject_id, id), :ready),
   }
 }
 
@@ -63,25 +81,45 @@ fn standing_of(db: State, subject_id: Str, id: Str) -> Standing {
   }
 }
 
-fn learner(db: State, accounts: Members, subject_id: Str, id: Str, stage: Stage) -> Learner {
-  Learner {
-    id,
-    person: account.identity(db, accounts, id),
-    speakers: speakers_at(db, accounts, subject_id, id, stage),
-  }
+fn learners(
+  db: State,
+  calendar: Calendar,
+  accounts: Members,
+  subject_id: Str,
+  ids: [Text],
+) -> List<Learner> {
+  ids.map(id => {
+    speakers = speakers_of(db, calendar, accounts, subject_id, id)
+    Learner {
+      id,
+      person: account.identity(db, accounts, id),
+      learning_from: at(speakers, :learning),
+      quiet_with: at(speakers, :quiet),
+      waiting_for: at(speakers, :waiting),
+    }
+  })
 }
 
-// Returns the speakers with whom this learner is at this stage.
-fn speakers_at(
+// Returns the speaker in each of this learner's pairings in the subject.
+fn speakers_of(
   db: State,
+  calendar: Calendar,
   accounts: Members,
   subject_id: Str,
   learner_id: Str,
-  stage: Stage,
-) -> List<Identity> {
+) -> List<(Status, Identity)> {
   db.pairings
     .all_with_key(it => it.learner, learner_id)
-    .values()
-    .filter(pairing => pairing.pair.subject_id == subject_id and pairing.stage == stage)
-    .map(pairing => account.identity(db, accounts, pairing.pair.speaker_id))
+    .to_list()
+    .filter(((_, pairing)) => pairing.pair.subject_id == subject_id)
+    .map(((id, pairing)) => {
+      (
+        quiet.status(db, calendar, id, pairing),
+        account.identity(db, accounts, pairing.pair.speaker_id),
+      )
+    })
+}
+
+fn at(speakers: [(Status, Identity)], status: Status) -> List<Identity> {
+  speakers.filter(it => it.0 == status).map(it => copy it.1)
 }

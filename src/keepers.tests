@@ -29,13 +29,10 @@ test "a coordinator sees who teaches a subject, who taught them, and who is lear
       "bo", "Taught by ann (ann@example.com)", "Paused",
       "ann", "Fluent speaker", "Remembered",
     ]
-    expect office.texts(css("[aria-label=Learners] :is(strong, small)")) == [
-      "cy",
-      "Learning from eve (eve@example.com)",
-      "di",
-      "Waiting for eve (eve@example.com)",
-      "ed",
-      "Hoping for a teacher",
+    expect office.texts(css(".learners :is(h3, strong, small)")) == [
+      "Current", "cy", "Learning from eve (eve@example.com)",
+      "Waiting", "di", "Waiting for eve (eve@example.com)",
+      "Hoping", "ed", "Hoping for a teacher",
     ]
     expect office.is_visible("2 teachers, 1 learner")
       and office.is_visible("2 more hoping to learn")

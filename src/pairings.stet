@@ -2,11 +2,12 @@
 import fields
 import time { Date }
 import server/backend { Now, Staff, User }
-import ../share/stages { Side, Stage, Step }
+import ../share/stages { Side, Stage, Status, Step }
 import ./access
 import ./account
 import ./days { Calendar }
 import ./languages
+import ./quiet
 import ./records { Profile }
 import ./roles { Role }
 import ./state { State, database }
@@ -25,6 +26,7 @@ pub data Pairing {
   speaker: Partner,
   learner: Partner,
   stage: Stage,
+  status: Status,
   introduced_at: Moment,  // for sorting
   introduced_on: Date,
   accepted_on: Date?,
@@ -66,6 +68,7 @@ fn shown(db: State, calendar: Calendar, user: User, id: Str) -> Pairing {
     speaker: partner(db, user, saved, saved.pair.speaker_id),
     learner: partner(db, user, saved, saved.pair.learner_id),
     stage: saved.stage,
+    status: quiet.status(db, calendar, id, saved),
     introduced_at: saved.introduced_at,
     introduced_on: calendar.day_of(saved.introduced_at),
     accepted_on: saved.accepted_at.map(at => calendar.day_of(at)),

@@ -1,6 +1,7 @@
 // A learning pairing goes quiet if it has no lessons for a while. That's worked out whenever it's
 // needed and never saved, so it needs nobody to act, and changes nothing else.
 import time { Date }
+import ../share/stages { Status }
 import ./days { Calendar }
 import ./records { Pairing }
 import ./state { State }
@@ -16,4 +17,8 @@ pub fn since(db: State, calendar: Calendar, id: Str, pairing: Pairing) -> Date? 
   accepted_at = try pairing.accepted_at
   last_active = db.latest_lesson(id) else calendar.day_of(accepted_at)
   calendar.reached(last_active, days_until_quiet)
+}
+
+pub fn status(db: State, calendar: Calendar, id: Str, pairing: Pairing) -> Status {
+  pairing.stage.status(since(db, calendar, id, pairing) is not none)
 }

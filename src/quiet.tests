@@ -1,4 +1,5 @@
-import server/scenarios { kill, start }
+import test_tabs { css }
+import server/scenarios { becomes_true, kill, start, wait }
 import ../share/stages { Stage, Step }
 import ./community { Archive, Member, add_learner, open_archive, pair_of }
 import ./days { go_to }
@@ -139,5 +140,86 @@ test "a free place goes to the subject whose learner has gone quiet" {
     expect suggested(archive.again()) == ["Songs: ann and cy"]
     go_to("2027-04-30")
     expect suggested(archive.again()) == ["Nets: ann and flo"]
+  })
+}
+
+// ## Through the page
+
+test "a pairing is marked as quiet on every screen that shows its stage" with test_tabs {
+  play(() => {
+    Begun { archive, nets, ann, bo, id, .. } = begin()
+    for (on, stage, voices, level) in [
+      ("2027-04-29", "Learning", "1 teacher, 1 learner", "Few voices"),
+      ("2027-04-30", "Quiet", "1 teacher, 0 learners", "Last voice"),
+    ] {
+      go_to(on)
+      learner = bo.again().client.open_tab("/learn", browser: "bo {on}")
+      speaker = ann.again().client.open_tab("/teach", browser: "ann {on}")
+      office = archive.again().coordinator.open_tab("/pairings", browser: "admin {on}")
+      expect learner.texts(css("[aria-label='Your teachers'] .badge")) == [stage]
+      expect speaker.texts(css("[aria-label='Your learners'] .badge")) == [stage]
+      for search in ["Learning", "Quiet"] {
+        office.type(css("input[type=search]"), search)
+        wait(1s)
+        expect office.count(css("tbody .badge", text: stage)) == if search == stage { 1 } else { 0 }
+      }
+
+      for tab in [learner, speaker, office] {
+        tab.visit("/pairings/{id}")
+        expect tab.is_visible("Quiet") == (stage == "Quiet")
+        expect tab.has_text(css("main"), "records a recent lesson") == (stage == "Quiet")
+        tab.visit("/subjects/{nets}")
+        expect tab.is_visible(voices) and tab.is_visible(level)
+        tab.close()
+      }
+    }
+  })
+}
+
+test "a page that's left open shows a pairing go quiet at midnight, until a lesson is recorded"
+    with test_tabs {
+  play(() => {
+    start(["TIME_ZONE=Europe/London"])
+    Begun { bo, id, .. } = begin()
+    go_to("2027-04-29", at: "22:58")
+    tab = bo.again().client.open_tab("/pairings/{id}")
+    wait(1m)
+    expect not tab.is_visible("Quiet")
+    expect becomes_true(2m, () => tab.is_visible("Quiet"))
+    expect tab.value("Day") == "2027-04-30"
+    tab.type("Minutes", "30")
+    tab.click("Record the lesson")
+    expect not tab.is_visible("Quiet")
+  })
+}
+
+test "a subject's page lists each learner once, as current, quiet, waiting or hoping"
+    with test_tabs {
+  play(() => {
+    Begun { archive, nets, ann, cy, .. } = begin()
+    ann.set_places(3)
+    eve = archive.add_speaker("eve", [nets], places: 4)
+    (di, flo) = (add_learner("di", [nets]), add_learner("flo", [nets]))
+    _ = (archive.begin_lessons(nets, ann, di), archive.introduce(nets, eve, cy))
+
+    // Flo teaches it now, so her quiet pairing with Ann doesn't list her as a learner.
+    _ = archive.begin_lessons(nets, ann, flo)
+    eve.take_step(archive.begin_lessons(nets, eve, flo), :declare_ready)
+    go_to("2027-03-10")
+    _ = (archive.begin_lessons(nets, eve, di), add_learner("gus", [nets]))
+    go_to("2027-04-30")
+    office = archive.again().coordinator.open_tab("/subjects/{nets}")
+    expect office.texts(css(".learners :is(h3, strong, .line)")) == [
+      "Current", "di", "Learning from eve (eve@example.com)", "Quiet with ann (ann@example.com)",
+      "Quiet", "bo", "Quiet with ann (ann@example.com)",
+      "Waiting", "cy", "Waiting for eve (eve@example.com)",
+      "Hoping", "gus",
+    ]
+
+    office.type("Speaker", "eve@example.com (eve), 2 free")
+    office.type("Learner", "bo@example.com (bo)")
+    office.click("Introduce")
+    expect office.texts(css("[aria-label='Quiet learners'] .line"))
+      == ["Quiet with ann (ann@example.com)", "Waiting for eve (eve@example.com)"]
   })
 }

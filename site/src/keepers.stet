@@ -22,19 +22,13 @@ pub view KeeperLists(subject_id: Text) {
       </section>
       <section class="stack">
         <h2>"Learners"</h2>
-        if found.learners.is_empty() and found.hopefuls.is_empty() {
+        if all_learners(found).is_empty() {
           <Empty title="Nobody has ticked this">"Those who do will be listed here."</Empty>
         }
-        <ul class="list" aria-label="Learners">
-          for learner in found.learners {
-            <li>
-              <Named name={learner.person.name} email={learner.person.email}>
-                "Learning from " <Names people={learner.speakers}/>
-              </Named>
-            </li>
-          }
-          for hopeful in found.hopefuls { <HopefulRow hopeful={hopeful}/> }
-        </ul>
+        <LearnerList title="Current" learners={found.current}/>
+        <LearnerList title="Quiet" learners={found.quiet}/>
+        <LearnerList title="Waiting" learners={found.waiting}/>
+        <LearnerList title="Hoping" learners={found.hoping}/>
       </section>
     </div>
     <ByHandForm subject_id={subject_id} found={found}/>
@@ -68,21 +62,45 @@ view TeacherRow(teacher: Teacher) {
   </li>
 }
 
-view HopefulRow(hopeful: Learner) {
+fn all_learners(found: Keepers) -> List<Learner> {
+  found.hoping + found.waiting + found.quiet + found.current
+}
+
+view LearnerList(title: Str, learners: List<Learner>) {
+  if not learners.is_empty() {
+    <div class="learners">
+      <h3>{title}</h3>
+      <ul class="list" aria-label="{title} learners">
+        for learner in learners { <LearnerRow learner={learner}/> }
+      </ul>
+    </div>
+  }
+}
+
+view LearnerRow(learner: Learner) {
   <li>
-    <Named name={hopeful.person.name} email={hopeful.person.email}>
-      if hopeful.speakers.is_empty() {
+    <Named name={learner.person.name} email={learner.person.email}>
+      <Speakers lead="Learning from" people={learner.learning_from}/>
+      <Speakers lead="Quiet with" people={learner.quiet_with}/>
+      <Speakers lead="Waiting for" people={learner.waiting_for}/>
+      if learner.learning_from.is_empty()
+          and learner.quiet_with.is_empty()
+          and learner.waiting_for.is_empty() {
         "Hoping for a teacher"
-      } else {
-        "Waiting for " <Names people={hopeful.speakers}/>
       }
     </Named>
   </li>
 }
 
+view Speakers(lead: Str, people: List<Identity>) {
+  if not people.is_empty() {
+    <span class="line">"{lead} " <Names people={people}/></span>
+  }
+}
+
 view ByHandForm(subject_id: Text, found: Keepers) {
   live teachers = found.teachers.filter(teacher => teacher.standing is :open)
-  live learners = found.hopefuls + found.learners
+  live learners = all_learners(found)
 
   fn introduce(speaker_id: Text, learner_id: Text) {
     _ = await Server.introductions.introduce(Pair { subject_id, speaker_id, learner_id })

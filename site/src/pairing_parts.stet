@@ -2,31 +2,20 @@
 import locale
 import widgets/dialog
 import widgets/toasts
-import ../../share/stages { Stage, Step }
+import ../../share/stages { Status, Step }
 import ../../src/pairings { Pairing }
 import ./layout { Named }
 import ../../src/progress
 
-pub table stage_label(stage: Stage) -> Str {
-  :waiting   => "Waiting for the speaker"
-  :learning  => "Learning"
-  :ready     => "Ready to teach"
-  :declined  => "Declined"
-  :stopped   => "Ended by the speaker"
-  :left      => "Ended by the learner"
-  :canceled  => "Taken back"
-  :withdrawn => "Subject withdrawn"
-  :departed  => "No longer possible"
-}
-
-pub view StageBadge(stage: Stage) {
+pub view StageBadge(status: Status) {
   <span
     class="badge"
-    class.warning={stage is :waiting}
-    class.success={stage is :learning}
-    class.passed-on={stage is :ready}
+    class.warning={status is :waiting}
+    class.success={status is :learning}
+    class.danger={status is :quiet}
+    class.passed-on={status is :ready}
   >
-    {stage_label(stage)}
+    {status.label}
   </span>
 }
 
@@ -51,7 +40,7 @@ pub view PairingRow(pairing: Pairing) {
 
   <li tabindex="-1">
     <Named name={@partner}>"{pairing.subject} · {pairing.language}"</Named>
-    <StageBadge stage={pairing.stage}/>
+    <StageBadge status={pairing.status}/>
     <a
       class="button"
       href="/pairings/{pairing.id}"

@@ -2,12 +2,13 @@
 import icons { Icon }
 import locale
 import time { Date }
+import ../../share/stages { Status }
 import ../../src/account
 import ../../src/pairings { Addresses, Pairing, Partner }
 import ./layout { Heading, Named }
 import ./lessons { LessonsSection }
 import ./notebook { NotebookSection }
-import ./pairing_parts { StepButtons, stage_label }
+import ./pairing_parts { StageBadge, StepButtons }
 import ./shell { Shell }
 
 view PairingScreen(id: Text) at "/pairings/{id}" in Shell {
@@ -21,11 +22,21 @@ view PairingScreen(id: Text) at "/pairings/{id}" in Shell {
     <StepButtons pairing={@pairing}/>
   </Heading>
   <Journey pairing={@pairing}/>
+  if @pairing.status is :quiet { <QuietHint/> }
   if @is_coordinator { <AddressedCards pairing={@pairing}/> } else { <Cards pairing={@pairing}/> }
   <TiesHint pairing={@pairing}/>
   if @pairing.side != :coordinator { <ContactHint pairing={@pairing}/> }
   if @pairing.accepted_on is not none { <LessonsSection pairing_id={id}/> }
   if @pairing.side != :coordinator { <NotebookSection pairing_id={id}/> }
+}
+
+view QuietHint() {
+  <p class="alert quiet">
+    <StageBadge status={:quiet}/>
+    <span>
+      "No lesson is recorded for the last 60 days, so this pairing doesn't count the learner as learning the subject. It hasn't ended, and still holds its place. If either of the two records a recent lesson, that undoes it."
+    </span>
+  </p>
 }
 
 // The two can't arrange a lesson unless one of them says how to be reached.
@@ -91,7 +102,7 @@ view Journey(pairing: Pairing) {
       <Milestone name="Accepted" day={pairing.accepted_on}/>
     }
     <Milestone
-      name={stage_label(if @is_open { :ready } else { pairing.stage })}
+      name={if @is_open { Status.ready.label } else { pairing.status.label }}
       day={pairing.ended_on}
     />
   </ol>

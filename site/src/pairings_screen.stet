@@ -1,22 +1,22 @@
 // The coordinators' table of every pairing.
 import locale
 import extra/data_table { DataTable, FilterOption }
-import ../../share/stages { Stage }
+import ../../share/stages { Status }
 import ../../src/pairings
 import ./layout { Heading }
-import ./pairing_parts { StageBadge, stage_label, time_in_words }
+import ./pairing_parts { StageBadge, time_in_words }
 import ./shell { Shell }
 
 view PairingsScreen() at "/pairings" in Shell {
   live all = await Server.pairings.all()
   live stage_options =
-    Stage.all.map(stage => FilterOption { value: stage.name, label: stage_label(stage) })
+    Status.all.map(status => FilterOption { value: status.name, label: status.label })
   live columns = [
     data_table.column("subject", "Subject", cell_class: "wrap"),
     data_table.column("language", "Language", filter: true),
     data_table.column("speaker.name", "Speaker"),
     data_table.column("learner.name", "Learner"),
-    data_table.column("stage", "Stage", options: @stage_options),
+    data_table.column("status", "Stage", options: @stage_options),
     data_table.column("introduced_at", "Introduced", searchable: false),
     data_table.column("latest_lesson", "Latest lesson", searchable: false),
     data_table.column("total_minutes", "Total time", searchable: false),
@@ -28,7 +28,7 @@ view PairingsScreen() at "/pairings" in Shell {
     view cell(pairing, field) {
       match field {
         "subject" => <a class="row-link title" href="/pairings/{pairing.id}">{pairing.subject}</a>
-        "stage" => <StageBadge stage={pairing.stage}/>
+        "status" => <StageBadge status={pairing.status}/>
         "introduced_at" => "{locale.date(pairing.introduced_on)}"
         "latest_lesson" => if pairing.latest_lesson is some(day) {
           "{locale.date(day)}"
