@@ -33,6 +33,10 @@ fn known_zone(name: Str) -> Text? {
 
 // The zone is saved so that `State.rules` can go by it too. Most starts have nothing to save.
 pub fn set_up(time_zone: Text) {
-  if database.state().time_zone == time_zone { return }
-  database.change(rules.no_caller(), (db, _) => { db.time_zone = time_zone })
+  saved = database.state()
+  if saved.time_zone == time_zone and saved.lessons_began_at is not none { return }
+  database.change(rules.no_caller(), (db, tx) => {
+    db.time_zone = time_zone
+    if db.lessons_began_at is none { db.lessons_began_at = tx.now }
+  })
 }

@@ -15,7 +15,13 @@ pub fn since(db: State, calendar: Calendar, id: Str, pairing: Pairing) -> Date? 
 
   if pairing.stage is not :learning { return none }
   accepted_at = try pairing.accepted_at
-  last_active = db.latest_lesson(id) else calendar.day_of(accepted_at)
+  var last_active = db.latest_lesson(id) else calendar.day_of(accepted_at)
+
+  // A pair who were already under way had no way to record their lessons.
+  if db.lessons_began_at is some(began_at) {
+    last_active = max(last_active, calendar.day_of(began_at))
+  }
+
   calendar.reached(last_active, days_until_quiet)
 }
 

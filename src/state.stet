@@ -38,6 +38,7 @@ pub type State {
   pub lessons: store.Table<(Text, Date), Minutes> = store.Table(),  // by pairing and day
 
   pub time_zone: Text = "UTC",
+  pub lessons_began_at: Moment? = none,  // the first start at which lessons could be recorded
 }
 
 pub State is store.Tables
@@ -147,15 +148,23 @@ pub State is saved_state.Stored {
       notes: _,
       lessons: _,
       time_zone,
+      lessons_began_at,
     } = after
 
     is_coordinator = tx.role >= Role.coordinator.rank()
 
     kept_calendar = tx.keeps_rule(
       "no member changes the archive's calendar",
-      tx.user_id == "" or time_zone == before.time_zone,
+      tx.user_id == ""
+        or (time_zone == before.time_zone and lessons_began_at == before.lessons_began_at),
     )
     proved require kept_calendar
+
+    kept_beginning = tx.keeps_rule(
+      "the time at which lessons began is only set once",
+      before.lessons_began_at is none or lessons_began_at == before.lessons_began_at,
+    )
+    proved require kept_beginning
 
     only_own_name = names.all_changes(before.names, (member_id, _, _) => member_id == tx.user_id)
     tx.guard_rule("only a coordinator sets someone else's name", only_own_name or is_coordinator)

@@ -480,4 +480,12 @@ test "a start refuses rows in which a pairing should have ended, but is open" {
 test "no member changes the archive's calendar" {
   user_id = each("ann", "cora", "")
   expect is_allowed(user_id, db => { db.time_zone = "Pacific/Auckland" }) == (user_id == "")
+  expect is_allowed(user_id, db => { db.lessons_began_at = Moment.epoch() }) == (user_id == "")
+}
+
+test "the time at which lessons began is only set once" {
+  var before = sample_state()
+  before.lessons_began_at = Moment.epoch()
+  later: Moment? = each(none, some(Moment.epoch() + 1h))
+  expect not is_allowed_from(before, "", db => { db.lessons_began_at = later })
 }

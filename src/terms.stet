@@ -21,7 +21,8 @@ pub spec fn is_learner(db: State, calendar: Calendar, subject_id: Str, id: Str) 
   }
 }
 
-// All of its lessons were at least 60 days ago, or its acceptance was, if it has none.
+// All of its lessons were at least 60 days ago, or its acceptance was, if it has none. And lessons
+// could be recorded for all of that time.
 pub spec fn is_quiet(db: State, calendar: Calendar, id: Str, pairing: Pairing) -> Bool {
   opaque
 
@@ -29,6 +30,9 @@ pub spec fn is_quiet(db: State, calendar: Calendar, id: Str, pairing: Pairing) -
   pairing.stage is :learning
     and pairing.accepted_at is some(accepted_at)
     and (has_lessons or is_long_ago(calendar, calendar.zone.to_local(accepted_at).date))
+    and (if db.lessons_began_at is some(began_at) {
+      is_long_ago(calendar, calendar.zone.to_local(began_at).date)
+    })
     and every day: Date {
       if db.lessons.row((id, day)) is not none { is_long_ago(calendar, day) }
     }
