@@ -92,6 +92,11 @@ label.choice { display: flex; align-items: start; gap: 0.75rem; padding: 1rem; f
 .suggested q { display: block; font-style: italic }
 .suggested svg + .named { flex-grow: 4 }
 
+/* Follow up */
+.follow-up > header > div { flex: 1 1 10rem; min-width: 0; overflow-wrap: anywhere }
+.follow-up h2 { margin: 0; font-size: 1.35rem }
+.follow-up .person { --gap: 0.5rem }
+
 /* A pairing */
 .badge.passed-on { color: var(--background); background: var(--foreground) }
 .journey { display: grid; grid-auto-flow: column; grid-auto-columns: 1fr; gap: 0.4rem; padding: 0 0 0.75rem; list-style: none }

@@ -19,6 +19,7 @@ import ./progress
 import ./notebook
 import ./suggestions
 import ./days { day }
+import ./follow_up { News }
 import ./lessons { Lesson }
 
 // This fails if a user can see or change what's another's, or use what's only for staff. It finds
@@ -136,6 +137,7 @@ test "no request breaks a rule" (seed: request_search.Seed) with scenarios {
 
 const only_for_coordinators: List<Text> = [
   "/_calls/people/*",
+  "/_calls/follow_up/*",
   "/_calls/introductions/*",
   "/_calls/keepers/*",
   "/_calls/languages/add",
@@ -209,9 +211,20 @@ fn set_up_lessons(name: Str, admin: TestClient, speaker: TestClient, learner: Te
     _ = admin.send(Server.subjects.update(pairs[0].subject_id, change))
   }
 
-  // The speaker has stopped keeping in touch with an earlier learner.
+  // The speaker has stopped keeping in touch with an earlier learner, who twice left and came back.
   joined("former-{name}").send(Server.learning.set_interest(pairs[2].subject_id, true))
   former = Pair { ..pairs[2], learner_id: id_of(admin, "former-{name}") }
+  for is_told in [true, false] {
+    pairing_id = admin.send(Server.introductions.introduce(former))
+    admin.send(Server.people.record_leaving(former.learner_id))
+    news = News { pairing_id, speaker: none, learner: :left }
+    if is_told { admin.send(Server.follow_up.mark_told(Seen.of(news))) }
+    admin.send(Server.people.restore(Seen.of(Absence {
+      person_id: former.learner_id,
+      departure: :left,
+    })))
+  }
+
   speaker.send(Server.progress.stop_keeping_in_touch(teach(admin, speaker, former, :declare_ready)))
 
   learning = admin.send(Server.suggestions.follow(pairs[0]))

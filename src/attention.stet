@@ -2,14 +2,16 @@
 import server/backend { Now, User }
 import ./access
 import ./days
+import ./follow_up
 import ./state { State }
 import ./wishes
 
-// The last two are 0 for anyone but a coordinator.
+// The last three are 0 for anyone but a coordinator.
 pub data Attention {
   is_new: Bool,  // They've neither ticked a subject nor said that they're fluent.
   requests: Int,
   suggestions: Int = 0,
+  follow_ups: Int = 0,
   fluency_claims: Int = 0,
 }
 
@@ -23,6 +25,7 @@ export query own(user: User, db: State, now: Now) -> Attention {
   if access.is_coordinator(user) {
     calendar = days.calendar(db, now)
     waiting.suggestions = wishes.plan(db, calendar).count(found => found.speaker_id is not none)
+    waiting.follow_ups = follow_up.all_due(db, calendar).size
     waiting.fluency_claims = db.speakers.all()
       .to_list()
       .count(((key, fluency)) => fluency is :claimed and db.is_present(key.0))

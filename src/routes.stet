@@ -4,6 +4,7 @@ import server/http
 import ./account
 import ./account_mail
 import ./attention
+import ./follow_up
 import ./introductions
 import ./keepers
 import ./languages
@@ -33,6 +34,7 @@ pub fn config() -> http.Config {
 pub fn add(edit router: backend.Router) {
   account.add_routes(edit router)
   attention.add_routes(edit router)
+  follow_up.add_routes(edit router)
   introductions.add_routes(edit router)
   keepers.add_routes(edit router)
   languages.add_routes(edit router)

@@ -37,6 +37,9 @@ pub type State {
   pub notes: store.Table<(Text, Text), Private<Note>, store.InMemory, NoteIndexes> = store.Table(),
   pub lessons: store.Table<(Text, Date), Minutes> = store.Table(),  // by pairing and day
 
+  // When a coordinator passed on the news of a death or a leaving, by the pairing that it ended.
+  pub told: store.Table<Text, Moment> = store.Table(),
+
   pub time_zone: Text = "UTC",
   pub lessons_began_at: Moment? = none,  // the first start at which lessons could be recorded
 }
@@ -147,6 +150,7 @@ pub State is saved_state.Stored {
       set_aside,
       notes: _,
       lessons: _,
+      told,
       time_zone,
       lessons_began_at,
     } = after
@@ -350,6 +354,14 @@ pub State is saved_state.Stored {
       rules.lessons_are_on_free_days(before, after, tx.now),
     )
     proved require kept_lesson_days
+
+    kept_told = tx.keeps_rule(
+      "only a coordinator says that they've told of a death or a leaving, and that's never undone",
+      told.all_changes(before.told, (id, was, _) => {
+        is_coordinator and was is none and pairings.get(id)?.stage == :departed
+      }),
+    )
+    proved require kept_told
 
     kept_places = tx.keeps_rule(
       "nobody is introduced to a speaker who has no place for them",

@@ -450,6 +450,16 @@ test "a lesson is on a day from the acceptance to today, and doesn't replace ano
   expect not is_allowed_from(before, "cy", db => db.lessons.put(key, 45))
 }
 
+test "only a coordinator says that they've told of a death or a leaving, and that's never undone" {
+  (stage, user_id) = (each(Stage.all), each("ann", "cy", "cora"))
+  var before = sample_state()
+  put_pairing(edit before, "cy", stage)
+  expect is_allowed_from(before, user_id, db => db.told.put("cy", Moment.epoch()))
+    == (stage is :departed and user_id == "cora")
+  before.told.put("cy", Moment.epoch())
+  expect not is_allowed_from(before, user_id, db => db.told.remove("cy"))
+}
+
 test "nobody is paired in a subject that its speaker has withdrawn" {
   stage = each(Stage.learning, :withdrawn)
   is_saved = is_allowed("ann", db => {

@@ -3,6 +3,7 @@ import calls { CallError }
 import site
 import ./layout { Front, Layout }
 import ./account_screen
+import ./follow_up_screen
 import ./languages_screen
 import ./learn_screen
 import ./pairing_screen

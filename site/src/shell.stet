@@ -42,6 +42,9 @@ view Navigation(is_coordinator: Bool, waiting: Attention) {
       <NavLink href="/suggestions" label="Suggestions" count={waiting.suggestions}>
         <Icon name={icons.sparkles}/>
       </NavLink>
+      <NavLink href="/follow-up" label="Follow up" count={waiting.follow_ups}>
+        <Icon name={icons.bell}/>
+      </NavLink>
       <NavLink href="/pairings" label="Pairings"><Icon name={icons.handshake}/></NavLink>
       <NavLink href="/languages" label="Languages" count={waiting.fluency_claims}>
         <Icon name={icons.languages}/>
@@ -53,7 +56,8 @@ view Navigation(is_coordinator: Bool, waiting: Attention) {
 
 // Each section's addresses begin with its label. `count` is how many things are waiting there.
 view NavLink(label: Str, count: Int = 0, children: view(), ...a) {
-  live is_current = (router.segments().first() else "subjects") == label.lower_ascii()
+  live is_current =
+    (router.segments().first() else "subjects") == label.lower_ascii().replace(" ", "-")
 
   <a aria-current={if @is_current { "page" }} ...>
     children()

@@ -1,0 +1,93 @@
+// The pairings whose people a coordinator should get in touch with, with the rarest subject first.
+import calls
+import icons { Icon }
+import locale
+import ../../src/follow_up { Entry, News, Person, Reason }
+import ./layout { Empty, Heading, Named }
+import ./shell { Shell }
+
+view FollowUpScreen() at "/follow-up" in Shell {
+  live entries = await Server.follow_up.list()
+
+  <Heading title="Follow up" about="People to get in touch with. The rarest subjects come first."/>
+  if @entries.is_empty() {
+    <Empty title="Nobody to follow up just now">
+      "A pairing appears here if it goes quiet, has no answer for 14 days, or is ended by a death or a leaving."
+    </Empty>
+  }
+  for entry in @entries { <EntryCard entry={entry}/> }
+}
+
+table reason_label(reason: Reason) -> Str {
+  :quiet           => "Quiet"
+  :unanswered      => "Unanswered"
+  :someone_to_tell => "Someone to tell"
+}
+
+fn explanation(entry: Entry) -> Text {
+  match entry.reason {
+    :quiet => "No lesson is recorded for the last 60 days."
+    :unanswered =>
+      "The speaker hasn't answered an introduction made on {locale.date(entry.introduced_on)}."
+    :someone_to_tell => "A death or a leaving ended this pairing, and nobody was emailed."
+  }
+}
+
+view EntryCard(entry: Entry) {
+  live who = "{entry.subject}, {entry.speaker.identity.name} and {entry.learner.identity.name}"
+  live decision = calls.deciding_on(News {
+    pairing_id: entry.pairing_id,
+    speaker: entry.speaker.departure,
+    learner: entry.learner.departure,
+  })
+
+  <article class="card stack follow-up" tabindex="-1">
+    <header class="row">
+      <div>
+        <h2>{entry.subject}</h2>
+        <small class="muted">{entry.language}</small>
+      </div>
+      <span
+        class="badge"
+        class.danger={entry.reason is :quiet}
+        class.warning={entry.reason is :unanswered}
+      >
+        {reason_label(entry.reason)}
+      </span>
+    </header>
+    <p class="why">"{explanation(entry)} Listed since {locale.date(entry.since)}."</p>
+    <div class="columns">
+      <Reachable person={entry.speaker} part="Speaker"/>
+      <Reachable person={entry.learner} part="Learner"/>
+    </div>
+    <div class="row">
+      <a class="button" href="/pairings/{entry.pairing_id}" aria-label="Open the pairing: {@who}">
+        "Open the pairing"
+      </a>
+      if entry.reason is :someone_to_tell {
+        <button
+          class="primary"
+          aria-label="Told them: {@who}"
+          on.click={await Server.follow_up.mark_told(@decision.seen)}
+        >
+          "Told them"
+        </button>
+      }
+    </div>
+  </article>
+}
+
+view Reachable(person: Person, part: Str) {
+  <div class="stack person">
+    <Named name={person.identity.name} email={person.identity.email}>
+      match person.departure {
+        some(:died) => "{part}, who has died"
+        some(:left) => "{part}, who has left"
+        none => "{part}"
+      }
+    </Named>
+    if not person.contact.is_blank() {
+      <p class="prose contact"><Icon name={icons.phone}/>{person.contact}</p>
+    }
+  </div>
+}
