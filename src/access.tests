@@ -84,12 +84,12 @@ test "a speaker can't tell which address their learner has" with scenarios {
   })
 }
 
-type Secret = who_offers | who_ticked | who_learns | how_many_places
+type Secret = who_offers | who_ticked | who_learns | how_many_places | how_many_subjects
 
-test "a member can tell a subject's counts, but not who is counted or what places others have"
+test "a member can tell a subject's counts, but not who is counted or what places and limits others have"
     with scenarios {
   set_time_limit(5m)
-  secret = each(Secret.who_offers, :who_ticked, :who_learns, :how_many_places)
+  secret = each(Secret.who_offers, :who_ticked, :who_learns, :how_many_places, :how_many_subjects)
   two_worlds.run(play, worlds => {
     archive = open_archive()
     (boats, songs) = (archive.add_subject("Boats"), archive.add_subject("Songs"))
@@ -111,12 +111,14 @@ test "a member can tell a subject's counts, but not who is counted or what place
         :who_ticked => bo.client.post_call(ticking)
         :who_learns => accept(archive, boats, ann, bo)
         :how_many_places => ann.client.post_call(Server.teaching.set_capacity(Edit.of(1, 2)))
+        :how_many_subjects => bo.client.post_call(Server.learning.set_limit(Edit.of(3, 4)))
       },
       () => match secret {
         :who_offers => eve.client.post_call(offering)
         :who_ticked => cy.client.post_call(ticking)
         :who_learns => accept(archive, boats, ann, cy)
         :how_many_places => ann.client.post_call(Server.teaching.set_capacity(Edit.of(1, 3)))
+        :how_many_subjects => bo.client.post_call(Server.learning.set_limit(Edit.of(3, 5)))
       },
     )
     _ = classmate.client.post_call(Server.introductions.introduce(pair_of(boats, ann, bo)))

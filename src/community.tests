@@ -5,7 +5,7 @@ import ../share/stages { Step }
 import ./account { signed_in }
 import ./people { Absence, invited }
 import ./profiles { Details }
-import ./records { Capacity, Minutes, Pair, Title, UserName }
+import ./records { Capacity, Minutes, Pair, StudyLimit, Title, UserName }
 import ./subjects { Wording }
 import ./languages
 import ./speakers
@@ -88,6 +88,11 @@ pub fn Member.rename(self, name: UserName) {
 pub fn Member.set_places(self, places: Capacity) {
   was = @client.send(Server.teaching.own()).capacity
   _ = @client.send(Server.teaching.set_capacity(Edit.of(was, places)))
+}
+
+pub fn Member.set_limit(self, limit: StudyLimit) {
+  was = @client.send(Server.learning.own_load()).limit
+  _ = @client.send(Server.learning.set_limit(Edit.of(was, limit)))
 }
 
 // `open_pairings` is how many the speaker was told that it would end.

@@ -5,9 +5,10 @@ import ./notices
 import ./places
 import ./records { Pair, Pairing }
 import ./state { State }
+import ./studies
 import ./terms
 
-// Returns why these two can't be introduced, however many places the speaker has.
+// Returns why these two can't be introduced, whatever the speaker's places and the learner's limit.
 pub fn obstacle(db: State, pair: Pair) -> Str? {
   claim (result is none) == terms.may_be_introduced(db, pair)
 
@@ -36,7 +37,8 @@ export mutation introduce(_: Staff, edit db: State, edit tx: Tx, pair: Pair) -> 
   // The rules would all hold if everyone were refused, so this says exactly who is introduced.
   claim succeeds
     == (terms.may_be_introduced(old db, pair)
-      and terms.has_place_for(old db, pair.speaker_id, pair.learner_id))
+      and terms.has_place_for(old db, pair.speaker_id, pair.learner_id)
+      and terms.has_time_for(old db, pair.subject_id, pair.learner_id))
   claim if succeeds {
     db.pairings.row(result) is some(saved) and saved.pair == pair and saved.stage is :waiting
   }
@@ -47,6 +49,13 @@ export mutation introduce(_: Staff, edit db: State, edit tx: Tx, pair: Pair) -> 
 // The coordinator's screen may be out of date, so everything is tested again here.
 pub fn add(edit db: State, edit tx: Tx, pair: Pair) -> Text {
   if obstacle(db, pair) is some(reason) { fail calls.invalid(reason) }
+  theirs = studies.of(db, pair.learner_id)
+  if not theirs.has_room_for(pair.subject_id) {
+    fail calls.invalid(
+      "That learner has reached their limit of {theirs.limit.with_noun("subject", "subjects")} at once."
+    )
+  }
+
   if not places.of(db, pair.speaker_id).has_room_for(pair.learner_id) {
     fail calls.invalid("That speaker has no free place.")
   }

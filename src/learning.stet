@@ -1,9 +1,11 @@
 // The subjects that a learner would like to learn.
-import calls
+import calls { Edit }
 import server/backend { Now, Tx, User }
 import ./access
 import ./days
+import ./records { StudyLimit }
 import ./state { State }
+import ./studies
 import ./subjects { Subject }
 
 pub data Choice { subject: Subject, is_ticked: Bool }
@@ -48,4 +50,17 @@ fn is_paired(db: State, user: User, subject_id: Str) -> Bool {
   db.pairings.all_with_key(it => it.learner, user.id).values().any(pairing => {
     pairing.pair.subject_id == subject_id and pairing.stage.is_open()
   })
+}
+
+pub data Load { limit: StudyLimit, subjects: Int }
+
+export query own_load(user: User, db: State) -> Load {
+  Load { limit: db.study_limit_of(user.id), subjects: studies.of(db, user.id).subjects.size }
+}
+
+// Lowering it ends nothing.
+export mutation set_limit(user: User, edit db: State, change: Edit<StudyLimit>) -> StudyLimit {
+  limit = change.over(db.study_limit_of(user.id))
+  db.study_limits.put(user.id, limit)
+  limit
 }

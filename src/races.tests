@@ -158,3 +158,18 @@ test "if a lesson is recorded just as the other records it or ends the pairing, 
       == expected
   })
 }
+
+test "if a learner is introduced for two subjects at once, they only get as many as their limit" {
+  play(() => {
+    archive = open_archive()
+    (boats, songs) = (archive.add_subject("Boats"), archive.add_subject("Songs"))
+    (ann, bo) = (archive.add_speaker("ann", [boats, songs]), add_learner("bo", [boats, songs]))
+    bo.set_limit(1)
+    (has_boats, has_songs) = race(
+      () => archive.coordinator.post_call(Server.introductions.introduce(pair_of(boats, ann, bo))),
+      () => archive.coordinator.post_call(Server.suggestions.follow(pair_of(songs, ann, bo))),
+    )
+
+    expect has_boats != has_songs and stages(archive) == [Stage.waiting]
+  })
+}

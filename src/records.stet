@@ -66,6 +66,9 @@ pub OfferIndexes is store.Indexes<(Text, Text), Offer> {
 // How many learners a speaker can take at once.
 pub type Capacity = Int where 0 <= it <= 99, "Choose a number from 0 to 99."
 
+// How many subjects a learner can study at once.
+pub type StudyLimit = Int where 0 <= it <= 99, "Choose a number from 0 to 99."
+
 pub data Pair { subject_id: Text, speaker_id: Text, learner_id: Text }
 
 pub fn Pair.key(self) -> (Text, Text, Text) { (@subject_id, @speaker_id, @learner_id) }

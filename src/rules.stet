@@ -5,6 +5,7 @@ import ./naming
 import ./places
 import ./records { Pair, Pairing, most_notes, most_subjects }
 import ./state { State }
+import ./studies
 import ./terms
 
 pub fn new_names_are_fit_for_mail(before: State, after: State) -> Bool {
@@ -169,6 +170,18 @@ pub fn is_within_capacity(db: State, speaker_id: Str) -> Bool {
   claim result == (terms.places_taken(db, speaker_id) <= terms.capacity(db, speaker_id))
 
   places.of(db, speaker_id).learners.size <= db.capacity_of(speaker_id)
+}
+
+// A second teacher for a subject that they already have is allowed, even past the limit.
+pub fn is_within_study_limit(before: State, after: State, pair: Pair) -> Bool {
+  claim result
+    == (terms.studies(before, pair.subject_id, pair.learner_id)
+      or terms.subjects_studied(after, pair.learner_id)
+        <= terms.study_limit(after, pair.learner_id))
+
+  theirs = studies.of(after, pair.learner_id)
+  theirs.subjects.size <= theirs.limit
+    or studies.of(before, pair.learner_id).subjects.has(pair.subject_id)
 }
 
 pub fn notes_are_own(before: State, after: State, user_id: Str) -> Bool {

@@ -7,7 +7,8 @@ import server/saved_state
 import server/store
 import ./records {
   Capacity, Departure, Fluency, Language, LanguageIndexes, Minutes, Note, NoteIndexes, Offer,
-  OfferIndexes, Pair, Pairing, PairingIndexes, Profile, Subject, SubjectIndexes, UserName,
+  OfferIndexes, Pair, Pairing, PairingIndexes, Profile, StudyLimit, Subject, SubjectIndexes,
+  UserName,
 }
 import ./roles { Role }
 import ./rules
@@ -28,6 +29,7 @@ pub type State {
 
   // When each subject was ticked, by subject and learner.
   pub interests: store.Table<(Text, Text), Moment> = store.Table(),
+  pub study_limits: store.Table<Text, StudyLimit> = store.Table(),  // by learner
   pub pairings: store.Table<Text, Pairing, store.InMemory, PairingIndexes> = store.Table(),
 
   // When a coordinator chose not to have a pair suggested, by `Pair.key`.
@@ -91,6 +93,10 @@ fn State.taught_by(self, speaker_id: Str, learner_id: Str) -> List<(Text, Pairin
 // Someone who offers a subject has a place for one learner, until they say otherwise.
 pub fn State.capacity_of(self, teacher_id: Str) -> Capacity { @capacities.get(teacher_id) else 1 }
 
+pub fn State.study_limit_of(self, learner_id: Str) -> StudyLimit {
+  @study_limits.get(learner_id) else 3
+}
+
 pub fn State.latest_lesson(self, pairing_id: Str) -> Date? {
   @lessons.all().under(pairing_id).reversed().limit(1).keys().first().map(key => key.1)
 }
@@ -146,6 +152,7 @@ pub State is saved_state.Stored {
       offers,
       capacities,
       interests,
+      study_limits,
       pairings,
       set_aside,
       notes: _,
@@ -275,6 +282,12 @@ pub State is saved_state.Stored {
     )
     proved require kept_interests
 
+    kept_study_limits = tx.keeps_rule(
+      "only you say how many subjects you can study at once",
+      study_limits.all_changes(before.study_limits, (learner_id, _, _) => learner_id == tx.user_id),
+    )
+    proved require kept_study_limits
+
     kept_set_aside = tx.keeps_rule(
       "only a coordinator sets a suggestion aside",
       set_aside.all_changes(before.set_aside, (_, _, _) => is_coordinator),
@@ -372,6 +385,16 @@ pub State is saved_state.Stored {
       ),
     )
     proved require kept_places
+
+    kept_studies = tx.keeps_rule(
+      "no introduction takes a learner past their limit",
+      pairings.all_new_values(
+        before.pairings,
+        pairing => pairing.pair,
+        pair => rules.is_within_study_limit(before, after, pair),
+      ),
+    )
+    proved require kept_studies
   }
 
   // These are about how the rows agree. A new release also tests them on the rows that it finds.

@@ -170,6 +170,11 @@ test "only you say how many learners you can take" {
   expect not is_allowed(each("bo", "cora"), db => db.capacities.put("ann", 5))
 }
 
+test "only you say how many subjects you can study at once" {
+  expect is_allowed("bo", db => db.study_limits.put("bo", 5))
+  expect not is_allowed(each("ann", "cora"), db => db.study_limits.put("bo", 5))
+}
+
 test "only you tick your interests" {
   expect is_allowed("bo", db => db.interests.put(("songs", "bo"), Moment.epoch()))
   expect not is_allowed(
@@ -237,6 +242,22 @@ test "a place is for one person, and is held only while their pairing is open" {
   needed = (if stage is :waiting | :learning { 2 } else { 1 })
     + if learner_id == "di" { 1 } else { 0 }
   expect is_saved == (needed <= places)
+}
+
+test "no introduction takes a learner past their limit" {
+  var before = sample_state()
+  (limit, stage, subject_id) = (each(0, 1, 2), each(Stage.all), each("fishing", "songs"))
+  put_pairing(edit before, "cy", stage)
+  before.study_limits.put("cy", limit)
+  before.offers.put((subject_id, "eve"), :open)
+  before.interests.put((subject_id, "cy"), Moment.epoch())
+  pair = Pair { subject_id, speaker_id: "eve", learner_id: "cy" }
+  is_saved = is_allowed_from(before, "cora", db => {
+    db.pairings.put("new", Pairing { pair, stage: :waiting, introduced_at: Moment.epoch() })
+  })
+
+  expect is_saved
+    == if stage is :waiting | :learning { subject_id == "fishing" or limit == 2 } else { limit > 0 }
 }
 
 test "only the speaker accepts a learner, declines them or declares them ready" {

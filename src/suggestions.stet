@@ -136,7 +136,8 @@ fn shown_aside(db: State, accounts: Members, key: (Text, Text, Text)) -> SetAsid
 export mutation follow(_: Staff, edit db: State, edit tx: Tx, pair: Pair) -> Text {
   claim succeeds
     == (terms.may_be_suggested(old db, pair)
-      and terms.has_place_for(old db, pair.speaker_id, pair.learner_id))
+      and terms.has_place_for(old db, pair.speaker_id, pair.learner_id)
+      and terms.has_time_for(old db, pair.subject_id, pair.learner_id))
   claim if succeeds {
     db.pairings.row(result) is some(saved) and saved.pair == pair and saved.stage is :waiting
   }

@@ -119,6 +119,36 @@ pub spec fn holds_place(db: State, speaker_id: Str, id: Str) -> Bool {
 
 pub spec fn capacity(db: State, speaker_id: Str) -> Int { db.capacities.row(speaker_id) else 1 }
 
+// Whether they have an open pairing as a learner of this subject, be it waiting, learning or quiet.
+pub spec fn studies(db: State, subject_id: Str, id: Str) -> Bool {
+  is_at(db, subject_id, id, :waiting) or is_at(db, subject_id, id, :learning)
+}
+
+pub spec fn study_limit(db: State, id: Str) -> Int { db.study_limits.row(id) else 3 }
+
+// ## Counting subjects
+
+// Those that anyone has ticked or been introduced for, each listed once.
+pub spec fn every_subject(db: State) -> [Text] {
+  opaque
+
+  claim result.all_distinct(id => id)
+  claim every key, _ in db.interests.contents() { result.has(key.0) }
+  claim every _, pairing in db.pairings.contents() { result.has(pairing.pair.subject_id) }
+
+  ticked = db.interests.entries().map(((key, _)) => key.0)
+  paired = db.pairings.entries().map(((_, pairing)) => pairing.pair.subject_id)
+  SpecSet.of(ticked + paired).keys()
+}
+
+pub spec fn subjects_studied(db: State, id: Str) -> Int {
+  every_subject(db).count(subject_id => studies(db, subject_id, id))
+}
+
+pub spec fn has_time_for(db: State, subject_id: Str, id: Str) -> Bool {
+  studies(db, subject_id, id) or subjects_studied(db, id) < study_limit(db, id)
+}
+
 // ## Counting people
 
 // Whoever has an offer, an interest or a teacher, each listed once.
