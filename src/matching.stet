@@ -11,11 +11,13 @@ pub data Wish {
   rarity: Rarity,
   number: Size,  // the subject's number for sharing places, before anyone is suggested
   ticked_at: Moment,
+  allowance: Int,  // the learner's limit less the subjects that they have, before any is suggested
   speaker_ids: List<Text>,  // those whom they could be introduced to, given a place
 }
 
-// `speaker_id` is none if none of the wish's speakers had a place left.
-pub data Match { wish: Wish, speaker_id: Text? }
+// `speaker_id` is none if the learner was at their limit by its turn, or else if none of the wish's
+// speakers had a place left.
+pub data Match { wish: Wish, speaker_id: Text?, is_at_limit: Bool }
 
 // The lowest is served first: the subject's number, then its teachers, then when it was ticked.
 pub type Rank = (Int, Int, Moment)
@@ -46,13 +48,17 @@ pub fn assign(lines: [List<Wish>], edit places: Map<Text, Places>) -> List<Match
   claim none_is_overfilled(result, places)
   claim none_is_passed_over(result, places)
   claim every i, found in result { spares_places(old places, result[..i], found) }
+  claim every i, found in result { keeps_limit(result[..i], found) }
 
   // A suggestion only changes its own subject's number, so the other lines keep their turns.
   var turns = first_turns(lines), matches = List<Match>()
+  var suggested = Map<Text, Int>()  // how many subjects, by learner
   while not turns.is_empty() {
     invariant is_heap(turns.items(), is_before) and are_turns(turns.items(), lines, matches)
     invariant every i, found in matches { is_next(lines, matches[..i], found.wish) }
     invariant every i, found in matches { spares_places(old places, matches[..i], found) }
+    invariant every i, found in matches { keeps_limit(matches[..i], found) }
+    invariant every id: Text { (suggested.get(id) else 0) == suggested_to(matches, id) }
     invariant every found in matches {
       if found.speaker_id is some(id) { found.wish.speaker_ids.has(id) }
     }
@@ -67,7 +73,7 @@ pub fn assign(lines: [List<Wish>], edit places: Map<Text, Places>) -> List<Match
     spec others = turns.items()
     proof queue_proof.first_is_next(waiting, lines, matches, turn)
 
-    found = serve(lines[turn.line][turn.at], edit places)
+    found = serve(lines[turn.line][turn.at], edit places, edit suggested)
     next = next_turn(lines, turn, found)
     if next is some(moved) { turns.push(moved, is_before) }
     proof queue_proof.moves_on(waiting, others, turns.items(), lines, matches, turn, found, next)
@@ -110,13 +116,17 @@ fn next_turn(lines: [List<Wish>], turn: Turn, found: Match) -> Turn? {
   Turn { ..turn, rank: next.rank(suggested), at: turn.at + 1, suggested }
 }
 
-fn serve(wish: Wish, edit places: Map<Text, Places>) -> Match {
+fn serve(wish: Wish, edit places: Map<Text, Places>, edit suggested: Map<Text, Int>) -> Match {
+  so_far = suggested.get(wish.learner_id) else 0
+  if so_far >= wish.allowance { return Match { wish, speaker_id: none, is_at_limit: true } }
+
   speaker_id = best_speaker(wish, places)
   if speaker_id is some(id) and edit places.get(id) is some(theirs) {
     theirs.learners.add(wish.learner_id)
+    suggested[wish.learner_id] = so_far + 1
   }
 
-  Match { wish, speaker_id }
+  Match { wish, speaker_id, is_at_limit: false }
 }
 
 pub spec fn serves_each_once(matches: [Match], lines: [List<Wish>]) -> Bool {
@@ -150,6 +160,16 @@ pub spec fn suggested_for(matches: [Match], subject_id: Text) -> Int {
   matches.count(found => found.speaker_id is not none and found.wish.subject_id == subject_id)
 }
 
+pub spec fn suggested_to(matches: [Match], learner_id: Text) -> Int {
+  matches.count(found => found.speaker_id is not none and found.wish.learner_id == learner_id)
+}
+
+// A wish gets no teacher once the earlier ones have used up its learner's allowance.
+pub spec fn keeps_limit(earlier: [Match], found: Match) -> Bool {
+  found.is_at_limit == (suggested_to(earlier, found.wish.learner_id) >= found.wish.allowance)
+    and (found.speaker_id is none or not found.is_at_limit)
+}
+
 pub spec fn Match.gives(self, speaker_id: Text, learner_id: Text) -> Bool {
   @speaker_id == some(speaker_id) and @wish.learner_id == learner_id
 }
@@ -175,10 +195,10 @@ pub spec fn none_is_overfilled(matches: [Match], places: Map<Text, Places>) -> B
   }
 }
 
-// A wish only goes unmet if each of its speakers is full.
+// Within its learner's limit, a wish only goes unmet if each of its speakers is full.
 pub spec fn none_is_passed_over(matches: [Match], places: Map<Text, Places>) -> Bool {
   every unmet in matches {
-    if unmet.speaker_id is none {
+    if unmet.speaker_id is none and not unmet.is_at_limit {
       every id in unmet.wish.speaker_ids { not has_room(places, id, unmet.wish.learner_id) }
     }
   }
@@ -192,7 +212,7 @@ pub spec fn spares_places(before: Map<Text, Places>, earlier: [Match], found: Ma
   learner_id = found.wish.learner_id
   if found.speaker_id is some(id) and not would_hold(before, earlier, id, learner_id) {
     (every unmet in earlier {
-      unmet.speaker_id is not none or not unmet.wish.speaker_ids.has(id)
+      unmet.speaker_id is not none or unmet.is_at_limit or not unmet.wish.speaker_ids.has(id)
     })
       and every other in found.wish.speaker_ids {
         not would_hold(before, earlier, other, learner_id) or is_overfull(before, other)

@@ -1,4 +1,4 @@
-// Its subject has one teacher, and nobody is waiting.
+// Its subject has one teacher, nobody is waiting, and its learner is far from their limit.
 fn wish(subject_id: Str, people: Size, learner_id: Str, speaker_ids: [Text], day: u8 = 0) -> Wish {
   Wish {
     subject_id,
@@ -6,6 +6,7 @@ fn wish(subject_id: Str, people: Size, learner_id: Str, speaker_ids: [Text], day
     rarity: Rarity { teachers: 1, learners: people - 1 },
     number: people,
     ticked_at: Moment.epoch() + 24h * Int(day),
+    allowance: 99,
     speaker_ids,
   }
 }
@@ -72,6 +73,25 @@ test "one place covers all of a learner's subjects with that speaker" {
   wishes = [wish("boats", 1, "bo", ["ann"]), wish("songs", 2, "bo", ["ann"])]
   expect pairs(wishes, [("ann", 1)]) == ["boats: ann and bo", "songs: ann and bo"]
   expect pairs(wishes, [("ann", 0)]).is_empty() and pairs([], [("ann", 1)]).is_empty()
+}
+
+test "a wish at its learner's limit adds nothing to its subject's number, and takes no place" {
+  wishes = [
+    Wish { ..wish("boats", 1, "bo", ["ann"]), allowance: each(0, -2) },
+    wish("boats", 1, "cy", ["ann"], day: 1),
+    wish("songs", 1, "di", ["ann"], day: 2),
+  ]
+  expect pairs(wishes, [("ann", 1)]) == ["boats: ann and cy"]
+}
+
+test "a learner's allowance goes to their rarest subjects that get a teacher" {
+  wishes = [
+    wish("songs", 3, "bo", ["ann"]),
+    wish("boats", 2, "bo", ["ann"], day: 1),
+    wish("tides", 1, "bo", ["eve"], day: 2),
+  ]
+  expect pairs(wishes.map(it => Wish { ..it, allowance: 1 }), [("ann", 1), ("eve", 0)])
+    == ["boats: ann and bo"]
 }
 
 type Few = Int where 0 <= it <= 3

@@ -3,7 +3,7 @@ import server/scenarios { kill, start }
 import ./community { Archive, Member, add_learner, open_archive, pair_of }
 import ./days { go_to }
 import ./main { play }
-import ./suggestions
+import ./suggestions { suggested }
 import ./teaching
 import ./learning
 
@@ -86,5 +86,44 @@ test "a learner's limit is three until they choose another, from 0 to 99" with t
     kill()
     start([])
     expect [bo, ann].map(it => Int(it.client.send(Server.learning.own_load()).limit)) == [99, 3]
+  })
+}
+
+fn still_hoping(archive: Archive) -> List<Text> {
+  archive.coordinator.open_tab("/suggestions")
+    .texts(css("[aria-label='Still hoping'] :is(a, bdi, .badge)"))
+}
+
+test "a learner is suggested their rarest subjects, up to their limit" with test_tabs {
+  play(() => {
+    Keen { archive, three, ann, bo, .. } = keen_learner()
+    expected: [Text] = [
+      "Nets: ann and bo", "Boats: ann and bo", "Songs: ann and bo", "Peat: ann and cy",
+    ]
+    for introduced in 0..=3 {
+      expect suggested(archive) == expected[introduced..]
+      expect still_hoping(archive) == ["Peat", "bo", "At their limit"]
+      if three.get(introduced) is some(id) { _ = archive.introduce(id, ann, bo) }
+    }
+
+    bo.set_limit(4)
+    expect suggested(archive) == ["Peat: ann and bo", "Peat: ann and cy"]
+  })
+}
+
+test "being at their limit takes the place of having no place, but not of having no teacher"
+    with test_tabs {
+  play(() => {
+    archive = open_archive()
+    (boats, nets, peat) =
+      (archive.add_subject("Boats"), archive.add_subject("Nets"), archive.add_subject("Peat"))
+    ann = archive.add_speaker("ann", [nets, peat], places: 0)
+    ann.client.send(Server.teaching.set_open(nets, false))
+    add_learner("bo", [boats, nets, peat]).set_limit(0)
+    expect still_hoping(archive) == [
+      "Boats", "bo", "Nobody teaches it",
+      "Nets", "bo", "Paused, declined or set aside",
+      "Peat", "bo", "At their limit",
+    ]
   })
 }

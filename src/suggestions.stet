@@ -8,7 +8,7 @@ import ./account { Identity }
 import ./days { Calendar }
 import ./fairness
 import ./introductions
-import ./matching { Wish }
+import ./matching { Match, Wish }
 import ./places
 import ./plan_proof
 import ./rarity
@@ -28,7 +28,7 @@ pub data Suggestion {
 }
 
 // Why nobody is suggested for a learner.
-pub type Holdup = no_teacher | nobody_available | no_place
+pub type Holdup = no_teacher | nobody_available | at_limit | no_place
 
 pub data Unmatched { subject_id: Text, learner: Identity, holdup: Holdup }
 pub data SetAside { key pair: Pair, subject: Text, speaker: Identity, learner: Identity }
@@ -81,7 +81,7 @@ fn board_of(db: State, calendar: Calendar, accounts: Members, user: User) -> Boa
 
     match found.speaker_id {
       some(speaker_id) => suggestions.push(suggestion(db, accounts, user, found.wish, speaker_id))
-      none => unmatched.push(explain(db, accounts, found.wish))
+      none => unmatched.push(explain(db, accounts, found))
     }
   }
 
@@ -106,11 +106,14 @@ fn suggestion(db: State, accounts: Members, user: User, wish: Wish, speaker_id: 
   }
 }
 
-fn explain(db: State, accounts: Members, wish: Wish) -> Unmatched {
+fn explain(db: State, accounts: Members, unmet: Match) -> Unmatched {
+  wish = unmet.wish
   holdup: Holdup = if wish.rarity.teachers == 0 {
     :no_teacher
   } else if wish.speaker_ids.is_empty() {
     :nobody_available
+  } else if unmet.is_at_limit {
+    :at_limit
   } else {
     :no_place
   }

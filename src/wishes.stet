@@ -9,6 +9,7 @@ import ./queue_proof { are_lines, is_line }
 import ./rarity
 import ./records { Pair }
 import ./state { State }
+import ./studies
 import ./terms
 
 // Returns every wish, in the order that it's served, with the speaker to suggest for it if there is
@@ -50,14 +51,32 @@ fn all_places(db: State) -> Map<Text, Places> {
   free
 }
 
+// How many more subjects each person who has ticked one can be introduced for.
+fn all_allowances(db: State) -> Map<Text, Int> {
+  var allowances = Map<Text, Int>()
+  for (_, id) in db.interests.all().keys() {
+    if allowances.has(id) { continue }
+    theirs = studies.of(db, id)
+    allowances[id] = theirs.limit - theirs.subjects.size
+  }
+
+  allowances
+}
+
 // Each subject's wishes.
 fn all_lines(db: State, calendar: Calendar) -> List<List<Wish>> {
   claim are_lines(result) and are_all_lines(db, calendar, result)
 
-  db.subjects.all().keys().map(subject_id => for_subject(db, calendar, subject_id))
+  allowances = all_allowances(db)
+  db.subjects.all().keys().map(subject_id => for_subject(db, calendar, allowances, subject_id))
 }
 
-fn for_subject(db: State, calendar: Calendar, subject_id: Str) -> List<Wish> {
+fn for_subject(
+  db: State,
+  calendar: Calendar,
+  allowances: Map<Text, Int>,
+  subject_id: Str,
+) -> List<Wish> {
   proved require db.subjects.row(subject_id) is not none
   claim is_line(result)
   claim every wish in result {
@@ -93,7 +112,15 @@ fn for_subject(db: State, calendar: Calendar, subject_id: Str) -> List<Wish> {
     speaker_ids =
       teachers.filter(speaker_id => may_suggest(db, Pair { subject_id, speaker_id, learner_id }))
     ticked_at = db.interests.get((subject_id, learner_id)) else panic("a hopeful has ticked it")
-    wishes.push(Wish { subject_id, learner_id, rarity: counted, number, ticked_at, speaker_ids })
+    wishes.push(Wish {
+      subject_id,
+      learner_id,
+      rarity: counted,
+      number,
+      ticked_at,
+      allowance: allowances[learner_id],
+      speaker_ids,
+    })
   }
 
   wishes

@@ -86,6 +86,7 @@ view SuggestionRow(suggestion: Suggestion, subject: Str) {
 table holdup_label(holdup: Holdup) -> Str {
   :no_teacher       => "Nobody teaches it"
   :nobody_available => "Paused, declined or set aside"
+  :at_limit         => "At their limit"
   :no_place         => "No place left"
 }
 
