@@ -62,16 +62,16 @@ fn draw(edit rng: Rng, kind: Int, plain: Model) -> Action {
     6 => :withdraw(person, subject)
     7..=9 => :set_places(person, rng.below(4))
     10..=16 => :introduce(trio)
-    17..=25 if not plain.lessons.is_empty() => {
+    17..=25 if not plain.pairings.is_empty() => {
       step = rng.choice(Step.all[..] + [Step.accept, :accept, :accept, :declare_ready]) else never
-      :step(rng.below(model.people + 1), rng.below(plain.lessons.size), step)
+      :step(rng.below(model.people + 1), rng.below(plain.pairings.size), step)
     }
     26 => :set_aside(trio)
     27 => :put_back(rng.choice(plain.aside) else trio)
     28 => :depart(person, rng.chance(0.5))
     29 => :restore(rng.choice(plain.gone.keys()) else person)
-    30..=33 if not plain.lessons.is_empty() =>
-      :cut_ties(rng.below(model.people + 1), rng.below(plain.lessons.size))
+    30..=33 if not plain.pairings.is_empty() =>
+      :cut_ties(rng.below(model.people + 1), rng.below(plain.pairings.size))
     else => :tick(person, subject, rng.below(8) > 0)
   }
 }
@@ -122,7 +122,7 @@ fn World.try_send(edit self, plain: Model, action: Action) {
     :offer(person, subject, is_open) =>
       @client(person).send(Server.teaching.set_open(@subject_ids[subject], is_open))
     :withdraw(person, subject) => {
-      open_pairings = plain.lessons.count(it => {
+      open_pairings = plain.pairings.count(it => {
         it.trio.speaker == person
           and it.trio.subject == subject
           and it.stage is :waiting | :learning
@@ -134,10 +134,10 @@ fn World.try_send(edit self, plain: Model, action: Action) {
     :tick(person, subject, is_ticked) =>
       @client(person).send(Server.learning.set_interest(@subject_ids[subject], is_ticked))
     :introduce(trio) => @pairing_ids.push(office.send(Server.introductions.introduce(@pair(trio))))
-    :step(person, lesson, step) =>
-      @client(person).send(Server.progress.take_step(@pairing_ids[lesson], step))
-    :cut_ties(person, lesson) =>
-      @client(person).send(Server.progress.stop_keeping_in_touch(@pairing_ids[lesson]))
+    :step(person, pairing, step) =>
+      @client(person).send(Server.progress.take_step(@pairing_ids[pairing], step))
+    :cut_ties(person, pairing) =>
+      @client(person).send(Server.progress.stop_keeping_in_touch(@pairing_ids[pairing]))
     :set_aside(trio) => office.send(Server.suggestions.set_aside(@pair(trio)))
     :put_back(trio) => office.send(Server.suggestions.put_back(@pair(trio)))
     :depart(person, true) => office.send(Server.people.record_death(@members[person].id))
@@ -152,7 +152,7 @@ fn World.try_send(edit self, plain: Model, action: Action) {
 fn World.expect_figures(self, plain: Model) {
   office = @archive.coordinator
   expect office.send(Server.pairings.all()).reversed().map(it => (it.stage, it.has_cut_ties))
-    == plain.lessons.map(it => (it.stage, it.is_cut))
+    == plain.pairings.map(it => (it.stage, it.is_cut))
   for shown in office.send(Server.subjects.list()) {
     subject = @subject_ids.find(shown.id) else never
     expect (shown.teachers, shown.learners, shown.hopefuls) == plain.counts(subject)

@@ -8,7 +8,7 @@ pub const subject_count = 3
 pub const coordinator = people  // who is none of those
 
 pub data Trio { subject: Int, speaker: Int, learner: Int }
-pub data Lesson { trio: Trio, stage: Stage, is_cut: Bool = false }
+pub data Pairing { trio: Trio, stage: Stage, is_cut: Bool = false }
 
 pub type Action =
   | offer(person: Int, subject: Int, is_open: Bool)
@@ -16,8 +16,8 @@ pub type Action =
   | set_places(person: Int, places: Int)
   | tick(person: Int, subject: Int, is_ticked: Bool)
   | introduce(Trio)
-  | step(person: Int, lesson: Int, step: Step)
-  | cut_ties(person: Int, lesson: Int)
+  | step(person: Int, pairing: Int, step: Step)
+  | cut_ties(person: Int, pairing: Int)
   | set_aside(Trio)
   | put_back(Trio)
   | depart(person: Int, has_died: Bool)
@@ -28,7 +28,7 @@ pub data Model {
   offers: Map<(Int, Int), Offer> = Map(),  // by person and subject
   ticks: List<(Int, Int)> = [],            // the same, oldest first
   places: Map<Int, Int> = Map(),
-  lessons: List<Lesson> = [],
+  pairings: List<Pairing> = [],
   aside: List<Trio> = [],
   gone: Set<Int> = Set(),
 }
@@ -37,7 +37,7 @@ fn Trio.has_same_two(self, other: Trio) -> Bool {
   Set.of([@speaker, @learner]) == Set.of([other.speaker, other.learner])
 }
 
-fn Lesson.is_open(self) -> Bool { @stage is :waiting | :learning }
+fn Pairing.is_open(self) -> Bool { @stage is :waiting | :learning }
 
 // Returns false, and changes nothing, if the server should refuse it.
 pub fn Model.apply(edit self, action: Action) -> Bool {
@@ -63,10 +63,11 @@ pub fn Model.apply(edit self, action: Action) -> Bool {
       return not @gone.has(person) and @tick(person, subject, is_ticked)
     :introduce(trio) => {
       if not @may_introduce(trio) or not @has_room(trio, []) { return false }
-      @lessons.push(Lesson { trio, stage: :waiting })
+      @pairings.push(Pairing { trio, stage: :waiting })
     }
-    :step(person, lesson, step) => return not @gone.has(person) and @take_step(person, lesson, step)
-    :cut_ties(person, lesson) => return not @gone.has(person) and @cut_ties(person, lesson)
+    :step(person, pairing, step) =>
+      return not @gone.has(person) and @take_step(person, pairing, step)
+    :cut_ties(person, pairing) => return not @gone.has(person) and @cut_ties(person, pairing)
     :set_aside(trio) => @aside.push(trio)
     :put_back(trio) => @aside.retain(other => other != trio)
     :depart(person, _) => {
@@ -80,8 +81,8 @@ pub fn Model.apply(edit self, action: Action) -> Bool {
 }
 
 fn Model.end_where(edit self, stage: Stage, is_affected: fn(Trio) -> Bool) {
-  for edit lesson in @lessons {
-    if lesson.is_open() and is_affected(lesson.trio) { lesson.stage = stage }
+  for edit pairing in @pairings {
+    if pairing.is_open() and is_affected(pairing.trio) { pairing.stage = stage }
   }
 }
 
@@ -98,8 +99,8 @@ fn Model.tick(edit self, person: Int, subject: Int, is_ticked: Bool) -> Bool {
 }
 
 fn Model.take_step(edit self, person: Int, at: Int, step: Step) -> Bool {
-  Lesson { trio, stage, .. } = copy @lessons[at]
-  @lessons[at].stage = match (step, stage) {
+  Pairing { trio, stage, .. } = copy @pairings[at]
+  @pairings[at].stage = match (step, stage) {
     (:accept, :waiting) if person == trio.speaker => :learning
     (:decline, :waiting) if person == trio.speaker => :declined
     (:declare_ready, :learning) if person == trio.speaker => :ready
@@ -115,21 +116,23 @@ fn Model.take_step(edit self, person: Int, at: Int, step: Step) -> Bool {
 }
 
 fn Model.cut_ties(edit self, person: Int, at: Int) -> Bool {
-  Lesson { trio, stage, is_cut } = copy @lessons[at]
+  Pairing { trio, stage, is_cut } = copy @pairings[at]
   if stage is not :ready or is_cut or (person != trio.speaker and person != trio.learner) {
     return false
   }
 
-  if @lessons.any(it => it.trio.has_same_two(trio) and it.is_open()) { return false }
-  for edit lesson in @lessons {
-    if lesson.trio.has_same_two(trio) and lesson.stage is :ready { lesson.is_cut = true }
+  if @pairings.any(it => it.trio.has_same_two(trio) and it.is_open()) { return false }
+  for edit pairing in @pairings {
+    if pairing.trio.has_same_two(trio) and pairing.stage is :ready { pairing.is_cut = true }
   }
 
   true
 }
 
 fn Model.is_at(self, person: Int, subject: Int, stage: Stage) -> Bool {
-  @lessons.any(it => it.trio.learner == person and it.trio.subject == subject and it.stage == stage)
+  @pairings.any(
+    it => it.trio.learner == person and it.trio.subject == subject and it.stage == stage
+  )
 }
 
 fn Model.may_introduce(self, trio: Trio) -> Bool {
@@ -137,11 +140,11 @@ fn Model.may_introduce(self, trio: Trio) -> Bool {
     and @ticks.has((trio.learner, trio.subject))
     and not @offers.has((trio.learner, trio.subject))
     and not (@gone.has(trio.speaker) or @gone.has(trio.learner))
-    and not @lessons.any(it => it.trio == trio and it.is_open())
+    and not @pairings.any(it => it.trio == trio and it.is_open())
 }
 
 fn Model.holding(self, extra: [Trio]) -> List<Trio> {
-  @lessons.filter(it => it.is_open()).map(it => it.trio) + extra
+  @pairings.filter(it => it.is_open()).map(it => it.trio) + extra
 }
 
 // This is below 0 for a speaker who has more learners than they want. `extra` hold places too.
@@ -182,8 +185,8 @@ pub fn Model.candidates(self, tick: (Int, Int)) -> List<Trio> {
     .filter(trio => {
       @may_introduce(trio)
         and not @aside.has(trio)
-        and not @lessons.any(it => it.is_cut and it.trio.has_same_two(trio))
-        and not @lessons.any(it => it.trio == trio and it.stage is :declined | :stopped | :left)
+        and not @pairings.any(it => it.is_cut and it.trio.has_same_two(trio))
+        and not @pairings.any(it => it.trio == trio and it.stage is :declined | :stopped | :left)
     })
 }
 
