@@ -2,15 +2,19 @@
 // action.
 import calls { Edit, Seen }
 import random { Rng }
-import server/scenarios { TestClient, kill, start, wait }
+import time { Date }
+import server/scenarios { TestClient, kill, move_clock, start, wait }
 import ../share/stages { Step }
 import ./account { signed_in }
 import ./community { Archive, Member, new_member, open_archive }
 import ./main { play }
 import ./model { Action, Model, Trio }
-import ./records { Capacity, Pair, Title }
+import ./records { Capacity, Minutes, Pair, StudyLimit, Title }
 import ./teaching { Commitment }
 import ./suggestions { Holdup }
+import ./days
+import ./follow_up { News }
+import ./lessons { Lesson }
 import ./introductions
 import ./learning
 import ./pairings
@@ -26,17 +30,18 @@ test "the server agrees with a plain model of the rules" (seed: u32) with scenar
   play(() => {
     var rng = random.new(seed), world = open_world()
     var plain = Model { fluent: Set.of(List.filled_by(speakers, person => person)) }
-    for turn in 0..80 {
+    for turn in 0..110 {
       action = choose(edit rng, plain)
       is_allowed = world.send(plain, action)
       expect (action, is_allowed) == (action, plain.apply(action))
-      if turn == 50 {
+      if turn == 70 {
         kill()
         start([])
       }
 
       world.expect_figures(plain)
       world.expect_board(plain)
+      world.expect_follow_ups(plain)
       wait(1s)
     }
   })
@@ -44,7 +49,7 @@ test "the server agrees with a plain model of the rules" (seed: u32) with scenar
 
 // Most drawn actions would be refused, so this usually draws until it has one that's allowed.
 fn choose(edit rng: Rng, plain: Model) -> Action {
-  (kind, tries) = (rng.below(44), if rng.below(5) == 0 { 1 } else { 50 })
+  (kind, tries) = (rng.below(60), if rng.below(5) == 0 { 1 } else { 50 })
   for _ in 1..tries {
     action = draw(edit rng, kind, plain)
     var trial = copy plain
@@ -72,6 +77,22 @@ fn draw(edit rng: Rng, kind: Int, plain: Model) -> Action {
     29 => :restore(rng.choice(plain.gone.keys()) else person)
     30..=33 if not plain.pairings.is_empty() =>
       :cut_ties(rng.below(model.people + 1), rng.below(plain.pairings.size))
+    34..=38 if not plain.pairings.is_empty() => {
+      day = plain.today - (rng.choice([-1, 0, 0, 1, 14, 59, 60, 61]) else never)
+      :record(rng.below(model.people + 1), rng.below(plain.pairings.size), day, 5 + rng.below(596))
+    }
+    39..=40 if not plain.pairings.is_empty() => {
+      at = rng.below(plain.pairings.size)
+      :remove_lesson(
+        rng.below(model.people + 1),
+        at,
+        rng.choice(plain.pairings[at].lessons.keys()) else 0,
+      )
+    }
+    41..=43 => :set_limit(person, rng.below(4))
+    44 if not plain.pairings.is_empty() =>
+      :tell(rng.below(model.people + 1), rng.below(plain.pairings.size))
+    45..=49 => :pass(rng.choice([1, 1, 13, 14, 46, 59, 60]) else never)
     else => :tick(person, subject, rng.below(8) > 0)
   }
 }
@@ -97,6 +118,9 @@ fn open_world() -> World {
     archive,
   }
 }
+
+// A scene starts on the model's day 0.
+fn date(day: Int) -> Date { days.day("2027-03-01").plus_days(day) else never }
 
 fn World.client(self, person: Int) -> TestClient {
   if person == model.coordinator { @archive.coordinator } else { @members[person].client }
@@ -146,13 +170,42 @@ fn World.try_send(edit self, plain: Model, action: Action) {
       @archive.restore(@members[person])
       @members[person].client = signed_in(names[person])
     }
+    :record(person, at, day, minutes) => @client(person)
+      .send(Server.lessons.record(@pairing_ids[at], date(day), Minutes.of(minutes) else never))
+    :remove_lesson(person, at, day) => {
+      minutes = Minutes.of(plain.pairings[at].lessons.get(day) else 5) else never
+      lesson = Lesson { pairing_id: @pairing_ids[at], day: date(day), minutes }
+      @client(person).send(Server.lessons.remove(Seen.of(lesson)))
+    }
+    :set_limit(person, limit) => @members[person].set_limit(StudyLimit.of(limit) else never)
+    :tell(person, at) => {
+      (everyone, pair) = (office.send(Server.people.list()), @pair(plain.pairings[at].trio))
+      news = News {
+        pairing_id: @pairing_ids[at],
+        speaker: everyone.first_where(it => it.id == pair.speaker_id)?.departure,
+        learner: everyone.first_where(it => it.id == pair.learner_id)?.departure,
+      }
+
+      @client(person).send(Server.follow_up.mark_told(Seen.of(news)))
+    }
+    :pass(count) => {
+      move_clock(24h * count)
+      @archive = @archive.again()
+      for person in 0..model.people {
+        if not plain.gone.has(person) { @members[person] = @members[person].again() }
+      }
+    }
   }
 }
 
 fn World.expect_figures(self, plain: Model) {
   office = @archive.coordinator
-  expect office.send(Server.pairings.all()).reversed().map(it => (it.stage, it.has_cut_ties))
-    == plain.pairings.map(it => (it.stage, it.is_cut))
+  all = office.send(Server.pairings.all()).reversed()
+  expect all.map(it => (it.stage, it.has_cut_ties, it.status is :quiet))
+    == plain.pairings.map(it => (it.stage, it.is_cut, plain.is_quiet(it)))
+  expect all.map(it => (it.latest_lesson, it.total_minutes)) == plain.pairings.map(
+    it => (it.lessons.keys().max().map(day => date(day)), it.lessons.values().sum())
+  )
   for shown in office.send(Server.subjects.list()) {
     subject = @subject_ids.find(shown.id) else never
     expect (shown.teachers, shown.learners, shown.hopefuls) == plain.counts(subject)
@@ -168,7 +221,7 @@ fn World.expect_board(self, plain: Model) {
     wishes.retain(other => other != tick)
     best = plain.best(tick, suggested)
     if best.is_empty() {
-      unmatched.push((@subject_ids[tick.1], names[tick.0], holdup(plain, tick)))
+      unmatched.push((@subject_ids[tick.1], names[tick.0], holdup(plain, tick, suggested)))
       continue
     }
 
@@ -186,7 +239,14 @@ fn World.expect_board(self, plain: Model) {
     == unmatched
 }
 
-fn holdup(plain: Model, tick: (Int, Int)) -> Holdup {
+fn holdup(plain: Model, tick: (Int, Int), suggested: [Trio]) -> Holdup {
   if plain.counts(tick.1).0 == 0 { return :no_teacher }
-  if plain.candidates(tick).is_empty() { :nobody_available } else { :no_place }
+  if plain.candidates(tick).is_empty() { return :nobody_available }
+  if plain.is_at_limit(tick, suggested) { :at_limit } else { :no_place }
+}
+
+fn World.expect_follow_ups(self, plain: Model) {
+  expect @archive.coordinator.send(Server.follow_up.list())
+      .map(it => (copy it.pairing_id, it.since))
+    == plain.follow_ups().map(((at, day)) => (copy @pairing_ids[at], date(day)))
 }

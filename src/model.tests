@@ -1,5 +1,5 @@
-// A plain model of NOTES.md, which agreement.tests compares the server with. People and subjects
-// are numbers. It calls none of the server's functions, so keep it that way.
+// A plain model of NOTES.md, which agreement.tests compares the server with. People, subjects
+// and days are numbers. It calls none of the server's functions, so keep it that way.
 import ../share/stages { Stage, Step }
 import ./records { Offer }
 
@@ -8,7 +8,16 @@ pub const subject_count = 3
 pub const coordinator = people  // who is none of those
 
 pub data Trio { subject: Int, speaker: Int, learner: Int }
-pub data Pairing { trio: Trio, stage: Stage, is_cut: Bool = false }
+
+pub data Pairing {
+  trio: Trio,
+  stage: Stage,
+  introduced: Int,
+  moved: Int = 0,                  // the day of its latest step
+  lessons: Map<Int, Int> = Map(),  // minutes, by day
+  is_cut: Bool = false,
+  is_told: Bool = false,
+}
 
 pub type Action =
   | offer(person: Int, subject: Int, is_open: Bool)
@@ -22,6 +31,11 @@ pub type Action =
   | put_back(Trio)
   | depart(person: Int, has_died: Bool)
   | restore(person: Int)
+  | record(person: Int, pairing: Int, day: Int, minutes: Int)
+  | remove_lesson(person: Int, pairing: Int, day: Int)
+  | set_limit(person: Int, limit: Int)
+  | tell(person: Int, pairing: Int)
+  | pass(days: Int)
 
 pub data Model {
   fluent: Set<Int>,
@@ -31,6 +45,8 @@ pub data Model {
   pairings: List<Pairing> = [],
   aside: List<Trio> = [],
   gone: Set<Int> = Set(),
+  limits: Map<Int, Int> = Map(),
+  today: Int = 0,
 }
 
 fn Trio.has_same_two(self, other: Trio) -> Bool {
@@ -38,6 +54,17 @@ fn Trio.has_same_two(self, other: Trio) -> Bool {
 }
 
 fn Pairing.is_open(self) -> Bool { @stage is :waiting | :learning }
+
+fn Pairing.lets_change_lessons(self, person: Int) -> Bool {
+  @stage is :learning and (person == @trio.speaker or person == @trio.learner)
+}
+
+// For one that's learning, whose latest step was its acceptance.
+fn Pairing.quiet_day(self) -> Int { (@lessons.keys().max() else @moved) + 60 }
+
+pub fn Model.is_quiet(self, pairing: Pairing) -> Bool {
+  pairing.stage is :learning and @today >= pairing.quiet_day()
+}
 
 // Returns false, and changes nothing, if the server should refuse it.
 pub fn Model.apply(edit self, action: Action) -> Bool {
@@ -62,8 +89,13 @@ pub fn Model.apply(edit self, action: Action) -> Bool {
     :tick(person, subject, is_ticked) =>
       return not @gone.has(person) and @tick(person, subject, is_ticked)
     :introduce(trio) => {
-      if not @may_introduce(trio) or not @has_room(trio, []) { return false }
-      @pairings.push(Pairing { trio, stage: :waiting })
+      if not @may_introduce(trio)
+          or not @has_room(trio, [])
+          or @is_at_limit((trio.learner, trio.subject), []) {
+        return false
+      }
+
+      @pairings.push(Pairing { trio, stage: :waiting, introduced: @today })
     }
     :step(person, pairing, step) =>
       return not @gone.has(person) and @take_step(person, pairing, step)
@@ -75,6 +107,25 @@ pub fn Model.apply(edit self, action: Action) -> Bool {
       @end_where(:departed, trio => trio.speaker == person or trio.learner == person)
     }
     :restore(person) => { @gone.swap_remove(person) }
+    :record(person, at, day, minutes) => {
+      edit pairing = @pairings[at]
+      if not pairing.lets_change_lessons(person) or pairing.lessons.has(day) { return false }
+      if day < pairing.moved or day > @today { return false }
+      pairing.lessons[day] = minutes
+    }
+    :remove_lesson(person, at, day) => {
+      if not @pairings[at].lets_change_lessons(person) { return false }
+      _ = @pairings[at].lessons.swap_remove(day)
+    }
+    :set_limit(person, limit) => {
+      if @gone.has(person) { return false }
+      @limits[person] = limit
+    }
+    :tell(person, at) => {
+      if person != coordinator or @pairings[at].stage is not :departed { return false }
+      @pairings[at].is_told = true
+    }
+    :pass(days) => @today += days
   }
 
   true
@@ -82,7 +133,10 @@ pub fn Model.apply(edit self, action: Action) -> Bool {
 
 fn Model.end_where(edit self, stage: Stage, is_affected: fn(Trio) -> Bool) {
   for edit pairing in @pairings {
-    if pairing.is_open() and is_affected(pairing.trio) { pairing.stage = stage }
+    if pairing.is_open() and is_affected(pairing.trio) {
+      pairing.stage = stage
+      pairing.moved = @today
+    }
   }
 }
 
@@ -110,13 +164,14 @@ fn Model.take_step(edit self, person: Int, at: Int, step: Step) -> Bool {
     else => return false
   }
 
+  @pairings[at].moved = @today
   key = (trio.learner, trio.subject)
   if step is :declare_ready and not @offers.has(key) { @offers[key] = :paused }
   true
 }
 
 fn Model.cut_ties(edit self, person: Int, at: Int) -> Bool {
-  Pairing { trio, stage, is_cut } = copy @pairings[at]
+  Pairing { trio, stage, is_cut, .. } = copy @pairings[at]
   if stage is not :ready or is_cut or (person != trio.speaker and person != trio.learner) {
     return false
   }
@@ -133,6 +188,15 @@ fn Model.is_at(self, person: Int, subject: Int, stage: Stage) -> Bool {
   @pairings.any(
     it => it.trio.learner == person and it.trio.subject == subject and it.stage == stage
   )
+}
+
+fn Model.is_current(self, person: Int, subject: Int) -> Bool {
+  @pairings.any(it => {
+    it.trio.learner == person
+      and it.trio.subject == subject
+      and it.stage is :learning
+      and not @is_quiet(it)
+  })
 }
 
 fn Model.may_introduce(self, trio: Trio) -> Bool {
@@ -157,6 +221,12 @@ fn Model.has_room(self, trio: Trio, extra: [Trio]) -> Bool {
   @free_places(trio.speaker, extra + [trio]) >= 0
 }
 
+// Whether this tick's subject would be one too many. `extra` count too.
+pub fn Model.is_at_limit(self, tick: (Int, Int), extra: [Trio]) -> Bool {
+  studied = Set.of(@holding(extra).filter(it => it.learner == tick.0).map(it => it.subject))
+  not studied.has(tick.1) and studied.size >= (@limits.get(tick.0) else 3)
+}
+
 // ## What should be shown
 
 // Returns how many teachers, learners and hopefuls the subject has.
@@ -166,7 +236,7 @@ pub fn Model.counts(self, subject: Int) -> (Int, Int, Int) {
     if @gone.has(person) { continue }
     if @offers.get((person, subject)) is some(:open | :paused) {
       teachers += 1
-    } else if @is_at(person, subject, :learning) {
+    } else if @is_current(person, subject) {
       learners += 1
     }
   }
@@ -204,7 +274,7 @@ pub fn Model.next(self, wishes: [(Int, Int)], suggested: [Trio]) -> (Int, Int) {
 fn Model.number(self, subject: Int, suggested: [Trio]) -> Int {
   List.filled_by(people, person => person).count(person => {
     (not @gone.has(person) and @offers.get((person, subject)) is some(:open | :paused))
-      or @is_at(person, subject, :learning)
+      or @is_current(person, subject)
       or @is_at(person, subject, :waiting)
       or suggested.any(it => it.subject == subject and it.learner == person)
   })
@@ -213,6 +283,7 @@ fn Model.number(self, subject: Int, suggested: [Trio]) -> Int {
 // Those of a tick's candidates who have the most free places, from among the learner's own speakers
 // if any of them has room. NOTES.md lets any of these be chosen.
 pub fn Model.best(self, tick: (Int, Int), suggested: [Trio]) -> List<Trio> {
+  if @is_at_limit(tick, suggested) { return [] }
   roomy = @candidates(tick).filter(trio => @has_room(trio, suggested))
   own = roomy.filter(trio => {
     @holding(suggested).any(it => it.speaker == trio.speaker and it.learner == trio.learner)
@@ -221,4 +292,25 @@ pub fn Model.best(self, tick: (Int, Int), suggested: [Trio]) -> List<Trio> {
   choices = if own.is_empty() { roomy } else { own }
   most = choices.map(trio => @free_places(trio.speaker, suggested)).max()
   choices.filter(trio => @free_places(trio.speaker, suggested) == most)
+}
+
+// The pairings on Follow up, each with the day on which it came there.
+pub fn Model.follow_ups(self) -> List<(Int, Int)> {
+  var listed = List<(Int, Int)>()
+  for at, it in @pairings {
+    are_both_gone = @gone.has(it.trio.speaker) and @gone.has(it.trio.learner)
+    if @is_quiet(it) { listed.push((at, it.quiet_day())) }
+    if it.stage is :waiting and @today >= it.introduced + 14 {
+      listed.push((at, it.introduced + 14))
+    }
+
+    if it.stage is :departed and not it.is_told and not are_both_gone {
+      listed.push((at, it.moved))
+    }
+  }
+
+  listed.sorted_by(((at, _)) => {
+    (teachers, learners, _) = @counts(@pairings[at].trio.subject)
+    (teachers + learners, teachers, at)
+  })
 }
