@@ -56,23 +56,46 @@ pub spec fn fit_the_places(db: State, pairs: [Pair]) -> Bool {
   }
 }
 
-// A learner is only left without a suggestion if each speaker who might teach them would be full.
+// Nor would it take any learner past their limit.
+pub spec fn fit_the_limits(db: State, pairs: [Pair]) -> Bool {
+  every pair in pairs {
+    subjects_studied(db, pairs, pair.learner_id) <= terms.study_limit(db, pair.learner_id)
+  }
+}
+
+// A learner is only left without a suggestion if they'd be at their limit, or each speaker who
+// might teach them would be full.
 pub spec fn miss_nobody(db: State, pairs: [Pair]) -> Bool {
   every missed: Pair {
     if is_left_out(db, pairs, missed) {
-      needed = if would_hold_place(db, pairs, missed.speaker_id, missed.learner_id) { 0 } else { 1 }
-      places_taken(db, pairs, missed.speaker_id) + needed > terms.capacity(db, missed.speaker_id)
+      is_at_limit(db, pairs, missed.learner_id) or would_lack_place(db, pairs, missed)
     }
   }
 }
 
-// And none of that speaker's free places went to a subject that was commoner at the time.
+// And none of that speaker's free places went to a subject that was commoner at the time, unless
+// the learner had reached their limit by then.
 pub spec fn give_places_to_the_rarest(db: State, calendar: Calendar, pairs: [Pair]) -> Bool {
   every missed: Pair {
     every i in 0..pairs.size {
       if is_left_out(db, pairs, missed)
           and pairs[i].speaker_id == missed.speaker_id
           and takes_free_place(db, pairs, i) {
+        comes_first(db, calendar, pairs, i, missed)
+          or is_at_limit(db, pairs[..i], missed.learner_id)
+      }
+    }
+  }
+}
+
+// If only their limit kept a learner from a subject, none of it went to one that was commoner at
+// the time.
+pub spec fn give_limits_to_the_rarest(db: State, calendar: Calendar, pairs: [Pair]) -> Bool {
+  every missed: Pair {
+    every i in 0..pairs.size {
+      if is_left_out(db, pairs, missed)
+          and not would_lack_place(db, pairs, missed)
+          and pairs[i].learner_id == missed.learner_id {
         comes_first(db, calendar, pairs, i, missed)
       }
     }
@@ -111,4 +134,20 @@ pub spec fn would_hold_place(db: State, pairs: [Pair], speaker_id: Text, id: Tex
 // How many of the speaker's places would be taken, if all these pairs were introduced.
 pub spec fn places_taken(db: State, pairs: [Pair], speaker_id: Text) -> Int {
   terms.everyone(db).count(id => would_hold_place(db, pairs, speaker_id, id))
+}
+
+pub spec fn would_lack_place(db: State, pairs: [Pair], other: Pair) -> Bool {
+  needed = if would_hold_place(db, pairs, other.speaker_id, other.learner_id) { 0 } else { 1 }
+  places_taken(db, pairs, other.speaker_id) + needed > terms.capacity(db, other.speaker_id)
+}
+
+// How many subjects the learner would have, if all these pairs were introduced.
+pub spec fn subjects_studied(db: State, pairs: [Pair], id: Text) -> Int {
+  terms.every_subject(db).count(subject_id => {
+    terms.studies(db, subject_id, id) or is_suggested(pairs, subject_id, id)
+  })
+}
+
+pub spec fn is_at_limit(db: State, pairs: [Pair], id: Text) -> Bool {
+  subjects_studied(db, pairs, id) >= terms.study_limit(db, id)
 }

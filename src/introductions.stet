@@ -64,5 +64,6 @@ pub fn add(edit db: State, edit tx: Tx, pair: Pair) -> Text {
   db.pairings.insert(id, Pairing { pair, stage: :waiting, introduced_at: tx.now })
   notices.add(edit tx, id, :waiting)
   proof terms.takes_one_place(old db, db, pair.speaker_id, pair.learner_id)
+  proof terms.adds_one_subject(old db, db, pair.subject_id, pair.learner_id)
   id
 }

@@ -8,8 +8,8 @@ import ./records { Pair }
 import ./state { State }
 import ./terms
 
-// It has its subject's true counts and its own date, and just the speakers who may be suggested for
-// it.
+// It has its subject's true counts, its own date and its learner's allowance, and just the speakers
+// who may be suggested for it.
 pub spec fn is_true(db: State, calendar: Calendar, wish: Wish) -> Bool {
   opaque
   wish.rarity.teachers == terms.teacher_count(db, wish.subject_id)
@@ -17,6 +17,7 @@ pub spec fn is_true(db: State, calendar: Calendar, wish: Wish) -> Bool {
     and wish.number
       == terms.everyone(db).count(id => terms.is_in_subject(db, calendar, wish.subject_id, id))
     and db.interests.row((wish.subject_id, wish.learner_id)) == wish.ticked_at
+    and wish.allowance == allowance(db, wish.learner_id)
     and every speaker_id: Text {
       wish.speaker_ids.has(speaker_id) == terms.may_be_suggested(db, Pair {
         subject_id: wish.subject_id,
@@ -61,6 +62,16 @@ pub spec fn are_all_places(db: State, free: Map<Text, Places>) -> Bool {
         theirs.learners.has(id) == terms.holds_place(db, speaker_id, id)
       }
   }
+}
+
+spec fn allowance(db: State, id: Text) -> Int {
+  terms.study_limit(db, id) - terms.subjects_studied(db, id)
+}
+
+// It has the true allowance of everyone who has ticked a subject.
+pub spec fn are_all_allowances(db: State, allowances: Map<Text, Int>) -> Bool {
+  (every key, _ in db.interests.contents() { allowances.has(key.1) })
+    and every id, theirs in allowances { theirs == allowance(db, id) }
 }
 
 spec fn pair_of(found: Match, speaker_id: Text) -> Pair {
@@ -123,6 +134,67 @@ proof fn counts_each_once(db: State, calendar: Calendar, earlier: [Match], wish:
   prove fairness.number(db, calendar, pairs, wish.subject_id) == wish.number + suggested.size
 }
 
+// It adds one for the learner too, which is right since each is a new subject for them.
+proof fn counts_each_subject_once(db: State, calendar: Calendar, earlier: [Match], id: Text) {
+  require are_true(db, calendar, earlier)
+  claim fairness.subjects_studied(db, pairs_of(earlier), id)
+    == terms.subjects_studied(db, id) + matching.suggested_to(earlier, id)
+
+  (all, pairs) = (terms.every_subject(db), pairs_of(earlier))
+  met = earlier.filter(found => found.speaker_id is not none and found.wish.learner_id == id)
+  subjects = met.map(found => found.wish.subject_id)
+  prove every pair in pairs { terms.may_be_suggested(db, pair) }
+  prove every subject_id: Text {
+    subjects.has(subject_id) == fairness.is_suggested(pairs, subject_id, id)
+  }
+
+  prove every subject_id in subjects {
+    all.has(subject_id) and not terms.studies(db, subject_id, id)
+  }
+
+  prove subjects.all_distinct(it => it)
+  suggested = all.filter(subject_id => fairness.is_suggested(pairs, subject_id, id))
+  pigeonhole(subjects, it => it, suggested)
+  pigeonhole(suggested, it => it, subjects)
+}
+
+pub spec fn are_within_limits(matches: [Match]) -> Bool {
+  every i, found in matches { matching.keeps_limit(matches[..i], found) }
+}
+
+// A learner who has reached their limit stays there.
+proof fn stays_at_limit(db: State, calendar: Calendar, matches: [Match], at: Int, end: Int) {
+  require are_true(db, calendar, matches), are_within_limits(matches)
+  require 0 <= at < end <= matches.size, matches[at].is_at_limit
+  claim fairness.is_at_limit(db, pairs_of(matches[..end]), matches[at].wish.learner_id)
+  claim matching.suggested_to(matches[..end], matches[at].wish.learner_id)
+    >= matches[at].wish.allowance
+
+  counts_each_subject_once(db, calendar, matches[..end], matches[at].wish.learner_id)
+}
+
+// So nobody is suggested more subjects than their allowance.
+proof fn stays_within(db: State, calendar: Calendar, matches: [Match], id: Text) {
+  require are_true(db, calendar, matches), are_within_limits(matches)
+  decreases matches.size
+  claim matching.suggested_to(matches, id) <= max(0, allowance(db, id))
+
+  if matches.size > 0 { stays_within(db, calendar, matches[..matches.size - 1], id) }
+}
+
+pub proof fn keeps_limits(db: State, calendar: Calendar, matches: [Match]) {
+  require are_true(db, calendar, matches), are_within_limits(matches)
+  claim fairness.fit_the_limits(db, pairs_of(matches))
+
+  pairs = pairs_of(matches)
+  prove every pair in pairs {
+    fairness.subjects_studied(db, pairs, pair.learner_id) <= terms.study_limit(db, pair.learner_id)
+  } by {
+    counts_each_subject_once(db, calendar, matches, pair.learner_id)
+    stays_within(db, calendar, matches, pair.learner_id)
+  }
+}
+
 // The pair at `at` comes ahead of the wish of any later match.
 proof fn comes_first(
   db: State,
@@ -173,7 +245,9 @@ proof fn spares_at(
 
   spec pairs = pairs_of(matches)
   claim every unmet in matches[..source(matches, at)] {
-    unmet.speaker_id is not none or not unmet.wish.speaker_ids.has(pairs[at].speaker_id)
+    unmet.speaker_id is not none
+      or unmet.is_at_limit
+      or not unmet.wish.speaker_ids.has(pairs[at].speaker_id)
   }
 
   claim every speaker_id: Text {
@@ -217,6 +291,7 @@ pub proof fn spares_places(
     are_true(db, calendar, matches),
     matching.are_in_order(matches)
   require are_all_wishes(db, calendar, matches.map(found => found.wish))
+  require are_within_limits(matches)
   require every i, found in matches { matching.spares_places(before, matches[..i], found) }
   claim fairness.give_places_to_the_rarest(db, calendar, pairs_of(matches))
   claim fairness.waste_no_place(db, pairs_of(matches))
@@ -241,11 +316,17 @@ pub proof fn spares_places(
           and pairs[at].speaker_id == missed.speaker_id
           and fairness.takes_free_place(db, pairs, at) {
         fairness.comes_first(db, calendar, pairs, at, missed)
+          or fairness.is_at_limit(db, pairs[..at], missed.learner_id)
       }
     }
   } by {
     spares_at(db, calendar, matches, before, at)
-    comes_first(db, calendar, matches, at, unmet_at(db, calendar, matches, missed), missed)
+    unmet = unmet_at(db, calendar, matches, missed)
+    if unmet < source(matches, at) {
+      stays_at_limit(db, calendar, matches, unmet, source(matches, at))
+    } else {
+      comes_first(db, calendar, matches, at, unmet, missed)
+    }
   }
 }
 
@@ -271,16 +352,16 @@ pub proof fn shares_fairly(
 ) {
   require are_all_places(db, before)
   require are_all_wishes(db, calendar, matches.map(found => found.wish))
-  require every found in matches {
-    if found.speaker_id is some(id) { found.wish.speaker_ids.has(id) }
-  }
-
+  require are_true(db, calendar, matches),
+    matching.are_in_order(matches),
+    are_within_limits(matches)
   require matching.are_filled_by(matches, before, after)
   require matching.none_is_overfilled(matches, after)
   require matching.none_is_passed_over(matches, after)
   claim every pair in pairs_of(matches) { terms.may_be_suggested(db, pair) }
   claim fairness.fit_the_places(db, pairs_of(matches))
   claim fairness.miss_nobody(db, pairs_of(matches))
+  claim fairness.give_limits_to_the_rarest(db, calendar, pairs_of(matches))
 
   pairs = pairs_of(matches)
   prove every found in matches { is_true(db, calendar, found.wish) }
@@ -303,22 +384,42 @@ pub proof fn shares_fairly(
     )
   }
 
-  // Whoever is left out had a wish that went unmet, so `none_is_passed_over` applies to them.
+  // Whoever is left out had a wish that went unmet. Unless that was for their limit,
+  // `none_is_passed_over` applies to them.
   prove every missed: Pair {
-    if fairness.is_left_out(db, pairs, missed) {
-      any unmet in matches {
-        unmet.speaker_id is none
-          and pair_of(unmet, missed.speaker_id) == missed
-          and unmet.wish.speaker_ids.has(missed.speaker_id)
-      }
+    if fairness.is_left_out(db, pairs, missed)
+        and not fairness.would_lack_place(db, pairs, missed) {
+      matches[unmet_at(db, calendar, matches, missed)].is_at_limit
     }
+  } by {
+    prove after.get(missed.speaker_id) is some(theirs)
+      and theirs.capacity == terms.capacity(db, missed.speaker_id)
+      and theirs.has_room_for(missed.learner_id)
   }
 
   prove every missed: Pair {
-    if fairness.is_left_out(db, pairs, missed) {
-      after.get(missed.speaker_id) is some(theirs)
-        and theirs.capacity == terms.capacity(db, missed.speaker_id)
-        and not theirs.has_room_for(missed.learner_id)
+    if fairness.is_left_out(db, pairs, missed)
+        and not fairness.would_lack_place(db, pairs, missed) {
+      fairness.is_at_limit(db, pairs, missed.learner_id)
+    }
+  } by {
+    stays_at_limit(db, calendar, matches, unmet_at(db, calendar, matches, missed), matches.size)
+  }
+
+  prove every missed: Pair {
+    every at in 0..pairs.size {
+      if fairness.is_left_out(db, pairs, missed)
+          and not fairness.would_lack_place(db, pairs, missed)
+          and pairs[at].learner_id == missed.learner_id {
+        fairness.comes_first(db, calendar, pairs, at, missed)
+      }
+    }
+  } by {
+    unmet = unmet_at(db, calendar, matches, missed)
+    if unmet < source(matches, at) {
+      stays_at_limit(db, calendar, matches, unmet, source(matches, at))
+    } else {
+      comes_first(db, calendar, matches, at, unmet, missed)
     }
   }
 }

@@ -98,6 +98,11 @@ pub fn State.study_limit_of(self, learner_id: Str) -> StudyLimit {
 }
 
 pub fn State.latest_lesson(self, pairing_id: Str) -> Date? {
+  claim if result is some(latest) { @lessons.row((pairing_id, latest)) is not none }
+  claim every day: Date {
+    if @lessons.row((pairing_id, day)) is not none { result is some(latest) and day <= latest }
+  }
+
   @lessons.all().under(pairing_id).reversed().limit(1).keys().first().map(key => key.1)
 }
 

@@ -20,6 +20,11 @@ pub fn of(db: State, learner_id: Str) -> Studies {
   claim result.subjects.size == terms.subjects_studied(db, learner_id)
 
   subjects = Set.of(open_subjects(db, learner_id))
+  proof terms.size_is_count(
+    subjects,
+    terms.every_subject(db),
+    id => terms.studies(db, id, learner_id),
+  )
   Studies { limit: db.study_limit_of(learner_id), subjects }
 }
 

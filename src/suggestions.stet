@@ -66,8 +66,10 @@ fn board_of(db: State, calendar: Calendar, accounts: Members, user: User) -> Boa
   claim succeeds and every pair in pairs_on(result) { terms.may_be_suggested(db, pair) }
   claim succeeds and fairness.are_rarest_first(db, calendar, pairs_on(result))
   claim succeeds and fairness.fit_the_places(db, pairs_on(result))
+  claim succeeds and fairness.fit_the_limits(db, pairs_on(result))
   claim succeeds and fairness.miss_nobody(db, pairs_on(result))
   claim succeeds and fairness.give_places_to_the_rarest(db, calendar, pairs_on(result))
+  claim succeeds and fairness.give_limits_to_the_rarest(db, calendar, pairs_on(result))
   claim succeeds and fairness.waste_no_place(db, pairs_on(result))
 
   // The screen puts each suggestion under its subject, so this is the order that it shows.

@@ -234,3 +234,16 @@ pub proof fn takes_one_place(before: State, after: State, speaker_id: Str, learn
     pigeonhole(holding, id => id, held + [learner_id])
   }
 }
+
+// If this is the only subject that the learner has gained, they've one more at most.
+pub proof fn adds_one_subject(before: State, after: State, subject_id: Text, id: Str) {
+  require every other: Text {
+    if studies(after, other, id) { other == subject_id or studies(before, other, id) }
+  }
+
+  claim subjects_studied(after, id) <= subjects_studied(before, id) + 1
+
+  had = every_subject(before).filter(other => studies(before, other, id))
+  has = every_subject(after).filter(other => studies(after, other, id))
+  pigeonhole(has, it => it, had + [subject_id])
+}

@@ -4,7 +4,7 @@ import ./fairness
 import ./introductions
 import ./matching { Match, Wish }
 import ./places { Places }
-import ./plan_proof { are_all_lines, are_all_places, is_true, pairs_of }
+import ./plan_proof { are_all_allowances, are_all_lines, are_all_places, is_true, pairs_of }
 import ./queue_proof { are_lines, is_line }
 import ./rarity
 import ./records { Pair }
@@ -20,8 +20,10 @@ pub fn plan(db: State, calendar: Calendar) -> List<Match> {
   claim every pair in pairs { terms.may_be_suggested(db, pair) }
   claim fairness.are_rarest_first(db, calendar, pairs)
   claim fairness.fit_the_places(db, pairs)
+  claim fairness.fit_the_limits(db, pairs)
   claim fairness.miss_nobody(db, pairs)
   claim fairness.give_places_to_the_rarest(db, calendar, pairs)
+  claim fairness.give_limits_to_the_rarest(db, calendar, pairs)
   claim fairness.waste_no_place(db, pairs)
 
   var free = all_places(db)
@@ -34,6 +36,7 @@ pub fn plan(db: State, calendar: Calendar) -> List<Match> {
     plan_proof.keeps_order(db, calendar, matches)
     plan_proof.spares_places(db, calendar, matches, before)
     plan_proof.shares_fairly(db, calendar, matches, before, free)
+    plan_proof.keeps_limits(db, calendar, matches)
   }
 
   matches
@@ -53,6 +56,8 @@ fn all_places(db: State) -> Map<Text, Places> {
 
 // How many more subjects each person who has ticked one can be introduced for.
 fn all_allowances(db: State) -> Map<Text, Int> {
+  claim are_all_allowances(db, result)
+
   var allowances = Map<Text, Int>()
   for (_, id) in db.interests.all().keys() {
     if allowances.has(id) { continue }
@@ -78,6 +83,7 @@ fn for_subject(
   subject_id: Str,
 ) -> List<Wish> {
   proved require db.subjects.row(subject_id) is not none
+  proved require are_all_allowances(db, allowances)
   claim is_line(result)
   claim every wish in result {
     wish.subject_id == subject_id and is_true(db, calendar, wish)
@@ -101,6 +107,7 @@ fn for_subject(
       hopefuls[..done].has(wish.learner_id)
         and db.interests.row((subject_id, wish.learner_id)) == wish.ticked_at
         and wish.number == number
+        and allowances.get(wish.learner_id) == wish.allowance
         and wish.rarity == counted
     }
 
