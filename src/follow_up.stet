@@ -11,6 +11,7 @@ import ./quiet
 import ./rarity
 import ./records { Departure, Pair, Pairing }
 import ./state { State, database }
+import ./terms
 
 const days_to_answer = 14
 
@@ -19,17 +20,47 @@ pub type Reason = quiet | unanswered | someone_to_tell
 // `since` is the day from which it has been due.
 pub data Due { id: Text, pairing: Pairing, reason: Reason, since: Date }
 
+// It has the pairings that need following up, and no others.
+spec fn are_all_due(db: State, calendar: Calendar, listed: [Due]) -> Bool {
+  (every it in listed {
+    db.pairings.row(it.id) == it.pairing and terms.needs_follow_up(db, calendar, it.id, it.pairing)
+  })
+    and every id, pairing in db.pairings.contents() {
+      if terms.needs_follow_up(db, calendar, id, pairing) {
+        any it in listed { it.id == id }
+      }
+    }
+}
+
 pub fn all_due(db: State, calendar: Calendar) -> List<Due> {
-  db.pairings.all().to_list().filter_map(((id, pairing)) => due(db, calendar, id, pairing))
+  claim are_all_due(db, calendar, result)
+
+  rows = db.pairings.all().to_list()
+  prove every id, pairing in db.pairings.contents() { rows.has((id, pairing)) }
+  var found = List<Due>()
+  for done, (id, pairing) in rows {
+    invariant every (earlier_id, earlier) in rows[..done] {
+      if terms.needs_follow_up(db, calendar, earlier_id, earlier) {
+        any it in found { it.id == earlier_id }
+      }
+    }
+
+    if due(db, calendar, id, pairing) is some(entry) { found.push(entry) }
+  }
+
+  found
 }
 
 fn due(db: State, calendar: Calendar, id: Str, pairing: Pairing) -> Due? {
+  claim (result is not none) == terms.needs_follow_up(db, calendar, id, pairing)
+  claim if result is some(found) { found.id == id and found.pairing == pairing }
+
   (reason, since): (Reason, Date) = match pairing.stage {
     :learning => (:quiet, try quiet.since(db, calendar, id, pairing))
     :waiting =>
       (:unanswered, try calendar.reached(calendar.day_of(pairing.introduced_at), days_to_answer))
     :departed if not db.told.has(id) and is_either_here(db, pairing.pair) =>
-      (:someone_to_tell, calendar.day_of(try pairing.ended_at))
+      (:someone_to_tell, calendar.day_of(pairing.ended_at else panic("it has ended")))
     else => return none
   }
 
@@ -40,11 +71,29 @@ fn is_either_here(db: State, pair: Pair) -> Bool {
   db.is_present(pair.speaker_id) or db.is_present(pair.learner_id)
 }
 
-// And then the earliest introduced.
+// Its subject is rarer, or else as rare and it was introduced no later.
+spec fn may_precede(db: State, calendar: Calendar, first: Pairing, second: Pairing) -> Bool {
+  (first_id, second_id) = (first.pair.subject_id, second.pair.subject_id)
+  terms.is_as_rare(db, calendar, first_id, second_id)
+    and if terms.is_as_rare(db, calendar, second_id, first_id) {
+      first.introduced_at <= second.introduced_at
+    }
+}
+
 fn rarest_first(db: State, calendar: Calendar) -> List<Due> {
+  claim are_all_due(db, calendar, result)
+  claim every j, later in result {
+    every i in 0..j { may_precede(db, calendar, result[i].pairing, later.pairing) }
+  }
+
   found = all_due(db, calendar)
   subject_ids = Set.of(found.map(it => copy it.pairing.pair.subject_id)).keys()
   rarities = Map.of(subject_ids, id => (copy id, rarity.of(db, calendar, id)))
+  prove every id, counted in rarities {
+    counted.teachers == terms.teacher_count(db, id)
+      and counted.people() == terms.people_count(db, calendar, id)
+  }
+
   found.sorted_by(it => {
     counted = rarities[it.pairing.pair.subject_id]
     (counted.people(), counted.teachers, it.pairing.introduced_at)

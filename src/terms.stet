@@ -103,6 +103,30 @@ pub spec fn may_cut_ties(db: State, id: Str, pairing_id: Str) -> Bool {
     and not holds_place(db, saved.pair.learner_id, saved.pair.speaker_id)
 }
 
+pub spec fn may_record_lesson(
+  db: State,
+  calendar: Calendar,
+  id: Str,
+  pairing_id: Str,
+  day: Date,
+) -> Bool {
+  db.pairings.row(pairing_id) is some(saved)
+    and (id == saved.pair.speaker_id or id == saved.pair.learner_id)
+    and saved.stage is :learning
+    and saved.accepted_at is some(accepted_at)
+    and calendar.zone.to_local(accepted_at).date <= day <= calendar.today
+    and db.lessons.row((pairing_id, day)) is none
+}
+
+pub spec fn needs_follow_up(db: State, calendar: Calendar, id: Str, pairing: Pairing) -> Bool {
+  introduced_on = calendar.zone.to_local(pairing.introduced_at).date
+  is_quiet(db, calendar, id, pairing)
+    or (pairing.stage is :waiting and time.days_between(introduced_on, calendar.today) >= 14)
+    or (pairing.stage is :departed
+      and db.told.row(id) is none
+      and (is_here(db, pairing.pair.speaker_id) or is_here(db, pairing.pair.learner_id)))
+}
+
 pub spec fn is_between(pair: Pair, first_id: Str, second_id: Str) -> Bool {
   (pair.speaker_id == first_id and pair.learner_id == second_id)
     or (pair.speaker_id == second_id and pair.learner_id == first_id)
