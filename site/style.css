@@ -95,7 +95,11 @@ label.choice { display: flex; align-items: start; gap: 0.75rem; padding: 1rem; f
 /* Follow up */
 .follow-up > header > div { flex: 1 1 10rem; min-width: 0; overflow-wrap: anywhere }
 .follow-up h2 { margin: 0; font-size: 1.35rem }
+.follow-up > * { margin-block: 0 }
 .follow-up .person { --gap: 0.5rem }
+
+/* The table of pairings has too many columns for each cell to keep to one line. */
+td.folds { white-space: normal }
 
 /* A pairing */
 .badge.passed-on { color: var(--background); background: var(--foreground) }

@@ -12,14 +12,14 @@ view PairingsScreen() at "/pairings" in Shell {
   live stage_options =
     Status.all.map(status => FilterOption { value: status.name, label: status.label })
   live columns = [
-    data_table.column("subject", "Subject", cell_class: "wrap"),
-    data_table.column("language", "Language", filter: true),
-    data_table.column("speaker.name", "Speaker"),
-    data_table.column("learner.name", "Learner"),
+    data_table.column("subject", "Subject", cell_class: "folds"),
+    data_table.column("language", "Language", filter: true, cell_class: "folds"),
+    data_table.column("speaker.name", "Speaker", cell_class: "folds"),
+    data_table.column("learner.name", "Learner", cell_class: "folds"),
     data_table.column("status", "Stage", options: @stage_options),
     data_table.column("introduced_at", "Introduced", searchable: false),
     data_table.column("latest_lesson", "Latest lesson", searchable: false),
-    data_table.column("total_minutes", "Total time", searchable: false),
+    data_table.column("total_minutes", "Total time", cell_class: "folds", searchable: false),
   ]
   live table = data_table.table(@all, pairing => pairing.id, @columns)
 
