@@ -104,7 +104,7 @@ test "a member can tell a subject's counts, but not who is counted or what place
     offering = Server.teaching.set_open(songs, true)
     ticking = Server.learning.set_interest(songs, true)
     _ = worlds.secretly_either(
-      owner: archive.coordinator,
+      owner: if secret is :how_many_subjects { bo.client } else { archive.coordinator },
       outsiders: [copy colleague.client, copy classmate.client, anonymous()],
       () => match secret {
         :who_offers => ann.client.post_call(offering)
