@@ -1,8 +1,10 @@
 # Notes
 
 ## Open questions
-- Should "hoping to learn" still count those who are waiting for an answer? It does, as before, though
-  a subject's page now lists them apart from those who are hoping.
+- What should a merge do with someone who has withdrawn one of the two subjects and teaches the other?
+  It's refused, since it would either undo their withdrawal (rule 3) or withdraw a subject for them
+  (rule 8). It stays refused until they withdraw the other too, which they can't do once they've left
+  or died. Should such a speaker be able to agree to teach the merged subject?
 
 ## Rules that must always hold
 1. Only the speaker can accept a learner, decline them or declare them ready. A coordinator or an
@@ -10,7 +12,7 @@
 2. Nobody is declared ready unless that speaker accepted them first. A pairing that's over stays over.
 3. A subject that a speaker has withdrawn stays withdrawn. It's never suggested for them again, and
    nobody is introduced to them for it, even by hand. It can be renamed, but no other subject in its
-   language can take a name that it has had since.
+   language can take a name that it has had since. If it's merged, all this goes for the kept subject.
 4. A subject's rarity is its living teachers plus its current learners. A learner is current only
    while they have a learning pairing in it that isn't quiet. Each person counts once, however many
    pairings they have. Someone who both teaches and learns it counts as a teacher.
@@ -23,7 +25,7 @@
    learner has ticked it. Nobody is paired with themselves.
 7. Nobody is introduced to a speaker who has no place for them.
 8. Only you choose what you teach, what you'd like to learn, how many learners you can take and how
-   many subjects you can study at once.
+   many subjects you can study at once. A merge only carries your choices over to the kept subject.
 9. You can only teach a subject if a coordinator has confirmed that you're fluent in its language, or
    one of its teachers has declared you ready.
 10. Someone who has died or left is never counted, suggested or introduced.
@@ -49,6 +51,8 @@
 20. No introduction takes a learner past their limit, and nor would following all the suggestions. A
     subject counts once toward it while they have an open pairing in it as its learner, even a quiet
     one. A second teacher for such a subject is allowed, even past the limit.
+21. Only a coordinator or an admin merges subjects, and a merge is made whole or not at all.
+22. A merge loses no pairing, lesson or note. All that it changes in a pairing is the subject.
 
 ### Who may see and do what
 | Who | Sees | Does |
@@ -58,7 +62,7 @@
 | Either of a pair | The other's name and introduction. Their contact details once the speaker has accepted, unless the lessons are ended early or either stops keeping in touch. Their notebook and lessons | Writes in the notebook, and removes their own notes. Records lessons, and removes any of them. Stops keeping in touch, once the learner is ready |
 | A teacher | The learners who are introduced to them | Offers, pauses and withdraws subjects, and sets their places. Accepts, declines, ends lessons and declares ready |
 | A confirmed speaker | The same | The same, for any subject in their language. Adds subjects to it |
-| A coordinator | Everyone, their email addresses and contact details, every pairing and its lessons, the suggestions and Follow up. No notebook but their own | Keeps the languages and subjects, confirms speakers, introduces pairs, takes back an unanswered introduction, invites members, records that one has left or died, and presses "Told them" |
+| A coordinator | Everyone, their email addresses and contact details, every pairing and its lessons, the suggestions and Follow up. No notebook but their own | Keeps the languages and subjects, merges subjects, confirms speakers, introduces pairs, takes back an unanswered introduction, invites members, records that one has left or died, and presses "Told them" |
 | An admin | The same | The same, and gives out roles |
 
 ## Other rules that a user would notice
@@ -87,6 +91,7 @@
   isn't suggested another teacher for the subject. It's marked "Quiet" in place of "Learning".
 - A subject's page shows coordinators each learner once, under the first that fits of current, quiet,
   waiting and hoping, with all their open pairings in it. Someone who teaches it is only a teacher.
+- "Hoping to learn" counts just those who are listed there as hoping, so not those who are waiting.
 - Follow up lists quiet pairings, introductions that are unanswered from the 14th day after they were
   made, and pairings that a death or a leaving ended, however long ago. The rarest subject is first,
   and then the earliest introduced. An entry's "since" is the day that it became due. Nothing is
@@ -118,6 +123,16 @@
   has left or died can't be confirmed.
 - A coordinator can remove a subject only if nobody has ever offered it, and nobody has it ticked. A
   language can be renamed, but not removed.
+- A duplicate is merged into another subject in its language, after a warning that names both. That
+  can't be undone, and nobody is mailed. It's refused if either has been renamed since the warning.
+- The kept subject has its own name and description, and gets the duplicate's teachers, withdrawals,
+  ticks, pairings and set-aside pairs. Someone who has paused one and is taking learners for the other
+  goes on taking them. Of two ticks, the earlier counts.
+- A merge is refused while a speaker and a learner have an open pairing in each of the two subjects,
+  or if anyone has withdrawn one and teaches the other, even paused. The reason names them.
+- No other subject in the language can take a duplicate's name, or one that it was keeping from others.
+  The kept subject can. The names are only freed if that is removed, as one that nobody uses can be.
+- A duplicate's address, and a press on a screen that still shows it, say that it has been merged.
 - A subject is marked "No teacher", or else "Last voice" with one person, "Few voices" with up to
   four, and "Still shared" with more.
 - A pair can write in their notebook from being accepted, and still can once the learner is ready. If
