@@ -51,13 +51,13 @@ export query of_subject(_: Staff, now: Now, subject_id: Text) -> Keepers {
   quiet_ids = Set.of(rarity.learners_at(db, subject_id, :learning))
     .keys()
     .filter(id => not counted.teachers.has(id) and not counted.learners.has(id))
-  hopefuls = learners(db, calendar, accounts, subject_id, rarity.hopefuls(db, subject_id))
+  others = learners(db, calendar, accounts, subject_id, rarity.not_yet_accepted(db, subject_id))
   Keepers {
     teachers: teachers.sorted_by(it => Int(it.standing)),
     current: learners(db, calendar, accounts, subject_id, counted.learners.keys()),
     quiet: learners(db, calendar, accounts, subject_id, quiet_ids),
-    waiting: hopefuls.filter(it => not it.waiting_for.is_empty()),
-    hoping: hopefuls.filter(it => it.waiting_for.is_empty()),
+    waiting: others.filter(it => not it.waiting_for.is_empty()),
+    hoping: others.filter(it => it.waiting_for.is_empty()),
   }
 }
 

@@ -35,7 +35,7 @@ test "a coordinator sees who teaches a subject, who taught them, and who is lear
       "Hoping", "ed", "Hoping for a teacher",
     ]
     expect office.is_visible("2 teachers, 1 learner")
-      and office.is_visible("2 more hoping to learn")
+      and office.is_visible("1 more hoping to learn")
 
     expect not ed.client.open_tab("/subjects/{boats}").has_text(css("main"), "eve")
     expect ed.client.send(Server.keepers.of_subject(boats)) fails e and e.kind is :forbidden

@@ -112,9 +112,25 @@ pub fn learners_at(db: State, subject_id: Str, stage: Stage) -> List<Text> {
     .map(it => copy it.pair.learner_id)
 }
 
+// Those who have ticked the subject and have no open pairing in it, in the order that they ticked
+// it.
+pub fn hopefuls(db: State, subject_id: Str) -> List<Text> {
+  claim are_in_tick_order(db, subject_id, result)
+  claim every id: Text {
+    result.has(id)
+      == (db.interests.row((subject_id, id)) is not none
+        and db.offers.row((subject_id, id)) is none
+        and terms.is_here(db, id)
+        and not terms.studies(db, subject_id, id))
+  }
+
+  introduced = Set.of(learners_at(db, subject_id, :waiting))
+  not_yet_accepted(db, subject_id).filter(id => not introduced.has(id))
+}
+
 // Those who have ticked the subject and neither teach it nor have been accepted for it, in the
 // order that they ticked it. A quiet pairing's learner has a teacher, so isn't one of these.
-pub fn hopefuls(db: State, subject_id: Str) -> List<Text> {
+pub fn not_yet_accepted(db: State, subject_id: Str) -> List<Text> {
   claim are_in_tick_order(db, subject_id, result)
   claim every id: Text {
     result.has(id)

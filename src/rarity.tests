@@ -75,6 +75,30 @@ test "the first screen has the rarest subjects first, with the right figures and
   })
 }
 
+test "someone who is waiting for an answer isn't counted as hoping, on any screen" with test_tabs {
+  play(() => {
+    archive = open_archive()
+    songs = archive.add_subject("Songs")
+    ann = archive.add_speaker("ann", [songs])
+    (bo, _) = (add_learner("bo", [songs]), add_learner("cy", [songs]))
+    expect_hoping(archive, songs, ["bo", "cy"])
+    id = archive.introduce(songs, ann, bo)
+    expect_hoping(archive, songs, ["cy"])
+    ann.take_step(id, :decline)
+    expect_hoping(archive, songs, ["bo", "cy"])
+  })
+}
+
+// For an archive with one subject.
+fn expect_hoping(archive: Archive, subject_id: Str, names: [Text]) {
+  tab = archive.coordinator.open_tab("/")
+  expect tab.texts(css("tbody td")).last() == "{names.size}"
+  tab.visit("/subjects/{subject_id}")
+  expect tab.is_visible("{names.size} more hoping to learn")
+  expect tab.texts(css("[aria-label='Hoping learners'] strong")) == names
+  tab.close()
+}
+
 test "a subject has few voices with four people, and is still shared with five" with test_tabs {
   play(() => {
     archive = open_archive()

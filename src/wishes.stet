@@ -97,7 +97,6 @@ fn for_subject(
 
   (counted, teachers) = (rarity.of(db, calendar, subject_id), rarity.teachers_of(db, subject_id))
   hopefuls = rarity.hopefuls(db, subject_id)
-  introduced = Set.of(rarity.learners_at(db, subject_id, :waiting))
   number = rarity.with_waiting(db, calendar, subject_id)
 
   var wishes = List<Wish>()
@@ -112,10 +111,9 @@ fn for_subject(
     }
 
     invariant every id in hopefuls[..done] {
-      introduced.has(id) or any wish in wishes { wish.learner_id == id }
+      any wish in wishes { wish.learner_id == id }
     }
 
-    if introduced.has(learner_id) { continue }
     speaker_ids =
       teachers.filter(speaker_id => may_suggest(db, Pair { subject_id, speaker_id, learner_id }))
     ticked_at = db.interests.get((subject_id, learner_id)) else panic("a hopeful has ticked it")
