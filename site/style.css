@@ -23,6 +23,13 @@ nav .count {
 @media (width < 48rem) {
   nav .count { position: absolute; top: 0.1rem; inset-inline-start: 55% }
 }
+/* A coordinator's eight links run together in a phone's one row. What's above them makes room. */
+@media screen and (width < 34rem) {
+  nav.two-rows { display: grid; grid-template: 1fr 1fr / repeat(4, 1fr); gap: 0; height: var(--two-rows) }
+  :root:has(.two-rows) { --two-rows: calc(6.25rem + env(safe-area-inset-bottom)); scroll-padding-bottom: var(--two-rows) }
+  :root:has(.two-rows) main { margin-bottom: 2.75rem }
+  :root:has(.two-rows) :is(.toasts, #notices) { margin-bottom: var(--two-rows) }
+}
 .me > a { display: flex; align-items: center; gap: 0.5rem; min-width: 0; color: inherit; text-decoration: none }
 
 /* Parts that several screens use */

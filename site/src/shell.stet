@@ -32,7 +32,7 @@ pub view Shell(children: view()) in Layout {
 }
 
 view Navigation(is_coordinator: Bool, waiting: Attention) {
-  <nav>
+  <nav class.two-rows={is_coordinator}>
     <NavLink href="/" label="Subjects"><Icon name={icons.library_big}/></NavLink>
     <NavLink href="/learn" label="Learn"><Icon name={icons.sprout}/></NavLink>
     <NavLink href="/teach" label="Teach" count={waiting.requests}>
@@ -61,7 +61,7 @@ view NavLink(label: Str, count: Int = 0, children: view(), ...a) {
 
   <a aria-current={if @is_current { "page" }} ...>
     children()
-    {label}
+    <span>{label}</span>
     if count > 0 { <span class="count">{count}</span> }
   </a>
 }
