@@ -74,6 +74,13 @@ pub fn withdrawn_subjects_keep_names(before: State, after: State) -> Bool {
   })
 }
 
+pub fn former_titles_stay(before: State, after: State) -> Bool {
+  after.subjects.all_changes(before.subjects, (_, was, now) => {
+    (some(earlier), some(later)) = (was, now) else return true
+    earlier.former_titles.all(title => later.former_titles.has(title))
+  })
+}
+
 // The one exception is that declaring a learner ready gives them the subject, paused.
 pub fn offers_are_own(before: State, after: State, user_id: Str) -> Bool {
   after.offers.all_changes(before.offers, (key, was, now) => {

@@ -269,6 +269,12 @@ pub State is saved_state.Stored {
       rules.withdrawn_subjects_keep_names(before, after),
     )
 
+    kept_former_titles = tx.keeps_rule(
+      "a subject never gives up a name that it keeps from the others",
+      rules.former_titles_stay(before, after),
+    )
+    proved require kept_former_titles
+
     kept_offers = tx.keeps_rule(
       "only you choose what you teach, from the subjects that you're trusted with",
       rules.offers_are_own(before, after, tx.user_id),

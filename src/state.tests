@@ -158,6 +158,15 @@ test "a subject that anyone has withdrawn keeps its names from other subjects" {
   expect not is_allowed_from(before, "cora", db => db.subjects.put(id, subject("manx", "Weaving")))
 }
 
+test "a subject never gives up a name that it keeps from the others" {
+  var before = sample_state()
+  saved = Subject { ..subject("manx", "Songs"), former_titles: ["Hymns"] }
+  before.subjects.put("songs", saved)
+  title: records.Title = each("Hymns", "Airs")
+  expect is_allowed_from(before, "cora", db => db.subjects.put("songs", Subject { ..saved, title }))
+  expect not is_allowed_from(before, "cora", db => db.subjects.put("songs", subject("manx", title)))
+}
+
 test "only you choose what you teach, from the subjects that you're trusted with" {
   expect is_allowed("ann", db => db.offers.put(("songs", "ann"), :open))
   expect is_allowed("ann", db => db.offers.put(("fishing", "ann"), :paused))

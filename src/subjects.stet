@@ -133,8 +133,8 @@ export mutation update(_: Staff, edit db: State, id: Text, change: Edit<Wording>
     change.over(Wording { title: saved.title, description: saved.description })
   if naming.key(title) != naming.key(saved.title) {
     check_title_is_free(db, id, saved.language_id, title)
-    saved.former_titles.retain(former => naming.key(former) != naming.key(title))
-    if db.has_been_withdrawn(id) { saved.former_titles.push(saved.title) }
+    is_listed = saved.former_titles.any(former => naming.key(former) == naming.key(saved.title))
+    if db.has_been_withdrawn(id) and not is_listed { saved.former_titles.push(saved.title) }
   }
 
   db.subjects.put(id, records.Subject { ..saved, title, description })
