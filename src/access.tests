@@ -144,6 +144,7 @@ const only_for_coordinators: List<Text> = [
   "/_calls/keepers/*",
   "/_calls/languages/add",
   "/_calls/languages/rename",
+  "/_calls/merging/*",
   "/_calls/pairings/addresses",
   "/_calls/pairings/all",
   "/_calls/speakers/rosters",

@@ -3,6 +3,7 @@ import calls { Edit, ExportCall, Seen }
 import server/scenarios { TestClient }
 import ../share/stages { Step }
 import ./account { signed_in }
+import ./merging { Merge }
 import ./people { Absence, invited }
 import ./profiles { Details }
 import ./records { Capacity, Minutes, Pair, StudyLimit, Title, UserName }
@@ -34,6 +35,20 @@ pub fn Archive.rename_subject(self, id: Str, title: Title) {
   shown = @coordinator.send(Server.subjects.one(id))
   was = Wording { title: shown.title, description: shown.description }
   _ = @coordinator.send(Server.subjects.update(id, Edit.of(was, Wording { ..was, title })))
+}
+
+// The call that confirms a warning which is opened now.
+pub fn Archive.merge_call(self, duplicate_id: Str, kept_id: Str) -> ExportCall<()> {
+  Server.merging.merge(Seen.of(Merge {
+    duplicate_id,
+    duplicate_title: @coordinator.send(Server.subjects.one(duplicate_id)).title,
+    kept_id,
+    kept_title: @coordinator.send(Server.subjects.one(kept_id)).title,
+  }))
+}
+
+pub fn Archive.merge(self, duplicate_id: Str, kept_id: Str) {
+  @coordinator.send(@merge_call(duplicate_id, kept_id))
 }
 
 pub fn new_member(name: Str) -> Member {

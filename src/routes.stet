@@ -10,6 +10,7 @@ import ./keepers
 import ./languages
 import ./learning
 import ./lessons
+import ./merging
 import ./notebook
 import ./notices
 import ./pairings
@@ -40,6 +41,7 @@ pub fn add(edit router: backend.Router) {
   languages.add_routes(edit router)
   learning.add_routes(edit router)
   lessons.add_routes(edit router)
+  merging.add_routes(edit router)
   notebook.add_routes(edit router)
   pairings.add_routes(edit router)
   people.add_routes(edit router)

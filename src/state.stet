@@ -5,6 +5,7 @@ import server/members
 import server/private_rows { Private }
 import server/saved_state
 import server/store
+import ./merge_rules
 import ./records {
   Capacity, Departure, Fluency, Language, LanguageIndexes, Minutes, Note, NoteIndexes, Offer,
   OfferIndexes, Pair, Pairing, PairingIndexes, Profile, StudyLimit, Subject, SubjectIndexes,
@@ -22,6 +23,7 @@ pub type State {
   pub languages: store.Table<Text, Language, store.InMemory, LanguageIndexes> = store.Table(),
   pub speakers: store.Table<(Text, Text), Fluency> = store.Table(),  // by person and language
   pub subjects: store.Table<Text, Subject, store.InMemory, SubjectIndexes> = store.Table(),
+  pub merges: store.Table<Text, Text> = store.Table(),  // the kept subject's id, by the duplicate's
 
   // By subject and teacher.
   pub offers: store.Table<(Text, Text), Offer, store.InMemory, OfferIndexes> = store.Table(),
@@ -154,6 +156,7 @@ pub State is saved_state.Stored {
       languages,
       speakers,
       subjects: _,
+      merges,
       offers,
       capacities,
       interests,
@@ -168,6 +171,21 @@ pub State is saved_state.Stored {
     } = after
 
     is_coordinator = tx.role >= Role.coordinator.rank()
+
+    // A merge moves other people's rows, which the rules after these two forbid. So it has its own,
+    // which say everything that it changes.
+    is_merge = not merges.all_changes(before.merges, (_, _, _) => false)
+    if is_merge {
+      kept_mergers = tx.keeps_rule("only a coordinator merges subjects", is_coordinator)
+      proved require kept_mergers
+
+      kept_merges = tx.keeps_rule(
+        "a merge is made whole, and changes nothing else",
+        merge_rules.is_whole(before, after),
+      )
+      proved require kept_merges
+      return
+    }
 
     kept_calendar = tx.keeps_rule(
       "no member changes the archive's calendar",

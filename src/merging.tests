@@ -1,0 +1,172 @@
+import test_tabs { css }
+import server/scenarios { checkpoint, kill, start, wait }
+import ./account { signed_in }
+import ./community { Archive, Member, add_learner, open_archive, pair_of }
+import ./days { day, go_to }
+import ./follow_up { listed }
+import ./main { play }
+import ./rarity { counts }
+import ./records { Offer }
+import ./subjects { Wording }
+import ./suggestions { suggested }
+import ./teaching
+import ./learning
+import ./pairings
+import ./notebook
+import ./lessons
+import ./people
+import ./languages
+
+with scenarios
+
+pub data Split { archive: Archive, terms: Text, words: Text }
+
+pub fn open_split() -> Split {
+  coordinator = signed_in("admin")
+  language_id = coordinator.send(Server.languages.add("Gaelic"))
+  terms = Wording { title: "Fishing terms", description: "Nets and marks." }
+  words = Wording { title: "Fishing words", description: "What the crews say." }
+  Split {
+    terms: coordinator.send(Server.subjects.add(language_id, terms)),
+    words: coordinator.send(Server.subjects.add(language_id, words)),
+    archive: Archive { coordinator, language_id },
+  }
+}
+
+fn titles(archive: Archive) -> List<Text> {
+  archive.coordinator.send(Server.subjects.list()).map(it => Text(it.title)).sorted()
+}
+
+fn offers(member: Member) -> List<(Text, Offer?)> {
+  member.client.send(Server.teaching.own()).subjects.map(it => (Text(it.subject.title), it.offer))
+}
+
+test "a merge leaves one subject with both's teachers, mails nobody, and keeps the duplicate's name"
+    with test_tabs {
+  play(() => {
+    Split { archive, terms, words } = open_split()
+    (_, eve) = (archive.add_speaker("ann", [terms]), archive.add_speaker("eve", [words]))
+    tab = eve.client.open_tab("/")
+    expect tab.texts(css("tbody .badge")) == ["Last voice", "Last voice"]
+    wait(1m)
+    since = checkpoint()
+    archive.merge(words, terms)
+    wait(1m)
+    expect since.outgoing_calls("MAIL").is_empty()
+    if each(false, true) {
+      kill()
+      start([])
+    }
+
+    tab.visit("/")
+    expect tab.texts(css("tbody :is(.title, .badge)")) == ["Fishing terms", "Few voices"]
+    tab.click("Fishing terms")
+    expect tab.is_visible("Nets and marks.") and tab.is_visible("2 teachers, 0 learners")
+    tab.visit("/teach")
+    expect tab.texts(css("main .title")) == ["Fishing terms"] and tab.is_visible("Taking learners")
+    expect add_learner("bo", []).client.send(Server.learning.choices()).size == 1
+
+    expect archive.add_subject("fishing words") fails e
+      and e.message == "That's an earlier name of “Fishing terms”, so it can't be used for another."
+    manx = Archive {
+      ..archive,
+      language_id: archive.coordinator.send(Server.languages.add("Manx")),
+    }
+
+    _ = manx.add_subject("fishing words")
+  })
+}
+
+test "a merged subject stops taking a place from one that's rarer" {
+  play(() => {
+    Split { archive, terms, words } = open_split()
+    songs = archive.add_subject("Songs")
+    _ = (archive.add_speaker("ann", [terms, songs]), archive.add_speaker("eve", [words], places: 0))
+    _ = (add_learner("bo", [terms]), add_learner("cy", [songs]))
+    expect suggested(archive) == ["Fishing terms: ann and bo"]
+    archive.merge(words, terms)
+    expect suggested(archive) == ["Songs: ann and cy"]
+    expect archive.coordinator.send(Server.suggestions.board()).unmatched is [left_out]
+      and left_out.learner.name == "bo"
+      and left_out.holdup is :no_place
+  })
+}
+
+test "of someone's two ticks, the earlier counts" {
+  play(() => {
+    Split { archive, terms, words } = open_split()
+    _ = archive.add_speaker("ann", [terms])
+    (bo, _) = (add_learner("bo", [words]), add_learner("cy", [terms]))
+    bo.client.send(Server.learning.set_interest(terms, true))
+    expect suggested(archive) == ["Fishing terms: ann and cy"]
+    (duplicate, kept, title) =
+      each((words, terms, "Fishing terms"), (terms, words, "Fishing words"))
+    archive.merge(duplicate, kept)
+    expect suggested(archive) == ["{title}: ann and bo"]
+    expect bo.client.send(Server.subjects.one(kept)).hopefuls == 2
+  })
+}
+
+test "pairings move over with their stages, dates, lessons and notebooks" {
+  play(() => {
+    Split { archive, terms, words } = open_split()
+    (_, eve) = (archive.add_speaker("ann", [terms]), archive.add_speaker("eve", [words], places: 2))
+    (bo, cy) = (add_learner("bo", [words]), add_learner("cy", [words]))
+    learning = archive.begin_lessons(words, eve, bo)
+    go_to("2027-03-02")
+    waiting = archive.introduce(words, eve, cy)
+    go_to("2027-03-10")
+    bo.client.send(Server.notebook.add(learning, "Lìon", "Net"))
+    bo.record_lesson(learning, "2027-03-10", minutes: 90)
+    go_to("2027-03-20")
+    before = archive.coordinator.send(Server.pairings.all())
+    archive.merge(words, terms)
+
+    expect before.size == 2
+      and archive.coordinator.send(Server.pairings.all())
+        == before.map(it => pairings.Pairing { ..it, subject_id: terms, subject: "Fishing terms" })
+    expect bo.client.send(Server.notebook.open(learning)).notes is [note] and note.phrase == "Lìon"
+    expect bo.client.send(Server.lessons.of_pairing(learning)).lessons is [lesson]
+      and lesson.day == day("2027-03-10")
+      and lesson.minutes == 90
+    expect counts(archive, terms) == (2, 1)
+    expect listed(archive) == ["eve and cy: unanswered since 2027-03-16"]
+    eve.take_step(waiting, :accept)
+    go_to("2027-05-08", at: "23:58")
+    expect listed(archive.again()).is_empty()
+    go_to("2027-05-09", at: "00:00")
+    expect listed(archive.again()) == ["eve and bo: quiet since 2027-05-09"]
+  })
+}
+
+test "a pair who had parted or been set aside still aren't suggested" {
+  play(() => {
+    Split { archive, terms, words } = open_split()
+    eve = archive.add_speaker("eve", [words], places: 2)
+    (bo, cy) = (add_learner("bo", [words]), add_learner("cy", [words]))
+    eve.take_step(archive.introduce(words, eve, bo), :decline)
+    office = archive.coordinator
+    office.send(Server.suggestions.set_aside(pair_of(words, eve, cy)))
+    archive.merge(words, terms)
+    expect suggested(archive).is_empty()
+    expect office.send(Server.suggestions.board()).set_aside.map(it => copy it.pair)
+      == [pair_of(terms, eve, cy)]
+    office.send(Server.suggestions.put_back(pair_of(terms, eve, cy)))
+    expect suggested(archive) == ["Fishing terms: eve and cy"]
+  })
+}
+
+test "teachers stand as they did through one merge after another, and both names stay taken" {
+  play(() => {
+    Split { archive, terms, words } = open_split()
+    (ann, gus) = (archive.add_speaker("ann", [terms, words]), archive.add_speaker("gus", [words]))
+    ann.client.send(Server.teaching.set_open(terms, false))
+    gus.client.send(Server.teaching.set_open(words, false))
+    archive.merge(words, terms)
+    expect offers(ann) == [("Fishing terms", :open)] and offers(gus) == [("Fishing terms", :paused)]
+    archive.merge(terms, archive.add_subject("Sea talk"))
+    expect offers(ann) == [("Sea talk", :open)] and offers(gus) == [("Sea talk", :paused)]
+    expect archive.add_subject(each("Fishing terms", "Fishing words")) fails e
+      and e.message.contains("an earlier name of “Sea talk”")
+  })
+}
