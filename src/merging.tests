@@ -8,13 +8,13 @@ import ./main { play }
 import ./rarity { counts }
 import ./records { Offer }
 import ./subjects { Wording }
-import ./suggestions { suggested }
+import ./suggestions { Board, suggested }
 import ./teaching
 import ./learning
 import ./pairings
 import ./notebook
 import ./lessons
-import ./people
+import ./people { invited }
 import ./languages
 
 with scenarios
@@ -168,5 +168,104 @@ test "teachers stand as they did through one merge after another, and both names
     expect offers(ann) == [("Sea talk", :open)] and offers(gus) == [("Sea talk", :paused)]
     expect archive.add_subject(each("Fishing terms", "Fishing words")) fails e
       and e.message.contains("an earlier name of “Sea talk”")
+  })
+}
+
+// All that a coordinator's screens are drawn from.
+fn everything(archive: Archive) -> (Board, List<pairings.Pairing>) {
+  office = archive.coordinator
+  (office.send(Server.suggestions.board()), office.send(Server.pairings.all()))
+}
+
+fn expect_refused(archive: Archive, duplicate_id: Str, kept_id: Str, reason: Str) {
+  before = everything(archive)
+  expect archive.merge(duplicate_id, kept_id) fails e and e.message.contains(reason)
+  expect everything(archive) == before
+}
+
+test "a member can't merge, and nobody can merge a subject into itself or another language" {
+  play(() => {
+    Split { archive, terms, words } = open_split()
+    (eve, bo) = (archive.add_speaker("eve", [words]), add_learner("bo", [words]))
+    manx = Archive {
+      ..archive,
+      language_id: archive.coordinator.send(Server.languages.add("Manx")),
+    }
+
+    boats = manx.add_subject("Boats")
+    before = everything(archive)
+    for member in [eve, bo] {
+      expect member.client.send(archive.merge_call(words, terms)) fails e and e.kind is :forbidden
+    }
+
+    expect everything(archive) == before
+    expect_refused(archive, words, words, "can't be merged into itself")
+    expect_refused(archive, words, boats, "in the same language")
+    invited("cora", :coordinator).0.send(archive.merge_call(words, terms))
+    expect titles(archive) == ["Boats", "Fishing terms"]
+  })
+}
+
+test "a merge is refused while someone has withdrawn one subject and teaches the other" {
+  play(() => {
+    Split { archive, terms, words } = open_split()
+    ann = archive.add_speaker("ann", [terms, words])
+    (withdrawn, taught) = each((terms, words), (words, terms))
+    ann.withdraw(withdrawn)
+    ann.client.send(Server.teaching.set_open(taught, each(true, false)))
+    expect_refused(archive, words, terms, "ann has withdrawn one and teaches the other")
+    archive.coordinator.send(Server.people.record_leaving(ann.id))
+    expect_refused(archive, words, terms, "ann has withdrawn one and teaches the other")
+
+    archive.restore(ann)
+    ann.again().withdraw(taught)
+    archive.merge(words, terms)
+    expect offers(ann.again()) == [("Fishing terms", :withdrawn)]
+  })
+}
+
+test "a withdrawal of either subject holds for the kept one, under all of their names" {
+  play(() => {
+    Split { archive, terms, words } = open_split()
+    withdrawn = each(terms, words)
+    (ann, bo) = (archive.add_speaker("ann", [withdrawn]), add_learner("bo", [terms, words]))
+    ann.withdraw(withdrawn)
+    archive.rename_subject(withdrawn, "Nets")
+    archive.merge(words, terms)
+    expect suggested(archive).is_empty() and counts(archive, terms) == (0, 0)
+    expect archive.introduce(terms, ann, bo) fails e and e.message.contains("has withdrawn")
+    expect ann.client.send(Server.teaching.set_open(terms, true)) fails e and e.kind is :forbidden
+
+    archive.rename_subject(terms, "Sea talk")
+    expect archive.add_subject(each("Nets", "Fishing terms", "Fishing words")) fails e
+      and e.message.contains("an earlier name of “Sea talk”")
+  })
+}
+
+test "a merge is refused until a pair no longer have an open pairing in each subject" {
+  play(() => {
+    Split { archive, terms, words } = open_split()
+    (ann, bo) = (archive.add_speaker("ann", [terms, words]), add_learner("bo", [terms, words]))
+    _ = archive.begin_lessons(terms, ann, bo)
+    second = archive.introduce(words, ann, bo)
+    if each(false, true) { ann.take_step(second, :accept) }
+    expect_refused(archive, words, terms, "ann and bo have an open pairing in each")
+    bo.take_step(second, :leave)
+    archive.merge(words, terms)
+    expect bo.client.send(Server.pairings.as_learner()).map(it => it.stage) == [:left, :learning]
+    expect counts(archive, terms) == (1, 1)
+  })
+}
+
+test "the kept subject can take the duplicate's name, and giving it up again doesn't free it" {
+  play(() => {
+    Split { archive, terms, words } = open_split()
+    songs = archive.add_subject("Songs")
+    archive.merge(words, terms)
+    archive.rename_subject(terms, "Fishing Words")
+    archive.rename_subject(terms, "Sea talk")
+    expect archive.add_subject("Fishing words") fails e and e.message.contains("an earlier name")
+    expect archive.rename_subject(songs, "Fishing words") fails e
+      and e.message.contains("an earlier name")
   })
 }

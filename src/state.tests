@@ -529,3 +529,87 @@ test "the time at which lessons began is only set once" {
   later: Moment? = each(none, some(Moment.epoch() + 1h))
   expect not is_allowed_from(before, "", db => { db.lessons_began_at = later })
 }
+
+// Fishing is merged into songs, which Ann has paused and Bo ticked later. Eve has withdrawn
+// fishing.
+fn before_merge() -> State {
+  var db = sample_state()
+  db.offers.put(("songs", "ann"), :paused)
+  db.offers.put(("fishing", "eve"), :withdrawn)
+  db.interests.put(("songs", "bo"), Moment.epoch() + 1h)
+  db.set_aside.put(("fishing", "ann", "di"), Moment.epoch())
+  db.lessons.put(("cy", day("1970-01-01")), 30)
+  note = Note { phrase: "Skeddan", text: "Herring", written_at: Moment.epoch() }
+  db.notes.put(("cy", "1"), Private("cy", note))
+  db
+}
+
+fn merge_by_hand(edit db: State) {
+  db.merges.put("fishing", "songs")
+  db.subjects.remove("fishing")
+  _ = db.subjects.update("songs", it => it.former_titles.push("Fishing"))
+  for (id, offer) in [("ann", Offer.open), ("eve", Offer.withdrawn)] {
+    db.offers.remove(("fishing", id))
+    db.offers.put(("songs", id), offer)
+  }
+
+  for id in ["ann", "bo", "cy", "di"] {
+    db.interests.remove(("fishing", id))
+    db.interests.put(("songs", id), Moment.epoch())
+  }
+
+  put_pairing(edit db, "bo", :waiting, "songs")
+  put_pairing(edit db, "cy", :learning, "songs")
+  db.set_aside.remove(("fishing", "ann", "di"))
+  db.set_aside.put(("songs", "ann", "di"), Moment.epoch())
+}
+
+test "only a coordinator merges subjects" {
+  user_id = each("cora", "ann", "bo", "")
+  expect is_allowed_from(before_merge(), user_id, db => merge_by_hand(edit db))
+    == (user_id == "cora")
+}
+
+test "a merge is made whole, and changes nothing else" {
+  slip = each(0..24)
+  expect not is_allowed_from(before_merge(), "cora", db => {
+    merge_by_hand(edit db)
+    match slip {
+      0 => db.merges.remove("fishing")
+      1 => db.subjects.put("fishing", subject("manx", "Fishing"))
+      2 => db.subjects.put("songs", subject("manx", "Songs"))
+      3 => _ = db.subjects.update("songs", it => { it.description = "Nets" })
+      4 => db.subjects.remove("weaving")
+      5 => db.offers.put(("fishing", "ann"), :open)
+      6 => db.offers.put(("songs", "ann"), :paused)
+      7 => db.offers.remove(("songs", "eve"))
+      8 => db.offers.put(("songs", "di"), :paused)
+      9 => db.offers.put(("weaving", "ann"), :open)
+      10 => db.interests.put(("fishing", "bo"), Moment.epoch())
+      11 => db.interests.put(("songs", "bo"), Moment.epoch() + 1h)
+      12 => db.interests.remove(("songs", "di"))
+      13 => db.interests.remove(("weaving", "di"))
+      14 => put_pairing(edit db, "bo", :waiting)
+      15 => put_pairing(edit db, "bo", :learning, "songs")
+      16 => put_pairing(edit db, "di", :waiting, "songs")
+      17 => db.pairings.remove("bo")
+      18 => db.set_aside.put(("fishing", "ann", "di"), Moment.epoch())
+      19 => db.set_aside.remove(("songs", "ann", "di"))
+      20 => db.lessons.remove(("cy", day("1970-01-01")))
+      21 => db.notes.remove(("cy", "1"))
+      22 => db.capacities.put("ann", 5)
+      else => db.names.put("ann", "Ann")
+    }
+  })
+}
+
+test "no merge crosses languages, undoes a withdrawal or makes one" {
+  var before = before_merge()
+  match each("language", "undoes", "makes") {
+    "language" => before.subjects.put("songs", subject("norn", "Songs"))
+    "undoes" => before.offers.put(("songs", "ann"), :withdrawn)
+    else => before.offers.put(("songs", "eve"), :paused)
+  }
+
+  expect not is_allowed_from(before, "cora", db => merge_by_hand(edit db))
+}
