@@ -132,7 +132,8 @@
   or if anyone has withdrawn one and teaches the other, even paused. The reason names them.
 - No other subject in the language can take a duplicate's name, or one that it was keeping from others.
   The kept subject can. The names are only freed if that is removed, as one that nobody uses can be.
-- A duplicate's address, and a press on a screen that still shows it, say that it has been merged.
+- A duplicate's address says that it has been merged. A late press that names it, such as a tick or a
+  withdrawal, is refused, and isn't passed on to the kept subject.
 - A subject is marked "No teacher", or else "Last voice" with one person, "Few voices" with up to
   four, and "Still shared" with more.
 - A pair can write in their notebook from being accepted, and still can once the learner is ready. If

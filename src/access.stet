@@ -17,7 +17,14 @@ pub fn language(db: State, id: Str) -> Language {
 }
 
 pub fn subject(db: State, id: Str) -> Subject {
-  db.subjects.get(id) else fail calls.not_found("That subject isn't in the archive.")
+  if db.subjects.get(id) is some(saved) { return saved }
+  check_not_merged(db, id)
+  fail calls.not_found("That subject isn't in the archive.")
+}
+
+// For a screen that still shows the duplicate. What the user meant to change is now elsewhere.
+pub fn check_not_merged(db: State, subject_id: Str) {
+  if db.merges.has(subject_id) { fail calls.not_found("That subject has been merged into another.") }
 }
 
 pub fn may_add_subject(db: State, user: User, language_id: Str) -> Bool {

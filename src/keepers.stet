@@ -120,6 +120,7 @@ fn speakers_of(
     })
 }
 
+// After a merge, one speaker may have declared a learner ready twice.
 fn at(speakers: [(Status, Identity)], status: Status) -> List<Identity> {
-  speakers.filter(it => it.0 == status).map(it => copy it.1)
+  Set.of(speakers.filter(it => it.0 == status).map(it => copy it.1)).keys()
 }

@@ -269,3 +269,46 @@ test "the kept subject can take the duplicate's name, and giving it up again doe
       and e.message.contains("an earlier name")
   })
 }
+
+const has_been_merged = "That subject has been merged into another."
+
+test "a late press on the duplicate changes nothing, and says that it has been merged" {
+  play(() => {
+    Split { archive, terms, words } = open_split()
+    (eve, bo) = (archive.add_speaker("eve", [words]), add_learner("bo", [words]))
+    (office, pair) = (archive.coordinator, pair_of(words, eve, bo))
+    office.send(Server.suggestions.set_aside(pair))
+    archive.merge(words, terms)
+    before = everything(archive)
+    expect eve.withdraw(words) fails e and e.message == has_been_merged
+    for (client, call) in [
+      (eve.client, Server.teaching.set_open(words, false)),
+      (bo.client, Server.learning.set_interest(words, false)),
+      (office, Server.suggestions.put_back(pair)),
+      (office, Server.suggestions.set_aside(pair)),
+      (office, Server.subjects.remove(words)),
+    ] {
+      expect client.send(call) fails e and e.message == has_been_merged
+    }
+
+    expect office.send(Server.suggestions.follow(pair)) fails e and e.message == has_been_merged
+    expect archive.introduce(words, eve, bo) fails e and e.kind is :invalid
+    expect everything(archive) == before and offers(eve) == [("Fishing terms", :open)]
+  })
+}
+
+test "a learner who was declared ready in both subjects was taught by that speaker once"
+    with test_tabs {
+  play(() => {
+    Split { archive, terms, words } = open_split()
+    (ann, bo) = (archive.add_speaker("ann", [terms, words]), add_learner("bo", [terms, words]))
+    ids = [terms, words].map(subject_id => archive.begin_lessons(subject_id, ann, bo))
+    for id in ids { ann.take_step(id, :declare_ready) }
+    bo.cut_ties(ids[0])
+    archive.merge(words, terms)
+    expect archive.coordinator.open_tab("/subjects/{terms}")
+        .texts(css("[aria-label=Teachers] small"))
+      == ["Fluent speaker", "Taught by ann (ann@example.com)"]
+    expect bo.client.send(Server.pairings.as_learner()).map(it => it.has_cut_ties) == [true, true]
+  })
+}

@@ -143,6 +143,7 @@ export mutation update(_: Staff, edit db: State, id: Text, change: Edit<Wording>
 
 // For one that was added by mistake. Once anyone has offered or ticked it, it's theirs too.
 export mutation remove(_: Staff, edit db: State, id: Text) {
+  access.check_not_merged(db, id)
   if db.offers.count_under(id) > 0 or db.interests.count_under(id) > 0 {
     fail calls.invalid("Someone has offered or ticked this subject, so it has to stay.")
   }

@@ -169,4 +169,7 @@ export mutation set_aside(_: Staff, edit db: State, edit tx: Tx, pair: Pair) {
   db.set_aside.put(pair.key(), tx.now)
 }
 
-export mutation put_back(_: Staff, edit db: State, pair: Pair) { db.set_aside.remove(pair.key()) }
+export mutation put_back(_: Staff, edit db: State, pair: Pair) {
+  access.check_not_merged(db, pair.subject_id)
+  db.set_aside.remove(pair.key())
+}

@@ -67,6 +67,7 @@ export mutation withdraw(user: User, edit db: State, edit tx: Tx, seen: Seen<Com
   }
 
   subject_id = seen.value.subject_id
+  access.check_not_merged(db, subject_id)
   offer =
     db.offers.get((subject_id, user.id)) else fail calls.not_found("You don't teach that subject.")
   if offer == :withdrawn { return }
