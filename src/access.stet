@@ -24,7 +24,9 @@ pub fn subject(db: State, id: Str) -> Subject {
 
 // For a screen that still shows the duplicate. What the user meant to change is now elsewhere.
 pub fn check_not_merged(db: State, subject_id: Str) {
-  if db.merges.has(subject_id) { fail calls.not_found("That subject has been merged into another.") }
+  if db.merges.has(subject_id) {
+    fail calls.not_found("That subject has been merged into another.")
+  }
 }
 
 pub fn may_add_subject(db: State, user: User, language_id: Str) -> Bool {

@@ -1,6 +1,5 @@
 // The test that `State.rules` makes of a merge. It says what becomes of every row, without using
 // merging.stet.
-import server/store
 import ./records { Pair, Pairing, Subject }
 import ./state { State }
 
@@ -61,7 +60,10 @@ fn joins_subjects(before: State, after: State, duplicate_id: Str, kept_id: Str) 
   duplicate.language_id == kept.language_id
     and not after.subjects.has(duplicate_id)
     and after.subjects.get(kept_id) == Subject { ..kept, former_titles }
-    and after.subjects.all_changes(before.subjects, (id, _, _) => id == duplicate_id or id == kept_id)
+    and after.subjects.all_changes(
+      before.subjects,
+      (id, _, _) => id == duplicate_id or id == kept_id,
+    )
 }
 
 // Nobody's withdrawal is undone, and nobody who taught either has withdrawn the kept one.

@@ -1,5 +1,5 @@
-import test_tabs { css }
-import server/scenarios { checkpoint, kill, start, wait }
+import test_tabs { BrowserTab, css, role }
+import server/scenarios { TestClient, checkpoint, kill, start, wait }
 import ./account { signed_in }
 import ./community { Archive, Member, add_learner, open_archive, pair_of }
 import ./days { day, go_to }
@@ -310,5 +310,73 @@ test "a learner who was declared ready in both subjects was taught by that speak
         .texts(css("[aria-label=Teachers] small"))
       == ["Fluent speaker", "Taught by ann (ann@example.com)"]
     expect bo.client.send(Server.pairings.as_learner()).map(it => it.has_cut_ties) == [true, true]
+  })
+}
+
+fn open_warning(client: TestClient, duplicate_id: Str, kept_title: Str) -> BrowserTab {
+  tab = client.open_tab("/subjects/{duplicate_id}")
+  tab.click("Merge into…")
+  tab.type("Subject to keep", kept_title)
+  tab.click(role(:option, kept_title))
+  tab.click("Continue")
+  tab
+}
+
+test "a coordinator chooses from the language's other subjects, and is warned first"
+    with test_tabs {
+  play(() => {
+    Split { archive, terms, words } = open_split()
+    (_, eve) = (archive.add_speaker("ann", [terms]), archive.add_speaker("eve", [words]))
+    manx = Archive {
+      ..archive,
+      language_id: archive.coordinator.send(Server.languages.add("Manx")),
+    }
+
+    _ = (archive.add_subject("Songs"), manx.add_subject("Boats"))
+    member = eve.client.open_tab("/subjects/{words}")
+    expect member.is_visible("What the crews say.") and not member.is_visible("Merge into…")
+
+    tab = archive.coordinator.open_tab("/subjects/{words}")
+    tab.click("Merge into…")
+    tab.press("down")
+    expect tab.texts(role(:option)) == ["Fishing terms", "Songs"]
+    tab.click(role(:option, "Fishing terms"))
+    tab.click("Continue")
+    expect tab.is_visible("Merge “Fishing words” into “Fishing terms”?")
+      and tab.has_text(css("dialog.confirm"), "This can't be undone.")
+    tab.click("Not now")
+    expect titles(archive).has("Fishing words")
+
+    tab.click("Continue")
+    tab.set_network(each(:ok, :lost_reply(1)))
+    tab.click("Merge for good")
+    wait(20s)
+    expect tab.address() == "/subjects/{terms}" and tab.is_visible("2 teachers, 0 learners")
+    expect titles(archive) == ["Boats", "Fishing terms", "Songs"]
+    expect member.is_visible(has_been_merged)
+  })
+}
+
+test "of two coordinators who are merging each subject into the other, the second is refused"
+    with test_tabs {
+  play(() => {
+    Split { archive, terms, words } = open_split()
+    first = open_warning(archive.coordinator, words, "Fishing terms")
+    second = open_warning(invited("cora", :coordinator).0, terms, "Fishing words")
+    first.click("Merge for good")
+    wait(each(0s, 10s))
+    second.click("Merge for good")
+    expect second.is_visible(has_been_merged) and titles(archive) == ["Fishing terms"]
+  })
+}
+
+test "a merge is refused if either subject has been renamed since its warning" with test_tabs {
+  play(() => {
+    Split { archive, terms, words } = open_split()
+    tab = open_warning(archive.coordinator, words, "Fishing terms")
+    archive.rename_subject(each(terms, words), "Songs")
+    wait(each(0s, 10s))
+    tab.click("Merge for good")
+    expect tab.has_text(css("dialog"), "has just been renamed") and titles(archive).size == 2
   })
 }

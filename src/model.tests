@@ -245,7 +245,10 @@ pub fn Model.counts(self, subject: Int) -> (Int, Int, Int) {
 }
 
 fn Model.is_hoping(self, tick: (Int, Int)) -> Bool {
-  not @gone.has(tick.0) and not @offers.has(tick) and not @is_at(tick.0, tick.1, :waiting) and not @is_at(tick.0, tick.1, :learning)
+  not @gone.has(tick.0)
+    and not @offers.has(tick)
+    and not @is_at(tick.0, tick.1, :waiting)
+    and not @is_at(tick.0, tick.1, :learning)
 }
 
 // The pairs that could be suggested for this tick, if the speaker had a place.
@@ -261,9 +264,7 @@ pub fn Model.candidates(self, tick: (Int, Int)) -> List<Trio> {
 }
 
 // The ticks that need a teacher, oldest first.
-pub fn Model.wishes(self) -> List<(Int, Int)> {
-  @ticks.filter(tick => @is_hoping(tick))
-}
+pub fn Model.wishes(self) -> List<(Int, Int)> { @ticks.filter(tick => @is_hoping(tick)) }
 
 // The one of these to serve next. The sort is stable, so a tie goes to the oldest.
 pub fn Model.next(self, wishes: [(Int, Int)], suggested: [Trio]) -> (Int, Int) {

@@ -31,9 +31,9 @@ pub data Subject {
   title: Title,
   description: Description,
 
-  // The names that it has had since a speaker withdrew it, and those of the subjects that were merged
-  // into it. No other subject may take one, or that speaker could be suggested for the very name
-  // that they withdrew, or the split could come back. One of them may be its title again.
+  // The names that it has had since a speaker withdrew it, and those of the subjects that were
+  // merged into it. No other subject may take one, or that speaker could be suggested for the very
+  // name that they withdrew, or the split could come back. One of them may be its title again.
   former_titles: List<Title> = [],
 }
 

@@ -3,6 +3,7 @@ import ../../src/account
 import ../../src/subjects
 import ./keepers { KeeperLists }
 import ./layout { Heading }
+import ./merge_form { MergeButton }
 import ./rarity_parts { LevelBadge, Voices }
 import ./shell { Shell }
 import ./subject_forms { EditSubjectButton }
@@ -12,7 +13,10 @@ view SubjectScreen(id: Text) at "/subjects/{id}" in Shell {
   live is_coordinator = await Server.account.is_coordinator()
 
   <Heading title={@subject.title} about={@subject.language}>
-    if @is_coordinator { <EditSubjectButton subject={@subject}/> }
+    if @is_coordinator {
+      <MergeButton duplicate={@subject}/>
+      <EditSubjectButton subject={@subject}/>
+    }
   </Heading>
   <div class="card row tally">
     <Voices subject={@subject}/>

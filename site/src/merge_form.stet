@@ -1,0 +1,88 @@
+// On a duplicate's screen, a coordinator chooses the subject to merge it into.
+import calls { Seen }
+import icons { Icon }
+import router
+import text_search
+import extra/text_order
+import widgets/combobox
+import widgets/dialog
+import widgets/toasts
+import ../../src/merging { Merge }
+import ../../src/subjects { Subject }
+
+pub view MergeButton(duplicate: Subject) {
+  var is_open = false
+
+  <button on.click={@is_open = true}><Icon name={icons.merge}/>"Merge into…"</button>
+  if @is_open {
+    <dialog.Dialog aria-label="Merge into another subject" on.close={@is_open = false}>
+      <h2>"Merge into another subject"</h2>
+      <MergeForm duplicate={duplicate} on.close={@is_open = false}/>
+    </dialog.Dialog>
+  }
+}
+
+view MergeForm(duplicate: Subject, on.close) {
+  var typed = ""
+  live all = Server.subjects.list()
+  live others = @all.map(
+    listed => listed.filter(it => it.language_id == duplicate.language_id and it.id != duplicate.id)
+  )
+
+  fn merge_into(kept_id: Text) {
+    kept = @others?.first_where(it => it.id == kept_id)
+      else fail calls.invalid("That subject is no longer in the archive.")
+
+    // The server checks the names that the warning showed, whatever has been drawn since.
+    shown = Merge {
+      duplicate_id: duplicate.id,
+      duplicate_title: duplicate.title,
+      kept_id,
+      kept_title: kept.title,
+    }
+
+    if not await is_sure(shown) { return }
+    await Server.merging.merge(Seen.of(shown))
+    toasts.show("“{shown.duplicate_title}” is now part of “{shown.kept_title}”.", kind: :success)
+    router.replace("/subjects/{kept_id}")
+  }
+
+  <form class="picker" on.submit={await merge_into(form)}>
+    <p>
+      "If “{duplicate.title}” is the same as another subject in {duplicate.language}, choose the one to keep."
+    </p>
+    <label>
+      "Subject to keep"
+      <combobox.SearchableSelect
+        name="kept_id"
+        placeholder="Find a subject"
+        options={@others.map(listed => options(listed, @typed))}
+        no_options="No other subject matches."
+        on.search={@typed = value}
+        required
+        autofocus
+      />
+    </label>
+    <footer>
+      <button type="button" on.click={on.close()}>"Cancel"</button>
+      <button class="primary">"Continue"</button>
+    </footer>
+  </form>
+}
+
+fn options(listed: [Subject], typed: Str) -> List<combobox.Option> {
+  listed
+    .filter(it => text_search.contains(it.title, typed))
+    .sorted_by(it => text_order.sort_key(it.title))
+    .map(it => combobox.Option { value: it.id, label: it.title })
+}
+
+fn is_sure(merge: Merge) -> Bool {
+  await dialog.confirm(
+    "Merge “{merge.duplicate_title}” into “{merge.kept_title}”?",
+    detail: "“{merge.duplicate_title}” will be gone. Its teachers, learners and pairings move to “{merge.kept_title}”, which keeps its own name and description. Nobody is emailed. This can't be undone.",
+    accept: "Merge for good",
+    decline: "Not now",
+    is_destructive: true,
+  )
+}
