@@ -49,7 +49,7 @@ test "the server agrees with a plain model of the rules" (seed: u32) with scenar
 
 // Most drawn actions would be refused, so this usually draws until it has one that's allowed.
 fn choose(edit rng: Rng, plain: Model) -> Action {
-  (kind, tries) = (rng.below(60), if rng.below(5) == 0 { 1 } else { 50 })
+  (kind, tries) = (rng.below(63), if rng.below(5) == 0 { 1 } else { 50 })
   for _ in 1..tries {
     action = draw(edit rng, kind, plain)
     var trial = copy plain
@@ -93,6 +93,7 @@ fn draw(edit rng: Rng, kind: Int, plain: Model) -> Action {
     44 if not plain.pairings.is_empty() =>
       :tell(rng.below(model.people + 1), rng.below(plain.pairings.size))
     45..=49 => :pass(rng.choice([1, 1, 13, 14, 46, 59, 60]) else never)
+    50..=52 => :merge(rng.below(model.people + 1), subject, rng.below(model.subject_count))
     else => :tick(person, subject, rng.below(8) > 0)
   }
 }
@@ -188,6 +189,11 @@ fn World.try_send(edit self, plain: Model, action: Action) {
 
       @client(person).send(Server.follow_up.mark_told(Seen.of(news)))
     }
+    :merge(person, duplicate, kept) => {
+      @client(person).send(@archive.merge_call(@subject_ids[duplicate], @subject_ids[kept]))
+      @subject_ids[duplicate] =
+        @archive.add_subject(Title.of("After {@subject_ids[duplicate]}") else never)
+    }
     :pass(count) => {
       move_clock(24h * count)
       @archive = @archive.again()
@@ -203,6 +209,8 @@ fn World.expect_figures(self, plain: Model) {
   all = office.send(Server.pairings.all()).reversed()
   expect all.map(it => (it.stage, it.has_cut_ties, it.status is :quiet))
     == plain.pairings.map(it => (it.stage, it.is_cut, plain.is_quiet(it)))
+  expect all.map(it => copy it.subject_id)
+    == plain.pairings.map(it => copy @subject_ids[it.trio.subject])
   expect all.map(it => (it.latest_lesson, it.total_minutes)) == plain.pairings.map(
     it => (it.lessons.keys().max().map(day => date(day)), it.lessons.values().sum())
   )

@@ -380,3 +380,24 @@ test "a merge is refused if either subject has been renamed since its warning" w
     expect tab.has_text(css("dialog"), "has just been renamed") and titles(archive).size == 2
   })
 }
+
+test "a merge is saved whole or not at all, even if the server crashes or its disk fails" {
+  set_time_limit(2m)
+  play(() => {
+    Split { archive, terms, words } = open_split()
+    (eve, bo) = (archive.add_speaker("eve", [words]), add_learner("bo", [words]))
+    bo.record_lesson(archive.begin_lessons(words, eve, bo), "2027-03-01")
+    office = archive.coordinator
+    office.send(Server.suggestions.set_aside(pair_of(words, eve, add_learner("cy", [words]))))
+    (before, merging) = (everything(archive), archive.merge_call(words, terms))
+    same_call = office.with_header("idempotency-key", "merging")
+    reply = simulate(() => same_call.post_call(merging))
+    found = everything(archive)
+
+    same_call.send(merging)
+    after = everything(archive)
+    expect titles(archive) == ["Fishing terms"] and counts(archive, terms) == (1, 1)
+    expect after.1 is [pairing] and pairing.subject_id == terms and pairing.total_minutes == 60
+    expect found == after or (found == before and reply.status() != 200)
+  })
+}

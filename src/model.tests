@@ -35,6 +35,7 @@ pub type Action =
   | remove_lesson(person: Int, pairing: Int, day: Int)
   | set_limit(person: Int, limit: Int)
   | tell(person: Int, pairing: Int)
+  | merge(person: Int, duplicate: Int, kept: Int)  // A new subject gets the duplicate's number.
   | pass(days: Int)
 
 pub data Model {
@@ -125,6 +126,7 @@ pub fn Model.apply(edit self, action: Action) -> Bool {
       if person != coordinator or @pairings[at].stage is not :departed { return false }
       @pairings[at].is_told = true
     }
+    :merge(person, duplicate, kept) => return person == coordinator and @merge(duplicate, kept)
     :pass(days) => @today += days
   }
 
@@ -181,6 +183,34 @@ fn Model.cut_ties(edit self, person: Int, at: Int) -> Bool {
     if pairing.trio.has_same_two(trio) and pairing.stage is :ready { pairing.is_cut = true }
   }
 
+  true
+}
+
+fn Model.merge(edit self, duplicate: Int, kept: Int) -> Bool {
+  if duplicate == kept { return false }
+  var merged = copy self
+  for person in 0..people {
+    theirs = [duplicate, kept].filter_map(subject => @offers.get((person, subject)))
+    if theirs.has(:withdrawn) and (theirs.has(:open) or theirs.has(:paused)) { return false }
+    _ = merged.offers.swap_remove((person, duplicate))
+    if [Offer.open, :paused, :withdrawn].first_where(it => theirs.has(it)) is some(offer) {
+      merged.offers[(person, kept)] = offer
+    }
+  }
+
+  // A Set keeps the first of two that are the same, which is the older.
+  merged.ticks = Set.of(@ticks.map(tick => if tick.1 == duplicate { (tick.0, kept) } else { tick })).keys()
+  for edit trio in merged.aside {
+    if trio.subject == duplicate { trio.subject = kept }
+  }
+
+  for edit pairing in merged.pairings {
+    if pairing.trio.subject == duplicate { pairing.trio.subject = kept }
+  }
+
+  open = merged.holding([])
+  if Set.of(open).size < open.size { return false }
+  self = merged
   true
 }
 

@@ -70,7 +70,7 @@ test "a name that reads the same as another is refused, and one that reads diffe
 
 const titles: List<Title> = ["Boats", "Songs", "Tides", "Weaving"]
 
-test "whatever is renamed, added or removed, a name that a speaker withdrew stays withdrawn" (
+test "whatever is renamed, added, merged or removed, a name that a speaker withdrew stays withdrawn" (
   seed: u32,
 ) {
   set_time_limit(2m)
@@ -79,10 +79,11 @@ test "whatever is renamed, added or removed, a name that a speaker withdrew stay
     archive = open_archive()
     ann = archive.add_speaker("ann", [archive.add_subject("Boats"), archive.add_subject("Songs")])
     for _ in 0..40 {
-      own = rng.choice(ann.client.send(Server.teaching.own()).subjects) else break
+      listed = ann.client.send(Server.teaching.own()).subjects
+      own = rng.choice(listed) else break
       (id, title) = (copy own.subject.id, rng.choice(titles) else never)
       {
-        match rng.below(8) {
+        match rng.below(9) {
           0 => _ = archive.add_subject(title)
           1 => archive.coordinator.send(Server.subjects.remove(id))
           2 => ann.client.send(Server.teaching.set_open(id, true))
@@ -90,6 +91,7 @@ test "whatever is renamed, added or removed, a name that a speaker withdrew stay
             ann.withdraw(id)
             withdrawn.add(own.subject.title)
           }
+          4 => archive.merge(id, rng.choice(listed)?.subject.id else never)
           else => archive.rename_subject(id, title)
         }
       } catch e {

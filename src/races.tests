@@ -6,6 +6,7 @@ import server/scenarios { Reply, checkpoint }
 import ../share/stages { Stage }
 import ./community { Archive, add_learner, open_archive, pair_of }
 import ./main { play }
+import ./merging { Split, open_split }
 import ./notices { mail_to }
 import ./profiles { Details }
 import ./rarity { counts }
@@ -19,6 +20,7 @@ import ./notebook
 import ./pairings
 import ./people
 import ./progress
+import ./subjects
 import ./suggestions
 
 with scenarios
@@ -171,5 +173,39 @@ test "if a learner is introduced for two subjects at once, they only get as many
     )
 
     expect has_boats != has_songs and stages(archive) == [Stage.waiting]
+  })
+}
+
+type Move = opposite_merge | tick | introduction | withdrawal | lesson
+
+test "what's done to a duplicate just as it's merged either moves with it or is refused" {
+  play(() => {
+    Split { archive, terms, words } = open_split()
+    (ann, bo) = (archive.add_speaker("ann", [terms, words], places: 2), add_learner("bo", [words]))
+    (cy, di) = (add_learner("cy", [words]), add_learner("di", []))
+    (office, id) = (archive.coordinator, archive.begin_lessons(words, ann, bo))
+    (merging, opposite) = (archive.merge_call(words, terms), archive.merge_call(terms, words))
+    seen = Seen.of(Commitment { subject_id: words, open_pairings: 1 })
+    move = each(Move.all)
+    (is_merged, has_acted) = race(
+      () => office.post_call(merging),
+      () => match move {
+        :opposite_merge => office.post_call(opposite)
+        :tick => di.client.post_call(Server.learning.set_interest(words, true))
+        :introduction => office.post_call(Server.introductions.introduce(pair_of(words, ann, cy)))
+        :withdrawal => ann.client.post_call(Server.teaching.withdraw(seen))
+        :lesson => bo.client.post_call(Server.lessons.record(id, day("2027-03-01"), 30))
+      },
+    )
+
+    (left, paired) = (office.send(Server.subjects.list()), office.send(Server.pairings.all()))
+    expect left.size == if move is :withdrawal and has_acted { 2 } else { 1 }
+    expect paired.all(it => it.subject_id == if is_merged { terms } else { words })
+    expect match move {
+      :opposite_merge | :withdrawal => is_merged != has_acted
+      :tick => is_merged and left[0].hopefuls == if has_acted { 2 } else { 1 }
+      :introduction => is_merged and paired.size == if has_acted { 2 } else { 1 }
+      :lesson => is_merged and has_acted and paired[0].total_minutes == 30
+    }
   })
 }
