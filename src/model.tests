@@ -199,7 +199,8 @@ fn Model.merge(edit self, duplicate: Int, kept: Int) -> Bool {
   }
 
   // A Set keeps the first of two that are the same, which is the older.
-  merged.ticks = Set.of(@ticks.map(tick => if tick.1 == duplicate { (tick.0, kept) } else { tick })).keys()
+  merged.ticks =
+    Set.of(@ticks.map(tick => if tick.1 == duplicate { (tick.0, kept) } else { tick })).keys()
   for edit trio in merged.aside {
     if trio.subject == duplicate { trio.subject = kept }
   }

@@ -33,7 +33,6 @@ view MergeForm(duplicate: Subject, on.close) {
     kept = @others?.first_where(it => it.id == kept_id)
       else fail calls.invalid("That subject is no longer in the archive.")
 
-    // The server checks the names that the warning showed, whatever has been drawn since.
     shown = Merge {
       duplicate_id: duplicate.id,
       duplicate_title: duplicate.title,
@@ -42,11 +41,14 @@ view MergeForm(duplicate: Subject, on.close) {
     }
 
     if not await is_sure(shown) { return }
+
+    // allow(unchecked-edit): These are the names in the warning, whatever has been drawn since.
     await Server.merging.merge(Seen.of(shown))
     toasts.show("“{shown.duplicate_title}” is now part of “{shown.kept_title}”.", kind: :success)
     router.replace("/subjects/{kept_id}")
   }
 
+  // allow(unchecked-edit): Its one field starts empty.
   <form class="picker" on.submit={await merge_into(form)}>
     <p>
       "If “{duplicate.title}” is the same as another subject in {duplicate.language}, choose the one to keep."
