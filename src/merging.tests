@@ -398,6 +398,6 @@ test "a merge is saved whole or not at all, even if the server crashes or its di
     after = everything(archive)
     expect titles(archive) == ["Fishing terms"] and counts(archive, terms) == (1, 1)
     expect after.1 is [pairing] and pairing.subject_id == terms and pairing.total_minutes == 60
-    expect found == after or (found == before and reply.status() != 200)
+    expect found == after or (found == before and reply.end != :status(200))
   })
 }
