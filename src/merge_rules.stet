@@ -89,7 +89,8 @@ fn moves_interests(before: State, after: State, duplicate_id: Str, kept_id: Str)
 }
 
 fn moves_pairings(before: State, after: State, duplicate_id: Str, kept_id: Str) -> Bool {
-  after.pairings.count_by(it => it.subject, duplicate_id) == 0
+  left_behind = after.pairings.all_with_key(it => it.subject, duplicate_id).values()
+  not left_behind.any(it => it.pair.subject_id == duplicate_id)
     and after.pairings.all_changes(before.pairings, (_, was, now) => {
       earlier = was else return false
       earlier.pair.subject_id == duplicate_id

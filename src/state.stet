@@ -113,6 +113,10 @@ pub fn State.has_been_withdrawn(self, subject_id: Str) -> Bool {
 }
 
 pub fn State.has_open_pairing(self, pair: Pair) -> Bool {
+  claim result == any _, pairing in @pairings.contents() {
+    pairing.pair == pair and pairing.stage is :waiting | :learning
+  }
+
   @pairings.find(it => it.open, pair.key()) is not none
 }
 

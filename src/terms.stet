@@ -118,6 +118,38 @@ pub spec fn may_record_lesson(
     and db.lessons.row((pairing_id, day)) is none
 }
 
+// Nobody has withdrawn one and teaches the other, and no pair have an open pairing in each.
+pub spec fn may_merge(db: State, duplicate_id: Str, kept_id: Str) -> Bool {
+  duplicate_id != kept_id
+    and db.subjects.row(duplicate_id) is some(duplicate)
+    and db.subjects.row(kept_id) is some(kept)
+    and duplicate.language_id == kept.language_id
+    and withdrawals_agree(db, duplicate_id, kept_id)
+    and not is_paired_twice(db, duplicate_id, kept_id)
+}
+
+pub spec fn withdrawals_agree(db: State, first_id: Str, second_id: Str) -> Bool {
+  every id: Text {
+    (db.offers.row((first_id, id)), db.offers.row((second_id, id))) is not (
+      some(:withdrawn),
+      some(:open | :paused),
+    ) | (some(:open | :paused), some(:withdrawn))
+  }
+}
+
+pub spec fn is_paired_twice(db: State, first_id: Str, second_id: Str) -> Bool {
+  any _, first in db.pairings.contents() {
+    first.pair.subject_id == first_id
+      and first.stage is :waiting | :learning
+      and any _, second in db.pairings.contents() {
+        second.pair.subject_id == second_id
+          and second.stage is :waiting | :learning
+          and second.pair.speaker_id == first.pair.speaker_id
+          and second.pair.learner_id == first.pair.learner_id
+      }
+  }
+}
+
 pub spec fn needs_follow_up(db: State, calendar: Calendar, id: Str, pairing: Pairing) -> Bool {
   introduced_on = calendar.zone.to_local(pairing.introduced_at).date
   is_quiet(db, calendar, id, pairing)
