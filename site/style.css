@@ -27,8 +27,8 @@ nav .count {
 @media screen and (width < 34rem) {
   nav.two-rows { display: grid; grid-template: 1fr 1fr / repeat(4, 1fr); gap: 0; height: var(--two-rows) }
   :root:has(.two-rows) { --two-rows: calc(6.25rem + env(safe-area-inset-bottom)); scroll-padding-bottom: var(--two-rows) }
-  :root:has(.two-rows) main { margin-bottom: 2.75rem }
-  :root:has(.two-rows) :is(.toasts, #notices) { margin-bottom: var(--two-rows) }
+  header:has(> .two-rows) + main { margin-bottom: 2.75rem }
+  .toasts, #notices { margin-bottom: var(--two-rows, 0) }
 }
 .me > a { display: flex; align-items: center; gap: 0.5rem; min-width: 0; color: inherit; text-decoration: none }
 
