@@ -214,12 +214,6 @@ fn set_up_lessons(name: Str, admin: TestClient, speaker: TestClient, learner: Te
     _ = admin.send(Server.subjects.update(pairs[0].subject_id, change))
   }
 
-  // A duplicate that's offered and ticked is merged into songs.
-  duplicate_id = speaker.send(Server.subjects.add(language, Wording { ..plain, title: "Airs" }))
-  speaker.send(Server.teaching.set_open(duplicate_id, true))
-  learner.send(Server.learning.set_interest(duplicate_id, true))
-  Archive { coordinator: admin, language_id: language }.merge(duplicate_id, pairs[1].subject_id)
-
   // The speaker has stopped keeping in touch with an earlier learner, who twice left and came back.
   joined("former-{name}").send(Server.learning.set_interest(pairs[2].subject_id, true))
   former = Pair { ..pairs[2], learner_id: id_of(admin, "former-{name}") }
@@ -254,12 +248,18 @@ fn set_up_lessons(name: Str, admin: TestClient, speaker: TestClient, learner: Te
   _ = teach(admin, speaker, pairs[2], :declare_ready)
   _ = teach(admin, learner, swapped, :declare_ready)
 
-  // An introduction comes last, so that the others try it before it's used up.
+  // An introduction comes late, so that the others try it before it's used up.
   introducing = Server.introductions.introduce(pairs[1])
   admin.send(Server.progress.take_step(admin.send(introducing), :cancel))
   speaker.send(Server.progress.take_step(admin.send(introducing), :decline))
   learner.send(Server.progress.take_step(admin.send(introducing), :leave))
   _ = admin.send(introducing)
+
+  // A duplicate that's offered and ticked is merged into songs. That only works once too.
+  duplicate_id = speaker.send(Server.subjects.add(language, Wording { ..plain, title: "Airs" }))
+  speaker.send(Server.teaching.set_open(duplicate_id, true))
+  learner.send(Server.learning.set_interest(duplicate_id, true))
+  Archive { coordinator: admin, language_id: language }.merge(duplicate_id, pairs[1].subject_id)
 }
 
 fn teach(admin: TestClient, speaker: TestClient, pair: Pair, last_step: Step) -> Text {
