@@ -1,8 +1,10 @@
-import test_tabs { css }
+import test_tabs { css, role }
 import server/scenarios { becomes_true }
 import ./account { joined, signed_in }
+import ./community { new_member }
 import ./main { play }
 import ./people { id_of, invited }
+import ./records { UserName }
 
 with scenarios
 
@@ -66,5 +68,30 @@ test "deleting an invitation takes that person off the speakers" {
     admin.send(Server.people.withdraw(ann))
     expect admin.send(Server.speakers.rosters())[0].speakers.is_empty()
     expect admin.send(Server.speakers.confirm(manx, ann)) fails e and e.kind is :not_found
+  })
+}
+
+test "a member who takes another's name and address as his name isn't confirmed in her place"
+    with test_tabs {
+  play(() => {
+    admin = signed_in("admin")
+    _ = admin.send(Server.languages.add("Gaelic"))
+    padding = "\u{2003}".repeat(75)
+    new_member("mal").rename(UserName.of("Mòrag (morag@example.com){padding}") else never)
+    admin.send(Server.people.invite("Mòrag", "morag@example.com", :member))
+
+    office = admin.open_tab("/languages")
+    office.resize(each(360, 1_280), 800)
+    office.type("Another speaker of Gaelic", "morag@example.com")
+    expect office.texts(role(:option)) is [first, second]
+      and first.starts_with("morag@example.com")
+      and second.starts_with("mal@example.com")
+    expect not office.overflows_horizontally(css("html, [role=listbox], [role=option]"))
+
+    office.click(css("[role=option]", text: office.texts(role(:option))[0]))
+    expect office.value("Another speaker of Gaelic").starts_with("morag@example.com")
+    office.click("Add speaker of Gaelic")
+    expect admin.send(Server.speakers.rosters())[0].speakers.map(it => copy it.email)
+      == ["morag@example.com"]
   })
 }
