@@ -1,5 +1,6 @@
 // What a member may call themselves, and when they may change it.
-import test_tabs { css, open_tab }
+import test_tabs { BrowserTab, css, open_tab, role }
+import unicode
 import server/scenarios { anonymous, checkpoint }
 import ./account { mailed_code, signed_in }
 import ./community { Archive, Member, add_learner, new_member, open_archive, pair_of }
@@ -227,6 +228,86 @@ test "wherever the suggestions or a subject's page name someone, their address i
     for line in office.texts(css("main :is(li, option)")) {
       expect line.split_text("Bo").list().size - line.split_text("Boats").list().size
         == line.bytes.count(it => it == '@')
+    }
+  })
+}
+
+// What a name can do to the text around it.
+table Trick   | text: Str                   | times: Int {
+  address     | "Mòrag (morag@example.com)" | 1
+  wide_spaces | "\u{2003}"                  | 49
+  long_word   | "W"                         | 49
+  hebrew      | "שלום"                      | 1
+  reversal    | "\u{202e}"                  | 1
+  escape      | "\u{2069}\u{202e}"          | 1
+  new_isolate | "\u{2067}"                  | 2
+}
+
+// Each address is inside the window, and to the right of the one before it or on a later line.
+fn expect_addresses_in_order(tab: BrowserTab, within: Str, count: Int, width: Int) {
+  boxes = tab.bounding_boxes(css("{within} .address"))
+  expect boxes.size == count and boxes.all(it => it.x >= 0 and it.x + it.width <= F64(width))
+  for i in 1..boxes.size {
+    (earlier, later) = (boxes[i - 1], boxes[i])
+    expect later.x >= earlier.x + earlier.width or later.y >= earlier.y + earlier.height / 2
+  }
+}
+
+test "no name hides or reorders an address, wherever a coordinator chooses between people"
+    with test_tabs {
+  set_time_limit(3m)
+  width = each(360, 1_280)
+  play(() => {
+    archive = open_archive()
+    boats = archive.add_subject("Boats")
+    pieces = Trick.all.map(trick => trick.text.repeat(trick.times))
+    names = pieces.flat_map(first => pieces.map(second => Text("{first}M{second}")))
+    for i, name in names {
+      add_learner("mal{i}", [boats]).rename(UserName.of(name) else never)
+    }
+
+    office = archive.again().coordinator.open_tab("/languages")
+    office.resize(width, 800)
+    office.type("Another speaker of Manx", "mal")
+    for i, shown in office.texts(role(:option)) { expect shown.starts_with("mal{i}@example.com") }
+    expect not office.overflows_horizontally(css("html, [role=listbox], [role=option]"))
+    expect_addresses_in_order(office, "[role=option]", names.size, width)
+    addresses = office.bounding_boxes(css("[role=option] .address"))
+    for i, name in office.bounding_boxes(css("[role=option] small")) {
+      expect name.y >= addresses[i].y + addresses[i].height
+    }
+
+    // Once someone is chosen, there's nothing in the field to scroll their address out of sight.
+    for i in 0..names.size by 8 {
+      office.type("Another speaker of Manx", "mal{i}@")
+      office.click(role(:option))
+      expect office.value("Another speaker of Manx").starts_with("mal{i}@example.com")
+      expect not office.overflows_horizontally(css("[role=combobox]"))
+    }
+
+    for path in [Text("/suggestions"), "/subjects/{boats}"] {
+      office.visit(path)
+      expect_addresses_in_order(office, "main", names.size, width)
+    }
+  })
+}
+
+test "whoever has just the address that a coordinator typed is the first match" with test_tabs {
+  play(() => {
+    office = open_archive().coordinator
+    emails: List<Text> = [
+      "amorag@example.com", "mòrag@example.com", "morag@example.com.au", "morag@example.com",
+    ]
+
+    // Each is named after all the others.
+    name = UserName.of("{emails.join(" ")} ") else never
+    for email in emails { office.send(Server.people.invite(name, email, :member)) }
+    tab = office.open_tab("/languages")
+    for email in emails {
+      for typed in [copy email, unicode.upper(email), " {email} "] {
+        tab.type("Another speaker of Manx", typed)
+        expect tab.texts(role(:option)) is [first, _, _, _] and first.starts_with("{email} ")
+      }
     }
   })
 }
