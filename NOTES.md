@@ -70,6 +70,10 @@
   away who is counted. Notes and profiles aren't encrypted on the server's disk.
 - Two members can have the same name. So coordinators see each person's email address beside it in
   the suggestions, on a subject's page, in its form for introducing by hand, and on a pairing's page.
+  No name can hide or reorder an address.
+- Under Languages, each match in "Find a person" has the whole address above the name. Whoever has just
+  the address that was typed comes first, whatever its capitals. Choosing someone puts only their
+  address in the field, and typing it exactly chooses them too.
 - A speaker who only wants a rest can pause a subject. Withdrawing it ends its lessons, after a
   warning, and they no longer count as one of its teachers.
 - A learner counts as a teacher as soon as they're declared ready, and their mail invites them to

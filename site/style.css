@@ -41,6 +41,8 @@ nav .count {
 .named strong { font-weight: 600 }
 .who { display: flex; flex-wrap: wrap; align-items: baseline; column-gap: 0.5rem }
 .address { font-family: ui-monospace, monospace; font-size: 0.8rem; overflow-wrap: anywhere }
+/* A name can close a `bdi` with U+2069, and reverse what follows. It can't get out of a box. */
+.name { display: inline-block; max-width: 100%; overflow-wrap: anywhere }
 .named small { color: var(--muted-foreground) }
 .line { display: block }
 .learners h3 { margin: 0; font-size: 1rem; color: var(--muted-foreground) }
@@ -50,6 +52,9 @@ a.title { color: inherit; font-weight: 600; text-decoration: none }
 a.title:hover { text-decoration: underline }
 .picker { max-width: 32rem }
 .picker input { width: 100% }
+.match { display: grid; grid-template-columns: minmax(0, 1fr); padding-block: 0.25rem; white-space: normal }
+.match .address { font-size: 0.9rem }
+.match small { overflow: hidden; white-space: nowrap; text-overflow: ellipsis; color: var(--muted-foreground) }
 
 /* The first screen */
 .prompt { flex-wrap: nowrap; padding-block: 0.6rem; border-inline-start: 4px solid var(--primary) }

@@ -36,9 +36,14 @@ test "a coordinator adds a speaker to one language, and removes them" with test_
     for name in ["Manx", "Norn"] { _ = admin.send(Server.languages.add(name)) }
     office = admin.open_tab("/languages")
     office.type("Another speaker of Norn", "ann")
-    office.click(css("[role=option]", text: "ann (ann@example.com)"))
+    office.click("Add speaker of Norn")
+    expect office.is_visible("Choose one of the options.")
+    office.type("Another speaker of Norn", "an")
+    office.click(css("[role=option]", text: "ann@example.com ann"))
     office.click("Add speaker of Norn")
     expect admin.send(Server.speakers.rosters()).map(it => it.speakers.size) == [0, 1]
+    expect office.value("Another speaker of Norn") == ""
+    expect not office.is_visible("Choose one of the options.")
     office.click("Remove ann from Norn")
     expect office.count(css("main .named")) == 0
   })
@@ -54,7 +59,7 @@ test "someone who has died isn't offered as a speaker, or confirmed" with test_t
 
     office = admin.open_tab("/languages")
     office.type("Another speaker of Manx", "example.com")
-    expect office.texts(css("[role=option]")) == ["Admin (admin@example.com)"]
+    expect office.texts(css("[role=option]")) == ["admin@example.com Admin"]
   })
 }
 
@@ -76,8 +81,9 @@ test "a member who takes another's name and address as his name isn't confirmed 
   play(() => {
     admin = signed_in("admin")
     _ = admin.send(Server.languages.add("Gaelic"))
-    padding = "\u{2003}".repeat(75)
-    new_member("mal").rename(UserName.of("Mòrag (morag@example.com){padding}") else never)
+    (start, spaces) = each(("", 75), ("\u{202e}", 74))
+    name = "{start}Mòrag (morag@example.com){"\u{2003}".repeat(spaces)}"
+    new_member("mal").rename(UserName.of(name) else never)
     admin.send(Server.people.invite("Mòrag", "morag@example.com", :member))
 
     office = admin.open_tab("/languages")

@@ -1,9 +1,10 @@
 // Where coordinators keep the archive's languages, and confirm who speaks them.
+import calls
 import editing { Draft }
 import text_search
 import widgets/combobox
 import ../../src/languages { Language }
-import ../../src/people
+import ../../src/people { Person }
 import ../../src/speakers { Roster, Speaker }
 import ./layout { Empty, Heading, Named }
 import ./shell { Shell }
@@ -11,9 +12,7 @@ import ./shell { Shell }
 view LanguagesScreen() at "/languages" in Shell {
   live rosters = await Server.speakers.rosters()
   live everyone = await Server.people.list()
-  live options = @everyone
-    .filter(person => person.departure is none)
-    .map(person => combobox.Option { value: person.id, label: "{person.name} ({person.email})" })
+  live present = @everyone.filter(person => person.departure is none)
 
   <Heading
     title="Languages"
@@ -43,7 +42,7 @@ view LanguagesScreen() at "/languages" in Shell {
           <SpeakerRow speaker={speaker} language={roster.language}/>
         }
       </ul>
-      <AddSpeakerForm roster={roster} everyone={@options}/>
+      <AddSpeakerForm roster={roster} everyone={@present}/>
     </section>
   }
 }
@@ -70,30 +69,47 @@ view SpeakerRow(speaker: Speaker, language: Language) {
   </li>
 }
 
-view AddSpeakerForm(roster: Roster, everyone: List<combobox.Option>) {
+view AddSpeakerForm(roster: Roster, everyone: List<Person>) {
   var typed = ""
-  live others = everyone.filter(option => not roster.speakers.any(it => it.id == option.value))
+  live others = everyone.filter(person => not roster.speakers.any(it => it.id == person.id))
 
-  // allow(unchecked-edit): It only adds a speaker, and its field starts empty.
-  <form
-    class="row picker"
-    on.submit={
-      await Server.speakers.confirm(roster.language.id, form)
-      form.reset()
-      @typed = ""
-    }
-  >
+  fn add_speaker() {
+    chosen = @others.first_where(person => person.email == @typed.trim())
+      else fail calls.invalid("Choose one of the options.", field: "email")
+    await Server.speakers.confirm(roster.language.id, chosen.id)
+    @typed = ""
+  }
+
+  // Choosing someone puts only their address in the field, where a name could scroll it away.
+  <form class="row picker" on.submit={await add_speaker()}>
     <div>
-      <combobox.SearchableSelect
-        name="person_id"
+      <combobox.Combobox
+        name="email"
         aria-label="Another speaker of {roster.language.name}"
         placeholder="Find a person"
-        options={@others.filter(option => text_search.contains(option.label, @typed))}
-        on.search={@typed = value}
-      />
+        text={@typed}
+        options={matches(@others, @typed.trim())}
+        on.input={@typed = value}
+        on.pick={@typed = value.email}
+      >
+        view row(person) { <Match person={person}/> }
+      </combobox.Combobox>
     </div>
     <button aria-label="Add speaker of {roster.language.name}">"Add speaker"</button>
   </form>
+}
+
+fn matches(people: [Person], typed: Str) -> List<Person> {
+  people
+    .filter(person => text_search.contains("{person.name} ({person.email})", typed))
+    .sorted_by(it => (it.email != typed, not text_search.equals_no_case(it.email, typed)))
+}
+
+// Anyone can take any name, so the address has the first line to itself.
+view Match(person: Person) {
+  <div class="match">
+    <div class="address">{person.email}</div> " " <small><bdi>{person.name}</bdi></small>
+  </div>
 }
 
 view LanguageName(language: Language) {

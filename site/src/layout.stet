@@ -79,10 +79,10 @@ pub view Named(name: Str, email: Str = "", children: view()) {
   </div>
 }
 
-// People in a sentence, each with their address. `bdi` keeps a name from reversing what follows it.
+// People in a sentence, each with their address.
 pub view Names(people: List<Identity>, separator: Str = " and ") {
   for i, person in people key i {
     if i > 0 { {separator} }
-    <bdi>{person.name}</bdi> " (" <span class="address">{person.email}</span> ")"
+    <bdi class="name">{person.name}</bdi> " (" <span class="address">{person.email}</span> ")"
   }
 }
