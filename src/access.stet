@@ -7,7 +7,7 @@ import ../share/stages { Side, Stage, Step }
 import ./records { Language, Note, Pair, Pairing, Profile, Subject, most_subjects }
 import ./roles { Role }
 import ./state { State }
-import ./terms { is_between }
+import ./terms
 
 pub fn is_coordinator(user: User) -> Bool { user.role >= Role.coordinator.rank() }
 
@@ -156,6 +156,10 @@ pub fn profile(db: State, user: User, person_id: Str) -> Profile {
   claim result.about == saved.about or result.about == ""
   claim result.contact == saved.contact or result.contact == ""
   claim if user.id == person_id or user.role >= Role.coordinator.rank() { result == saved }
+  claim if terms.are_in_touch(db, user.id, person_id) { result == saved }
+  claim if terms.have_unanswered_introduction(db, user.id, person_id) {
+    result.about == saved.about
+  }
 
   stored = db.profiles.get(person_id) else return Profile {}
   whole = stored.read(private_rows.read_as(person_id)) else return Profile {}
@@ -173,16 +177,11 @@ spec fn saved_profile(db: State, person_id: Str) -> Profile {
 
 // These parts of someone's profile are blank, unless the user may see them.
 pub spec fn may_be_shown(db: State, user: User, person_id: Str, about: Str, contact: Str) -> Bool {
-  has_met = any _, saved in db.pairings.contents() { is_between(saved.pair, user.id, person_id) }
-  has_accepted = any _, saved in db.pairings.contents() {
-    is_between(saved.pair, user.id, person_id)
-      and saved.stage is :learning | :ready
-      and not saved.has_cut_ties
-  }
-
   user.id == person_id
     or user.role >= Role.coordinator.rank()
-    or ((about == "" or has_met) and (contact == "" or has_accepted))
+    or terms.are_in_touch(db, user.id, person_id)
+    or (contact == ""
+      and (about == "" or terms.have_unanswered_introduction(db, user.id, person_id)))
 }
 
 pub data FoundNote { id: Text, author_id: Text, note: Note }

@@ -42,7 +42,7 @@ pub data Pairing {
 pub Pairing is fields.Fields
 
 // The user is one of the two or a coordinator, and is shown no more of either than they may see.
-// Once its ties are cut, it gives neither the other's contact details, whatever else they share.
+// Once its ties are cut, it gives neither any of the other's profile, whatever else they share.
 spec fn may_be_shown(db: State, user: User, pairing: Pairing) -> Bool {
   (speaker, learner) = (pairing.speaker, pairing.learner)
   db.pairings.row(pairing.id) is some(saved)
@@ -50,8 +50,8 @@ spec fn may_be_shown(db: State, user: User, pairing: Pairing) -> Bool {
     and access.may_be_shown(db, user, saved.pair.speaker_id, speaker.about, speaker.contact)
     and access.may_be_shown(db, user, saved.pair.learner_id, learner.about, learner.contact)
     and if saved.has_cut_ties and saved.pair.speaker_id != saved.pair.learner_id {
-      (user.id != saved.pair.learner_id or speaker.contact == "")
-        and (user.id != saved.pair.speaker_id or learner.contact == "")
+      (user.id != saved.pair.learner_id or (speaker.about == "" and speaker.contact == ""))
+        and (user.id != saved.pair.speaker_id or (learner.about == "" and learner.contact == ""))
     }
 }
 

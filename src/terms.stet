@@ -94,6 +94,21 @@ pub spec fn have_cut_ties(db: State, pair: Pair) -> Bool {
   }
 }
 
+// They have a pairing that's learning, or ready and still in touch, whichever of the two taught.
+pub spec fn are_in_touch(db: State, first_id: Str, second_id: Str) -> Bool {
+  any _, pairing in db.pairings.contents() {
+    is_between(pairing.pair, first_id, second_id)
+      and pairing.stage is :learning | :ready
+      and not pairing.has_cut_ties
+  }
+}
+
+pub spec fn have_unanswered_introduction(db: State, first_id: Str, second_id: Str) -> Bool {
+  any _, pairing in db.pairings.contents() {
+    is_between(pairing.pair, first_id, second_id) and pairing.stage is :waiting
+  }
+}
+
 pub spec fn may_cut_ties(db: State, id: Str, pairing_id: Str) -> Bool {
   db.pairings.row(pairing_id) is some(saved)
     and (id == saved.pair.speaker_id or id == saved.pair.learner_id)
