@@ -5,6 +5,9 @@
   It's refused, since it would either undo their withdrawal (rule 3) or withdraw a subject for them
   (rule 8). It stays refused until they withdraw the other too, which they can't do once they've left
   or died. Should such a speaker be able to agree to teach the merged subject?
+- Should a coordinator see the "About you" of their own former partner, on the page of a pairing in
+  which the two have stopped keeping in touch? They don't, since there they count as one of the pair,
+  as they do for contact details. They still see it wherever else a coordinator does.
 
 ## Rules that must always hold
 1. Only the speaker can accept a learner, decline them or declare them ready. A coordinator or an
@@ -40,8 +43,8 @@
 16. Only coordinators and admins are sent another member's email address.
 17. Only one of a pair can stop keeping in touch, from a ready pairing, and not while the two have an
     open pairing. It covers every pairing between them that's ready at the time, whichever taught.
-    Those never again share contact details or take a new note, and the two are never suggested to
-    each other again, for any subject.
+    Those never again share contact details or "About you", or take a new note, and the two are never
+    suggested to each other again, for any subject.
 18. Only the two in a pairing record or remove its lessons, and only while it's learning. A lesson is
     a day, from the day of acceptance to today, and 5 to 600 whole minutes. A pairing has at most one
     on a day. Only the two and coordinators are sent them.
@@ -53,13 +56,15 @@
     one. A second teacher for such a subject is allowed, even past the limit.
 21. Only a coordinator or an admin merges subjects, and a merge is made whole or not at all.
 22. A merge loses no pairing, lesson or note. All that it changes in a pairing is the subject.
+23. Nobody but a coordinator or an admin is sent someone's "About you", unless the two have a pairing
+    that's waiting, learning, or ready and still in touch.
 
 ### Who may see and do what
 | Who | Sees | Does |
 |-|-|-|
 | A visitor | The sign-in page | Joins, with a code that's mailed to them |
 | Any member | Every subject and its counts, but not who is counted. Their own pairings | Ticks interests, sets their limit, leaves a pairing, and asks to be confirmed as a speaker |
-| Either of a pair | The other's name and introduction. Their contact details once the speaker has accepted, unless the lessons are ended early or either stops keeping in touch. Their notebook and lessons | Writes in the notebook, and removes their own notes. Records lessons, and removes any of them. Stops keeping in touch, once the learner is ready |
+| Either of a pair | The other's name. Their contact details once the speaker has accepted, unless the lessons are ended early or either stops keeping in touch. Their "About you" then too, and while an introduction is unanswered. Their notebook and lessons | Writes in the notebook, and removes their own notes. Records lessons, and removes any of them. Stops keeping in touch, once the learner is ready |
 | A teacher | The learners who are introduced to them | Offers, pauses and withdraws subjects, and sets their places. Accepts, declines, ends lessons and declares ready |
 | A confirmed speaker | The same | The same, for any subject in their language. Adds subjects to it |
 | A coordinator | Everyone, their email addresses and contact details, every pairing and its lessons, the suggestions and Follow up. No notebook but their own | Keeps the languages and subjects, merges subjects, confirms speakers, introduces pairs, takes back an unanswered introduction, invites members, records that one has left or died, and presses "Told them" |
@@ -146,8 +151,10 @@
 - Stopping keeping in touch is final, and nobody is mailed. The notebooks then work as when lessons
   end early. The pairings stay ready, so no count changes and "Taught by" still shows.
 - A coordinator can introduce such a pair by hand, and the new pairing works as usual. Their contact
-  details then show on its page, and still not on the old pairings'. If one of the two is a
-  coordinator, they still see the other's under People, as they do everyone's.
+  details and "About you" then show on its page, and still not on the old pairings'. If one of the two
+  is a coordinator, they still see the other's contact details under People, as they do everyone's.
+- While one pairing shares two people's contact details or "About you", so do the pages of their other
+  pairings, even a declined one, apart from those in which they've stopped keeping in touch.
 - Each of a pair can keep 2,000 notes in a notebook. Once a language has 1,000 subjects, only a
   coordinator can add another.
 - Two languages, or two subjects in one language, can't have the same name, whatever its capitals, the

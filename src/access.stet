@@ -139,8 +139,8 @@ pub fn check_may_change_lessons(user: User, saved: Pairing) {
   if lesson_refusal(user, saved) is some(reason) { fail calls.forbidden(reason) }
 }
 
-// A later pairing can share the two's contact details again, but one whose ties are cut never does.
-pub fn hides_contact(user: User, saved: Pairing, person_id: Str) -> Bool {
+// A later pairing can share the two's profiles again, but one whose ties are cut never does.
+pub fn hides_profile(user: User, saved: Pairing, person_id: Str) -> Bool {
   saved.has_cut_ties and person_id != user.id and side_of(user, saved.pair) != :coordinator
 }
 
@@ -167,7 +167,8 @@ pub fn profile(db: State, user: User, person_id: Str) -> Profile {
 
   shared = db.pairings_between(user.id, person_id)
   if shared.any(((_, pairing)) => pairing.is_in_touch()) { return whole }
-  if shared.is_empty() { Profile {} } else { Profile { about: whole.about } }
+  is_unanswered = shared.any(((_, pairing)) => pairing.stage is :waiting)
+  if is_unanswered { Profile { about: whole.about } } else { Profile {} }
 }
 
 spec fn saved_profile(db: State, person_id: Str) -> Profile {

@@ -83,12 +83,10 @@ fn shown(db: State, calendar: Calendar, user: User, id: Str) -> Pairing {
 }
 
 fn partner(db: State, user: User, saved: records.Pairing, person_id: Str) -> Partner {
+  name = account.name_of(db, person_id)
+  if access.hides_profile(user, saved, person_id) { return Partner { name, about: "", contact: "" } }
   Profile { about, contact } = access.profile(db, user, person_id)
-  Partner {
-    name: account.name_of(db, person_id),
-    about,
-    contact: if access.hides_contact(user, saved, person_id) { "" } else { contact },
-  }
+  Partner { name, about, contact }
 }
 
 // Ids sort by when they were made.

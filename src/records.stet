@@ -83,7 +83,7 @@ pub data Pairing {
   has_cut_ties: Bool = false,  // One of the two has stopped keeping in touch.
 } where stage is :ready or not has_cut_ties
 
-// Whether it shares the pair's contact details, and takes new notes.
+// Whether it shares the pair's profiles, and takes new notes.
 pub fn Pairing.is_in_touch(self) -> Bool { @stage.is_accepted() and not @has_cut_ties }
 
 pub data PairingIndexes {

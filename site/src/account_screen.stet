@@ -35,7 +35,7 @@ view ProfileForm(details: Details) {
     <Field label="Name" value={edit @draft.name} required autocomplete="name"/>
     <LongField
       label="About you"
-      hint="Where you live, your ties to the language and when you're free. Coordinators see this, and so does anyone you're introduced to."
+      hint="Where you live, your ties to the language and when you're free. Coordinators see this. So does anyone you're paired with, from the introduction until it's declined or taken back, the lessons end early, or one of you stops keeping in touch."
       value={edit @draft.about}
     />
     <LongField

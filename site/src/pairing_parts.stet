@@ -86,7 +86,7 @@ pub view StepButtons(pairing: Pairing) {
 fn cut_ties(pairing: Pairing) {
   is_sure = await dialog.confirm(
     "Stop keeping in touch with {partner_of(pairing)}?",
-    detail: "This is final. Every ready pairing between you will stop sharing contact details and taking new notes, and you won't be suggested to each other again. Nobody is emailed.",
+    detail: "This is final. Every ready pairing between you will stop sharing contact details and “About you”, and take no new notes, and you won't be suggested to each other again. Nobody is emailed.",
     accept: "Yes",
     decline: "Not now",
     is_destructive: true,
