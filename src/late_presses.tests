@@ -1,10 +1,11 @@
 // A coordinator presses a button, and someone else's change reaches the server first. The press has
 // to work if the screen would still show the same thing, and otherwise change nothing.
 import test_tabs
-import server/scenarios { wait }
+import server/scenarios { checkpoint, wait }
 import ./community { Archive, add_learner, open_archive, pair_of }
 import ./main { play }
-import ./records { Departure }
+import ./merging { Split, open_split }
+import ./records { Capacity, Departure }
 import ./suggestions { suggested }
 import ./learning
 import ./pairings
@@ -62,6 +63,66 @@ test "a suggestion is only introduced if it would still be suggested" {
     wait(10s)
     expect office.send(Server.pairings.all()).size
       == before + if is_still_suggested { 1 } else { 0 }
+  })
+}
+
+const have_changed = "The suggestions have changed, and that pair is no longer among them."
+
+test "a late Introduce doesn't take a rarer subject's place, and works if there's room for both" {
+  places: Capacity = each(1, 2)
+  play(() => {
+    archive = open_archive()
+    (boats, songs) = (archive.add_subject("Boats"), archive.add_subject("Songs"))
+    ann = archive.add_speaker("ann", [boats, songs], places: places)
+    _ = archive.add_speaker("eve", [boats], places: 0)
+    (bo, cy) = (add_learner("bo", [boats]), add_learner("cy", []))
+    tab = archive.coordinator.open_tab("/suggestions")
+    tab.set_network(:late_request(2s))
+    since = checkpoint()
+    tab.click("Introduce bo to ann for Boats")
+    cy.client.send(Server.learning.set_interest(songs, true))
+    wait(10s)
+
+    introduced = if places == 1 { 0 } else { 1 }
+    expect archive.coordinator.send(Server.pairings.all()).size == introduced
+    expect since.outgoing_calls("MAIL").size == introduced
+    expect suggested(archive) == ["Songs: ann and cy"]
+    expect tab.is_visible(have_changed) == (places == 1)
+    if places == 1 { _ = archive.introduce(boats, ann, bo) }
+  })
+}
+
+test "after a merge, Introduce is refused on the old screen and works on the new one" {
+  play(() => {
+    Split { archive, terms, words } = open_split()
+    songs = archive.add_subject("Songs")
+    ann = archive.add_speaker("ann", [terms, songs])
+    _ = archive.add_speaker("eve", [words], places: 0)
+    _ = (add_learner("bo", [terms]), add_learner("cy", [songs]))
+    tab = archive.coordinator.open_tab("/suggestions")
+    tab.set_network(:late_request(2s))
+    tab.click("Introduce bo to ann for Fishing terms")
+    archive.merge(words, terms)
+    tab.set_network(:ok)
+    wait(10s)
+    expect tab.is_visible(have_changed)
+    tab.click("Introduce cy to ann for Songs")
+    expect ann.client.send(Server.pairings.as_speaker()).map(it => it.learner.name) == ["cy"]
+  })
+}
+
+test "Set aside is refused for a pair who have just been introduced" {
+  play(() => {
+    archive = open_archive()
+    boats = archive.add_subject("Boats")
+    (ann, bo) = (archive.add_speaker("ann", [boats]), add_learner("bo", [boats]))
+    tab = archive.coordinator.open_tab("/suggestions")
+    tab.set_network(:late_request(2s))
+    tab.click("Set aside bo to ann for Boats")
+    _ = archive.coordinator.send(Server.suggestions.follow(pair_of(boats, ann, bo)))
+    wait(10s)
+    expect archive.coordinator.send(Server.suggestions.board()).set_aside.is_empty()
+    expect tab.is_visible(have_changed)
   })
 }
 
