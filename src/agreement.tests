@@ -40,7 +40,8 @@ test "the server agrees with a plain model of the rules" (seed: u32) with scenar
       }
 
       world.expect_figures(plain)
-      world.expect_board(plain)
+      plain.suggested = world.checked_board(plain)
+      world.expect_other_presses_refused(plain)
       world.expect_follow_ups(plain)
       wait(1s)
     }
@@ -66,7 +67,8 @@ fn draw(edit rng: Rng, kind: Int, plain: Model) -> Action {
     0..=5 => :offer(person, subject, rng.below(6) > 0)
     6 => :withdraw(person, subject)
     7..=9 => :set_places(person, rng.below(4))
-    10..=16 => :introduce(trio)
+    10..=14 => :introduce(trio)
+    15..=16 => :follow(trio)
     17..=25 if not plain.pairings.is_empty() => {
       step = rng.choice(Step.all[..] + [Step.accept, :accept, :accept, :declare_ready]) else never
       :step(rng.below(model.people + 1), rng.below(plain.pairings.size), step)
@@ -159,6 +161,7 @@ fn World.try_send(edit self, plain: Model, action: Action) {
     :tick(person, subject, is_ticked) =>
       @client(person).send(Server.learning.set_interest(@subject_ids[subject], is_ticked))
     :introduce(trio) => @pairing_ids.push(office.send(Server.introductions.introduce(@pair(trio))))
+    :follow(trio) => @pairing_ids.push(office.send(Server.suggestions.follow(@pair(trio))))
     :step(person, pairing, step) =>
       @client(person).send(Server.progress.take_step(@pairing_ids[pairing], step))
     :cut_ties(person, pairing) =>
@@ -220,7 +223,8 @@ fn World.expect_figures(self, plain: Model) {
   }
 }
 
-fn World.expect_board(self, plain: Model) {
+// Returns the suggestions.
+fn World.checked_board(self, plain: Model) -> List<Trio> {
   board = @archive.coordinator.send(Server.suggestions.board())
   var suggested = List<Trio>(), unmatched = List<(Text, Text, Holdup)>()
   var wishes = plain.wishes()
@@ -245,6 +249,17 @@ fn World.expect_board(self, plain: Model) {
   expect board.suggestions.size == suggested.size
   expect board.unmatched.map(it => (copy it.subject_id, copy it.learner.name, it.holdup))
     == unmatched
+  suggested
+}
+
+// Any pair who could be suggested may still be on someone's screen.
+fn World.expect_other_presses_refused(edit self, plain: Model) {
+  for trio in plain.wishes().flat_map(tick => plain.candidates(tick)) {
+    if plain.suggested.has(trio) { continue }
+    for press in [Action.follow(trio), :set_aside(trio)] {
+      expect (press, @send(plain, press)) == (press, false)
+    }
+  }
 }
 
 fn holdup(plain: Model, tick: (Int, Int), suggested: [Trio]) -> Holdup {

@@ -25,6 +25,7 @@ pub type Action =
   | set_places(person: Int, places: Int)
   | tick(person: Int, subject: Int, is_ticked: Bool)
   | introduce(Trio)
+  | follow(Trio)
   | step(person: Int, pairing: Int, step: Step)
   | cut_ties(person: Int, pairing: Int)
   | set_aside(Trio)
@@ -48,6 +49,9 @@ pub data Model {
   gone: Set<Int> = Set(),
   limits: Map<Int, Int> = Map(),
   today: Int = 0,
+
+  // The rules leave a tie between teachers open, so this is the server's list, once it's been checked.
+  suggested: List<Trio> = [],
 }
 
 fn Trio.has_same_two(self, other: Trio) -> Bool {
@@ -98,10 +102,17 @@ pub fn Model.apply(edit self, action: Action) -> Bool {
 
       @pairings.push(Pairing { trio, stage: :waiting, introduced: @today })
     }
+    :follow(trio) => {
+      if not @suggested.has(trio) { return false }
+      @pairings.push(Pairing { trio, stage: :waiting, introduced: @today })
+    }
     :step(person, pairing, step) =>
       return not @gone.has(person) and @take_step(person, pairing, step)
     :cut_ties(person, pairing) => return not @gone.has(person) and @cut_ties(person, pairing)
-    :set_aside(trio) => @aside.push(trio)
+    :set_aside(trio) => {
+      if not @suggested.has(trio) { return false }
+      @aside.push(trio)
+    }
     :put_back(trio) => @aside.retain(other => other != trio)
     :depart(person, _) => {
       @gone.add(person)

@@ -63,6 +63,7 @@ fn board_of(db: State, calendar: Calendar, accounts: Members, user: User) -> Boa
     }
   }
 
+  claim succeeds and identical(pairs_on(result), being_made(db, calendar))
   claim succeeds and every pair in pairs_on(result) { terms.may_be_suggested(db, pair) }
   claim succeeds and fairness.are_rarest_first(db, calendar, pairs_on(result))
   claim succeeds and fairness.fit_the_places(db, pairs_on(result))
@@ -93,6 +94,11 @@ fn board_of(db: State, calendar: Calendar, accounts: Members, user: User) -> Boa
     unmatched,
     set_aside: db.set_aside.all().keys().map(key => shown_aside(db, accounts, key)),
   }
+}
+
+// This is what the board shows, so all that's claimed of that holds for a press too.
+spec fn being_made(db: State, calendar: Calendar) -> [Pair] {
+  plan_proof.pairs_of(wishes.plan(db, calendar))
 }
 
 spec fn pairs_on(shown: Board) -> [Pair] { shown.suggestions.map(it => it.pair) }
@@ -139,10 +145,13 @@ fn shown_aside(db: State, accounts: Members, key: (Text, Text, Text)) -> SetAsid
 
 // The screen may be out of date, and a press on it mustn't do what's only meant to be done by hand.
 export mutation follow(_: Staff, edit db: State, edit tx: Tx, pair: Pair) -> Text {
-  claim succeeds
-    == (terms.may_be_suggested(old db, pair)
+  claim succeeds == being_made(old db, days.calendar(old db, old tx.now)).has(pair)
+  claim if succeeds {
+    terms.may_be_suggested(old db, pair)
       and terms.has_place_for(old db, pair.speaker_id, pair.learner_id)
-      and terms.has_time_for(old db, pair.subject_id, pair.learner_id))
+      and terms.has_time_for(old db, pair.subject_id, pair.learner_id)
+  }
+
   claim if succeeds {
     db.pairings.row(result) is some(saved) and saved.pair == pair and saved.stage is :waiting
   }
@@ -163,6 +172,8 @@ export mutation follow(_: Staff, edit db: State, edit tx: Tx, pair: Pair) -> Tex
 
 // Stops suggesting this pair, so that its place is offered to the next in line.
 export mutation set_aside(_: Staff, edit db: State, edit tx: Tx, pair: Pair) {
+  claim succeeds == being_made(old db, days.calendar(old db, old tx.now)).has(pair)
+
   _ = access.subject(db, pair.subject_id)
   access.check_person_exists(db, pair.speaker_id)
   access.check_person_exists(db, pair.learner_id)
