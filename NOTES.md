@@ -58,6 +58,8 @@
 22. A merge loses no pairing, lesson or note. All that it changes in a pairing is the subject.
 23. Nobody but a coordinator or an admin is sent someone's "About you", unless the two have a pairing
     that's waiting, learning, or ready and still in touch.
+24. "Introduce" or "Set aside" on a suggestion works exactly when that speaker, learner and subject are
+    among the suggestions at that moment, wherever in the list. Otherwise it changes nothing.
 
 ### Who may see and do what
 | Who | Sees | Does |
@@ -118,8 +120,9 @@
 - A learner is suggested one teacher for a subject at a time. A coordinator can add a second by hand.
 - A pair isn't suggested again for a subject if the speaker declined, either of them ended it, or a
   coordinator set it aside. A coordinator can still introduce them by hand.
-- A suggestion that's out of date on the screen is refused, even if the pair could be introduced by
-  hand. So is restoring someone who was shown as having left, if their death has since been recorded.
+- A refused press on a suggestion says only that the suggestions have changed, whatever the cause. The
+  pair may still be introduced by hand.
+- Restoring someone who was shown as having left is refused, if their death has since been recorded.
   So is removing a lesson whose minutes have changed, and "Told them" if who is gone has changed.
 - You can't untick a subject while you have an open pairing in it.
 - Recording that someone has left or died disables their account and ends their open pairings. Undoing

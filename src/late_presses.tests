@@ -6,7 +6,7 @@ import ./community { Archive, add_learner, open_archive, pair_of }
 import ./main { play }
 import ./merging { Split, open_split }
 import ./records { Capacity, Departure }
-import ./suggestions { suggested }
+import ./suggestions { have_changed, suggested }
 import ./learning
 import ./pairings
 import ./people
@@ -65,8 +65,6 @@ test "a suggestion is only introduced if it would still be suggested" {
       == before + if is_still_suggested { 1 } else { 0 }
   })
 }
-
-const have_changed = "The suggestions have changed, and that pair is no longer among them."
 
 test "a late Introduce doesn't take a rarer subject's place, and works if there's room for both" {
   places: Capacity = each(1, 2)

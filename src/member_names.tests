@@ -220,7 +220,9 @@ test "wherever the suggestions or a subject's page name someone, their address i
     ann.set_places(3)
     ann.take_step(archive.begin_lessons(boats, ann, bo), :declare_ready)
     _ = (archive.begin_lessons(boats, ann, mal), archive.introduce(boats, ann, cy))
+    ann.set_places(5)
     archive.coordinator.send(Server.suggestions.set_aside(pair_of(boats, ann, flo)))
+    ann.set_places(3)
 
     path: Text = each("/suggestions", "/subjects/{boats}")
     office = archive.coordinator.open_tab(path)

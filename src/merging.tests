@@ -8,7 +8,7 @@ import ./main { play }
 import ./rarity { counts }
 import ./records { Offer }
 import ./subjects { Wording }
-import ./suggestions { Board, suggested }
+import ./suggestions { Board, have_changed, suggested }
 import ./teaching
 import ./learning
 import ./pairings
@@ -285,13 +285,13 @@ test "a late press on the duplicate changes nothing, and says that it has been m
       (eve.client, Server.teaching.set_open(words, false)),
       (bo.client, Server.learning.set_interest(words, false)),
       (office, Server.suggestions.put_back(pair)),
-      (office, Server.suggestions.set_aside(pair)),
       (office, Server.subjects.remove(words)),
     ] {
       expect client.send(call) fails e and e.message == has_been_merged
     }
 
-    expect office.send(Server.suggestions.follow(pair)) fails e and e.message == has_been_merged
+    expect office.send(Server.suggestions.follow(pair)) fails e and e.message == have_changed
+    expect office.send(Server.suggestions.set_aside(pair)) fails e and e.message == have_changed
     expect archive.introduce(words, eve, bo) fails e and e.kind is :invalid
     expect everything(archive) == before and offers(eve) == [("Fishing terms", :open)]
   })
@@ -385,7 +385,7 @@ test "a merge is saved whole or not at all, even if the server crashes or its di
   set_time_limit(2m)
   play(() => {
     Split { archive, terms, words } = open_split()
-    (eve, bo) = (archive.add_speaker("eve", [words]), add_learner("bo", [words]))
+    (eve, bo) = (archive.add_speaker("eve", [words], places: 2), add_learner("bo", [words]))
     bo.record_lesson(archive.begin_lessons(words, eve, bo), "2027-03-01")
     office = archive.coordinator
     office.send(Server.suggestions.set_aside(pair_of(words, eve, add_learner("cy", [words]))))

@@ -176,6 +176,23 @@ test "if a learner is introduced for two subjects at once, they only get as many
   })
 }
 
+test "if two coordinators press the same suggestion at once, only the first press counts" {
+  play(() => {
+    archive = open_archive()
+    boats = archive.add_subject("Boats")
+    (ann, bo) = (archive.add_speaker("ann", [boats]), add_learner("bo", [boats]))
+    (office, pair) = (archive.coordinator, pair_of(boats, ann, bo))
+    (is_introduced, is_set_aside) = race(
+      () => office.post_call(Server.suggestions.follow(pair)),
+      () => office.post_call(Server.suggestions.set_aside(pair)),
+    )
+
+    expect is_introduced != is_set_aside
+    expect stages(archive).is_empty() == is_set_aside
+    expect office.send(Server.suggestions.board()).set_aside.is_empty() == is_introduced
+  })
+}
+
 type Move = opposite_merge | tick | introduction | withdrawal | lesson
 
 test "what's done to a duplicate just as it's merged either moves with it or is refused" {

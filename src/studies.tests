@@ -35,7 +35,7 @@ test "at or past their limit, a learner can be accepted or get a second teacher,
     ids = three.map(id => archive.introduce(id, ann, bo))
     expect archive.introduce(peat, ann, bo) fails e and e.message == refusal
     expect archive.coordinator.send(Server.suggestions.follow(pair_of(peat, ann, bo))) fails e
-      and e.message == refusal
+      and e.message == suggestions.have_changed
     bo.set_limit(1)
     for id in ids { ann.take_step(id, :accept) }
     eve.client.send(Server.teaching.set_open(three[0], true))

@@ -11,7 +11,6 @@ import ./introductions
 import ./matching { Match, Wish }
 import ./places
 import ./plan_proof
-import ./rarity
 import ./records { Pair }
 import ./state { State, database }
 import ./subjects { Subject }
@@ -143,7 +142,22 @@ fn shown_aside(db: State, accounts: Members, key: (Text, Text, Text)) -> SetAsid
   }
 }
 
-// The screen may be out of date, and a press on it mustn't do what's only meant to be done by hand.
+// The screen may be out of date. A change to anyone's wishes or places can move a suggestion, so
+// this works them all out again.
+fn check_is_being_made(db: State, calendar: Calendar, pair: Pair) {
+  claim succeeds == being_made(db, calendar).has(pair)
+
+  is_found = wishes.plan(db, calendar).any(found => {
+    found.wish.subject_id == pair.subject_id
+      and found.wish.learner_id == pair.learner_id
+      and found.speaker_id == pair.speaker_id
+  })
+
+  if not is_found {
+    fail calls.invalid("The suggestions have changed, and that pair is no longer among them.")
+  }
+}
+
 export mutation follow(_: Staff, edit db: State, edit tx: Tx, pair: Pair) -> Text {
   claim succeeds == being_made(old db, days.calendar(old db, old tx.now)).has(pair)
   claim if succeeds {
@@ -156,17 +170,9 @@ export mutation follow(_: Staff, edit db: State, edit tx: Tx, pair: Pair) -> Tex
     db.pairings.row(result) is some(saved) and saved.pair == pair and saved.stage is :waiting
   }
 
-  _ = access.subject(db, pair.subject_id)
-  if introductions.obstacle(db, pair) is some(reason) { fail calls.invalid(reason) }
-  if not wishes.may_suggest(db, pair) {
-    fail calls.invalid("These two have parted or been set aside since they were suggested.")
-  }
-
-  if rarity.learners_at(db, pair.subject_id, :waiting).has(pair.learner_id)
-      or rarity.learners_at(db, pair.subject_id, :learning).has(pair.learner_id) {
-    fail calls.invalid("That learner has been introduced to another teacher of this subject.")
-  }
-
+  calendar = days.calendar(db, tx.now)
+  check_is_being_made(db, calendar, pair)
+  proof fairness.each_fits_alone(db, being_made(db, calendar), pair)
   introductions.add(edit db, edit tx, pair)
 }
 
@@ -174,9 +180,7 @@ export mutation follow(_: Staff, edit db: State, edit tx: Tx, pair: Pair) -> Tex
 export mutation set_aside(_: Staff, edit db: State, edit tx: Tx, pair: Pair) {
   claim succeeds == being_made(old db, days.calendar(old db, old tx.now)).has(pair)
 
-  _ = access.subject(db, pair.subject_id)
-  access.check_person_exists(db, pair.speaker_id)
-  access.check_person_exists(db, pair.learner_id)
+  check_is_being_made(db, days.calendar(db, tx.now), pair)
   db.set_aside.put(pair.key(), tx.now)
 }
 

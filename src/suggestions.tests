@@ -10,6 +10,8 @@ import ./pairings
 
 with scenarios
 
+pub const have_changed = "The suggestions have changed, and that pair is no longer among them."
+
 pub fn suggested(archive: Archive) -> List<Text> {
   shown = archive.coordinator.send(Server.suggestions.board())
   shown.suggestions.map(it => {
@@ -262,7 +264,7 @@ test "a suggestion that's still on the screen is refused once its subject is wit
     office.set_network(:late_request(2s))
     office.click("Introduce bo to ann for Boats")
     ann.withdraw(boats)
-    expect becomes_true(10s, () => office.is_visible("That speaker has withdrawn this subject."))
+    expect becomes_true(10s, () => office.is_visible(have_changed))
     expect ann.client.send(Server.pairings.as_speaker()).is_empty()
   })
 }
