@@ -158,6 +158,9 @@
   is a coordinator, they still see the other's contact details under People, as they do everyone's.
 - While one pairing shares two people's contact details or "About you", so do the pages of their other
   pairings, even a declined one, apart from those in which they've stopped keeping in touch.
+- A note's heading, a subject's name, and each line of a note, a description or "About you" run in the
+  direction of their own first letter, as they're typed and wherever they're shown. Where a warning or
+  a mail quotes a name that has right-to-left letters, it's put between two marks that can't be seen.
 - Each of a pair can keep 2,000 notes in a notebook. Once a language has 1,000 subjects, only a
   coordinator can add another.
 - Two languages, or two subjects in one language, can't have the same name, whatever its capitals, the

@@ -48,6 +48,10 @@ nav .count {
 .learners h3 { margin: 0; font-size: 1rem; color: var(--muted-foreground) }
 .stats { padding-bottom: 1rem }
 .prose { max-width: 44rem; white-space: pre-line; overflow-wrap: anywhere }
+/* `dir="auto"` goes by the first line alone. This lets each line go by its own first letter. */
+.prose[dir=auto], .picker [role=option] { unicode-bidi: plaintext }
+/* A title that runs from the right stays above the English line that goes with it. */
+h1[dir], h2[dir] { width: fit-content }
 a.title { color: inherit; font-weight: 600; text-decoration: none }
 a.title:hover { text-decoration: underline }
 .picker { max-width: 32rem }
@@ -126,7 +130,7 @@ td.folds { white-space: normal }
 .lessons > .columns { align-items: start; --gap: 2rem }
 .lessons .total { margin: 0 0 0.25rem; font-weight: 600 }
 .notebook { align-items: start; --gap: 2rem }
-.notebook h3 { margin: 0; font-family: var(--font-heading); font-size: 1.25rem; color: var(--primary-text); overflow-wrap: anywhere }
+.notebook h3 { max-width: 44rem; margin: 0; font-family: var(--font-heading); font-size: 1.25rem; color: var(--primary-text); overflow-wrap: anywhere }
 
 .account { align-items: start }
 

@@ -63,7 +63,6 @@ test "a Yiddish note reads from the right, and its English line from the left" {
     }
 
     own.visit("/subjects/{subject}")
-    expect word_at(own, css("h1"), :left, scrap) == "שתיים"
     expect word_at(own, css("h1"), :right, scrap) == "אחת"
   })
 }

@@ -50,7 +50,8 @@ pub data Model {
   limits: Map<Int, Int> = Map(),
   today: Int = 0,
 
-  // The rules leave a tie between teachers open, so this is the server's list, once it's been checked.
+  // The rules leave a tie between teachers open, so this is the server's list, once it's been
+  // checked.
   suggested: List<Trio> = [],
 }
 

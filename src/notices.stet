@@ -5,6 +5,7 @@ import smtp
 import server/backend { Tx }
 import server/jobs
 import server/mail
+import ../share/direction { isolated }
 import ../share/stages { Stage }
 import ./account
 import ./mail_settings { Mailer }
@@ -62,7 +63,7 @@ fn letter_for(db: State, notice: Notice) -> Letter? {
 
 fn compose(db: State, pair: Pair, stage: Stage) -> Letter? {
   (speaker, learner) = (account.name_of(db, pair.speaker_id), account.name_of(db, pair.learner_id))
-  subject = try db.subjects.get(pair.subject_id)?.title
+  subject = isolated(try db.subjects.get(pair.subject_id)?.title)
   (heading, text): (Text, Text) = match stage {
     :waiting => (
       "Someone would like to learn from you",

@@ -84,7 +84,10 @@ fn shown(db: State, calendar: Calendar, user: User, id: Str) -> Pairing {
 
 fn partner(db: State, user: User, saved: records.Pairing, person_id: Str) -> Partner {
   name = account.name_of(db, person_id)
-  if access.hides_profile(user, saved, person_id) { return Partner { name, about: "", contact: "" } }
+  if access.hides_profile(user, saved, person_id) {
+    return Partner { name, about: "", contact: "" }
+  }
+
   Profile { about, contact } = access.profile(db, user, person_id)
   Partner { name, about, contact }
 }

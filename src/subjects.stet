@@ -3,6 +3,7 @@ import calls { Edit }
 import fields
 import extra/text_order
 import server/backend { Now, Staff, Tx, User }
+import ../share/direction { isolated }
 import ./access
 import ./days { Calendar }
 import ./languages
@@ -158,11 +159,11 @@ fn check_title_is_free(db: State, id: Str, language_id: Str, title: Str) {
   for (other_id, other) in found {
     if other_id == id { continue }
     if naming.key(other.title) == naming.key(title) {
-      fail calls.invalid("“{other.title}” is already a subject in this language.")
+      fail calls.invalid("“{isolated(other.title)}” is already a subject in this language.")
     }
 
     fail calls.invalid(
-      "That's an earlier name of “{other.title}”, so it can't be used for another."
+      "That's an earlier name of “{isolated(other.title)}”, so it can't be used for another."
     )
   }
 }

@@ -37,6 +37,7 @@ view ProfileForm(details: Details) {
       label="About you"
       hint="Where you live, your ties to the language and when you're free. Coordinators see this. So does anyone you're paired with, from the introduction until it's declined or taken back, the lessons end early, or one of you stops keeping in touch."
       value={edit @draft.about}
+      dir="auto"
     />
     <LongField
       label="How to reach you"

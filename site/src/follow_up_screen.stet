@@ -44,7 +44,7 @@ view EntryCard(entry: Entry) {
   <article class="card stack follow-up" tabindex="-1">
     <header class="row">
       <div>
-        <h2>{entry.subject}</h2>
+        <h2 dir="auto">{entry.subject}</h2>
         <small class="muted">{entry.language}</small>
       </div>
       <span

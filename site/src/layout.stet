@@ -55,7 +55,7 @@ pub view LongField(label: Str, hint: Str, ...textarea) {
 pub view Heading(title: Str, about: Str, children: view()) {
   <title>{title}</title>
   <header>
-    <hgroup><h1>{title}</h1><p>{about}</p></hgroup>
+    <hgroup><h1 dir="auto">{title}</h1><p>{about}</p></hgroup>
     children()
   </header>
 }

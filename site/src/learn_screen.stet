@@ -30,6 +30,7 @@ view LearnScreen(edit search: Text = "") at "/learn" in Shell {
         aria-label="Search"
         placeholder="Find a subject or a language"
         value={edit @search}
+        dir="auto"
       />
     </header>
     if @choices.is_empty() {
@@ -100,11 +101,11 @@ view ChoiceCard(choice: Choice) {
       on.change={Server.learning.set_interest(@subject.id, checked)}
     />
     <span>
-      <strong>{@subject.title}</strong>
+      <strong dir="auto">{@subject.title}</strong>
       <span class="row">
         <small class="muted">{@subject.language}</small><LevelBadge subject={@subject}/>
       </span>
-      <small>{@subject.description}</small>
+      <small class="prose" dir="auto">{@subject.description}</small>
       <Voices subject={@subject}/>
     </span>
   </label>

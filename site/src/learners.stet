@@ -12,10 +12,10 @@ pub view Requests(pairings: List<Pairing>) {
       for pairing in @waiting {
         <article class="card stack request">
           <Named name={pairing.learner.name}>
-            "Would like to learn {pairing.subject} in {pairing.language}"
+            "Would like to learn " <bdi>{pairing.subject}</bdi> " in {pairing.language}"
           </Named>
           if not pairing.learner.about.is_blank() {
-            <q class="prose">{pairing.learner.about}</q>
+            <q class="prose" dir="auto">{pairing.learner.about}</q>
           }
           <StepButtons pairing={pairing}/>
         </article>

@@ -7,6 +7,7 @@ import extra/text_order
 import widgets/combobox
 import widgets/dialog
 import widgets/toasts
+import ../../share/direction { isolated }
 import ../../src/merging { Merge }
 import ../../src/subjects { Subject }
 
@@ -44,14 +45,17 @@ view MergeForm(duplicate: Subject, on.close) {
 
     // allow(unchecked-edit): These are the names in the warning, whatever has been drawn since.
     await Server.merging.merge(Seen.of(shown))
-    toasts.show("“{shown.duplicate_title}” is now part of “{shown.kept_title}”.", kind: :success)
+    toasts.show(
+      "“{isolated(shown.duplicate_title)}” is now part of “{isolated(shown.kept_title)}”.",
+      kind: :success,
+    )
     router.replace("/subjects/{kept_id}")
   }
 
   // allow(unchecked-edit): Its one field starts empty.
   <form class="picker" on.submit={await merge_into(form)}>
     <p>
-      "If “{duplicate.title}” is the same as another subject in {duplicate.language}, choose the one to keep."
+      "If “{isolated(duplicate.title)}” is the same as another subject in {duplicate.language}, choose the one to keep."
     </p>
     <label>
       "Subject to keep"
@@ -61,6 +65,7 @@ view MergeForm(duplicate: Subject, on.close) {
         options={@others.map(listed => options(listed, @typed))}
         no_options="No other subject matches."
         on.search={@typed = value}
+        dir="auto"
         required
         autofocus
       />
@@ -80,9 +85,10 @@ fn options(listed: [Subject], typed: Str) -> List<combobox.Option> {
 }
 
 fn is_sure(merge: Merge) -> Bool {
+  (duplicate, kept) = (isolated(merge.duplicate_title), isolated(merge.kept_title))
   await dialog.confirm(
-    "Merge “{merge.duplicate_title}” into “{merge.kept_title}”?",
-    detail: "“{merge.duplicate_title}” will be gone. Its teachers, learners and pairings move to “{merge.kept_title}”, which keeps its own name and description. Nobody is emailed. This can't be undone.",
+    "Merge “{duplicate}” into “{kept}”?",
+    detail: "“{duplicate}” will be gone. Its teachers, learners and pairings move to “{kept}”, which keeps its own name and description. Nobody is emailed. This can't be undone.",
     accept: "Merge for good",
     decline: "Not now",
     is_destructive: true,

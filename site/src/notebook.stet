@@ -1,6 +1,7 @@
 // A pair's notebook, on their pairing's screen.
 import icons { Icon }
 import widgets/dialog
+import ../../share/direction { isolated }
 import ../../src/notebook { Note }
 import ./layout { Empty, Field, LongField }
 import ./pairing_parts { Day }
@@ -38,8 +39,20 @@ view NoteForm(pairing_id: Text) {
       form.reset()
     }
   >
-    <Field label="Word or heading" name="phrase" required autocomplete="off" spellcheck="false"/>
-    <LongField label="Meaning or note" hint="What it means, or where it's used." name="text"/>
+    <Field
+      label="Word or heading"
+      name="phrase"
+      required
+      autocomplete="off"
+      spellcheck="false"
+      dir="auto"
+    />
+    <LongField
+      label="Meaning or note"
+      hint="What it means, or where it's used."
+      name="text"
+      dir="auto"
+    />
     <button>"Add to notebook"</button>
   </form>
 }
@@ -47,8 +60,8 @@ view NoteForm(pairing_id: Text) {
 view NoteRow(pairing_id: Text, note: Note) {
   <li tabindex="-1">
     <div>
-      <h3>{note.phrase}</h3>
-      <p class="prose">{note.text}</p>
+      <h3 dir="auto">{note.phrase}</h3>
+      <p class="prose" dir="auto">{note.text}</p>
       <small>"{note.author} · " <Day at={note.written_at}/></small>
     </div>
     if note.is_own {
@@ -57,7 +70,7 @@ view NoteRow(pairing_id: Text, note: Note) {
         aria-label="Remove {note.phrase}"
         on.click={
           if await dialog.confirm(
-            "Remove “{note.phrase}”?",
+            "Remove “{isolated(note.phrase)}”?",
             accept: "Remove",
             is_destructive: true,
           ) {

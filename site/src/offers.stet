@@ -3,6 +3,7 @@ import calls
 import editing { Draft }
 import widgets/dialog
 import widgets/toasts
+import ../../share/direction { isolated }
 import ../../src/records { Capacity }
 import ../../src/teaching { OwnSubject }
 import ./layout { Empty }
@@ -32,7 +33,8 @@ pub view PlacesForm(capacity: Capacity, taken: Int) {
 }
 
 pub view OfferList(subjects: List<OwnSubject>) {
-  live withdrawn = subjects.filter(it => it.offer == :withdrawn).map(it => Text(it.subject.title))
+  live withdrawn =
+    subjects.filter(it => it.offer == :withdrawn).map(it => isolated(it.subject.title))
 
   if subjects.is_empty() {
     <Empty title="No subjects yet">
@@ -62,7 +64,7 @@ view OfferRow(own: OwnSubject) {
 
   <li tabindex="-1">
     <div>
-      <a class="title" href="/subjects/{@subject.id}">{@subject.title}</a>
+      <a class="title" dir="auto" href="/subjects/{@subject.id}">{@subject.title}</a>
       <small>"{@subject.language} · {rarity_parts.in_words(@subject)}"</small>
     </div>
     if @is_open {
@@ -99,7 +101,7 @@ view WithdrawButton(own: OwnSubject) {
     aria-label="Withdraw {@subject.title} in {@subject.language}"
     on.click={
       is_sure = await dialog.confirm(
-        "Withdraw “{@subject.title}” for good?",
+        "Withdraw “{isolated(@subject.title)}” for good?",
         detail: withdrawal_warning(own.commitment.open_pairings),
         accept: "Withdraw for good",
         is_destructive: true,

@@ -2,6 +2,7 @@
 import locale
 import widgets/dialog
 import widgets/toasts
+import ../../share/direction { isolated }
 import ../../share/stages { Status, Step }
 import ../../src/pairings { Pairing }
 import ./layout { Named }
@@ -39,7 +40,7 @@ pub view PairingRow(pairing: Pairing) {
   live partner = partner_of(pairing)
 
   <li tabindex="-1">
-    <Named name={@partner}>"{pairing.subject} · {pairing.language}"</Named>
+    <Named name={@partner}><bdi>{pairing.subject}</bdi> " · {pairing.language}"</Named>
     <StageBadge status={pairing.status}/>
     <a
       class="button"
@@ -116,14 +117,14 @@ fn take_step(pairing: Pairing, step: Step) {
   }
 
   if step is :declare_ready {
-    toasts.show("One more person can teach {pairing.subject}.", kind: :success)
+    toasts.show("One more person can teach {isolated(pairing.subject)}.", kind: :success)
   }
 }
 
 // Every step but accepting ends the pairing, so the person is asked first.
 fn question(pairing: Pairing, step: Step) -> (Text, Text)? {
   (learner, speaker, subject) =
-    (pairing.learner.name[..], pairing.speaker.name[..], pairing.subject[..])
+    (pairing.learner.name[..], pairing.speaker.name[..], isolated(pairing.subject))
   not_again = "The two of you won't be suggested for {subject} again."
   match step {
     :accept => none

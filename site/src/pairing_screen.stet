@@ -85,7 +85,7 @@ view Cards(pairing: Pairing, addresses: Addresses? = none) {
 view PersonCard(person: Partner, email: Str, part: Str) {
   <div class="card stack person">
     <Named name={person.name} email={email}>{part}</Named>
-    if not person.about.is_blank() { <p class="prose">{person.about}</p> }
+    if not person.about.is_blank() { <p class="prose" dir="auto">{person.about}</p> }
     if not person.contact.is_blank() {
       <p class="prose contact"><Icon name={icons.phone}/>{person.contact}</p>
     }

@@ -27,7 +27,9 @@ view PairingsScreen() at "/pairings" in Shell {
   <DataTable table={@table} label="Pairings" empty="Nobody has been introduced yet.">
     view cell(pairing, field) {
       match field {
-        "subject" => <a class="row-link title" href="/pairings/{pairing.id}">{pairing.subject}</a>
+        "subject" => <a class="row-link title" dir="auto" href="/pairings/{pairing.id}">
+          {pairing.subject}
+        </a>
         "status" => <StageBadge status={pairing.status}/>
         "introduced_at" => "{locale.date(pairing.introduced_on)}"
         "latest_lesson" => if pairing.latest_lesson is some(day) {

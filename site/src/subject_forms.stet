@@ -3,6 +3,7 @@ import editing { Draft }
 import icons { Icon }
 import router
 import widgets/dialog
+import ../../share/direction { isolated }
 import ../../src/languages { Language }
 import ../../src/subjects { Subject, Wording }
 import ./layout { Field, LongField }
@@ -93,7 +94,7 @@ view RemoveButton(subject: Subject) {
     class="ghost"
     on.click={
       if await dialog.confirm(
-        "Remove “{subject.title}”?",
+        "Remove “{isolated(subject.title)}”?",
         accept: "Remove it",
         is_destructive: true,
       ) {
@@ -110,6 +111,7 @@ view WordingFields(edit wording: Draft<Wording>) {
   <Field
     label="Subject"
     value={edit @wording.title}
+    dir="auto"
     placeholder="Such as fishing terms"
     required
     autofocus
@@ -118,5 +120,6 @@ view WordingFields(edit wording: Draft<Wording>) {
     label="What it covers"
     hint="A sentence or two, to help learners choose."
     value={edit @wording.description}
+    dir="auto"
   />
 }

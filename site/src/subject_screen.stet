@@ -25,7 +25,7 @@ view SubjectScreen(id: Text) at "/subjects/{id}" in Shell {
     </span>
     <LevelBadge subject={@subject}/>
   </div>
-  if not @subject.description.is_blank() { <p class="prose">{@subject.description}</p> }
+  if not @subject.description.is_blank() { <p class="prose" dir="auto">{@subject.description}</p> }
   <p class="row">
     <a class="button" href="/learn?search={@subject.title}">"I'd like to learn this"</a>
     <a class="button" href="/teach">"I can teach this"</a>

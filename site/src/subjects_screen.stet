@@ -60,7 +60,9 @@ view SubjectTable(all: List<Subject>) {
   <DataTable table={@table} label="Subjects">
     view cell(subject, field) {
       match field {
-        "title" => <a class="row-link title" href="/subjects/{subject.id}">{subject.title}</a>
+        "title" => <a class="row-link title" dir="auto" href="/subjects/{subject.id}">
+          {subject.title}
+        </a>
         "voices" => <Voices subject={subject}/>
         "level" => <LevelBadge subject={subject}/>
         else => "{@table.cell_text(subject, field)}"

@@ -32,7 +32,7 @@ view SubjectCard(subject: Subject, suggested: List<Suggestion>) {
   <article class="card suggested">
     <header class="row">
       <div>
-        <h2><a class="title" href="/subjects/{subject.id}">{subject.title}</a></h2>
+        <h2><a class="title" dir="auto" href="/subjects/{subject.id}">{subject.title}</a></h2>
         <small class="muted">{subject.language}</small>
       </div>
       <span class="row"><Voices subject={subject}/><LevelBadge subject={subject}/></span>
@@ -59,7 +59,9 @@ view SuggestionRow(suggestion: Suggestion, subject: Str) {
     <Icon name={icons.arrow_right} class="muted wide-only"/>
     <Named name={suggestion.learner.name} email={suggestion.learner.email}>
       "Learner, who asked " <RelativeTime at={suggestion.ticked_at} is_past={true}/>
-      if not suggestion.about_learner.is_blank() { <q>{suggestion.about_learner}</q> }
+      if not suggestion.about_learner.is_blank() {
+        <q class="prose" dir="auto">{suggestion.about_learner}</q>
+      }
     </Named>
     <span class="row">
       <button
@@ -102,7 +104,7 @@ view StillHoping(board: Board) {
           if learners.is_empty() { continue }
           <li>
             <div>
-              <a class="title" href="/subjects/{subject.id}">{subject.title}</a>
+              <a class="title" dir="auto" href="/subjects/{subject.id}">{subject.title}</a>
               <small>"{subject.language} · " <Names people={learners} separator=", "/></small>
             </div>
             <span class="badge">{holdup_label(holdup)}</span>
@@ -119,7 +121,10 @@ view SetAsideList(pairs: List<SetAside>) {
     <ul class="list">
       for aside in pairs {
         <li tabindex="-1">
-          <div><Names people={[aside.speaker, aside.learner]}/><small>{aside.subject}</small></div>
+          <div>
+            <Names people={[aside.speaker, aside.learner]}/>
+            <small><bdi>{aside.subject}</bdi></small>
+          </div>
           <button
             aria-label="Put back {aside.learner.name} to {aside.speaker.name} for {aside.subject}"
             on.click={await Server.suggestions.put_back(aside.pair)}
