@@ -224,6 +224,48 @@ test "a merge is refused while someone has withdrawn one subject and teaches the
   })
 }
 
+fn teachers_of(archive: Archive, subject_id: Str) -> List<Text> {
+  archive.coordinator.open_tab("/subjects/{subject_id}")
+    .texts(css("[aria-label=Teachers] :is(strong, .status)"))
+}
+
+test "a speaker who has died no longer blocks a merge, in either direction" with test_tabs {
+  play(() => {
+    Split { archive, terms, words } = open_split()
+    (ann, _) = (archive.add_speaker("ann", [terms, words]), archive.add_speaker("eve", [words]))
+    ann.withdraw(words)
+    (duplicate, kept) = each((words, terms), (terms, words))
+    expect_refused(archive, duplicate, kept, "ann has withdrawn one and teaches the other")
+    archive.coordinator.send(Server.people.record_death(ann.id))
+    archive.merge(duplicate, kept)
+    expect counts(archive, kept) == (1, 0)
+    expect teachers_of(archive, kept) == ["eve", "Taking learners", "ann", "Remembered"]
+    archive.restore(ann)
+    expect offers(ann.again()).map(it => it.1) == [some(:withdrawn)]
+  })
+}
+
+test "only those who are here block a merge, and one who comes back has withdrawn the kept subject"
+    with test_tabs {
+  play(() => {
+    Split { archive, terms, words } = open_split()
+    [ann, gus] = ["ann", "gus"].map(name => archive.add_speaker(name, [terms, words])) else never
+    for speaker in [ann, gus] { speaker.withdraw(words) }
+    archive.coordinator.send(Server.people.record_leaving(ann.id))
+    expect_refused(archive, words, terms, "since gus has withdrawn one and teaches the other")
+    archive.coordinator.send(Server.people.record_leaving(gus.id))
+    archive.merge(words, terms)
+
+    archive.restore(ann)
+    bo = add_learner("bo", [terms])
+    expect counts(archive, terms) == (0, 0) and suggested(archive).is_empty()
+    expect teachers_of(archive, terms) == ["ann", "Withdrawn", "gus", "Left"]
+    expect ann.again().client.send(Server.teaching.set_open(terms, true)) fails e
+      and e.kind is :forbidden
+    expect archive.introduce(terms, ann, bo) fails e and e.message.contains("has withdrawn")
+  })
+}
+
 test "a withdrawal of either subject holds for the kept one, under all of their names" {
   play(() => {
     Split { archive, terms, words } = open_split()
