@@ -66,15 +66,19 @@ fn joins_subjects(before: State, after: State, duplicate_id: Str, kept_id: Str) 
     )
 }
 
-// Nobody's withdrawal is undone, and nobody who taught either has withdrawn the kept one.
+// Nobody's withdrawal is undone. Only someone who has left or died can lose a subject to one.
 fn moves_offers(before: State, after: State, duplicate_id: Str, kept_id: Str) -> Bool {
   after.offers.count_under(duplicate_id) == 0
     and after.offers.all_changes(before.offers, (key, _, _) => {
       moved = before.offers.get((duplicate_id, key.1)) else return false
       own = before.offers.get((kept_id, key.1)) else moved
-      (key.0 == duplicate_id or key.0 == kept_id)
-        and (moved is :withdrawn) == (own is :withdrawn)
-        and after.offers.get((kept_id, key.1)) == if own is :open { own } else { moved }
+      kept = after.offers.get((kept_id, key.1))
+      (key.0 == duplicate_id or key.0 == kept_id) and match (moved, own) {
+        (:withdrawn, :withdrawn) => kept == :withdrawn
+        (:withdrawn, _) | (_, :withdrawn) => kept == :withdrawn and before.departures.has(key.1)
+        (:open, _) | (_, :open) => kept == :open
+        (:paused, :paused) => kept == :paused
+      }
     })
 }
 

@@ -32,13 +32,23 @@ export mutation merge(_: Staff, edit db: State, seen: Seen<Merge>) {
     }
   }
 
-  // Nobody can be asked to teach what they withdrew, and no teacher is lost.
+  // Nobody can be asked to teach what they withdrew, and nobody who is here loses a subject.
   claim if succeeds {
     every id: Text {
       every subject_id in [asked.duplicate_id, asked.kept_id] {
         (if was.offers.row((subject_id, id)) == :withdrawn {
           db.offers.row((asked.kept_id, id)) == :withdrawn
         }) and if terms.is_teacher(was, subject_id, id) { terms.is_teacher(db, asked.kept_id, id) }
+      }
+    }
+  }
+
+  // Even someone who has left or died only loses a subject if they had withdrawn one of the two.
+  claim if succeeds {
+    every id: Text {
+      if db.offers.row((asked.kept_id, id)) == :withdrawn {
+        was.offers.row((asked.duplicate_id, id)) == :withdrawn
+          or was.offers.row((asked.kept_id, id)) == :withdrawn
       }
     }
   }

@@ -203,9 +203,10 @@ fn Model.merge(edit self, duplicate: Int, kept: Int) -> Bool {
   var merged = copy self
   for person in 0..people {
     theirs = [duplicate, kept].filter_map(subject => @offers.get((person, subject)))
-    if theirs.has(:withdrawn) and (theirs.has(:open) or theirs.has(:paused)) { return false }
+    is_torn = theirs.has(:withdrawn) and (theirs.has(:open) or theirs.has(:paused))
+    if is_torn and not @gone.has(person) { return false }
     _ = merged.offers.swap_remove((person, duplicate))
-    if [Offer.open, :paused, :withdrawn].first_where(it => theirs.has(it)) is some(offer) {
+    if [Offer.withdrawn, :open, :paused].first_where(it => theirs.has(it)) is some(offer) {
       merged.offers[(person, kept)] = offer
     }
   }

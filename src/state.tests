@@ -613,3 +613,23 @@ test "no merge crosses languages, undoes a withdrawal or makes one" {
 
   expect not is_allowed_from(before, "cora", db => merge_by_hand(edit db))
 }
+
+test "a merge only costs someone a subject if they've left or died, and had withdrawn the other" {
+  (moved, own, kept) = (each(Offer.all), each(Offer.all), each(Offer.all))
+  is_gone = each(false, true)
+  var before = before_merge()
+  before.offers.put(("fishing", "eve"), moved)
+  before.offers.put(("songs", "eve"), own)
+  if is_gone { before.departures.put("eve", :left) }
+  is_saved = is_allowed_from(before, "cora", db => {
+    merge_by_hand(edit db)
+    db.offers.put(("songs", "eve"), kept)
+  })
+
+  expect is_saved
+    == if moved is :withdrawn or own is :withdrawn {
+      kept is :withdrawn and (is_gone or moved == own)
+    } else {
+      kept == if moved == own { own } else { :open }
+    }
+}

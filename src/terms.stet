@@ -133,7 +133,7 @@ pub spec fn may_record_lesson(
     and db.lessons.row((pairing_id, day)) is none
 }
 
-// Nobody has withdrawn one and teaches the other, and no pair have an open pairing in each.
+// Nobody who is here has withdrawn one and teaches the other, and no pair have an open pairing in each.
 pub spec fn may_merge(db: State, duplicate_id: Str, kept_id: Str) -> Bool {
   duplicate_id != kept_id
     and db.subjects.row(duplicate_id) is some(duplicate)
@@ -145,10 +145,8 @@ pub spec fn may_merge(db: State, duplicate_id: Str, kept_id: Str) -> Bool {
 
 pub spec fn withdrawals_agree(db: State, first_id: Str, second_id: Str) -> Bool {
   every id: Text {
-    (db.offers.row((first_id, id)), db.offers.row((second_id, id))) is not (
-      some(:withdrawn),
-      some(:open | :paused),
-    ) | (some(:open | :paused), some(:withdrawn))
+    not (db.offers.row((first_id, id)) == :withdrawn and is_teacher(db, second_id, id))
+      and not (db.offers.row((second_id, id)) == :withdrawn and is_teacher(db, first_id, id))
   }
 }
 
