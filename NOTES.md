@@ -1,10 +1,6 @@
 # Notes
 
 ## Open questions
-- What should a merge do with someone who has withdrawn one of the two subjects and teaches the other?
-  It's refused, since it would either undo their withdrawal (rule 3) or withdraw a subject for them
-  (rule 8). It stays refused until they withdraw the other too, which they can't do once they've left
-  or died. Should such a speaker be able to agree to teach the merged subject?
 - Should a coordinator see the "About you" of their own former partner, on the page of a pairing in
   which the two have stopped keeping in touch? They don't, since there they count as one of the pair,
   as they do for contact details. They still see it wherever else a coordinator does.
@@ -28,7 +24,8 @@
    learner has ticked it. Nobody is paired with themselves.
 7. Nobody is introduced to a speaker who has no place for them.
 8. Only you choose what you teach, what you'd like to learn, how many learners you can take and how
-   many subjects you can study at once. A merge only carries your choices over to the kept subject.
+   many subjects you can study at once. A merge only carries your choices over to the kept subject,
+   apart from rule 25's one exception.
 9. You can only teach a subject if a coordinator has confirmed that you're fluent in its language, or
    one of its teachers has declared you ready.
 10. Someone who has died or left is never counted, suggested or introduced.
@@ -60,6 +57,9 @@
     that's waiting, learning, or ready and still in touch.
 24. "Introduce" or "Set aside" on a suggestion works exactly when that speaker, learner and subject are
     among the suggestions at that moment, wherever in the list. Otherwise it changes nothing.
+25. No merge undoes a withdrawal, or takes a subject from anyone who is still here. Someone who has
+    left or died, and had withdrawn one of the two, has withdrawn the kept subject, even if they're
+    restored later. That's the only way in which a merge costs anyone a subject that they teach.
 
 ### Who may see and do what
 | Who | Sees | Does |
@@ -126,7 +126,7 @@
   So is removing a lesson whose minutes have changed, and "Told them" if who is gone has changed.
 - You can't untick a subject while you have an open pairing in it.
 - Recording that someone has left or died disables their account and ends their open pairings. Undoing
-  that brings back their subjects and interests, but not the pairings.
+  that brings back their subjects and interests, but not the pairings, or a subject lost by rule 25.
 - Only an admin can record that a coordinator or another admin has left or died, and nobody can
   record it of themselves.
 - When a pairing moves on, the other person in it gets an email: the speaker, if a coordinator moved
@@ -141,7 +141,8 @@
   ticks, pairings and set-aside pairs. Someone who has paused one and is taking learners for the other
   goes on taking them. Of two ticks, the earlier counts.
 - A merge is refused while a speaker and a learner have an open pairing in each of the two subjects,
-  or if anyone has withdrawn one and teaches the other, even paused. The reason names them.
+  or if anyone who is still here has withdrawn one and teaches the other, even paused. The reason names
+  them. They can withdraw the other too, but can't agree to teach what they withdrew.
 - No other subject in the language can take a duplicate's name, or one that it was keeping from others.
   The kept subject can. The names are only freed if that is removed, as one that nobody uses can be.
 - A duplicate's address says that it has been merged. A late press that names it, such as a tick or a

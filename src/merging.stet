@@ -3,7 +3,7 @@ import calls { Seen }
 import server/backend { Staff }
 import ./access
 import ./account
-import ./records { Pair, Pairing, Subject }
+import ./records { Offer, Pair, Pairing, Subject }
 import ./state { State }
 import ./terms
 
@@ -67,7 +67,7 @@ export mutation merge(_: Staff, edit db: State, seen: Seen<Merge>) {
   check_withdrawals_agree(db, duplicate_id, kept_id)
   check_nobody_is_paired_twice(db, duplicate_id, kept_id)
   if not (speakers_teach(db, duplicate_id) and speakers_teach(db, kept_id)) {
-    panic("an open pairing's speaker teaches its subject")
+    panic("an open pairing's speaker is here, and teaches its subject")
   }
 
   move_offers(edit db, duplicate_id, kept_id)
@@ -80,14 +80,14 @@ export mutation merge(_: Staff, edit db: State, seen: Seen<Merge>) {
   db.merges.insert(duplicate_id, kept_id)
 }
 
-// Otherwise the merge would have to undo someone's withdrawal, or make one for them. That goes for
-// someone who has left or died too, since restoring them brings back their subjects.
+// Otherwise the merge would have to undo someone's withdrawal, or make one for them. It does make
+// one for someone who has left or died, since they can't be asked.
 fn check_withdrawals_agree(db: State, duplicate_id: Str, kept_id: Str) {
   claim succeeds == terms.withdrawals_agree(db, duplicate_id, kept_id)
 
   for ((_, teacher_id), offer) in db.offers.all().under(duplicate_id).to_list() {
     other = db.offers.get((kept_id, teacher_id)) else continue
-    if (offer is :withdrawn) != (other is :withdrawn) {
+    if (offer is :withdrawn) != (other is :withdrawn) and db.is_present(teacher_id) {
       fail calls.invalid(
         "These can't be merged, since {account.name_of(db, teacher_id)} has withdrawn one and teaches the other."
       )
@@ -125,15 +125,22 @@ fn speakers_teach(db: State, subject_id: Str) -> Bool {
   claim if result {
     every _, pairing in db.pairings.contents() {
       if pairing.pair.subject_id == subject_id and pairing.stage is :waiting | :learning {
-        db.offers.row((subject_id, pairing.pair.speaker_id)) is some(:open | :paused)
+        terms.is_teacher(db, subject_id, pairing.pair.speaker_id)
       }
     }
   }
 
   db.pairings.all_with_key(it => it.subject, subject_id).values().all(it => {
     not it.stage.is_open()
-      or db.offers.get((subject_id, it.pair.speaker_id)) is some(:open | :paused)
+      or (db.is_present(it.pair.speaker_id)
+        and db.offers.get((subject_id, it.pair.speaker_id)) is some(:open | :paused))
   })
+}
+
+// What becomes of someone's offer of the duplicate, and of the kept subject if they have one.
+fn joined(moved: Offer, own: Offer?) -> Offer {
+  if moved is :withdrawn or own == :withdrawn { return :withdrawn }
+  if own == :open { :open } else { moved }
 }
 
 fn move_offers(edit db: State, duplicate_id: Str, kept_id: Str) {
@@ -147,7 +154,8 @@ fn move_offers(edit db: State, duplicate_id: Str, kept_id: Str) {
   claim every id: Text {
     (moved, own) = (was.row((duplicate_id, id)), was.row((kept_id, id)))
     db.offers.row((duplicate_id, id)) is none
-      and db.offers.row((kept_id, id)) == if own == :open or moved is none { own } else { moved }
+      and db.offers.row((kept_id, id))
+        == if moved is some(offer) { some(joined(offer, own)) } else { own }
   }
 
   rows = db.offers.all().under(duplicate_id).to_list()
@@ -159,12 +167,13 @@ fn move_offers(edit db: State, duplicate_id: Str, kept_id: Str) {
         db.offers.row((kept_id, id)) == own
       } else {
         db.offers.row((duplicate_id, id)) is none
-          and db.offers.row((kept_id, id)) == if own == :open { own } else { moved }
+          and moved is some(earlier)
+          and db.offers.row((kept_id, id)) == joined(earlier, own)
       }
     }
 
     db.offers.remove(key)
-    if db.offers.get((kept_id, key.1)) != :open { db.offers.put((kept_id, key.1), offer) }
+    db.offers.put((kept_id, key.1), joined(offer, db.offers.get((kept_id, key.1))))
   }
 }
 

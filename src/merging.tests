@@ -206,7 +206,7 @@ test "a member can't merge, and nobody can merge a subject into itself or anothe
   })
 }
 
-test "a merge is refused while someone has withdrawn one subject and teaches the other" {
+test "a merge is refused while someone who is here has withdrawn one subject and teaches the other" {
   play(() => {
     Split { archive, terms, words } = open_split()
     ann = archive.add_speaker("ann", [terms, words])
@@ -215,9 +215,9 @@ test "a merge is refused while someone has withdrawn one subject and teaches the
     ann.client.send(Server.teaching.set_open(taught, each(true, false)))
     expect_refused(archive, words, terms, "ann has withdrawn one and teaches the other")
     archive.coordinator.send(Server.people.record_leaving(ann.id))
+    archive.restore(ann)
     expect_refused(archive, words, terms, "ann has withdrawn one and teaches the other")
 
-    archive.restore(ann)
     ann.again().withdraw(taught)
     archive.merge(words, terms)
     expect offers(ann.again()) == [("Fishing terms", :withdrawn)]
