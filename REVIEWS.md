@@ -1,4 +1,5 @@
 # Reviews
+Bugs 1, 6, 8 and 10 below have since been fixed, and the owner has settled the blocked merge and who sees "About you". The other questions stay as they are, by the owner's choice.
 
 ## 2027-01-09, of 49eda8d
 Five bugs were found. None loses data, or lets anyone see or change what isn't theirs.
