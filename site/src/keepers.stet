@@ -1,5 +1,6 @@
 // On a subject's screen, coordinators see who its people are, and can introduce a pair by hand.
 import widgets/toasts
+import ../../share/direction { isolated }
 import ../../src/account { Identity }
 import ../../src/introductions
 import ../../src/keepers { Keepers, Learner, Standing, Teacher }
@@ -140,5 +141,8 @@ view ByHandForm(subject_id: Text, found: Keepers) {
   }
 }
 
-// The address comes first, since a long name could push it out of sight in an option.
-fn in_words(person: Identity) -> Text { "{person.email} ({person.name})" }
+// The address comes first, since a long name could push it out of sight in an option. One that ends
+// in right-to-left letters has to be isolated, or a name that runs the same way is drawn before it.
+fn in_words(person: Identity) -> Text { "{isolated(person.email)} ({person.name})" }
+
+expect in_words(Identity { name: "דן", email: "a@שם.קום" }) == "\u{2068}a@שם.קום\u{2069} (דן)"
