@@ -17,6 +17,7 @@ test "a learner sees how to reach a speaker only between being accepted and leav
     boats = archive.add_subject("Boats")
     (ann, bo) = (archive.add_speaker("ann", [boats]), add_learner("bo", [boats]))
     own = ann.client.open_tab("/account")
+    expect own.has_text(css("label", showing: "About you"), "one of you stops keeping in touch")
     own.type("Name", "Ann Kelly")
     own.type("About you", "I fished for forty years.")
     own.type("How to reach you", "Ring 555 0100.")

@@ -133,7 +133,8 @@ pub spec fn may_record_lesson(
     and db.lessons.row((pairing_id, day)) is none
 }
 
-// Nobody who is here has withdrawn one and teaches the other, and no pair have an open pairing in each.
+// Nobody who is here has withdrawn one and teaches the other, and no pair have an open pairing in
+// each.
 pub spec fn may_merge(db: State, duplicate_id: Str, kept_id: Str) -> Bool {
   duplicate_id != kept_id
     and db.subjects.row(duplicate_id) is some(duplicate)

@@ -131,7 +131,7 @@ fn for_subject(
   wishes
 }
 
-pub fn may_suggest(db: State, pair: Pair) -> Bool {
+fn may_suggest(db: State, pair: Pair) -> Bool {
   claim result
     == (terms.may_be_introduced(db, pair)
       and db.set_aside.row((pair.subject_id, pair.speaker_id, pair.learner_id)) is none
