@@ -59,6 +59,7 @@ test "only a coordinator can tell what a member's email address is" with scenari
     for outsider in [bo, anonymous()] {
       _ = outsider.post_call(Server.introductions.introduce(pair))
       _ = outsider.post_call(Server.suggestions.follow(pair))
+      _ = outsider.post_call(Server.suggestions.set_aside(pair))
     }
   })
 }
@@ -81,6 +82,7 @@ test "a speaker can't tell which address their learner has" with scenarios {
     // The test can't make up a Pair by itself.
     _ = ann.client.post_call(Server.introductions.introduce(pair_of(boats, ann, bo)))
     _ = ann.client.post_call(Server.suggestions.follow(pair_of(boats, ann, bo)))
+    _ = ann.client.post_call(Server.suggestions.set_aside(pair_of(boats, ann, bo)))
   })
 }
 
@@ -99,7 +101,10 @@ test "a member can tell a subject's counts, but not who is counted or what place
       (archive.add_speaker("flo", [boats, songs]), add_learner("di", [boats, songs]))
     lessons = archive.begin_lessons(boats, colleague, classmate)
     colleague.client.send(Server.notebook.add(lessons, "Baatey", "Boat"))
-    _ = archive.coordinator.send(Server.suggestions.follow(pair_of(songs, colleague, classmate)))
+    second = pair_of(songs, colleague, classmate)
+    archive.coordinator.send(Server.suggestions.set_aside(second))
+    archive.coordinator.send(Server.suggestions.put_back(second))
+    _ = archive.coordinator.send(Server.suggestions.follow(second))
 
     offering = Server.teaching.set_open(songs, true)
     ticking = Server.learning.set_interest(songs, true)
@@ -123,6 +128,7 @@ test "a member can tell a subject's counts, but not who is counted or what place
     )
     _ = classmate.client.post_call(Server.introductions.introduce(pair_of(boats, ann, bo)))
     _ = classmate.client.post_call(Server.suggestions.follow(pair_of(boats, ann, bo)))
+    _ = classmate.client.post_call(Server.suggestions.set_aside(pair_of(boats, ann, bo)))
   })
 }
 
@@ -230,6 +236,8 @@ fn set_up_lessons(name: Str, admin: TestClient, speaker: TestClient, learner: Te
 
   speaker.send(Server.progress.stop_keeping_in_touch(teach(admin, speaker, former, :declare_ready)))
 
+  admin.send(Server.suggestions.set_aside(pairs[0]))
+  admin.send(Server.suggestions.put_back(pairs[0]))
   learning = admin.send(Server.suggestions.follow(pairs[0]))
   speaker.send(Server.progress.take_step(learning, :accept))
   speaker.send(Server.notebook.add(learning, "Word of {name}", "Note of {name}"))

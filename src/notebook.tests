@@ -79,6 +79,8 @@ test "nobody else can tell what's in a notebook, even an admin or the speaker's 
     ann = archive.add_speaker("ann", [boats], places: 2)
     (bo, cy) = (add_learner("bo", [boats]), add_learner("cy", [boats]))
     id = archive.begin_lessons(boats, ann, bo)
+    archive.coordinator.send(Server.suggestions.set_aside(pair_of(boats, ann, cy)))
+    archive.coordinator.send(Server.suggestions.put_back(pair_of(boats, ann, cy)))
     other = archive.coordinator.send(Server.suggestions.follow(pair_of(boats, ann, cy)))
     ann.take_step(other, :accept)
     _ = worlds.secretly_either(
