@@ -5,9 +5,9 @@ import server/scenarios { Reply, TestClient, anonymous }
 import server/two_worlds
 import ../share/stages { Step }
 import ./account { joined, signed_in }
-import ./community { Archive, Member, add_learner, open_archive, pair_of }
+import ./community { Archive, Member, add_learner, day, id_of, invited, open_archive, pair_of }
 import ./main { play }
-import ./people { Absence, id_of, invited }
+import ./people { Absence }
 import ./records { Pair, Title }
 import ./subjects { Wording }
 import ./languages
@@ -18,7 +18,6 @@ import ./introductions
 import ./progress
 import ./notebook
 import ./suggestions
-import ./days { day }
 import ./follow_up { News }
 import ./lessons { Lesson }
 

@@ -12,7 +12,6 @@ import ./model { Action, Model, Trio }
 import ./records { Capacity, Minutes, Pair, StudyLimit, Title }
 import ./teaching { Commitment }
 import ./suggestions { Holdup }
-import ./days
 import ./follow_up { News }
 import ./lessons { Lesson }
 import ./introductions
@@ -123,7 +122,7 @@ fn open_world() -> World {
 }
 
 // A scene starts on the model's day 0.
-fn date(day: Int) -> Date { days.day("2027-03-01").plus_days(day) else never }
+fn date(day: Int) -> Date { community.day("2027-03-01").plus_days(day) else never }
 
 fn World.client(self, person: Int) -> TestClient {
   if person == model.coordinator { @archive.coordinator } else { @members[person].client }

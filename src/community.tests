@@ -1,34 +1,40 @@
-// Helpers that set up a small community for the scenes, through the calls that the page makes.
+// What the scenes share. These set up a small community and read it back, through the calls that
+// the page makes. Joining and signing in are in account.tests.
 import calls { Edit, ExportCall, Seen }
-import server/scenarios { TestClient }
+import time { Date }
+import server/scenarios { Checkpoint, TestClient, anonymous, checkpoint, move_clock, wait }
 import ../share/stages { Step }
-import ./account { signed_in }
+import ./account { mailed_code, signed_in }
+import ./attention
+import ./follow_up
 import ./merging { Merge }
-import ./people { Absence, invited }
+import ./people { Absence }
 import ./profiles { Details }
-import ./records { Capacity, Minutes, Pair, StudyLimit, Title, UserName }
+import ./records { Capacity, Description, Minutes, Offer, Pair, StudyLimit, Title, UserName }
+import ./reset
+import ./roles { Role }
 import ./subjects { Wording }
 import ./languages
 import ./speakers
+import ./suggestions
 import ./teaching { Commitment }
 import ./learning
 import ./introductions
 import ./progress
-import ./days { day }
 import ./lessons { Lesson }
 
-pub data Member { client: TestClient, id: Text, name: Text }
+// ## Languages and subjects
 
-// An archive with one language. Its coordinator is the admin.
+// One of the archive's languages. Its coordinator is the admin.
 pub data Archive { coordinator: TestClient, language_id: Text }
 
-pub fn open_archive() -> Archive {
+pub fn open_archive(language: Title = "Manx") -> Archive {
   coordinator = signed_in("admin")
-  Archive { language_id: coordinator.send(Server.languages.add("Manx")), coordinator }
+  Archive { language_id: coordinator.send(Server.languages.add(language)), coordinator }
 }
 
-pub fn Archive.add_subject(self, title: Title) -> Text {
-  @coordinator.send(Server.subjects.add(@language_id, Wording { title, description: "" }))
+pub fn Archive.add_subject(self, title: Title, description: Description = "") -> Text {
+  @coordinator.send(Server.subjects.add(@language_id, Wording { title, description }))
 }
 
 pub fn Archive.rename_subject(self, id: Str, title: Title) {
@@ -49,6 +55,23 @@ pub fn Archive.merge_call(self, duplicate_id: Str, kept_id: Str) -> ExportCall<(
 
 pub fn Archive.merge(self, duplicate_id: Str, kept_id: Str) {
   @coordinator.send(@merge_call(duplicate_id, kept_id))
+}
+
+// ## People
+
+pub data Member { client: TestClient, id: Text, name: Text }
+
+// Returns someone whom the admin has invited, and their account's id.
+pub fn invited(name: Str, role: Role = :member) -> (TestClient, Text) {
+  (admin, since) = (signed_in("admin"), checkpoint())
+  admin.send(Server.people.invite(name, "{name}@example.com", role))
+  anonymous().send(Server.reset.set_password(mailed_code(name, since), "a-password"))
+  (signed_in(name), id_of(admin, name))
+}
+
+pub fn id_of(staff: TestClient, name: Str) -> Text {
+  everyone = staff.send(Server.people.list())
+  copy (everyone.first_where(it => it.email == "{name}@example.com") else panic("not listed")).id
 }
 
 pub fn new_member(name: Str) -> Member {
@@ -83,15 +106,6 @@ pub fn Archive.restore(self, member: Member) {
   @coordinator.send(Server.people.restore(Seen.of(absence)))
 }
 
-pub fn pair_of(subject_id: Str, speaker: Member, learner: Member) -> Pair {
-  Pair { subject_id, speaker_id: speaker.id, learner_id: learner.id }
-}
-
-// Returns the new pairing's id.
-pub fn Archive.introduce(self, subject_id: Str, speaker: Member, learner: Member) -> Text {
-  @coordinator.send(Server.introductions.introduce(pair_of(subject_id, speaker, learner)))
-}
-
 pub fn Member.profile_change(self, take details: Details) -> ExportCall<Details> {
   Server.profiles.update(Edit.of(@client.send(Server.profiles.own()), details))
 }
@@ -115,6 +129,24 @@ pub fn Member.withdraw(self, subject_id: Str, open_pairings: Int = 0) {
   @client.send(Server.teaching.withdraw(Seen.of(Commitment { subject_id, open_pairings })))
 }
 
+// ## Pairings
+
+pub fn pair_of(subject_id: Str, speaker: Member, learner: Member) -> Pair {
+  Pair { subject_id, speaker_id: speaker.id, learner_id: learner.id }
+}
+
+// Returns the new pairing's id.
+pub fn Archive.introduce(self, subject_id: Str, speaker: Member, learner: Member) -> Text {
+  @coordinator.send(Server.introductions.introduce(pair_of(subject_id, speaker, learner)))
+}
+
+// Introduces the two, and has the speaker accept.
+pub fn Archive.begin_lessons(self, subject_id: Str, speaker: Member, learner: Member) -> Text {
+  id = @introduce(subject_id, speaker, learner)
+  speaker.take_step(id, :accept)
+  id
+}
+
 pub fn Member.take_step(self, pairing_id: Str, step: Step) {
   @client.send(Server.progress.take_step(pairing_id, step))
 }
@@ -132,9 +164,62 @@ pub fn Member.remove_lesson(self, pairing_id: Str, on: Str, minutes: Minutes = 6
   @client.send(Server.lessons.remove(Seen.of(Lesson { pairing_id, day: day(on), minutes })))
 }
 
-// Introduces the two, and has the speaker accept.
-pub fn Archive.begin_lessons(self, subject_id: Str, speaker: Member, learner: Member) -> Text {
-  id = @introduce(subject_id, speaker, learner)
-  speaker.take_step(id, :accept)
-  id
+// ## Where scenes begin
+
+// Two subjects in Gaelic are really the same. Nobody has offered or ticked either.
+pub data Split { archive: Archive, terms: Text, words: Text }
+
+pub fn open_split() -> Split {
+  archive = open_archive("Gaelic")
+  terms = archive.add_subject("Fishing terms", "Nets and marks.")
+  words = archive.add_subject("Fishing words", "What the crews say.")
+  Split { archive, terms, words }
+}
+
+// ## Days
+
+pub fn day(written: Str) -> Date { Date.parse(written) else panic("that isn't a date") }
+
+// Sets the server's clock to this day, in UTC. A sign-in lasts for 30 days.
+pub fn go_to(written: Str, at: Str = "09:00") {
+  moment = time.parse("{written}T{at}:00Z") else panic("that isn't a time")
+  move_clock(Duration.from_ms(moment.ms() - checkpoint().at))
+}
+
+// ## Reading back
+
+// Returns how many teachers and learners every member is told that the subject has.
+pub fn counts(archive: Archive, subject_id: Str) -> (Int, Int) {
+  subject = archive.coordinator.send(Server.subjects.one(subject_id))
+  expect subject.people == subject.teachers + subject.learners
+  (subject.teachers, subject.learners)
+}
+
+pub fn offers(member: Member) -> List<(Text, Offer?)> {
+  member.client.send(Server.teaching.own()).subjects.map(it => (Text(it.subject.title), it.offer))
+}
+
+pub const have_changed = "The suggestions have changed, and that pair is no longer among them."
+
+pub fn suggested(archive: Archive) -> List<Text> {
+  shown = archive.coordinator.send(Server.suggestions.board())
+  shown.suggestions.map(it => {
+    subject = shown.subjects.first_where(subject => subject.id == it.pair.subject_id) else never
+    Text("{subject.title}: {it.speaker.name} and {it.learner.name}")
+  })
+}
+
+// Returns what's on Follow up. The navigation's count has to agree.
+pub fn follow_ups(archive: Archive) -> List<Text> {
+  entries = archive.coordinator.send(Server.follow_up.list())
+  expect archive.coordinator.send(Server.attention.own()).follow_ups == entries.size
+  entries.map(it => {
+    "{it.speaker.identity.name} and {it.learner.identity.name}: {it.reason.name} since {it.since}"
+  })
+}
+
+// Returns the body of each mail that they've been sent, after leaving time for it to go.
+pub fn mail_to(name: Str, since: Checkpoint) -> List<Text> {
+  wait(1m)
+  since.outgoing_calls("MAIL {name}@example.com").map(call => Text(call.body))
 }

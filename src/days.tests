@@ -1,17 +1,9 @@
 import test_tabs { css }
 import server/scenarios { checkpoint, move_clock, run_command, start }
-import ./community { add_learner, open_archive }
+import ./community { add_learner, go_to, open_archive }
 import ./main { play }
 
 with scenarios, test_tabs
-
-pub fn day(written: Str) -> Date { Date.parse(written) else panic("that isn't a date") }
-
-// Sets the server's clock to this day, in UTC. A sign-in lasts for 30 days.
-pub fn go_to(written: Str, at: Str = "09:00") {
-  moment = time.parse("{written}T{at}:00Z") else panic("that isn't a time")
-  move_clock(Duration.from_ms(moment.ms() - checkpoint().at))
-}
 
 test "a pairing's days go by the archive's time zone, which is UTC unless it's set" {
   play(() => {

@@ -2,8 +2,7 @@
 // English.
 import test_tabs { BrowserTab, css, role }
 import server/scenarios { TestClient, checkpoint }
-import ./community { Archive, Member, add_learner, open_archive, pair_of }
-import ./notices { mail_to }
+import ./community { Archive, Member, add_learner, mail_to, open_archive, pair_of }
 import ./profiles { Details }
 import ./records { Description, Title, UserName }
 import ./subjects { Wording }

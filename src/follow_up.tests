@@ -1,22 +1,12 @@
 import test_tabs { css }
 import server/scenarios { checkpoint, kill, start, wait }
-import ./community { Archive, add_learner, open_archive }
-import ./days { go_to }
+import ./community { Archive, add_learner, follow_ups, go_to, invited, open_archive }
 import ./main { play }
-import ./people { invited }
+import ./people
 import ./profiles { Details }
 import ./attention
 
 with scenarios
-
-// The navigation's count has to agree.
-pub fn listed(archive: Archive) -> List<Text> {
-  entries = archive.coordinator.send(Server.follow_up.list())
-  expect archive.coordinator.send(Server.attention.own()).follow_ups == entries.size
-  entries.map(it => {
-    "{it.speaker.identity.name} and {it.learner.identity.name}: {it.reason.name} since {it.since}"
-  })
-}
 
 test "an introduction is listed from its 14th day, and a death until someone has been told" {
   play(() => {
@@ -32,17 +22,17 @@ test "an introduction is listed from its 14th day, and a death until someone has
     wait(1m)
     since = checkpoint()
     go_to("2027-03-14", at: "23:59")
-    expect listed(archive).is_empty()
+    expect follow_ups(archive).is_empty()
     go_to("2027-03-15", at: "00:00")
-    expect listed(archive) == ["eve and bo: unanswered since 2027-03-15"]
+    expect follow_ups(archive) == ["eve and bo: unanswered since 2027-03-15"]
     go_to("2027-03-16")
     cys: Text = "ann and cy: unanswered since 2027-03-16"
-    expect listed(archive) == [cys, "eve and bo: unanswered since 2027-03-15"]
+    expect follow_ups(archive) == [cys, "eve and bo: unanswered since 2027-03-15"]
     wait(1m)
     expect since.outgoing_calls("MAIL").is_empty()
 
     eve.take_step(id, :accept)
-    expect listed(archive) == [cys]
+    expect follow_ups(archive) == [cys]
     telling =
       Server.follow_up.mark_told(Seen.of(News { pairing_id: id, speaker: :died, learner: none }))
     expect archive.coordinator.send(telling) fails e
@@ -50,7 +40,7 @@ test "an introduction is listed from its 14th day, and a death until someone has
     archive.coordinator.send(Server.people.record_death(eve.id))
 
     // Boats is now as rare as Nets, and Bo was introduced first.
-    expect listed(archive) == ["eve and bo: someone_to_tell since 2027-03-16", cys]
+    expect follow_ups(archive) == ["eve and bo: someone_to_tell since 2027-03-16", cys]
     for member in [ann, bo, cy] {
       expect member.client.send(Server.follow_up.list()) fails e and e.kind is :forbidden
       expect member.client.send(telling) fails e and e.kind is :forbidden
@@ -58,10 +48,10 @@ test "an introduction is listed from its 14th day, and a death until someone has
     }
 
     colleague.coordinator.send(telling)
-    expect listed(archive) == [cys]
+    expect follow_ups(archive) == [cys]
     kill()
     start([])
-    expect listed(archive) == [cys] and listed(colleague) == [cys]
+    expect follow_ups(archive) == [cys] and follow_ups(colleague) == [cys]
     archive.coordinator.send(telling)
   })
 }
@@ -74,12 +64,12 @@ test "an ended pairing is only listed while one of its two is here to be told" {
     _ = archive.introduce(nets, ann, bo)
     expected: List<Text> = ["ann and bo: someone_to_tell since 2027-03-01"]
     archive.coordinator.send(Server.people.record_leaving(bo.id))
-    expect listed(archive) == expected
+    expect follow_ups(archive) == expected
     archive.coordinator.send(Server.people.record_death(ann.id))
-    expect listed(archive).is_empty()
+    expect follow_ups(archive).is_empty()
     for member in [bo, ann] {
       archive.restore(member)
-      expect listed(archive) == expected
+      expect follow_ups(archive) == expected
     }
   })
 }
@@ -94,7 +84,7 @@ test "of two subjects with as many people, the one with fewer teachers is listed
     _ = archive.introduce(nets, ann, add_learner("cy", [nets]))
     _ = archive.begin_lessons(nets, ann, add_learner("di", [nets]))
     go_to("2027-03-20")
-    expect listed(archive)
+    expect follow_ups(archive)
       == ["ann and cy: unanswered since 2027-03-15", "ann and bo: unanswered since 2027-03-15"]
   })
 }

@@ -2,11 +2,12 @@
 // to work if the screen would still show the same thing, and otherwise change nothing.
 import test_tabs
 import server/scenarios { checkpoint, wait }
-import ./community { Archive, add_learner, open_archive, pair_of }
+import ./community {
+  Archive, Split, add_learner, have_changed, open_archive, open_split, pair_of, suggested,
+}
 import ./main { play }
-import ./merging { Split, open_split }
 import ./records { Capacity, Departure }
-import ./suggestions { have_changed, suggested }
+import ./suggestions
 import ./learning
 import ./pairings
 import ./people

@@ -2,15 +2,16 @@ import test_tabs { css }
 import server/scenarios { TestClient, anonymous, kill, start, wait }
 import server/two_worlds
 import ../share/stages { Stage }
-import ./community { Archive, Member, add_learner, open_archive, pair_of }
-import ./days { day, go_to }
+import ./community {
+  Archive, Member, add_learner, day, go_to, id_of, invited, open_archive, pair_of,
+}
 import ./main { play }
-import ./people { id_of, invited }
+import ./people
 import ./suggestions
 
 with scenarios
 
-fn listed(client: TestClient, pairing_id: Str) -> List<Text> {
+fn lessons_of(client: TestClient, pairing_id: Str) -> List<Text> {
   client.send(Server.lessons.of_pairing(pairing_id)).lessons.map(it => "{it.day}: {it.minutes}")
 }
 
@@ -41,7 +42,7 @@ test "either of a pair records a lesson, once for each day from the acceptance t
     kill()
     start([])
     for client in [ann.client, bo.client, archive.coordinator] {
-      expect listed(client, id) == ["2027-03-10: 90", "2027-03-01: 45"]
+      expect lessons_of(client, id) == ["2027-03-10: 90", "2027-03-01: 45"]
     }
   })
 }
@@ -57,7 +58,7 @@ test "a lesson is 5 to 600 whole minutes" {
 
     fits = minutes == "5" or minutes == "600"
     expect reply.status() == if fits { 200 } else { 400 }
-    expect listed(bo.client, id).size == if fits { 1 } else { 0 }
+    expect lessons_of(bo.client, id).size == if fits { 1 } else { 0 }
   })
 }
 
@@ -68,9 +69,9 @@ test "either of a pair removes any lesson, unless it has changed since they were
     ann.remove_lesson(id, "2027-03-02")
     ann.record_lesson(id, "2027-03-02", minutes: 75)
     expect bo.remove_lesson(id, "2027-03-02") fails e and e.kind is :invalid
-    expect listed(bo.client, id) == ["2027-03-03: 60", "2027-03-02: 75"]
+    expect lessons_of(bo.client, id) == ["2027-03-03: 60", "2027-03-02: 75"]
     for member in [bo, copy ann] { member.remove_lesson(id, "2027-03-02", minutes: 75) }
-    expect listed(ann.client, id) == ["2027-03-03: 60"]
+    expect lessons_of(ann.client, id) == ["2027-03-03: 60"]
   })
 }
 
@@ -82,7 +83,7 @@ test "a coordinator or an admin changes no lesson, and another learner can't eve
       staff = Member { ..bo, client }
       expect staff.record_lesson(id, "2027-03-09") fails e and e.kind is :forbidden
       expect staff.remove_lesson(id, "2027-03-10") fails e and e.kind is :forbidden
-      expect listed(staff.client, id) == ["2027-03-10: 60"]
+      expect lessons_of(staff.client, id) == ["2027-03-10: 60"]
     }
 
     cy = add_learner("cy", [nets])
@@ -90,8 +91,8 @@ test "a coordinator or an admin changes no lesson, and another learner can't eve
     expect cy.record_lesson(waiting, "2027-03-10") fails e and e.kind is :forbidden
     expect cy.record_lesson(id, "2027-03-09") fails e and e.kind is :not_found
     expect cy.remove_lesson(id, "2027-03-10") fails e and e.kind is :not_found
-    expect listed(cy.client, id) fails e and e.kind is :not_found
-    expect listed(cy.client, waiting).is_empty()
+    expect lessons_of(cy.client, id) fails e and e.kind is :not_found
+    expect lessons_of(cy.client, waiting).is_empty()
   })
 }
 
@@ -109,7 +110,7 @@ test "lessons stay, unchangeable, however the pairing ends" {
 
     expect bo.record_lesson(id, "2027-03-09") fails e and e.kind is :forbidden
     expect bo.remove_lesson(id, "2027-03-10") fails e and e.kind is :forbidden
-    expect listed(bo.client, id) == ["2027-03-10: 60"]
+    expect lessons_of(bo.client, id) == ["2027-03-10: 60"]
   })
 }
 

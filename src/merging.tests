@@ -1,44 +1,23 @@
 import test_tabs { BrowserTab, css, role }
 import server/scenarios { TestClient, checkpoint, kill, start, wait }
-import ./account { signed_in }
-import ./community { Archive, Member, add_learner, open_archive, pair_of }
-import ./days { day, go_to }
-import ./follow_up { listed }
+import ./community {
+  Archive, Member, Split, add_learner, counts, day, follow_ups, go_to, have_changed, invited,
+  offers, open_archive, open_split, pair_of, suggested,
+}
 import ./main { play }
-import ./rarity { counts }
-import ./records { Offer }
 import ./subjects { Wording }
-import ./suggestions { Board, have_changed, suggested }
+import ./suggestions { Board }
 import ./teaching
 import ./learning
 import ./pairings
 import ./notebook
 import ./lessons
-import ./people { invited }
-import ./languages
+import ./people
 
 with scenarios
 
-pub data Split { archive: Archive, terms: Text, words: Text }
-
-pub fn open_split() -> Split {
-  coordinator = signed_in("admin")
-  language_id = coordinator.send(Server.languages.add("Gaelic"))
-  terms = Wording { title: "Fishing terms", description: "Nets and marks." }
-  words = Wording { title: "Fishing words", description: "What the crews say." }
-  Split {
-    terms: coordinator.send(Server.subjects.add(language_id, terms)),
-    words: coordinator.send(Server.subjects.add(language_id, words)),
-    archive: Archive { coordinator, language_id },
-  }
-}
-
 fn titles(archive: Archive) -> List<Text> {
   archive.coordinator.send(Server.subjects.list()).map(it => Text(it.title)).sorted()
-}
-
-fn offers(member: Member) -> List<(Text, Offer?)> {
-  member.client.send(Server.teaching.own()).subjects.map(it => (Text(it.subject.title), it.offer))
 }
 
 test "a merge leaves one subject with both's teachers, mails nobody, and keeps the duplicate's name"
@@ -68,12 +47,7 @@ test "a merge leaves one subject with both's teachers, mails nobody, and keeps t
 
     expect archive.add_subject("fishing words") fails e
       and e.message == "That's an earlier name of “Fishing terms”, so it can't be used for another."
-    manx = Archive {
-      ..archive,
-      language_id: archive.coordinator.send(Server.languages.add("Manx")),
-    }
-
-    _ = manx.add_subject("fishing words")
+    _ = open_archive("Manx").add_subject("fishing words")
   })
 }
 
@@ -130,12 +104,12 @@ test "pairings move over with their stages, dates, lessons and notebooks" {
       and lesson.day == day("2027-03-10")
       and lesson.minutes == 90
     expect counts(archive, terms) == (2, 1)
-    expect listed(archive) == ["eve and cy: unanswered since 2027-03-16"]
+    expect follow_ups(archive) == ["eve and cy: unanswered since 2027-03-16"]
     eve.take_step(waiting, :accept)
     go_to("2027-05-08", at: "23:58")
-    expect listed(archive.again()).is_empty()
+    expect follow_ups(archive.again()).is_empty()
     go_to("2027-05-09", at: "00:00")
-    expect listed(archive.again()) == ["eve and bo: quiet since 2027-05-09"]
+    expect follow_ups(archive.again()) == ["eve and bo: quiet since 2027-05-09"]
   })
 }
 
@@ -187,12 +161,7 @@ test "a member can't merge, and nobody can merge a subject into itself or anothe
   play(() => {
     Split { archive, terms, words } = open_split()
     (eve, bo) = (archive.add_speaker("eve", [words]), add_learner("bo", [words]))
-    manx = Archive {
-      ..archive,
-      language_id: archive.coordinator.send(Server.languages.add("Manx")),
-    }
-
-    boats = manx.add_subject("Boats")
+    boats = open_archive("Manx").add_subject("Boats")
     before = everything(archive)
     for member in [eve, bo] {
       expect member.client.send(archive.merge_call(words, terms)) fails e and e.kind is :forbidden
@@ -369,12 +338,7 @@ test "a coordinator chooses from the language's other subjects, and is warned fi
   play(() => {
     Split { archive, terms, words } = open_split()
     (_, eve) = (archive.add_speaker("ann", [terms]), archive.add_speaker("eve", [words]))
-    manx = Archive {
-      ..archive,
-      language_id: archive.coordinator.send(Server.languages.add("Manx")),
-    }
-
-    _ = (archive.add_subject("Songs"), manx.add_subject("Boats"))
+    _ = (archive.add_subject("Songs"), open_archive("Manx").add_subject("Boats"))
     member = eve.client.open_tab("/subjects/{words}")
     expect member.is_visible("What the crews say.") and not member.is_visible("Merge into…")
 

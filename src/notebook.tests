@@ -1,9 +1,9 @@
 import test_tabs { css }
 import server/scenarios { anonymous, becomes_true }
 import server/two_worlds
-import ./community { add_learner, open_archive, pair_of }
+import ./community { add_learner, id_of, open_archive, pair_of }
 import ./main { play }
-import ./people { id_of }
+import ./people
 import ./suggestions
 
 with scenarios

@@ -1,20 +1,13 @@
 import server/scenarios { Checkpoint, checkpoint, wait }
-import ./community { add_learner, open_archive }
+import ./community { add_learner, counts, mail_to, open_archive }
 import ./main { play }
 import ./records { Offer, Pairing, Subject }
 import ./people
 import ./progress
-import ./rarity { counts }
 import ./speakers
 import ./teaching
 
 with scenarios
-
-// Returns the body of each mail that they've been sent, after leaving time for it to go.
-pub fn mail_to(name: Str, since: Checkpoint) -> List<Text> {
-  wait(1m)
-  since.outgoing_calls("MAIL {name}@example.com").map(call => Text(call.body))
-}
 
 test "the speaker is mailed about an introduction, and the learner about each answer" {
   play(() => {

@@ -1,8 +1,7 @@
 import tasks
 import server/scenarios { TestClient, anonymous }
-import ./community { Archive, Member, add_learner, new_member, open_archive }
+import ./community { Archive, Member, add_learner, new_member, offers, open_archive }
 import ./main { play }
-import ./records { Offer }
 import ./teaching
 import ./learning
 import ./pairings
@@ -19,10 +18,6 @@ fn introduced() -> Scene {
   Scene { id: archive.introduce(boats, ann, bo), archive, boats, ann, bo }
 }
 
-fn offers_of(member: Member) -> List<Offer?> {
-  member.client.send(Server.teaching.own()).subjects.map(it => it.offer)
-}
-
 test "only the speaker can accept a learner, and then declare them ready" {
   play(() => {
     Scene { archive, boats, ann, bo, id } = introduced()
@@ -33,11 +28,11 @@ test "only the speaker can accept a learner, and then declare them ready" {
       expect archive.coordinator.send(call) fails e and e.message == "Only the speaker can do that."
       expect colleague.client.send(call) fails e and e.kind is :not_found
       expect anonymous().send(call) fails e and e.kind is :signed_out
-      expect offers_of(bo).is_empty()
+      expect offers(bo).is_empty()
       ann.client.send(call)
     }
 
-    expect offers_of(bo) == [some(:paused)]
+    expect offers(bo) == [("Boats", :paused)]
   })
 }
 
@@ -88,7 +83,7 @@ test "a second teacher's word doesn't bring back a subject that the learner has 
     ann.take_step(id, :declare_ready)
     bo.withdraw(boats)
     cy.take_step(second, :declare_ready)
-    expect offers_of(bo) == [some(:withdrawn)]
+    expect offers(bo) == [("Boats", :withdrawn)]
   })
 }
 

@@ -1,12 +1,11 @@
 import test_tabs { css }
 import server/scenarios { becomes_true, kill, start, wait }
 import ../share/stages { Stage, Step }
-import ./community { Archive, Member, add_learner, open_archive, pair_of }
-import ./days { go_to }
-import ./follow_up { listed }
+import ./community {
+  Archive, Member, add_learner, counts, follow_ups, go_to, open_archive, pair_of, suggested,
+}
 import ./main { play }
-import ./rarity { counts }
-import ./suggestions { Holdup, suggested }
+import ./suggestions { Holdup }
 import ./notebook
 import ./pairings
 import ./progress
@@ -36,7 +35,7 @@ test "a learner with no lessons stops counting on the 60th day, but keeps their 
     go_to("2027-04-20")
     bo.again().client.send(Server.notebook.add(id, "Lieen", "Net"))
     expect learners_on(archive, nets, "2027-04-29", at: "23:58") == 1
-    expect listed(archive.again()).is_empty()
+    expect follow_ups(archive.again()).is_empty()
     is_off_overnight = each(false, true)
     if is_off_overnight { kill() }
     go_to("2027-04-30", at: "00:00")
@@ -45,7 +44,7 @@ test "a learner with no lessons stops counting on the 60th day, but keeps their 
     later = archive.again()
     office = later.coordinator
     expect counts(later, nets) == (1, 0) and office.send(Server.subjects.one(nets)).hopefuls == 1
-    expect listed(later) == ["ann and bo: quiet since 2027-04-30"]
+    expect follow_ups(later) == ["ann and bo: quiet since 2027-04-30"]
     board = office.send(Server.suggestions.board())
     expect board.suggestions.is_empty()
     expect board.unmatched.map(it => (it.learner.name[..], it.holdup)) == [("cy", Holdup.no_place)]
@@ -64,16 +63,16 @@ test "only a recent lesson makes a quiet pairing's learner count again" {
     bo.record_lesson(id, "2027-03-01")
     expect counts(archive, nets) == (1, 0)
     bo.record_lesson(id, "2027-03-02")
-    expect counts(archive, nets) == (1, 1) and listed(archive).is_empty()
+    expect counts(archive, nets) == (1, 1) and follow_ups(archive).is_empty()
     go_to("2027-05-01")
     expect counts(archive, nets) == (1, 0)
-    expect listed(archive) == ["ann and bo: quiet since 2027-05-01"]
+    expect follow_ups(archive) == ["ann and bo: quiet since 2027-05-01"]
     bo.record_lesson(id, "2027-05-01")
     expect counts(archive, nets) == (1, 1)
     ann.remove_lesson(id, "2027-05-01")
     expect counts(archive, nets) == (1, 0)
     ann.take_step(id, :declare_ready)
-    expect counts(archive, nets) == (2, 0) and listed(archive).is_empty()
+    expect counts(archive, nets) == (2, 0) and follow_ups(archive).is_empty()
   })
 }
 
@@ -124,7 +123,7 @@ test "a learner with two teachers counts until both pairings are quiet, and gets
       go_to(on)
       later = archive.again()
       expect counts(later, boats) == (3, learners) and suggested(later).is_empty()
-      expect listed(later) == quiet[..quiet_count]
+      expect follow_ups(later) == quiet[..quiet_count]
       expect later.coordinator.send(Server.suggestions.follow(pair_of(boats, gus, bo))) fails e
         and e.kind is :invalid
     }

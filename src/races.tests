@@ -4,16 +4,14 @@ import calls { Seen }
 import tasks
 import server/scenarios { Reply, checkpoint }
 import ../share/stages { Stage }
-import ./community { Archive, add_learner, open_archive, pair_of }
+import ./community {
+  Archive, Split, add_learner, counts, day, mail_to, open_archive, open_split, pair_of,
+}
 import ./main { play }
-import ./merging { Split, open_split }
-import ./notices { mail_to }
 import ./profiles { Details }
-import ./rarity { counts }
 import ./teaching { Commitment }
 import ./account
 import ./introductions
-import ./days { day }
 import ./learning
 import ./lessons
 import ./notebook

@@ -1,18 +1,10 @@
 import test_tabs { css }
 import server/scenarios
-import ./community { Archive, add_learner, open_archive }
+import ./community { Archive, add_learner, counts, open_archive }
 import ./main { play }
-import ./subjects
 import ./teaching
 
 with scenarios
-
-// Returns how many teachers and learners every member is told that the subject has.
-pub fn counts(archive: Archive, subject_id: Str) -> (Int, Int) {
-  subject = archive.coordinator.send(Server.subjects.one(subject_id))
-  expect subject.people == subject.teachers + subject.learners
-  (subject.teachers, subject.learners)
-}
 
 test "each person counts once, however many pairings they have" {
   play(() => {

@@ -1,9 +1,9 @@
 import test_tabs { css, role }
 import server/scenarios { becomes_true }
 import ./account { joined, signed_in }
-import ./community { new_member }
+import ./community { id_of, invited, new_member }
 import ./main { play }
-import ./people { id_of, invited }
+import ./people
 import ./records { UserName }
 
 with scenarios

@@ -1,7 +1,7 @@
 // These tests break each rule in `State.rules` on purpose. The mutations never do, so nothing else
 // would notice if a rule were weakened or removed.
 import ../share/stages { Stage }
-import ./days { day }
+import ./community { day }
 
 // Ann is fluent in Manx. She offers fishing, has withdrawn weaving, and hasn't listed songs.
 // She has two places. Bo is waiting for her answer, Cy is learning from her, and Di hasn't met her.

@@ -1,9 +1,10 @@
 import test_tabs { css }
 import server/scenarios { kill, start }
-import ./community { Archive, Member, add_learner, open_archive, pair_of }
-import ./days { go_to }
+import ./community {
+  Archive, Member, add_learner, go_to, have_changed, open_archive, pair_of, suggested,
+}
 import ./main { play }
-import ./suggestions { suggested }
+import ./suggestions
 import ./teaching
 import ./learning
 
@@ -35,7 +36,7 @@ test "at or past their limit, a learner can be accepted or get a second teacher,
     ids = three.map(id => archive.introduce(id, ann, bo))
     expect archive.introduce(peat, ann, bo) fails e and e.message == refusal
     expect archive.coordinator.send(Server.suggestions.follow(pair_of(peat, ann, bo))) fails e
-      and e.message == suggestions.have_changed
+      and e.message == have_changed
     bo.set_limit(1)
     for id in ids { ann.take_step(id, :accept) }
     eve.client.send(Server.teaching.set_open(three[0], true))

@@ -1,9 +1,8 @@
 import test_tabs { css }
 import server/scenarios
 import ./account { joined, signed_in }
-import ./community { add_learner, open_archive }
+import ./community { add_learner, invited, open_archive }
 import ./main { play }
-import ./people { invited }
 import ./speakers
 
 with scenarios

@@ -1,7 +1,7 @@
 import test_tabs { css }
 import server/scenarios { becomes_true, kill, start, wait }
 import ../share/stages { Stage, Step }
-import ./community { Archive, add_learner, open_archive, pair_of }
+import ./community { Archive, add_learner, have_changed, open_archive, pair_of, suggested }
 import ./main { play }
 import ./speakers
 import ./teaching
@@ -9,16 +9,6 @@ import ./learning
 import ./pairings
 
 with scenarios
-
-pub const have_changed = "The suggestions have changed, and that pair is no longer among them."
-
-pub fn suggested(archive: Archive) -> List<Text> {
-  shown = archive.coordinator.send(Server.suggestions.board())
-  shown.suggestions.map(it => {
-    subject = shown.subjects.first_where(subject => subject.id == it.pair.subject_id) else never
-    Text("{subject.title}: {it.speaker.name} and {it.learner.name}")
-  })
-}
 
 test "a speaker's only place is suggested for the subject that only they can teach" {
   play(() => {

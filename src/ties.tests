@@ -2,13 +2,12 @@
 import test_tabs { css }
 import server/scenarios { checkpoint, kill, start, wait }
 import ../share/stages { Step }
-import ./community { Archive, Member, add_learner, open_archive, pair_of }
+import ./community {
+  Archive, Member, add_learner, counts, invited, mail_to, open_archive, pair_of, suggested,
+}
 import ./main { play }
-import ./notices { mail_to }
-import ./people { invited }
 import ./profiles { Details }
-import ./rarity { counts }
-import ./suggestions { suggested }
+import ./suggestions
 import ./keepers
 import ./learning
 import ./notebook

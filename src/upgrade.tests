@@ -2,7 +2,7 @@
 // them, Ann accepted Bo for five subjects on 1 March 2026.
 import server/scenarios { start }
 import ./account { signed_in }
-import ./days { day, go_to }
+import ./community { day, go_to }
 import ./lessons
 import ./main
 import ./pairings

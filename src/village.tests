@@ -1,25 +1,13 @@
 // A community of a realistic size, for one long scene and for taking screenshots.
 import server/scenarios { wait }
-import ./community { Archive, Member, add_learner }
-import ./account { signed_in }
+import ./community { Archive, Member, add_learner, open_archive, suggested }
 import ./main { play }
 import ./profiles { Details }
 import ./records { Description, Title, UserName }
-import ./subjects { Wording }
-import ./suggestions { suggested }
-import ./languages
+import ./suggestions
 import ./introductions
 
 pub data Village { archive: Archive, speaker: Member, learner: Member, pairing_id: Text }
-
-fn language(name: Title) -> Archive {
-  coordinator = signed_in("admin")
-  Archive { language_id: coordinator.send(Server.languages.add(name)), coordinator }
-}
-
-fn subject(archive: Archive, title: Title, description: Description) -> Text {
-  archive.coordinator.send(Server.subjects.add(archive.language_id, Wording { title, description }))
-}
 
 fn named(take member: Member, name: UserName, about: Description, phone: Int) -> Member {
   _ = member.client.send(member.profile_change(Details {
@@ -34,14 +22,15 @@ fn named(take member: Member, name: UserName, about: Description, phone: Int) ->
 fn details_for(phone: Int) -> Description { Description.of("01632 960{phone}") else never }
 
 pub fn village() -> Village {
-  (gaelic, manx) = (language("Scottish Gaelic"), language("Manx"))
-  fishing = subject(gaelic, "Fishing terms", "Nets, lines, and the marks used to find the grounds.")
+  (gaelic, manx) = (open_archive("Scottish Gaelic"), open_archive("Manx"))
+  fishing =
+    gaelic.add_subject("Fishing terms", "Nets, lines, and the marks used to find the grounds.")
   places =
-    subject(gaelic, "Place names of the west shore", "Every rock and inlet that isn't on a map.")
-  songs = subject(gaelic, "Waulking songs", "The songs for shrinking cloth, and their refrains.")
-  peat = subject(gaelic, "Peat cutting", "The tools, the bank and the stack.")
-  cures = subject(gaelic, "Plant cures", "What was gathered from the machair, and what for.")
-  weather = subject(manx, "Weather lore", "Sayings that foretell wind and rain.")
+    gaelic.add_subject("Place names of the west shore", "Every rock and inlet that isn't on a map.")
+  songs = gaelic.add_subject("Waulking songs", "The songs for shrinking cloth, and their refrains.")
+  peat = gaelic.add_subject("Peat cutting", "The tools, the bank and the stack.")
+  cures = gaelic.add_subject("Plant cures", "What was gathered from the machair, and what for.")
+  weather = manx.add_subject("Weather lore", "Sayings that foretell wind and rain.")
 
   morag = named(
     gaelic.add_speaker("morag", [places, songs, peat], places: 3),
