@@ -5,7 +5,9 @@ import server/scenarios { Reply, TestClient, anonymous }
 import server/two_worlds
 import ../share/stages { Step }
 import ./account { joined, signed_in }
-import ./community { Archive, Member, add_learner, day, id_of, invited, open_archive, pair_of }
+import ./community {
+  Archive, Member, Ticked, add_learner, after_tick, day, id_of, invited, open_archive, pair_of,
+}
 import ./main { play }
 import ./people { Absence }
 import ./records { Pair, Title }
@@ -66,10 +68,8 @@ test "only a coordinator can tell what a member's email address is" with scenari
 test "a speaker can't tell which address their learner has" with scenarios {
   set_time_limit(5m)
   two_worlds.run(play, worlds => {
-    archive = open_archive()
-    boats = archive.add_subject("Boats")
-    ann = archive.add_speaker("ann", [boats], places: 2)
-    (bo, mal) = (add_learner("bo", [boats]), add_learner("mal", [boats]))
+    Ticked { archive, boats, ann, bo } = after_tick(places: 2)
+    mal = add_learner("mal", [boats])
     mal.rename("bo")
     _ = worlds.secretly_either(
       owner: archive.coordinator,

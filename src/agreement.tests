@@ -1,6 +1,6 @@
 // Plays generated histories on both the server and model.tests, and compares them after each
 // action.
-import calls { Edit, Seen }
+import calls { Seen }
 import random { Rng }
 import time { Date }
 import server/scenarios { TestClient, kill, move_clock, start, wait }
@@ -10,7 +10,7 @@ import ./community { Archive, Member, new_member, open_archive }
 import ./main { play }
 import ./model { Action, Model, Trio }
 import ./records { Capacity, Minutes, Pair, StudyLimit, Title }
-import ./teaching { Commitment }
+import ./teaching
 import ./suggestions { Holdup }
 import ./follow_up { News }
 import ./lessons { Lesson }

@@ -1,6 +1,6 @@
 import test_tabs { css }
 import server/scenarios { wait }
-import ./community { add_learner, new_member, open_archive }
+import ./community { Paired, add_learner, after_acceptance, after_tick, new_member, open_archive }
 import ./main { play }
 import ./speakers
 
@@ -8,10 +8,7 @@ with scenarios, test_tabs
 
 test "each person is shown what's waiting for them, and nobody else's" {
   play(() => {
-    archive = open_archive()
-    boats = archive.add_subject("Boats")
-    ann = archive.add_speaker("ann", [boats], places: 4)
-    _ = archive.begin_lessons(boats, ann, add_learner("bo", [boats]))
+    Paired { archive, boats, ann, .. } = after_acceptance(places: 4)
     _ = archive.introduce(boats, ann, add_learner("cy", [boats]))
     hopefuls = ["di", "ed", "flo"].map(name => add_learner(name, [boats]))
     eve = new_member("eve")
@@ -43,9 +40,7 @@ test "a newcomer is shown where to begin, until they have" {
 
 test "on a narrow phone, a coordinator's labels are well apart, and their counts show" {
   play(() => {
-    archive = open_archive()
-    boats = archive.add_subject("Boats")
-    _ = (archive.add_speaker("ann", [boats]), add_learner("bo", [boats]))
+    archive = after_tick().archive
     new_member("eve").client.send(Server.speakers.claim_fluency(archive.language_id))
     tab = archive.coordinator.open_tab("/people")
     width = each(360, 560)

@@ -166,6 +166,30 @@ pub fn Member.remove_lesson(self, pairing_id: Str, on: Str, minutes: Minutes = 6
 
 // ## Where scenes begin
 
+// Ann teaches Boats, in Manx, and Bo has ticked it. `places` are hers.
+pub data Ticked { archive: Archive, boats: Text, ann: Member, bo: Member }
+
+pub fn after_tick(places: Capacity = 1) -> Ticked {
+  archive = open_archive()
+  boats = archive.add_subject("Boats")
+  ann = archive.add_speaker("ann", [boats], places: places)
+  Ticked { bo: add_learner("bo", [boats]), archive, boats, ann }
+}
+
+// The same two, and their pairing, which began on 1 March 2027 as every scene does.
+pub data Paired { archive: Archive, boats: Text, ann: Member, bo: Member, id: Text }
+
+pub fn after_introduction(places: Capacity = 1) -> Paired {
+  Ticked { archive, boats, ann, bo } = after_tick(places: places)
+  Paired { id: archive.introduce(boats, ann, bo), archive, boats, ann, bo }
+}
+
+pub fn after_acceptance(places: Capacity = 1) -> Paired {
+  paired = after_introduction(places: places)
+  paired.ann.take_step(paired.id, :accept)
+  paired
+}
+
 // Two subjects in Gaelic are really the same. Nobody has offered or ticked either.
 pub data Split { archive: Archive, terms: Text, words: Text }
 

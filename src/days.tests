@@ -1,16 +1,13 @@
 import test_tabs { css }
-import server/scenarios { checkpoint, move_clock, run_command, start }
-import ./community { add_learner, go_to, open_archive }
+import server/scenarios { run_command, start }
+import ./community { Paired, after_introduction, go_to }
 import ./main { play }
 
 with scenarios, test_tabs
 
 test "a pairing's days go by the archive's time zone, which is UTC unless it's set" {
   play(() => {
-    archive = open_archive()
-    nets = archive.add_subject("Nets")
-    (ann, bo) = (archive.add_speaker("ann", [nets]), add_learner("bo", [nets]))
-    id = archive.introduce(nets, ann, bo)
+    Paired { ann, bo, id, .. } = after_introduction()
     go_to("2027-03-01", at: "23:30")
     ann.take_step(id, :accept)
     for (setting, introduced, accepted) in [

@@ -4,7 +4,7 @@ import test_tabs { BrowserTab, css, role }
 import server/scenarios { TestClient, checkpoint }
 import ./community { Archive, Member, add_learner, mail_to, open_archive, pair_of }
 import ./profiles { Details }
-import ./records { Description, Title, UserName }
+import ./records { Title, UserName }
 import ./subjects { Wording }
 import ./suggestions
 import ./people

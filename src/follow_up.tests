@@ -1,6 +1,8 @@
 import test_tabs { css }
 import server/scenarios { checkpoint, kill, start, wait }
-import ./community { Archive, add_learner, follow_ups, go_to, invited, open_archive }
+import ./community {
+  Archive, Paired, add_learner, after_introduction, follow_ups, go_to, invited, open_archive,
+}
 import ./main { play }
 import ./people
 import ./profiles { Details }
@@ -58,10 +60,7 @@ test "an introduction is listed from its 14th day, and a death until someone has
 
 test "an ended pairing is only listed while one of its two is here to be told" {
   play(() => {
-    archive = open_archive()
-    nets = archive.add_subject("Nets")
-    (ann, bo) = (archive.add_speaker("ann", [nets]), add_learner("bo", [nets]))
-    _ = archive.introduce(nets, ann, bo)
+    Paired { archive, ann, bo, .. } = after_introduction()
     expected: List<Text> = ["ann and bo: someone_to_tell since 2027-03-01"]
     archive.coordinator.send(Server.people.record_leaving(bo.id))
     expect follow_ups(archive) == expected

@@ -1,6 +1,6 @@
 import tasks
 import server/scenarios
-import ./community { add_learner, open_archive, pair_of }
+import ./community { Ticked, add_learner, after_tick, open_archive, pair_of }
 import ./main { play }
 import ./teaching
 import ./learning
@@ -34,9 +34,7 @@ test "an introduction is refused with its reason, unless both have asked for it"
 
 test "neither of a pair can introduce themselves" {
   play(() => {
-    archive = open_archive()
-    boats = archive.add_subject("Boats")
-    (ann, bo) = (archive.add_speaker("ann", [boats]), add_learner("bo", [boats]))
+    Ticked { boats, ann, bo, .. } = after_tick()
     for member in [copy ann, copy bo] {
       expect member.client.send(Server.introductions.introduce(pair_of(boats, ann, bo))) fails e
         and e.kind is :forbidden

@@ -1,6 +1,6 @@
 import test_tabs { css }
 import server/scenarios
-import ./community { add_learner, open_archive }
+import ./community { Paired, add_learner, after_acceptance }
 import ./main { play }
 import ./people
 import ./pairings
@@ -9,11 +9,9 @@ with scenarios, test_tabs
 
 test "a coordinator sees who teaches a subject, who taught them, and who is learning or hoping" {
   play(() => {
-    archive = open_archive()
-    boats = archive.add_subject("Boats")
-    (ann, eve) =
-      (archive.add_speaker("ann", [boats]), archive.add_speaker("eve", [boats], places: 2))
-    ann.take_step(archive.begin_lessons(boats, ann, add_learner("bo", [boats])), :declare_ready)
+    Paired { archive, boats, ann, id, .. } = after_acceptance()
+    eve = archive.add_speaker("eve", [boats], places: 2)
+    ann.take_step(id, :declare_ready)
     archive.coordinator.send(Server.people.record_death(ann.id))
     _ = archive.begin_lessons(boats, eve, add_learner("cy", [boats]))
     _ = archive.introduce(boats, eve, add_learner("di", [boats]))
@@ -44,10 +42,8 @@ test "a coordinator sees who teaches a subject, who taught them, and who is lear
 
 test "a coordinator gives a learner a second teacher by hand, and is told of a mistake" {
   play(() => {
-    archive = open_archive()
-    boats = archive.add_subject("Boats")
-    (ann, eve) = (archive.add_speaker("ann", [boats]), archive.add_speaker("eve", [boats]))
-    _ = archive.begin_lessons(boats, ann, add_learner("bo", [boats]))
+    Paired { archive, boats, .. } = after_acceptance()
+    eve = archive.add_speaker("eve", [boats])
     office = archive.coordinator.open_tab("/subjects/{boats}")
     office.type("Speaker", "ann@example.com (ann), 0 free")
     office.type("Learner", "bo@example.com (bo)")

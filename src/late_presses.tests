@@ -3,7 +3,8 @@
 import test_tabs
 import server/scenarios { checkpoint, wait }
 import ./community {
-  Archive, Split, add_learner, have_changed, open_archive, open_split, pair_of, suggested,
+  Archive, Split, Ticked, add_learner, after_tick, have_changed, open_archive, open_split, pair_of,
+  suggested,
 }
 import ./main { play }
 import ./records { Capacity, Departure }
@@ -35,10 +36,8 @@ test "a suggestion is only introduced if it would still be suggested" {
   set_time_limit(2m)
   news = each(PairNews.all)
   play(() => {
-    archive = open_archive()
-    (office, boats) = (copy archive.coordinator, archive.add_subject("Boats"))
-    (ann, bo) = (archive.add_speaker("ann", [boats], places: 2), add_learner("bo", [boats]))
-    eve = archive.add_speaker("eve", [boats])
+    Ticked { archive, boats, ann, bo } = after_tick(places: 2)
+    (office, eve) = (copy archive.coordinator, archive.add_speaker("eve", [boats]))
     tab = office.open_tab("/suggestions")
     tab.set_network(:late_request(2s))
     tab.click("Introduce bo to ann for Boats")
@@ -112,9 +111,7 @@ test "after a merge, Introduce is refused on the old screen and works on the new
 
 test "Set aside is refused for a pair who have just been introduced" {
   play(() => {
-    archive = open_archive()
-    boats = archive.add_subject("Boats")
-    (ann, bo) = (archive.add_speaker("ann", [boats]), add_learner("bo", [boats]))
+    Ticked { archive, boats, ann, bo } = after_tick()
     tab = archive.coordinator.open_tab("/suggestions")
     tab.set_network(:late_request(2s))
     tab.click("Set aside bo to ann for Boats")

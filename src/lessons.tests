@@ -2,9 +2,7 @@ import test_tabs { css }
 import server/scenarios { TestClient, anonymous, kill, start, wait }
 import server/two_worlds
 import ../share/stages { Stage }
-import ./community {
-  Archive, Member, add_learner, day, go_to, id_of, invited, open_archive, pair_of,
-}
+import ./community { Member, Paired, add_learner, after_acceptance, day, go_to, invited, pair_of }
 import ./main { play }
 import ./people
 import ./suggestions
@@ -15,21 +13,10 @@ fn lessons_of(client: TestClient, pairing_id: Str) -> List<Text> {
   client.send(Server.lessons.of_pairing(pairing_id)).lessons.map(it => "{it.day}: {it.minutes}")
 }
 
-// Ann accepts Bo for Nets on 1 March, and it's then 10 March.
-data Begun { archive: Archive, nets: Text, ann: Member, bo: Member, id: Text }
-
-fn begin() -> Begun {
-  archive = open_archive()
-  nets = archive.add_subject("Nets")
-  (ann, bo) = (archive.add_speaker("ann", [nets], places: 2), add_learner("bo", [nets]))
-  id = archive.begin_lessons(nets, ann, bo)
-  go_to("2027-03-10")
-  Begun { archive, nets, ann, bo, id }
-}
-
 test "either of a pair records a lesson, once for each day from the acceptance to today" {
   play(() => {
-    Begun { archive, ann, bo, id, .. } = begin()
+    Paired { archive, ann, bo, id, .. } = after_acceptance()
+    go_to("2027-03-10")
     bo.record_lesson(id, "2027-03-10", minutes: 90)
     ann.record_lesson(id, "2027-03-01", minutes: 45)
     for member in [copy ann, copy bo] {
@@ -49,7 +36,8 @@ test "either of a pair records a lesson, once for each day from the acceptance t
 
 test "a lesson is 5 to 600 whole minutes" {
   play(() => {
-    Begun { bo, id, .. } = begin()
+    Paired { bo, id, .. } = after_acceptance()
+    go_to("2027-03-10")
     minutes = each("4", "5", "30.5", "600", "601")
     reply = bo.client.post(
       "/_calls/lessons/record",
@@ -64,7 +52,8 @@ test "a lesson is 5 to 600 whole minutes" {
 
 test "either of a pair removes any lesson, unless it has changed since they were shown it" {
   play(() => {
-    Begun { ann, bo, id, .. } = begin()
+    Paired { ann, bo, id, .. } = after_acceptance()
+    go_to("2027-03-10")
     for on in ["2027-03-02", "2027-03-03"] { bo.record_lesson(id, on) }
     ann.remove_lesson(id, "2027-03-02")
     ann.record_lesson(id, "2027-03-02", minutes: 75)
@@ -77,7 +66,8 @@ test "either of a pair removes any lesson, unless it has changed since they were
 
 test "a coordinator or an admin changes no lesson, and another learner can't even see them" {
   play(() => {
-    Begun { archive, nets, ann, bo, id } = begin()
+    Paired { archive, boats, ann, bo, id } = after_acceptance(places: 2)
+    go_to("2027-03-10")
     bo.record_lesson(id, "2027-03-10")
     for client in [invited("cora", :coordinator).0, copy archive.coordinator] {
       staff = Member { ..bo, client }
@@ -86,8 +76,8 @@ test "a coordinator or an admin changes no lesson, and another learner can't eve
       expect lessons_of(staff.client, id) == ["2027-03-10: 60"]
     }
 
-    cy = add_learner("cy", [nets])
-    waiting = archive.introduce(nets, ann, cy)
+    cy = add_learner("cy", [boats])
+    waiting = archive.introduce(boats, ann, cy)
     expect cy.record_lesson(waiting, "2027-03-10") fails e and e.kind is :forbidden
     expect cy.record_lesson(id, "2027-03-09") fails e and e.kind is :not_found
     expect cy.remove_lesson(id, "2027-03-10") fails e and e.kind is :not_found
@@ -98,13 +88,14 @@ test "a coordinator or an admin changes no lesson, and another learner can't eve
 
 test "lessons stay, unchangeable, however the pairing ends" {
   play(() => {
-    Begun { archive, nets, ann, bo, id } = begin()
+    Paired { archive, boats, ann, bo, id } = after_acceptance()
+    go_to("2027-03-10")
     bo.record_lesson(id, "2027-03-10")
     match each(Stage.ready, :stopped, :left, :withdrawn, :departed) {
       :ready => ann.take_step(id, :declare_ready)
       :stopped => ann.take_step(id, :stop)
       :left => bo.take_step(id, :leave)
-      :withdrawn => ann.withdraw(nets, open_pairings: 1)
+      :withdrawn => ann.withdraw(boats, open_pairings: 1)
       else => archive.coordinator.send(Server.people.record_death(ann.id))
     }
 
@@ -116,7 +107,8 @@ test "lessons stay, unchangeable, however the pairing ends" {
 
 test "the day of acceptance and today are those of the archive's time zone" {
   play(() => {
-    Begun { bo, id, .. } = begin()
+    Paired { bo, id, .. } = after_acceptance()
+    go_to("2027-03-10")
 
     // There, 09:00 UTC is 23:00 on the day before.
     start(["TIME_ZONE=Pacific/Honolulu"])
@@ -130,9 +122,10 @@ test "the day of acceptance and today are those of the archive's time zone" {
 test "no other member can tell when a pair's lessons were, or how long" {
   set_time_limit(5m)
   two_worlds.run(play, worlds => {
-    Begun { archive, nets, ann, id, .. } = begin()
-    (cy, eve) = (add_learner("cy", [nets]), archive.add_speaker("eve", [nets]))
-    other = archive.coordinator.send(Server.suggestions.follow(pair_of(nets, ann, cy)))
+    Paired { archive, boats, ann, id, .. } = after_acceptance(places: 2)
+    go_to("2027-03-10")
+    (cy, eve) = (add_learner("cy", [boats]), archive.add_speaker("eve", [boats]))
+    other = archive.coordinator.send(Server.suggestions.follow(pair_of(boats, ann, cy)))
     ann.take_step(other, :accept)
     _ = worlds.secretly_either(
       owner: ann.client,
@@ -148,7 +141,8 @@ test "no other member can tell when a pair's lessons were, or how long" {
 test "the pair and a coordinator see the lessons, newest first, with their total time"
     with test_tabs {
   play(() => {
-    Begun { archive, ann, bo, id, .. } = begin()
+    Paired { archive, ann, bo, id, .. } = after_acceptance()
+    go_to("2027-03-10")
     (learner, speaker) =
       (bo.client.open_tab("/pairings/{id}"), ann.client.open_tab("/pairings/{id}"))
     expect learner.is_visible("No lessons recorded") and learner.value("Day") == "2027-03-10"
@@ -168,7 +162,7 @@ test "the pair and a coordinator see the lessons, newest first, with their total
     speaker.click("Record the lesson")
     office = archive.coordinator.open_tab("/pairings")
     expect office.texts(css("tbody td"))[6..] == ["Mar 10, 2027", "2 hours 15 minutes"]
-    office.click("Nets")
+    office.click("Boats")
     for is_ready in [false, true] {
       if is_ready { ann.take_step(id, :declare_ready) }
       for i, tab in [copy learner, copy speaker, copy office] {
@@ -185,7 +179,8 @@ test "the pair and a coordinator see the lessons, newest first, with their total
 test "a speaker removes their learner's lesson, and a lost reply records one only once"
     with test_tabs {
   play(() => {
-    Begun { ann, bo, id, .. } = begin()
+    Paired { ann, bo, id, .. } = after_acceptance()
+    go_to("2027-03-10")
     bo.record_lesson(id, "2027-03-09", minutes: 30)
     tab = ann.client.open_tab("/pairings/{id}")
     tab.click("Remove the lesson of Mar 9, 2027")

@@ -3,10 +3,12 @@ import test_tabs { BrowserTab, css, open_tab, role }
 import unicode
 import server/scenarios { anonymous, checkpoint }
 import ./account { mailed_code, signed_in }
-import ./community { Archive, Member, add_learner, new_member, open_archive, pair_of }
+import ./community {
+  Archive, Member, Ticked, add_learner, after_tick, new_member, open_archive, pair_of,
+}
 import ./main { play }
 import ./naming
-import ./profiles { Details }
+import ./profiles
 import ./records { UserName }
 import ./state { State }
 import ./pairings
@@ -147,10 +149,8 @@ test "a learner who is waiting for an answer can change their details, but not t
 data Namesakes { archive: Archive, boats: Text, ann: Member, bo: Member, mal: Member }
 
 fn namesakes() -> Namesakes {
-  archive = open_archive()
-  boats = archive.add_subject("Boats")
-  ann = archive.add_speaker("ann", [boats], places: 2)
-  (bo, mal) = (add_learner("bo", [boats]), add_learner("mal", [boats]))
+  Ticked { archive, boats, ann, bo } = after_tick(places: 2)
+  mal = add_learner("mal", [boats])
   bo.rename("Bo")
   mal.rename("Bo")
   Namesakes { archive, boats, ann, bo, mal }

@@ -1,11 +1,11 @@
 import test_tabs { BrowserTab, css, role }
 import server/scenarios { TestClient, checkpoint, kill, start, wait }
 import ./community {
-  Archive, Member, Split, add_learner, counts, day, follow_ups, go_to, have_changed, invited,
-  offers, open_archive, open_split, pair_of, suggested,
+  Archive, Split, add_learner, counts, day, follow_ups, go_to, have_changed, invited, offers,
+  open_archive, open_split, pair_of, suggested,
 }
 import ./main { play }
-import ./subjects { Wording }
+import ./subjects
 import ./suggestions { Board }
 import ./teaching
 import ./learning

@@ -1,7 +1,7 @@
 import test_tabs { css }
 import server/scenarios { anonymous, becomes_true }
 import server/two_worlds
-import ./community { add_learner, id_of, open_archive, pair_of }
+import ./community { Paired, add_learner, after_acceptance, after_introduction, id_of, pair_of }
 import ./main { play }
 import ./people
 import ./suggestions
@@ -10,10 +10,7 @@ with scenarios
 
 test "a pair write in their notebook, and each can remove only their own notes" with test_tabs {
   play(() => {
-    archive = open_archive()
-    boats = archive.add_subject("Boats")
-    (ann, bo) = (archive.add_speaker("ann", [boats]), add_learner("bo", [boats]))
-    id = archive.begin_lessons(boats, ann, bo)
+    Paired { ann, bo, id, .. } = after_acceptance()
     tab = bo.client.open_tab("/pairings/{id}")
     expect tab.is_visible("Nothing written yet")
     tab.type("Word or heading", "Skeddan")
@@ -35,10 +32,7 @@ test "a pair write in their notebook, and each can remove only their own notes" 
 
 test "a notebook opens when the speaker accepts, and the learner keeps it after they've died" {
   play(() => {
-    archive = open_archive()
-    boats = archive.add_subject("Boats")
-    (ann, bo) = (archive.add_speaker("ann", [boats]), add_learner("bo", [boats]))
-    id = archive.introduce(boats, ann, bo)
+    Paired { archive, ann, bo, id, .. } = after_introduction()
     writing = Server.notebook.add(id, "Baatey", "Boat")
     expect bo.client.send(writing) fails e and e.kind is :invalid
     ann.take_step(id, :accept)
@@ -55,10 +49,7 @@ test "a notebook opens when the speaker accepts, and the learner keeps it after 
 test "one of a pair can keep 2,000 notes but no more, which leaves the other free to write" {
   set_time_limit(2m)
   play(() => {
-    archive = open_archive()
-    boats = archive.add_subject("Boats")
-    (ann, bo) = (archive.add_speaker("ann", [boats]), add_learner("bo", [boats]))
-    id = archive.begin_lessons(boats, ann, bo)
+    Paired { ann, bo, id, .. } = after_acceptance()
     writing = Server.notebook.add(id, "Baatey", "Boat")
     for _ in 0..2_000 { bo.client.send(writing) }
     expect bo.client.send(writing) fails e and e.message.contains("2,000 notes")
@@ -74,11 +65,8 @@ test "one of a pair can keep 2,000 notes but no more, which leaves the other fre
 test "nobody else can tell what's in a notebook, even an admin or the speaker's other learner" {
   set_time_limit(5m)
   two_worlds.run(play, worlds => {
-    archive = open_archive()
-    boats = archive.add_subject("Boats")
-    ann = archive.add_speaker("ann", [boats], places: 2)
-    (bo, cy) = (add_learner("bo", [boats]), add_learner("cy", [boats]))
-    id = archive.begin_lessons(boats, ann, bo)
+    Paired { archive, boats, ann, id, .. } = after_acceptance(places: 2)
+    cy = add_learner("cy", [boats])
     archive.coordinator.send(Server.suggestions.set_aside(pair_of(boats, ann, cy)))
     archive.coordinator.send(Server.suggestions.put_back(pair_of(boats, ann, cy)))
     other = archive.coordinator.send(Server.suggestions.follow(pair_of(boats, ann, cy)))

@@ -1,5 +1,7 @@
-import server/scenarios { Checkpoint, checkpoint, wait }
-import ./community { add_learner, counts, mail_to, open_archive }
+import server/scenarios { checkpoint, wait }
+import ./community {
+  Paired, Ticked, after_acceptance, after_introduction, after_tick, counts, mail_to,
+}
 import ./main { play }
 import ./records { Offer, Pairing, Subject }
 import ./people
@@ -11,9 +13,7 @@ with scenarios
 
 test "the speaker is mailed about an introduction, and the learner about each answer" {
   play(() => {
-    archive = open_archive()
-    boats = archive.add_subject("Boats")
-    (ann, bo) = (archive.add_speaker("ann", [boats]), add_learner("bo", [boats]))
+    Ticked { archive, boats, ann, bo } = after_tick()
     since = checkpoint()
     id = archive.introduce(boats, ann, bo)
     expect mail_to("ann", since) is [letter]
@@ -30,10 +30,7 @@ test "the speaker is mailed about an introduction, and the learner about each an
 
 test "whoever didn't end a pairing is mailed, unless it ended in a death" {
   play(() => {
-    archive = open_archive()
-    boats = archive.add_subject("Boats")
-    (ann, bo) = (archive.add_speaker("ann", [boats]), add_learner("bo", [boats]))
-    id = archive.begin_lessons(boats, ann, bo)
+    Paired { archive, boats, ann, bo, id } = after_acceptance()
     wait(1m)
     since = checkpoint()
     ending = each(Stage.left, :withdrawn, :departed)
@@ -50,10 +47,7 @@ test "whoever didn't end a pairing is mailed, unless it ended in a death" {
 
 test "the speaker is mailed if an introduction is taken back, and the learner if it's declined" {
   play(() => {
-    archive = open_archive()
-    boats = archive.add_subject("Boats")
-    (ann, bo) = (archive.add_speaker("ann", [boats]), add_learner("bo", [boats]))
-    id = archive.introduce(boats, ann, bo)
+    Paired { archive, boats, ann, bo, id } = after_introduction()
     wait(1m)
     since = checkpoint()
     archive.coordinator.send(Server.progress.take_step(id, :cancel))
@@ -67,10 +61,7 @@ test "the speaker is mailed if an introduction is taken back, and the learner if
 
 test "a learner who withdrew the subject is told that they're ready, but isn't invited to offer it" {
   play(() => {
-    archive = open_archive()
-    boats = archive.add_subject("Boats")
-    (ann, bo) = (archive.add_speaker("ann", [boats]), add_learner("bo", [boats]))
-    id = archive.begin_lessons(boats, ann, bo)
+    Paired { archive, boats, ann, bo, id } = after_acceptance()
     archive.coordinator.send(Server.speakers.confirm(archive.language_id, bo.id))
     bo.client.send(Server.teaching.set_open(boats, true))
     bo.withdraw(boats)
@@ -85,10 +76,8 @@ test "a learner who withdrew the subject is told that they're ready, but isn't i
 
 test "a ready learner is invited to offer the subject just when they'd be allowed to" {
   play(() => {
-    archive = open_archive()
-    (boats, songs) = (archive.add_subject("Boats"), archive.add_subject("Songs"))
-    (ann, bo) = (archive.add_speaker("ann", [boats]), add_learner("bo", [boats]))
-    id = archive.begin_lessons(boats, ann, bo)
+    Paired { archive, boats, ann, bo, id } = after_acceptance()
+    songs = archive.add_subject("Songs")
     archive.coordinator.send(Server.speakers.confirm(archive.language_id, bo.id))
     (subject_id, offer) = (each(copy boats, copy songs), each(Offer.all))
     bo.client.send(Server.teaching.set_open(subject_id, offer is :open))

@@ -1,16 +1,13 @@
 import test_tabs { css }
 import server/scenarios { becomes_true, wait }
-import ./community { add_learner, new_member, open_archive }
+import ./community { Paired, add_learner, after_introduction, new_member, open_archive }
 import ./main { play }
 
 with scenarios, test_tabs
 
 test "a speaker accepts a learner and later declares them ready, and the learner sees each step" {
   play(() => {
-    archive = open_archive()
-    boats = archive.add_subject("Boats")
-    (ann, bo) = (archive.add_speaker("ann", [boats]), add_learner("bo", [boats]))
-    _ = archive.introduce(boats, ann, bo)
+    Paired { ann, bo, .. } = after_introduction()
     learner = bo.client.open_tab("/learn")
     expect learner.texts(css("[aria-label='Your teachers'] .badge")) == ["Waiting for the speaker"]
 
@@ -37,10 +34,7 @@ test "a speaker accepts a learner and later declares them ready, and the learner
 
 test "a speaker whose screen is out of date is told that the learner has left" {
   play(() => {
-    archive = open_archive()
-    boats = archive.add_subject("Boats")
-    (ann, bo) = (archive.add_speaker("ann", [boats]), add_learner("bo", [boats]))
-    id = archive.introduce(boats, ann, bo)
+    Paired { ann, bo, id, .. } = after_introduction()
     tab = ann.client.open_tab("/teach")
     tab.set_network(:late_request(2s))
     tab.click("Accept: bo, Boats")
@@ -51,10 +45,7 @@ test "a speaker whose screen is out of date is told that the learner has left" {
 
 test "an acceptance is made once, whatever the network does" {
   play(() => {
-    archive = open_archive()
-    boats = archive.add_subject("Boats")
-    ann = archive.add_speaker("ann", [boats])
-    _ = archive.introduce(boats, ann, add_learner("bo", [boats]))
+    Paired { ann, .. } = after_introduction()
     tab = ann.client.open_tab("/teach")
     tab.set_network(each(:lost_request(1), :lost_reply(1), :repeat(5s)))
     tab.click("Accept: bo, Boats")

@@ -1,7 +1,7 @@
-import test_tabs { css, open_tab }
-import server/scenarios { TestClient, anonymous, checkpoint, wait }
+import test_tabs { css }
+import server/scenarios { anonymous, checkpoint, wait }
 import ./account { mailed_code, signed_in }
-import ./community { add_learner, counts, id_of, invited, open_archive }
+import ./community { Paired, add_learner, after_acceptance, counts, id_of, invited, open_archive }
 import ./main { play }
 import ./people
 import ./reset
@@ -57,10 +57,7 @@ test "an admin can disable another, even the first, but not themselves" with sce
 test "a speaker's death ends their pairings and lowers the count, and a mistake can be undone"
     with scenarios, test_tabs {
   play(() => {
-    archive = open_archive()
-    boats = archive.add_subject("Boats")
-    (ann, bo) = (archive.add_speaker("ann", [boats]), add_learner("bo", [boats]))
-    id = archive.begin_lessons(boats, ann, bo)
+    Paired { archive, boats, ann, bo, id } = after_acceptance()
     office = archive.coordinator.open_tab("/people")
     office.click("Change ann@example.com")
     office.click("Has died")
@@ -99,10 +96,7 @@ test "restoring someone who had left doesn't undo a death that's been recorded s
 
 test "a learner who has left is neither counted nor hoping, and frees their place" with scenarios {
   play(() => {
-    archive = open_archive()
-    boats = archive.add_subject("Boats")
-    (ann, bo) = (archive.add_speaker("ann", [boats]), add_learner("bo", [boats]))
-    _ = archive.begin_lessons(boats, ann, bo)
+    Paired { archive, boats, ann, bo, .. } = after_acceptance()
     archive.coordinator.send(Server.people.record_leaving(bo.id))
     expect counts(archive, boats) == (1, 0)
     expect ann.client.send(Server.subjects.one(boats)).hopefuls == 0

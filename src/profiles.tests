@@ -1,7 +1,9 @@
 import test_tabs { css }
 import server/scenarios { anonymous, becomes_true }
 import server/two_worlds
-import ./community { Archive, Member, add_learner, open_archive }
+import ./community {
+  Archive, Member, Paired, Ticked, add_learner, after_introduction, after_tick, open_archive,
+}
 import ./main { play }
 import ./notebook
 import ./learning
@@ -13,9 +15,7 @@ with scenarios
 test "a learner sees how to reach a speaker only between being accepted and leaving"
     with test_tabs {
   play(() => {
-    archive = open_archive()
-    boats = archive.add_subject("Boats")
-    (ann, bo) = (archive.add_speaker("ann", [boats]), add_learner("bo", [boats]))
+    Ticked { archive, boats, ann, bo } = after_tick()
     own = ann.client.open_tab("/account")
     expect own.has_text(css("label", showing: "About you"), "one of you stops keeping in touch")
     own.type("Name", "Ann Kelly")
@@ -38,11 +38,8 @@ test "a learner sees how to reach a speaker only between being accepted and leav
 test "no call tells a speaker's contact details to a learner whom they haven't accepted" {
   set_time_limit(5m)
   two_worlds.run(play, worlds => {
-    archive = open_archive()
-    boats = archive.add_subject("Boats")
-    ann = archive.add_speaker("ann", [boats])
-    (bo, cy) = (add_learner("bo", [boats]), add_learner("cy", [boats]))
-    id = archive.introduce(boats, ann, bo)
+    Paired { archive, boats, ann, bo, id } = after_introduction()
+    cy = add_learner("cy", [boats])
     details = Details { name: "ann", about: "", contact: "Ring 555 0100." }
     _ = worlds.secretly_either(
       owner: ann.client,

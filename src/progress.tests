@@ -1,6 +1,6 @@
 import tasks
 import server/scenarios { TestClient, anonymous }
-import ./community { Archive, Member, add_learner, new_member, offers, open_archive }
+import ./community { Paired, add_learner, after_introduction, offers }
 import ./main { play }
 import ./teaching
 import ./learning
@@ -8,19 +8,9 @@ import ./pairings
 
 with scenarios
 
-// Ann offers boats and has one place. Bo has been introduced to her.
-data Scene { archive: Archive, boats: Text, ann: Member, bo: Member, id: Text }
-
-fn introduced() -> Scene {
-  archive = open_archive()
-  boats = archive.add_subject("Boats")
-  (ann, bo) = (archive.add_speaker("ann", [boats]), add_learner("bo", [boats]))
-  Scene { id: archive.introduce(boats, ann, bo), archive, boats, ann, bo }
-}
-
 test "only the speaker can accept a learner, and then declare them ready" {
   play(() => {
-    Scene { archive, boats, ann, bo, id } = introduced()
+    Paired { archive, boats, ann, bo, id } = after_introduction()
     colleague = archive.add_speaker("cy", [boats])
     for step in [Step.accept, :declare_ready] {
       call = Server.progress.take_step(id, step)
@@ -38,7 +28,7 @@ test "only the speaker can accept a learner, and then declare them ready" {
 
 test "each person is offered just their own steps, and the server refuses every other" {
   play(() => {
-    Scene { archive, ann, bo, id, .. } = introduced()
+    Paired { archive, ann, bo, id, .. } = after_introduction()
     people = [copy ann.client, copy bo.client, copy archive.coordinator]
     expect_steps(people, id, [[:accept, :decline], [:leave], [:cancel]])
     ann.take_step(id, :accept)
@@ -59,7 +49,7 @@ fn expect_steps(people: [TestClient], id: Str, allowed: [List<Step>]) {
 
 test "a learner who is ready can take learners of their own, in that subject alone" {
   play(() => {
-    Scene { archive, boats, ann, bo, id } = introduced()
+    Paired { archive, boats, ann, bo, id } = after_introduction()
     expect ann.take_step(id, :declare_ready) fails e
       and e.message == "The speaker hasn't accepted this learner yet."
     ann.take_step(id, :accept)
@@ -76,7 +66,7 @@ test "a learner who is ready can take learners of their own, in that subject alo
 
 test "a second teacher's word doesn't bring back a subject that the learner has withdrawn" {
   play(() => {
-    Scene { archive, boats, ann, bo, id } = introduced()
+    Paired { archive, boats, ann, bo, id } = after_introduction()
     cy = archive.add_speaker("cy", [boats])
     second = archive.begin_lessons(boats, cy, bo)
     ann.take_step(id, :accept)
@@ -89,7 +79,7 @@ test "a second teacher's word doesn't bring back a subject that the learner has 
 
 test "each way of ending a pairing frees its place, and the speaker is told why it's too late" {
   play(() => {
-    Scene { archive, boats, ann, bo, id } = introduced()
+    Paired { archive, boats, ann, bo, id } = after_introduction()
     (who, step, reason) = each(
       (copy ann.client, Step.decline, "The speaker has already declined."),
       (copy bo.client, Step.leave, "The learner has already left this pairing."),
@@ -106,7 +96,7 @@ test "each way of ending a pairing frees its place, and the speaker is told why 
 
 test "a withdrawal ends just that subject's pairings, once the speaker has seen how many" {
   play(() => {
-    Scene { archive, boats, ann, bo, id } = introduced()
+    Paired { archive, boats, ann, bo, id } = after_introduction()
     songs = archive.add_subject("Songs")
     ann.client.send(Server.teaching.set_open(songs, true))
     bo.client.send(Server.learning.set_interest(songs, true))
@@ -125,7 +115,7 @@ test "a withdrawal ends just that subject's pairings, once the speaker has seen 
 
 test "if the speaker accepts just as a coordinator takes it back, only one of them succeeds" {
   play(() => {
-    Scene { archive, ann, id, .. } = introduced()
+    Paired { archive, ann, id, .. } = after_introduction()
     steps = [(copy ann.client, Step.accept), (copy archive.coordinator, Step.cancel)]
     simulate(only: [], () => {
       replies =
@@ -137,7 +127,7 @@ test "if the speaker accepts just as a coordinator takes it back, only one of th
 
 test "an acceptance is saved once, even if the server crashes or its disk fails" {
   play(() => {
-    Scene { ann, id, .. } = introduced()
+    Paired { ann, id, .. } = after_introduction()
     same_call = ann.client.with_header("idempotency-key", "accepting")
     _ = simulate(() => same_call.post_call(Server.progress.take_step(id, :accept)))
     same_call.send(Server.progress.take_step(id, :accept))

@@ -1,8 +1,9 @@
 import test_tabs { css }
 import server/scenarios { becomes_true, kill, start, wait }
-import ../share/stages { Stage, Step }
+import ../share/stages { Step }
 import ./community {
-  Archive, Member, add_learner, counts, follow_ups, go_to, open_archive, pair_of, suggested,
+  Archive, Paired, add_learner, after_acceptance, after_introduction, counts, follow_ups, go_to,
+  open_archive, pair_of, suggested,
 }
 import ./main { play }
 import ./suggestions { Holdup }
@@ -13,17 +14,6 @@ import ./subjects
 
 with scenarios
 
-// Ann alone teaches Nets, and has one place. She accepts Bo on 1 March, and Cy then ticks Nets.
-data Begun { archive: Archive, nets: Text, ann: Member, bo: Member, cy: Member, id: Text }
-
-fn begin() -> Begun {
-  archive = open_archive()
-  nets = archive.add_subject("Nets")
-  (ann, bo) = (archive.add_speaker("ann", [nets]), add_learner("bo", [nets]))
-  id = archive.begin_lessons(nets, ann, bo)
-  Begun { cy: add_learner("cy", [nets]), archive, nets, ann, bo, id }
-}
-
 fn learners_on(archive: Archive, subject_id: Str, on: Str, at: Str = "09:00") -> Int {
   go_to(on, at: at)
   counts(archive.again(), subject_id).1
@@ -31,10 +21,11 @@ fn learners_on(archive: Archive, subject_id: Str, on: Str, at: Str = "09:00") ->
 
 test "a learner with no lessons stops counting on the 60th day, but keeps their place" {
   play(() => {
-    Begun { archive, nets, ann, bo, cy, id } = begin()
+    Paired { archive, boats, ann, bo, id } = after_acceptance()
+    cy = add_learner("cy", [boats])
     go_to("2027-04-20")
     bo.again().client.send(Server.notebook.add(id, "Lieen", "Net"))
-    expect learners_on(archive, nets, "2027-04-29", at: "23:58") == 1
+    expect learners_on(archive, boats, "2027-04-29", at: "23:58") == 1
     expect follow_ups(archive.again()).is_empty()
     is_off_overnight = each(false, true)
     if is_off_overnight { kill() }
@@ -43,12 +34,13 @@ test "a learner with no lessons stops counting on the 60th day, but keeps their 
 
     later = archive.again()
     office = later.coordinator
-    expect counts(later, nets) == (1, 0) and office.send(Server.subjects.one(nets)).hopefuls == 1
+    expect counts(later, boats) == (1, 0) and office.send(Server.subjects.one(boats)).hopefuls == 1
     expect follow_ups(later) == ["ann and bo: quiet since 2027-04-30"]
     board = office.send(Server.suggestions.board())
     expect board.suggestions.is_empty()
     expect board.unmatched.map(it => (it.learner.name[..], it.holdup)) == [("cy", Holdup.no_place)]
-    expect later.introduce(nets, ann, cy) fails e and e.message == "That speaker has no free place."
+    expect later.introduce(boats, ann, cy) fails e
+      and e.message == "That speaker has no free place."
     expect office.send(Server.progress.take_step(id, each(Step.all))) fails e
       and e.kind is :forbidden
   })
@@ -56,45 +48,43 @@ test "a learner with no lessons stops counting on the 60th day, but keeps their 
 
 test "only a recent lesson makes a quiet pairing's learner count again" {
   play(() => {
-    begun = begin()
+    paired = after_acceptance()
     go_to("2027-04-30")
-    (archive, ann, bo) = (begun.archive.again(), begun.ann.again(), begun.bo.again())
-    Begun { nets, id, .. } = begun
+    (archive, ann, bo) = (paired.archive.again(), paired.ann.again(), paired.bo.again())
+    Paired { boats, id, .. } = paired
     bo.record_lesson(id, "2027-03-01")
-    expect counts(archive, nets) == (1, 0)
+    expect counts(archive, boats) == (1, 0)
     bo.record_lesson(id, "2027-03-02")
-    expect counts(archive, nets) == (1, 1) and follow_ups(archive).is_empty()
+    expect counts(archive, boats) == (1, 1) and follow_ups(archive).is_empty()
     go_to("2027-05-01")
-    expect counts(archive, nets) == (1, 0)
+    expect counts(archive, boats) == (1, 0)
     expect follow_ups(archive) == ["ann and bo: quiet since 2027-05-01"]
     bo.record_lesson(id, "2027-05-01")
-    expect counts(archive, nets) == (1, 1)
+    expect counts(archive, boats) == (1, 1)
     ann.remove_lesson(id, "2027-05-01")
-    expect counts(archive, nets) == (1, 0)
+    expect counts(archive, boats) == (1, 0)
     ann.take_step(id, :declare_ready)
-    expect counts(archive, nets) == (2, 0) and follow_ups(archive).is_empty()
+    expect counts(archive, boats) == (2, 0) and follow_ups(archive).is_empty()
   })
 }
 
 test "the days are counted from the acceptance and not the introduction, in the archive's zone" {
   play(() => {
     start(["TIME_ZONE=Europe/London"])
-    archive = open_archive()
-    nets = archive.add_subject("Nets")
-    ann = archive.add_speaker("ann", [nets])
-    id = archive.introduce(nets, ann, add_learner("bo", [nets]))
+    Paired { archive, boats, ann, id, .. } = after_introduction()
     go_to("2027-03-11", at: "23:30")
     ann.take_step(id, :accept)
 
     // The clocks have gone forward since, so 10 May begins an hour before it does in UTC.
-    expect learners_on(archive, nets, "2027-05-09", at: "22:58") == 1
-    expect learners_on(archive, nets, "2027-05-09", at: "23:00") == 0
+    expect learners_on(archive, boats, "2027-05-09", at: "22:58") == 1
+    expect learners_on(archive, boats, "2027-05-09", at: "23:00") == 0
   })
 }
 
 test "ten years later, a quiet pairing is still open and allows every step" {
   play(() => {
-    Begun { archive, ann, bo, id, .. } = begin()
+    Paired { archive, boats, ann, bo, id } = after_acceptance()
+    _ = add_learner("cy", [boats])
     go_to("2037-03-01")
     expect suggested(archive.again()).is_empty()
     bo.again().client.send(Server.notebook.add(id, "Lieen", "Net"))
@@ -108,12 +98,9 @@ test "ten years later, a quiet pairing is still open and allows every step" {
 
 test "a learner with two teachers counts until both pairings are quiet, and gets no third" {
   play(() => {
-    archive = open_archive()
-    boats = archive.add_subject("Boats")
-    [ann, eve, gus] =
-      ["ann", "eve", "gus"].map(name => archive.add_speaker(name, [boats])) else never
-    bo = add_learner("bo", [boats])
-    (_, with_eve) = (archive.begin_lessons(boats, ann, bo), archive.begin_lessons(boats, eve, bo))
+    Paired { archive, boats, bo, .. } = after_acceptance()
+    (eve, gus) = (archive.add_speaker("eve", [boats]), archive.add_speaker("gus", [boats]))
+    with_eve = archive.begin_lessons(boats, eve, bo)
     go_to("2027-03-10")
     eve.record_lesson(with_eve, "2027-03-10")
     quiet: [Text] = ["ann and bo: quiet since 2027-04-30", "eve and bo: quiet since 2027-05-09"]
@@ -152,7 +139,7 @@ test "a free place goes to the subject whose learner has gone quiet" {
 
 test "a pairing is marked as quiet on every screen that shows its stage" with test_tabs {
   play(() => {
-    Begun { archive, nets, ann, bo, id, .. } = begin()
+    Paired { archive, boats, ann, bo, id } = after_acceptance()
     for (on, stage, voices, level) in [
       ("2027-04-29", "Learning", "1 teacher, 1 learner", "Few voices"),
       ("2027-04-30", "Quiet", "1 teacher, 0 learners", "Last voice"),
@@ -173,7 +160,7 @@ test "a pairing is marked as quiet on every screen that shows its stage" with te
         tab.visit("/pairings/{id}")
         expect tab.is_visible("Quiet") == (stage == "Quiet")
         expect tab.has_text(css("main"), "records a recent lesson") == (stage == "Quiet")
-        tab.visit("/subjects/{nets}")
+        tab.visit("/subjects/{boats}")
         expect tab.is_visible(voices) and tab.is_visible(level)
         tab.close()
       }
@@ -185,7 +172,7 @@ test "a page that's left open shows a pairing go quiet at midnight, until a less
     with test_tabs {
   play(() => {
     start(["TIME_ZONE=Europe/London"])
-    Begun { bo, id, .. } = begin()
+    Paired { bo, id, .. } = after_acceptance()
     go_to("2027-04-29", at: "22:58")
     tab = bo.again().client.open_tab("/pairings/{id}")
     wait(1m)
@@ -201,19 +188,19 @@ test "a page that's left open shows a pairing go quiet at midnight, until a less
 test "a subject's page lists each learner once, as current, quiet, waiting or hoping"
     with test_tabs {
   play(() => {
-    Begun { archive, nets, ann, cy, .. } = begin()
-    ann.set_places(3)
-    eve = archive.add_speaker("eve", [nets], places: 4)
-    (di, flo) = (add_learner("di", [nets]), add_learner("flo", [nets]))
-    _ = (archive.begin_lessons(nets, ann, di), archive.introduce(nets, eve, cy))
+    Paired { archive, boats, ann, .. } = after_acceptance(places: 3)
+    cy = add_learner("cy", [boats])
+    eve = archive.add_speaker("eve", [boats], places: 4)
+    (di, flo) = (add_learner("di", [boats]), add_learner("flo", [boats]))
+    _ = (archive.begin_lessons(boats, ann, di), archive.introduce(boats, eve, cy))
 
     // Flo teaches it now, so her quiet pairing with Ann doesn't list her as a learner.
-    _ = archive.begin_lessons(nets, ann, flo)
-    eve.take_step(archive.begin_lessons(nets, eve, flo), :declare_ready)
+    _ = archive.begin_lessons(boats, ann, flo)
+    eve.take_step(archive.begin_lessons(boats, eve, flo), :declare_ready)
     go_to("2027-03-10")
-    _ = (archive.begin_lessons(nets, eve, di), add_learner("gus", [nets]))
+    _ = (archive.begin_lessons(boats, eve, di), add_learner("gus", [boats]))
     go_to("2027-04-30")
-    office = archive.again().coordinator.open_tab("/subjects/{nets}")
+    office = archive.again().coordinator.open_tab("/subjects/{boats}")
     expect office.texts(css(".learners :is(h3, strong, .line)")) == [
       "Current", "di", "Learning from eve (eve@example.com)", "Quiet with ann (ann@example.com)",
       "Quiet", "bo", "Quiet with ann (ann@example.com)",

@@ -5,7 +5,8 @@ import tasks
 import server/scenarios { Reply, checkpoint }
 import ../share/stages { Stage }
 import ./community {
-  Archive, Split, add_learner, counts, day, mail_to, open_archive, open_split, pair_of,
+  Archive, Split, Ticked, add_learner, after_tick, counts, day, mail_to, open_archive, open_split,
+  pair_of,
 }
 import ./main { play }
 import ./profiles { Details }
@@ -39,9 +40,7 @@ type Retreat = withdrawal | unticking
 
 test "if one of a pair backs out just as they're introduced, only one of those happens" {
   play(() => {
-    archive = open_archive()
-    boats = archive.add_subject("Boats")
-    (ann, bo) = (archive.add_speaker("ann", [boats]), add_learner("bo", [boats]))
+    Ticked { archive, boats, ann, bo } = after_tick()
     retreat = each(Retreat.withdrawal, :unticking)
     seen = Seen.of(Commitment { subject_id: boats, open_pairings: 0 })
     (is_introduced, has_backed_out) = race(
@@ -59,9 +58,7 @@ test "if one of a pair backs out just as they're introduced, only one of those h
 
 test "if a death is recorded just as a pair is introduced, no pairing is left open" {
   play(() => {
-    archive = open_archive()
-    boats = archive.add_subject("Boats")
-    (ann, bo) = (archive.add_speaker("ann", [boats]), add_learner("bo", [boats]))
+    Ticked { archive, boats, ann, bo } = after_tick()
     office = archive.coordinator
     gone_id = each(copy ann.id, copy bo.id)
     (is_introduced, is_recorded) = race(
@@ -76,10 +73,8 @@ test "if a death is recorded just as a pair is introduced, no pairing is left op
 
 test "if two speakers declare one learner ready at once, that makes one new teacher" {
   play(() => {
-    archive = open_archive()
-    boats = archive.add_subject("Boats")
-    (ann, eve) = (archive.add_speaker("ann", [boats]), archive.add_speaker("eve", [boats]))
-    bo = add_learner("bo", [boats])
+    Ticked { archive, boats, ann, bo } = after_tick()
+    eve = archive.add_speaker("eve", [boats])
     (first, second) = (archive.begin_lessons(boats, ann, bo), archive.begin_lessons(boats, eve, bo))
     outcome = race(
       () => ann.client.post_call(Server.progress.take_step(first, :declare_ready)),
@@ -138,9 +133,7 @@ test "if someone cuts ties just as the pair is acted on, only what came first ge
 
 test "if a lesson is recorded just as the other records it or ends the pairing, it's saved at most once" {
   play(() => {
-    archive = open_archive()
-    boats = archive.add_subject("Boats")
-    (ann, bo) = (archive.add_speaker("ann", [boats]), add_learner("bo", [boats]))
+    Ticked { archive, boats, ann, bo } = after_tick()
     (id, today) = (archive.begin_lessons(boats, ann, bo), day("2027-03-01"))
     is_ending = each(true, false)
     (is_recorded, has_acted) = race(
@@ -176,9 +169,7 @@ test "if a learner is introduced for two subjects at once, they only get as many
 
 test "if two coordinators press the same suggestion at once, only the first press counts" {
   play(() => {
-    archive = open_archive()
-    boats = archive.add_subject("Boats")
-    (ann, bo) = (archive.add_speaker("ann", [boats]), add_learner("bo", [boats]))
+    Ticked { archive, boats, ann, bo } = after_tick()
     (office, pair) = (archive.coordinator, pair_of(boats, ann, bo))
     (is_introduced, is_set_aside) = race(
       () => office.post_call(Server.suggestions.follow(pair)),

@@ -1,6 +1,8 @@
 import test_tabs { css }
 import server/scenarios
-import ./community { Archive, add_learner, counts, open_archive }
+import ./community {
+  Archive, Paired, Ticked, add_learner, after_introduction, after_tick, counts, open_archive,
+}
 import ./main { play }
 import ./teaching
 
@@ -8,11 +10,8 @@ with scenarios
 
 test "each person counts once, however many pairings they have" {
   play(() => {
-    archive = open_archive()
-    boats = archive.add_subject("Boats")
-    (ann, eve) =
-      (archive.add_speaker("ann", [boats], places: 2), archive.add_speaker("eve", [boats]))
-    (bo, cy) = (add_learner("bo", [boats]), add_learner("cy", [boats]))
+    Ticked { archive, boats, ann, bo } = after_tick(places: 2)
+    (eve, cy) = (archive.add_speaker("eve", [boats]), add_learner("cy", [boats]))
 
     // Ann has two learners, and Bo has two teachers.
     first = archive.begin_lessons(boats, ann, bo)
@@ -27,10 +26,7 @@ test "each person counts once, however many pairings they have" {
 
 test "a learner counts from being accepted until they leave, and a teacher until they withdraw" {
   play(() => {
-    archive = open_archive()
-    boats = archive.add_subject("Boats")
-    (ann, bo) = (archive.add_speaker("ann", [boats]), add_learner("bo", [boats]))
-    id = archive.introduce(boats, ann, bo)
+    Paired { archive, boats, ann, bo, id } = after_introduction()
     expect counts(archive, boats) == (1, 0)
     ann.take_step(id, :accept)
     ann.client.send(Server.teaching.set_open(boats, false))

@@ -1,7 +1,10 @@
 import test_tabs { css }
 import server/scenarios { becomes_true, kill, start, wait }
 import ../share/stages { Stage, Step }
-import ./community { Archive, add_learner, have_changed, open_archive, pair_of, suggested }
+import ./community {
+  Paired, Ticked, add_learner, after_introduction, after_tick, have_changed, open_archive, pair_of,
+  suggested,
+}
 import ./main { play }
 import ./speakers
 import ./teaching
@@ -25,9 +28,7 @@ test "a speaker's only place is suggested for the subject that only they can tea
 
 test "a withdrawn subject is never suggested for that speaker again, even after a restart" {
   play(() => {
-    archive = open_archive()
-    boats = archive.add_subject("Boats")
-    (ann, _) = (archive.add_speaker("ann", [boats]), add_learner("bo", [boats]))
+    Ticked { archive, boats, ann, .. } = after_tick()
     expect suggested(archive) == ["Boats: ann and bo"]
     ann.withdraw(boats)
     kill()
@@ -58,9 +59,7 @@ test "a withdrawn subject isn't suggested again by giving its name to another" {
 
 test "a paused subject is suggested again once it's offered" {
   play(() => {
-    archive = open_archive()
-    boats = archive.add_subject("Boats")
-    (ann, _) = (archive.add_speaker("ann", [boats]), add_learner("bo", [boats]))
+    Ticked { archive, boats, ann, .. } = after_tick()
     ann.client.send(Server.teaching.set_open(boats, false))
     expect suggested(archive).is_empty()
     ann.client.send(Server.teaching.set_open(boats, true))
@@ -70,11 +69,8 @@ test "a paused subject is suggested again once it's offered" {
 
 test "two people who have parted aren't suggested again, and the next in line is" {
   play(() => {
-    archive = open_archive()
-    boats = archive.add_subject("Boats")
-    ann = archive.add_speaker("ann", [boats])
-    (bo, _) = (add_learner("bo", [boats]), add_learner("cy", [boats]))
-    id = archive.introduce(boats, ann, bo)
+    Paired { archive, boats, ann, bo, id } = after_introduction()
+    _ = add_learner("cy", [boats])
     expect suggested(archive).is_empty()
     step = each(Step.decline, :stop, :leave)
     if step is :stop { ann.take_step(id, :accept) }
@@ -179,9 +175,7 @@ test "someone who is waiting for a second teacher counts once in their subject's
 
 test "only a coordinator sees the suggestions, or sets one aside" {
   play(() => {
-    archive = open_archive()
-    boats = archive.add_subject("Boats")
-    (ann, bo) = (archive.add_speaker("ann", [boats]), add_learner("bo", [boats]))
+    Ticked { archive, boats, ann, bo } = after_tick()
     pair = pair_of(boats, ann, bo)
     expect ann.client.send(Server.suggestions.board()) fails e and e.kind is :forbidden
     expect bo.client.send(Server.suggestions.set_aside(pair)) fails e and e.kind is :forbidden
@@ -247,9 +241,7 @@ test "the screen has the rarest subject first, and says why the rest are still h
 test "a suggestion that's still on the screen is refused once its subject is withdrawn"
     with test_tabs {
   play(() => {
-    archive = open_archive()
-    boats = archive.add_subject("Boats")
-    (ann, _) = (archive.add_speaker("ann", [boats]), add_learner("bo", [boats]))
+    Ticked { archive, boats, ann, .. } = after_tick()
     office = archive.coordinator.open_tab("/suggestions")
     office.set_network(:late_request(2s))
     office.click("Introduce bo to ann for Boats")
@@ -262,9 +254,7 @@ test "a suggestion that's still on the screen is refused once its subject is wit
 test "a suggestion that's still on the screen is refused once its speaker has declined"
     with test_tabs {
   play(() => {
-    archive = open_archive()
-    boats = archive.add_subject("Boats")
-    (ann, bo) = (archive.add_speaker("ann", [boats]), add_learner("bo", [boats]))
+    Ticked { archive, boats, ann, bo } = after_tick()
     office = archive.coordinator.open_tab("/suggestions")
     office.set_network(:late_request(2s))
     office.click("Introduce bo to ann for Boats")

@@ -1,6 +1,6 @@
 import test_tabs { css }
 import server/scenarios { wait }
-import ./community { add_learner, new_member, open_archive }
+import ./community { Paired, add_learner, after_acceptance, new_member, open_archive }
 import ./main { play }
 import ./speakers
 
@@ -73,10 +73,7 @@ test "a speaker's confirmation stays for as long as they teach in that language"
 test "a speaker who is introduced to someone while being asked about a withdrawal is asked again"
     with test_tabs {
   play(() => {
-    archive = open_archive()
-    boats = archive.add_subject("Boats")
-    ann = archive.add_speaker("ann", [boats], places: 2)
-    _ = archive.begin_lessons(boats, ann, add_learner("bo", [boats]))
+    Paired { archive, boats, ann, .. } = after_acceptance(places: 2)
     tab = ann.client.open_tab("/teach")
     tab.click("Withdraw Boats in Manx")
     expect tab.has_text(css("dialog"), "This ends your 1 pairing in it.")

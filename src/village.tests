@@ -3,7 +3,7 @@ import server/scenarios { wait }
 import ./community { Archive, Member, add_learner, open_archive, suggested }
 import ./main { play }
 import ./profiles { Details }
-import ./records { Description, Title, UserName }
+import ./records { Description, UserName }
 import ./suggestions
 import ./introductions
 
