@@ -74,8 +74,8 @@ pub fn id_of(staff: TestClient, name: Str) -> Text {
   copy (everyone.first_where(it => it.email == "{name}@example.com") else panic("not listed")).id
 }
 
-pub fn new_member(name: Str) -> Member {
-  (client, id) = invited(name)
+pub fn new_member(name: Str, role: Role = :member) -> Member {
+  (client, id) = invited(name, role)
   Member { client, id, name }
 }
 
@@ -84,8 +84,14 @@ pub fn Member.again(self) -> Member { Member { ..self, client: signed_in(@name) 
 pub fn Archive.again(self) -> Archive { Archive { ..self, coordinator: signed_in("admin") } }
 
 // Returns a confirmed speaker who offers these subjects.
-pub fn Archive.add_speaker(self, name: Str, subject_ids: [Text], places: Capacity = 1) -> Member {
-  speaker = new_member(name)
+pub fn Archive.add_speaker(
+  self,
+  name: Str,
+  subject_ids: [Text],
+  places: Capacity = 1,
+  role: Role = :member,
+) -> Member {
+  speaker = new_member(name, role)
   @coordinator.send(Server.speakers.confirm(@language_id, speaker.id))
   for id in subject_ids { speaker.client.send(Server.teaching.set_open(id, true)) }
   speaker.set_places(places)

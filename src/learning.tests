@@ -1,6 +1,6 @@
 import test_tabs { css }
 import server/scenarios { wait }
-import ./community { new_member, open_archive }
+import ./community { add_learner, new_member, open_archive }
 import ./main { play }
 
 with scenarios
@@ -41,5 +41,27 @@ test "a teacher can't tick their own subject, and nobody can tick one that isn't
     expect ann.send(Server.learning.choices()).map(it => it.subject.id) == [weaving]
     expect ann.send(Server.learning.set_interest(boats, true)) fails e and e.kind is :invalid
     expect ann.send(Server.learning.set_interest("nothing", true)) fails e and e.kind is :not_found
+  })
+}
+
+test "a learner ticks a second subject from its page, and is suggested the speaker whom they have"
+    with test_tabs {
+  play(() => {
+    archive = open_archive()
+    (nets, boats) = (archive.add_subject("Nets"), archive.add_subject("Boats"))
+    (ann, bo) = (archive.add_speaker("ann", [nets, boats]), add_learner("bo", [nets]))
+    _ = archive.begin_lessons(nets, ann, bo)
+    tab = bo.client.open_tab("/subjects/{boats}")
+    tab.click("I'd like to learn this")
+    expect tab.value("Search") == "Boats" and tab.texts(css(".choice strong")) == ["Boats"]
+    expect not tab.is_checked("Boats in Manx")
+    tab.click("Boats in Manx")
+
+    office = archive.coordinator.open_tab("/suggestions")
+    speaker = css(".suggested .named:first-child :is(strong, small)")
+    expect office.texts(speaker) == ["ann", "Speaker, already paired with them"]
+    ann.set_places(2)
+    office.reload()
+    expect office.texts(speaker) == ["ann", "Speaker, with 1 free place"]
   })
 }

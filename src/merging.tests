@@ -283,6 +283,22 @@ test "the kept subject can take the duplicate's name, and giving it up again doe
 
 const has_been_merged = "That subject has been merged into another."
 
+test "removing the kept subject frees both names, and each old address says what became of it"
+    with test_tabs {
+  play(() => {
+    Split { archive, terms, words } = open_split()
+    archive.merge(words, terms)
+    expect archive.add_subject("Fishing words") fails e and e.message.contains("an earlier name")
+    archive.coordinator.send(Server.subjects.remove(terms))
+    _ = (archive.add_subject("Fishing terms"), archive.add_subject("Fishing words"))
+
+    tab = archive.coordinator.open_tab("/subjects/{words}")
+    expect tab.is_visible(has_been_merged)
+    tab.visit("/subjects/{terms}")
+    expect tab.is_visible("That subject isn't in the archive.")
+  })
+}
+
 test "a late press on the duplicate changes nothing, and says that it has been merged" {
   play(() => {
     Split { archive, terms, words } = open_split()

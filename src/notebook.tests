@@ -1,6 +1,7 @@
 import test_tabs { css }
 import server/scenarios { anonymous, becomes_true }
 import server/two_worlds
+import ./account { sign_in_by_form }
 import ./community { Paired, add_learner, after_acceptance, after_introduction, id_of, pair_of }
 import ./main { play }
 import ./people
@@ -43,6 +44,47 @@ test "a notebook opens when the speaker accepts, and the learner keeps it after 
     kept = bo.client.send(Server.notebook.open(id))
     expect kept.notes.size == 1 and not kept.may_write
     expect bo.client.send(writing) fails e and e.kind is :invalid
+  })
+}
+
+// "ò" takes two bytes.
+test "a note's heading can have 200 characters and its text 5,000, but no more" with test_tabs {
+  (heading, text, refusal): (Int, Int, Str?) = each(
+    (200, 5_000, none),
+    (201, 5_000, some("Enter a word or a heading, of up to 200 characters.")),
+    (200, 5_001, some("Keep a note to 5,000 characters.")),
+  )
+
+  play(() => {
+    Paired { bo, id, .. } = after_acceptance()
+    tab = bo.client.open_tab("/pairings/{id}")
+    tab.type("Word or heading", "ò".repeat(heading))
+    tab.paste("Meaning or note", "ò".repeat(text))
+    tab.click("Add to notebook")
+    saved = bo.client.send(Server.notebook.open(id)).notes
+    if refusal is some(message) {
+      expect tab.is_visible(message) and saved.is_empty()
+    } else {
+      expect saved is [it] and it.phrase == "ò".repeat(200) and it.text == "ò".repeat(5_000)
+    }
+  })
+}
+
+test "a half-written note is hidden when its session ends, and is back after signing in"
+    with test_tabs {
+  play(() => {
+    Paired { bo, id, .. } = after_acceptance()
+    tab = bo.client.open_tab("/pairings/{id}")
+    tab.type("Word or heading", "Skeddan")
+    elsewhere = bo.again().client.open_tab("/account", browser: "phone")
+    elsewhere.type("Current password", "a-password")
+    elsewhere.type("New password", "another-password")
+    elsewhere.click("Change password")
+    expect becomes_true(20s, () => tab.is_visible("Your session has ended."))
+    expect not tab.is_visible("Notebook") and not tab.is_visible("Word or heading")
+
+    sign_in_by_form(tab, "bo", "another-password")
+    expect tab.is_visible("Notebook") and tab.value("Word or heading") == "Skeddan"
   })
 }
 

@@ -2,6 +2,7 @@ import test_tabs { css }
 import server/scenarios { becomes_true, wait }
 import ./community { Paired, add_learner, after_introduction, new_member, open_archive }
 import ./main { play }
+import ./notebook
 
 with scenarios, test_tabs
 
@@ -98,5 +99,27 @@ test "a speaker's pairings are each listed once: as waiting, as learning or as p
     expect tab.texts(css("[aria-label='Past pairings'] :is(strong, .badge)"))
       == ["ed", "Declined", "di", "Ready to teach"]
     expect tab.has_text(css(".places"), "You have 2 learners,")
+  })
+}
+
+test "a coordinator who teaches has a speaker's steps and notebook in their own pairing" {
+  play(() => {
+    archive = open_archive()
+    boats = archive.add_subject("Boats")
+    cora = archive.add_speaker("cora", [boats], role: :coordinator)
+    id = archive.introduce(boats, cora, add_learner("bo", [boats]))
+    (own, office) =
+      (cora.client.open_tab("/pairings/{id}"), archive.coordinator.open_tab("/pairings/{id}"))
+    expect own.texts(css("main > header button")) == ["Accept", "Decline"]
+    expect cora.take_step(id, :cancel) fails e and e.kind is :forbidden
+    expect office.texts(css("main > header button")) == ["Take back"]
+
+    own.click("Accept: bo, Boats")
+    own.type("Word or heading", "Skeddan")
+    own.click("Add to notebook")
+    expect own.texts(css(".notebook h3")) == ["Skeddan"]
+    office.reload()
+    expect office.is_visible("No lessons recorded") and not office.is_visible("Notebook")
+    expect archive.coordinator.send(Server.notebook.open(id)) fails e and e.kind is :forbidden
   })
 }

@@ -1,6 +1,6 @@
-import test_tabs { css }
+import test_tabs { BrowserTab, css, open_tab }
 import server/scenarios { anonymous, checkpoint, wait }
-import ./account { mailed_code, signed_in }
+import ./account { mailed_code, sign_in_by_form, signed_in }
 import ./community { Paired, add_learner, after_acceptance, counts, id_of, invited, open_archive }
 import ./main { play }
 import ./people
@@ -8,16 +8,23 @@ import ./reset
 import ./pairings
 import ./subjects
 
+// Returns the code in the link that they're mailed.
+fn invite_by_form(office: BrowserTab, name: Str, role: Role = :member) -> Text {
+  since = checkpoint()
+  office.click("Invite someone")
+  office.type("Their name", name)
+  office.type("Their email", "{name}@example.com")
+  office.type("Their role", role.name)
+  office.click("Invite")
+  mailed_code(name, since)
+}
+
 test "an admin invites a coordinator, demotes them, and disables them" with scenarios, test_tabs {
   play(() => {
-    (office, since) = (signed_in("admin").open_tab("/"), checkpoint())
+    office = signed_in("admin").open_tab("/")
     office.click("People")
-    office.click("Invite someone")
-    office.type("Their name", "ann")
-    office.type("Their email", "ann@example.com")
-    office.type("Their role", "coordinator")
-    office.click("Invite")
-    anonymous().send(Server.reset.set_password(mailed_code("ann", since), "a-password"))
+    code = invite_by_form(office, "ann", :coordinator)
+    anonymous().send(Server.reset.set_password(code, "a-password"))
 
     ann = signed_in("ann")
     expect ann.send(Server.people.list()).size == 2
@@ -28,6 +35,27 @@ test "an admin invites a coordinator, demotes them, and disables them" with scen
     office.click("Has left")
     office.click("Record it")
     expect ann.send(Server.people.list()) fails e and e.kind is :signed_out
+  })
+}
+
+test "deleting an invitation ends its link, and frees its address" with scenarios, test_tabs {
+  play(() => {
+    office = invited("cora", :coordinator).0.open_tab("/people")
+    first_code = invite_by_form(office, "di")
+    office.click("Change di@example.com")
+    office.click("Delete the invitation")
+    expect office.texts(css("tbody strong")) == ["Admin", "cora"]
+    tab = open_tab("/reset#{first_code}", browser: "di")
+    tab.type("Password", "a-password")
+    tab.click("Set password")
+    expect tab.is_visible("This link has been used or has expired.")
+
+    tab.visit("/reset#{invite_by_form(office, "di")}")
+    tab.type("Password", "a-password")
+    tab.click("Set password")
+    tab.click("Sign in with it")
+    sign_in_by_form(tab, "di", "a-password")
+    expect tab.is_visible("Sign out")
   })
 }
 

@@ -127,3 +127,25 @@ test "a new introduction shows what someone wrote while it's unanswered, but a c
     }
   })
 }
+
+test "a coordinator isn't shown their own former partner's profile on the pairing that was cut"
+    with test_tabs {
+  play(() => {
+    archive = open_archive()
+    boats = archive.add_subject("Boats")
+    (cora, bo) =
+      (archive.add_speaker("cora", [boats], role: :coordinator), add_learner("bo", [boats]))
+    write_about(bo, "About bo")
+    id = archive.begin_lessons(boats, cora, bo)
+    cora.take_step(id, :declare_ready)
+    bo.cut_ties(id)
+
+    card = css(".person:last-child :is(strong, .address, .prose)")
+    own = cora.client.open_tab("/pairings/{id}")
+    expect own.texts(card) == ["bo", "bo@example.com"]
+    own.click("People")
+    expect own.is_visible("Ring bo.")
+    expect archive.coordinator.open_tab("/pairings/{id}").texts(card)
+      == ["bo", "bo@example.com", "About bo", "Ring bo."]
+  })
+}

@@ -67,6 +67,30 @@ test "a speaker can add subjects until their language has 1,000, and a coordinat
   })
 }
 
+// "ò" takes two bytes.
+test "a subject's name can have 80 characters and its description 600, but no more" with test_tabs {
+  (name, description, refusal): (Int, Int, Str?) = each(
+    (80, 600, none),
+    (81, 600, some("Enter a name of up to 80 characters.")),
+    (80, 601, some("Keep this to 600 characters.")),
+  )
+
+  play(() => {
+    coordinator = open_archive().coordinator
+    office = coordinator.open_tab("/")
+    office.click("New subject")
+    office.type("Subject", "ò".repeat(name))
+    office.type(css("textarea"), "ò".repeat(description))
+    office.click("Add subject")
+    saved = coordinator.send(Server.subjects.list())
+    if refusal is some(message) {
+      expect office.is_visible(message) and saved.is_empty()
+    } else {
+      expect saved is [it] and it.title == "ò".repeat(80) and it.description == "ò".repeat(600)
+    }
+  })
+}
+
 test "a stray space doesn't make a second subject of the same name" {
   play(() => {
     archive = open_archive()
