@@ -6,7 +6,8 @@ import server/two_worlds
 import ../share/stages { Step }
 import ./account { joined, signed_in }
 import ./community {
-  Archive, Member, Ticked, add_learner, after_tick, day, id_of, invited, open_archive, pair_of,
+  Archive, Member, Ticked, add_learner, after_tick, id_of, invite_and_delete, invited, open_archive,
+  pair_of,
 }
 import ./main { play }
 import ./people { Absence }
@@ -21,7 +22,6 @@ import ./progress
 import ./notebook
 import ./suggestions
 import ./follow_up { News }
-import ./lessons { Lesson }
 
 // This fails if a user can see or change what's another's, or use what's only for staff. It finds
 // each export by itself. What's meant for every member is listed here.
@@ -98,12 +98,12 @@ test "a member can tell a subject's counts, but not who is counted or what place
     (bo, cy) = (add_learner("bo", [boats]), add_learner("cy", [boats]))
     (colleague, classmate) =
       (archive.add_speaker("flo", [boats, songs]), add_learner("di", [boats, songs]))
+
+    // The two outsiders have pairings of their own, so the test has examples of calls for them to
+    // try.
     lessons = archive.begin_lessons(boats, colleague, classmate)
     colleague.client.send(Server.notebook.add(lessons, "Baatey", "Boat"))
-    second = pair_of(songs, colleague, classmate)
-    archive.coordinator.send(Server.suggestions.set_aside(second))
-    archive.coordinator.send(Server.suggestions.put_back(second))
-    _ = archive.coordinator.send(Server.suggestions.follow(second))
+    _ = archive.press_each_button(pair_of(songs, colleague, classmate))
 
     offering = Server.teaching.set_open(songs, true)
     ticking = Server.learning.set_interest(songs, true)
@@ -125,6 +125,8 @@ test "a member can tell a subject's counts, but not who is counted or what place
         :how_many_subjects => bo.client.post_call(Server.learning.set_limit(Edit.of(3, 5)))
       },
     )
+
+    // The test can't make up a Pair by itself.
     _ = classmate.client.post_call(Server.introductions.introduce(pair_of(boats, ann, bo)))
     _ = classmate.client.post_call(Server.suggestions.follow(pair_of(boats, ann, bo)))
     _ = classmate.client.post_call(Server.suggestions.set_aside(pair_of(boats, ann, bo)))
@@ -166,7 +168,8 @@ const only_for_admins = """
   /_calls/people/record_leaving /_calls/people/record_death /_calls/people/restore
   """
 
-// This is called for each of two users, on one server. If the test can't make an export work, it
+// This is called for each of two users, on one server. It takes every step at least once, and
+// leaves pairings that are learning and waiting. If the test can't make an export work, it
 // prints a line to add here, and a release waits for that.
 fn set_up_users(name: Str) -> Customer {
   (user, signed_out, admin) = (joined(name), joined("old-{name}"), signed_in("admin"))
@@ -175,8 +178,7 @@ fn set_up_users(name: Str) -> Customer {
     (invited("clerk-{name}", :coordinator), invited("left-{name}", :coordinator))
 
   // One invitation is withdrawn, and one is left open so that there's another to withdraw.
-  admin.send(Server.people.invite("mistake-{name}", "mistake-{name}@example.com", :member))
-  admin.send(Server.people.withdraw(id_of(admin, "mistake-{name}")))
+  invite_and_delete(admin, "mistake-{name}")
   admin.send(Server.people.invite("spare-{name}", "spare-{name}@example.com", :member))
   spare_id = id_of(admin, "spare-{name}")
   admin.send(Server.people.set_role(spare_id, :member))
@@ -184,7 +186,13 @@ fn set_up_users(name: Str) -> Customer {
   admin.send(Server.people.restore(Seen.of(Absence { person_id: spare_id, departure: :left })))
 
   learner = joined("learner-{name}")
-  set_up_lessons(name, admin, user, learner)
+  corner = offer_and_tick_subjects(name, admin, user, learner)
+  corner.reword_boats()
+  corner.part_with_former_learner()
+  corner.hold_lessons_in_boats()
+  corner.teach_each_other()
+  corner.end_introductions_each_way()
+  corner.merge_duplicate_into_songs()
   Customer {
     people: [user, learner],
     staff: [copy admin, copy clerk],  // They may see every user's data.
@@ -194,83 +202,119 @@ fn set_up_users(name: Str) -> Customer {
   }
 }
 
-// Takes every step at least once, and leaves pairings that are learning and waiting.
-fn set_up_lessons(name: Str, admin: TestClient, speaker: TestClient, learner: TestClient) {
-  (speaker_id, learner_id) = (id_of(admin, name), id_of(admin, "learner-{name}"))
+// One user's own language, in which they offer three subjects that their learner has ticked.
+data Corner {
+  archive: Archive,
+  speaker: Member,
+  learner: Member,
+  boats: Text,
+  songs: Text,
+  tides: Text,
+}
+
+fn offer_and_tick_subjects(
+  name: Str,
+  admin: TestClient,
+  user: TestClient,
+  theirs: TestClient,
+) -> Corner {
+  speaker = Member { client: user, id: id_of(admin, name), name }
+  learner = Member { client: theirs, id: id_of(admin, "learner-{name}"), name: "learner-{name}" }
 
   // Every member may read the names of languages and subjects, so those don't have `name` in them.
-  language = admin.send(Server.languages.add("Language {name.size}"))
-  admin.send(Server.speakers.confirm(language, speaker_id))
+  language_id = admin.send(Server.languages.add("Language {name.size}"))
+  admin.send(Server.speakers.confirm(language_id, speaker.id))
   titles: [Title] = ["Boats", "Songs", "Tides"]
-  pairs = titles.map(title => {
-    subject_id = speaker.send(Server.subjects.add(language, Wording { title, description: "" }))
-    speaker.send(Server.teaching.set_open(subject_id, true))
+  [boats, songs, tides] = titles.map(title => {
+    id = offer_new_subject(speaker, language_id, title)
     for is_ticked in [true, false, true] {
-      learner.send(Server.learning.set_interest(subject_id, is_ticked))
+      learner.client.send(Server.learning.set_interest(id, is_ticked))
     }
 
-    Pair { subject_id, speaker_id, learner_id }
-  })
+    id
+  }) else never
 
-  // The second edit undoes the first, so that the search can send the first again.
+  Corner {
+    archive: Archive { coordinator: admin, language_id },
+    speaker,
+    learner,
+    boats,
+    songs,
+    tides,
+  }
+}
+
+fn offer_new_subject(speaker: Member, language_id: Str, title: Title) -> Text {
+  id = speaker.client.send(Server.subjects.add(language_id, Wording { title, description: "" }))
+  speaker.client.send(Server.teaching.set_open(id, true))
+  id
+}
+
+// The second edit undoes the first, so that the search can send the first again.
+fn Corner.reword_boats(self) {
   plain = Wording { title: "Boats", description: "" }
   fuller = Wording { ..plain, description: "Oars and sails." }
   for change in [Edit.of(plain, fuller), Edit.of(fuller, plain)] {
-    _ = admin.send(Server.subjects.update(pairs[0].subject_id, change))
+    _ = @archive.coordinator.send(Server.subjects.update(@boats, change))
   }
-
-  // The speaker has stopped keeping in touch with an earlier learner, who twice left and came back.
-  joined("former-{name}").send(Server.learning.set_interest(pairs[2].subject_id, true))
-  former = Pair { ..pairs[2], learner_id: id_of(admin, "former-{name}") }
-  for is_told in [true, false] {
-    pairing_id = admin.send(Server.introductions.introduce(former))
-    admin.send(Server.people.record_leaving(former.learner_id))
-    news = News { pairing_id, speaker: none, learner: :left }
-    if is_told { admin.send(Server.follow_up.mark_told(Seen.of(news))) }
-    admin.send(Server.people.restore(Seen.of(Absence {
-      person_id: former.learner_id,
-      departure: :left,
-    })))
-  }
-
-  speaker.send(Server.progress.stop_keeping_in_touch(teach(admin, speaker, former, :declare_ready)))
-
-  admin.send(Server.suggestions.set_aside(pairs[0]))
-  admin.send(Server.suggestions.put_back(pairs[0]))
-  learning = admin.send(Server.suggestions.follow(pairs[0]))
-  speaker.send(Server.progress.take_step(learning, :accept))
-  speaker.send(Server.notebook.add(learning, "Word of {name}", "Note of {name}"))
-  lesson = Lesson { pairing_id: learning, day: day("2027-03-01"), minutes: 45 }
-  speaker.send(Server.lessons.record(learning, lesson.day, lesson.minutes))
-  learner.send(Server.lessons.remove(Seen.of(lesson)))
-  speaker.send(Server.lessons.record(learning, lesson.day, lesson.minutes))
-
-  // The learner ends up ready to teach tides, and the speaker learns weaving from them.
-  admin.send(Server.speakers.confirm(language, learner_id))
-  weaving = learner.send(Server.subjects.add(language, Wording { ..plain, title: "Weaving" }))
-  learner.send(Server.teaching.set_open(weaving, true))
-  speaker.send(Server.learning.set_interest(weaving, true))
-  swapped = Pair { subject_id: weaving, speaker_id: learner_id, learner_id: speaker_id }
-  _ = teach(admin, speaker, pairs[2], :stop)
-  _ = teach(admin, speaker, pairs[2], :declare_ready)
-  _ = teach(admin, learner, swapped, :declare_ready)
-
-  // An introduction comes late, so that the others try it before it's used up.
-  introducing = Server.introductions.introduce(pairs[1])
-  admin.send(Server.progress.take_step(admin.send(introducing), :cancel))
-  speaker.send(Server.progress.take_step(admin.send(introducing), :decline))
-  learner.send(Server.progress.take_step(admin.send(introducing), :leave))
-  _ = admin.send(introducing)
-
-  // A duplicate that's offered and ticked is merged into songs. That only works once too.
-  duplicate_id = speaker.send(Server.subjects.add(language, Wording { ..plain, title: "Airs" }))
-  speaker.send(Server.teaching.set_open(duplicate_id, true))
-  learner.send(Server.learning.set_interest(duplicate_id, true))
-  Archive { coordinator: admin, language_id: language }.merge(duplicate_id, pairs[1].subject_id)
 }
 
-fn teach(admin: TestClient, speaker: TestClient, pair: Pair, last_step: Step) -> Text {
-  id = admin.send(Server.introductions.introduce(pair))
-  for step in [Step.accept, last_step] { speaker.send(Server.progress.take_step(id, step)) }
-  id
+// They twice leave and come back. Once they're ready, the speaker stops keeping in touch.
+fn Corner.part_with_former_learner(self) {
+  (admin, name) = (@archive.coordinator, "former-{@speaker.name}")
+  client = joined(name)
+  client.send(Server.learning.set_interest(@tides, true))
+  former = Member { client, id: id_of(admin, name), name }
+  for is_told in [true, false] {
+    pairing_id = @archive.introduce(@tides, @speaker, former)
+    admin.send(Server.people.record_leaving(former.id))
+    news = News { pairing_id, speaker: none, learner: :left }
+    if is_told { admin.send(Server.follow_up.mark_told(Seen.of(news))) }
+    admin.send(Server.people.restore(Seen.of(Absence { person_id: former.id, departure: :left })))
+  }
+
+  id = @archive.begin_lessons(@tides, @speaker, former)
+  @speaker.take_step(id, :declare_ready)
+  @speaker.cut_ties(id)
+}
+
+// This pairing is left learning, with a note and a lesson.
+fn Corner.hold_lessons_in_boats(self) {
+  id = @archive.press_each_button(pair_of(@boats, @speaker, @learner))
+  @speaker.take_step(id, :accept)
+  @speaker.client.send(
+    Server.notebook.add(id, "Word of {@speaker.name}", "Note of {@speaker.name}")
+  )
+  @speaker.record_lesson(id, "2027-03-01", minutes: 45)
+  @learner.remove_lesson(id, "2027-03-01", minutes: 45)
+  @speaker.record_lesson(id, "2027-03-01", minutes: 45)
+}
+
+// The learner ends up ready to teach tides, and the speaker learns weaving from them.
+fn Corner.teach_each_other(self) {
+  @archive.coordinator.send(Server.speakers.confirm(@archive.language_id, @learner.id))
+  weaving = offer_new_subject(@learner, @archive.language_id, "Weaving")
+  @speaker.client.send(Server.learning.set_interest(weaving, true))
+  for last_step in [Step.stop, :declare_ready] {
+    @speaker.take_step(@archive.begin_lessons(@tides, @speaker, @learner), last_step)
+  }
+
+  @learner.take_step(@archive.begin_lessons(weaving, @learner, @speaker), :declare_ready)
+}
+
+// The last is left waiting. This comes late, so that the others try it before it's used up.
+fn Corner.end_introductions_each_way(self) {
+  admin = @archive.coordinator
+  introducing = Server.introductions.introduce(pair_of(@songs, @speaker, @learner))
+  admin.send(Server.progress.take_step(admin.send(introducing), :cancel))
+  @speaker.take_step(admin.send(introducing), :decline)
+  @learner.take_step(admin.send(introducing), :leave)
+  _ = admin.send(introducing)
+}
+
+// The duplicate is offered and ticked. This comes late too, since a merge only works once.
+fn Corner.merge_duplicate_into_songs(self) {
+  airs = offer_new_subject(@speaker, @archive.language_id, "Airs")
+  @learner.client.send(Server.learning.set_interest(airs, true))
+  @archive.merge(airs, @songs)
 }

@@ -206,6 +206,22 @@ pub fn open_split() -> Split {
   Split { archive, terms, words }
 }
 
+// ## Examples
+// The tests of privacy and access have outsiders try every mutation, but can only make up a call
+// that's like one in the scene. These give them examples, whatever the scene's secret is.
+
+// Sets a suggestion aside, puts it back and introduces it. Returns the new pairing's id.
+pub fn Archive.press_each_button(self, suggestion: Pair) -> Text {
+  @coordinator.send(Server.suggestions.set_aside(suggestion))
+  @coordinator.send(Server.suggestions.put_back(suggestion))
+  @coordinator.send(Server.suggestions.follow(suggestion))
+}
+
+pub fn invite_and_delete(staff: TestClient, name: Str) {
+  staff.send(Server.people.invite(name, "{name}@example.com", :member))
+  staff.send(Server.people.withdraw(id_of(staff, name)))
+}
+
 // ## Days
 
 pub fn day(written: Str) -> Date { Date.parse(written) else panic("that isn't a date") }

@@ -2,7 +2,9 @@ import test_tabs { css }
 import server/scenarios { anonymous, becomes_true }
 import server/two_worlds
 import ./account { sign_in_by_form }
-import ./community { Paired, add_learner, after_acceptance, after_introduction, id_of, pair_of }
+import ./community {
+  Paired, add_learner, after_acceptance, after_introduction, invite_and_delete, pair_of,
+}
 import ./main { play }
 import ./people
 import ./suggestions
@@ -109,10 +111,10 @@ test "nobody else can tell what's in a notebook, even an admin or the speaker's 
   two_worlds.run(play, worlds => {
     Paired { archive, boats, ann, id, .. } = after_acceptance(places: 2)
     cy = add_learner("cy", [boats])
-    archive.coordinator.send(Server.suggestions.set_aside(pair_of(boats, ann, cy)))
-    archive.coordinator.send(Server.suggestions.put_back(pair_of(boats, ann, cy)))
-    other = archive.coordinator.send(Server.suggestions.follow(pair_of(boats, ann, cy)))
-    ann.take_step(other, :accept)
+
+    // A coordinator is one of the outsiders, so the test needs examples of their calls to try. Cy's
+    // introduction gives it those for a suggestion.
+    ann.take_step(archive.press_each_button(pair_of(boats, ann, cy)), :accept)
     _ = worlds.secretly_either(
       owner: ann.client,
       outsiders: [copy archive.coordinator, copy cy.client, anonymous()],
@@ -121,7 +123,8 @@ test "nobody else can tell what's in a notebook, even an admin or the speaker's 
     )
     expect archive.coordinator.send(Server.notebook.open(id)) fails e and e.kind is :forbidden
     expect cy.client.send(Server.notebook.open(id)) fails e and e.kind is :not_found
-    archive.coordinator.send(Server.people.invite("di", "di@example.com", :member))
-    archive.coordinator.send(Server.people.withdraw(id_of(archive.coordinator, "di")))
+
+    // This is only an example too. It's the one other call that the test can't make up.
+    invite_and_delete(archive.coordinator, "di")
   })
 }

@@ -50,9 +50,10 @@ test "no call tells a speaker's contact details to a learner whom they haven't a
         contact: "Ring 555 0199.",
       })),
     )
-    _ = bo.client.send(Server.pairings.one(id))
+    expect bo.client.send(Server.pairings.one(id)).speaker.contact == ""
 
-    // Being accepted by another speaker opens nothing of Ann's.
+    // Being accepted by another speaker opens nothing of Ann's. Cy's note is only an example,
+    // without which the test can't make up a call to `notebook.add` for the outsiders to try.
     lessons = archive.begin_lessons(boats, archive.add_speaker("eve", [boats]), cy)
     cy.client.send(Server.notebook.add(lessons, "Baatey", "Boat"))
   })
