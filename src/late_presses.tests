@@ -1,10 +1,10 @@
 // A coordinator presses a button, and someone else's change reaches the server first. The press has
 // to work if the screen would still show the same thing, and otherwise change nothing.
 import test_tabs
-import server/scenarios { checkpoint, wait }
+import server/scenarios { TestClient, checkpoint, wait }
 import ./community {
-  Archive, Split, Ticked, add_learner, after_tick, have_changed, open_archive, open_split, pair_of,
-  suggested,
+  Archive, Split, Ticked, add_learner, after_tick, counts, have_changed, invited, open_archive,
+  open_split, pair_of, suggested,
 }
 import ./main { play }
 import ./records { Capacity, Departure }
@@ -59,10 +59,12 @@ test "a suggestion is only introduced if it would still be suggested" {
     }
 
     is_still_suggested = suggested(archive).has("Boats: ann and bo")
-    before = office.send(Server.pairings.all()).size
+    expect is_still_suggested == (news is :taken_back)
+    before = office.send(Server.pairings.all())
     wait(10s)
-    expect office.send(Server.pairings.all()).size
-      == before + if is_still_suggested { 1 } else { 0 }
+    after = office.send(Server.pairings.all())
+    expect if is_still_suggested { after.size == before.size + 1 } else { after == before }
+    expect tab.is_visible(have_changed) != is_still_suggested
   })
 }
 
@@ -122,8 +124,8 @@ test "Set aside is refused for a pair who have just been introduced" {
   })
 }
 
-fn record(archive: Archive, id: Str, departure: Departure) {
-  archive.coordinator.send(match departure {
+fn record(staff: TestClient, id: Str, departure: Departure) {
+  staff.send(match departure {
     :left => Server.people.record_leaving(id)
     :died => Server.people.record_death(id)
   })
@@ -131,18 +133,23 @@ fn record(archive: Archive, id: Str, departure: Departure) {
 
 test "Restore only undoes the leaving or the death that was shown" {
   (shown, since) = (each(Departure.all), each(Departure.all))
+
+  // A death can be recorded straight over a leaving, but not the other way round.
+  is_restored_first = since is :left or each(true, false)
   play(() => {
-    archive = open_archive()
-    (office, bo) = (copy archive.coordinator, add_learner("bo", []))
-    record(archive, bo.id, shown)
-    tab = office.open_tab("/people")
-    tab.click("Change bo@example.com")
+    Ticked { archive, boats, ann, .. } = after_tick()
+    colleague = Archive { ..archive, coordinator: invited("cora", :coordinator).0 }
+    record(colleague.coordinator, ann.id, shown)
+    tab = archive.coordinator.open_tab("/people")
+    tab.click("Change ann@example.com")
     tab.set_network(:late_request(2s))
     tab.click("Restore")
-    archive.restore(bo)
-    record(archive, bo.id, since)
+    if is_restored_first { colleague.restore(ann) }
+    record(colleague.coordinator, ann.id, since)
     wait(10s)
-    listed = office.send(Server.people.list()).first_where(it => it.id == bo.id) else never
+    listed =
+      archive.coordinator.send(Server.people.list()).first_where(it => it.id == ann.id) else never
     expect listed.departure == if since == shown { none } else { some(since) }
+    expect counts(archive, boats) == if since == shown { (1, 0) } else { (0, 0) }
   })
 }

@@ -1,7 +1,7 @@
 import test_tabs { BrowserTab, css, open_tab }
-import server/scenarios { anonymous, checkpoint, wait }
+import server/scenarios { anonymous, checkpoint }
 import ./account { mailed_code, sign_in_by_form, signed_in }
-import ./community { Paired, add_learner, after_acceptance, counts, id_of, invited, open_archive }
+import ./community { Paired, add_learner, after_acceptance, counts, id_of, invited }
 import ./main { play }
 import ./people
 import ./reset
@@ -102,23 +102,6 @@ test "a speaker's death ends their pairings and lowers the count, and a mistake 
     office.click("Restore")
     expect counts(archive, boats) == (1, 0)
     expect bo.client.send(Server.pairings.one(id)).stage is :departed
-  })
-}
-
-test "restoring someone who had left doesn't undo a death that's been recorded since"
-    with scenarios, test_tabs {
-  play(() => {
-    archive = open_archive()
-    boats = archive.add_subject("Boats")
-    (ann, (cora, _)) = (archive.add_speaker("ann", [boats]), invited("cora", :coordinator))
-    cora.send(Server.people.record_leaving(ann.id))
-    office = archive.coordinator.open_tab("/people")
-    office.click("Change ann@example.com")
-    office.set_network(:late_request(2s))
-    office.click("Restore")
-    cora.send(Server.people.record_death(ann.id))
-    wait(10s)
-    expect counts(archive, boats) == (0, 0)
   })
 }
 

@@ -1,9 +1,8 @@
 import test_tabs { css }
-import server/scenarios { becomes_true, kill, start, wait }
-import ../share/stages { Stage, Step }
+import server/scenarios { kill, start }
+import ../share/stages { Step }
 import ./community {
-  Paired, Ticked, add_learner, after_introduction, after_tick, have_changed, open_archive, pair_of,
-  suggested,
+  Paired, Ticked, add_learner, after_introduction, after_tick, open_archive, pair_of, suggested,
 }
 import ./main { play }
 import ./speakers
@@ -235,31 +234,5 @@ test "the screen has the rarest subject first, and says why the rest are still h
       "Manx · cy (cy@example.com)",
       "No place left",
     ]
-  })
-}
-
-test "a suggestion that's still on the screen is refused once its subject is withdrawn"
-    with test_tabs {
-  play(() => {
-    Ticked { archive, boats, ann, .. } = after_tick()
-    office = archive.coordinator.open_tab("/suggestions")
-    office.set_network(:late_request(2s))
-    office.click("Introduce bo to ann for Boats")
-    ann.withdraw(boats)
-    expect becomes_true(10s, () => office.is_visible(have_changed))
-    expect ann.client.send(Server.pairings.as_speaker()).is_empty()
-  })
-}
-
-test "a suggestion that's still on the screen is refused once its speaker has declined"
-    with test_tabs {
-  play(() => {
-    Ticked { archive, boats, ann, bo } = after_tick()
-    office = archive.coordinator.open_tab("/suggestions")
-    office.set_network(:late_request(2s))
-    office.click("Introduce bo to ann for Boats")
-    ann.take_step(archive.introduce(boats, ann, bo), :decline)
-    wait(10s)
-    expect ann.client.send(Server.pairings.as_speaker()).map(it => it.stage) == [Stage.declined]
   })
 }
