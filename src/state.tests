@@ -570,35 +570,61 @@ test "only a coordinator merges subjects" {
     == (user_id == "cora")
 }
 
+type MergeSlip =
+  | goes_unrecorded
+  | keeps_duplicate
+  | frees_duplicates_name
+  | changes_description
+  | removes_other_subject
+  | leaves_offer_behind
+  | pauses_open_offer
+  | loses_withdrawal
+  | makes_up_offer
+  | changes_other_subjects_offer
+  | leaves_tick_behind
+  | keeps_later_tick
+  | loses_tick
+  | loses_other_subjects_tick
+  | leaves_pairing_behind
+  | changes_stage
+  | makes_up_pairing
+  | loses_pairing
+  | leaves_set_aside_behind
+  | loses_set_aside
+  | loses_lesson
+  | loses_note
+  | changes_places
+  | changes_name
+
 test "a merge is made whole, and changes nothing else" {
-  slip = each(0..24)
+  slip = each(MergeSlip.all)
   expect not is_allowed_from(before_merge(), "cora", db => {
     merge_by_hand(edit db)
     match slip {
-      0 => db.merges.remove("fishing")
-      1 => db.subjects.put("fishing", subject("manx", "Fishing"))
-      2 => db.subjects.put("songs", subject("manx", "Songs"))
-      3 => _ = db.subjects.update("songs", it => { it.description = "Nets" })
-      4 => db.subjects.remove("weaving")
-      5 => db.offers.put(("fishing", "ann"), :open)
-      6 => db.offers.put(("songs", "ann"), :paused)
-      7 => db.offers.remove(("songs", "eve"))
-      8 => db.offers.put(("songs", "di"), :paused)
-      9 => db.offers.put(("weaving", "ann"), :open)
-      10 => db.interests.put(("fishing", "bo"), Moment.epoch())
-      11 => db.interests.put(("songs", "bo"), Moment.epoch() + 1h)
-      12 => db.interests.remove(("songs", "di"))
-      13 => db.interests.remove(("weaving", "di"))
-      14 => put_pairing(edit db, "bo", :waiting)
-      15 => put_pairing(edit db, "bo", :learning, "songs")
-      16 => put_pairing(edit db, "di", :waiting, "songs")
-      17 => db.pairings.remove("bo")
-      18 => db.set_aside.put(("fishing", "ann", "di"), Moment.epoch())
-      19 => db.set_aside.remove(("songs", "ann", "di"))
-      20 => db.lessons.remove(("cy", day("1970-01-01")))
-      21 => db.notes.remove(("cy", "1"))
-      22 => db.capacities.put("ann", 5)
-      else => db.names.put("ann", "Ann")
+      :goes_unrecorded => db.merges.remove("fishing")
+      :keeps_duplicate => db.subjects.put("fishing", subject("manx", "Fishing"))
+      :frees_duplicates_name => db.subjects.put("songs", subject("manx", "Songs"))
+      :changes_description => _ = db.subjects.update("songs", it => { it.description = "Nets" })
+      :removes_other_subject => db.subjects.remove("weaving")
+      :leaves_offer_behind => db.offers.put(("fishing", "ann"), :open)
+      :pauses_open_offer => db.offers.put(("songs", "ann"), :paused)
+      :loses_withdrawal => db.offers.remove(("songs", "eve"))
+      :makes_up_offer => db.offers.put(("songs", "di"), :paused)
+      :changes_other_subjects_offer => db.offers.put(("weaving", "ann"), :open)
+      :leaves_tick_behind => db.interests.put(("fishing", "bo"), Moment.epoch())
+      :keeps_later_tick => db.interests.put(("songs", "bo"), Moment.epoch() + 1h)
+      :loses_tick => db.interests.remove(("songs", "di"))
+      :loses_other_subjects_tick => db.interests.remove(("weaving", "di"))
+      :leaves_pairing_behind => put_pairing(edit db, "bo", :waiting)
+      :changes_stage => put_pairing(edit db, "bo", :learning, "songs")
+      :makes_up_pairing => put_pairing(edit db, "di", :waiting, "songs")
+      :loses_pairing => db.pairings.remove("bo")
+      :leaves_set_aside_behind => db.set_aside.put(("fishing", "ann", "di"), Moment.epoch())
+      :loses_set_aside => db.set_aside.remove(("songs", "ann", "di"))
+      :loses_lesson => db.lessons.remove(("cy", day("1970-01-01")))
+      :loses_note => db.notes.remove(("cy", "1"))
+      :changes_places => db.capacities.put("ann", 5)
+      :changes_name => db.names.put("ann", "Ann")
     }
   })
 }
