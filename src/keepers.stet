@@ -1,4 +1,4 @@
-// The people behind a subject's counts, which only coordinators see.
+// The people behind a subject's counts, as coordinators see them. Nobody else may.
 import server/backend { Now, Staff }
 import server/members { Members }
 import ../share/stages { Status }
@@ -7,8 +7,8 @@ import ./account { Identity }
 import ./days { Calendar }
 import ./places
 import ./quiet
-import ./rarity
 import ./state { State, database }
+import ./subject_people
 
 // Only the first two are counted.
 pub type Standing = open | paused | withdrawn | left | died
@@ -47,17 +47,16 @@ export query of_subject(_: Staff, now: Now, subject_id: Text) -> Keepers {
     .under(subject_id)
     .keys()
     .map(key => teacher(db, calendar, accounts, subject_id, key.1))
-  counted = rarity.keepers(db, calendar, subject_id)
-  quiet_ids = Set.of(rarity.learners_at(db, subject_id, :learning))
-    .keys()
-    .filter(id => not counted.teachers.has(id) and not counted.learners.has(id))
-  others = learners(db, calendar, accounts, subject_id, rarity.not_yet_accepted(db, subject_id))
+  counted = subject_people.counted(db, calendar, subject_id)
+  quiet_ids = subject_people.quiet_learners(db, subject_id, counted)
+  waiting_ids = subject_people.waiting_learners(db, subject_id)
+  hoping_ids = subject_people.hopefuls(db, subject_id)
   Keepers {
     teachers: teachers.sorted_by(it => Int(it.standing)),
     current: learners(db, calendar, accounts, subject_id, counted.learners.keys()),
     quiet: learners(db, calendar, accounts, subject_id, quiet_ids),
-    waiting: others.filter(it => not it.waiting_for.is_empty()),
-    hoping: others.filter(it => it.waiting_for.is_empty()),
+    waiting: learners(db, calendar, accounts, subject_id, waiting_ids),
+    hoping: learners(db, calendar, accounts, subject_id, hoping_ids),
   }
 }
 

@@ -31,7 +31,7 @@ export mutation set_interest(
   _ = access.subject(db, subject_id)
   key = (subject_id, user.id)
   if not is_ticked {
-    if is_paired(db, user, subject_id) {
+    if studies.of(db, user.id).subjects.has(subject_id) {
       fail calls.invalid("You have a teacher for this subject. Leave that pairing first.")
     }
 
@@ -44,12 +44,6 @@ export mutation set_interest(
 
   // Ticking it again mustn't send them to the back of the line.
   if not db.interests.has(key) { db.interests.insert(key, tx.now) }
-}
-
-fn is_paired(db: State, user: User, subject_id: Str) -> Bool {
-  db.pairings.all_with_key(it => it.learner, user.id).values().any(pairing => {
-    pairing.pair.subject_id == subject_id and pairing.stage.is_open()
-  })
 }
 
 pub data Load { limit: StudyLimit, subjects: Int }

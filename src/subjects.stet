@@ -11,6 +11,7 @@ import ./naming
 import ./rarity
 import ./records { Description, Title, most_subjects }
 import ./state { State }
+import ./subject_people
 import ./terms
 
 pub data Wording { title: Title, description: Description }
@@ -66,7 +67,7 @@ pub fn shown(db: State, calendar: Calendar, id: Str) -> Subject {
     teachers: counted.teachers,
     learners: counted.learners,
     people: counted.people(),
-    hopefuls: rarity.hopefuls(db, id).size,
+    hopefuls: subject_people.hopefuls(db, id).size,
   }
 }
 

@@ -10,6 +10,7 @@ import ./rarity
 import ./records { Pair }
 import ./state { State }
 import ./studies
+import ./subject_people
 import ./terms
 
 // Returns every wish, in the order that it's served, with the speaker to suggest for it if there is
@@ -95,9 +96,9 @@ fn for_subject(
     }
   }
 
-  (counted, teachers) = (rarity.of(db, calendar, subject_id), rarity.teachers_of(db, subject_id))
-  hopefuls = rarity.hopefuls(db, subject_id)
-  number = rarity.with_waiting(db, calendar, subject_id)
+  (counted, number) = (rarity.of(db, calendar, subject_id), rarity.number(db, calendar, subject_id))
+  teachers = subject_people.teachers_of(db, subject_id)
+  hopefuls = subject_people.hopefuls(db, subject_id)
 
   var wishes = List<Wish>()
   for done, learner_id in hopefuls {
