@@ -1,7 +1,11 @@
 // Shares the speakers' free places among those who hope to learn, starting with the rarest
 // subjects. This works on plain values. wishes.stet finds them in the State.
+import ./matching_terms {
+  are_filled_by, are_in_order, is_overfull, keeps_limit, none_is_overfilled, none_is_passed_over,
+  rank_after, serves_each_once, spares_places, suggested_to,
+}
 import ./places { Places }
-import ./queue_proof { are_lines, are_turns, is_next, is_served }
+import ./queue_proof { are_lines, are_turns, is_next }
 import ./rarity { Rarity }
 
 // One person's wish to learn one subject.
@@ -129,110 +133,6 @@ fn serve(wish: Wish, edit places: Map<Text, Places>, edit suggested: Map<Text, I
   Match { wish, speaker_id, is_at_limit: false }
 }
 
-pub spec fn serves_each_once(matches: [Match], lines: [List<Wish>]) -> Bool {
-  are_distinct(matches)
-    and (every found in matches {
-      any line in lines { line.has(found.wish) }
-    })
-    and every line in lines {
-      every wish in line { is_served(matches, wish) }
-    }
-}
-
-pub spec fn are_distinct(matches: [Match]) -> Bool {
-  matches.all_distinct(found => (found.wish.subject_id, found.wish.learner_id))
-}
-
-// Each was served ahead of the later ones by the ranks that they had at the time.
-pub spec fn are_in_order(matches: [Match]) -> Bool {
-  every j in 0..matches.size {
-    every i in 0..j {
-      rank_after(matches[..i], matches[i].wish) <= rank_after(matches[..i], matches[j].wish)
-    }
-  }
-}
-
-pub spec fn rank_after(earlier: [Match], wish: Wish) -> (Int, Int, Moment) {
-  (wish.number + suggested_for(earlier, wish.subject_id), wish.rarity.teachers, wish.ticked_at)
-}
-
-pub spec fn suggested_for(matches: [Match], subject_id: Text) -> Int {
-  matches.count(found => found.speaker_id is not none and found.wish.subject_id == subject_id)
-}
-
-pub spec fn suggested_to(matches: [Match], learner_id: Text) -> Int {
-  matches.count(found => found.speaker_id is not none and found.wish.learner_id == learner_id)
-}
-
-// A wish gets no teacher once the earlier ones have used up its learner's allowance.
-pub spec fn keeps_limit(earlier: [Match], found: Match) -> Bool {
-  found.is_at_limit == (suggested_to(earlier, found.wish.learner_id) >= found.wish.allowance)
-    and (found.speaker_id is none or not found.is_at_limit)
-}
-
-pub spec fn Match.gives(self, speaker_id: Text, learner_id: Text) -> Bool {
-  @speaker_id == some(speaker_id) and @wish.learner_id == learner_id
-}
-
-// Each speaker has the learners that they had, and those who were matched with them.
-pub spec fn are_filled_by(
-  matches: [Match],
-  before: Map<Text, Places>,
-  after: Map<Text, Places>,
-) -> Bool {
-  every speaker_id: Text {
-    after.get(speaker_id)?.capacity == before.get(speaker_id)?.capacity and every id: Text {
-      holds(after, speaker_id, id) == would_hold(before, matches, speaker_id, id)
-    }
-  }
-}
-
-pub spec fn none_is_overfilled(matches: [Match], places: Map<Text, Places>) -> Bool {
-  every found in matches {
-    if found.speaker_id is some(id) {
-      places.get(id) is some(theirs) and theirs.learners.size <= theirs.capacity
-    }
-  }
-}
-
-// Within its learner's limit, a wish only goes unmet if each of its speakers is full.
-pub spec fn none_is_passed_over(matches: [Match], places: Map<Text, Places>) -> Bool {
-  every unmet in matches {
-    if unmet.speaker_id is none and not unmet.is_at_limit {
-      every id in unmet.wish.speaker_ids { not has_room(places, id, unmet.wish.learner_id) }
-    }
-  }
-}
-
-// If this match takes a free place, no earlier wish went without for want of it, and none of the
-// learner's own speakers had room instead.
-pub spec fn spares_places(before: Map<Text, Places>, earlier: [Match], found: Match) -> Bool {
-  opaque
-
-  learner_id = found.wish.learner_id
-  if found.speaker_id is some(id) and not would_hold(before, earlier, id, learner_id) {
-    (every unmet in earlier {
-      unmet.speaker_id is not none or unmet.is_at_limit or not unmet.wish.speaker_ids.has(id)
-    })
-      and every other in found.wish.speaker_ids {
-        not would_hold(before, earlier, other, learner_id) or is_overfull(before, other)
-      }
-  }
-}
-
-pub spec fn would_hold(
-  before: Map<Text, Places>,
-  matches: [Match],
-  speaker_id: Text,
-  id: Text,
-) -> Bool {
-  holds(before, speaker_id, id) or any found in matches { found.gives(speaker_id, id) }
-}
-
-pub spec fn is_overfull(places: Map<Text, Places>, speaker_id: Text) -> Bool {
-  places.get(speaker_id) is some(theirs) and theirs.learners.size > theirs.capacity
-}
-
 // A speaker whom the learner already has needs no new place for them. After that, the one with the
 // most free places spreads the load. It doesn't look ahead, so it can take a place that was a later
 // wish's only one.
@@ -256,10 +156,10 @@ fn best_speaker(wish: Wish, places: Map<Text, Places>) -> Text? {
     .max_by(id => (holds(places, id, wish.learner_id), places.get(id)?.free() else 0))
 }
 
-fn has_room(places: Map<Text, Places>, speaker_id: Str, learner_id: Str) -> Bool {
+pub fn has_room(places: Map<Text, Places>, speaker_id: Str, learner_id: Str) -> Bool {
   places.get(speaker_id) is some(theirs) and theirs.has_room_for(learner_id)
 }
 
-fn holds(places: Map<Text, Places>, speaker_id: Str, learner_id: Str) -> Bool {
+pub fn holds(places: Map<Text, Places>, speaker_id: Str, learner_id: Str) -> Bool {
   places.get(speaker_id) is some(theirs) and theirs.learners.has(learner_id)
 }

@@ -3,6 +3,7 @@
 import ./days { Calendar }
 import ./fairness
 import ./matching { Match, Wish }
+import ./matching_terms
 import ./places { Places }
 import ./records { Pair }
 import ./state { State }
@@ -87,7 +88,7 @@ pub spec fn pairs_of(matches: [Match]) -> [Pair] {
 
 // They're what `matching.assign` makes of all the true wishes.
 pub spec fn are_true(db: State, calendar: Calendar, matches: [Match]) -> Bool {
-  matching.are_distinct(matches) and every found in matches {
+  matching_terms.are_distinct(matches) and every found in matches {
     is_true(db, calendar, found.wish)
       and if found.speaker_id is some(id) { found.wish.speaker_ids.has(id) }
   }
@@ -110,7 +111,7 @@ spec fn source(matches: [Match], at: Int) -> Int {
 // subject.
 proof fn counts_each_once(db: State, calendar: Calendar, earlier: [Match], wish: Wish) {
   require are_true(db, calendar, earlier), is_true(db, calendar, wish)
-  claim matching.rank_after(earlier, wish)
+  claim matching_terms.rank_after(earlier, wish)
     == fairness.rank(db, calendar, pairs_of(earlier), wish.subject_id, wish.learner_id)
 
   (people, pairs) = (terms.everyone(db), pairs_of(earlier))
@@ -138,7 +139,7 @@ proof fn counts_each_once(db: State, calendar: Calendar, earlier: [Match], wish:
 proof fn counts_each_subject_once(db: State, calendar: Calendar, earlier: [Match], id: Text) {
   require are_true(db, calendar, earlier)
   claim fairness.subjects_studied(db, pairs_of(earlier), id)
-    == terms.subjects_studied(db, id) + matching.suggested_to(earlier, id)
+    == terms.subjects_studied(db, id) + matching_terms.suggested_to(earlier, id)
 
   (all, pairs) = (terms.every_subject(db), pairs_of(earlier))
   met = earlier.filter(found => found.speaker_id is not none and found.wish.learner_id == id)
@@ -159,7 +160,7 @@ proof fn counts_each_subject_once(db: State, calendar: Calendar, earlier: [Match
 }
 
 pub spec fn are_within_limits(matches: [Match]) -> Bool {
-  every i, found in matches { matching.keeps_limit(matches[..i], found) }
+  every i, found in matches { matching_terms.keeps_limit(matches[..i], found) }
 }
 
 // A learner who has reached their limit stays there.
@@ -167,7 +168,7 @@ proof fn stays_at_limit(db: State, calendar: Calendar, matches: [Match], at: Int
   require are_true(db, calendar, matches), are_within_limits(matches)
   require 0 <= at < end <= matches.size, matches[at].is_at_limit
   claim fairness.is_at_limit(db, pairs_of(matches[..end]), matches[at].wish.learner_id)
-  claim matching.suggested_to(matches[..end], matches[at].wish.learner_id)
+  claim matching_terms.suggested_to(matches[..end], matches[at].wish.learner_id)
     >= matches[at].wish.allowance
 
   counts_each_subject_once(db, calendar, matches[..end], matches[at].wish.learner_id)
@@ -177,7 +178,7 @@ proof fn stays_at_limit(db: State, calendar: Calendar, matches: [Match], at: Int
 proof fn stays_within(db: State, calendar: Calendar, matches: [Match], id: Text) {
   require are_true(db, calendar, matches), are_within_limits(matches)
   decreases matches.size
-  claim matching.suggested_to(matches, id) <= max(0, allowance(db, id))
+  claim matching_terms.suggested_to(matches, id) <= max(0, allowance(db, id))
 
   if matches.size > 0 { stays_within(db, calendar, matches[..matches.size - 1], id) }
 }
@@ -204,7 +205,7 @@ proof fn comes_first(
   later: Int,
   other: Pair,
 ) {
-  require are_true(db, calendar, matches), matching.are_in_order(matches)
+  require are_true(db, calendar, matches), matching_terms.are_in_order(matches)
   require 0 <= at < pairs_of(matches).size, source(matches, at) < later < matches.size
   require other == pair_of(matches[later], other.speaker_id)
   claim fairness.comes_first(db, calendar, pairs_of(matches), at, other)
@@ -215,7 +216,7 @@ proof fn comes_first(
 }
 
 pub proof fn keeps_order(db: State, calendar: Calendar, matches: [Match]) {
-  require are_true(db, calendar, matches), matching.are_in_order(matches)
+  require are_true(db, calendar, matches), matching_terms.are_in_order(matches)
   claim fairness.are_rarest_first(db, calendar, pairs_of(matches))
 
   pairs = pairs_of(matches)
@@ -227,7 +228,7 @@ pub proof fn keeps_order(db: State, calendar: Calendar, matches: [Match]) {
   }
 }
 
-// What `matching.spares_places` says of one match, in the State's terms.
+// What `matching_terms.spares_places` says of one match, in the State's terms.
 proof fn spares_at(
   db: State,
   calendar: Calendar,
@@ -237,7 +238,7 @@ proof fn spares_at(
 ) {
   require are_all_places(db, before), are_true(db, calendar, matches)
   require 0 <= at < pairs_of(matches).size, fairness.takes_free_place(db, pairs_of(matches), at)
-  require matching.spares_places(
+  require matching_terms.spares_places(
     before,
     matches[..source(matches, at)],
     matches[source(matches, at)],
@@ -260,14 +261,14 @@ proof fn spares_at(
   earlier = matches[..source(matches, at)]
   prove every speaker_id, _ in before {
     every id: Text {
-      matching.would_hold(before, earlier, speaker_id, id)
+      matching_terms.would_hold(before, earlier, speaker_id, id)
         == fairness.would_hold_place(db, pairs_of(earlier), speaker_id, id)
     }
   }
 
   found = matches[source(matches, at)]
   prove is_true(db, calendar, found.wish) and before.has(pairs[at].speaker_id)
-  prove not matching.would_hold(before, earlier, pairs[at].speaker_id, found.wish.learner_id)
+  prove not matching_terms.would_hold(before, earlier, pairs[at].speaker_id, found.wish.learner_id)
   prove every speaker_id: Text {
     if terms.may_be_suggested(db, Pair { ..pairs[at], speaker_id }) {
       found.wish.speaker_ids.has(speaker_id) and before.has(speaker_id)
@@ -275,7 +276,7 @@ proof fn spares_at(
   }
 
   prove every speaker_id in found.wish.speaker_ids {
-    if matching.would_hold(before, earlier, speaker_id, found.wish.learner_id) {
+    if matching_terms.would_hold(before, earlier, speaker_id, found.wish.learner_id) {
       terms.places_taken(db, speaker_id) > terms.capacity(db, speaker_id)
     }
   }
@@ -289,10 +290,10 @@ pub proof fn spares_places(
 ) {
   require are_all_places(db, before),
     are_true(db, calendar, matches),
-    matching.are_in_order(matches)
+    matching_terms.are_in_order(matches)
   require are_all_wishes(db, calendar, matches.map(found => found.wish))
   require are_within_limits(matches)
-  require every i, found in matches { matching.spares_places(before, matches[..i], found) }
+  require every i, found in matches { matching_terms.spares_places(before, matches[..i], found) }
   claim fairness.give_places_to_the_rarest(db, calendar, pairs_of(matches))
   claim fairness.waste_no_place(db, pairs_of(matches))
 
@@ -353,11 +354,11 @@ pub proof fn shares_fairly(
   require are_all_places(db, before)
   require are_all_wishes(db, calendar, matches.map(found => found.wish))
   require are_true(db, calendar, matches),
-    matching.are_in_order(matches),
+    matching_terms.are_in_order(matches),
     are_within_limits(matches)
-  require matching.are_filled_by(matches, before, after)
-  require matching.none_is_overfilled(matches, after)
-  require matching.none_is_passed_over(matches, after)
+  require matching_terms.are_filled_by(matches, before, after)
+  require matching_terms.none_is_overfilled(matches, after)
+  require matching_terms.none_is_passed_over(matches, after)
   claim every pair in pairs_of(matches) { terms.may_be_suggested(db, pair) }
   claim fairness.fit_the_places(db, pairs_of(matches))
   claim fairness.miss_nobody(db, pairs_of(matches))

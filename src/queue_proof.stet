@@ -1,6 +1,7 @@
 // Shows that the heap in `matching.assign` serves each wish once, and always the one with the
 // lowest rank. None of this runs.
-import ./matching { Match, Turn, Wish, is_before, rank_after, suggested_for }
+import ./matching { Match, Turn, Wish, is_before }
+import ./matching_terms { rank_after, suggested_for }
 
 // Each line has all of one subject's wishes.
 pub spec fn are_lines(lines: [List<Wish>]) -> Bool {
@@ -116,8 +117,8 @@ pub proof fn moves_on(
 pub proof fn ends_in_order(lines: [List<Wish>], matches: [Match]) {
   require are_turns([], lines, matches)
   require every i, found in matches { is_next(lines, matches[..i], found.wish) }
-  claim matching.serves_each_once(matches, lines)
-  claim matching.are_in_order(matches)
+  claim matching_terms.serves_each_once(matches, lines)
+  claim matching_terms.are_in_order(matches)
 
   prove every j, later in matches {
     every i in 0..j {
