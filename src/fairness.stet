@@ -151,28 +151,3 @@ pub spec fn subjects_studied(db: State, pairs: [Pair], id: Text) -> Int {
 pub spec fn is_at_limit(db: State, pairs: [Pair], id: Text) -> Bool {
   subjects_studied(db, pairs, id) >= terms.study_limit(db, id)
 }
-
-// If they'd all fit, then any one of them fits now.
-pub proof fn each_fits_alone(db: State, pairs: [Pair], pair: Pair) {
-  require pairs.has(pair), terms.may_be_suggested(db, pair)
-  require fit_the_places(db, pairs), fit_the_limits(db, pairs)
-  claim terms.has_place_for(db, pair.speaker_id, pair.learner_id)
-  claim terms.has_time_for(db, pair.subject_id, pair.learner_id)
-
-  Pair { subject_id, speaker_id, learner_id } = pair
-  holding = terms.everyone(db).filter(id => terms.holds_place(db, speaker_id, id))
-  would_hold = terms.everyone(db).filter(id => would_hold_place(db, pairs, speaker_id, id))
-  if terms.holds_place(db, speaker_id, learner_id) {
-    pigeonhole(holding, id => id, would_hold)
-  } else {
-    pigeonhole(holding + [learner_id], id => id, would_hold)
-  }
-
-  studying = terms.every_subject(db).filter(id => terms.studies(db, id, learner_id))
-  would_study = terms.every_subject(db)
-    .filter(id => terms.studies(db, id, learner_id) or is_suggested(pairs, id, learner_id))
-  prove terms.every_subject(db).has(subject_id) and is_suggested(pairs, subject_id, learner_id)
-  prove would_study.has(subject_id) and not studying.has(subject_id)
-  prove every id in studying { would_study.has(id) }
-  pigeonhole(studying + [subject_id], id => id, would_study)
-}

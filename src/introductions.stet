@@ -1,6 +1,7 @@
 // A coordinator introduces a learner to a speaker, who then decides whether to take them.
 import calls
 import server/backend { Staff, Tx }
+import ./count_proof
 import ./notices
 import ./places
 import ./records { Pair, Pairing }
@@ -63,7 +64,7 @@ pub fn add(edit db: State, edit tx: Tx, pair: Pair) -> Text {
   id = tx.new_id()
   db.pairings.insert(id, Pairing { pair, stage: :waiting, introduced_at: tx.now })
   notices.add(edit tx, id, :waiting)
-  proof terms.takes_one_place(old db, db, pair.speaker_id, pair.learner_id)
-  proof terms.adds_one_subject(old db, db, pair.subject_id, pair.learner_id)
+  proof count_proof.takes_one_place(old db, db, pair.speaker_id, pair.learner_id)
+  proof count_proof.adds_one_subject(old db, db, pair.subject_id, pair.learner_id)
   id
 }

@@ -7,7 +7,6 @@ import ./community {
 }
 import ./main { play }
 import ./people
-import ./suggestions
 
 with scenarios
 

@@ -1,4 +1,5 @@
 // A speaker's places. Each is for one person, however many subjects they take with that speaker.
+import ./count_proof
 import ./state { State }
 import ./terms
 
@@ -25,7 +26,7 @@ pub fn of(db: State, speaker_id: Str) -> Places {
   claim result.learners.size == terms.places_taken(db, speaker_id)
 
   learners = Set.of(holders(db, speaker_id))
-  proof terms.size_is_count(
+  proof count_proof.size_is_count(
     learners,
     terms.everyone(db),
     id => terms.holds_place(db, speaker_id, id),

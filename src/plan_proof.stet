@@ -1,5 +1,6 @@
 // Carries what `matching.assign` claims of plain values over to the State that they came from.
 // None of this runs.
+import ./count_proof
 import ./days { Calendar }
 import ./fairness
 import ./matching { Match, Wish }
@@ -378,7 +379,7 @@ pub proof fn shares_fairly(
   prove every speaker_id, theirs in after {
     theirs.learners.size == fairness.places_taken(db, pairs, speaker_id)
   } by {
-    terms.size_is_count(
+    count_proof.size_is_count(
       theirs.learners,
       terms.everyone(db),
       id => fairness.would_hold_place(db, pairs, speaker_id, id),

@@ -1,4 +1,5 @@
 // How rare a subject is: how few people can still talk about it.
+import ./count_proof
 import ./days { Calendar }
 import ./state { State }
 import ./subject_people { Counted }
@@ -14,8 +15,8 @@ pub fn of(db: State, calendar: Calendar, subject_id: Str) -> Rarity {
 
   Counted { teachers, learners } = subject_people.counted(db, calendar, subject_id)
   proof {
-    terms.size_is_count(teachers, terms.everyone(db), id => is_teacher(db, subject_id, id))
-    terms.size_is_count(
+    count_proof.size_is_count(teachers, terms.everyone(db), id => is_teacher(db, subject_id, id))
+    count_proof.size_is_count(
       learners,
       terms.everyone(db),
       id => is_learner(db, calendar, subject_id, id) and not is_teacher(db, subject_id, id),
@@ -33,7 +34,7 @@ pub fn number(db: State, calendar: Calendar, subject_id: Str) -> Size {
   Counted { teachers, learners } = subject_people.counted(db, calendar, subject_id)
   introduced = subject_people.learners_at(db, subject_id, :waiting)
   people = Set.of(teachers.keys() + learners.keys() + introduced)
-  proof terms.size_is_count(
+  proof count_proof.size_is_count(
     people,
     terms.everyone(db),
     id => terms.is_in_subject(db, calendar, subject_id, id),

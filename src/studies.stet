@@ -1,5 +1,6 @@
 // A learner's subjects. Each counts once toward their limit, however many teachers they have for
 // it.
+import ./count_proof
 import ./state { State }
 import ./terms
 
@@ -20,7 +21,7 @@ pub fn of(db: State, learner_id: Str) -> Studies {
   claim result.subjects.size == terms.subjects_studied(db, learner_id)
 
   subjects = Set.of(open_subjects(db, learner_id))
-  proof terms.size_is_count(
+  proof count_proof.size_is_count(
     subjects,
     terms.every_subject(db),
     id => terms.studies(db, id, learner_id),

@@ -5,6 +5,7 @@ import server/backend { Now, Staff, Tx, User }
 import server/members { Members }
 import ./access
 import ./account { Identity }
+import ./count_proof
 import ./days { Calendar }
 import ./fairness
 import ./introductions
@@ -172,7 +173,7 @@ export mutation follow(_: Staff, edit db: State, edit tx: Tx, pair: Pair) -> Tex
 
   calendar = days.calendar(db, tx.now)
   check_is_being_made(db, calendar, pair)
-  proof fairness.each_fits_alone(db, being_made(db, calendar), pair)
+  proof count_proof.each_fits_alone(db, being_made(db, calendar), pair)
   introductions.add(edit db, edit tx, pair)
 }
 

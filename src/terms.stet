@@ -274,46 +274,3 @@ pub spec fn has_place_for(db: State, speaker_id: Str, id: Str) -> Bool {
   needed = if holds_place(db, speaker_id, id) { 0 } else { 1 }
   places_taken(db, speaker_id) + needed <= capacity(db, speaker_id)
 }
-
-// A Set of just the people who fit is as large as the count of them.
-pub proof fn size_is_count(found: Set<Text>, people: [Text], fits: fn(Text) -> Bool) {
-  require people.all_distinct(id => id)
-  require every id: Text { found.has(id) == (people.has(id) and fits(id)) }
-  claim found.size == people.count(fits)
-
-  pigeonhole(found.keys(), id => id, people.filter(fits))
-  pigeonhole(people.filter(fits), id => id, found.keys())
-}
-
-// If only this learner has joined those who hold a place, then the place that they had was enough.
-pub proof fn takes_one_place(before: State, after: State, speaker_id: Str, learner_id: Text) {
-  require has_place_for(before, speaker_id, learner_id)
-  require every id: Text {
-    if holds_place(after, speaker_id, id) {
-      id == learner_id or holds_place(before, speaker_id, id)
-    }
-  }
-
-  claim places_taken(after, speaker_id) <= capacity(before, speaker_id)
-
-  held = everyone(before).filter(id => holds_place(before, speaker_id, id))
-  holding = everyone(after).filter(id => holds_place(after, speaker_id, id))
-  if holds_place(before, speaker_id, learner_id) {
-    pigeonhole(holding, id => id, held)
-  } else {
-    pigeonhole(holding, id => id, held + [learner_id])
-  }
-}
-
-// If this is the only subject that the learner has gained, they've one more at most.
-pub proof fn adds_one_subject(before: State, after: State, subject_id: Text, id: Str) {
-  require every other: Text {
-    if studies(after, other, id) { other == subject_id or studies(before, other, id) }
-  }
-
-  claim subjects_studied(after, id) <= subjects_studied(before, id) + 1
-
-  had = every_subject(before).filter(other => studies(before, other, id))
-  has = every_subject(after).filter(other => studies(after, other, id))
-  pigeonhole(has, it => it, had + [subject_id])
-}
