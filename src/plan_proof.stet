@@ -12,7 +12,7 @@ import ./terms
 
 // It has its subject's true counts, its own date and its learner's allowance, and just the speakers
 // who may be suggested for it.
-pub spec fn is_true(db: State, calendar: Calendar, wish: Wish) -> Bool {
+pub spec fn agrees_with_state(db: State, calendar: Calendar, wish: Wish) -> Bool {
   opaque
   wish.rarity.teachers == terms.teacher_count(db, wish.subject_id)
     and wish.rarity.learners == terms.learner_count(db, calendar, wish.subject_id)
@@ -29,9 +29,9 @@ pub spec fn is_true(db: State, calendar: Calendar, wish: Wish) -> Bool {
     }
 }
 
-// Each is true, and nobody who may be suggested lacks one.
+// Each agrees with the State, and nobody who may be suggested lacks one.
 pub spec fn are_all_wishes(db: State, calendar: Calendar, wishes: [Wish]) -> Bool {
-  (every wish in wishes { is_true(db, calendar, wish) }) and every pair: Pair {
+  (every wish in wishes { agrees_with_state(db, calendar, wish) }) and every pair: Pair {
     if terms.may_be_suggested(db, pair) {
       any wish in wishes {
         wish.subject_id == pair.subject_id and wish.learner_id == pair.learner_id
@@ -42,7 +42,7 @@ pub spec fn are_all_wishes(db: State, calendar: Calendar, wishes: [Wish]) -> Boo
 
 pub spec fn are_all_lines(db: State, calendar: Calendar, lines: [List<Wish>]) -> Bool {
   (every line in lines {
-    every wish in line { is_true(db, calendar, wish) }
+    every wish in line { agrees_with_state(db, calendar, wish) }
   })
     and every pair: Pair {
       if terms.may_be_suggested(db, pair) {
@@ -87,10 +87,10 @@ pub spec fn pairs_of(matches: [Match]) -> [Pair] {
     .map(found => pair_of(found, found.speaker_id else ""))
 }
 
-// They're what `matching.assign` makes of all the true wishes.
-pub spec fn are_true(db: State, calendar: Calendar, matches: [Match]) -> Bool {
+// No wish is served twice, each agrees with the State, and each speaker is one whom it allows.
+pub spec fn are_distinct_and_eligible(db: State, calendar: Calendar, matches: [Match]) -> Bool {
   matching_terms.are_distinct(matches) and every found in matches {
-    is_true(db, calendar, found.wish)
+    agrees_with_state(db, calendar, found.wish)
       and if found.speaker_id is some(id) { found.wish.speaker_ids.has(id) }
   }
 }
@@ -111,7 +111,7 @@ spec fn source(matches: [Match], at: Int) -> Int {
 // The matcher adds one for each suggestion, which is right since each is someone new to the
 // subject.
 proof fn counts_each_once(db: State, calendar: Calendar, earlier: [Match], wish: Wish) {
-  require are_true(db, calendar, earlier), is_true(db, calendar, wish)
+  require are_distinct_and_eligible(db, calendar, earlier), agrees_with_state(db, calendar, wish)
   claim matching_terms.rank_after(earlier, wish)
     == fairness.rank(db, calendar, pairs_of(earlier), wish.subject_id, wish.learner_id)
 
@@ -138,7 +138,7 @@ proof fn counts_each_once(db: State, calendar: Calendar, earlier: [Match], wish:
 
 // It adds one for the learner too, which is right since each is a new subject for them.
 proof fn counts_each_subject_once(db: State, calendar: Calendar, earlier: [Match], id: Text) {
-  require are_true(db, calendar, earlier)
+  require are_distinct_and_eligible(db, calendar, earlier)
   claim fairness.subjects_studied(db, pairs_of(earlier), id)
     == terms.subjects_studied(db, id) + matching_terms.suggested_to(earlier, id)
 
@@ -166,7 +166,7 @@ pub spec fn are_within_limits(matches: [Match]) -> Bool {
 
 // A learner who has reached their limit stays there.
 proof fn stays_at_limit(db: State, calendar: Calendar, matches: [Match], at: Int, end: Int) {
-  require are_true(db, calendar, matches), are_within_limits(matches)
+  require are_distinct_and_eligible(db, calendar, matches), are_within_limits(matches)
   require 0 <= at < end <= matches.size, matches[at].is_at_limit
   claim fairness.is_at_limit(db, pairs_of(matches[..end]), matches[at].wish.learner_id)
   claim matching_terms.suggested_to(matches[..end], matches[at].wish.learner_id)
@@ -177,7 +177,7 @@ proof fn stays_at_limit(db: State, calendar: Calendar, matches: [Match], at: Int
 
 // So nobody is suggested more subjects than their allowance.
 proof fn stays_within(db: State, calendar: Calendar, matches: [Match], id: Text) {
-  require are_true(db, calendar, matches), are_within_limits(matches)
+  require are_distinct_and_eligible(db, calendar, matches), are_within_limits(matches)
   decreases matches.size
   claim matching_terms.suggested_to(matches, id) <= max(0, allowance(db, id))
 
@@ -185,7 +185,7 @@ proof fn stays_within(db: State, calendar: Calendar, matches: [Match], id: Text)
 }
 
 pub proof fn keeps_limits(db: State, calendar: Calendar, matches: [Match]) {
-  require are_true(db, calendar, matches), are_within_limits(matches)
+  require are_distinct_and_eligible(db, calendar, matches), are_within_limits(matches)
   claim fairness.fit_the_limits(db, pairs_of(matches))
 
   pairs = pairs_of(matches)
@@ -198,7 +198,7 @@ pub proof fn keeps_limits(db: State, calendar: Calendar, matches: [Match]) {
 }
 
 // The pair at `at` comes ahead of the wish of any later match.
-proof fn comes_first(
+proof fn outranks_later_wish(
   db: State,
   calendar: Calendar,
   matches: [Match],
@@ -206,7 +206,7 @@ proof fn comes_first(
   later: Int,
   other: Pair,
 ) {
-  require are_true(db, calendar, matches), matching_terms.are_in_order(matches)
+  require are_distinct_and_eligible(db, calendar, matches), matching_terms.are_in_order(matches)
   require 0 <= at < pairs_of(matches).size, source(matches, at) < later < matches.size
   require other == pair_of(matches[later], other.speaker_id)
   claim fairness.comes_first(db, calendar, pairs_of(matches), at, other)
@@ -217,7 +217,7 @@ proof fn comes_first(
 }
 
 pub proof fn keeps_order(db: State, calendar: Calendar, matches: [Match]) {
-  require are_true(db, calendar, matches), matching_terms.are_in_order(matches)
+  require are_distinct_and_eligible(db, calendar, matches), matching_terms.are_in_order(matches)
   claim fairness.are_rarest_first(db, calendar, pairs_of(matches))
 
   pairs = pairs_of(matches)
@@ -225,7 +225,7 @@ pub proof fn keeps_order(db: State, calendar: Calendar, matches: [Match]) {
     every i in 0..j { fairness.comes_first(db, calendar, pairs, i, pairs[j]) }
   } by {
     prove source(matches, i) < source(matches, j)
-    comes_first(db, calendar, matches, i, source(matches, j), pairs[j])
+    outranks_later_wish(db, calendar, matches, i, source(matches, j), pairs[j])
   }
 }
 
@@ -237,7 +237,7 @@ proof fn spares_at(
   before: Map<Text, Places>,
   at: Int,
 ) {
-  require are_all_places(db, before), are_true(db, calendar, matches)
+  require are_all_places(db, before), are_distinct_and_eligible(db, calendar, matches)
   require 0 <= at < pairs_of(matches).size, fairness.takes_free_place(db, pairs_of(matches), at)
   require matching_terms.spares_places(
     before,
@@ -268,7 +268,7 @@ proof fn spares_at(
   }
 
   found = matches[source(matches, at)]
-  prove is_true(db, calendar, found.wish) and before.has(pairs[at].speaker_id)
+  prove agrees_with_state(db, calendar, found.wish) and before.has(pairs[at].speaker_id)
   prove not matching_terms.would_hold(before, earlier, pairs[at].speaker_id, found.wish.learner_id)
   prove every speaker_id: Text {
     if terms.may_be_suggested(db, Pair { ..pairs[at], speaker_id }) {
@@ -283,14 +283,15 @@ proof fn spares_at(
   }
 }
 
-pub proof fn spares_places(
+// A free place goes to the rarest subject that wants it, and only to a learner who needs one.
+pub proof fn gives_free_places_rightly(
   db: State,
   calendar: Calendar,
   matches: [Match],
   before: Map<Text, Places>,
 ) {
   require are_all_places(db, before),
-    are_true(db, calendar, matches),
+    are_distinct_and_eligible(db, calendar, matches),
     matching_terms.are_in_order(matches)
   require are_all_wishes(db, calendar, matches.map(found => found.wish))
   require are_within_limits(matches)
@@ -327,7 +328,7 @@ pub proof fn spares_places(
     if unmet < source(matches, at) {
       stays_at_limit(db, calendar, matches, unmet, source(matches, at))
     } else {
-      comes_first(db, calendar, matches, at, unmet, missed)
+      outranks_later_wish(db, calendar, matches, at, unmet, missed)
     }
   }
 }
@@ -354,7 +355,7 @@ pub proof fn shares_fairly(
 ) {
   require are_all_places(db, before)
   require are_all_wishes(db, calendar, matches.map(found => found.wish))
-  require are_true(db, calendar, matches),
+  require are_distinct_and_eligible(db, calendar, matches),
     matching_terms.are_in_order(matches),
     are_within_limits(matches)
   require matching_terms.are_filled_by(matches, before, after)
@@ -366,7 +367,7 @@ pub proof fn shares_fairly(
   claim fairness.give_limits_to_the_rarest(db, calendar, pairs_of(matches))
 
   pairs = pairs_of(matches)
-  prove every found in matches { is_true(db, calendar, found.wish) }
+  prove every found in matches { agrees_with_state(db, calendar, found.wish) }
   prove every pair in pairs { terms.may_be_suggested(db, pair) }
 
   // The matcher ends with the places as they'd be if all the pairs were introduced.
@@ -421,7 +422,7 @@ pub proof fn shares_fairly(
     if unmet < source(matches, at) {
       stays_at_limit(db, calendar, matches, unmet, source(matches, at))
     } else {
-      comes_first(db, calendar, matches, at, unmet, missed)
+      outranks_later_wish(db, calendar, matches, at, unmet, missed)
     }
   }
 }

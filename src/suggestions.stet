@@ -41,30 +41,20 @@ pub data Board {
   set_aside: List<SetAside>,
 }
 
-// A query that takes the State can't read the accounts.
+// The board shows email addresses, which are kept with the accounts and not in the State. A query
+// with a `db: State` parameter isn't allowed to read those, so this one gets both from `database`.
 export query board(staff: Staff, now: Now) -> Board {
   db = database.state()
   board_of(db, days.calendar(db, now), database.members(), User.of_staff(staff))
 }
 
 fn board_of(db: State, calendar: Calendar, accounts: Members, user: User) -> Board {
-  // A subject is only suggested for a speaker who is offering it, and so never once it's withdrawn.
-  claim if succeeds {
-    every suggestion in result.suggestions {
-      db.offers.row((suggestion.pair.subject_id, suggestion.pair.speaker_id)) == :open
-    }
-  }
-
-  // Nor is anyone suggested who has left or died.
-  claim if succeeds {
-    every suggestion in result.suggestions {
-      db.departures.row(suggestion.pair.speaker_id) is none
-        and db.departures.row(suggestion.pair.learner_id) is none
-    }
-  }
-
   claim succeeds and identical(pairs_on(result), being_made(db, calendar))
+
+  // Among other things, this rules out a subject that its speaker has withdrawn or paused, and
+  // anyone who has left or died.
   claim succeeds and every pair in pairs_on(result) { terms.may_be_suggested(db, pair) }
+
   claim succeeds and fairness.are_rarest_first(db, calendar, pairs_on(result))
   claim succeeds and fairness.fit_the_places(db, pairs_on(result))
   claim succeeds and fairness.fit_the_limits(db, pairs_on(result))

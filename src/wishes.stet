@@ -4,7 +4,9 @@ import ./fairness
 import ./introductions
 import ./matching { Match, Wish }
 import ./places { Places }
-import ./plan_proof { are_all_allowances, are_all_lines, are_all_places, is_true, pairs_of }
+import ./plan_proof {
+  agrees_with_state, are_all_allowances, are_all_lines, are_all_places, pairs_of,
+}
 import ./queue_proof { are_lines, is_line }
 import ./rarity
 import ./records { Pair }
@@ -17,7 +19,7 @@ import ./terms
 // one.
 pub fn plan(db: State, calendar: Calendar) -> List<Match> {
   spec pairs = pairs_of(result)
-  claim every found in result { is_true(db, calendar, found.wish) }
+  claim every found in result { agrees_with_state(db, calendar, found.wish) }
   claim every pair in pairs { terms.may_be_suggested(db, pair) }
   claim fairness.are_rarest_first(db, calendar, pairs)
   claim fairness.fit_the_places(db, pairs)
@@ -32,10 +34,10 @@ pub fn plan(db: State, calendar: Calendar) -> List<Match> {
   lines = all_lines(db, calendar)
   matches = matching.assign(lines, edit free)
   proof {
-    prove plan_proof.are_true(db, calendar, matches)
+    prove plan_proof.are_distinct_and_eligible(db, calendar, matches)
     prove plan_proof.are_all_wishes(db, calendar, matches.map(found => found.wish))
     plan_proof.keeps_order(db, calendar, matches)
-    plan_proof.spares_places(db, calendar, matches, before)
+    plan_proof.gives_free_places_rightly(db, calendar, matches, before)
     plan_proof.shares_fairly(db, calendar, matches, before, free)
     plan_proof.keeps_limits(db, calendar, matches)
   }
@@ -87,7 +89,7 @@ fn for_subject(
   proved require are_all_allowances(db, allowances)
   claim is_line(result)
   claim every wish in result {
-    wish.subject_id == subject_id and is_true(db, calendar, wish)
+    wish.subject_id == subject_id and agrees_with_state(db, calendar, wish)
   }
 
   claim every pair: Pair {
