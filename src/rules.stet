@@ -1,4 +1,5 @@
 // The tests behind `State.rules`. Each compares the State before a change with the State after it.
+// They're in the same groups as the rules in state.stet.
 import ../share/stages { Stage }
 import ./days
 import ./naming
@@ -8,7 +9,9 @@ import ./state { State }
 import ./studies
 import ./terms
 
-pub fn new_names_are_fit_for_mail(before: State, after: State) -> Bool {
+// ## Members
+
+pub fn new_member_names_are_fit_for_mail(before: State, after: State) -> Bool {
   after.names.all_changes(before.names, (_, was, now) => {
     name = now else return true
     was == now or naming.is_fit_for_mail(name)
@@ -21,6 +24,8 @@ pub fn waiting_learners_keep_names(before: State, after: State) -> Bool {
     was is none or now is none or was == now or not before.awaits_answer(id)
   })
 }
+
+// ## Languages and subjects
 
 // All that a member can do about fluency is to claim it for themselves.
 pub fn only_claims_fluency(before: State, after: State, user_id: Str) -> Bool {
@@ -43,19 +48,20 @@ pub fn subjects_are_within_limit(before: State, after: State) -> Bool {
   )
 }
 
-pub fn new_names_are_free(before: State, after: State) -> Bool {
-  languages_differ = after.languages.all_new_values(
+pub fn new_language_names_are_free(before: State, after: State) -> Bool {
+  after.languages.all_new_values(
     before.languages,
     language => naming.key(language.name),
     name => after.languages.count_by(it => it.name, name) == 1,
   )
+}
 
-  languages_differ
-    and after.subjects.all_new_values(
-      before.subjects,
-      subject => (subject.language_id, naming.key(subject.title)),
-      name => after.subjects.count_by(it => it.title, name) == 1,
-    )
+pub fn new_subject_titles_are_free(before: State, after: State) -> Bool {
+  after.subjects.all_new_values(
+    before.subjects,
+    subject => (subject.language_id, naming.key(subject.title)),
+    name => after.subjects.count_by(it => it.title, name) == 1,
+  )
 }
 
 // Otherwise a withdrawal could be undone by adding the subject afresh, or someone could be left
@@ -81,6 +87,8 @@ pub fn former_titles_stay(before: State, after: State) -> Bool {
   })
 }
 
+// ## Choices
+
 // The one exception is that declaring a learner ready gives them the subject, paused.
 pub fn offers_are_own(before: State, after: State, user_id: Str) -> Bool {
   after.offers.all_changes(before.offers, (key, was, now) => {
@@ -97,6 +105,39 @@ pub fn offers_are_own(before: State, after: State, user_id: Str) -> Bool {
 fn has_become_ready(before: State, after: State, pair: Pair) -> Bool {
   before.pairings.find(it => it.open, pair.key()) is some((id, _))
     and after.pairings.get(id)?.stage == :ready
+}
+
+// ## Pairings
+
+pub fn is_wanted(db: State, pair: Pair) -> Bool {
+  db.offers.get((pair.subject_id, pair.speaker_id)) == :open
+    and db.interests.has((pair.subject_id, pair.learner_id))
+    and pair.speaker_id != pair.learner_id
+    and db.is_present(pair.speaker_id)
+    and db.is_present(pair.learner_id)
+}
+
+// An offer that's paused or withdrawn counts too.
+pub fn is_new_to_learner(db: State, pair: Pair) -> Bool {
+  not db.offers.has((pair.subject_id, pair.learner_id))
+}
+
+pub fn is_within_capacity(db: State, speaker_id: Str) -> Bool {
+  claim result == (terms.places_taken(db, speaker_id) <= terms.capacity(db, speaker_id))
+
+  places.of(db, speaker_id).learners.size <= db.capacity_of(speaker_id)
+}
+
+// A second teacher for a subject that they already have is allowed, even past the limit.
+pub fn is_within_study_limit(before: State, after: State, pair: Pair) -> Bool {
+  claim result
+    == (terms.studies(before, pair.subject_id, pair.learner_id)
+      or terms.subjects_studied(after, pair.learner_id)
+        <= terms.study_limit(after, pair.learner_id))
+
+  theirs = studies.of(after, pair.learner_id)
+  theirs.subjects.size <= theirs.limit
+    or studies.of(before, pair.learner_id).subjects.has(pair.subject_id)
 }
 
 // These stages are the speaker's word, so nobody else can put a pairing in one.
@@ -160,36 +201,7 @@ pub fn ties_are_cut_whole(before: State, after: State, user_id: Str) -> Bool {
   })
 }
 
-pub fn is_wanted(db: State, pair: Pair) -> Bool {
-  db.offers.get((pair.subject_id, pair.speaker_id)) == :open
-    and db.interests.has((pair.subject_id, pair.learner_id))
-    and pair.speaker_id != pair.learner_id
-    and db.is_present(pair.speaker_id)
-    and db.is_present(pair.learner_id)
-}
-
-// An offer that's paused or withdrawn counts too.
-pub fn is_new_to_learner(db: State, pair: Pair) -> Bool {
-  not db.offers.has((pair.subject_id, pair.learner_id))
-}
-
-pub fn is_within_capacity(db: State, speaker_id: Str) -> Bool {
-  claim result == (terms.places_taken(db, speaker_id) <= terms.capacity(db, speaker_id))
-
-  places.of(db, speaker_id).learners.size <= db.capacity_of(speaker_id)
-}
-
-// A second teacher for a subject that they already have is allowed, even past the limit.
-pub fn is_within_study_limit(before: State, after: State, pair: Pair) -> Bool {
-  claim result
-    == (terms.studies(before, pair.subject_id, pair.learner_id)
-      or terms.subjects_studied(after, pair.learner_id)
-        <= terms.study_limit(after, pair.learner_id))
-
-  theirs = studies.of(after, pair.learner_id)
-  theirs.subjects.size <= theirs.limit
-    or studies.of(before, pair.learner_id).subjects.has(pair.subject_id)
-}
+// ## Notes
 
 pub fn notes_are_own(before: State, after: State, user_id: Str) -> Bool {
   after.notes.all_changes(before.notes, (key, was, now) => {
@@ -216,6 +228,8 @@ pub fn notes_are_within_limit(before: State, after: State) -> Bool {
   })
 }
 
+// ## Lessons
+
 pub fn lessons_are_own(before: State, after: State, user_id: Str) -> Bool {
   after.lessons.all_changes(before.lessons, (key, _, _) => {
     before.pairings.get(key.0) is some(pairing)
@@ -233,6 +247,8 @@ pub fn lessons_are_on_free_days(before: State, after: State, changed_at: Moment)
       and calendar.day_of(accepted_at) <= key.1 <= calendar.today
   })
 }
+
+// ## Invariants
 
 pub fn withdrawals_end_pairings(before: State, after: State) -> Bool {
   after.offers.all_changes(before.offers, (key, _, now) => {

@@ -152,32 +152,32 @@ pub State is saved_state.Stored {
   // This runs after every change, whichever mutation, job or sign-up made it. If a rule is broken,
   // nothing is saved. Each `proved require` shows that no mutation can break the rule above it.
   fn rules(before: State, after: State, edit tx: saved_state.Tx) {
-    // A new table won't compile until it's listed here.
+    // A new table won't compile until it's listed here. Give it a rule in one of the groups below.
     State {
-      names,
-      profiles,
-      departures,
-      languages,
-      speakers,
+      names: _,
+      profiles: _,
+      departures: _,
+      languages: _,
+      speakers: _,
       subjects: _,
       merges,
-      offers,
-      capacities,
-      interests,
-      study_limits,
-      pairings,
-      set_aside,
+      offers: _,
+      capacities: _,
+      interests: _,
+      study_limits: _,
+      pairings: _,
+      set_aside: _,
       notes: _,
       lessons: _,
-      told,
-      time_zone,
-      lessons_began_at,
+      told: _,
+      time_zone: _,
+      lessons_began_at: _,
     } = after
 
     is_coordinator = tx.role >= Role.coordinator.rank()
 
-    // A merge moves other people's rows, which the rules after these two forbid. So it has its own,
-    // which say everything that it changes.
+    // A merge moves other people's rows, which the groups below forbid. So it has its own two
+    // rules, which say everything that it changes.
     is_merge = not merges.all_changes(before.merges, (_, _, _) => false)
     if is_merge {
       kept_mergers = tx.keeps_rule("only a coordinator merges subjects", is_coordinator)
@@ -191,243 +191,13 @@ pub State is saved_state.Stored {
       return
     }
 
-    kept_calendar = tx.keeps_rule(
-      "no member changes the archive's calendar",
-      tx.user_id == ""
-        or (time_zone == before.time_zone and lessons_began_at == before.lessons_began_at),
-    )
-    proved require kept_calendar
-
-    kept_beginning = tx.keeps_rule(
-      "the time at which lessons began is only set once",
-      before.lessons_began_at is none or lessons_began_at == before.lessons_began_at,
-    )
-    proved require kept_beginning
-
-    only_own_name = names.all_changes(before.names, (member_id, _, _) => member_id == tx.user_id)
-    tx.guard_rule("only a coordinator sets someone else's name", only_own_name or is_coordinator)
-
-    kept_names = tx.keeps_rule(
-      "no new or changed name has a line break or a link",
-      rules.new_names_are_fit_for_mail(before, after),
-    )
-    proved require kept_names
-
-    kept_introduced_names = tx.keeps_rule(
-      "a learner keeps their name until their introduction is answered",
-      rules.waiting_learners_keep_names(before, after),
-    )
-    proved require kept_introduced_names
-
-    kept_profiles = tx.keeps_rule(
-      "only you change your profile",
-      profiles.all_changes(before.profiles, (member_id, _, _) => member_id == tx.user_id),
-    )
-    proved require kept_profiles
-
-    kept_departures = tx.keeps_rule(
-      "only a coordinator records that someone has left or died",
-      departures.all_changes(before.departures, (_, _, _) => is_coordinator),
-    )
-    proved require kept_departures
-
-    kept_languages = tx.keeps_rule(
-      "only a coordinator changes the languages",
-      languages.all_changes(before.languages, (_, _, _) => is_coordinator),
-    )
-    proved require kept_languages
-
-    kept_fluency = tx.keeps_rule(
-      "only a coordinator says who is fluent",
-      is_coordinator or rules.only_claims_fluency(before, after, tx.user_id),
-    )
-    proved require kept_fluency
-
-    kept_speakers = tx.keeps_rule(
-      "nobody who has left or died is confirmed as a speaker",
-      speakers.all_changes(before.speakers, (key, _, now) => {
-        now != :confirmed or after.is_present(key.0)
-      }),
-    )
-    proved require kept_speakers
-
-    kept_subjects = tx.keeps_rule(
-      "only a coordinator edits a subject, though a speaker may add one",
-      is_coordinator or rules.only_adds_subjects_as_speaker(before, after, tx.user_id),
-    )
-    proved require kept_subjects
-
-    tx.guard_rule(
-      "a speaker doesn't take a language past its limit on subjects",
-      is_coordinator or rules.subjects_are_within_limit(before, after),
-    )
-
-    tx.guard_rule(
-      "no language, or subject in one language, is given another's name",
-      rules.new_names_are_free(before, after),
-    )
-
-    kept_offered = tx.keeps_rule(
-      "a subject that anyone has offered stays, in its own language",
-      rules.offered_subjects_stay(before, after),
-    )
-    proved require kept_offered
-
-    // The rule above, and the one on who may be a learner, both go by these rows.
-    kept_history = tx.keeps_rule(
-      "an offer is paused or withdrawn, and never removed",
-      offers.all_changes(before.offers, (_, _, now) => now is not none),
-    )
-    proved require kept_history
-
-    kept_withdrawals = tx.keeps_rule(
-      "a withdrawn subject stays withdrawn",
-      offers.all_old_rows(before.offers, offer => offer != :withdrawn),
-    )
-    proved require kept_withdrawals
-
-    tx.guard_rule(
-      "a subject that anyone has withdrawn keeps its names from other subjects",
-      rules.withdrawn_subjects_keep_names(before, after),
-    )
-
-    kept_former_titles = tx.keeps_rule(
-      "a subject never gives up a name that it keeps from the others",
-      rules.former_titles_stay(before, after),
-    )
-    proved require kept_former_titles
-
-    kept_offers = tx.keeps_rule(
-      "only you choose what you teach, from the subjects that you're trusted with",
-      rules.offers_are_own(before, after, tx.user_id),
-    )
-    proved require kept_offers
-
-    kept_capacities = tx.keeps_rule(
-      "only you say how many learners you can take",
-      capacities.all_changes(before.capacities, (teacher_id, _, _) => teacher_id == tx.user_id),
-    )
-    proved require kept_capacities
-
-    kept_interests = tx.keeps_rule(
-      "only you tick your interests",
-      interests.all_changes(before.interests, (key, _, _) => key.1 == tx.user_id),
-    )
-    proved require kept_interests
-
-    kept_study_limits = tx.keeps_rule(
-      "only you say how many subjects you can study at once",
-      study_limits.all_changes(before.study_limits, (learner_id, _, _) => learner_id == tx.user_id),
-    )
-    proved require kept_study_limits
-
-    kept_set_aside = tx.keeps_rule(
-      "only a coordinator sets a suggestion aside",
-      set_aside.all_changes(before.set_aside, (_, _, _) => is_coordinator),
-    )
-    proved require kept_set_aside
-
-    kept_introductions = tx.keeps_rule(
-      "only a coordinator introduces a pair, and only if both have asked for it",
-      pairings.all_new_values(
-        before.pairings,
-        pairing => pairing.pair,
-        pair => is_coordinator and rules.is_wanted(after, pair),
-      ),
-    )
-    proved require kept_introductions
-
-    kept_learners = tx.keeps_rule(
-      "someone who teaches a subject, or once did, isn't introduced as its learner",
-      pairings.all_new_values(
-        before.pairings,
-        pairing => pairing.pair,
-        pair => rules.is_new_to_learner(after, pair),
-      ),
-    )
-    proved require kept_learners
-
-    kept_decisions = tx.keeps_rule(
-      "only the speaker accepts a learner, declines them or declares them ready",
-      rules.only_speakers_decide(before, after, tx.user_id),
-    )
-    proved require kept_decisions
-
-    kept_endings = tx.keeps_rule(
-      "a pairing is only ended by whoever its last stage names, and for that reason",
-      rules.endings_are_true(before, after, tx.user_id, is_coordinator),
-    )
-    proved require kept_endings
-
-    kept_order = tx.keeps_rule(
-      "a learner is accepted before they're ready, and a pairing that's over stays over",
-      rules.stages_are_in_order(before, after),
-    )
-    proved require kept_order
-
-    kept_ties = tx.keeps_rule(
-      "only one of a pair cuts their ties, and that leaves nothing open or shared between them",
-      rules.ties_are_cut_whole(before, after, tx.user_id),
-    )
-    proved require kept_ties
-
-    kept_notes = tx.keeps_rule(
-      "only a pair write in their notebook, and each changes only their own notes",
-      rules.notes_are_own(before, after, tx.user_id),
-    )
-    proved require kept_notes
-
-    kept_notebooks = tx.keeps_rule(
-      "a note is only written once the speaker has accepted, and not after an early end or cut ties",
-      rules.notes_follow_acceptance(before, after),
-    )
-    proved require kept_notebooks
-
-    kept_note_limit = tx.keeps_rule(
-      "nobody goes past their limit on notes in a notebook",
-      rules.notes_are_within_limit(before, after),
-    )
-    proved require kept_note_limit
-
-    kept_lessons = tx.keeps_rule(
-      "only the two in a pairing change its lessons, and only while it's learning",
-      rules.lessons_are_own(before, after, tx.user_id),
-    )
-    proved require kept_lessons
-
-    kept_lesson_days = tx.keeps_rule(
-      "a lesson is on a day from the acceptance to today, and doesn't replace another",
-      rules.lessons_are_on_free_days(before, after, tx.now),
-    )
-    proved require kept_lesson_days
-
-    kept_told = tx.keeps_rule(
-      "only a coordinator says that they've told of a death or a leaving, and that's never undone",
-      told.all_changes(before.told, (id, was, _) => {
-        is_coordinator and was is none and pairings.get(id)?.stage == :departed
-      }),
-    )
-    proved require kept_told
-
-    kept_places = tx.keeps_rule(
-      "nobody is introduced to a speaker who has no place for them",
-      pairings.all_new_values(
-        before.pairings,
-        pairing => pairing.pair,
-        pair => rules.is_within_capacity(after, pair.speaker_id),
-      ),
-    )
-    proved require kept_places
-
-    kept_studies = tx.keeps_rule(
-      "no introduction takes a learner past their limit",
-      pairings.all_new_values(
-        before.pairings,
-        pairing => pairing.pair,
-        pair => rules.is_within_study_limit(before, after, pair),
-      ),
-    )
-    proved require kept_studies
+    guard_calendar(before, after, edit tx)
+    guard_members(before, after, edit tx, is_coordinator)
+    guard_languages_and_subjects(before, after, edit tx, is_coordinator)
+    guard_choices(before, after, edit tx)
+    guard_pairings(before, after, edit tx, is_coordinator)
+    guard_notes(before, after, edit tx)
+    guard_lessons(before, after, edit tx)
   }
 
   // These are about how the rows agree. A new release also tests them on the rows that it finds.
@@ -457,4 +227,272 @@ pub State is saved_state.Stored {
       after.is_valid()
     }
   }
+}
+
+// ## The rules for every change but a merge
+
+fn guard_calendar(before: State, after: State, edit tx: saved_state.Tx) {
+  kept_calendar = tx.keeps_rule(
+    "no member changes the archive's calendar",
+    tx.user_id == ""
+      or (after.time_zone == before.time_zone
+        and after.lessons_began_at == before.lessons_began_at),
+  )
+  proved require kept_calendar
+
+  kept_beginning = tx.keeps_rule(
+    "the time at which lessons began is only set once",
+    before.lessons_began_at is none or after.lessons_began_at == before.lessons_began_at,
+  )
+  proved require kept_beginning
+}
+
+fn guard_members(before: State, after: State, edit tx: saved_state.Tx, is_coordinator: Bool) {
+  only_own_name =
+    after.names.all_changes(before.names, (member_id, _, _) => member_id == tx.user_id)
+  tx.guard_rule("only a coordinator sets someone else's name", only_own_name or is_coordinator)
+
+  kept_names = tx.keeps_rule(
+    "no new or changed name has a line break or a link",
+    rules.new_member_names_are_fit_for_mail(before, after),
+  )
+  proved require kept_names
+
+  kept_introduced_names = tx.keeps_rule(
+    "a learner keeps their name until their introduction is answered",
+    rules.waiting_learners_keep_names(before, after),
+  )
+  proved require kept_introduced_names
+
+  kept_profiles = tx.keeps_rule(
+    "only you change your profile",
+    after.profiles.all_changes(before.profiles, (member_id, _, _) => member_id == tx.user_id),
+  )
+  proved require kept_profiles
+
+  kept_departures = tx.keeps_rule(
+    "only a coordinator records that someone has left or died",
+    after.departures.all_changes(before.departures, (_, _, _) => is_coordinator),
+  )
+  proved require kept_departures
+}
+
+fn guard_languages_and_subjects(
+  before: State,
+  after: State,
+  edit tx: saved_state.Tx,
+  is_coordinator: Bool,
+) {
+  kept_languages = tx.keeps_rule(
+    "only a coordinator changes the languages",
+    after.languages.all_changes(before.languages, (_, _, _) => is_coordinator),
+  )
+  proved require kept_languages
+
+  kept_fluency = tx.keeps_rule(
+    "only a coordinator says who is fluent",
+    is_coordinator or rules.only_claims_fluency(before, after, tx.user_id),
+  )
+  proved require kept_fluency
+
+  kept_speakers = tx.keeps_rule(
+    "nobody who has left or died is confirmed as a speaker",
+    after.speakers.all_changes(before.speakers, (key, _, now) => {
+      now != :confirmed or after.is_present(key.0)
+    }),
+  )
+  proved require kept_speakers
+
+  kept_subjects = tx.keeps_rule(
+    "only a coordinator edits a subject, though a speaker may add one",
+    is_coordinator or rules.only_adds_subjects_as_speaker(before, after, tx.user_id),
+  )
+  proved require kept_subjects
+
+  tx.guard_rule(
+    "a speaker doesn't take a language past its limit on subjects",
+    is_coordinator or rules.subjects_are_within_limit(before, after),
+  )
+
+  tx.guard_rule(
+    "no language, or subject in one language, is given another's name",
+    rules.new_language_names_are_free(before, after)
+      and rules.new_subject_titles_are_free(before, after),
+  )
+
+  kept_offered = tx.keeps_rule(
+    "a subject that anyone has offered stays, in its own language",
+    rules.offered_subjects_stay(before, after),
+  )
+  proved require kept_offered
+
+  tx.guard_rule(
+    "a subject that anyone has withdrawn keeps its names from other subjects",
+    rules.withdrawn_subjects_keep_names(before, after),
+  )
+
+  kept_former_titles = tx.keeps_rule(
+    "a subject never gives up a name that it keeps from the others",
+    rules.former_titles_stay(before, after),
+  )
+  proved require kept_former_titles
+}
+
+// What each person teaches and would like to learn, and how much of it.
+fn guard_choices(before: State, after: State, edit tx: saved_state.Tx) {
+  // The rules on which subjects have to stay, and on who may be a learner, both go by these rows.
+  kept_history = tx.keeps_rule(
+    "an offer is paused or withdrawn, and never removed",
+    after.offers.all_changes(before.offers, (_, _, now) => now is not none),
+  )
+  proved require kept_history
+
+  kept_withdrawals = tx.keeps_rule(
+    "a withdrawn subject stays withdrawn",
+    after.offers.all_old_rows(before.offers, offer => offer != :withdrawn),
+  )
+  proved require kept_withdrawals
+
+  kept_offers = tx.keeps_rule(
+    "only you choose what you teach, from the subjects that you're trusted with",
+    rules.offers_are_own(before, after, tx.user_id),
+  )
+  proved require kept_offers
+
+  kept_capacities = tx.keeps_rule(
+    "only you say how many learners you can take",
+    after.capacities.all_changes(before.capacities, (teacher_id, _, _) => teacher_id == tx.user_id),
+  )
+  proved require kept_capacities
+
+  kept_interests = tx.keeps_rule(
+    "only you tick your interests",
+    after.interests.all_changes(before.interests, (key, _, _) => key.1 == tx.user_id),
+  )
+  proved require kept_interests
+
+  kept_study_limits = tx.keeps_rule(
+    "only you say how many subjects you can study at once",
+    after.study_limits.all_changes(
+      before.study_limits,
+      (learner_id, _, _) => learner_id == tx.user_id,
+    ),
+  )
+  proved require kept_study_limits
+}
+
+// These follow a pairing from its suggestion to its end. That a withdrawal, a leaving or a death
+// does end it is in `State.invariants`.
+fn guard_pairings(before: State, after: State, edit tx: saved_state.Tx, is_coordinator: Bool) {
+  kept_set_aside = tx.keeps_rule(
+    "only a coordinator sets a suggestion aside",
+    after.set_aside.all_changes(before.set_aside, (_, _, _) => is_coordinator),
+  )
+  proved require kept_set_aside
+
+  kept_introductions = tx.keeps_rule(
+    "only a coordinator introduces a pair, and only if both have asked for it",
+    after.pairings.all_new_values(
+      before.pairings,
+      pairing => pairing.pair,
+      pair => is_coordinator and rules.is_wanted(after, pair),
+    ),
+  )
+  proved require kept_introductions
+
+  kept_learners = tx.keeps_rule(
+    "someone who teaches a subject, or once did, isn't introduced as its learner",
+    after.pairings.all_new_values(
+      before.pairings,
+      pairing => pairing.pair,
+      pair => rules.is_new_to_learner(after, pair),
+    ),
+  )
+  proved require kept_learners
+
+  kept_places = tx.keeps_rule(
+    "nobody is introduced to a speaker who has no place for them",
+    after.pairings.all_new_values(
+      before.pairings,
+      pairing => pairing.pair,
+      pair => rules.is_within_capacity(after, pair.speaker_id),
+    ),
+  )
+  proved require kept_places
+
+  kept_studies = tx.keeps_rule(
+    "no introduction takes a learner past their limit",
+    after.pairings.all_new_values(
+      before.pairings,
+      pairing => pairing.pair,
+      pair => rules.is_within_study_limit(before, after, pair),
+    ),
+  )
+  proved require kept_studies
+
+  kept_decisions = tx.keeps_rule(
+    "only the speaker accepts a learner, declines them or declares them ready",
+    rules.only_speakers_decide(before, after, tx.user_id),
+  )
+  proved require kept_decisions
+
+  kept_endings = tx.keeps_rule(
+    "a pairing is only ended by whoever its last stage names, and for that reason",
+    rules.endings_are_true(before, after, tx.user_id, is_coordinator),
+  )
+  proved require kept_endings
+
+  kept_order = tx.keeps_rule(
+    "a learner is accepted before they're ready, and a pairing that's over stays over",
+    rules.stages_are_in_order(before, after),
+  )
+  proved require kept_order
+
+  kept_ties = tx.keeps_rule(
+    "only one of a pair cuts their ties, and that leaves nothing open or shared between them",
+    rules.ties_are_cut_whole(before, after, tx.user_id),
+  )
+  proved require kept_ties
+
+  kept_told = tx.keeps_rule(
+    "only a coordinator says that they've told of a death or a leaving, and that's never undone",
+    after.told.all_changes(before.told, (id, was, _) => {
+      is_coordinator and was is none and after.pairings.get(id)?.stage == :departed
+    }),
+  )
+  proved require kept_told
+}
+
+fn guard_notes(before: State, after: State, edit tx: saved_state.Tx) {
+  kept_notes = tx.keeps_rule(
+    "only a pair write in their notebook, and each changes only their own notes",
+    rules.notes_are_own(before, after, tx.user_id),
+  )
+  proved require kept_notes
+
+  kept_notebooks = tx.keeps_rule(
+    "a note is only written once the speaker has accepted, and not after an early end or cut ties",
+    rules.notes_follow_acceptance(before, after),
+  )
+  proved require kept_notebooks
+
+  kept_note_limit = tx.keeps_rule(
+    "nobody goes past their limit on notes in a notebook",
+    rules.notes_are_within_limit(before, after),
+  )
+  proved require kept_note_limit
+}
+
+fn guard_lessons(before: State, after: State, edit tx: saved_state.Tx) {
+  kept_lessons = tx.keeps_rule(
+    "only the two in a pairing change its lessons, and only while it's learning",
+    rules.lessons_are_own(before, after, tx.user_id),
+  )
+  proved require kept_lessons
+
+  kept_lesson_days = tx.keeps_rule(
+    "a lesson is on a day from the acceptance to today, and doesn't replace another",
+    rules.lessons_are_on_free_days(before, after, tx.now),
+  )
+  proved require kept_lesson_days
 }
