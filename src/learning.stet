@@ -3,7 +3,7 @@ import calls { Edit }
 import server/backend { Now, Tx, User }
 import ./access
 import ./days
-import ./records { StudyLimit }
+import ./records { Capacity, StudyLimit }
 import ./state { State }
 import ./studies
 import ./subjects { Subject }
@@ -52,8 +52,8 @@ export query own_load(user: User, db: State) -> Load {
   Load { limit: db.study_limit_of(user.id), subjects: studies.of(db, user.id).subjects.size }
 }
 
-// Lowering it ends nothing.
-export mutation set_limit(user: User, edit db: State, change: Edit<StudyLimit>) -> StudyLimit {
+// Lowering it ends nothing. It comes as a Capacity, since the page has one form for both.
+export mutation set_limit(user: User, edit db: State, change: Edit<Capacity>) -> Capacity {
   limit = change.over(db.study_limit_of(user.id))
   db.study_limits.put(user.id, limit)
   limit

@@ -67,7 +67,7 @@ pub OfferIndexes is store.Indexes<(Text, Text), Offer> {
 // How many learners a speaker can take at once.
 pub type Capacity = Int where 0 <= it <= 99, "Choose a number from 0 to 99."
 
-// How many subjects a learner can study at once.
+// How many subjects a learner can study at once. One form edits both, so keep their ranges alike.
 pub type StudyLimit = Int where 0 <= it <= 99, "Choose a number from 0 to 99."
 
 pub data Pair { subject_id: Text, speaker_id: Text, learner_id: Text }

@@ -1,11 +1,10 @@
 // A learner's own screen, where they tick what they'd like to learn.
-import editing { Draft }
 import text_search
 import widgets/toasts
 import ../../src/learning { Choice }
 import ../../src/pairings { Pairing }
-import ../../src/records { StudyLimit }
 import ./layout { Empty, Heading }
+import ./limit_form { LimitForm }
 import ./pairing_parts { PairingRow, PastPairings }
 import ./rarity_parts { LevelBadge, Voices }
 import ./shell { Shell }
@@ -21,7 +20,17 @@ view LearnScreen(edit search: Text = "") at "/learn" in Shell {
     about="Tick what you'd like to learn. A coordinator will introduce you when a speaker has a place."
   />
   if not @own.is_empty() { <Teachers own={@own}/> }
-  <LimitForm limit={@load.limit} taken={@load.subjects}/>
+  <LimitForm
+    id="limit"
+    question="How many subjects can you study at once?"
+    limit={@load.limit}
+    on.save={
+      _ = await Server.learning.set_limit(value)
+      toasts.show("Your limit is saved.", kind: :success)
+    }
+  >
+    "You have {@load.subjects.with_noun("subject", "subjects")}, counting any that are waiting or quiet. You can still tick as many as you like."
+  </LimitForm>
   <section class="stack">
     <header>
       <h2>"Your interests"</h2>
@@ -56,29 +65,6 @@ view Teachers(own: List<Pairing>) {
     </ul>
     <PastPairings pairings={own}/>
   </section>
-}
-
-view LimitForm(limit: StudyLimit, taken: Int) {
-  var draft = Draft.of(limit)
-
-  <form
-    class="card places"
-    edits={edit @draft}
-    key={1}
-    on.submit={
-      await Server.learning.set_limit(form)
-      toasts.show("Your limit is saved.", kind: :success)
-    }
-  >
-    <div>
-      <label for="limit">"How many subjects can you study at once?"</label>
-      <p class="muted">
-        "You have {taken.with_noun("subject", "subjects")}, counting any that are waiting or quiet. You can still tick as many as you like."
-      </p>
-    </div>
-    <div><input id="limit" type="number" min="0" value={edit @draft} required/></div>
-    <button>"Save"</button>
-  </form>
 }
 
 fn matches(choice: Choice, search: Str) -> Bool {

@@ -1,36 +1,10 @@
-// What a teacher offers: their places, and their subjects.
+// The subjects that a teacher offers.
 import calls
-import editing { Draft }
 import widgets/dialog
-import widgets/toasts
 import ../../share/direction { isolated }
-import ../../src/records { Capacity }
 import ../../src/teaching { OwnSubject }
 import ./layout { Empty }
 import ./rarity_parts
-
-pub view PlacesForm(capacity: Capacity, taken: Int) {
-  var draft = Draft.of(capacity)
-
-  <form
-    class="card places"
-    edits={edit @draft}
-    key={1}
-    on.submit={
-      await Server.teaching.set_capacity(form)
-      toasts.show("Your places are saved.", kind: :success)
-    }
-  >
-    <div>
-      <label for="capacity">"How many learners can you take at once?"</label>
-      <p class="muted">
-        "You have {taken.with_noun("learner", "learners")}, counting any who are waiting for your answer. Choose 0 for a rest."
-      </p>
-    </div>
-    <div><input id="capacity" type="number" min="0" value={edit @draft} required/></div>
-    <button>"Save"</button>
-  </form>
-}
 
 pub view OfferList(subjects: List<OwnSubject>) {
   live withdrawn =

@@ -1,9 +1,11 @@
 // A teacher's own screen.
+import widgets/toasts
 import ../../src/languages { Language }
 import ../../src/speakers { OwnLanguage }
 import ./layout { Empty, Heading }
 import ./learners { Learners, Requests }
-import ./offers { OfferList, PlacesForm }
+import ./limit_form { LimitForm }
+import ./offers { OfferList }
 import ./shell { Shell }
 import ./subject_forms { AddSubjectButton }
 import ../../src/teaching
@@ -24,7 +26,17 @@ view TeachScreen() at "/teach" in Shell {
   if not @own.subjects.is_empty() or not @spoken.is_empty() {
     <Requests pairings={@taught}/>
     <Learners pairings={@taught}/>
-    <PlacesForm capacity={@own.capacity} taken={@own.places_taken}/>
+    <LimitForm
+      id="capacity"
+      question="How many learners can you take at once?"
+      limit={@own.capacity}
+      on.save={
+        _ = await Server.teaching.set_capacity(value)
+        toasts.show("Your places are saved.", kind: :success)
+      }
+    >
+      "You have {@own.places_taken.with_noun("learner", "learners")}, counting any who are waiting for your answer. Choose 0 for a rest."
+    </LimitForm>
     <section class="stack">
       <header>
         <h2>"Your subjects"</h2>
