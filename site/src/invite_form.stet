@@ -1,23 +1,17 @@
 // The dialog in which a coordinator invites someone by email.
 import icons { Icon }
-import widgets/dialog
 import widgets/toasts
 import ../../src/people
 import ../../src/roles { Role }
-import ./layout { Field }
+import ./layout { DialogButton, Field }
 
 pub view InviteButton(is_admin: Bool) {
   var is_open = false
 
-  <button class="primary" on.click={@is_open = true}>
-    <Icon name={icons.mail}/>"Invite someone"
-  </button>
-  if @is_open {
-    <dialog.Dialog aria-label="Invite a person" on.close={@is_open = false}>
-      <h2>"Invite a person"</h2>
-      <InviteForm is_admin={is_admin} on.close={@is_open = false}/>
-    </dialog.Dialog>
-  }
+  <DialogButton class="primary" heading="Invite a person" is_open={edit @is_open}>
+    view label() { <Icon name={icons.mail}/>"Invite someone" }
+    <InviteForm is_admin={is_admin} on.close={@is_open = false}/>
+  </DialogButton>
 }
 
 view InviteForm(is_admin: Bool, on.close) {

@@ -51,6 +51,25 @@ pub view LongField(label: Str, hint: Str, ...textarea) {
   </div>
 }
 
+// A button, and the dialog that it opens. The form inside closes that by clearing `is_open`. If the
+// button stops being offered, an open dialog stays, with what's been typed in it.
+pub view DialogButton(
+  heading: Str,
+  edit is_open: Bool,
+  is_offered: Bool = true,
+  label: view(),
+  children: view(),
+  ...button,
+) {
+  if is_offered { <button on.click={@is_open = true} ...>label()</button> }
+  if @is_open {
+    <dialog.Dialog aria-label={heading} on.close={@is_open = false}>
+      <h2>{heading}</h2>
+      children()
+    </dialog.Dialog>
+  }
+}
+
 // A screen's title, a sentence about it, and any buttons.
 pub view Heading(title: Str, about: Str, children: view()) {
   <title>{title}</title>

@@ -10,17 +10,15 @@ import widgets/toasts
 import ../../share/direction { isolated }
 import ../../src/merging { Merge }
 import ../../src/subjects { Subject }
+import ./layout { DialogButton }
 
 pub view MergeButton(duplicate: Subject) {
   var is_open = false
 
-  <button on.click={@is_open = true}><Icon name={icons.merge}/>"Merge into…"</button>
-  if @is_open {
-    <dialog.Dialog aria-label="Merge into another subject" on.close={@is_open = false}>
-      <h2>"Merge into another subject"</h2>
-      <MergeForm duplicate={duplicate} on.close={@is_open = false}/>
-    </dialog.Dialog>
-  }
+  <DialogButton heading="Merge into another subject" is_open={edit @is_open}>
+    view label() { <Icon name={icons.merge}/>"Merge into…" }
+    <MergeForm duplicate={duplicate} on.close={@is_open = false}/>
+  </DialogButton>
 }
 
 view MergeForm(duplicate: Subject, on.close) {

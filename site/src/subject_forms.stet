@@ -6,28 +6,27 @@ import widgets/dialog
 import ../../share/direction { isolated }
 import ../../src/languages { Language }
 import ../../src/subjects { Subject, Wording }
-import ./layout { Field, LongField }
+import ./layout { DialogButton, Field, LongField }
 
 // Draws nothing for someone who can't add to any language. `on.add` gets the new subject's id.
 pub view AddSubjectButton(languages: List<Language>, on.add: Text) {
   var is_open = false
 
-  if not languages.is_empty() {
-    <button on.click={@is_open = true}><Icon name={icons.plus}/>"New subject"</button>
-  }
-  if @is_open {
-    <dialog.Dialog aria-label="Add a subject" on.close={@is_open = false}>
-      <h2>"Add a subject"</h2>
-      <AddSubjectForm
-        languages={languages}
-        on.add={
-          @is_open = false
-          on.add(value)
-        }
-        on.close={@is_open = false}
-      />
-    </dialog.Dialog>
-  }
+  <DialogButton
+    heading="Add a subject"
+    is_open={edit @is_open}
+    is_offered={not languages.is_empty()}
+  >
+    view label() { <Icon name={icons.plus}/>"New subject" }
+    <AddSubjectForm
+      languages={languages}
+      on.add={
+        @is_open = false
+        on.add(value)
+      }
+      on.close={@is_open = false}
+    />
+  </DialogButton>
 }
 
 view AddSubjectForm(languages: List<Language>, on.add: Text, on.close) {
@@ -59,13 +58,10 @@ view AddSubjectForm(languages: List<Language>, on.add: Text, on.close) {
 pub view EditSubjectButton(subject: Subject) {
   var is_open = false
 
-  <button on.click={@is_open = true}><Icon name={icons.pencil}/>"Edit"</button>
-  if @is_open {
-    <dialog.Dialog aria-label="Edit this subject" on.close={@is_open = false}>
-      <h2>"Edit this subject"</h2>
-      <EditSubjectForm subject={subject} on.close={@is_open = false}/>
-    </dialog.Dialog>
-  }
+  <DialogButton heading="Edit this subject" is_open={edit @is_open}>
+    view label() { <Icon name={icons.pencil}/>"Edit" }
+    <EditSubjectForm subject={subject} on.close={@is_open = false}/>
+  </DialogButton>
 }
 
 view EditSubjectForm(subject: Subject, on.close) {
