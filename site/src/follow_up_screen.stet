@@ -1,9 +1,11 @@
 // The pairings whose people a coordinator should get in touch with, with the rarest subject first.
 import calls
-import icons { Icon }
 import locale
 import ../../src/follow_up { Entry, News, Person, Reason }
-import ./layout { Empty, Heading, Named }
+import ../../src/pairings { Partner }
+import ../../src/records { Departure }
+import ./layout { Empty, Heading }
+import ./pairing_parts { PersonCard }
 import ./shell { Shell }
 
 view FollowUpScreen() at "/follow-up" in Shell {
@@ -78,16 +80,15 @@ view EntryCard(entry: Entry) {
 }
 
 view Reachable(person: Person, part: Str) {
-  <div class="stack person">
-    <Named name={person.identity.name} email={person.identity.email}>
-      match person.departure {
-        some(:died) => "{part}, who has died"
-        some(:left) => "{part}, who has left"
-        none => "{part}"
-      }
-    </Named>
-    if not person.contact.is_blank() {
-      <p class="prose contact"><Icon name={icons.phone}/>{person.contact}</p>
-    }
-  </div>
+  <PersonCard
+    person={Partner { name: person.identity.name, about: "", contact: person.contact }}
+    email={person.identity.email}
+    part="{part}{departure_clause(person.departure)}"
+  />
+}
+
+table departure_clause(departure: Departure?) -> Str {
+  some(:died) => ", who has died"
+  some(:left) => ", who has left"
+  none        => ""
 }

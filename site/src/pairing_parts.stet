@@ -1,14 +1,15 @@
 // What the screens that show pairings share.
+import icons { Icon }
 import locale
 import widgets/dialog
 import widgets/toasts
 import ../../share/direction { isolated }
 import ../../share/stages { Status, Step }
-import ../../src/pairings { Pairing }
+import ../../src/pairings { Pairing, Partner }
 import ./layout { Named }
 import ../../src/progress
 
-pub view StageBadge(status: Status) {
+pub view StatusBadge(status: Status) {
   <span
     class="badge"
     class.warning={status is :waiting}
@@ -18,6 +19,17 @@ pub view StageBadge(status: Status) {
   >
     {status.label}
   </span>
+}
+
+// One of a pair. Whatever is blank is left out.
+pub view PersonCard(person: Partner, email: Str, part: Str, ...div) {
+  <div class="stack person" ...>
+    <Named name={person.name} email={email}>{part}</Named>
+    if not person.about.is_blank() { <p class="prose" dir="auto">{person.about}</p> }
+    if not person.contact.is_blank() {
+      <p class="prose contact"><Icon name={icons.phone}/>{person.contact}</p>
+    }
+  </div>
 }
 
 pub view Day(at: Moment) {
@@ -41,7 +53,7 @@ pub view PairingRow(pairing: Pairing) {
 
   <li tabindex="-1">
     <Named name={@partner}><bdi>{pairing.subject}</bdi> " · {pairing.language}"</Named>
-    <StageBadge status={pairing.status}/>
+    <StatusBadge status={pairing.status}/>
     <a
       class="button"
       href="/pairings/{pairing.id}"

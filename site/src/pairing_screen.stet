@@ -1,14 +1,13 @@
 // One pairing, for the two people in it and for coordinators.
-import icons { Icon }
 import locale
 import time { Date }
 import ../../share/stages { Status }
 import ../../src/account
-import ../../src/pairings { Addresses, Pairing, Partner }
-import ./layout { Heading, Named }
+import ../../src/pairings { Addresses, Pairing }
+import ./layout { Heading }
 import ./lessons { LessonsSection }
 import ./notebook { NotebookSection }
-import ./pairing_parts { StageBadge, StepButtons }
+import ./pairing_parts { PersonCard, StatusBadge, StepButtons }
 import ./shell { Shell }
 
 view PairingScreen(id: Text) at "/pairings/{id}" in Shell {
@@ -32,7 +31,7 @@ view PairingScreen(id: Text) at "/pairings/{id}" in Shell {
 
 view QuietHint() {
   <p class="alert quiet">
-    <StageBadge status={:quiet}/>
+    <StatusBadge status={:quiet}/>
     <span>
       "No lesson is recorded for the last 60 days, so this pairing doesn't count the learner as learning the subject. It hasn't ended, and still holds its place. If either of the two records a recent lesson, that undoes it."
     </span>
@@ -77,18 +76,18 @@ view AddressedCards(pairing: Pairing) {
 
 view Cards(pairing: Pairing, addresses: Addresses? = none) {
   <div class="columns">
-    <PersonCard person={pairing.speaker} email={addresses?.speaker else ""} part="Speaker"/>
-    <PersonCard person={pairing.learner} email={addresses?.learner else ""} part="Learner"/>
-  </div>
-}
-
-view PersonCard(person: Partner, email: Str, part: Str) {
-  <div class="card stack person">
-    <Named name={person.name} email={email}>{part}</Named>
-    if not person.about.is_blank() { <p class="prose" dir="auto">{person.about}</p> }
-    if not person.contact.is_blank() {
-      <p class="prose contact"><Icon name={icons.phone}/>{person.contact}</p>
-    }
+    <PersonCard
+      class="card"
+      person={pairing.speaker}
+      email={addresses?.speaker else ""}
+      part="Speaker"
+    />
+    <PersonCard
+      class="card"
+      person={pairing.learner}
+      email={addresses?.learner else ""}
+      part="Learner"
+    />
   </div>
 }
 

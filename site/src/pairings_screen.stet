@@ -4,7 +4,7 @@ import extra/data_table { DataTable, FilterOption }
 import ../../share/stages { Status }
 import ../../src/pairings
 import ./layout { Heading }
-import ./pairing_parts { StageBadge, time_in_words }
+import ./pairing_parts { StatusBadge, time_in_words }
 import ./shell { Shell }
 
 view PairingsScreen() at "/pairings" in Shell {
@@ -30,7 +30,7 @@ view PairingsScreen() at "/pairings" in Shell {
         "subject" => <a class="row-link title" dir="auto" href="/pairings/{pairing.id}">
           {pairing.subject}
         </a>
-        "status" => <StageBadge status={pairing.status}/>
+        "status" => <StatusBadge status={pairing.status}/>
         "introduced_at" => "{locale.date(pairing.introduced_on)}"
         "latest_lesson" => if pairing.latest_lesson is some(day) {
           "{locale.date(day)}"
