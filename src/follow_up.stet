@@ -3,6 +3,7 @@ import calls { Seen }
 import time { Date }
 import server/backend { Now, Staff, Tx, User }
 import server/members { Members }
+import ../share/periods { days_to_answer }
 import ./access
 import ./account { Identity }
 import ./days { Calendar }
@@ -12,8 +13,6 @@ import ./rarity
 import ./records { Departure, Pair, Pairing }
 import ./state { State, database }
 import ./terms
-
-const days_to_answer = 14
 
 pub type Reason = quiet | unanswered | someone_to_tell
 

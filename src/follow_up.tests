@@ -103,6 +103,7 @@ test "each entry says why it's there and how to reach the two, and links to its 
     _ = (archive.introduce(nets, ann, cy), archive.introduce(nets, ann, di))
     first = archive.coordinator.open_tab("/follow-up", browser: "march")
     expect first.is_visible("Nobody to follow up just now")
+    expect first.has_text(css(".empty"), "has no answer for 14 days")
     first.close()
 
     go_to("2027-05-02")

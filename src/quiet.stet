@@ -1,13 +1,12 @@
 // A learning pairing goes quiet if it has no lessons for a while. That's worked out whenever it's
 // needed and never saved, so it needs nobody to act, and changes nothing else.
 import time { Date }
+import ../share/periods { days_until_quiet }
 import ../share/stages { Status }
 import ./days { Calendar }
 import ./records { Pairing }
 import ./state { State }
 import ./terms
-
-const days_until_quiet = 60
 
 // Returns the day on which it went quiet, or none if it isn't.
 pub fn since(db: State, calendar: Calendar, id: Str, pairing: Pairing) -> Date? {

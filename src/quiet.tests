@@ -160,6 +160,7 @@ test "a pairing is marked as quiet on every screen that shows its stage" with te
         tab.visit("/pairings/{id}")
         expect tab.is_visible("Quiet") == (stage == "Quiet")
         expect tab.has_text(css("main"), "records a recent lesson") == (stage == "Quiet")
+        expect tab.has_text(css("main"), "for the last 60 days") == (stage == "Quiet")
         tab.visit("/subjects/{boats}")
         expect tab.is_visible(voices) and tab.is_visible(level)
         tab.close()

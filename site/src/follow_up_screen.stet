@@ -1,6 +1,7 @@
 // The pairings whose people a coordinator should get in touch with, with the rarest subject first.
 import calls
 import locale
+import ../../share/periods { days_to_answer, days_until_quiet }
 import ../../src/follow_up { Entry, News, Person, Reason }
 import ../../src/pairings { Partner }
 import ../../src/records { Departure }
@@ -14,7 +15,7 @@ view FollowUpScreen() at "/follow-up" in Shell {
   <Heading title="Follow up" about="People to get in touch with. The rarest subjects come first."/>
   if @entries.is_empty() {
     <Empty title="Nobody to follow up just now">
-      "A pairing appears here if it goes quiet, has no answer for 14 days, or is ended by a death or a leaving."
+      "A pairing appears here if it goes quiet, has no answer for {days_to_answer} days, or is ended by a death or a leaving."
     </Empty>
   }
   for entry in @entries { <EntryCard entry={entry}/> }
@@ -28,7 +29,7 @@ table reason_label(reason: Reason) -> Str {
 
 fn explanation(entry: Entry) -> Text {
   match entry.reason {
-    :quiet => "No lesson is recorded for the last 60 days."
+    :quiet => "No lesson is recorded for the last {days_until_quiet} days."
     :unanswered =>
       "The speaker hasn't answered an introduction made on {locale.date(entry.introduced_on)}."
     :someone_to_tell => "A death or a leaving ended this pairing, and nobody was emailed."

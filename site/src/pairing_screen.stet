@@ -1,6 +1,7 @@
 // One pairing, for the two people in it and for coordinators.
 import locale
 import time { Date }
+import ../../share/periods { days_until_quiet }
 import ../../share/stages { Status }
 import ../../src/account
 import ../../src/pairings { Addresses, Pairing }
@@ -33,7 +34,7 @@ view QuietHint() {
   <p class="alert quiet">
     <StatusBadge status={:quiet}/>
     <span>
-      "No lesson is recorded for the last 60 days, so this pairing doesn't count the learner as learning the subject. It hasn't ended, and still holds its place. If either of the two records a recent lesson, that undoes it."
+      "No lesson is recorded for the last {days_until_quiet} days, so this pairing doesn't count the learner as learning the subject. It hasn't ended, and still holds its place. If either of the two records a recent lesson, that undoes it."
     </span>
   </p>
 }
