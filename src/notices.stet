@@ -4,7 +4,6 @@ import json { Json }
 import smtp
 import server/backend { Tx }
 import server/jobs
-import server/mail
 import ../share/direction { isolated }
 import ../share/stages { Stage }
 import ./account
@@ -41,14 +40,7 @@ fn send(mailer: Mailer, site_url: Href, notice: Notice) {
   address =
     smtp.Address.parse_international(member.name) else fail jobs.give_up(error.other("bad address"))
   link: Href = "{site_url}/pairings/{notice.pairing_id}"
-  message = smtp.Mail {
-    sender: smtp.Mailbox { name: "", address: mailer.sender },
-    to: [smtp.Mailbox { name: "", address }],
-    subject: letter.heading,
-    text: "{letter.text}\n\n{link}\n",
-  }
-
-  with mail.Transport = mailer.relay { jobs.require_sent(mail.try_send("", message)) }
+  mailer.send(address, letter.heading, "{letter.text}\n\n{link}\n")
 }
 
 data Letter { to_id: Text, heading: Text, text: Text }
