@@ -162,7 +162,7 @@ const only_for_coordinators: List<Text> = [
   "/_calls/suggestions/*",
 ]
 
-// List what a lower role may use after `except`, so that a route that's added later is refused too.
+// What a coordinator may use comes after `except`, so a route that's added later is refused too.
 const only_for_admins = """
   /_calls/people/* except /_calls/people/list /_calls/people/invite /_calls/people/withdraw
   /_calls/people/record_leaving /_calls/people/record_death /_calls/people/restore
