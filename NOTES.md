@@ -84,8 +84,8 @@ README.md has the known limits.
 - A confirmed speaker can add subjects to their language until it has 1,000. After that, only a
   coordinator can. A subject's name has up to 80 characters, and its description up to 600.
 - Two languages, or two subjects in one language, can't have the same name. Accents count, and the
-  kind or number of spaces between words doesn't. Nor do most differences of capitals, or most
-  characters that can't be seen.
+  kind or number of spaces between words doesn't. Nor do capitals, or characters that can't be seen,
+  apart from those in README.md's known limits.
 - A coordinator can reword a subject without asking the speakers who offer it. They can remove one only
   if nobody has ever offered it, and nobody has it ticked. A language can be renamed, but not removed.
 - A subject is marked "No teacher", or else "Last voice" with one person, "Few voices" with up to
@@ -133,8 +133,8 @@ README.md has the known limits.
   a place, or have been suggested so far. After that it goes by the most free places.
 - A learner is suggested one teacher for a subject at a time. A pair isn't suggested again for a
   subject if the speaker declined, either of them ended it, or a coordinator set it aside.
-- By hand, a coordinator can introduce any pair that rules 6 and 7 allow, such as a second teacher, or
-  two who have parted or stopped keeping in touch. The new pairing works as usual.
+- By hand, a coordinator can introduce any pair that the rules above allow, such as a second teacher,
+  or two who have parted or stopped keeping in touch. The new pairing works as usual.
 - A wish that the matcher reaches at its learner's limit shows "At their limit", unless nobody could be
   suggested for it anyway.
 - A refused press on a suggestion says only that the suggestions have changed, whatever the cause.
